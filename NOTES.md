@@ -1,0 +1,28 @@
+# Notes
+
+## Open questions
+1. **How much may a pooled slope tell a teacher?** The brief hides a community's figures from other teachers, but a slope pooled from one community *is* its figures, and with two a teacher can subtract their own. So a teacher sees a slope only once it pools two communities besides their own, and only as whole percentages. What's left: 0% or 100% is true of every community in the pool, and a teacher who notes the slopes just before and after another community reports can estimate its figures, or work them out by also entering false tallies. Closing that gap means showing teachers only finished survey rounds. Is that wanted?
+2. **What does "holds strongest" mean?** We take the setting in which the largest share of *children* use Quechua, since a flat slope can also be a low one.
+3. **What is "the largest drop"?** We take the largest fall, in percentage points, from one generation to the next, since that says whom an activity should reach. It isn't the whole fall from grandparents to children.
+4. **Is the survey repeated?** We assume one survey, to which every tally counts, whatever its date. A family that's asked twice is counted twice, since no names are kept.
+
+## Rules that must always hold
+Who may see and do what:
+- A visitor sees only the sign-in form. Nobody joins without a coordinator's invitation.
+- A community's tallies and figures are shown only to its teachers and the coordinators. A teacher who is taken off a community loses sight of them at once.
+- A teacher sees a pooled slope only if at least two communities besides their own are in it, and never its counts.
+- Only a coordinator changes the settings, the communities, or who teaches where.
+- Only a community's teachers and the coordinators add tallies to it, and always in their own name.
+- Only the teacher who reported a tally, or a coordinator, corrects or removes it. It never moves to another community.
+
+The figures:
+- A tally is saved only if its families were willing to take part.
+- Nobody reports more people using Quechua than they asked.
+- Pooled shares come from summed counts, and never from averaged percentages.
+- A community enters a setting's slope only when it has answers from all three generations in that setting. Until then, none of its answers in that setting count.
+- A blank means that the question wasn't asked, and 0 means that nobody uses Quechua. A blank never lowers a share.
+- No answers are lost by tidying up: a setting is retired and never deleted, and a community that has tallies can't be deleted.
+
+## Other rules
+- A community's figures are the sum of its tallies, so different teachers may ask different generations.
+- Shares are rounded to the nearest whole percent, except that 0% means nobody and 100% means everybody. Drops and rankings use the rounded shares, and a tie names every setting in it.
