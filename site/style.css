@@ -1,11 +1,63 @@
 @import "stet/look";
 
-/* The build works out the page's colors from this one. `stet doc PAGE-PARTS.look` has the other settings, and the classes. */
-@palette { color: #0f766e }
+/* The colors are a weaver's dyes: cochineal, indigo and q'olle yellow. */
+@palette { color: #a8243f; gray: warm }
 
-.sign-in { width: 100%; max-width: 24rem; margin-inline: auto }
+:root {
+  --font-heading: "Iowan Old Style", "Palatino Linotype", Palatino, Georgia, "Liberation Serif", serif;
+  --font-size: 15px;
+  --paper: light-dark(#fbf8f3, #171413);
+  --cochineal: light-dark(#b3203f, #ff7d92);
+  --indigo: light-dark(#2a62a8, #86b7f5);
+  --leaf: light-dark(#2c7050, #7bcfa3);
+  --qolle: #e5a32b;
+  --woven-band: repeating-linear-gradient(90deg,
+    #a8243f 0 44px, var(--qolle) 0 50px, #23406e 0 72px, #f3ead8 0 76px, #2c7050 0 88px,
+    #f3ead8 0 92px, #23406e 0 114px, var(--qolle) 0 120px);
+}
+
+h1 { font-size: 2rem; letter-spacing: -0.01em }
+h2 { font-family: var(--font-heading); font-size: 1.45rem }
+hgroup > p { max-width: 46rem }
+.columns { align-items: start }
+
+@media screen {
+  body, .shell { background: var(--paper) }
+  .shell > header { border-top: 5px solid; border-image: var(--woven-band) 5 0 0 }
+}
+
+.brand { font-family: var(--font-heading); font-size: 1.1rem }
+svg.logo { width: 1.9rem; height: 1.9rem; flex: none; padding: 0; background: none }
+.logo rect { fill: #a8243f }
+.logo polyline { fill: none; stroke: #fff; stroke-width: 2 }
+.logo circle { fill: #fff }
+.logo circle:last-child { fill: var(--qolle) }
+
+.refusal { justify-items: center; padding-top: 18vh; text-align: center }
+.refusal h1 { font-size: 1.5rem }
+
+/* Signing in */
+.welcome { display: grid; grid-template-columns: 1.15fr 1fr; min-height: 100dvh }
+.welcome-story {
+  position: relative; display: grid; align-content: center; gap: 1.25rem;
+  padding: 3rem clamp(1.5rem, 6vw, 6rem) 12rem; color: #fff8ee; background: #7c1a30;
+  border-top: 10px solid; border-image: var(--woven-band) 10 0 0;
+}
+.welcome-story .logo { width: 3.5rem; height: 3.5rem }
+.welcome-story h1 { font-size: clamp(2rem, 4.4vw, 3.6rem); line-height: 1.05; color: inherit }
+.welcome-story p { max-width: 30rem; font-size: 1.15rem }
+.hills { position: absolute; bottom: 0; left: 0; width: 100%; height: 11rem; fill: #2a0811; fill-opacity: 0.28 }
+.welcome-form { place-self: center; width: min(100%, 26rem); padding: 2rem 1.5rem }
+
+@media (max-width: 48rem) {
+  .welcome { grid-template: auto 1fr / 1fr }
+  .welcome-story { padding-block: 2rem 4.5rem; gap: 0.75rem }
+  .welcome-story p { font-size: 1rem }
+  .hills { height: 4rem }
+  .welcome-form { align-self: start }
+}
+
 .signed-out { visibility: hidden }
 .sign-in-again { width: 26rem; border: 0; background: none; box-shadow: none }
 .sign-in-again[open] { display: grid; gap: 1rem }
-.sign-in-again > .row { order: -1 }
-.sign-in-again::backdrop { background: var(--background) }
+.sign-in-again::backdrop { background: var(--paper) }

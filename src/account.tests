@@ -1,5 +1,5 @@
 // Scenes get their users from `signed_in`, and from `invited` in people.tests.
-import test_tabs { BrowserTab, open_tab }
+import test_tabs { BrowserTab, css, open_tab }
 import server/scenarios { Checkpoint, TestClient, anonymous, as_user, becomes_true, last_as_reply }
 import ./main { play }
 import ./people { invited }
@@ -35,5 +35,17 @@ test "signing in takes the right password, which its owner can change" with scen
     tab.type("New password", "another-password")
     tab.click("Change password")
     expect tab.is_visible("Your password has been changed.")
+  })
+}
+
+test "someone changes their name, but not to a blank" with scenarios, test_tabs {
+  play(() => {
+    tab = signed_in("carmen").open_tab("/account")
+    tab.type("Your name", " ")
+    tab.click("Change name")
+    expect tab.is_visible("Enter a name of up to 80 characters.")
+    tab.type("Your name", "Carmen Huamán")
+    tab.click("Change name")
+    expect tab.has_text(css(".shell > header"), "Carmen Huamán")
   })
 }

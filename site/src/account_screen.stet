@@ -1,38 +1,74 @@
 // A user's own account.
+import editing { Draft }
+import messages
+import widgets/toasts
 import ../../src/account
 import ./layout { Field, Shell }
 
-view AccountScreen() at "/account" in Shell {
-  var is_changed = false
+table Say          | text: Literal? {
+  title            | `Your account`
+  name             | `Your name`
+  rename           | `Change name`
+  renamed          | `Your name has been changed.`
+  old_password     | `Current password`
+  new_password     | `New password`
+  change_password  | `Change password`
+  password_changed | `Your password has been changed.`
+}
 
-  <title>"Your account"</title>
-  <h1>"Your account"</h1>
+Say is translated
+
+view AccountScreen() at "/account" in Shell {
+  live me = await Server.account.me()
+
+  <title>{say(:title)}</title>
+  <h1>{say(:title)}</h1>
+  <div class="columns">
+    <NameForm name={@me.name}/>
+    <PasswordForm/>
+  </div>
+}
+
+view NameForm(name: account.Name) {
+  var draft = Draft.of(name)
+
+  <form
+    class="card"
+    edits={edit @draft}
+    key="name"
+    on.submit={
+      await Server.account.rename(form)
+      toasts.show(say(:renamed), kind: :success)
+    }
+  >
+    <Field label={say(:name)} value={edit @draft} required autocomplete="name"/>
+    <footer><button>{say(:rename)}</button></footer>
+  </form>
+}
+
+view PasswordForm() {
   <form
     class="card"
     on.submit={
-      @is_changed = false
       await Server.account.change_password(form)
       form.reset()
-      @is_changed = true
+      toasts.show(say(:password_changed), kind: :success)
     }
   >
     <Field
-      label="Current password"
+      label={say(:old_password)}
       name="old_password"
       type="password"
       required
       autocomplete="current-password"
     />
     <Field
-      label="New password"
+      label={say(:new_password)}
       name="new_password"
       type="password"
       required
       autocomplete="new-password"
     />
-    <button class="primary">"Change password"</button>
-    <p role="status">
-      if @is_changed { "Your password has been changed." }
-    </p>
+    <footer><button>{say(:change_password)}</button></footer>
   </form>
 }

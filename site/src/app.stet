@@ -1,25 +1,34 @@
-// The page. Each screen is a view with an address. To add one, write it in a file of its own and
-// import that file here.
+// The page. Each screen is a view with an address, in one of the files that are imported here.
 import calls { CallError }
+import messages
 import site
-import ./layout { Layout }
 import ./account_screen
+import ./layout { Layout, Logo }
 import ./people_screen
 import ./reset_screens
 import ./settings_screen
-import ./sign_in { SignInForm }
+import ./sign_in { SignInForm, Welcome }
 
-// The page's settings, which an ordinary app leaves as they are.
-const config = site.Config {}
+// A school's computer is often shared, so an unsent tally doesn't stay on it after a sign-out.
+const config = site.Config { erase_unsent_at_sign_out: true }
+
+table Say | text: Literal? {
+  go_home | `Go to the slopes`
+}
+
+Say is translated
 
 // This takes a screen's place if there's no such address, or if a query that the screen awaits is
 // refused.
 view ErrorPage(error: CallError) at else in Layout {
   // If a session has just ended, the layout is already offering a sign-in.
   if error.kind is :signed_out and not Server.session_ended {
-    <SignInForm/>
+    <Welcome><SignInForm/></Welcome>
   } else {
-    <h1>{error.message}</h1>
-    <a href="/">"Go to the first page"</a>
+    <main class="flow narrow refusal">
+      <Logo/>
+      <h1>{error.message}</h1>
+      <a class="button" href="/">{say(:go_home)}</a>
+    </main>
   }
 }

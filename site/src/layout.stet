@@ -1,34 +1,98 @@
-// What the screens share.
-import ./sign_in { SignInAgain }
+// What goes around the screens.
+import icons { Icon }
+import messages
+import router
+import widgets/dialog
+import widgets/toasts
 import ../../src/account
+import ./sign_in { SignInAgain }
+import ./words
+
+table Say      | text: Literal? {
+  settings     | `Settings`
+  people       | `People`
+  your_account | `Your account`
+  sign_out     | `Sign out`
+}
+
+Say is translated
 
 // Goes around every screen.
 pub view Layout(children: view()) {
-  <title>"Where Quechua Is Spoken"</title>
-  if Server.session_ended { <SignInAgain/> }
+  <title>{words.say(:app_name)}</title>
 
-  // Put any header in here too. An invisible screen keeps its typing and its scroll position.
+  // An invisible screen keeps its typing and its scroll position.
   <div class.signed-out={Server.session_ended}>
-    <main class="flow narrow">children()</main>
+    children()
+    <dialog.ConfirmDialog/>
+    <toasts.ToastList/>
   </div>
 
-  // The last title wins, and the screen's may be private.
-  if Server.session_ended { <title>"Sign in again"</title> }
+  // This comes last so that its title wins, since the screen's may be private.
+  if Server.session_ended { <SignInAgain/> }
 }
 
 // Goes around the screens that need an account.
 pub view Shell(children: view()) in Layout {
   live me = await Server.account.me()
 
-  <nav class="row">
-    <a href="/">"Settings"</a>
-    if @me.role is :coordinator { <a href="/people">"People"</a> }
-    <a href="/account">{@me.name}</a>
-    <button on.click={Server.sign_out("/")}>"Sign out"</button>
-  </nav>
-  children()
+  task live { await Server.follow_changes() }
+
+  <div class="shell">
+    <header>
+      <a class="brand" href="/"><Logo/>{words.say(:app_name)}</a>
+      <nav>
+        if @me.role is :coordinator {
+          <NavLink section="settings" icon={icons.list_checks} label={say(:settings)}/>
+          <NavLink section="people" icon={icons.users} label={say(:people)}/>
+        }
+      </nav>
+      <div class="row">
+        <a class="button ghost" href="/account" aria-label={say(:your_account)}>
+          <Icon name={icons.circle_user}/>
+          <span class="wide-only">{@me.name}</span>
+        </a>
+        <button
+          class="ghost icon"
+          aria-label={say(:sign_out)}
+          title={say(:sign_out)}
+          on.click={Server.sign_out("/")}
+        >
+          <Icon name={icons.log_out}/>
+        </button>
+      </div>
+    </header>
+    <main class="flow">children()</main>
+  </div>
+}
+
+view NavLink(section: Str, icon: icons.Drawing, label: Str) {
+  live is_current = (router.segments().first() else "") == section
+
+  <a href="/{section}" aria-current={if @is_current { "page" }}>
+    <Icon name={icon}/>{label}
+  </a>
+}
+
+// Three generations on a slope.
+pub view Logo() {
+  <svg class="logo" viewBox="0 0 32 32" aria-hidden="true">
+    <rect width="32" height="32" rx="7"/>
+    <polyline points="7,10 16,14 25,23"/>
+    <circle cx="7" cy="10" r="3"/>
+    <circle cx="16" cy="14" r="3"/>
+    <circle cx="25" cy="23" r="3"/>
+  </svg>
 }
 
 // An input and its label. If what's typed is refused, Stet puts the reason after the label, inside
 // the div.
-pub view Field(label: Str, ...input) {<div><label>{label} <input .../></label></div>}
+pub view Field(label: Str, hint: Str = "", ...input) {
+  <div>
+    <label>
+      {label}
+      <input .../>
+      if not hint.is_empty() { <small>{hint}</small> }
+    </label>
+  </div>
+}
