@@ -61,3 +61,13 @@ svg.logo { width: 1.9rem; height: 1.9rem; flex: none; padding: 0; background: no
 .sign-in-again { width: 26rem; border: 0; background: none; box-shadow: none }
 .sign-in-again[open] { display: grid; gap: 1rem }
 .sign-in-again::backdrop { background: var(--paper) }
+
+/* A setting's picture and names, wherever it appears */
+.setting-name { display: flex; align-items: center; gap: 0.7rem; min-width: 0; overflow-wrap: anywhere }
+.setting-name i { display: block; font: italic 0.85rem var(--font-sans); color: var(--muted-foreground) }
+.setting-name b { font-weight: 600 }
+.symbol {
+  display: grid; place-items: center; flex: none; width: 2.3rem; height: 2.3rem; border-radius: 50%;
+  color: var(--primary-text); background: var(--selected);
+}
+.symbol svg { width: 55%; height: 55% }

@@ -4,12 +4,15 @@ import server/two_worlds
 import ./account { signed_in }
 import ./main { play }
 import ./people { invited }
+import ./setting_list { add_setting }
 
 // This fails if a teacher can see or change what's another's, or use what's only for coordinators.
 // It finds each export by itself.
 test "each route keeps teachers apart" with scenarios {
   set_time_limit(5m)
-  access_test.run(play, set_up_users, [:shared("/_calls/reset/*")])
+  access_test.run(play, set_up_users, [
+    :shared("/_calls/reset/*"), :shared("/_calls/setting_list/current"),
+  ])
 }
 
 // This is called for each of two teachers, on one server.
@@ -17,10 +20,11 @@ fn set_up_users(name: Str) -> Customer {
   ((teacher, _), (signed_out, _)) = (invited(name), invited("old-{name}"))
   expect signed_out.post("/_calls/sign_out", "").status() == 204
   (carmen, (leaver, leaver_id)) = (signed_in("carmen"), invited("left-{name}", :coordinator))
+  _ = add_setting(carmen, "Meals of {name}")
   Customer {
     people: [teacher],
     staff: [copy carmen],
-    staff_only: ["/_calls/people/*"],
+    staff_only: ["/_calls/people/*", "/_calls/setting_list/* except /_calls/setting_list/current"],
     refused: [(signed_out, "/_calls/account/me")],
     leavers: [(leaver, carmen.new_call(Server.people.set_disabled(leaver_id, true)))],
   }

@@ -7,6 +7,7 @@ import ./layout { Layout, Logo }
 import ./people_screen
 import ./reset_screens
 import ./settings_screen
+import ./slopes_screen
 import ./sign_in { SignInForm, Welcome }
 
 // A school's computer is often shared, so an unsent tally doesn't stay on it after a sign-out.

@@ -96,3 +96,10 @@ pub view Field(label: Str, hint: Str = "", ...input) {
     </label>
   </div>
 }
+
+pub view FormButtons(on.cancel) {
+  <footer>
+    <button type="button" on.click={on.cancel()}>{words.say(:cancel)}</button>
+    <button class="primary">{words.say(:save)}</button>
+  </footer>
+}

@@ -7,6 +7,8 @@ pub table Say | text: Literal? {
   app_name    | `Where Quechua Is Spoken`
   email       | `Email`
   password    | `Password`
+  save        | `Save`
+  cancel      | `Cancel`
 }
 
 pub Say is translated
