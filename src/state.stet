@@ -18,12 +18,24 @@ pub data Setting {
   is_retired: Bool = false,
 }
 
+pub data Community { name: Name, district: Name? }
+
 pub type State {
-  pub names: store.Table<Text, Name> = store.Table(),        // by account id
-  pub settings: store.Table<Text, Setting> = store.Table(),  // by id
+  pub names: store.Table<Text, Name> = store.Table(),             // by account id
+  pub settings: store.Table<Text, Setting> = store.Table(),       // by id
+  pub communities: store.Table<Text, Community> = store.Table(),  // by id
+
+  // Who teaches where, and since when. The key is the community's id and the teacher's.
+  pub postings: store.Table<(Text, Text), Moment> = store.Table(),
 }
 
 pub State is store.Tables
+
+pub fn State.teaches(self, user_id: Str, community_id: Str) -> Bool {
+  claim result == (@postings.row((community_id, user_id)) is not none)
+
+  @postings.has((community_id, user_id))
+}
 
 pub const database = saved_state.Database<State>.new()
 
@@ -43,7 +55,7 @@ pub State is saved_state.Stored {
 
   // This runs after every change. If a rule is broken, nothing is saved.
   fn rules(before: State, after: State, edit tx: saved_state.Tx) {
-    State { names, settings } = after
+    State { names, settings, communities, postings } = after
     is_coordinator = tx.role >= Role.coordinator.rank()
 
     only_own_name = names.all_changes(before.names, (id, _, _) => id == tx.user_id)
@@ -57,5 +69,13 @@ pub State is saved_state.Stored {
     none_deleted = settings.all_changes(before.settings, (_, _, setting) => setting is not none)
     kept_none_deleted = tx.keeps_rule("a setting is never deleted", none_deleted)
     proved require kept_none_deleted
+
+    same_communities = communities.all_changes(before.communities, (_, _, _) => false)
+      and postings.all_changes(before.postings, (_, _, _) => false)
+    kept_communities = tx.keeps_rule(
+      "only a coordinator changes the communities, or who teaches where",
+      is_coordinator or same_communities,
+    )
+    proved require kept_communities
   }
 }

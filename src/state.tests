@@ -2,10 +2,14 @@
 // rule were weakened or removed.
 
 const meals = Setting { name: "Meals", quechua_name: none, symbol: :meal, position: 0 }
+const village = Community { name: "A village", district: none }
 
+// Ana and Beto teach in Amaru, and nobody in Viacha.
 fn sample_state() -> State {
   var sample = State {}
   sample.settings.insert("meals", meals)
+  for id in ["amaru", "viacha"] { sample.communities.insert(id, village) }
+  for id in ["ana", "beto"] { sample.postings.insert(("amaru", id), Moment.epoch()) }
   sample
 }
 
@@ -32,4 +36,13 @@ test "only a coordinator changes the settings" {
 
 test "a setting is never deleted" {
   expect not is_allowed("carmen", db => db.settings.remove("meals"))
+}
+
+test "only a coordinator changes the communities, or who teaches where" {
+  user = each("carmen", "ana")
+  may = user == "carmen"
+  expect is_allowed(user, db => db.communities.put("new", village)) == may
+  expect is_allowed(user, db => db.communities.remove("viacha")) == may
+  expect is_allowed(user, db => db.postings.put(("viacha", "ana"), Moment.epoch())) == may
+  expect is_allowed(user, db => db.postings.remove(("amaru", "beto"))) == may
 }

@@ -3,6 +3,8 @@ import calls { CallError }
 import messages
 import site
 import ./account_screen
+import ./communities_screen
+import ./community_screen
 import ./layout { Layout, Logo }
 import ./people_screen
 import ./reset_screens

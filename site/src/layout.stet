@@ -42,6 +42,7 @@ pub view Shell(children: view()) in Layout {
     <header>
       <a class="brand" href="/"><Logo/>{words.say(:app_name)}</a>
       <nav>
+        <NavLink section="communities" icon={icons.map_pin} label={words.say(:communities)}/>
         if @me.role is :coordinator {
           <NavLink section="settings" icon={icons.list_checks} label={say(:settings)}/>
           <NavLink section="people" icon={icons.users} label={say(:people)}/>

@@ -9,6 +9,9 @@ pub table Say | text: Literal? {
   password    | `Password`
   save        | `Save`
   cancel      | `Cancel`
+  community   | `Community`
+  communities | `Communities`
+  teachers    | `Teachers`
 }
 
 pub Say is translated

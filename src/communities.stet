@@ -1,0 +1,93 @@
+// The communities that take part, and who teaches in each.
+import calls { Edit, Seen }
+import unicode
+import server/backend { Staff, Tx, User }
+import ./access
+import ./account
+import ./state { Community, Name, State }
+
+pub data Place { name: Name, district: Name? }
+pub data Teacher { key id: Text, name: Text }
+pub data ListedCommunity { key id: Text, place: Place, teachers: List<Teacher> }
+
+fn place_of(saved: Community) -> Place { Place { name: saved.name, district: saved.district } }
+
+fn listed(db: State, id: Str, saved: Community) -> ListedCommunity {
+  teachers = db.postings.all()
+    .under(id)
+    .keys()
+    .map(((_, teacher_id)) => Teacher { id: teacher_id, name: account.name_of(db, teacher_id) })
+
+  ListedCommunity { id, place: place_of(saved), teachers }
+}
+
+export query list(user: User, db: State) -> List<ListedCommunity> {
+  access.communities(db, user).map(((id, saved)) => listed(db, id, saved))
+}
+
+export query one(user: User, db: State, id: Text) -> ListedCommunity {
+  listed(db, id, access.community(db, user, id))
+}
+
+export mutation add(_: Staff, edit db: State, edit tx: Tx, place: Place) -> Text {
+  id = tx.new_id()
+  save(edit db, id, place)
+  id
+}
+
+export mutation rename(_: Staff, edit db: State, id: Text, change: Edit<Place>) -> Place {
+  place = change.over(place_of(find(db, id)))
+  save(edit db, id, place)
+  place
+}
+
+export mutation delete(_: Staff, edit db: State, seen: Seen<ListedCommunity>) {
+  id = seen.value.id
+  seen.check_unchanged(listed(db, id, find(db, id)))
+  for key in db.postings.all().under(id).keys() { db.postings.remove(key) }
+  db.communities.remove(id)
+}
+
+export mutation add_teacher(_: Staff, edit db: State, edit tx: Tx, id: Text, teacher_id: Text) {
+  post(edit db, tx.now, id, teacher_id)
+}
+
+export mutation remove_teacher(_: Staff, edit db: State, edit tx: Tx, id: Text, teacher_id: Text) {
+  db.postings.remove((id, teacher_id))
+
+  // Otherwise they could send an old call again, and get its saved reply.
+  tx.withhold_stored_responses(teacher_id)
+}
+
+pub fn post(edit db: State, now: Moment, community_id: Str, teacher_id: Str) {
+  _ = find(db, community_id)
+  if not db.names.has(teacher_id) {
+    fail calls.not_found("That person's invitation was withdrawn.")
+  }
+
+  if not db.teaches(teacher_id, community_id) {
+    db.postings.insert((community_id, teacher_id), now)
+  }
+}
+
+fn find(db: State, id: Str) -> Community {
+  db.communities.get(id) else fail calls.not_found("That community has been deleted.")
+}
+
+// Villages in different districts often share a name, so only the pair has to differ.
+fn save(edit db: State, id: Str, place: Place) {
+  for (other_id, other) in db.communities.all().to_list() {
+    if other_id != id and place_key(place_of(other)) == place_key(place) {
+      fail calls.invalid(
+        "That community is already listed. If this is another, give its district.",
+        field: "name",
+      )
+    }
+  }
+
+  db.communities.put(id, Community { name: place.name, district: place.district })
+}
+
+fn place_key(place: Place) -> (Text, Text) {
+  (unicode.name_key(place.name), unicode.name_key(place.district else ""))
+}
