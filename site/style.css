@@ -71,3 +71,6 @@ svg.logo { width: 1.9rem; height: 1.9rem; flex: none; padding: 0; background: no
   color: var(--primary-text); background: var(--selected);
 }
 .symbol svg { width: 55%; height: 55% }
+
+.person { display: flex; align-items: center; gap: 0.7rem }
+.person small { display: block }

@@ -70,6 +70,12 @@ pub fn post(edit db: State, now: Moment, community_id: Str, teacher_id: Str) {
   }
 }
 
+// The names of the communities that someone teaches in.
+pub fn names_for(db: State, teacher_id: Str) -> List<Text> {
+  theirs = db.communities.all().to_list().filter(((id, _)) => db.teaches(teacher_id, id))
+  theirs.map(((_, saved)) => Text(saved.name))
+}
+
 fn find(db: State, id: Str) -> Community {
   db.communities.get(id) else fail calls.not_found("That community has been deleted.")
 }

@@ -1,6 +1,7 @@
-import test_tabs { open_tab }
+import test_tabs { css }
 import server/scenarios { TestClient, anonymous, checkpoint }
 import ./account { mailed_code, signed_in }
+import ./communities { add_community }
 import ./main { play }
 import ./people
 import ./reset
@@ -23,17 +24,20 @@ test "a coordinator invites another, demotes them, and disables them" with scena
   play(() => {
     (office, since) = (signed_in("carmen").open_tab("/"), checkpoint())
     office.click("People")
+    office.click("Invite someone")
     office.type("Their name", "ann")
     office.type("Their email", "ann@example.com")
-    office.type("Their role", "coordinator")
+    office.type("Their role", "Coordinator")
     office.click("Invite")
     anonymous().send(Server.reset.set_password(mailed_code("ann", since), "a-password"))
 
     ann = signed_in("ann")
     expect ann.send(Server.people.list()).size == 2
-    office.click("Make ann@example.com teacher")
+    office.click("Change ann@example.com")
+    office.click("Make a teacher")
     expect ann.send(Server.people.list()) fails e and e.kind is :forbidden
-    office.click("Disable ann@example.com")
+    office.click("Change ann@example.com")
+    office.click("Disable the account")
     expect ann.send(Server.people.list()) fails e and e.kind is :signed_out
   })
 }
@@ -54,5 +58,28 @@ test "a coordinator can disable another, even the first, but not themselves" wit
     ann.send(Server.people.set_disabled(id_of(ann, "carmen"), true))
     expect first.send(Server.people.list()) fails e and e.kind is :signed_out
     expect ann.send(Server.people.set_disabled(ann_id, true)) fails e and e.kind is :forbidden
+  })
+}
+
+test "an invitation can name a community, which withdrawing it takes back"
+    with scenarios, test_tabs {
+  play(() => {
+    carmen = signed_in("carmen")
+    (_, viacha) = (add_community(carmen, "Amaru"), add_community(carmen, "Viacha", "Pisac"))
+    office = carmen.open_tab("/people")
+    office.click("Invite someone")
+    office.type("Their name", "Ana")
+    office.type("Their email", "ana@example.com")
+    office.type("Their community", "Viacha (Pisac)")
+    office.click("Invite")
+    expect office.texts(css("tr", showing: "ana@example.com"))
+      == ["A Ana ana@example.com Teacher Invited Viacha"]
+
+    ana_id = id_of(carmen, "ana")
+    office.click("Change ana@example.com")
+    office.click("Withdraw the invitation")
+    expect carmen.send(Server.communities.one(viacha)).teachers.is_empty()
+    expect carmen.send(Server.communities.add_teacher(viacha, ana_id)) fails e
+      and e.message == "That person's invitation was withdrawn."
   })
 }

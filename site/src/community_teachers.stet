@@ -22,7 +22,7 @@ pub view Teachers(community: ListedCommunity, may_change: Bool) {
     <h2>{words.say(:teachers)}</h2>
     if community.teachers.is_empty() { <p class="muted">{say(:none_yet)}</p> }
     for teacher in community.teachers {
-      <div class="row teacher">
+      <div class="person">
         <Avatar name={teacher.name}/>
         <span>{teacher.name}</span>
         if may_change {

@@ -1,73 +1,116 @@
-// The coordinator's list of accounts. For anyone else the query is refused, and they get the error
-// page.
-import ../../src/account
+// The coordinator's list of accounts. For anyone else the query is refused.
+import avatar { Avatar }
+import icons { Icon }
+import locale
+import messages
+import extra/data_table
+import widgets/dialog
+import widgets/menus
 import ../../src/people { Person }
-import ../../src/roles { Role }
-import ./layout { Field, Shell }
+import ./invitation_form { InvitationDialog }
+import ./layout { Shell }
+import ./words
+
+table Say                         | text: Literal? {
+  title                           | `People`
+  purpose                         | `Only people whom a coordinator has invited can sign in.`
+  invite                          | `Invite someone`
+  name                            | `Name`
+  invited                         | `Invited`
+  disabled                        | `Disabled`
+  actions                         | `Actions`
+  change(email: Text)             | `Change {email}`
+  make_teacher                    | `Make a teacher`
+  make_coordinator                | `Make a coordinator`
+  confirm_coordinator(name: Text) | `Make {name} a coordinator?`
+  disable                         | `Disable the account`
+  enable                          | `Enable the account`
+  withdraw                        | `Withdraw the invitation`
+}
+
+Say is translated
 
 view PeopleScreen() at "/people" in Shell {
   live everyone = await Server.people.list()
+  live columns = [
+    data_table.column("name", say(:name), also_shows: ["email"]),
+    data_table.column("role", words.say(:role)),
+    data_table.column("communities", words.say(:communities), cell_class: "wrap", has_data: false),
+    data_table.actions_column(say(:actions)),
+  ]
+  live table = data_table.table(
+    @everyone,
+    person => person.id,
+    @columns,
+    default_sort: "name",
+    is_paged: false,
+  )
+  var is_inviting = false
 
-  <title>"People"</title>
-  <h1>"People"</h1>
-  <ul class="list">
-    for person in @everyone { <PersonRow person={person}/> }
-  </ul>
-  <h2>"Invite someone"</h2>
-  <form
-    class="card"
-    on.submit={
-      await Server.people.invite(form)
-      form.reset()
+  <title>{say(:title)}</title>
+  <header>
+    <hgroup><h1>{say(:title)}</h1><p>{say(:purpose)}</p></hgroup>
+    <button class="primary" on.click={@is_inviting = true}>
+      <Icon name={icons.plus}/>{say(:invite)}
+    </button>
+  </header>
+  if @everyone.size > 10 { <data_table.Search table={@table}/> }
+  <data_table.Table table={@table} label={say(:title)}>
+    view cell(person, field) {
+      match field {
+        "name" => <PersonName person={person}/>
+        "role" => <PersonRole person={person}/>
+        "communities" => "{locale.list(person.communities)}"
+        else => if person.may_change { <PersonMenu person={person}/> }
+      }
     }
-  >
-    <Field label="Their name" name="name" required autocomplete="off"/>
-    <Field label="Their email" name="email" type="email" required autocomplete="off"/>
-    <label>
-      "Their role"
-      <select name="role">
-        for role in Role.all key role {
-          <option value={role}>{role.name}</option>
-        }
-      </select>
-    </label>
-    <button class="primary">"Invite"</button>
-  </form>
+  </data_table.Table>
+  if @is_inviting { <InvitationDialog on.close={@is_inviting = false}/> }
 }
 
-view PersonRow(person: Person) {
-  <li tabindex="-1">
-    <div>
-      "{person.name} ({person.email})"
-      <small>
-        {person.role.name}
-        if person.is_invited { ", invited" }
-      </small>
-    </div>
-    if person.may_change {
-      for role in Role.all.filter(it => it != person.role) key role {
-        <button
-          aria-label="Make {person.email} {role.name}"
-          on.click={await Server.people.set_role(person.id, role)}
-        >
-          "Make {role.name}"
-        </button>
-      }
-      verb = if person.is_disabled { "Enable" } else { "Disable" }
-      <button
-        aria-label="{verb} {person.email}"
-        on.click={await Server.people.set_disabled(person.id, not person.is_disabled)}
-      >
-        {verb}
-      </button>
-      if person.is_invited {
-        <button
-          aria-label="Delete {person.email}"
-          on.click={await Server.people.withdraw(person.id)}
-        >
-          "Delete"
-        </button>
-      }
+view PersonName(person: Person) {
+  <div class="person">
+    <Avatar name={person.name}/>
+    <div>{person.name} <small class="muted">{person.email}</small></div>
+  </div>
+}
+
+view PersonRole(person: Person) {
+  <span class="row">
+    {words.role(person.role)}
+    if person.is_invited { <span class="badge warning">{say(:invited)}</span> }
+    if person.is_disabled { <span class="badge">{say(:disabled)}</span> }
+  </span>
+}
+
+view PersonMenu(person: Person) {
+  action promote() {
+    skip if running
+
+    question = say(:confirm_coordinator(person.name))
+    if await dialog.confirm(
+      question,
+      detail: words.say(:coordinator_powers),
+      accept: say(:make_coordinator),
+    ) {
+      await Server.people.set_role(person.id, :coordinator)
     }
-  </li>
+  }
+
+  <menus.Menu class="ghost icon" aria-label={say(:change(person.email))}>
+    view label() { <Icon name={icons.ellipsis}/> }
+    if person.role is :teacher {
+      <menus.MenuItem on.click={promote()}>{say(:make_coordinator)}</menus.MenuItem>
+    } else {
+      <menus.MenuItem on.click={Server.people.set_role(person.id, :teacher)}>
+        {say(:make_teacher)}
+      </menus.MenuItem>
+    }
+    <menus.MenuItem on.click={Server.people.set_disabled(person.id, not person.is_disabled)}>
+      {say(if person.is_disabled { :enable } else { :disable })}
+    </menus.MenuItem>
+    if person.is_invited {
+      <menus.MenuItem on.click={Server.people.withdraw(person.id)}>{say(:withdraw)}</menus.MenuItem>
+    }
+  </menus.Menu>
 }

@@ -2,16 +2,30 @@
 // so that all of them can be translated.
 
 import messages
+import ../../src/communities { Place }
+import ../../src/roles { Role }
 
-pub table Say | text: Literal? {
-  app_name    | `Where Quechua Is Spoken`
-  email       | `Email`
-  password    | `Password`
-  save        | `Save`
-  cancel      | `Cancel`
-  community   | `Community`
-  communities | `Communities`
-  teachers    | `Teachers`
+pub table Say        | text: Literal? {
+  app_name           | `Where Quechua Is Spoken`
+  email              | `Email`
+  password           | `Password`
+  save               | `Save`
+  cancel             | `Cancel`
+  community          | `Community`
+  communities        | `Communities`
+  teachers           | `Teachers`
+  role               | `Role`
+  teacher            | `Teacher`
+  coordinator        | `Coordinator`
+  coordinator_powers | `A coordinator sees every community's figures, and can demote or disable other coordinators.`
 }
 
 pub Say is translated
+
+pub fn role(role: Role) -> Text {
+  say(if role is :coordinator { :coordinator } else { :teacher })
+}
+
+pub fn place(place: Place) -> Text {
+  if place.district is some(district) { "{place.name} ({district})" } else { place.name }
+}
