@@ -44,6 +44,10 @@ export mutation rename(_: Staff, edit db: State, id: Text, change: Edit<Place>) 
 export mutation delete(_: Staff, edit db: State, seen: Seen<ListedCommunity>) {
   id = seen.value.id
   seen.check_unchanged(listed(db, id, find(db, id)))
+  if db.tallies.count_under(id) > 0 {
+    fail calls.invalid("This community has tallies, so it can't be deleted until they're removed.")
+  }
+
   for key in db.postings.all().under(id).keys() { db.postings.remove(key) }
   db.communities.remove(id)
 }

@@ -1,9 +1,11 @@
 // What the server saves, and the rules that every change has to follow.
 import server/members
+import server/private_rows { Private }
 import server/saved_state
 import server/store
 import ../share/symbols { Symbol }
 import ./roles { Role }
+import ./sheet { Sheet }
 
 // A form shows the message that follows each `where`.
 pub type Name = Text
@@ -20,6 +22,10 @@ pub data Setting {
 
 pub data Community { name: Name, district: Name? }
 
+// Only src/access.stet can look inside `sheet`, whose owner is the community. `revision` goes up
+// with each correction.
+pub data Tally { reporter_id: Text, revision: Int = 1, sheet: Private<Sheet> }
+
 pub type State {
   pub names: store.Table<Text, Name> = store.Table(),             // by account id
   pub settings: store.Table<Text, Setting> = store.Table(),       // by id
@@ -27,6 +33,9 @@ pub type State {
 
   // Who teaches where, and since when. The key is the community's id and the teacher's.
   pub postings: store.Table<(Text, Text), Moment> = store.Table(),
+
+  // The key is the community's id and the tally's.
+  pub tallies: store.Table<(Text, Text), Tally> = store.Table(),
 }
 
 pub State is store.Tables
@@ -55,7 +64,7 @@ pub State is saved_state.Stored {
 
   // This runs after every change. If a rule is broken, nothing is saved.
   fn rules(before: State, after: State, edit tx: saved_state.Tx) {
-    State { names, settings, communities, postings } = after
+    State { names, settings, communities, postings, tallies } = after
     is_coordinator = tx.role >= Role.coordinator.rank()
 
     only_own_name = names.all_changes(before.names, (id, _, _) => id == tx.user_id)
@@ -77,5 +86,48 @@ pub State is saved_state.Stored {
       is_coordinator or same_communities,
     )
     proved require kept_communities
+
+    by_its_teachers =
+      tallies.all_changes(before.tallies, (key, _, _) => before.teaches(tx.user_id, key.0))
+    kept_by_its_teachers = tx.keeps_rule(
+      "only a community's teachers and the coordinators change its tallies",
+      is_coordinator or by_its_teachers,
+    )
+    proved require kept_by_its_teachers
+
+    by_reporter = tallies.all_old_rows(before.tallies, tally => tally.reporter_id == tx.user_id)
+    kept_by_reporter = tx.keeps_rule(
+      "only its reporter or a coordinator corrects or removes a tally",
+      is_coordinator or by_reporter,
+    )
+    proved require kept_by_reporter
+
+    true_reporter = tallies.all_changes(before.tallies, (_, old_tally, new_tally) => {
+      new_tally is none or new_tally?.reporter_id == (old_tally?.reporter_id else tx.user_id)
+    })
+
+    kept_true_reporter = tx.keeps_rule("a tally stays in its reporter's name", true_reporter)
+    proved require kept_true_reporter
+  }
+
+  // A new release also tests these on the rows that it starts with.
+  fn invariants(before: State, after: State, edit checks: saved_state.Checks) {
+    State { communities, tallies, .. } = after
+
+    in_its_community = tallies.all_changes(before.tallies, (key, _, tally) => {
+      tally is none or (tally?.sheet.owner == key.0 and communities.has(key.0))
+    })
+
+    kept_in_its_community =
+      checks.keeps_rule("a tally is filed under its own community", in_its_community)
+    proved require kept_in_its_community
+
+    none_stranded = communities.all_changes(before.communities, (id, _, community) => {
+      community is not none or tallies.count_under(id) == 0
+    })
+
+    kept_none_stranded =
+      checks.keeps_rule("a community that has tallies isn't deleted", none_stranded)
+    proved require kept_none_stranded
   }
 }

@@ -1,16 +1,25 @@
 // These tests break each rule on purpose. The mutations never do, so nothing else would notice if a
 // rule were weakened or removed.
+import ./sheet { Headcount, meals_sheet, per }
 
 const meals = Setting { name: "Meals", quechua_name: none, symbol: :meal, position: 0 }
 const village = Community { name: "A village", district: none }
 
-// Ana and Beto teach in Amaru, and nobody in Viacha.
+// Ana and Beto teach in Amaru, and nobody in Viacha. Ana has reported one tally.
 fn sample_state() -> State {
   var sample = State {}
   sample.settings.insert("meals", meals)
   for id in ["amaru", "viacha"] { sample.communities.insert(id, village) }
   for id in ["ana", "beto"] { sample.postings.insert(("amaru", id), Moment.epoch()) }
+  sample.tallies.insert(("amaru", "first"), tally("ana", "amaru"))
   sample
+}
+
+fn tally(reporter_id: Str, community_id: Str, children: Headcount = 1) -> Tally {
+  Tally {
+    reporter_id,
+    sheet: Private(community_id, meals_sheet(per(5, 5, 5), per(5, 3, children))),
+  }
 }
 
 // Whether the rules let this person make this edit. Carmen is the only coordinator.
@@ -45,4 +54,33 @@ test "only a coordinator changes the communities, or who teaches where" {
   expect is_allowed(user, db => db.communities.remove("viacha")) == may
   expect is_allowed(user, db => db.postings.put(("viacha", "ana"), Moment.epoch())) == may
   expect is_allowed(user, db => db.postings.remove(("amaru", "beto"))) == may
+}
+
+test "only a community's teachers and the coordinators change its tallies" {
+  user = each("ana", "beto", "carmen", "dora", "")
+  expect is_allowed(user, db => db.tallies.put(("amaru", "new"), tally(user, "amaru")))
+    == (user is "ana" | "beto" | "carmen")
+  expect is_allowed(user, db => db.tallies.put(("viacha", "new"), tally(user, "viacha")))
+    == (user == "carmen")
+}
+
+test "only its reporter or a coordinator corrects or removes a tally" {
+  user = each("ana", "beto", "carmen")
+  may = user != "beto"
+  expect is_allowed(user, db => db.tallies.put(("amaru", "first"), tally("ana", "amaru", 2))) == may
+  expect is_allowed(user, db => db.tallies.remove(("amaru", "first"))) == may
+}
+
+test "a tally stays in its reporter's name" {
+  (user, id) = (each("ana", "carmen"), each("first", "new"))
+  expect not is_allowed(user, db => db.tallies.put(("amaru", id), tally("beto", "amaru")))
+}
+
+test "a tally is filed under its own community" {
+  expect not is_allowed("ana", db => db.tallies.put(("amaru", "first"), tally("ana", "viacha")))
+  expect not is_allowed("carmen", db => db.tallies.put(("gone", "new"), tally("carmen", "gone")))
+}
+
+test "a community that has tallies isn't deleted" {
+  expect not is_allowed("carmen", db => db.communities.remove("amaru"))
 }
