@@ -3,8 +3,11 @@
 import calls
 import unicode
 import server/backend { User }
+import server/private_rows { Reader }
 import ./roles
-import ./state { Community, State }
+import ./roles { Role }
+import ./sheet { Sheet }
+import ./state { Community, State, Tally }
 
 pub fn is_coordinator(user: User) -> Bool { roles.with_rank(user.role) is :coordinator }
 
@@ -24,4 +27,49 @@ pub fn community(db: State, user: User, id: Str) -> Community {
 pub fn communities(db: State, user: User) -> List<(Text, Community)> {
   visible = db.communities.all().to_list().filter(((id, _)) => may_see(db, user, id))
   visible.sorted_by(((_, found)) => unicode.name_key(found.name))
+}
+
+// ## Tallies
+
+// A tally that's been opened for someone who may see it.
+pub data OpenTally { id: Text, reporter_id: Text, revision: Int, sheet: Sheet }
+
+// This is the only way to one community's tallies.
+pub fn tallies(db: State, user: User, community_id: Str) -> List<OpenTally> {
+  claim if succeeds {
+    user.role >= Role.coordinator.rank() or db.teaches(user.id, community_id)
+  }
+
+  _ = community(db, user, community_id)
+  open_tallies(db, private_rows.read_as(community_id))
+}
+
+fn open_tallies(db: State, reader: Reader) -> List<OpenTally> {
+  db.tallies.all().under(reader.owner).to_list().map(((key, saved)) => OpenTally {
+    id: key.1,
+    reporter_id: saved.reporter_id,
+    revision: saved.revision,
+    sheet: saved.sheet.read(reader) else panic("a tally is filed under its own community"),
+  })
+}
+
+pub fn may_change(user: User, reporter_id: Str) -> Bool {
+  is_coordinator(user) or reporter_id == user.id
+}
+
+pub fn tally(db: State, user: User, community_id: Str, id: Str) -> OpenTally {
+  tallies(db, user, community_id).first_where(found => found.id == id)
+    else fail calls.not_found("That tally has been removed.")
+}
+
+// Returns the row that's saved, if the user may correct or remove it.
+pub fn tally_to_change(db: State, user: User, community_id: Str, id: Str) -> Tally {
+  _ = community(db, user, community_id)
+  saved =
+    db.tallies.get((community_id, id)) else fail calls.not_found("That tally has been removed.")
+  if not may_change(user, saved.reporter_id) {
+    fail calls.forbidden("Only the teacher who reported a tally, or a coordinator, can change it.")
+  }
+
+  saved
 }

@@ -1,19 +1,32 @@
+import calls { Edit }
+import time
 import server/access_test { Customer }
-import server/scenarios { anonymous }
+import server/scenarios { TestClient, anonymous }
 import server/two_worlds
 import ./account { signed_in }
 import ./communities { add_community, teacher_in }
+import ./entry { Answer, Entry }
 import ./main { play }
 import ./people { invited }
 import ./setting_list { add_setting }
+import ./sheet { per }
+import ./survey { report }
+import ./tallies
 
 // This fails if a teacher can see or change what's another community's, or use what's only for
 // coordinators. It finds each export by itself.
 test "each route keeps communities apart" with scenarios {
   set_time_limit(5m)
-  access_test.run(play, set_up_community, [
+  access_test.run(play_with_a_setting, set_up_community, [
     :shared("/_calls/reset/*"), :shared("/_calls/setting_list/current"),
   ])
+}
+
+fn play_with_a_setting(scene: fn()) {
+  play(() => {
+    _ = add_setting(signed_in("carmen"), "Meals")
+    scene()
+  })
 }
 
 const only_for_coordinators: List<Text> = [
@@ -25,9 +38,10 @@ const only_for_coordinators: List<Text> = [
 // This is called for each of two communities, on one server.
 fn set_up_community(name: Str) -> Customer {
   carmen = signed_in("carmen")
-  _ = add_setting(carmen, "Meals of {name}")
+  meals = copy carmen.send(Server.setting_list.all())[0].id
   community = add_community(carmen, "Village of {name}")
   (teacher, _) = teacher_in(community, name)
+  report_and_correct(teacher, community, meals, name)
   (moved, moved_id) = teacher_in(community, "moved-{name}")
   (leaver, leaver_id) = invited("left-{name}", :coordinator)
   (signed_out, _) = invited("old-{name}")
@@ -42,6 +56,21 @@ fn set_up_community(name: Str) -> Customer {
       (leaver, carmen.new_call(Server.people.set_disabled(leaver_id, true))),
     ],
   }
+}
+
+// The access test learns from these calls what a tally looks like.
+fn report_and_correct(teacher: TestClient, community: Str, setting_id: Str, name: Str) {
+  entry = Entry {
+    group: "Families of {name}",
+    day: time.Date.parse("2027-02-20"),
+    asked: per(5, 6, 7),
+    answers: [Answer { setting_id, speakers: per(5, 3, 1) }],
+    were_willing: true,
+  }
+
+  id = report(teacher, community, entry)
+  saved = teacher.send(Server.tallies.one(community, id)).entry
+  _ = teacher.send(Server.tallies.correct(community, id, Edit.of(saved, saved)))
 }
 
 // This plays a scene twice, changing only a secret, and fails if any route then sends an outsider

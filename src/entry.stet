@@ -1,0 +1,98 @@
+// A tally as it's typed, and the checks that make it a sheet.
+import calls { CallError }
+import time
+import ../share/generations { Generation, PerGeneration }
+import ./setting_list
+import ./sheet { Headcount, Sheet, Speakers }
+import ./state { Name, State }
+
+pub data Answer { key setting_id: Text, speakers: Speakers }
+
+// A generation that wasn't asked is left blank.
+pub data Entry {
+  group: Name?,
+  day: time.Date?,
+  asked: PerGeneration<Headcount?>,
+  answers: List<Answer>,
+  were_willing: Bool,
+}
+
+// There's a row for each setting in use, and for any retired one that the sheet has answers in.
+pub fn Entry.new(db: State, saved: Sheet) -> Entry {
+  shown = setting_list.in_order(db).filter(it => not it.is_retired or saved.speakers.has(it.id))
+  Entry {
+    group: saved.group,
+    day: saved.day,
+    asked: PerGeneration(generation => blank_if_zero(saved.asked.among(generation))),
+    answers: shown.map(setting => Answer {
+      setting_id: setting.id,
+      speakers: saved.speakers.get(setting.id) else PerGeneration(_ => none),
+    }),
+    were_willing: saved.were_willing,
+  }
+}
+
+fn blank_if_zero(count: Headcount) -> Headcount? {
+  if count == 0 { none } else { count }
+}
+
+// Fails with a message at each field that's wrong.
+pub fn Entry.to_sheet(self, db: State, now: Moment) -> Sheet {
+  group = @group else fail calls.invalid("Say which families these are.", field: "group")
+  day = @day else fail calls.invalid("Say when you asked them.", field: "day")
+  if day > latest_date_anywhere(now) {
+    fail calls.invalid("That day hasn't come yet.", field: "day")
+  }
+
+  problems = @impossible_counts()
+  if not problems.is_empty() { fail calls.invalid_fields(problems) }
+
+  speakers = @speakers_by_setting(db)
+  if not @were_willing {
+    fail calls.invalid("Report only families who were willing to take part.", field: "were_willing")
+  }
+
+  asked: PerGeneration<Headcount> = PerGeneration(generation => @asked.among(generation) else 0)
+  Sheet { group, day, were_willing: @were_willing, asked, speakers }
+}
+
+// The server doesn't know a teacher's time zone, and none is more than 14 hours ahead of UTC.
+fn latest_date_anywhere(now: Moment) -> time.Date { time.date(now + 14h) }
+
+fn Entry.impossible_counts(self) -> List<CallError> {
+  var problems = List<CallError>()
+  for generation in Generation.all {
+    asked = @asked.among(generation) else 0
+    if asked == 0 and @answers.any(answer => answer.speakers.among(generation) is not none) {
+      problems.push(calls.invalid("Say how many you asked.", field: "asked.{generation.name}"))
+      continue
+    }
+
+    for row, answer in @answers {
+      if (answer.speakers.among(generation) else 0) <= asked { continue }
+      field = "answers[{row}].speakers.{generation.name}"
+      problems.push(calls.invalid(`You asked only {asked}.`, field).with_value("asked", "{asked}"))
+    }
+  }
+
+  problems
+}
+
+// Rows that are all blank are left out.
+fn Entry.speakers_by_setting(self, db: State) -> Map<Text, Speakers> {
+  var speakers = Map<Text, Speakers>()
+  for answer in @answers {
+    if Generation.all.all(generation => answer.speakers.among(generation) is none) { continue }
+    if not db.settings.has(answer.setting_id) or speakers.has(answer.setting_id) {
+      fail calls.invalid("This form doesn't match the list of settings. Reload the page.")
+    }
+
+    speakers[answer.setting_id] = answer.speakers
+  }
+
+  if speakers.size == 0 {
+    fail calls.invalid("Enter the answers for at least one setting.")
+  }
+
+  speakers
+}

@@ -1,0 +1,83 @@
+// Reporting a tally, correcting it and removing it.
+import calls { Edit, Seen }
+import time
+import server/backend { Now, Tx, User }
+import server/private_rows { Private }
+import ../share/generations { PerGeneration }
+import ./access
+import ./account
+import ./entry { Entry }
+import ./sheet { Headcount }
+import ./state { State, Tally }
+
+// Which tally someone chose to remove, as it was when they saw it.
+pub data Version { community_id: Text, id: Text, revision: Int }
+
+pub data ListedTally {
+  version: Version,
+  group: Text,
+  day: time.Date,
+  asked: PerGeneration<Headcount>,
+  reporter: Text,
+}
+
+pub data ShownTally { version: Version, entry: Entry, reporter: Text, may_change: Bool }
+
+// The latest day comes first.
+export query list(user: User, db: State, community_id: Text) -> List<ListedTally> {
+  latest_first = access.tallies(db, user, community_id).sorted_by(it => it.sheet.day).reversed()
+  latest_first.map(tally => ListedTally {
+    version: Version { community_id, id: tally.id, revision: tally.revision },
+    group: tally.sheet.group,
+    day: tally.sheet.day,
+    asked: tally.sheet.asked,
+    reporter: account.name_of(db, tally.reporter_id),
+  })
+}
+
+export query one(user: User, db: State, community_id: Text, id: Text) -> ShownTally {
+  tally = access.tally(db, user, community_id, id)
+  ShownTally {
+    version: Version { community_id, id, revision: tally.revision },
+    entry: Entry(db, tally.sheet),
+    reporter: account.name_of(db, tally.reporter_id),
+    may_change: access.may_change(user, tally.reporter_id),
+  }
+}
+
+export mutation add(
+  user: User,
+  edit db: State,
+  edit tx: Tx,
+  community_id: Text,
+  entry: Entry,
+) -> Text {
+  _ = access.community(db, user, community_id)
+  sheet = Private(community_id, entry.to_sheet(db, tx.now))
+  id = tx.new_id()
+  db.tallies.insert((community_id, id), Tally { reporter_id: user.id, sheet })
+  id
+}
+
+export mutation correct(
+  user: User,
+  now: Now,
+  edit db: State,
+  community_id: Text,
+  id: Text,
+  change: Edit<Entry>,
+) -> Entry {
+  saved = access.tally_to_change(db, user, community_id, id)
+  was = Entry(db, access.tally(db, user, community_id, id).sheet)
+  corrected = change.over(was).to_sheet(db, now)
+  sheet = Private(community_id, copy corrected)
+  db.tallies.put((community_id, id), Tally { ..saved, revision: saved.revision + 1, sheet })
+  Entry(db, corrected)
+}
+
+export mutation remove(user: User, edit db: State, seen: Seen<Version>) {
+  Version { community_id, id, .. } = seen.value
+  saved = access.tally_to_change(db, user, community_id, id)
+  seen.check_unchanged(Version { community_id, id, revision: saved.revision })
+  db.tallies.remove((community_id, id))
+}
