@@ -74,3 +74,10 @@ svg.logo { width: 1.9rem; height: 1.9rem; flex: none; padding: 0; background: no
 
 .person { display: flex; align-items: center; gap: 0.7rem }
 .person small { display: block }
+
+.back { display: inline-flex; align-items: center; gap: 0.35rem; width: fit-content; text-decoration: none }
+.with-aside { display: grid; grid-template-columns: minmax(0, 1fr) 19rem; align-items: start; gap: 2rem }
+
+@media (max-width: 62rem) {
+  .with-aside { grid-template-columns: minmax(0, 1fr) }
+}

@@ -64,7 +64,12 @@ fn Entry.impossible_counts(self) -> List<CallError> {
   for generation in Generation.all {
     asked = @asked.among(generation) else 0
     if asked == 0 and @answers.any(answer => answer.speakers.among(generation) is not none) {
-      problems.push(calls.invalid("Say how many you asked.", field: "asked.{generation.name}"))
+      problems.push(
+        calls.invalid(
+          "Say how many you asked, or clear this column.",
+          field: "asked.{generation.name}",
+        )
+      )
       continue
     }
 

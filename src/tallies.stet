@@ -1,5 +1,6 @@
 // Reporting a tally, correcting it and removing it.
 import calls { Edit, Seen }
+import fields
 import time
 import server/backend { Now, Tx, User }
 import server/private_rows { Private }
@@ -7,6 +8,7 @@ import ../share/generations { PerGeneration }
 import ./access
 import ./account
 import ./entry { Entry }
+import ./setting_list { ListedSetting }
 import ./sheet { Headcount }
 import ./state { State, Tally }
 
@@ -21,7 +23,15 @@ pub data ListedTally {
   reporter: Text,
 }
 
-pub data ShownTally { version: Version, entry: Entry, reporter: Text, may_change: Bool }
+pub ListedTally is fields.Fields
+
+pub data ShownTally {
+  version: Version,
+  entry: Entry,
+  settings: List<ListedSetting>,
+  reporter: Text,
+  may_change: Bool,
+}
 
 // The latest day comes first.
 export query list(user: User, db: State, community_id: Text) -> List<ListedTally> {
@@ -40,6 +50,7 @@ export query one(user: User, db: State, community_id: Text, id: Text) -> ShownTa
   ShownTally {
     version: Version { community_id, id, revision: tally.revision },
     entry: Entry(db, tally.sheet),
+    settings: setting_list.in_order(db),
     reporter: account.name_of(db, tally.reporter_id),
     may_change: access.may_change(user, tally.reporter_id),
   }

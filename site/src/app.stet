@@ -9,8 +9,9 @@ import ./layout { Layout, Logo }
 import ./people_screen
 import ./reset_screens
 import ./settings_screen
-import ./slopes_screen
 import ./sign_in { SignInForm, Welcome }
+import ./slopes_screen
+import ./tally_screens
 
 // A school's computer is often shared, so an unsent tally doesn't stay on it after a sign-out.
 const config = site.Config { erase_unsent_at_sign_out: true }

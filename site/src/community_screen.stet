@@ -10,6 +10,9 @@ import ../../src/communities { ListedCommunity }
 import ./community_form { RenameCommunityDialog }
 import ./community_teachers { Teachers }
 import ./layout { Shell }
+import ./tally_list { TallyList }
+import ./words
+import ../../src/tallies
 
 table Say                    | text: Literal? {
   who_sees                   | `Only its teachers and the coordinators see this page.`
@@ -24,6 +27,7 @@ Say is translated
 view CommunityScreen(id: Text) at "/communities/{id}" in Shell {
   live me = await Server.account.me()
   live community = await Server.communities.one(id)
+  live tallies = await Server.tallies.list(id)
   live is_coordinator = @me.role is :coordinator
 
   <title>{@community.place.name}</title>
@@ -35,9 +39,15 @@ view CommunityScreen(id: Text) at "/communities/{id}" in Shell {
         {say(:who_sees)}
       </p>
     </hgroup>
+    <a class="button primary" href="/communities/{id}/report">
+      <Icon name={icons.plus}/>{words.say(:report)}
+    </a>
     if @is_coordinator { <CommunityMenu community={@community}/> }
   </header>
-  <Teachers community={@community} may_change={@is_coordinator}/>
+  <div class="with-aside">
+    <div class="stack"><TallyList tallies={@tallies}/></div>
+    <Teachers community={@community} may_change={@is_coordinator}/>
+  </div>
 }
 
 view CommunityMenu(community: ListedCommunity) {

@@ -1,4 +1,5 @@
 // What goes around the screens.
+import drafts
 import icons { Icon }
 import messages
 import router
@@ -63,7 +64,10 @@ pub view Shell(children: view()) in Layout {
         </button>
       </div>
     </header>
-    <main class="flow">children()</main>
+    <main class="flow">
+      children()
+      <drafts.UnsavedDrafts/>
+    </main>
   </div>
 }
 
@@ -90,11 +94,8 @@ pub view Logo() {
 // the div.
 pub view Field(label: Str, hint: Str = "", ...input) {
   <div>
-    <label>
-      {label}
-      <input .../>
-      if not hint.is_empty() { <small>{hint}</small> }
-    </label>
+    <label>{label} <input .../></label>
+    if not hint.is_empty() { <small class="muted">{hint}</small> }
   </div>
 }
 
@@ -103,4 +104,8 @@ pub view FormButtons(on.cancel) {
     <button type="button" on.click={on.cancel()}>{words.say(:cancel)}</button>
     <button class="primary">{words.say(:save)}</button>
   </footer>
+}
+
+pub view BackLink(href: Href, label: Str) {
+  <a class="back" href={href}><Icon name={icons.arrow_left}/>{label}</a>
 }

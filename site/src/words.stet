@@ -2,6 +2,7 @@
 // so that all of them can be translated.
 
 import messages
+import ../../share/generations { Generation }
 import ../../src/communities { Place }
 import ../../src/roles { Role }
 
@@ -14,6 +15,11 @@ pub table Say        | text: Literal? {
   community          | `Community`
   communities        | `Communities`
   teachers           | `Teachers`
+  grandparents       | `Grandparents`
+  parents            | `Parents`
+  children           | `Children`
+  tallies            | `Tallies`
+  report             | `Report a tally`
   role               | `Role`
   teacher            | `Teacher`
   coordinator        | `Coordinator`
@@ -28,4 +34,12 @@ pub fn role(role: Role) -> Text {
 
 pub fn place(place: Place) -> Text {
   if place.district is some(district) { "{place.name} ({district})" } else { place.name }
+}
+
+pub fn generation(generation: Generation) -> Text {
+  match generation {
+    :grandparents => say(:grandparents)
+    :parents => say(:parents)
+    :children => say(:children)
+  }
 }

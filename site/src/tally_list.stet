@@ -1,0 +1,49 @@
+// A community's tallies.
+import locale
+import messages
+import extra/data_table
+import ../../src/tallies { ListedTally }
+import ./words
+
+table Say  | text: Literal? {
+  none_yet | `No tallies have been reported here yet.`
+  group    | `Families`
+  day      | `Asked on`
+  reporter | `Reported by`
+}
+
+Say is translated
+
+pub view TallyList(tallies: List<ListedTally>) {
+  live columns = [
+    data_table.column("group", say(:group), cell_class: "wrap"),
+    data_table.column("day", say(:day)),
+    data_table.column("asked.grandparents", words.generation(:grandparents)),
+    data_table.column("asked.parents", words.generation(:parents)),
+    data_table.column("asked.children", words.generation(:children)),
+    data_table.column("reporter", say(:reporter), cell_class: "wrap"),
+  ]
+  live table = data_table.table(tallies, tally => tally.version.id, @columns, is_paged: false)
+
+  <h2>{words.say(:tallies)}</h2>
+  if tallies.is_empty() {
+    <p class="empty">{say(:none_yet)}</p>
+  } else {
+    <data_table.Table table={@table} label={words.say(:tallies)}>
+      view cell(tally, field) {
+        if field == "group" {
+          <a
+            class="row-link"
+            href="/communities/{tally.version.community_id}/tallies/{tally.version.id}"
+          >
+            {tally.group}
+          </a>
+        } else if field == "day" {
+          "{locale.date(tally.day)}"
+        } else {
+          "{@table.cell_text(tally, field)}"
+        }
+      }
+    </data_table.Table>
+  }
+}

@@ -1,0 +1,161 @@
+// Reporting a tally, and reading or correcting one.
+import calls
+import drafts
+import editing { Draft }
+import icons { Icon }
+import locale
+import messages
+import router
+import time
+import widgets/dialog
+import widgets/toasts
+import ../../share/generations { PerGeneration }
+import ../../src/communities { ListedCommunity }
+import ../../src/entry { Answer, Entry }
+import ../../src/setting_list { ListedSetting }
+import ../../src/tallies { ShownTally }
+import ./layout { BackLink, Shell }
+import ./tally_fields { TallyFields }
+import ./words
+
+table Say                 | text: Literal? {
+  count_once              | `Count each person once. You can report one generation now, and the others in another tally.`
+  no_settings             | `There's nothing to ask about yet. The coordinator has to list the settings first.`
+  save                    | `Save the tally`
+  saved                   | `The tally has been saved.`
+  reported_by(name: Text) | `Reported by {name}.`
+  read_only               | `Only they or a coordinator can change it.`
+  remove                  | `Remove`
+  confirm_remove          | `Remove this tally?`
+  remove_detail           | `Its answers will leave every slope. This can't be undone.`
+}
+
+Say is translated
+
+view NewTallyScreen(community_id: Text) at "/communities/{community_id}/report" in Shell {
+  live community = await Server.communities.one(community_id)
+  live settings = await Server.setting_list.current()
+
+  <title>{words.say(:report)}</title>
+  <div class="tally stack">
+    <BackLink href="/communities/{community_id}" label={@community.place.name}/>
+    <hgroup><h1>{words.say(:report)}</h1><p>{say(:count_once)}</p></hgroup>
+    if @settings.is_empty() {
+      <p class="empty">{say(:no_settings)}</p>
+    } else {
+      <NewTallyForm community_id={community_id} settings={@settings}/>
+    }
+  </div>
+}
+
+view NewTallyForm(community_id: Str, settings: List<ListedSetting>) {
+  var today = locale.local_date(Clock.now())
+  var draft = Draft.of(blank_entry(settings, @today))
+
+  <form
+    edits={edit @draft}
+    key={community_id}
+    on.submit={
+      _ = await Server.tallies.add(community_id, form)
+      form.reset()
+      toasts.show(say(:saved), kind: :success)
+      router.push("/communities/{community_id}")
+    }
+  >
+    <drafts.Autosave name="new tally"/>
+    <TallyFields entry={edit @draft} settings={settings}/>
+    <footer>
+      <button
+        type="button"
+        on.click={
+          form.reset()
+          router.push("/communities/{community_id}")
+        }
+      >
+        {words.say(:cancel)}
+      </button>
+      <button class="primary">{say(:save)}</button>
+    </footer>
+  </form>
+}
+
+fn blank_entry(settings: [ListedSetting], day: time.Date?) -> Entry {
+  answers =
+    settings.map(setting => Answer { setting_id: setting.id, speakers: PerGeneration(_ => none) })
+  Entry { group: none, day, asked: PerGeneration(_ => none), answers, were_willing: false }
+}
+
+view TallyScreen(
+  community_id: Text,
+  id: Text,
+) at "/communities/{community_id}/tallies/{id}" in Shell {
+  live community = await Server.communities.one(community_id)
+  live tally = await Server.tallies.one(community_id, id)
+  live title = @tally.entry.group else ""
+
+  <title>{@title}</title>
+  <div class="tally stack">
+    <BackLink href="/communities/{community_id}" label={@community.place.name}/>
+    <hgroup>
+      <h1>{@title}</h1>
+      <p>
+        {say(:reported_by(@tally.reporter))}
+        if not @tally.may_change { " {say(:read_only)}" }
+      </p>
+    </hgroup>
+    <CorrectionForm tally={@tally}/>
+  </div>
+}
+
+view CorrectionForm(tally: ShownTally) {
+  live version = tally.version
+  live decision = calls.deciding_on(@version)
+  var draft = Draft.of(tally.entry)
+
+  fn leave() { router.push("/communities/{@version.community_id}") }
+
+  action remove() {
+    skip if running
+
+    if await dialog.confirm(
+      say(:confirm_remove),
+      detail: say(:remove_detail),
+      accept: say(:remove),
+      is_destructive: true,
+    ) {
+      await Server.tallies.remove(@decision.seen)
+      leave()
+    }
+  }
+
+  <form
+    edits={edit @draft}
+    key={@version.id}
+    on.submit={
+      await Server.tallies.correct(@version.community_id, @version.id, form)
+      toasts.show(say(:saved), kind: :success)
+      leave()
+    }
+  >
+    <fieldset class="stack" disabled={not tally.may_change}>
+      <TallyFields entry={edit @draft} settings={tally.settings}/>
+    </fieldset>
+    if tally.may_change {
+      <footer>
+        <button type="button" class="ghost remove" on.click={remove()}>
+          <Icon name={icons.trash_2}/>{say(:remove)}
+        </button>
+        <button
+          type="button"
+          on.click={
+            form.reset()
+            leave()
+          }
+        >
+          {words.say(:cancel)}
+        </button>
+        <button class="primary">{say(:save)}</button>
+      </footer>
+    }
+  </form>
+}

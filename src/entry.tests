@@ -1,0 +1,142 @@
+// Scenes of the tally's form.
+import test_tabs { BrowserTab, css }
+import server/scenarios { becomes_true, wait }
+import ./communities { teacher_in }
+import ./main { play }
+import ./setting_list { add_setting }
+import ./sheet { per }
+import ./survey { Survey, blank, report, start_survey }
+import ./tallies
+
+with scenarios, test_tabs
+
+const willing = "Every family in this tally was willing to take part."
+
+fn type_row(tab: BrowserTab, row: Str, grandparents: Str, parents: Str, children: Str) {
+  tab.type("{row}: Grandparents", grandparents)
+  tab.type("{row}: Parents", parents)
+  tab.type("{row}: Children", children)
+}
+
+fn filled_form(survey: Survey) -> BrowserTab {
+  tab = survey.ana.open_tab("/communities/{survey.amaru}")
+  tab.click("Report a tally")
+  tab.type("Which families", "Grade 3")
+  tab.type("When you asked", "2027-02-20")
+  type_row(tab, "Asked", "5", "6", "7")
+  type_row(tab, "Meals", "5", "3", "0")
+  tab.click(willing)
+  tab
+}
+
+fn saved_entries(survey: Survey) -> List<Entry> {
+  survey.ana.send(Server.tallies.list(survey.amaru)).map(listed => {
+    survey.ana.send(Server.tallies.one(survey.amaru, listed.version.id)).entry
+  })
+}
+
+test "a teacher reports a tally, corrects it and removes it" {
+  play(() => {
+    survey = start_survey()
+    tab = filled_form(survey)
+    tab.click("Save the tally")
+    expect tab.texts(css("tr", showing: "Grade 3")) == ["Grade 3 Feb 20, 2027 5 6 7 ana"]
+
+    tab.click("Grade 3")
+    expect tab.value("Meals: Children") == "0" and tab.value("Market: Children") == ""
+    type_row(tab, "Market", "4", "", "1")
+    tab.click("Save the tally")
+    expect saved_entries(survey) == [survey.entry(per(5, 6, 7), per(5, 3, 0), per(4, none, 1))]
+
+    tab.click("Grade 3")
+    tab.click("Remove")
+    tab.click(css("dialog button", text: "Remove"))
+    expect tab.is_visible("No tallies have been reported here yet.")
+  })
+}
+
+test "a mistake is explained at its box, and what was typed stays" {
+  play(() => {
+    survey = start_survey()
+    tab = filled_form(survey)
+    tab.type("Market: Parents", "9")
+    tab.click("Save the tally")
+    expect tab.is_visible("You asked only 6.") and tab.is_focused("Market: Parents")
+    tab.type("Market: Parents", "-1")
+    tab.click("Save the tally")
+    expect tab.is_visible("Enter a whole number from 0 to 9,999.")
+    tab.type("Market: Parents", "2")
+    tab.click(willing)
+    tab.click("Save the tally")
+    expect tab.is_visible("Report only families who were willing to take part.")
+    expect tab.value("Meals: Parents") == "3" and saved_entries(survey).is_empty()
+  })
+}
+
+test "a tally is saved once, whatever the network does" {
+  play(() => {
+    survey = start_survey()
+    tab = filled_form(survey)
+    tab.set_network(each(:lost_request(1), :lost_reply(1), :repeat(5s)))
+    tab.click("Save the tally")
+    wait(45s)
+    expect saved_entries(survey).size == 1
+  })
+}
+
+test "a half-typed tally lasts through a reload, and a change to the settings" {
+  play(() => {
+    survey = start_survey()
+    tab = filled_form(survey)
+    tab.reload()
+    survey.carmen.send(Server.setting_list.move(survey.meals, none))
+    phone = add_setting(survey.carmen, "Phone")
+    expect becomes_true(15s, () => tab.is_visible("Phone: Parents"))
+    tab.type("Phone: Parents", "2")
+    tab.click("Save the tally")
+    expect saved_entries(survey)[0].answers == [
+      Answer { setting_id: survey.market, speakers: blank },
+      Answer { setting_id: survey.meals, speakers: per(5, 3, 0) },
+      Answer { setting_id: phone, speakers: per(none, 2, none) },
+    ]
+  })
+}
+
+test "a correction keeps the answers in a retired setting" {
+  play(() => {
+    survey = start_survey()
+    id = report(survey.ana, survey.amaru, survey.entry(per(5, 6, 7), per(5, 3, 0), per(4, 4, 4)))
+    survey.carmen.send(Server.setting_list.set_retired(survey.market, true))
+    tab = survey.ana.open_tab("/communities/{survey.amaru}/tallies/{id}")
+    expect tab.is_visible("Retired")
+    tab.type("Meals: Children", "1")
+    tab.click("Save the tally")
+    expect saved_entries(survey) == [survey.entry(per(5, 6, 7), per(5, 3, 1), per(4, 4, 4))]
+  })
+}
+
+test "two people's corrections to different boxes are both kept" {
+  play(() => {
+    survey = start_survey()
+    id = report(survey.ana, survey.amaru, survey.entry(per(5, 6, 7), per(5, 3, 0)))
+    address = "/communities/{survey.amaru}/tallies/{id}"
+    (anas, carmens) = (survey.ana.open_tab(address), survey.carmen.open_tab(address))
+    anas.type("Meals: Children", "1")
+    carmens.type("Meals: Parents", "4")
+    carmens.click("Save the tally")
+    anas.click("Save the tally")
+    expect anas.address() == address and anas.value("Meals: Parents") == "4"
+    anas.click("Save the tally")
+    expect saved_entries(survey) == [survey.entry(per(5, 6, 7), per(5, 4, 1))]
+  })
+}
+
+test "a colleague's tally can be read, and not changed" {
+  play(() => {
+    survey = start_survey()
+    id = report(survey.ana, survey.amaru, survey.entry(per(5, 6, 7), per(5, 3, 0)))
+    tab = teacher_in(survey.amaru, "beto").0.open_tab("/communities/{survey.amaru}/tallies/{id}")
+    expect tab.value("Meals: Parents") == "3" and tab.is_disabled("Meals: Parents")
+    expect not tab.is_visible("Save the tally") and not tab.is_visible("Remove")
+  })
+}
