@@ -68,7 +68,7 @@ svg.logo { width: 1.9rem; height: 1.9rem; flex: none; padding: 0; background: no
 .setting-name b { font-weight: 600 }
 .symbol {
   display: grid; place-items: center; flex: none; width: 2.3rem; height: 2.3rem; border-radius: 50%;
-  color: var(--primary-text); background: var(--selected);
+  color: light-dark(#7a4a06, #f3c877); background: color-mix(in srgb, var(--qolle) 20%, transparent);
 }
 .symbol svg { width: 55%; height: 55% }
 
