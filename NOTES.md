@@ -26,3 +26,6 @@ The figures:
 ## Other rules
 - A community's figures are the sum of its tallies, so different teachers may ask different generations.
 - Shares are rounded to the nearest whole percent, except that 0% means nobody and 100% means everybody. Drops and rankings use the rounded shares, and a tie names every setting in it.
+- A slope is marked as resting on few answers while any generation in it has fewer than 20.
+- A tally can't be dated in the future, and needs at least one answer.
+- Two settings can't share a name, and two communities can only if their districts differ.

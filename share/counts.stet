@@ -69,3 +69,10 @@ pub proof fn a_missing_generation_changes_nothing(all: [Counts], at: Size) {
   require at < all.size and any generation: Generation { all[at].among(generation).asked == 0 }
   claim pool(all) == pool(all[..at] + all[at + 1..])
 }
+
+// Below this many people in a generation, one answer moves its share by over five points.
+const enough_people = 20
+
+pub fn has_few_answers(counts: Counts) -> Bool {
+  Generation.all.any(generation => counts.among(generation).asked < enough_people)
+}

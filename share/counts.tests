@@ -33,3 +33,5 @@ test "a community is left out until each generation has answered, even if only w
 
 expect pool([]) == counted((0, 0), (0, 0), (0, 0))
 expect missing_generations(counted((1, 1), (0, 0), (0, 0))) == [:parents, :children]
+expect not has_few_answers(counted((0, 20), (0, 20), (0, 20)))
+expect has_few_answers(counted((20, 20), (19, 19), (20, 20)))

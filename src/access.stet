@@ -4,6 +4,7 @@ import calls
 import unicode
 import server/backend { User }
 import server/private_rows { Reader }
+import ./pooling { Contribution, Pooled }
 import ./roles
 import ./roles { Role }
 import ./sheet { Sheet }
@@ -72,4 +73,24 @@ pub fn tally_to_change(db: State, user: User, community_id: Str, id: Str) -> Tal
   }
 
   saved
+}
+
+// ## Pooled figures
+
+// Each of these settings' pooled slopes, as this user may see it. This reads every community's
+// tallies, so nothing but `pooled_for`'s answers may leave it.
+pub fn pooled(db: State, user: User, setting_ids: [Text]) -> List<Pooled?> {
+  everywhere = db.communities.all().keys().map(id => {
+    sheets = open_tallies(db, private_rows.read_as(id)).map(found => found.sheet)
+    (sheets, db.teaches(user.id, id))
+  })
+
+  setting_ids.map(setting_id => {
+    contributions = everywhere.map(((sheets, is_own)) => Contribution {
+      counts: sheet.add_up(sheets, setting_id),
+      is_own,
+    })
+
+    pooling.pooled_for(roles.with_rank(user.role), contributions)
+  })
 }

@@ -4,6 +4,7 @@ import server/http
 import ./account
 import ./account_mail
 import ./communities
+import ./figures
 import ./people
 import ./reset
 import ./setting_list
@@ -20,6 +21,7 @@ pub fn config() -> http.Config {
 pub fn add(edit router: backend.Router) {
   account.add_routes(edit router)
   communities.add_routes(edit router)
+  figures.add_routes(edit router)
   people.add_routes(edit router)
   reset.add_routes(edit router)
   setting_list.add_routes(edit router)

@@ -6,7 +6,8 @@ import ./account { signed_in }
 import ./communities { add_community, teacher_in }
 import ./entry { Answer, Entry }
 import ./setting_list { add_setting }
-import ./sheet { Headcount, Speakers }
+import ./sheet { Headcount, Speakers, per }
+import ./state { Name }
 import ./tallies
 
 // Carmen is the coordinator, and Ana teaches in Amaru. The rest are ids.
@@ -49,4 +50,44 @@ pub fn Survey.entry(
 
 pub fn report(reporter: TestClient, community_id: Str, entry: Entry) -> Text {
   reporter.send(Server.tallies.add(community_id, entry))
+}
+
+// Has Carmen add a community, and report a tally for it.
+pub fn Survey.add_reporting(self, name: Name, entry: Entry) -> Text {
+  id = add_community(@carmen, name)
+  _ = report(@carmen, id, entry)
+  id
+}
+
+// A survey in which a likely slip in pooling gives a different figure. Each cell is speakers/asked.
+//
+//               Meals                    Market
+//   Amaru       10/10   8/10   6/10      8/10   5/10   1/10    in two tallies
+//   Huilloc     27/30  36/50  24/60      24/30  40/50  12/60
+//   Viacha       8/10  16/20  10/30      8/10   15/20  blank
+//   Paru Paru    0/50   0/50  not asked
+//
+//   Pooled      45/50  60/80  40/100     32/40  45/60  13/70
+//                90%    75%    40%        80%    75%    19%
+pub fn full_survey() -> Survey {
+  survey = start_survey()
+  elders = survey.entry(per(10, 4, none), per(10, 4, none), per(8, 3, none))
+  pupils = survey.entry(per(none, 6, 10), per(none, 4, 6), per(none, 2, 1))
+  _ = report(survey.ana, survey.amaru, Entry {
+    ..elders,
+    group: "Elders",
+    day: time.Date.parse("2027-02-25"),
+  })
+
+  _ = report(survey.ana, survey.amaru, pupils)
+  _ = survey.add_reporting(
+    "Huilloc",
+    survey.entry(per(30, 50, 60), per(27, 36, 24), per(24, 40, 12)),
+  )
+  _ = survey.add_reporting(
+    "Viacha",
+    survey.entry(per(10, 20, 30), per(8, 16, 10), per(8, 15, none)),
+  )
+  _ = survey.add_reporting("Paru Paru", survey.entry(per(50, 50, none), per(0, 0, none)))
+  survey
 }

@@ -1,0 +1,37 @@
+// The figures that the slopes are drawn from. They're worked out from the tallies at each call, so
+// there's no saved total to go stale.
+import server/backend { User }
+import ../share/counts { Counts }
+import ./access
+import ./pooling { Pooled }
+import ./setting_list { SettingLabel }
+import ./sheet { Sheet }
+import ./state { State }
+
+pub data PooledSetting { key id: Text, label: SettingLabel, pooled: Pooled? }
+pub data SettingCounts { key id: Text, label: SettingLabel, counts: Counts }
+
+// Every setting that's in use, in the coordinator's order.
+export query pooled(user: User, db: State) -> List<PooledSetting> {
+  in_use = setting_list.in_use(db)
+  shown = access.pooled(db, user, in_use.map(setting => setting.id))
+  List.filled_by(in_use.size, i => PooledSetting {
+    id: in_use[i].id,
+    label: in_use[i].label,
+    pooled: shown[i],
+  })
+}
+
+// One community's own figures, in the same settings.
+export query of_community(user: User, db: State, id: Text) -> List<SettingCounts> {
+  sheets = sheets_of(db, user, id)
+  setting_list.in_use(db).map(setting => SettingCounts {
+    id: setting.id,
+    label: setting.label,
+    counts: sheet.add_up(sheets, setting.id),
+  })
+}
+
+fn sheets_of(db: State, user: User, community_id: Str) -> List<Sheet> {
+  access.tallies(db, user, community_id).map(tally => tally.sheet)
+}

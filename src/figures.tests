@@ -1,0 +1,127 @@
+import calls { Seen }
+import tasks
+import server/scenarios { Reply, TestClient, anonymous }
+import server/two_worlds
+import ../share/counts { counted }
+import ../share/slopes { slope }
+import ./communities { add_community, teacher_in }
+import ./main { play }
+import ./people { invited }
+import ./sheet { per }
+import ./survey { Survey, full_survey, report, start_survey }
+import ./tallies
+
+with scenarios
+
+fn pools(client: TestClient) -> List<Pooled?> {
+  client.send(Server.figures.pooled()).map(setting => setting.pooled)
+}
+
+test "a coordinator gets summed counts, from the communities that have all three generations" {
+  play(() => {
+    [some(meals), some(market)] = pools(full_survey().carmen) else panic("a slope is missing")
+    expect meals.counts == counted((45, 50), (60, 80), (40, 100)) and meals.communities == 3
+    expect market.counts == counted((32, 40), (45, 60), (13, 70)) and market.communities == 2
+    expect meals.slope == slope(90, 75, 40) and market.slope == slope(80, 75, 19)
+  })
+}
+
+test "a teacher gets no counts, and no slope that only one other community is in" {
+  play(() => {
+    survey = full_survey()
+    meals = Pooled {
+      slope: slope(90, 75, 40),
+      communities: 3,
+      has_few_answers: false,
+      counts: none,
+    }
+
+    expect pools(survey.ana) == [some(meals), none]
+
+    // To someone who teaches in neither, both of the market's communities are other ones.
+    (dora, dora_id) = invited("dora")
+    expect pools(dora).map(it => it?.communities) == [some(3), some(2)]
+
+    for community in survey.carmen.send(Server.communities.list()) {
+      if community.place.name is "Huilloc" | "Viacha" {
+        survey.carmen.send(Server.communities.add_teacher(community.id, dora_id))
+      }
+    }
+
+    expect pools(dora).all(it => it is none)
+  })
+}
+
+test "a community leaves a slope when the tally with its children is removed" {
+  play(() => {
+    survey = full_survey()
+    pupils = copy survey.ana.send(Server.tallies.list(survey.amaru))[1].version
+    survey.ana.send(Server.tallies.remove(Seen.of(pupils)))
+    expect pools(survey.carmen)[0]?.counts == counted((35, 40), (52, 70), (34, 90))
+    own = survey.ana.send(Server.figures.of_community(survey.amaru))
+    expect own[0].counts == counted((10, 10), (4, 4), (0, 0))
+  })
+}
+
+test "a retired setting has no slope, and has its old one when it's brought back" {
+  play(() => {
+    survey = full_survey()
+    at_first = pools(survey.carmen)
+    survey.carmen.send(Server.setting_list.set_retired(survey.meals, true))
+    expect pools(survey.carmen) == at_first[1..]
+    survey.carmen.send(Server.setting_list.set_retired(survey.meals, false))
+    expect pools(survey.carmen) == at_first
+  })
+}
+
+test "tallies that several teachers send at once are all counted" {
+  play(() => {
+    survey = start_survey()
+    teachers = ["beto", "dora", "eli"].map(name => teacher_in(survey.amaru, name).0)
+    entry = survey.entry(per(5, 6, 7), per(5, 3, 1))
+    _ = tasks.map_index(teachers.size, i => report(teachers[i], survey.amaru, entry))
+    expect pools(survey.carmen)[0]?.counts == counted((15, 15), (9, 18), (3, 21))
+  })
+}
+
+// The scene is played twice, with different figures for Viacha. Ana then calls every export, and
+// the test fails if any reply to her differs.
+test "a teacher learns nothing of the only other community that's in a slope" {
+  set_time_limit(5m)
+  two_worlds.run(play, worlds => {
+    survey = start_survey()
+    _ = report(survey.ana, survey.amaru, survey.entry(per(5, 6, 7), per(5, 3, 1)))
+    _ = survey.add_reporting("Paru Paru", survey.entry(per(9, 9, none), per(9, 9, none)))
+    viacha = add_community(survey.carmen, "Viacha")
+    (many, few) =
+      (survey.entry(per(40, 40, 40), per(40, 39, 38)), survey.entry(per(3, 3, 3), per(2, 1, 0)))
+    _ = worlds.secretly_either(
+      owner: survey.carmen,
+      outsiders: [survey.ana, anonymous()],
+      () => survey.carmen.post_call(Server.tallies.add(viacha, many)),
+      () => survey.carmen.post_call(Server.tallies.add(viacha, few)),
+    )
+  })
+}
+
+// Huilloc's and Viacha's figures trade places, which leaves their sums the same.
+test "a teacher can't tell which community in a slope gave which figures" {
+  set_time_limit(5m)
+  two_worlds.run(play, worlds => {
+    survey = start_survey()
+    (huilloc, viacha) =
+      (add_community(survey.carmen, "Huilloc"), add_community(survey.carmen, "Viacha"))
+    _ = worlds.secretly_either(
+      owner: survey.carmen,
+      outsiders: [survey.ana],
+      () => report_strong_and_weak(survey, huilloc, viacha),
+      () => report_strong_and_weak(survey, viacha, huilloc),
+    )
+    expect pools(survey.ana)[0] is not none
+  })
+}
+
+fn report_strong_and_weak(survey: Survey, strong: Str, weak: Str) -> Reply {
+  _ = report(survey.carmen, strong, survey.entry(per(40, 40, 40), per(40, 39, 38)))
+  survey.carmen.post_call(Server.tallies.add(weak, survey.entry(per(3, 3, 3), per(2, 1, 0))))
+}

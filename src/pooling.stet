@@ -1,0 +1,36 @@
+// What a person is shown of a setting's pooled figures.
+import ../share/counts { Counts, is_complete }
+import ../share/slopes { Slope }
+import ./roles { Role }
+
+// One community's counts in a setting. `is_own` says whether the person who's asking teaches there.
+pub data Contribution { counts: Counts, is_own: Bool }
+
+// Only a coordinator gets `counts`. From those, a teacher could read off each new tally, by
+// subtracting the sums from before it.
+pub data Pooled { slope: Slope, communities: Int, has_few_answers: Bool, counts: Counts? }
+
+// With just one other community, a teacher could subtract their own, and be left with its figures.
+const least_other_communities = 2
+
+pub fn pooled_for(role: Role, contributions: [Contribution]) -> Pooled? {
+  spec entered = contributions.count(it => is_complete(it.counts))
+  spec strangers = contributions.count(it => is_complete(it.counts) and not it.is_own)
+  claim (result is not none) == if role is :coordinator { entered >= 1 } else { strangers >= 2 }
+  claim if role is :teacher { result?.counts is none }
+  claim if result is some(shown) {
+    slopes.slope_of(counts.pool(contributions.map(it => it.counts))) == shown.slope
+      and shown.communities == entered
+  }
+
+  others = contributions.count(it => is_complete(it.counts) and not it.is_own)
+  if role is :teacher and others < least_other_communities { return none }
+
+  sums = counts.pool(contributions.map(it => it.counts))
+  Pooled {
+    slope: try slopes.slope_of(sums),
+    communities: contributions.count(it => is_complete(it.counts)),
+    has_few_answers: counts.has_few_answers(sums),
+    counts: if role is :coordinator { sums } else { none },
+  }
+}
