@@ -81,3 +81,15 @@ svg.logo { width: 1.9rem; height: 1.9rem; flex: none; padding: 0; background: no
 @media (max-width: 62rem) {
   .with-aside { grid-template-columns: minmax(0, 1fr) }
 }
+
+/* A grid of slopes */
+.slopes { display: grid; grid-template-columns: repeat(auto-fill, minmax(min(100%, 18.5rem), 1fr)); gap: 1rem }
+.slope-card { position: relative; display: flex; flex-direction: column; gap: 0.35rem; padding: 1rem; break-inside: avoid }
+.slope-card > * { margin: 0 }
+.slope-card h3 { display: flex; align-items: start; justify-content: space-between; gap: 0.5rem; font-size: 1.05rem }
+.slope-card .chart { margin-bottom: auto }
+.slope-card footer {
+  display: flex; flex-wrap: wrap; align-items: center; justify-content: space-between; gap: 0.15rem 0.75rem;
+  margin-top: 0.4rem; padding-top: 0.6rem; border-top: 1px solid var(--border); font-size: 0.85rem;
+}
+.by-generation { display: grid; grid-template-columns: repeat(3, 1fr); text-align: center; font-size: 0.85rem }

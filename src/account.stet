@@ -1,17 +1,22 @@
 // Signing in, and a user's own account.
 import calls { Edit }
 import server/backend { Password, Session, User }
+import ./access
 import ./roles
 import ./roles { Role }
 import ./state { database, State }
 
 pub type Name = state.Name
-pub data Me { name: Name, role: Role }
+
+// `only_community` is set for a teacher who has just one, so that the page can lead straight to it.
+pub data Me { name: Name, role: Role, only_community: Text? }
 
 pub fn name_of(db: State, user_id: Str) -> Name { db.names.get(user_id) else "?" }
 
 export query me(user: User, db: State) -> Me {
-  Me { name: name_of(db, user.id), role: roles.with_rank(user.role) }
+  (role, visible) = (roles.with_rank(user.role), access.communities(db, user))
+  only_community: Text? = if role is :teacher and visible.size == 1 { visible[0].0 } else { none }
+  Me { name: name_of(db, user.id), role, only_community }
 }
 
 export mutation rename(user: User, edit db: State, change: Edit<Name>) -> Name {

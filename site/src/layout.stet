@@ -11,6 +11,7 @@ import ./words
 
 table Say      | text: Literal? {
   settings     | `Settings`
+  my_community | `My community`
   people       | `People`
   your_account | `Your account`
   sign_out     | `Sign out`
@@ -43,7 +44,12 @@ pub view Shell(children: view()) in Layout {
     <header>
       <a class="brand" href="/"><Logo/>{words.say(:app_name)}</a>
       <nav>
-        <NavLink section="communities" icon={icons.map_pin} label={words.say(:communities)}/>
+        <NavLink section="" icon={icons.trending_down} label={words.say(:slopes)}/>
+        if @me.only_community is some(id) {
+          <NavLink section="communities" id={id} icon={icons.map_pin} label={say(:my_community)}/>
+        } else {
+          <NavLink section="communities" icon={icons.map_pin} label={words.say(:communities)}/>
+        }
         if @me.role is :coordinator {
           <NavLink section="settings" icon={icons.list_checks} label={say(:settings)}/>
           <NavLink section="people" icon={icons.users} label={say(:people)}/>
@@ -71,10 +77,11 @@ pub view Shell(children: view()) in Layout {
   </div>
 }
 
-view NavLink(section: Str, icon: icons.Drawing, label: Str) {
+view NavLink(section: Str, id: Text? = none, icon: icons.Drawing, label: Str) {
   live is_current = (router.segments().first() else "") == section
+  live href: Href = if id is some(part) { "/{section}/{part}" } else { "/{section}" }
 
-  <a href="/{section}" aria-current={if @is_current { "page" }}>
+  <a href={@href} aria-current={if @is_current { "page" }}>
     <Icon name={icon}/>{label}
   </a>
 }

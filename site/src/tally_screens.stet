@@ -50,6 +50,8 @@ view NewTallyScreen(community_id: Text) at "/communities/{community_id}/report" 
 
 view NewTallyForm(community_id: Str, settings: List<ListedSetting>) {
   var today = locale.local_date(Clock.now())
+
+  // allow(unchecked-edit): this only adds. It follows the blank, so a new setting gets a row.
   var draft = Draft.of(blank_entry(settings, @today))
 
   <form

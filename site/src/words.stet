@@ -1,29 +1,42 @@
 // The words that several screens use. Each screen keeps the rest of its own in a table like this,
 // so that all of them can be translated.
 
+import locale
 import messages
 import ../../share/generations { Generation }
+import ../../share/slopes { Slope }
 import ../../src/communities { Place }
 import ../../src/roles { Role }
 
-pub table Say        | text: Literal? {
-  app_name           | `Where Quechua Is Spoken`
-  email              | `Email`
-  password           | `Password`
-  save               | `Save`
-  cancel             | `Cancel`
-  community          | `Community`
-  communities        | `Communities`
-  teachers           | `Teachers`
-  grandparents       | `Grandparents`
-  parents            | `Parents`
-  children           | `Children`
-  tallies            | `Tallies`
-  report             | `Report a tally`
-  role               | `Role`
-  teacher            | `Teacher`
-  coordinator        | `Coordinator`
-  coordinator_powers | `A coordinator sees every community's figures, and can demote or disable other coordinators.`
+pub table Say                   | text: Literal? {
+  app_name                      | `Where Quechua Is Spoken`
+  email                         | `Email`
+  password                      | `Password`
+  save                          | `Save`
+  cancel                        | `Cancel`
+  community                     | `Community`
+  communities                   | `Communities`
+  teachers                      | `Teachers`
+  slopes                        | `Slopes`
+  pooled                        | `All communities, pooled`
+  steeper_step                  | `Steeper step`
+  community_count(count: Int)   | `{count, plural, one {# community} other {# communities}}`
+  few_answers                   | `Few answers`
+  no_drop                       | `No drop`
+  drop_to_parents(points: Int)  | `Down {points, plural, one {# point} other {# points}}, grandparents to parents`
+  drop_to_children(points: Int) | `Down {points, plural, one {# point} other {# points}}, parents to children`
+  drop_at_both(points: Int)     | `Down {points, plural, one {# point} other {# points}} at each step`
+  none_complete                 | `No community has answers from all three generations yet.`
+  held_back                     | `The pooled slope appears once two communities besides yours have answers from all three generations.`
+  grandparents                  | `Grandparents`
+  parents                       | `Parents`
+  children                      | `Children`
+  tallies                       | `Tallies`
+  report                        | `Report a tally`
+  role                          | `Role`
+  teacher                       | `Teacher`
+  coordinator                   | `Coordinator`
+  coordinator_powers            | `A coordinator sees every community's figures, and can demote or disable other coordinators.`
 }
 
 pub Say is translated
@@ -42,4 +55,21 @@ pub fn generation(generation: Generation) -> Text {
     :parents => say(:parents)
     :children => say(:children)
   }
+}
+
+pub fn percent(share: Int) -> Text { locale.percent(F64(share) / 100.0) }
+
+pub fn steepest_step(slope: Slope) -> Text {
+  points = slopes.largest_drop(slope)
+  if points == 0 { return say(:no_drop) }
+
+  match (slopes.drop(slope, :to_parents) == points, slopes.drop(slope, :to_children) == points) {
+    (true, true) => say(:drop_at_both(points))
+    (true, false) => say(:drop_to_parents(points))
+    (false, _) => say(:drop_to_children(points))
+  }
+}
+
+pub fn why_no_slope(role: Role) -> Text {
+  say(if role is :coordinator { :none_complete } else { :held_back })
 }
