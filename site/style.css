@@ -88,8 +88,14 @@ svg.logo { width: 1.9rem; height: 1.9rem; flex: none; padding: 0; background: no
 .slope-card > * { margin: 0 }
 .slope-card h3 { display: flex; align-items: start; justify-content: space-between; gap: 0.5rem; font-size: 1.05rem }
 .slope-card .chart { margin-bottom: auto }
+.slope-card footer > :first-child { width: 100% }
 .slope-card footer {
-  display: flex; flex-wrap: wrap; align-items: center; justify-content: space-between; gap: 0.15rem 0.75rem;
+  display: flex; flex-wrap: wrap; align-items: center; justify-content: space-between; gap: 0 0.75rem;
   margin-top: 0.4rem; padding-top: 0.6rem; border-top: 1px solid var(--border); font-size: 0.85rem;
 }
 .by-generation { display: grid; grid-template-columns: repeat(3, 1fr); text-align: center; font-size: 0.85rem }
+.compared-figures {
+  margin-top: 0.35rem; padding-block: 0.2rem; border-radius: var(--radius); text-align: center;
+  color: var(--indigo); background: color-mix(in srgb, var(--indigo) 8%, transparent);
+}
+.compared-shares { font-weight: 600 }

@@ -22,9 +22,9 @@ export query pooled(user: User, db: State) -> List<PooledSetting> {
   })
 }
 
-// One community's own figures, in the same settings.
-export query of_community(user: User, db: State, id: Text) -> List<SettingCounts> {
-  sheets = sheets_of(db, user, id)
+// One community's own figures, in the same settings. There are none until one is chosen.
+export query of_community(user: User, db: State, id: Text?) -> List<SettingCounts> {
+  sheets = sheets_of(db, user, id else return [])
   setting_list.in_use(db).map(setting => SettingCounts {
     id: setting.id,
     label: setting.label,

@@ -1,7 +1,11 @@
 // Scenes that read the pooled slopes back from the page. survey.tests works out the figures.
 import test_tabs { BrowserTab, css }
 import server/scenarios { becomes_true }
+import ./account { signed_in }
+import ./communities { add_community }
 import ./main { play }
+import ./people { invited }
+import ./setting_list { add_setting }
 import ./sheet { per }
 import ./survey { full_survey, report, start_survey }
 
@@ -27,7 +31,7 @@ test "each setting's slope is drawn from its pooled shares, with its steeper ste
     expect ["x1", "y1", "x2", "y2"].map(
       name => tab.attribute(in_card(2, ".main .steepest"), name) else ""
     ) == ["50%", "25%", "83%", "81%"]
-    expect tab.attribute(in_card(1, "[role=img]"), "aria-label")
+    expect tab.attribute(in_card(1, ".plot > svg"), "aria-label")
       == "90% of grandparents, 75% of parents and 40% of children use Quechua"
     expect tab.texts(css(".slope-card footer")) == [
       "Down 35 points, parents to children 3 communities",
@@ -56,6 +60,84 @@ test "a slope says when it rests on few answers, and when it doesn't fall" {
     tab = survey.carmen.open_tab("/")
     expect tab.texts(in_card(1, "footer")) == ["No drop 1 community Few answers"]
     expect tab.count(in_card(1, ".steepest")) == 0
+    expect tab.texts(css(".finding h2")) == ["Holds strongest Few answers", "Largest drop"]
+    expect tab.texts(css(".finding.drop .headline")) == ["No drop"]
     expect tab.screen().contains("No community has answers from all three generations yet.")
+  })
+}
+
+test "the findings name where Quechua holds strongest, and where it drops most" {
+  play(() => {
+    survey = full_survey()
+    tab = survey.carmen.open_tab("/")
+    expect tab.texts(css(".finding")) == [
+      "Holds strongest Meals 40% 40% of children use Quechua there.",
+      "Largest drop Market 56 points Market: from 75% of parents to 19% of children.",
+    ]
+    expect [1, 2].map(place => tab.attribute(in_card(place, ".mark"), "aria-label") else "")
+      == ["Holds strongest", "Largest drop"]
+
+    // The market's slope is held back from Ana, so her findings mustn't give it away.
+    anas = survey.ana.open_tab("/")
+    expect anas.texts(css(".finding.drop .headline")) == ["Meals 35 points"]
+    expect anas.is_visible("Among the settings that have a slope so far: 1 of 2.")
+  })
+}
+
+test "a tie names both settings, each with its own step" {
+  play(() => {
+    survey = start_survey()
+    _ = report(survey.ana, survey.amaru, survey.entry(per(10, 10, 10), per(10, 6, 5), per(9, 9, 5)))
+    expect survey.carmen.open_tab("/").texts(css(".finding p")) == [
+      "Meals and Market 50%",
+      "50% of children use Quechua there.",
+      "Meals and Market 40 points",
+      "Meals: from 100% of grandparents to 60% of parents.",
+      "Market: from 90% of parents to 50% of children.",
+    ]
+  })
+}
+
+test "the slopes can be ranked, and a setting with no slope goes last" {
+  play(() => {
+    survey = full_survey()
+    survey.carmen.send(Server.setting_list.move(add_setting(survey.carmen, "Phone"), survey.meals))
+    tab = survey.carmen.open_tab("/")
+    expect tab.texts(css(".slope-card h3 b")) == ["Phone", "Meals", "Market"]
+    tab.type("Order", "Largest drop first")
+    expect tab.texts(css(".slope-card h3 b")) == ["Market", "Meals", "Phone"]
+    tab.type("Order", "Strongest first")
+    expect tab.texts(css(".slope-card h3 b")) == ["Meals", "Market", "Phone"]
+  })
+}
+
+test "a teacher's own slopes are drawn beside the pooled ones, and no other community's" {
+  play(() => {
+    survey = full_survey()
+    tab = survey.ana.open_tab("/")
+    expect tab.texts(css(".compared-shares")) == ["100% 80% 60%", "80% 50% 10%"]
+    expect dot_heights(tab, 1, "compared") == ["0%", "20%", "40%"]
+    tab.type("Compare with", "No community")
+    expect tab.count(css(".compared-shares")) == 0
+
+    office = survey.carmen.open_tab("/")
+    office.type("Compare with", "Viacha")
+    expect office.texts(css(".compared-shares")) == ["80% 80% 33%"]
+    tab.visit(office.address())
+    expect tab.count(css(".compared-shares")) == 0 and not tab.screen().contains("Viacha")
+  })
+}
+
+test "a new coordinator is led through the first steps" {
+  play(() => {
+    carmen = signed_in("carmen")
+    tab = carmen.open_tab("/")
+    expect tab.count(css("ol li")) == 3 and tab.count(css("li.done")) == 0
+    expect invited("dora").0
+      .open_tab("/")
+      .is_visible("The coordinator hasn't listed any settings yet.")
+    _ = (add_setting(carmen, "Meals"), add_community(carmen, "Amaru"))
+    tab.reload()
+    expect tab.texts(css("li.done a")) == ["List the settings", "Add the communities"]
   })
 }

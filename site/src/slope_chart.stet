@@ -11,12 +11,14 @@ table Say | text: Literal? {
 
 Say is translated
 
-// `compared` is drawn dashed and `behind` faintly. `notice` stands in for a slope that isn't there.
+// `compared` is drawn dashed and `behind` faintly. `notice` stands in for a slope that isn't there,
+// and the children go under the generations' names.
 pub view SlopeChart(
   slope: Slope?,
   compared: Slope? = none,
   behind: List<Slope> = [],
   notice: Str = "",
+  children: view(),
 ) {
   <div class="chart">
     <div class="plot">
@@ -45,6 +47,7 @@ pub view SlopeChart(
         <span>{words.generation(generation)}</span>
       }
     </div>
+    children()
   </div>
 }
 

@@ -3,25 +3,41 @@ import icons { Icon }
 import messages
 import ../../share/slopes { Slope }
 import ../../src/account
-import ../../src/figures { PooledSetting }
-import ../../src/roles { Role }
+import ../../src/communities { ListedCommunity }
+import ../../src/figures { PooledSetting, SettingCounts }
+import ../../src/pooling { Pooled }
+import ./findings { Findings, NamedSlope }
+import ./first_steps { FirstSteps }
 import ./layout { Shell }
-import ./setting_name { SettingName }
-import ./slope_chart { Legend, SlopeChart }
+import ./slope_cards { PooledCard }
+import ./slope_chart { Legend }
 import ./words
 
-table Say     | text: Literal? {
-  title       | `From one generation to the next`
-  purpose     | `The share of grandparents, parents and children who use Quechua in each everyday setting.`
-  no_settings | `The coordinator hasn't listed any settings yet.`
-  method      | `Shares come from counts that are summed over the communities. A community enters a setting's slope only when it has answers there from all three generations.`
+table Say      | text: Literal? {
+  title        | `From one generation to the next`
+  purpose      | `The share of grandparents, parents and children who use Quechua in each everyday setting.`
+  no_settings  | `The coordinator hasn't listed any settings yet.`
+  order        | `Order`
+  as_listed    | `As listed`
+  by_drop      | `Largest drop first`
+  by_strength  | `Strongest first`
+  compare      | `Compare with`
+  no_community | `No community`
+  method       | `Shares come from counts that are summed over the communities. A community enters a setting's slope only when it has answers there from all three generations.`
 }
 
 Say is translated
 
-view SlopesScreen() at "/" in Shell {
+type Order = listed | drop | strength
+
+// `compare` is a community's id. Until one is chosen, a teacher gets their own.
+view SlopesScreen(edit order: Order = :listed, edit compare: Text? = none) at "/" in Shell {
   live me = await Server.account.me()
   live settings = await Server.figures.pooled()
+  live places = await Server.communities.list()
+  live compared = @places.first_where(it => it.id == (@compare else @me.only_community else ""))
+  live compared_counts = Server.figures.of_community(@compared?.id)
+  live named = @settings.filter_map(pooled_slope)
 
   <header>
     <hgroup><h1>{say(:title)}</h1><p>{say(:purpose)}</p></hgroup>
@@ -31,29 +47,75 @@ view SlopesScreen() at "/" in Shell {
       </a>
     }
   </header>
+  if @me.role is :coordinator and @named.is_empty() {
+    <FirstSteps has_settings={not @settings.is_empty()} places={@places}/>
+  }
   if @settings.is_empty() {
-    <p class="empty">{say(:no_settings)}</p>
+    if @me.role is :teacher { <p class="empty">{say(:no_settings)}</p> }
     return
   }
-  <Legend main={words.say(:pooled)}/>
+
+  <Findings named={@named} setting_count={@settings.size}/>
+  <div class="toolbar">
+    <Legend main={words.say(:pooled)} compared={@compared?.place.name}/>
+    <div class="row">
+      <ComparePicker places={@places} chosen={@compared?.id else ""} on.choose={@compare = value}/>
+      <OrderPicker order={edit @order}/>
+    </div>
+  </div>
   <div class="slopes">
-    for setting in @settings { <PooledCard setting={setting} role={@me.role}/> }
+    for setting in arranged(@settings, @order) {
+      <PooledCard
+        setting={setting}
+        all={@named.map(it => it.slope)}
+        compared={community_slope(@compared?.place.name, @compared_counts else [], setting.id)}
+        role={@me.role}
+      />
+    }
   </div>
   <p class="muted">{say(:method)}</p>
 }
 
-view PooledCard(setting: PooledSetting, role: Role) {
-  <article class="card slope-card">
-    <h3><SettingName label={setting.label}/></h3>
-    <SlopeChart slope={setting.pooled?.slope} notice={words.why_no_slope(role)}/>
-    if setting.pooled is some(pooled) {
-      <footer>
-        <span>{words.steepest_step(pooled.slope)}</span>
-        <span class="muted">{words.say(:community_count(pooled.communities))}</span>
-        if pooled.has_few_answers {
-          <span class="badge warning">{words.say(:few_answers)}</span>
+fn pooled_slope(setting: PooledSetting) -> NamedSlope? {
+  Pooled { slope, has_few_answers, .. } = try setting.pooled
+  NamedSlope { name: setting.label.name, slope, has_few_answers }
+}
+
+fn community_slope(name: Str?, settings: [SettingCounts], setting_id: Str) -> NamedSlope? {
+  NamedSlope.of_counts(try name, (try settings.first_where(it => it.id == setting_id)).counts)
+}
+
+// When they're ranked, settings that have no slope go last.
+fn arranged(settings: [PooledSetting], order: Order) -> List<PooledSetting> {
+  settings.sorted_by(setting => match (order, setting.pooled?.slope) {
+    (:listed, _) => 0
+    (_, none) => 1
+    (:drop, some(slope)) => -slopes.largest_drop(slope)
+    (:strength, some(slope)) => -Int(slope.children)
+  })
+}
+
+view ComparePicker(places: List<ListedCommunity>, chosen: Text, on.choose: Text) {
+  if not places.is_empty() {
+    <label>
+      {say(:compare)}
+      <select value={chosen} on.change={on.choose(value)}>
+        <option value="">{say(:no_community)}</option>
+        for community in places {
+          <option value={community.id}>{words.place(community.place)}</option>
         }
-      </footer>
-    }
-  </article>
+      </select>
+    </label>
+  }
+}
+
+view OrderPicker(edit order: Order) {
+  <label>
+    {say(:order)}
+    <select value={edit @order}>
+      <option value="listed">{say(:as_listed)}</option>
+      <option value="drop">{say(:by_drop)}</option>
+      <option value="strength">{say(:by_strength)}</option>
+    </select>
+  </label>
 }

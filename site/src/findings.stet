@@ -1,0 +1,122 @@
+// Says where Quechua holds strongest, and where the largest drop falls.
+import icons { Icon }
+import locale
+import messages
+import ../../share/counts { Counts }
+import ../../share/slopes { Slope, Step }
+import ./words
+
+table Say                          | text: Literal? {
+  strongest                        | `Holds strongest`
+  children_use(share: Text)        | `{share} of children use Quechua there.`
+  nowhere                          | `Nowhere yet`
+  no_child                         | `No child who was asked uses Quechua in these settings.`
+  largest_drop                     | `Largest drop`
+  to_parents(setting: Text, older: Text, younger: Text) | `{setting}: from {older} of grandparents to {younger} of parents.`
+  to_children(setting: Text, older: Text, younger: Text) | `{setting}: from {older} of parents to {younger} of children.`
+  points(count: Int)               | `{count, plural, one {# point} other {# points}}`
+  never_falls                      | `Each generation uses Quechua at least as much as the one before.`
+  based_on(count: Int, total: Int) | `Among the settings that have a slope so far: {count} of {total}.`
+}
+
+Say is translated
+
+pub data NamedSlope { name: Text, slope: Slope, has_few_answers: Bool }
+
+pub fn NamedSlope.of_counts(name: Str, counted: Counts) -> NamedSlope? {
+  NamedSlope {
+    name,
+    slope: try slopes.slope_of(counted),
+    has_few_answers: counts.has_few_answers(counted),
+  }
+}
+
+// `setting_count` includes the settings that have no slope.
+pub view Findings(named: List<NamedSlope>, setting_count: Int) {
+  if named.is_empty() { return }
+
+  <div class="findings">
+    <Strongest named={named}/>
+    <LargestDrop named={named}/>
+    if named.size < setting_count {
+      <small class="muted">{say(:based_on(named.size, setting_count))}</small>
+    }
+  </div>
+}
+
+view Caution(named: List<NamedSlope>) {
+  if named.any(it => it.has_few_answers) {
+    <span class="badge warning">{words.say(:few_answers)}</span>
+  }
+}
+
+view Strongest(named: List<NamedSlope>) {
+  live all = named.map(it => it.slope)
+  live strongest = named.filter(it => slopes.holds_strongest(it.slope, @all))
+
+  <div class="finding strongest">
+    <h2><Icon name={icons.sprout}/>{say(:strongest)}<Caution named={@strongest}/></h2>
+    if @strongest.first() is some(first) {
+      share = words.percent(first.slope.children)
+      <p class="headline"><b>{names(@strongest)}</b><span>{share}</span></p>
+      <p>{say(:children_use(share))}</p>
+    } else {
+      <p class="headline"><b>{say(:nowhere)}</b></p>
+      <p>{say(:no_child)}</p>
+    }
+  </div>
+}
+
+view LargestDrop(named: List<NamedSlope>) {
+  live all = named.map(it => it.slope)
+  live steepest = named.filter(it => has_largest_drop(it.slope, @all))
+
+  <div class="finding drop">
+    <h2><Icon name={icons.trending_down}/>{say(:largest_drop)}<Caution named={@steepest}/></h2>
+    if @steepest.first() is some(first) {
+      <p class="headline">
+        <b>{names(@steepest)}</b>
+        <span>{say(:points(slopes.largest_drop(first.slope)))}</span>
+      </p>
+      for setting in @steepest key setting.name {
+        for step in Step.all if slopes.falls_furthest(setting.slope, step, @all) {
+          <p>{describe_drop(setting, step)}</p>
+        }
+      }
+    } else {
+      <p class="headline"><b>{words.say(:no_drop)}</b></p>
+      <p>{say(:never_falls)}</p>
+    }
+  </div>
+}
+
+// Marks a setting's card if it's one that the findings name.
+pub view FindingMarks(slope: Slope, all: List<Slope>) {
+  <span class="marks">
+    if slopes.holds_strongest(slope, all) {
+      <span class="mark strongest" role="img" aria-label={say(:strongest)}>
+        <Icon name={icons.sprout}/>
+      </span>
+    }
+    if has_largest_drop(slope, all) {
+      <span class="mark drop" role="img" aria-label={say(:largest_drop)}>
+        <Icon name={icons.trending_down}/>
+      </span>
+    }
+  </span>
+}
+
+fn has_largest_drop(slope: Slope, all: [Slope]) -> Bool {
+  Step.all.any(step => slopes.falls_furthest(slope, step, all))
+}
+
+fn names(named: [NamedSlope]) -> Text { locale.list(named.map(it => it.name)) }
+
+fn describe_drop(setting: NamedSlope, step: Step) -> Text {
+  older = words.percent(setting.slope.among(step.older))
+  younger = words.percent(setting.slope.among(step.younger))
+  match step {
+    :to_parents => say(:to_parents(setting.name, older, younger))
+    :to_children => say(:to_children(setting.name, older, younger))
+  }
+}

@@ -1,0 +1,48 @@
+// The cards that a grid of slopes is made of.
+import ../../share/generations { Generation }
+import ../../share/slopes { Slope }
+import ../../src/figures { PooledSetting }
+import ../../src/roles { Role }
+import ./findings { FindingMarks, NamedSlope }
+import ./setting_name { SettingName }
+import ./slope_chart { SlopeChart }
+import ./words
+
+// `all` is every slope in the grid, and `compared` is one community's slope in this setting.
+pub view PooledCard(setting: PooledSetting, all: List<Slope>, compared: NamedSlope?, role: Role) {
+  <article class="card slope-card">
+    <h3>
+      <SettingName label={setting.label}/>
+      if setting.pooled is some(pooled) { <FindingMarks slope={pooled.slope} all={all}/> }
+    </h3>
+    <SlopeChart
+      slope={setting.pooled?.slope}
+      compared={compared?.slope}
+      notice={words.why_no_slope(role)}
+    >
+      if compared is some(other) { <ComparedShares compared={other}/> }
+    </SlopeChart>
+    if setting.pooled is some(pooled) {
+      <footer>
+        <span>{words.steepest_step(pooled.slope)}</span>
+        <span class="muted">{words.say(:community_count(pooled.communities))}</span>
+        if pooled.has_few_answers {
+          <span class="badge warning">{words.say(:few_answers)}</span>
+        }
+      </footer>
+    } else if compared is not none {
+      <footer class="muted"><span>{words.why_no_slope(role)}</span></footer>
+    }
+  </article>
+}
+
+view ComparedShares(compared: NamedSlope) {
+  <div class="compared-figures">
+    <div class="by-generation compared-shares">
+      for generation in Generation.all key generation {
+        <span>{words.percent(compared.slope.among(generation))}</span>
+      }
+    </div>
+    <small>{compared.name}</small>
+  </div>
+}
