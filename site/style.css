@@ -6,7 +6,7 @@
 :root {
   --font-heading: "Iowan Old Style", "Palatino Linotype", Palatino, Georgia, "Liberation Serif", serif;
   --font-size: 15px;
-  --paper: light-dark(#fbf8f3, #171413);
+  --background: light-dark(#fbf8f3, #171413);
   --cochineal: light-dark(#b3203f, #ff7d92);
   --indigo: light-dark(#2a62a8, #86b7f5);
   --leaf: light-dark(#2c7050, #7bcfa3);
@@ -22,7 +22,6 @@ hgroup > p { max-width: 46rem }
 .columns { align-items: start }
 
 @media screen {
-  body, .shell { background: var(--paper) }
   .shell > header { border-top: 5px solid; border-image: var(--woven-band) 5 0 0 }
 }
 
@@ -60,7 +59,7 @@ svg.logo { width: 1.9rem; height: 1.9rem; flex: none; padding: 0; background: no
 .signed-out { visibility: hidden }
 .sign-in-again { width: 26rem; border: 0; background: none; box-shadow: none }
 .sign-in-again[open] { display: grid; gap: 1rem }
-.sign-in-again::backdrop { background: var(--paper) }
+.sign-in-again::backdrop { background: var(--background) }
 
 /* A setting's picture and names, wherever it appears */
 .setting-name { display: flex; align-items: center; gap: 0.7rem; min-width: 0; overflow-wrap: anywhere }
@@ -73,7 +72,8 @@ svg.logo { width: 1.9rem; height: 1.9rem; flex: none; padding: 0; background: no
 .symbol svg { width: 55%; height: 55% }
 
 .person { display: flex; align-items: center; gap: 0.7rem }
-.person small { display: block }
+.below { display: block }
+.row-link { font-weight: 600; color: var(--primary-text) }
 
 .back { display: inline-flex; align-items: center; gap: 0.35rem; width: fit-content; text-decoration: none }
 .with-aside { display: grid; grid-template-columns: minmax(0, 1fr) 19rem; align-items: start; gap: 2rem }

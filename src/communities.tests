@@ -3,6 +3,8 @@ import server/scenarios { TestClient, becomes_true }
 import ./account { signed_in }
 import ./main { play }
 import ./people { invited }
+import ./pooling { in_card }
+import ./survey { full_survey }
 
 pub fn add_community(coordinator: TestClient, name: Name, district: Name? = none) -> Text {
   coordinator.send(Server.communities.add(Place { name, district }))
@@ -78,5 +80,44 @@ test "two communities share a name only if their districts differ" with scenario
     carmen = signed_in("carmen")
     _ = (add_community(carmen, "Amaru", "Pisac"), add_community(carmen, "Amaru", "Lamay"))
     expect add_community(carmen, "amaru ", "PISAC") fails e and e.field == "name"
+  })
+}
+
+test "a community's page adds up its tallies, and lists the latest first"
+    with scenarios, test_tabs {
+  play(() => {
+    tab = full_survey().ana.open_tab("/")
+    tab.click("My community")
+    expect tab.texts(css("tbody tr", showing: "ana"))
+      == ["Elders ana Feb 25, 2027 10 4 0", "Grade 3 ana Feb 20, 2027 0 6 10"]
+    expect tab.texts(css(".counts")) == ["10 of 10 8 of 10 6 of 10", "8 of 10 5 of 10 1 of 10"]
+    expect tab.texts(in_card(2, "text")) == ["80%", "50%", "10%"]
+    expect tab.texts(css(".headline")) == ["Meals 60%", "Market 40 points"]
+    expect tab.texts(in_card(1, "footer"))
+      == ["Down 20 points at each step In the pooled slope Few answers"]
+  })
+}
+
+test "a coordinator sees how far each community has come, and whom it has still to ask"
+    with scenarios, test_tabs {
+  play(() => {
+    tab = full_survey().carmen.open_tab("/communities")
+    expect tab.texts(css("tbody tr", showing: " of ")) == [
+      "Amaru ana 2 30 2 of 2",
+      "Huilloc No teacher yet 1 140 2 of 2",
+      "Paru Paru No teacher yet 1 100 0 of 2",
+      "Viacha No teacher yet 1 60 1 of 2",
+    ]
+
+    tab.click("Paru Paru")
+    expect tab.texts(in_card(1, ".counts")) == ["0 of 50 0 of 50 not asked"]
+    expect tab.texts(css(".slope-card footer"))
+      == ["Still to ask: children", "Still to ask: grandparents, parents, and children"]
+    expect tab.count(css(".finding")) == 0 and tab.count(css(".main")) == 0
+
+    tab.click("More")
+    tab.click("Delete")
+    tab.click(role(:button, "Delete"))
+    expect tab.screen().contains("This community has tallies, so it can't be deleted")
   })
 }

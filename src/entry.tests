@@ -40,7 +40,7 @@ test "a teacher reports a tally, corrects it and removes it" {
     survey = start_survey()
     tab = filled_form(survey)
     tab.click("Save the tally")
-    expect tab.texts(css("tr", showing: "Grade 3")) == ["Grade 3 Feb 20, 2027 5 6 7 ana"]
+    expect tab.texts(css("tr", showing: "Grade 3")) == ["Grade 3 ana Feb 20, 2027 5 6 7"]
 
     tab.click("Grade 3")
     expect tab.value("Meals: Children") == "0" and tab.value("Market: Children") == ""

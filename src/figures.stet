@@ -35,3 +35,28 @@ export query of_community(user: User, db: State, id: Text?) -> List<SettingCount
 fn sheets_of(db: State, user: User, community_id: Str) -> List<Sheet> {
   access.tallies(db, user, community_id).map(tally => tally.sheet)
 }
+
+// How far one community has come.
+pub data Coverage {
+  key id: Text,
+  tallies: Int,
+  people_asked: Int,
+  slopes_entered: Int,
+  settings: Int,
+}
+
+export query coverage(user: User, db: State) -> List<Coverage> {
+  in_use = setting_list.in_use(db)
+  access.communities(db, user).map(((id, _)) => {
+    sheets = sheets_of(db, user, id)
+    Coverage {
+      id,
+      tallies: sheets.size,
+      people_asked: sheets.sum(
+        it => Int(it.asked.grandparents) + it.asked.parents + it.asked.children
+      ),
+      slopes_entered: in_use.count(setting => counts.is_complete(sheet.add_up(sheets, setting.id))),
+      settings: in_use.size,
+    }
+  })
+}

@@ -6,42 +6,48 @@ import messages
 import extra/data_table
 import ../../src/account
 import ../../src/communities { ListedCommunity }
+import ../../src/figures { Coverage }
 import ./community_form { NewCommunityDialog }
 import ./layout { Shell }
 import ./words
 
-table Say       | text: Literal? {
-  all_purpose   | `A community's figures are shown only to its teachers and the coordinators.`
-  add           | `Add a community`
-  none_yet      | `There are no communities yet. Add the first, and then give it a teacher.`
-  none_of_yours | `You don't have a community yet. Ask the coordinator to add you to yours.`
-  district      | `District`
-  no_teacher    | `No teacher yet`
+table Say        | text: Literal? {
+  purpose        | `A community's figures are shown only to its teachers and the coordinators.`
+  add            | `Add a community`
+  none_yet       | `There are no communities yet. Add the first, and then give it a teacher.`
+  none_of_yours  | `You don't have a community yet. Ask the coordinator to add you to yours.`
+  district       | `District`
+  no_teacher     | `No teacher yet`
+  people_asked   | `People asked`
+  slopes_entered | `Slopes entered`
 }
 
 Say is translated
 
-data Row { id: Text, name: Text, district: Text, teachers: Text }
+data Row { id: Text, name: Text, district: Text, teachers: Text, coverage: Coverage }
 Row is fields.Fields
 
-fn row_for(community: ListedCommunity) -> Row {
+// The two queries may be answered a moment apart, so a new community may have no coverage yet.
+fn row_for(community: ListedCommunity, coverage: [Coverage]) -> Row? {
   Row {
     id: community.id,
     name: community.place.name,
     district: community.place.district else "",
     teachers: locale.list(community.teachers.map(teacher => teacher.name)),
+    coverage: try coverage.first_where(it => it.id == community.id),
   }
 }
 
 view CommunitiesScreen() at "/communities" in Shell {
   live me = await Server.account.me()
   live listed = await Server.communities.list()
+  live coverage = await Server.figures.coverage()
   live is_coordinator = @me.role is :coordinator
   var is_adding = false
 
   <title>{words.say(:communities)}</title>
   <header>
-    <hgroup><h1>{words.say(:communities)}</h1><p>{say(:all_purpose)}</p></hgroup>
+    <hgroup><h1>{words.say(:communities)}</h1><p>{say(:purpose)}</p></hgroup>
     if @is_coordinator {
       <button class="primary" on.click={@is_adding = true}>
         <Icon name={icons.plus}/>{say(:add)}
@@ -53,7 +59,7 @@ view CommunitiesScreen() at "/communities" in Shell {
       {say(if @is_coordinator { :none_yet } else { :none_of_yours })}
     </p>
   } else {
-    <CommunityTable rows={@listed.map(row_for)}/>
+    <CommunityTable rows={@listed.filter_map(it => row_for(it, @coverage))}/>
   }
   if @is_adding { <NewCommunityDialog on.close={@is_adding = false}/> }
 }
@@ -63,6 +69,9 @@ view CommunityTable(rows: List<Row>) {
     data_table.column("name", words.say(:community)),
     data_table.column("district", say(:district)),
     data_table.column("teachers", words.say(:teachers), cell_class: "wrap"),
+    data_table.column("coverage.tallies", words.say(:tallies)),
+    data_table.column("coverage.people_asked", say(:people_asked)),
+    data_table.column("coverage.slopes_entered", say(:slopes_entered)),
   ]
   live table = data_table.table(rows, row => row.id, @columns, is_paged: false)
 
@@ -72,8 +81,19 @@ view CommunityTable(rows: List<Row>) {
       match field {
         "name" => <a class="row-link" href="/communities/{row.id}">{row.name}</a>
         "teachers" if row.teachers.is_empty() => <span class="muted">{say(:no_teacher)}</span>
+        "coverage.slopes_entered" => <SlopesEntered coverage={row.coverage}/>
         else => "{@table.cell_text(row, field)}"
       }
     }
   </data_table.Table>
+}
+
+view SlopesEntered(coverage: Coverage) {
+  <span
+    class="badge"
+    class.success={coverage.slopes_entered > 0 and coverage.slopes_entered == coverage.settings}
+    class.warning={coverage.tallies > 0 and coverage.slopes_entered < coverage.settings}
+  >
+    {words.say(:out_of(coverage.slopes_entered, coverage.settings))}
+  </span>
 }

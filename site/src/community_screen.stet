@@ -9,14 +9,19 @@ import ../../src/account
 import ../../src/communities { ListedCommunity }
 import ./community_form { RenameCommunityDialog }
 import ./community_teachers { Teachers }
+import ./findings { Findings, NamedSlope }
 import ./layout { Shell }
+import ./slope_cards { CommunityCard }
 import ./tally_list { TallyList }
 import ./words
+import ../../src/figures { SettingCounts }
 import ../../src/tallies
 
 table Say                    | text: Literal? {
   who_sees                   | `Only its teachers and the coordinators see this page.`
   more                       | `More`
+  own_slopes(name: Text)     | `Quechua in {name}`
+  compare                    | `Compare with the pooled slopes`
   rename                     | `Rename`
   delete                     | `Delete`
   confirm_delete(name: Text) | `Delete {name}?`
@@ -28,6 +33,7 @@ view CommunityScreen(id: Text) at "/communities/{id}" in Shell {
   live me = await Server.account.me()
   live community = await Server.communities.one(id)
   live tallies = await Server.tallies.list(id)
+  live settings = await Server.figures.of_community(id)
   live is_coordinator = @me.role is :coordinator
 
   <title>{@community.place.name}</title>
@@ -48,6 +54,24 @@ view CommunityScreen(id: Text) at "/communities/{id}" in Shell {
     <div class="stack"><TallyList tallies={@tallies}/></div>
     <Teachers community={@community} may_change={@is_coordinator}/>
   </div>
+  if not @tallies.is_empty() { <OwnSlopes community={@community} settings={@settings}/> }
+}
+
+view OwnSlopes(community: ListedCommunity, settings: List<SettingCounts>) {
+  live named = settings.filter_map(it => NamedSlope.of_counts(it.label.name, it.counts))
+
+  <section>
+    <header>
+      <h2>{say(:own_slopes(community.place.name))}</h2>
+      <a href="/?compare={community.id}">{say(:compare)}</a>
+    </header>
+    <Findings named={@named} setting_count={settings.size}/>
+    <div class="slopes">
+      for setting in settings {
+        <CommunityCard setting={setting} all={@named.map(it => it.slope)}/>
+      }
+    </div>
+  </section>
 }
 
 view CommunityMenu(community: ListedCommunity) {

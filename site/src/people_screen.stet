@@ -71,7 +71,7 @@ view PeopleScreen() at "/people" in Shell {
 view PersonName(person: Person) {
   <div class="person">
     <Avatar name={person.name}/>
-    <div>{person.name} <small class="muted">{person.email}</small></div>
+    <div>{person.name} <small class="muted below">{person.email}</small></div>
   </div>
 }
 

@@ -1,7 +1,10 @@
 // The cards that a grid of slopes is made of.
+import locale
+import unicode
+import ../../share/counts { Counts, missing_generations }
 import ../../share/generations { Generation }
 import ../../share/slopes { Slope }
-import ../../src/figures { PooledSetting }
+import ../../src/figures { PooledSetting, SettingCounts }
 import ../../src/roles { Role }
 import ./findings { FindingMarks, NamedSlope }
 import ./setting_name { SettingName }
@@ -45,4 +48,49 @@ view ComparedShares(compared: NamedSlope) {
     </div>
     <small>{compared.name}</small>
   </div>
+}
+
+// One community's own slope in a setting, with its counts.
+pub view CommunityCard(setting: SettingCounts, all: List<Slope>) {
+  live slope = slopes.slope_of(setting.counts)
+
+  <article class="card slope-card">
+    <h3>
+      <SettingName label={setting.label}/>
+      if @slope is some(own) { <FindingMarks slope={own} all={all}/> }
+    </h3>
+    <SlopeChart slope={@slope} notice={words.say(:needs_all_three)}>
+      <CountsRow counts={setting.counts}/>
+    </SlopeChart>
+    <footer>
+      if @slope is some(own) { <span>{words.steepest_step(own)}</span> }
+      <Standing counts={setting.counts}/>
+      if @slope is not none and counts.has_few_answers(setting.counts) {
+        <span class="badge warning">{words.say(:few_answers)}</span>
+      }
+    </footer>
+  </article>
+}
+
+pub view CountsRow(counts: Counts) {
+  <div class="by-generation counts">
+    for generation in Generation.all key generation {
+      <span>{words.count(counts.among(generation))}</span>
+    }
+  </div>
+}
+
+// Whether a community is in a setting's pooled slope, and if not, whom it still has to ask.
+pub view Standing(counts: Counts) {
+  live missing = missing_generations(counts)
+
+  if @missing.is_empty() {
+    <span class="status success">{words.say(:in_the_pool)}</span>
+  } else {
+    <span class="status warning">
+      {words.say(
+        :still_to_ask(locale.list(@missing.map(it => unicode.lower(words.generation(it)))))
+      )}
+    </span>
+  }
 }

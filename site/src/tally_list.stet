@@ -9,7 +9,6 @@ table Say  | text: Literal? {
   none_yet | `No tallies have been reported here yet.`
   group    | `Families`
   day      | `Asked on`
-  reporter | `Reported by`
 }
 
 Say is translated
@@ -21,7 +20,6 @@ pub view TallyList(tallies: List<ListedTally>) {
     data_table.column("asked.grandparents", words.generation(:grandparents)),
     data_table.column("asked.parents", words.generation(:parents)),
     data_table.column("asked.children", words.generation(:children)),
-    data_table.column("reporter", say(:reporter), cell_class: "wrap"),
   ]
   live table = data_table.table(tallies, tally => tally.version.id, @columns, is_paged: false)
 
@@ -38,6 +36,7 @@ pub view TallyList(tallies: List<ListedTally>) {
           >
             {tally.group}
           </a>
+          <small class="muted below">{tally.reporter}</small>
         } else if field == "day" {
           "{locale.date(tally.day)}"
         } else {

@@ -3,40 +3,46 @@
 
 import locale
 import messages
+import ../../share/counts { Count }
 import ../../share/generations { Generation }
 import ../../share/slopes { Slope }
 import ../../src/communities { Place }
 import ../../src/roles { Role }
 
-pub table Say                   | text: Literal? {
-  app_name                      | `Where Quechua Is Spoken`
-  email                         | `Email`
-  password                      | `Password`
-  save                          | `Save`
-  cancel                        | `Cancel`
-  community                     | `Community`
-  communities                   | `Communities`
-  teachers                      | `Teachers`
-  slopes                        | `Slopes`
-  pooled                        | `All communities, pooled`
-  steeper_step                  | `Steeper step`
-  community_count(count: Int)   | `{count, plural, one {# community} other {# communities}}`
-  few_answers                   | `Few answers`
-  no_drop                       | `No drop`
-  drop_to_parents(points: Int)  | `Down {points, plural, one {# point} other {# points}}, grandparents to parents`
-  drop_to_children(points: Int) | `Down {points, plural, one {# point} other {# points}}, parents to children`
-  drop_at_both(points: Int)     | `Down {points, plural, one {# point} other {# points}} at each step`
-  none_complete                 | `No community has answers from all three generations yet.`
-  held_back                     | `The pooled slope appears once two communities besides yours have answers from all three generations.`
-  grandparents                  | `Grandparents`
-  parents                       | `Parents`
-  children                      | `Children`
-  tallies                       | `Tallies`
-  report                        | `Report a tally`
-  role                          | `Role`
-  teacher                       | `Teacher`
-  coordinator                   | `Coordinator`
-  coordinator_powers            | `A coordinator sees every community's figures, and can demote or disable other coordinators.`
+pub table Say                     | text: Literal? {
+  app_name                        | `Where Quechua Is Spoken`
+  email                           | `Email`
+  password                        | `Password`
+  save                            | `Save`
+  cancel                          | `Cancel`
+  community                       | `Community`
+  communities                     | `Communities`
+  teachers                        | `Teachers`
+  slopes                          | `Slopes`
+  pooled                          | `All communities, pooled`
+  steeper_step                    | `Steeper step`
+  community_count(count: Int)     | `{count, plural, one {# community} other {# communities}}`
+  few_answers                     | `Few answers`
+  no_drop                         | `No drop`
+  drop_to_parents(points: Int)    | `Down {points, plural, one {# point} other {# points}}, grandparents to parents`
+  drop_to_children(points: Int)   | `Down {points, plural, one {# point} other {# points}}, parents to children`
+  drop_at_both(points: Int)       | `Down {points, plural, one {# point} other {# points}} at each step`
+  none_complete                   | `No community has answers from all three generations yet.`
+  held_back                       | `The pooled slope appears once two communities besides yours have answers from all three generations.`
+  needs_all_three                 | `A slope needs answers from all three generations.`
+  in_the_pool                     | `In the pooled slope`
+  still_to_ask(generations: Text) | `Still to ask: {generations}`
+  out_of(part: Int, whole: Int)   | `{part, number} of {whole, number}`
+  not_asked                       | `not asked`
+  grandparents                    | `Grandparents`
+  parents                         | `Parents`
+  children                        | `Children`
+  tallies                         | `Tallies`
+  report                          | `Report a tally`
+  role                            | `Role`
+  teacher                         | `Teacher`
+  coordinator                     | `Coordinator`
+  coordinator_powers              | `A coordinator sees every community's figures, and can demote or disable other coordinators.`
 }
 
 pub Say is translated
@@ -72,4 +78,8 @@ pub fn steepest_step(slope: Slope) -> Text {
 
 pub fn why_no_slope(role: Role) -> Text {
   say(if role is :coordinator { :none_complete } else { :held_back })
+}
+
+pub fn count(count: Count) -> Text {
+  say(if count.asked == 0 { :not_asked } else { :out_of(count.speakers, count.asked) })
 }
