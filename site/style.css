@@ -87,6 +87,9 @@ svg.logo { width: 1.9rem; height: 1.9rem; flex: none; padding: 0; background: no
 .slope-card { position: relative; display: flex; flex-direction: column; gap: 0.35rem; padding: 1rem; break-inside: avoid }
 .slope-card > * { margin: 0 }
 .slope-card h3 { display: flex; align-items: start; justify-content: space-between; gap: 0.5rem; font-size: 1.05rem }
+.slope-card h3 a { min-width: 0; color: inherit; text-decoration: none }
+.slope-card h3 a::after { content: ""; position: absolute; inset: 0; z-index: 1 }
+.slope-card:has(h3 a:hover) { border-color: var(--input) }
 .slope-card .chart { margin-bottom: auto }
 .slope-card footer > :first-child { width: 100% }
 .slope-card footer {
@@ -99,3 +102,4 @@ svg.logo { width: 1.9rem; height: 1.9rem; flex: none; padding: 0; background: no
   color: var(--indigo); background: color-mix(in srgb, var(--indigo) 8%, transparent);
 }
 .compared-shares { font-weight: 600 }
+.status { white-space: normal }

@@ -10,7 +10,7 @@ pub data Place { name: Name, district: Name? }
 pub data Teacher { key id: Text, name: Text }
 pub data ListedCommunity { key id: Text, place: Place, teachers: List<Teacher> }
 
-fn place_of(saved: Community) -> Place { Place { name: saved.name, district: saved.district } }
+pub fn place_of(saved: Community) -> Place { Place { name: saved.name, district: saved.district } }
 
 fn listed(db: State, id: Str, saved: Community) -> ListedCommunity {
   teachers = db.postings.all()

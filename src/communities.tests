@@ -91,7 +91,7 @@ test "a community's page adds up its tallies, and lists the latest first"
     expect tab.texts(css("tbody tr", showing: "ana"))
       == ["Elders ana Feb 25, 2027 10 4 0", "Grade 3 ana Feb 20, 2027 0 6 10"]
     expect tab.texts(css(".counts")) == ["10 of 10 8 of 10 6 of 10", "8 of 10 5 of 10 1 of 10"]
-    expect tab.texts(in_card(2, "text")) == ["80%", "50%", "10%"]
+    expect tab.texts(in_card(2, ".main text")) == ["80%", "50%", "10%"]
     expect tab.texts(css(".headline")) == ["Meals 60%", "Market 40 points"]
     expect tab.texts(in_card(1, "footer"))
       == ["Down 20 points at each step In the pooled slope Few answers"]
@@ -111,8 +111,7 @@ test "a coordinator sees how far each community has come, and whom it has still 
 
     tab.click("Paru Paru")
     expect tab.texts(in_card(1, ".counts")) == ["0 of 50 0 of 50 not asked"]
-    expect tab.texts(css(".slope-card footer"))
-      == ["Still to ask: children", "Still to ask: grandparents, parents, and children"]
+    expect tab.texts(css(".slope-card footer")) == ["Still to ask: children", "No answers yet"]
     expect tab.count(css(".finding")) == 0 and tab.count(css(".main")) == 0
 
     tab.click("More")

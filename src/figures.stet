@@ -1,8 +1,10 @@
 // The figures that the slopes are drawn from. They're worked out from the tallies at each call, so
 // there's no saved total to go stale.
+import calls
 import server/backend { User }
 import ../share/counts { Counts }
 import ./access
+import ./communities { Place }
 import ./pooling { Pooled }
 import ./setting_list { SettingLabel }
 import ./sheet { Sheet }
@@ -10,6 +12,8 @@ import ./state { State }
 
 pub data PooledSetting { key id: Text, label: SettingLabel, pooled: Pooled? }
 pub data SettingCounts { key id: Text, label: SettingLabel, counts: Counts }
+pub data CommunityCounts { key id: Text, place: Place, counts: Counts }
+pub data SettingFigures { setting: PooledSetting, communities: List<CommunityCounts> }
 
 // Every setting that's in use, in the coordinator's order.
 export query pooled(user: User, db: State) -> List<PooledSetting> {
@@ -32,8 +36,19 @@ export query of_community(user: User, db: State, id: Text?) -> List<SettingCount
   })
 }
 
-fn sheets_of(db: State, user: User, community_id: Str) -> List<Sheet> {
-  access.tallies(db, user, community_id).map(tally => tally.sheet)
+// One setting's pooled slope, with the figures of each community that the user may see.
+export query of_setting(user: User, db: State, id: Text) -> SettingFigures {
+  setting = setting_list.in_use(db).first_where(it => it.id == id)
+    else fail calls.not_found("That setting isn't in use.")
+
+  SettingFigures {
+    setting: PooledSetting { id, label: setting.label, pooled: access.pooled(db, user, [id])[0] },
+    communities: access.communities(db, user).map(((community_id, saved)) => CommunityCounts {
+      id: community_id,
+      place: communities.place_of(saved),
+      counts: sheet.add_up(sheets_of(db, user, community_id), id),
+    }),
+  }
 }
 
 // How far one community has come.
@@ -59,4 +74,8 @@ export query coverage(user: User, db: State) -> List<Coverage> {
       settings: in_use.size,
     }
   })
+}
+
+fn sheets_of(db: State, user: User, community_id: Str) -> List<Sheet> {
+  access.tallies(db, user, community_id).map(tally => tally.sheet)
 }

@@ -1,5 +1,5 @@
 // Scenes that read the pooled slopes back from the page. survey.tests works out the figures.
-import test_tabs { BrowserTab, css }
+import test_tabs { BrowserTab, css, role }
 import server/scenarios { becomes_true }
 import ./account { signed_in }
 import ./communities { add_community }
@@ -25,8 +25,8 @@ test "each setting's slope is drawn from its pooled shares, with its steeper ste
   play(() => {
     tab = full_survey().carmen.open_tab("/")
     expect tab.texts(css(".slope-card h3 b")) == ["Meals", "Market"]
-    expect tab.texts(in_card(1, "text")) == ["90%", "75%", "40%"]
-    expect tab.texts(in_card(2, "text")) == ["80%", "75%", "19%"]
+    expect tab.texts(in_card(1, ".main text")) == ["90%", "75%", "40%"]
+    expect tab.texts(in_card(2, ".main text")) == ["80%", "75%", "19%"]
     expect dot_heights(tab, 1, "main") == ["10%", "25%", "60%"]
     expect ["x1", "y1", "x2", "y2"].map(
       name => tab.attribute(in_card(2, ".main .steepest"), name) else ""
@@ -44,12 +44,12 @@ test "a teacher is told why a slope is held back, and sees it when another commu
   play(() => {
     survey = full_survey()
     tab = survey.ana.open_tab("/")
-    expect tab.texts(in_card(2, "text")).is_empty()
+    expect tab.texts(in_card(2, ".main text")).is_empty()
     expect tab.screen().contains("two communities besides yours")
 
     // The market then has 40/50, 50/70 and 20/100.
     _ = survey.add_reporting("Sacaca", survey.entry(per(10, 10, 30), per(0, 0, 0), per(8, 5, 7)))
-    expect becomes_true(15s, () => tab.texts(in_card(2, "text")) == ["80%", "71%", "20%"])
+    expect becomes_true(15s, () => tab.texts(in_card(2, ".main text")) == ["80%", "71%", "20%"])
   })
 }
 
@@ -139,5 +139,39 @@ test "a new coordinator is led through the first steps" {
     _ = (add_setting(carmen, "Meals"), add_community(carmen, "Amaru"))
     tab.reload()
     expect tab.texts(css("li.done a")) == ["List the settings", "Add the communities"]
+  })
+}
+
+test "a coordinator opens a setting, and sees the sums and each community's part in them" {
+  play(() => {
+    tab = full_survey().carmen.open_tab("/")
+    tab.click(in_card(2, "h3 a"))
+    expect tab.texts(css(".main text")) == ["80%", "75%", "19%"]
+    expect tab.texts(css(".counts")) == ["32 of 40 45 of 60 13 of 70"]
+    expect tab.texts(css("tbody tr", showing: "ed")) == [
+      "Amaru 80% 8 of 10 50% 5 of 10 10% 1 of 10 40 In the pooled slope",
+      "Huilloc 80% 24 of 30 80% 40 of 50 20% 12 of 60 60 In the pooled slope",
+      "Paru Paru not asked not asked not asked No answers yet",
+      "Viacha 80% 8 of 10 75% 15 of 20 not asked Still to ask: children",
+    ]
+
+    expect tab.count(css("g.behind")) == 2
+    tab.click(role(:button, "Huilloc"))
+    expect tab.count(css("g.behind")) == 1
+    expect tab.attribute(css("g.compared circle:nth-of-type(3)"), "cy") == "80%"
+  })
+}
+
+test "a teacher who opens a setting is sent nothing about another community" {
+  play(() => {
+    survey = full_survey()
+    tab = survey.ana.open_tab("/slopes/{survey.meals}")
+    expect tab.texts(css(".main text")) == ["90%", "75%", "40%"] and tab.count(css(".counts")) == 0
+    expect tab.texts(css("tbody tr", showing: "ed"))
+      == ["Amaru 100% 10 of 10 80% 8 of 10 60% 6 of 10 20 In the pooled slope"]
+    expect not tab.received_text().contains("Huilloc")
+
+    survey.carmen.send(Server.setting_list.set_retired(survey.meals, true))
+    expect becomes_true(15s, () => tab.is_visible("That setting isn't in use."))
   })
 }

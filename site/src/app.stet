@@ -10,6 +10,7 @@ import ./people_screen
 import ./reset_screens
 import ./settings_screen
 import ./sign_in { SignInForm, Welcome }
+import ./slope_screen
 import ./slopes_screen
 import ./tally_screens
 

@@ -44,15 +44,30 @@ pub view Shell(children: view()) in Layout {
     <header>
       <a class="brand" href="/"><Logo/>{words.say(:app_name)}</a>
       <nav>
-        <NavLink section="" icon={icons.trending_down} label={words.say(:slopes)}/>
+        <NavLink section="slopes" href="/" icon={icons.trending_down} label={words.say(:slopes)}/>
         if @me.only_community is some(id) {
-          <NavLink section="communities" id={id} icon={icons.map_pin} label={say(:my_community)}/>
+          <NavLink
+            section="communities"
+            href="/communities/{id}"
+            icon={icons.map_pin}
+            label={say(:my_community)}
+          />
         } else {
-          <NavLink section="communities" icon={icons.map_pin} label={words.say(:communities)}/>
+          <NavLink
+            section="communities"
+            href="/communities"
+            icon={icons.map_pin}
+            label={words.say(:communities)}
+          />
         }
         if @me.role is :coordinator {
-          <NavLink section="settings" icon={icons.list_checks} label={say(:settings)}/>
-          <NavLink section="people" icon={icons.users} label={say(:people)}/>
+          <NavLink
+            section="settings"
+            href="/settings"
+            icon={icons.list_checks}
+            label={say(:settings)}
+          />
+          <NavLink section="people" href="/people" icon={icons.users} label={say(:people)}/>
         }
       </nav>
       <div class="row">
@@ -77,11 +92,10 @@ pub view Shell(children: view()) in Layout {
   </div>
 }
 
-view NavLink(section: Str, id: Text? = none, icon: icons.Drawing, label: Str) {
-  live is_current = (router.segments().first() else "") == section
-  live href: Href = if id is some(part) { "/{section}/{part}" } else { "/{section}" }
+view NavLink(section: Str, href: Href, icon: icons.Drawing, label: Str) {
+  live is_current = (router.segments().first() else "slopes") == section
 
-  <a href={@href} aria-current={if @is_current { "page" }}>
+  <a href={href} aria-current={if @is_current { "page" }}>
     <Icon name={icon}/>{label}
   </a>
 }

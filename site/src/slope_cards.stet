@@ -5,6 +5,7 @@ import ../../share/counts { Counts, missing_generations }
 import ../../share/generations { Generation }
 import ../../share/slopes { Slope }
 import ../../src/figures { PooledSetting, SettingCounts }
+import ../../src/pooling { Pooled }
 import ../../src/roles { Role }
 import ./findings { FindingMarks, NamedSlope }
 import ./setting_name { SettingName }
@@ -15,7 +16,7 @@ import ./words
 pub view PooledCard(setting: PooledSetting, all: List<Slope>, compared: NamedSlope?, role: Role) {
   <article class="card slope-card">
     <h3>
-      <SettingName label={setting.label}/>
+      <a href="/slopes/{setting.id}"><SettingName label={setting.label}/></a>
       if setting.pooled is some(pooled) { <FindingMarks slope={pooled.slope} all={all}/> }
     </h3>
     <SlopeChart
@@ -25,18 +26,24 @@ pub view PooledCard(setting: PooledSetting, all: List<Slope>, compared: NamedSlo
     >
       if compared is some(other) { <ComparedShares compared={other}/> }
     </SlopeChart>
-    if setting.pooled is some(pooled) {
-      <footer>
-        <span>{words.steepest_step(pooled.slope)}</span>
-        <span class="muted">{words.say(:community_count(pooled.communities))}</span>
-        if pooled.has_few_answers {
-          <span class="badge warning">{words.say(:few_answers)}</span>
-        }
-      </footer>
-    } else if compared is not none {
-      <footer class="muted"><span>{words.why_no_slope(role)}</span></footer>
+    if setting.pooled is not none or compared is not none {
+      <PooledFooter pooled={setting.pooled} role={role}/>
     }
   </article>
+}
+
+pub view PooledFooter(pooled: Pooled?, role: Role) {
+  <footer>
+    if pooled is some(shown) {
+      <span>{words.steepest_step(shown.slope)}</span>
+      <span class="muted">{words.say(:community_count(shown.communities))}</span>
+      if shown.has_few_answers {
+        <span class="badge warning">{words.say(:few_answers)}</span>
+      }
+    } else {
+      <span class="muted">{words.why_no_slope(role)}</span>
+    }
+  </footer>
 }
 
 view ComparedShares(compared: NamedSlope) {
@@ -86,6 +93,8 @@ pub view Standing(counts: Counts) {
 
   if @missing.is_empty() {
     <span class="status success">{words.say(:in_the_pool)}</span>
+  } else if @missing == Generation.all {
+    <span class="status">{words.say(:no_answers)}</span>
   } else {
     <span class="status warning">
       {words.say(

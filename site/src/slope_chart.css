@@ -7,6 +7,7 @@
 
 .grid { stroke: var(--border); stroke-dasharray: 2 3 }
 .grid:first-of-type { stroke: var(--input); stroke-dasharray: none }
+.axis { display: var(--axis-labels, none); font-size: 0.75rem; fill: var(--muted-foreground) }
 .area { fill: var(--qolle); fill-opacity: 0.13 }
 .main line { stroke: var(--foreground); stroke-width: 2.5 }
 .main .steepest { stroke: var(--cochineal); stroke-width: 4 }

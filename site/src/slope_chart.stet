@@ -28,6 +28,7 @@ pub view SlopeChart(
       >
         for share in [0, 50, 100] key share {
           <line class="grid" x1="0" x2="100%" y1="{y(share)}%" y2="{y(share)}%"/>
+          <text class="axis" y="{y(share)}%" dy="-5">{words.percent(share)}</text>
         }
         if slope is some(shown) { <Area slope={shown}/> }
         for i, other in behind key i { <g class="behind"><Lines slope={other}/></g> }
@@ -38,7 +39,7 @@ pub view SlopeChart(
           <g class="main"><Lines slope={shown}/><Dots slope={shown}/><Shares slope={shown}/></g>
         }
       </svg>
-      if slope is none and compared is none and behind.is_empty() {
+      if slope is none and compared is none and not notice.is_empty() {
         <p aria-hidden="true">{notice}</p>
       }
     </div>

@@ -34,6 +34,7 @@ pub table Say                     | text: Literal? {
   still_to_ask(generations: Text) | `Still to ask: {generations}`
   out_of(part: Int, whole: Int)   | `{part, number} of {whole, number}`
   not_asked                       | `not asked`
+  no_answers                      | `No answers yet`
   grandparents                    | `Grandparents`
   parents                         | `Parents`
   children                        | `Children`

@@ -1,0 +1,115 @@
+// One setting's slope, with the figures of each community that the person may see.
+import fields
+import messages
+import extra/data_table
+import ../../share/counts { Count, Counts, Percent }
+import ../../share/generations { Generation, PerGeneration }
+import ../../src/account
+import ../../src/figures { CommunityCounts }
+import ./layout { BackLink, Shell }
+import ./setting_name { SettingName }
+import ./slope_cards { CountsRow, PooledFooter, Standing }
+import ./slope_chart { Legend, SlopeChart }
+import ./words
+import ../../share/slopes
+
+table Say        | text: Literal? {
+  each_community | `Each community`
+  by_community   | `Community by community`
+  only_yours     | `You see only the communities that you teach in.`
+  pick_one       | `Press a community's name to pick out its line.`
+  largest_drop   | `Drop, in points`
+  standing       | `Standing`
+}
+
+Say is translated
+
+view SlopeScreen(id: Text) at "/slopes/{id}" in Shell {
+  live me = await Server.account.me()
+  live figures = await Server.figures.of_setting(id)
+  live setting = @figures.setting
+  var picked_id: Text? = @me.only_community
+  live picked =
+    @figures.communities.first_where(it => it.id == @picked_id and counts.is_complete(it.counts))
+  live others = @figures.communities
+    .filter(it => it.id != @picked?.id)
+    .filter_map(it => slopes.slope_of(it.counts))
+
+  <title>{@setting.label.name}</title>
+  <BackLink href="/" label={words.say(:slopes)}/>
+  <h1><SettingName label={@setting.label}/></h1>
+  <article class="card slope-card large">
+    <Legend
+      main={words.say(:pooled)}
+      compared={@picked?.place.name}
+      behind={if @others.is_empty() { none } else { say(:each_community) }}
+    />
+    <SlopeChart
+      slope={@setting.pooled?.slope}
+      compared={if @picked is some(it) { slopes.slope_of(it.counts) } else { none }}
+      behind={@others}
+    >
+      if @setting.pooled?.counts is some(sums) { <CountsRow counts={sums}/> }
+    </SlopeChart>
+    <PooledFooter pooled={@setting.pooled} role={@me.role}/>
+  </article>
+  if not @figures.communities.is_empty() {
+    <hgroup>
+      <h2>{say(:by_community)}</h2>
+      <p>
+        {say(if @me.role is :coordinator { :pick_one } else { :only_yours })}
+      </p>
+    </hgroup>
+    <CommunityFigures communities={@figures.communities} picked_id={edit @picked_id}/>
+  }
+}
+
+// The table sorts by these shares, and draws the counts beside them.
+data Row { id: Text, name: Text, shares: PerGeneration<Percent?>, drop: Int?, counts: Counts }
+Row is fields.Fields
+
+fn row_for(community: CommunityCounts) -> Row {
+  Row {
+    id: community.id,
+    name: words.place(community.place),
+    shares: PerGeneration(generation => community.counts.among(generation).percent()),
+    drop: slopes.slope_of(community.counts).map(slopes.largest_drop),
+    counts: community.counts,
+  }
+}
+
+view CommunityFigures(communities: List<CommunityCounts>, edit picked_id: Text?) {
+  live columns = [
+    data_table.column("name", words.say(:community)),
+    data_table.column("shares.grandparents", words.generation(:grandparents)),
+    data_table.column("shares.parents", words.generation(:parents)),
+    data_table.column("shares.children", words.generation(:children)),
+    data_table.column("drop", say(:largest_drop)),
+    data_table.column("standing", say(:standing), width: 230, cell_class: "wrap", has_data: false),
+  ]
+  live table = data_table.table(communities.map(row_for), row => row.id, @columns, is_paged: false)
+
+  <data_table.Table table={@table} label={say(:by_community)}>
+    view cell(row, field) {
+      match field {
+        "name" if row.drop is not none => <button
+          class="link"
+          aria-pressed={@picked_id == row.id}
+          on.click={@picked_id = if @picked_id == row.id { none } else { row.id }}
+        >
+          {row.name}
+        </button>
+        "shares.grandparents" => <Share count={row.counts.grandparents}/>
+        "shares.parents" => <Share count={row.counts.parents}/>
+        "shares.children" => <Share count={row.counts.children}/>
+        "standing" => <Standing counts={row.counts}/>
+        else => "{@table.cell_text(row, field)}"
+      }
+    }
+  </data_table.Table>
+}
+
+view Share(count: Count) {
+  if count.percent() is some(share) { <b>{words.percent(share)}</b> }
+  <small class="muted below">{words.count(count)}</small>
+}
