@@ -6,7 +6,7 @@ import ../share/counts { Counts }
 import ./access
 import ./communities { Place }
 import ./pooling { Pooled }
-import ./setting_list { SettingLabel }
+import ./setting_list { ListedSetting, SettingLabel }
 import ./sheet { Sheet }
 import ./state { State }
 
@@ -17,12 +17,15 @@ pub data SettingFigures { setting: PooledSetting, communities: List<CommunityCou
 
 // Every setting that's in use, in the coordinator's order.
 export query pooled(user: User, db: State) -> List<PooledSetting> {
-  in_use = setting_list.in_use(db)
-  shown = access.pooled(db, user, in_use.map(setting => setting.id))
-  List.filled_by(in_use.size, i => PooledSetting {
-    id: in_use[i].id,
-    label: in_use[i].label,
-    pooled: shown[i],
+  with_pools(db, user, setting_list.in_use(db))
+}
+
+fn with_pools(db: State, user: User, settings: [ListedSetting]) -> List<PooledSetting> {
+  pools = access.pooled(db, user, settings.map(setting => setting.id))
+  List.filled_by(settings.size, i => PooledSetting {
+    id: settings[i].id,
+    label: settings[i].label,
+    pooled: pools[i],
   })
 }
 
@@ -36,19 +39,28 @@ export query of_community(user: User, db: State, id: Text?) -> List<SettingCount
   })
 }
 
-// One setting's pooled slope, with the figures of each community that the user may see.
 export query of_setting(user: User, db: State, id: Text) -> SettingFigures {
-  setting = setting_list.in_use(db).first_where(it => it.id == id)
-    else fail calls.not_found("That setting isn't in use.")
+  found = in_detail(db, user, setting_list.in_use(db).filter(setting => setting.id == id))
+  found.first() else fail calls.not_found("That setting isn't in use.")
+}
 
-  SettingFigures {
-    setting: PooledSetting { id, label: setting.label, pooled: access.pooled(db, user, [id])[0] },
-    communities: access.communities(db, user).map(((community_id, saved)) => CommunityCounts {
-      id: community_id,
-      place: communities.place_of(saved),
-      counts: sheet.add_up(sheets_of(db, user, community_id), id),
-    }),
+export query of_every_setting(user: User, db: State) -> List<SettingFigures> {
+  in_detail(db, user, setting_list.in_use(db))
+}
+
+// Each setting's pooled slope, with the figures of each community that the user may see.
+fn in_detail(db: State, user: User, settings: [ListedSetting]) -> List<SettingFigures> {
+  var all =
+    with_pools(db, user, settings).map(setting => SettingFigures { setting, communities: [] })
+  for (id, saved) in access.communities(db, user) {
+    (place, sheets) = (communities.place_of(saved), sheets_of(db, user, id))
+    for edit figures in all {
+      counts_here = sheet.add_up(sheets, figures.setting.id)
+      figures.communities.push(CommunityCounts { id, place, counts: counts_here })
+    }
   }
+
+  all
 }
 
 // How far one community has come.

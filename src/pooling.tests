@@ -175,3 +175,34 @@ test "a teacher who opens a setting is sent nothing about another community" {
     expect becomes_true(15s, () => tab.is_visible("That setting isn't in use."))
   })
 }
+
+fn downloaded_rows(tab: BrowserTab) -> List<Text> {
+  tab.click("Download the figures")
+  tab.downloads()[0].text().lines().map(line => line.trim().replace(`"`, ""))
+}
+
+test "a teacher's spreadsheet has their own counts, and only the shares of the pool" {
+  play(() => {
+    expect downloaded_rows(full_survey().ana.open_tab("/"))[1..] == [
+      "Meals,All communities, pooled,Grandparents,,,90,",
+      "Meals,All communities, pooled,Parents,,,75,",
+      "Meals,All communities, pooled,Children,,,40,",
+      "Meals,Amaru,Grandparents,10,10,100,yes",
+      "Meals,Amaru,Parents,10,8,80,yes",
+      "Meals,Amaru,Children,10,6,60,yes",
+      "Market,Amaru,Grandparents,10,8,80,yes",
+      "Market,Amaru,Parents,10,5,50,yes",
+      "Market,Amaru,Children,10,1,10,yes",
+    ]
+  })
+}
+
+test "a coordinator's spreadsheet has the sums, and marks who was left out of them" {
+  play(() => {
+    rows = downloaded_rows(full_survey().carmen.open_tab("/"))
+    expect rows[0].ends_with("Generation,Asked,Use Quechua,Percent,In the pooled slope")
+    expect rows.has("Market,All communities, pooled,Children,70,13,19,")
+    expect rows.filter(row => row.starts_with("Market,Viacha"))
+      == ["Market,Viacha,Grandparents,10,8,80,no", "Market,Viacha,Parents,20,15,75,no"]
+  })
+}

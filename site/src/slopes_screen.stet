@@ -11,6 +11,7 @@ import ./first_steps { FirstSteps }
 import ./layout { Shell }
 import ./slope_cards { PooledCard }
 import ./slope_chart { Legend }
+import ./spreadsheet { DownloadButton }
 import ./words
 
 table Say      | text: Literal? {
@@ -41,6 +42,7 @@ view SlopesScreen(edit order: Order = :listed, edit compare: Text? = none) at "/
 
   <header>
     <hgroup><h1>{say(:title)}</h1><p>{say(:purpose)}</p></hgroup>
+    if not @named.is_empty() or @compared is not none { <DownloadButton/> }
     if @me.only_community is some(id) {
       <a class="button primary" href="/communities/{id}/report">
         <Icon name={icons.plus}/>{words.say(:report)}
