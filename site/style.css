@@ -103,3 +103,8 @@ svg.logo { width: 1.9rem; height: 1.9rem; flex: none; padding: 0; background: no
 }
 .compared-shares { font-weight: 600 }
 .status { white-space: normal }
+
+@media print {
+  :root { --background: #fff }
+  .shell > header > .row, main > header :is(button, .button), .back { display: none }
+}

@@ -80,3 +80,14 @@ test "a moved setting shows in its new place at once, and stays there" with scen
     expect names_in_use(carmen) == ["Meals", "Phone", "Market", "School"]
   })
 }
+
+test "the field sheet has a row for each setting in use" with scenarios, test_tabs {
+  play(() => {
+    carmen = signed_in("carmen")
+    ids = ["Meals", "Market", "Phone"].map(name => add_setting(carmen, name))
+    carmen.send(Server.setting_list.set_retired(ids[1], true))
+    tab = invited("ana").0.open_tab("/")
+    tab.click("Field sheet")
+    expect tab.texts(css("th[scope=row]")) == ["People asked", "Meals", "Phone"]
+  })
+}

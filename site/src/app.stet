@@ -5,6 +5,7 @@ import site
 import ./account_screen
 import ./communities_screen
 import ./community_screen
+import ./field_sheet_screen
 import ./layout { Layout, Logo }
 import ./people_screen
 import ./reset_screens

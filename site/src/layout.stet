@@ -60,6 +60,12 @@ pub view Shell(children: view()) in Layout {
             label={words.say(:communities)}
           />
         }
+        <NavLink
+          section="field-sheet"
+          href="/field-sheet"
+          icon={icons.printer}
+          label={words.say(:field_sheet)}
+        />
         if @me.role is :coordinator {
           <NavLink
             section="settings"

@@ -40,6 +40,7 @@ pub table Say                     | text: Literal? {
   children                        | `Children`
   tallies                         | `Tallies`
   report                          | `Report a tally`
+  field_sheet                     | `Field sheet`
   role                            | `Role`
   teacher                         | `Teacher`
   coordinator                     | `Coordinator`
