@@ -46,6 +46,7 @@ svg.logo { width: 1.9rem; height: 1.9rem; flex: none; padding: 0; background: no
 .welcome-story h1 { font-size: clamp(2rem, 4.4vw, 3.6rem); line-height: 1.05; color: inherit }
 .welcome-story p { max-width: 30rem; font-size: 1.15rem }
 .hills { position: absolute; bottom: 0; left: 0; width: 100%; height: 11rem; fill: #2a0811; fill-opacity: 0.28 }
+.welcome-language { position: absolute; top: 1.5rem; right: 1rem; border-radius: var(--radius); background: var(--background) }
 .welcome-form { place-self: center; width: min(100%, 26rem); padding: 2rem 1.5rem }
 
 @media (max-width: 48rem) {
@@ -53,7 +54,8 @@ svg.logo { width: 1.9rem; height: 1.9rem; flex: none; padding: 0; background: no
   .welcome-story { padding-block: 2rem 4.5rem; gap: 0.75rem }
   .welcome-story p { font-size: 1rem }
   .hills { height: 4rem }
-  .welcome-form { align-self: start }
+  .welcome-language { position: absolute; top: 1.5rem; right: 1rem; border-radius: var(--radius); background: var(--background) }
+.welcome-form { align-self: start }
 }
 
 .signed-out { visibility: hidden }

@@ -24,18 +24,25 @@ pub fn send_links<D: members.Database>(database: D) {
     password_reset.mail_codes(
       mailer.sender.as_str(),
       database,
-      code => link_text(site_url, code, "an hour"),
-      subject: "Reset your password",
-      invitation_text: code => link_text(site_url, code, "a week of being invited"),
-      invitation_subject: "You're invited to Where Quechua Is Spoken",
+      code => link_text(site_url, code, "una hora", "an hour"),
+      subject: "Cambie su contraseña / Reset your password",
+      invitation_text: code => link_text(site_url, code, "una semana", "a week"),
+      invitation_subject: "Dónde se habla quechua: su invitación / your invitation",
     )
   }
 }
 
-// A browser doesn't send what follows the # to any server, so the code stays out of access logs.
-fn link_text(site_url: Href, code: Str, limit: Str) -> Text {
+// The server doesn't know which language someone reads, so the mail has both.
+fn link_text(site_url: Href, code: Str, spanish_limit: Str, english_limit: Str) -> Text {
+  // A browser doesn't send what follows the # to any server, so the code stays out of access logs.
   link: Href = "{site_url}/reset#{code}"
-  "{link}\n\nTo choose a password, open that link within {limit}. {closing}"
-}
+  """
+    {link}
 
-const closing = "If you didn't expect this email, ignore it.\n"
+    Para elegir su contraseña, abra ese enlace. Vence en {spanish_limit}.
+    Si no esperaba este correo, ignórelo.
+
+    To choose a password, open that link. It lasts {english_limit}.
+    If you didn't expect this email, ignore it.
+    """
+}

@@ -140,3 +140,17 @@ test "a colleague's tally can be read, and not changed" {
     expect not tab.is_visible("Save the tally") and not tab.is_visible("Remove")
   })
 }
+
+test "the form, the server's refusals and the slopes are in Spanish for whoever asks" {
+  play(() => {
+    survey = start_survey()
+    tab = filled_form(survey)
+    tab.click("Español")
+    tab.type("Market: Padres", "9")
+    tab.click("Guardar el conteo")
+    expect tab.is_visible("Solo preguntó a 6.")
+    tab.type("Market: Padres", "")
+    tab.click("Guardar el conteo")
+    expect tab.is_visible("Cae 50 puntos en cada tramo") and tab.is_visible("Aún sin respuestas")
+  })
+}

@@ -1,6 +1,7 @@
 // What goes around the screens.
 import drafts
 import icons { Icon }
+import locale
 import messages
 import router
 import widgets/dialog
@@ -77,6 +78,7 @@ pub view Shell(children: view()) in Layout {
         }
       </nav>
       <div class="row">
+        <LanguageLink/>
         <a class="button ghost" href="/account" aria-label={say(:your_account)}>
           <Icon name={icons.circle_user}/>
           <span class="wide-only">{@me.name}</span>
@@ -104,6 +106,15 @@ view NavLink(section: Str, href: Href, icon: icons.Drawing, label: Str) {
   <a href={href} aria-current={if @is_current { "page" }}>
     <Icon name={icon}/>{label}
   </a>
+}
+
+// Each language is named in its own words, for someone who can't read the other.
+pub view LanguageLink() {
+  if locale.language().starts_with("es") {
+    <a class="button ghost" href="?lang=en" lang="en" aria-label="English" title="English">"EN"</a>
+  } else {
+    <a class="button ghost" href="?lang=es" lang="es" aria-label="Español" title="Español">"ES"</a>
+  }
 }
 
 // Three generations on a slope.

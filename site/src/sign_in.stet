@@ -1,7 +1,7 @@
 // Signing in, which loads the page afresh at the same address.
 import messages
 import ../../src/account
-import ./layout { Field, Logo }
+import ./layout { Field, LanguageLink, Logo }
 import ./words
 
 table Say             | text: Literal? {
@@ -29,6 +29,7 @@ pub view Welcome(children: view()) {
       </svg>
     </div>
     <div class="welcome-form stack">children()</div>
+    <div class="welcome-language"><LanguageLink/></div>
   </main>
 }
 
