@@ -25,7 +25,18 @@ hgroup > p { max-width: 46rem }
   .shell > header { border-top: 5px solid; border-image: var(--woven-band) 5 0 0 }
 }
 
-.brand { font-family: var(--font-heading); font-size: 1.1rem }
+.brand { font-family: var(--font-heading); font-size: 1.1rem; line-height: 1.05 }
+.my-name { max-width: 9rem; overflow: hidden; text-overflow: ellipsis }
+
+/* The bar gives up words as it narrows, until its links move to the foot of a phone. */
+@media (max-width: 78rem) {
+  .my-name { display: none }
+}
+
+@media (48rem < width <= 68rem) {
+  .brand span, .shell > header nav svg { display: none }
+}
+
 svg.logo { width: 1.9rem; height: 1.9rem; flex: none; padding: 0; background: none }
 .logo rect { fill: #a8243f }
 .logo polyline { fill: none; stroke: #fff; stroke-width: 2 }
@@ -108,5 +119,5 @@ svg.logo { width: 1.9rem; height: 1.9rem; flex: none; padding: 0; background: no
 
 @media print {
   :root { --background: #fff }
-  .shell > header > .row, main > header :is(button, .button), .back { display: none }
+  .shell > header, main > header :is(button, .button), .back { display: none }
 }

@@ -1,6 +1,8 @@
 // Scenes run the real main on a simulated network, disk and clock.
+import test_tabs { css }
 import server/scenarios
 import ./account { signed_in }  // so that stet eval has it
+import ./survey { full_survey }
 
 // Starts the server and runs a scene.
 pub fn play(scene: fn()) {
@@ -13,4 +15,23 @@ pub fn play(scene: fn()) {
   ]
 
   scenarios.run(main, settings: settings, scene)
+}
+
+test "no screen is wider than a phone, a tablet or a laptop" with scenarios, test_tabs {
+  set_time_limit(5m)
+  play(() => {
+    survey = full_survey()
+    tab = survey.carmen.open_tab("/?lang={each("en", "es")}")
+    community = "/communities/{survey.amaru}"
+    for address in [
+      "/", "/slopes/{survey.meals}", "/communities", copy community, "{community}/report",
+      "/field-sheet", "/settings", "/people", "/account",
+    ] {
+      tab.visit(address)
+      for width in [360, 780, 1100, 1280] {
+        tab.resize(width, 800)
+        expect not tab.overflows_horizontally(css("html"))
+      }
+    }
+  })
 }

@@ -43,7 +43,9 @@ pub view Shell(children: view()) in Layout {
 
   <div class="shell">
     <header>
-      <a class="brand" href="/"><Logo/>{words.say(:app_name)}</a>
+      <a class="brand" href="/" aria-label={words.say(:app_name)}>
+        <Logo/><span>{words.say(:app_name)}</span>
+      </a>
       <nav>
         <NavLink section="slopes" href="/" icon={icons.trending_down} label={words.say(:slopes)}/>
         if @me.only_community is some(id) {
@@ -81,7 +83,7 @@ pub view Shell(children: view()) in Layout {
         <LanguageLink/>
         <a class="button ghost" href="/account" aria-label={say(:your_account)}>
           <Icon name={icons.circle_user}/>
-          <span class="wide-only">{@me.name}</span>
+          <span class="my-name">{@me.name}</span>
         </a>
         <button
           class="ghost icon"
