@@ -154,3 +154,17 @@ test "the form, the server's refusals and the slopes are in Spanish for whoever 
     expect tab.is_visible("Cae 50 puntos en cada tramo") and tab.is_visible("Aún sin respuestas")
   })
 }
+
+test "the form says which families have been counted, even if that has only just happened" {
+  play(() => {
+    survey = start_survey()
+    tab = filled_form(survey)
+    _ = report(
+      teacher_in(survey.amaru, "beto").0,
+      survey.amaru,
+      survey.entry(per(5, 6, 7), per(5, 3, 0)),
+    )
+    expect becomes_true(15s, () => tab.is_visible("Already counted here: Grade 3."))
+    expect tab.value("Meals: Parents") == "3"
+  })
+}

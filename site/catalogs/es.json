@@ -200,6 +200,8 @@
   "site/src/tally_list.Say.day: Asked on": "Fecha",
   "site/src/tally_list.Say.group: Families": "Familias",
   "site/src/tally_list.Say.none_yet: No tallies have been reported here yet.": "Todavía no se han registrado conteos aquí.",
+  "site/src/tally_list.Say.purpose: How many people were asked each time. Open a tally to see their answers.": "A cuántas personas se preguntó cada vez. Abra un conteo para ver sus respuestas.",
+  "site/src/tally_screens.Say.already_counted: Already counted here: {groups}.": "Ya se contó aquí a: {groups}.",
   "site/src/tally_screens.Say.confirm_remove: Remove this tally?": "¿Quitar este conteo?",
   "site/src/tally_screens.Say.count_once: Count each person once. You can report one generation now, and the others in another tally.": "Cuente a cada persona una sola vez. Puede registrar una generación ahora y las demás en otro conteo.",
   "site/src/tally_screens.Say.no_settings: There's nothing to ask about yet. The coordinator has to list the settings first.": "Todavía no hay nada que preguntar. La coordinación debe definir primero las situaciones.",

@@ -8,6 +8,7 @@ import ./words
 table Say  | text: Literal? {
   none_yet | `No tallies have been reported here yet.`
   group    | `Families`
+  purpose  | `How many people were asked each time. Open a tally to see their answers.`
   day      | `Asked on`
 }
 
@@ -23,7 +24,7 @@ pub view TallyList(tallies: List<ListedTally>) {
   ]
   live table = data_table.table(tallies, tally => tally.version.id, @columns, is_paged: false)
 
-  <h2>{words.say(:tallies)}</h2>
+  <hgroup><h2>{words.say(:tallies)}</h2><p>{say(:purpose)}</p></hgroup>
   if tallies.is_empty() {
     <p class="empty">{say(:none_yet)}</p>
   } else {

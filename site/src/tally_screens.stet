@@ -18,16 +18,17 @@ import ./layout { BackLink, Shell }
 import ./tally_fields { TallyFields }
 import ./words
 
-table Say                 | text: Literal? {
-  count_once              | `Count each person once. You can report one generation now, and the others in another tally.`
-  no_settings             | `There's nothing to ask about yet. The coordinator has to list the settings first.`
-  save                    | `Save the tally`
-  saved                   | `The tally has been saved.`
-  reported_by(name: Text) | `Reported by {name}.`
-  read_only               | `Only they or a coordinator can change it.`
-  remove                  | `Remove`
-  confirm_remove          | `Remove this tally?`
-  remove_detail           | `Its answers will leave every slope. This can't be undone.`
+table Say                       | text: Literal? {
+  count_once                    | `Count each person once. You can report one generation now, and the others in another tally.`
+  no_settings                   | `There's nothing to ask about yet. The coordinator has to list the settings first.`
+  save                          | `Save the tally`
+  already_counted(groups: Text) | `Already counted here: {groups}.`
+  saved                         | `The tally has been saved.`
+  reported_by(name: Text)       | `Reported by {name}.`
+  read_only                     | `Only they or a coordinator can change it.`
+  remove                        | `Remove`
+  confirm_remove                | `Remove this tally?`
+  remove_detail                 | `Its answers will leave every slope. This can't be undone.`
 }
 
 Say is translated
@@ -35,11 +36,15 @@ Say is translated
 view NewTallyScreen(community_id: Text) at "/communities/{community_id}/report" in Shell {
   live community = await Server.communities.one(community_id)
   live settings = await Server.setting_list.current()
+  live earlier = await Server.tallies.list(community_id)
 
   <title>{words.say(:report)}</title>
   <div class="tally stack">
     <BackLink href="/communities/{community_id}" label={@community.place.name}/>
     <hgroup><h1>{words.say(:report)}</h1><p>{say(:count_once)}</p></hgroup>
+    if not @earlier.is_empty() {
+      <p class="alert">{say(:already_counted(locale.list(@earlier.map(tally => tally.group))))}</p>
+    }
     if @settings.is_empty() {
       <p class="empty">{say(:no_settings)}</p>
     } else {
