@@ -36,13 +36,17 @@ pub fn communities(db: State, user: User) -> List<(Text, Community)> {
 pub data OpenTally { id: Text, reporter_id: Text, revision: Int, sheet: Sheet }
 
 // This is the only way to one community's tallies.
-pub fn tallies(db: State, user: User, community_id: Str) -> List<OpenTally> {
-  claim if succeeds {
-    user.role >= Role.coordinator.rank() or db.teaches(user.id, community_id)
-  }
+pub fn reader_for(db: State, user: User, community_id: Str) -> Reader {
+  spec is_theirs = user.role >= Role.coordinator.rank() or db.teaches(user.id, community_id)
+  claim succeeds == (is_theirs and db.communities.row(community_id) is not none)
+  claim if succeeds { result.owner == community_id }
 
   _ = community(db, user, community_id)
-  open_tallies(db, private_rows.read_as(community_id))
+  private_rows.read_as(community_id)
+}
+
+pub fn tallies(db: State, user: User, community_id: Str) -> List<OpenTally> {
+  open_tallies(db, reader_for(db, user, community_id))
 }
 
 fn open_tallies(db: State, reader: Reader) -> List<OpenTally> {
@@ -80,6 +84,10 @@ pub fn tally_to_change(db: State, user: User, community_id: Str, id: Str) -> Tal
 // Each of these settings' pooled slopes, as this user may see it. This reads every community's
 // tallies, so nothing but `pooled_for`'s answers may leave it.
 pub fn pooled(db: State, user: User, setting_ids: [Text]) -> List<Pooled?> {
+  claim if user.role < Role.coordinator.rank() {
+    every shown in result { shown?.counts is none }
+  }
+
   everywhere = db.communities.all().keys().map(id => {
     sheets = open_tallies(db, private_rows.read_as(id)).map(found => found.sheet)
     (sheets, db.teaches(user.id, id))

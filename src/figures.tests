@@ -101,6 +101,12 @@ test "a teacher learns nothing of the only other community that's in a slope" {
       () => survey.carmen.post_call(Server.tallies.add(viacha, many)),
       () => survey.carmen.post_call(Server.tallies.add(viacha, few)),
     )
+
+    // The test can't make up this call's arguments by itself.
+    seen = Seen.of(survey.carmen.send(Server.communities.one(viacha)))
+    for outsider in [copy survey.ana, anonymous()] {
+      expect outsider.send(Server.communities.delete(seen)) fails _
+    }
   })
 }
 

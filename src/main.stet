@@ -18,7 +18,7 @@ import ./routes
 import ./state { database }
 
 // Nothing else can look inside a saved tally.
-claim never uses private_rows.read_as except [access.tallies, access.pooled]
+claim never uses private_rows.read_as except [access.reader_for, access.pooled]
 
 fn main() {
   system.private_file_modes()  // so that this machine's other users can't read what it saves
