@@ -29,3 +29,7 @@ The figures:
 - A slope is marked as resting on few answers while any generation in it has fewer than 20.
 - A tally can't be dated in the future, and needs at least one answer.
 - Two settings can't share a name, and two communities can only if their districts differ.
+- A count in a tally is at most 9,999.
+- A coordinator may report a tally for any community, as from a teacher's paper sheet.
+- A teacher may teach in several communities. Their tallies stay when they leave one.
+- An unsent tally stays on the device through a reload, and is erased at a sign-out.

@@ -5,12 +5,11 @@ import unicode
 import server/backend { User }
 import server/private_rows { Reader }
 import ./pooling { Contribution, Pooled }
-import ./roles
 import ./roles { Role }
 import ./sheet { Sheet }
 import ./state { Community, State, Tally }
 
-pub fn is_coordinator(user: User) -> Bool { roles.with_rank(user.role) is :coordinator }
+fn is_coordinator(user: User) -> Bool { roles.with_rank(user.role) is :coordinator }
 
 // ## Communities
 

@@ -2,7 +2,6 @@
 import calls { Edit }
 import server/backend { Password, Session, User }
 import ./access
-import ./roles
 import ./roles { Role }
 import ./state { database, State }
 

@@ -10,7 +10,6 @@ import server/password_reset
 import ./account
 import ./account_mail
 import ./communities
-import ./roles
 import ./roles { Role }
 import ./state { database, Name, State }
 

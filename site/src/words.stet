@@ -1,6 +1,5 @@
 // The words that several screens use. Each screen keeps the rest of its own in a table like this,
 // so that all of them can be translated.
-
 import locale
 import messages
 import ../../share/counts { Count }
