@@ -168,3 +168,13 @@ test "the form says which families have been counted, even if that has only just
     expect tab.value("Meals: Parents") == "3"
   })
 }
+
+test "each box shows how many were asked, and marks a count that's over that as it's typed" {
+  play(() => {
+    tab = filled_form(start_survey())
+    expect tab.texts(css(".out-of")) == ["of 5", "of 6", "of 7", "of 5", "of 6", "of 7"]
+    expect tab.count(css(".too-many")) == 0
+    tab.type("Market: Parents", "7")
+    expect tab.texts(css(".too-many .out-of")) == ["of 6"]
+  })
+}

@@ -83,3 +83,20 @@ test "an invitation can name a community, which withdrawing it takes back"
       and e.message == "That person's invitation was withdrawn."
   })
 }
+
+test "a teacher gets the coordinator's screens only once they've been made one"
+    with scenarios, test_tabs {
+  play(() => {
+    tab = invited("ann").0.open_tab("/people")
+    expect not tab.is_visible("Invite someone") and tab.is_visible("Go to the slopes")
+    tab.click("Go to the slopes")
+    expect tab.texts(css("nav a")) == ["Slopes", "Communities", "Field sheet"]
+
+    office = signed_in("carmen").open_tab("/people")
+    office.click("Change ann@example.com")
+    office.click("Make a coordinator")
+    office.click(css("dialog button", text: "Make a coordinator"))
+    tab.visit("/people")
+    expect tab.is_visible("Invite someone")
+  })
+}

@@ -28,6 +28,7 @@ test "each setting's slope is drawn from its pooled shares, with its steeper ste
     expect tab.texts(in_card(1, ".main text")) == ["90%", "75%", "40%"]
     expect tab.texts(in_card(2, ".main text")) == ["80%", "75%", "19%"]
     expect dot_heights(tab, 1, "main") == ["10%", "25%", "60%"]
+    expect tab.attribute(in_card(1, ".area"), "points") == "17,100 17,10 50,25 83,60 83,100"
     expect ["x1", "y1", "x2", "y2"].map(
       name => tab.attribute(in_card(2, ".main .steepest"), name) else ""
     ) == ["50%", "25%", "83%", "81%"]
@@ -88,7 +89,10 @@ test "a tie names both settings, each with its own step" {
   play(() => {
     survey = start_survey()
     _ = report(survey.ana, survey.amaru, survey.entry(per(10, 10, 10), per(10, 6, 5), per(9, 9, 5)))
-    expect survey.carmen.open_tab("/").texts(css(".finding p")) == [
+    tab = survey.carmen.open_tab("/")
+    expect tab.texts(css(".slope-card footer > :first-child"))
+      == ["Down 40 points, grandparents to parents", "Down 40 points, parents to children"]
+    expect tab.texts(css(".finding p")) == [
       "Meals and Market 50%",
       "50% of children use Quechua there.",
       "Meals and Market 40 points",

@@ -4,6 +4,7 @@ import server/scenarios { TestClient, anonymous, kill, start }
 import ./communities { add_community, teacher_in }
 import ./entry { Answer }
 import ./main { play }
+import ./people { invited }
 import ./sheet { per }
 import ./survey { Survey, blank, report, start_survey }
 
@@ -153,5 +154,19 @@ test "a teacher who has left can't get a tally by sending an old correction agai
     _ = same_call.send(correcting)
     survey.carmen.send(Server.communities.remove_teacher(survey.amaru, survey.ana_id))
     expect not same_call.post_call(correcting).contains("Grade 3")
+  })
+}
+
+test "a coordinator who is made a teacher can't get a tally by an old call, or a new one" {
+  play(() => {
+    survey = start_survey()
+    (usual, (dora, dora_id)) = (usual_entry(survey), invited("dora", :coordinator))
+    id = report(survey.ana, survey.amaru, usual)
+    same_call = dora.with_header("idempotency-key", "correction")
+    correcting = Server.tallies.correct(survey.amaru, id, Edit.of(usual, usual))
+    _ = same_call.send(correcting)
+    survey.carmen.send(Server.people.set_role(dora_id, :teacher))
+    expect not same_call.post_call(correcting).contains("Grade 3")
+    expect dora.send(Server.tallies.list(survey.amaru)) fails e and e.kind is :not_found
   })
 }
