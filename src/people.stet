@@ -86,9 +86,6 @@ export mutation withdraw(staff: Staff, edit db: State, edit tx: Tx, id: Text) {
 
 export mutation set_role(staff: Staff, edit _db: State, edit tx: Tx, id: Text, role: Role) {
   members.set_role(edit tx, id, role.rank(), members.as_staff(staff), database)
-
-  // Otherwise a former coordinator could send an old call again, and get its saved reply.
-  if role is :teacher { tx.withhold_stored_responses(id) }
 }
 
 // For someone who has left. They're signed out and can't sign in, and their rows stay.

@@ -372,6 +372,7 @@
   "text: What you had typed here has been put back.": "Se recuperó lo que había escrito aquí.",
   "text: You asked only {asked}.": "Solo preguntó a {asked}.",
   "text: You don't have enough storage left for that.": "No le queda espacio suficiente para eso.",
+  "text: You don't have permission to do that.": "No tiene permiso para hacer eso.",
   "text: You removed a row.": "Quitó una fila.",
   "text: You sign in with your organization's account, so you can't add another way to sign in.": "Usted ingresa con la cuenta de su organización, así que no puede agregar otra forma de ingresar.",
   "text: You typed this earlier, and it hasn't been saved.": "Escribió esto antes y no se ha guardado.",
