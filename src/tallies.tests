@@ -116,9 +116,9 @@ test "of two corrections at once, one is saved, and a late removal is refused" {
 
 test "a community isn't deleted from under a tally that's being reported" {
   play(() => {
+    survey = start_survey()
+    seen = Seen.of(survey.carmen.send(Server.communities.one(survey.amaru)))
     simulate(only: [], () => {
-      survey = start_survey()
-      seen = Seen.of(survey.carmen.send(Server.communities.one(survey.amaru)))
       statuses = tasks.map_index(2, i => if i == 0 {
         survey.ana.post_call(Server.tallies.add(survey.amaru, usual_entry(survey))).status()
       } else {
