@@ -17,14 +17,13 @@ pub data Entry {
   were_willing: Bool,
 }
 
-// There's a row for each setting in use, and for any retired one that the sheet has answers in.
+// Every setting has a row, even if it's retired, so that retiring one can't disturb an open form.
 pub fn Entry.new(db: State, saved: Sheet) -> Entry {
-  shown = setting_list.in_order(db).filter(it => not it.is_retired or saved.speakers.has(it.id))
   Entry {
     group: saved.group,
     day: saved.day,
     asked: PerGeneration(generation => blank_if_zero(saved.asked.among(generation))),
-    answers: shown.map(setting => Answer {
+    answers: setting_list.in_order(db).map(setting => Answer {
       setting_id: setting.id,
       speakers: saved.speakers.get(setting.id) else PerGeneration(_ => none),
     }),

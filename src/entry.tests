@@ -102,6 +102,73 @@ test "a half-typed tally lasts through a reload, and a change to the settings" {
   })
 }
 
+fn retire(survey: Survey, setting_id: Str) {
+  survey.carmen.send(Server.setting_list.set_retired(setting_id, true))
+  wait(15s)
+}
+
+test "answers in a setting that's retired while they're being typed stay in sight, and are saved" {
+  play(() => {
+    survey = start_survey()
+    tab = filled_form(survey)
+    tab.type("Market: Parents", "6")
+    retire(survey, survey.market)
+    if each(false, true) { tab.reload() }
+    expect tab.is_visible("Retired") and tab.value("Market: Parents") == "6"
+
+    tab.type("Asked: Parents", "4")
+    tab.click("Save the tally")
+    expect tab.is_visible("You asked only 4.") and tab.is_focused("Market: Parents")
+
+    // The row mustn't vanish when its only box is emptied.
+    tab.type("Market: Parents", "")
+    tab.type("Market: Parents", "4")
+    tab.click("Save the tally")
+    expect saved_entries(survey) == [survey.entry(per(5, 4, 7), per(5, 3, 0), per(none, 4, none))]
+  })
+}
+
+test "a retired setting stays on the form while a box in it holds something that isn't a number" {
+  play(() => {
+    survey = start_survey()
+    tab = filled_form(survey)
+    box = "Market: {each("Grandparents", "Parents", "Children")}"
+    tab.type(box, "six")
+    retire(survey, survey.market)
+    tab.reload()
+    tab.click("Save the tally")
+    expect tab.is_visible("Enter a whole number.") and tab.is_focused(box)
+  })
+}
+
+test "a retired setting that has no answers leaves the form, which can still be saved" {
+  play(() => {
+    survey = start_survey()
+    tab = filled_form(survey)
+    retire(survey, survey.market)
+    expect not tab.is_visible("Market: Parents")
+    retire(survey, survey.meals)
+    tab.click("Save the tally")
+    expect saved_entries(survey) == [survey.entry(per(5, 6, 7), per(5, 3, 0))]
+
+    tab.click("Report a tally")
+    expect tab.screen().contains("There's nothing to ask about yet.")
+    expect not tab.is_visible("Save the tally")
+  })
+}
+
+test "a half-typed correction is saved at the first press, though its setting has been retired" {
+  play(() => {
+    survey = start_survey()
+    id = report(survey.ana, survey.amaru, survey.entry(per(5, 6, 7), per(5, 3, 0)))
+    tab = survey.ana.open_tab("/communities/{survey.amaru}/tallies/{id}")
+    tab.type("Market: Parents", "6")
+    retire(survey, survey.market)
+    tab.click("Save the tally")
+    expect saved_entries(survey) == [survey.entry(per(5, 6, 7), per(5, 3, 0), per(none, 6, none))]
+  })
+}
+
 test "a correction keeps the answers in a retired setting" {
   play(() => {
     survey = start_survey()

@@ -56,6 +56,12 @@ export query one(user: User, db: State, community_id: Text, id: Text) -> ShownTa
   }
 }
 
+// The rows of a new tally's form. A retired setting has one too, since it may have been typed in.
+export query settings_to_report(user: User, db: State, community_id: Text) -> List<ListedSetting> {
+  _ = access.community(db, user, community_id)
+  setting_list.in_order(db)
+}
+
 export mutation add(
   user: User,
   edit db: State,

@@ -67,6 +67,7 @@ test "an outsider can't read, add to, correct or remove a community's tallies" {
         outsider.post_call(Server.tallies.list(amaru)),
         outsider.post_call(Server.tallies.one(amaru, id)),
         outsider.post_call(Server.tallies.one(viacha, id)),
+        outsider.post_call(Server.tallies.settings_to_report(amaru)),
         outsider.post_call(Server.tallies.add(amaru, usual)),
         outsider.post_call(Server.tallies.correct(amaru, id, Edit.of(usual, usual))),
         outsider.post_call(Server.tallies.remove(Seen.of(version))),

@@ -59,22 +59,35 @@ pub view TallyFields(edit entry: Draft<Entry>, settings: List<ListedSetting>) {
     <hgroup><h2>{say(:how_many_speak)}</h2><p>{say(:blank_or_zero)}</p></hgroup>
     for i, answer in @entry.answers {
       setting = settings.first_where(it => it.id == answer.setting_id.value()) else continue
-      <div class="line">
-        <div class="row">
-          <SettingName label={setting.label}/>
-          if setting.is_retired { <span class="badge">{say(:retired)}</span> }
-        </div>
-        <CountFields
-          row={setting.label.name}
-          counts={edit @entry.answers[i].speakers}
-          asked={@asked}
-        />
-      </div>
+      <SettingRow setting={setting} speakers={edit @entry.answers[i].speakers} asked={@asked}/>
     }
   </div>
   <div>
     <label><input type="checkbox" checked={edit @entry.were_willing}/>{say(:willing)}</label>
   </div>
+}
+
+// Whatever is in a row gets saved, so a retired setting is hidden only while its row is empty.
+view SettingRow(
+  setting: ListedSetting,
+  edit speakers: Draft<PerGeneration<Headcount?>>,
+  asked: PerGeneration<Headcount?>,
+) {
+  var was_visited = false  // Otherwise the row would vanish as its last box is retyped.
+
+  if not setting.is_retired or has_text(@speakers) or @was_visited {
+    <div class="line" on.focusin={@was_visited = true}>
+      <div class="row">
+        <SettingName label={setting.label}/>
+        if setting.is_retired { <span class="badge">{say(:retired)}</span> }
+      </div>
+      <CountFields row={setting.label.name} counts={edit @speakers} asked={asked}/>
+    </div>
+  }
+}
+
+pub fn has_text(counts: Draft<PerGeneration<Headcount?>>) -> Bool {
+  counts.grandparents.text() != "" or counts.parents.text() != "" or counts.children.text() != ""
 }
 
 view CountFields(

@@ -35,7 +35,7 @@ Say is translated
 
 view NewTallyScreen(community_id: Text) at "/communities/{community_id}/report" in Shell {
   live community = await Server.communities.one(community_id)
-  live settings = await Server.setting_list.current()
+  live settings = await Server.tallies.settings_to_report(community_id)
   live earlier = await Server.tallies.list(community_id)
 
   <title>{words.say(:report)}</title>
@@ -45,11 +45,7 @@ view NewTallyScreen(community_id: Text) at "/communities/{community_id}/report" 
     if not @earlier.is_empty() {
       <p class="alert">{say(:already_counted(locale.list(@earlier.map(tally => tally.group))))}</p>
     }
-    if @settings.is_empty() {
-      <p class="empty">{say(:no_settings)}</p>
-    } else {
-      <NewTallyForm community_id={community_id} settings={@settings}/>
-    }
+    <NewTallyForm community_id={community_id} settings={@settings}/>
   </div>
 }
 
@@ -58,10 +54,14 @@ view NewTallyForm(community_id: Str, settings: List<ListedSetting>) {
 
   // allow(unchecked-edit): this only adds. It follows the blank, so a new setting gets a row.
   var draft = Draft.of(blank_entry(settings, @today))
+  var is_begun = false
+  live has_rows = settings.any(it => not it.is_retired)
+    or @draft.answers.any(answer => tally_fields.has_text(answer.speakers))
 
   <form
     edits={edit @draft}
     key={community_id}
+    on.input={@is_begun = true}
     on.submit={
       _ = await Server.tallies.add(community_id, form)
       form.reset()
@@ -70,19 +70,23 @@ view NewTallyForm(community_id: Str, settings: List<ListedSetting>) {
     }
   >
     <drafts.Autosave name="new tally"/>
-    <TallyFields entry={edit @draft} settings={settings}/>
-    <footer>
-      <button
-        type="button"
-        on.click={
-          form.reset()
-          router.push("/communities/{community_id}")
-        }
-      >
-        {words.say(:cancel)}
-      </button>
-      <button class="primary">{say(:save)}</button>
-    </footer>
+    if @has_rows or @is_begun {
+      <TallyFields entry={edit @draft} settings={settings}/>
+      <footer>
+        <button
+          type="button"
+          on.click={
+            form.reset()
+            router.push("/communities/{community_id}")
+          }
+        >
+          {words.say(:cancel)}
+        </button>
+        <button class="primary">{say(:save)}</button>
+      </footer>
+    } else {
+      <p class="empty">{say(:no_settings)}</p>
+    }
   </form>
 }
 
