@@ -5,6 +5,7 @@
 2. **What does "holds strongest" mean?** We take the setting in which the largest share of *children* use Quechua, since a flat slope can also be a low one.
 3. **What is "the largest drop"?** We take the largest fall, in percentage points, from one generation to the next, since that says whom an activity should reach. It isn't the whole fall from grandparents to children.
 4. **Is the survey repeated?** We assume one survey, to which every tally counts, whatever its date. A family that's asked twice is counted twice, since no names are kept.
+5. **Whose clock says what day it is?** The brief names no country, so we take Peru's (UTC−5), which is also Ecuador's and Colombia's. In Bolivia or Argentina, today's date is then refused until one or two in the morning.
 
 ## Rules that must always hold
 Who may see and do what:
@@ -27,7 +28,7 @@ The figures:
 - A community's figures are the sum of its tallies, so different teachers may ask different generations.
 - Shares are rounded to the nearest whole percent, except that 0% means nobody and 100% means everybody. Drops and rankings use the rounded shares, and a tie names every setting in it.
 - A slope is marked as resting on few answers while any generation in it has fewer than 20.
-- A tally can't be dated in the future, and needs at least one answer.
+- A tally can't be dated after today in Peru, which is the day that its form starts with. It needs at least one answer.
 - Two settings can't share a name, and two communities can only if their districts differ.
 - A count in a tally is at most 9,999.
 - A coordinator may report a tally for any community, as from a teacher's paper sheet.

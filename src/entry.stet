@@ -1,6 +1,7 @@
 // A tally as it's typed, and the checks that make it a sheet.
 import calls { CallError }
 import time
+import ../share/calendar
 import ../share/generations { Generation, PerGeneration }
 import ./setting_list
 import ./sheet { Headcount, Sheet, Speakers }
@@ -39,7 +40,7 @@ fn blank_if_zero(count: Headcount) -> Headcount? {
 pub fn Entry.to_sheet(self, db: State, now: Moment) -> Sheet {
   group = @group else fail calls.invalid("Say which families these are.", field: "group")
   day = @day else fail calls.invalid("Say when you asked them.", field: "day")
-  if day > latest_date_anywhere(now) {
+  if day > calendar.today(now) {
     fail calls.invalid("That day hasn't come yet.", field: "day")
   }
 
@@ -54,9 +55,6 @@ pub fn Entry.to_sheet(self, db: State, now: Moment) -> Sheet {
   asked: PerGeneration<Headcount> = PerGeneration(generation => @asked.among(generation) else 0)
   Sheet { group, day, were_willing: @were_willing, asked, speakers }
 }
-
-// The server doesn't know a teacher's time zone, and none is more than 14 hours ahead of UTC.
-fn latest_date_anywhere(now: Moment) -> time.Date { time.date(now + 14h) }
 
 fn Entry.impossible_counts(self) -> List<CallError> {
   var problems = List<CallError>()

@@ -73,6 +73,27 @@ test "a mistake is explained at its box, and what was typed stays" {
   })
 }
 
+test "the form refuses tomorrow, at seven in the morning in Peru" {
+  play(() => {
+    survey = start_survey()
+    wait(3h)
+    tab = filled_form(survey)
+    tab.type("When you asked", "2027-03-02")
+    tab.click("Save the tally")
+    expect tab.is_visible("That day hasn't come yet.") and saved_entries(survey).is_empty()
+  })
+}
+
+// The tab keeps UTC, where March 2 has begun.
+test "the form starts with a day that can be saved, even on a device that's ahead of Peru" {
+  play(() => {
+    survey = start_survey()
+    wait(17h)
+    tab = survey.ana.open_tab("/communities/{survey.amaru}/report")
+    expect tab.value("When you asked") == "2027-03-01"
+  })
+}
+
 test "a tally is saved once, whatever the network does" {
   play(() => {
     survey = start_survey()

@@ -1,6 +1,6 @@
 // These scenes call the server directly, as anyone could.
 import tasks
-import server/scenarios { TestClient, anonymous, kill, start }
+import server/scenarios { TestClient, anonymous, kill, start, wait }
 import ./communities { add_community, teacher_in }
 import ./entry { Answer }
 import ./main { play }
@@ -49,6 +49,27 @@ test "each mistake in a tally is refused, at its field" {
 
     expect tally_count(survey) == 0
     _ = report(survey.ana, survey.amaru, Entry { ..usual, day: time.Date.parse("2027-03-01") })
+  })
+}
+
+// A scene starts at 09:00 UTC on March 1, which is four in the morning in Peru.
+test "at no hour is a tally reported or corrected to a day that hasn't come in Peru" {
+  play(() => {
+    survey = start_survey()
+    usual = usual_entry(survey)
+    id = report(survey.ana, survey.amaru, usual)
+    for hour in 4..28 {
+      for day in 1..=3 {
+        entry = Entry { ..usual, day: time.Date.of(2027, 3, day) }
+        change = Edit.of(shown(survey, id).entry, entry)
+        status = if (day - 1) * 24 <= hour { 200 } else { 400 }
+        expect survey.ana.post_call(Server.tallies.add(survey.amaru, entry)).status() == status
+        expect survey.ana.post_call(Server.tallies.correct(survey.amaru, id, change)).status()
+          == status
+      }
+
+      wait(1h)
+    }
   })
 }
 

@@ -9,6 +9,7 @@ import router
 import time
 import widgets/dialog
 import widgets/toasts
+import ../../share/calendar
 import ../../share/generations { PerGeneration }
 import ../../src/communities { ListedCommunity }
 import ../../src/entry { Answer, Entry }
@@ -50,7 +51,7 @@ view NewTallyScreen(community_id: Text) at "/communities/{community_id}/report" 
 }
 
 view NewTallyForm(community_id: Str, settings: List<ListedSetting>) {
-  var today = locale.local_date(Clock.now())
+  var today = calendar.today(Clock.now())
 
   // allow(unchecked-edit): this only adds. It follows the blank, so a new setting gets a row.
   var draft = Draft.of(blank_entry(settings, @today))
@@ -90,7 +91,7 @@ view NewTallyForm(community_id: Str, settings: List<ListedSetting>) {
   </form>
 }
 
-fn blank_entry(settings: [ListedSetting], day: time.Date?) -> Entry {
+fn blank_entry(settings: [ListedSetting], day: time.Date) -> Entry {
   answers =
     settings.map(setting => Answer { setting_id: setting.id, speakers: PerGeneration(_ => none) })
   Entry { group: none, day, asked: PerGeneration(_ => none), answers, were_willing: false }
