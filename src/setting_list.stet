@@ -12,8 +12,21 @@ fn label_of(saved: Setting) -> SettingLabel {
   SettingLabel { name: saved.name, quechua_name: saved.quechua_name, symbol: saved.symbol }
 }
 
+pub spec fn is_as_saved(db: State, listed: ListedSetting) -> Bool {
+  db.settings.row(listed.id) is some(saved)
+    and listed.label.name == saved.name
+    and listed.is_retired == saved.is_retired
+}
+
 // Every setting, retired or not, in the coordinator's order.
 pub fn in_order(db: State) -> List<ListedSetting> {
+  claim every listed in result { is_as_saved(db, listed) }
+  claim every id: Text {
+    if db.settings.row(id) is not none {
+      any listed in result { listed.id == id }
+    }
+  }
+
   rows = db.settings.all().to_list().sorted_by(((_, saved)) => saved.position)
   rows.map(((id, saved)) => ListedSetting {
     id,
