@@ -17,6 +17,13 @@ fn may_see(db: State, user: User, community_id: Str) -> Bool {
   is_coordinator(user) or db.teaches(user.id, community_id)
 }
 
+// The rule for claims to use. It doesn't call `may_see`, or a slip there would change it too.
+pub spec fn is_open_to(db: State, user: User, community_id: Str) -> Bool {
+  db.communities.row(community_id) is not none
+    and (user.role >= Role.coordinator.rank()
+      or db.postings.row((community_id, user.id)) is not none)
+}
+
 // Another teacher gets the same answer as for a community that doesn't exist.
 pub fn community(db: State, user: User, id: Str) -> Community {
   if may_see(db, user, id) and db.communities.get(id) is some(found) { return found }
@@ -36,8 +43,7 @@ pub data OpenTally { id: Text, reporter_id: Text, revision: Int, sheet: Sheet }
 
 // This is the only way to one community's tallies.
 pub fn reader_for(db: State, user: User, community_id: Str) -> Reader {
-  spec is_theirs = user.role >= Role.coordinator.rank() or db.teaches(user.id, community_id)
-  claim succeeds == (is_theirs and db.communities.row(community_id) is not none)
+  claim succeeds == is_open_to(db, user, community_id)
   claim if succeeds { result.owner == community_id }
 
   _ = community(db, user, community_id)
@@ -62,12 +68,24 @@ pub fn may_change(user: User, reporter_id: Str) -> Bool {
 }
 
 pub fn tally(db: State, user: User, community_id: Str, id: Str) -> OpenTally {
+  spec row = db.tallies.row((community_id, id))
+  claim succeeds == (is_open_to(db, user, community_id) and row is not none)
+  claim if succeeds { identical(row?.contents(), some(result.sheet)) }
+
   tallies(db, user, community_id).first_where(found => found.id == id)
     else fail calls.not_found("That tally has been removed.")
 }
 
+pub spec fn is_theirs_to_change(db: State, user: User, community_id: Str, id: Str) -> Bool {
+  is_open_to(db, user, community_id)
+    and db.tallies.row((community_id, id)) is some(saved)
+    and (user.role >= Role.coordinator.rank() or saved.reporter_id == user.id)
+}
+
 // Returns the row that's saved, if the user may correct or remove it.
 pub fn tally_to_change(db: State, user: User, community_id: Str, id: Str) -> Tally {
+  claim succeeds == is_theirs_to_change(db, user, community_id, id)
+
   _ = community(db, user, community_id)
   saved =
     db.tallies.get((community_id, id)) else fail calls.not_found("That tally has been removed.")

@@ -26,6 +26,9 @@ pub data Community { name: Name, district: Name? }
 // with each correction.
 pub data Tally { reporter_id: Text, revision: Int = 1, sheet: Private<Sheet> }
 
+// What's inside, for a claim to speak of. No code can call this.
+pub spec fn Tally.contents(self) -> Sheet? { @sheet.read(private_rows.read_as(@sheet.owner)) }
+
 pub type State {
   pub names: store.Table<Text, Name> = store.Table(),             // by account id
   pub settings: store.Table<Text, Setting> = store.Table(),       // by id

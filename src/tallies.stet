@@ -46,6 +46,10 @@ export query list(user: User, db: State, community_id: Text) -> List<ListedTally
 }
 
 export query one(user: User, db: State, community_id: Text, id: Text) -> ShownTally {
+  spec row = db.tallies.row((community_id, id))
+  claim succeeds == (access.is_open_to(db, user, community_id) and row is not none)
+  claim if succeeds { row?.contents() is some(saved) and result.entry.shows(saved) }
+
   tally = access.tally(db, user, community_id, id)
   ShownTally {
     version: Version { community_id, id, revision: tally.revision },
@@ -69,6 +73,15 @@ export mutation add(
   community_id: Text,
   entry: Entry,
 ) -> Text {
+  claim succeeds
+    == (access.is_open_to(old db, user, community_id) and entry.is_acceptable(old db, old tx.now))
+  claim if succeeds {
+    (old db).tallies.row((community_id, result)) is none
+      and db.tallies.row((community_id, result))?.contents() is some(saved)
+      and entry.is_saved_as(saved)
+      and db.tallies.differs_only_at(old db.tallies, (community_id, result))
+  }
+
   _ = access.community(db, user, community_id)
   sheet = Private(community_id, entry.to_sheet(db, tx.now))
   id = tx.new_id()
@@ -84,6 +97,22 @@ export mutation correct(
   id: Text,
   change: Edit<Entry>,
 ) -> Entry {
+  spec key = (community_id, id)
+  spec before = (old db).tallies.row(key)?.contents()
+  claim succeeds
+    == (access.is_theirs_to_change(old db, user, community_id, id)
+      and before is some(shown)
+      and change.over(Entry(old db, shown)) returns typed
+      and typed.is_acceptable(old db, now))
+  claim if succeeds {
+    before is some(shown)
+      and change.over(Entry(old db, shown)) returns typed
+      and db.tallies.row(key)?.contents() is some(after)
+      and typed.is_saved_as(after)
+      and result.shows(after)
+      and db.tallies.differs_only_at(old db.tallies, key)
+  }
+
   saved = access.tally_to_change(db, user, community_id, id)
   was = Entry(db, access.tally(db, user, community_id, id).sheet)
   corrected = change.over(was).to_sheet(db, now)
@@ -93,6 +122,14 @@ export mutation correct(
 }
 
 export mutation remove(user: User, edit db: State, seen: Seen<Version>) {
+  spec key = (seen.value.community_id, seen.value.id)
+  claim succeeds
+    == (access.is_theirs_to_change(old db, user, key.0, key.1)
+      and (old db).tallies.row(key)?.revision == seen.value.revision)
+  claim if succeeds {
+    db.tallies.row(key) is none and db.tallies.differs_only_at(old db.tallies, key)
+  }
+
   Version { community_id, id, .. } = seen.value
   saved = access.tally_to_change(db, user, community_id, id)
   seen.check_unchanged(Version { community_id, id, revision: saved.revision })
