@@ -74,5 +74,8 @@ pub proof fn a_missing_generation_changes_nothing(all: [Counts], at: Size) {
 const enough_people = 20
 
 pub fn has_few_answers(counts: Counts) -> Bool {
+  claim result
+    == (min(counts.grandparents.asked, min(counts.parents.asked, counts.children.asked)) < 20)
+
   Generation.all.any(generation => counts.among(generation).asked < enough_people)
 }

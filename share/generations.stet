@@ -14,6 +14,11 @@ pub fn PerGeneration.new<T: Owned>(value_for: fn(Generation) -> T) -> PerGenerat
 }
 
 pub fn PerGeneration.among<T: Copy>(self, generation: Generation) -> T {
+  // Most claims about figures call this, so they wouldn't notice a slip in it.
+  claim if generation is :grandparents { identical(result, @grandparents) }
+  claim if generation is :parents { identical(result, @parents) }
+  claim if generation is :children { identical(result, @children) }
+
   match generation {
     :grandparents => @grandparents
     :parents => @parents

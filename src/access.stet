@@ -5,6 +5,7 @@ import unicode
 import server/backend { User }
 import server/private_rows { Reader }
 import ./pooling { Contribution, Pooled }
+import ./recount
 import ./roles { Role }
 import ./sheet { Sheet }
 import ./state { Community, State, Tally }
@@ -55,7 +56,21 @@ pub fn tallies(db: State, user: User, community_id: Str) -> List<OpenTally> {
 }
 
 fn open_tallies(db: State, reader: Reader) -> List<OpenTally> {
-  db.tallies.all().under(reader.owner).to_list().map(((key, saved)) => OpenTally {
+  claim recount.are_its_sheets(db, reader.owner, result.map(found => found.sheet))
+
+  rows = db.tallies.all().under(reader.owner).to_list()
+  prove every row in rows {
+    row.0.0 == reader.owner and identical(db.tallies.row(row.0), some(row.1))
+  }
+
+  prove every row in recount.tallies_of(db, reader.owner) {
+    any other in rows { other.0 == row.0 }
+  }
+
+  prove rows.all_distinct(row => row.0)
+  prove every i in 1..rows.size { rows[i - 1].0 < rows[i].0 }
+  proof same_members_sorted(rows, recount.tallies_of(db, reader.owner), (a, b) => a.0 < b.0)
+  rows.map(((key, saved)) => OpenTally {
     id: key.1,
     reporter_id: saved.reporter_id,
     revision: saved.revision,
@@ -101,6 +116,8 @@ pub fn tally_to_change(db: State, user: User, community_id: Str, id: Str) -> Tal
 // Each of these settings' pooled slopes, as this user may see it. This reads every community's
 // tallies, so nothing but `pooled_for`'s answers may leave it.
 pub fn pooled(db: State, user: User, setting_ids: [Text]) -> List<Pooled?> {
+  claim result.size == setting_ids.size
+  claim every i in 0..result.size { recount.is_its_pool(db, user, setting_ids[i], result[i]) }
   claim if user.role < Role.coordinator.rank() {
     every shown in result { shown?.counts is none }
   }
@@ -110,12 +127,27 @@ pub fn pooled(db: State, user: User, setting_ids: [Text]) -> List<Pooled?> {
     (sheets, db.teaches(user.id, id))
   })
 
+  spec ids = recount.community_ids(db)
+  prove everywhere.size == ids.size
+  prove every i in 0..ids.size {
+    recount.are_its_sheets(db, ids[i], everywhere[i].0)
+      and everywhere[i].1 == db.teaches(user.id, ids[i])
+  }
+
   setting_ids.map(setting_id => {
     contributions = everywhere.map(((sheets, is_own)) => Contribution {
       counts: sheet.add_up(sheets, setting_id),
       is_own,
     })
 
-    pooling.pooled_for(roles.with_rank(user.role), contributions)
+    prove every i in 0..ids.size {
+      recount.are_its_counts(db, ids[i], setting_id, contributions[i].counts)
+    } by {
+      recount.sheets_add_up(db, ids[i], everywhere[i].0, setting_id, contributions[i].counts)
+    }
+
+    shown = pooling.pooled_for(roles.with_rank(user.role), contributions)
+    proof recount.contributions_pool(db, user, setting_id, contributions, shown)
+    shown
   })
 }

@@ -1,5 +1,6 @@
 // What a person is shown of a setting's pooled figures.
 import ../share/counts { Counts, is_complete }
+import ../share/generations { Generation }
 import ../share/slopes { Slope }
 import ./roles { Role }
 
@@ -21,6 +22,12 @@ pub fn pooled_for(role: Role, contributions: [Contribution]) -> Pooled? {
   claim if result is some(shown) {
     slopes.slope_of(counts.pool(contributions.map(it => it.counts))) == shown.slope
       and shown.communities == entered
+  }
+
+  spec pool = counts.pool(contributions.map(it => it.counts))
+  claim if result is some(shown) {
+    shown.has_few_answers == (any generation: Generation { pool.among(generation).asked < 20 })
+      and if role is :coordinator { shown.counts == pool }
   }
 
   others = contributions.count(it => is_complete(it.counts) and not it.is_own)
