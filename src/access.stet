@@ -33,6 +33,13 @@ pub fn community(db: State, user: User, id: Str) -> Community {
 
 // A teacher's own communities, or all of them for a coordinator, in the order of their names.
 pub fn communities(db: State, user: User) -> List<(Text, Community)> {
+  claim every (id, found) in result { is_open_to(db, user, id) and db.communities.row(id) == found }
+  claim every id: Text {
+    if is_open_to(db, user, id) {
+      any listed in result { listed.0 == id }
+    }
+  }
+
   visible = db.communities.all().to_list().filter(((id, _)) => may_see(db, user, id))
   visible.sorted_by(((_, found)) => unicode.name_key(found.name))
 }
@@ -52,6 +59,11 @@ pub fn reader_for(db: State, user: User, community_id: Str) -> Reader {
 }
 
 pub fn tallies(db: State, user: User, community_id: Str) -> List<OpenTally> {
+  claim succeeds == is_open_to(db, user, community_id)
+  claim if succeeds {
+    recount.are_its_sheets(db, community_id, result.map(found => found.sheet))
+  }
+
   open_tallies(db, reader_for(db, user, community_id))
 }
 

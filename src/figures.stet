@@ -6,6 +6,7 @@ import ../share/counts { Counts }
 import ./access
 import ./communities { Place }
 import ./pooling { Pooled }
+import ./recount
 import ./setting_list { ListedSetting, SettingLabel }
 import ./sheet { Sheet }
 import ./state { State }
@@ -17,10 +18,24 @@ pub data SettingFigures { setting: PooledSetting, communities: List<CommunityCou
 
 // Every setting that's in use, in the coordinator's order.
 export query pooled(user: User, db: State) -> List<PooledSetting> {
+  claim succeeds and every setting in result { setting.is_right(db, user) }
+  claim succeeds and every id: Text {
+    if db.settings.row(id)?.is_retired == false {
+      any setting in result { setting.id == id }
+    }
+  }
+
   with_pools(db, user, setting_list.in_use(db))
 }
 
 fn with_pools(db: State, user: User, settings: [ListedSetting]) -> List<PooledSetting> {
+  claim result.size == settings.size
+  claim every i in 0..result.size {
+    result[i].id == settings[i].id
+      and result[i].label == settings[i].label
+      and recount.is_its_pool(db, user, result[i].id, result[i].pooled)
+  }
+
   pools = access.pooled(db, user, settings.map(setting => setting.id))
   List.filled_by(settings.size, i => PooledSetting {
     id: settings[i].id,
@@ -31,6 +46,14 @@ fn with_pools(db: State, user: User, settings: [ListedSetting]) -> List<PooledSe
 
 // One community's own figures, in the same settings. There are none until one is chosen.
 export query of_community(user: User, db: State, id: Text?) -> List<SettingCounts> {
+  claim if id is some(chosen) { succeeds == access.is_open_to(db, user, chosen) }
+  claim if succeeds and id is some(chosen) {
+    every setting in result {
+      setting_list.is_in_use(db, setting.id, setting.label)
+        and recount.are_its_counts(db, chosen, setting.id, setting.counts)
+    }
+  }
+
   sheets = sheets_of(db, user, id else return [])
   setting_list.in_use(db).map(setting => SettingCounts {
     id: setting.id,
@@ -40,27 +63,64 @@ export query of_community(user: User, db: State, id: Text?) -> List<SettingCount
 }
 
 export query of_setting(user: User, db: State, id: Text) -> SettingFigures {
+  claim succeeds == (db.settings.row(id)?.is_retired == false)
+  claim if succeeds {
+    result.setting.id == id
+      and result.setting.is_right(db, user)
+      and result.has_their_communities(db, user)
+  }
+
   found = in_detail(db, user, setting_list.in_use(db).filter(setting => setting.id == id))
   found.first() else fail calls.not_found("That setting isn't in use.")
 }
 
 export query of_every_setting(user: User, db: State) -> List<SettingFigures> {
+  claim succeeds and every figures in result {
+    figures.setting.is_right(db, user) and figures.has_their_communities(db, user)
+  }
+
   in_detail(db, user, setting_list.in_use(db))
 }
 
 // Each setting's pooled slope, with the figures of each community that the user may see.
 fn in_detail(db: State, user: User, settings: [ListedSetting]) -> List<SettingFigures> {
-  var all =
-    with_pools(db, user, settings).map(setting => SettingFigures { setting, communities: [] })
-  for (id, saved) in access.communities(db, user) {
-    (place, sheets) = (communities.place_of(saved), sheets_of(db, user, id))
-    for edit figures in all {
-      counts_here = sheet.add_up(sheets, figures.setting.id)
-      figures.communities.push(CommunityCounts { id, place, counts: counts_here })
+  claim succeeds and result.size == settings.size
+  claim succeeds and every i in 0..result.size {
+    result[i].setting.id == settings[i].id
+      and result[i].setting.label == settings[i].label
+      and recount.is_its_pool(db, user, result[i].setting.id, result[i].setting.pooled)
+      and result[i].has_their_communities(db, user)
+  }
+
+  visible = open_communities(db, user)
+  with_pools(db, user, settings).map(setting => {
+    listed = visible.map(((id, place, sheets)) => {
+      sums = sheet.add_up(sheets, setting.id)
+      proof recount.sheets_add_up(db, id, sheets, setting.id, sums)
+      CommunityCounts { id, place, counts: sums }
+    })
+
+    figures = SettingFigures { setting, communities: listed }
+    prove figures.has_their_communities(db, user)
+    figures
+  })
+}
+
+fn open_communities(db: State, user: User) -> List<(Text, Place, List<Sheet>)> {
+  claim succeeds and every (id, place, sheets) in result {
+    access.is_open_to(db, user, id)
+      and db.communities.row(id)?.name == place.name
+      and recount.are_its_sheets(db, id, sheets)
+  }
+
+  claim succeeds and every id: Text {
+    if access.is_open_to(db, user, id) {
+      any listed in result { listed.0 == id }
     }
   }
 
-  all
+  access.communities(db, user)
+    .map(((id, saved)) => { (id, communities.place_of(saved), sheets_of(db, user, id)) })
 }
 
 // How far one community has come.
@@ -73,6 +133,10 @@ pub data Coverage {
 }
 
 export query coverage(user: User, db: State) -> List<Coverage> {
+  claim succeeds and every row in result {
+    access.is_open_to(db, user, row.id) and row.tallies == recount.tallies_of(db, row.id).size
+  }
+
   in_use = setting_list.in_use(db)
   access.communities(db, user).map(((id, _)) => {
     sheets = sheets_of(db, user, id)
@@ -89,5 +153,28 @@ export query coverage(user: User, db: State) -> List<Coverage> {
 }
 
 fn sheets_of(db: State, user: User, community_id: Str) -> List<Sheet> {
+  claim succeeds == access.is_open_to(db, user, community_id)
+  claim if succeeds { recount.are_its_sheets(db, community_id, result) }
+
   access.tallies(db, user, community_id).map(tally => tally.sheet)
+}
+
+// ## What the claims mean
+
+spec fn PooledSetting.is_right(self, db: State, user: User) -> Bool {
+  setting_list.is_in_use(db, @id, @label) and recount.is_its_pool(db, user, @id, @pooled)
+}
+
+// It lists just the communities that the user may see, each with its own name and counts.
+spec fn SettingFigures.has_their_communities(self, db: State, user: User) -> Bool {
+  (every listed in @communities {
+    access.is_open_to(db, user, listed.id)
+      and db.communities.row(listed.id)?.name == listed.place.name
+      and recount.are_its_counts(db, listed.id, @setting.id, listed.counts)
+  })
+    and every id: Text {
+      if access.is_open_to(db, user, id) {
+        any listed in @communities { listed.id == id }
+      }
+    }
 }

@@ -100,25 +100,19 @@ pub spec fn is_its_pool(db: State, user: User, setting_id: Str, pooled: Pooled?)
     .count(id => has_entered(db, id, setting_id) and db.postings.row((id, user.id)) is none)
   is_due = if is_coordinator { entered >= 1 } else { others >= 2 }
   shown = pooled else return not is_due
+
+  // A new field won't compile until it's listed here, so say whether a teacher may have it.
+  Pooled { slope, communities, has_few_answers, counts: sums } = shown
   is_due
-    and shown.communities == entered
-    and (shown.counts is not none) == is_coordinator
-    and shown.has_few_answers
+    and communities == entered
+    and (sums is not none) == is_coordinator
+    and has_few_answers
       == (any generation: Generation { pooled_asked(db, setting_id, generation) < 20 })
     and every generation: Generation {
-      has_figures(
-        shown,
-        generation,
-        pooled_speakers(db, setting_id, generation),
-        pooled_asked(db, setting_id, generation),
-      )
-    }
-}
-
-spec fn has_figures(shown: Pooled, generation: Generation, part: Int, whole: Int) -> Bool {
-  is_share(shown.slope.among(generation), part, whole)
-    and if shown.counts?.among(generation) is some(sum) {
-      sum.speakers == part and sum.asked == whole
+      part = pooled_speakers(db, setting_id, generation)
+      whole = pooled_asked(db, setting_id, generation)
+      is_share(slope.among(generation), part, whole)
+        and if sums?.among(generation) is some(sum) { sum.speakers == part and sum.asked == whole }
     }
 }
 

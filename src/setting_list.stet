@@ -35,8 +35,19 @@ pub fn in_order(db: State) -> List<ListedSetting> {
   })
 }
 
+pub spec fn is_in_use(db: State, id: Str, label: SettingLabel) -> Bool {
+  db.settings.row(id) is some(saved) and not saved.is_retired and label.name == saved.name
+}
+
 // The settings that teachers ask about.
 pub fn in_use(db: State) -> List<ListedSetting> {
+  claim every listed in result { is_in_use(db, listed.id, listed.label) }
+  claim every id: Text {
+    if db.settings.row(id)?.is_retired == false {
+      any listed in result { listed.id == id }
+    }
+  }
+
   in_order(db).filter(setting => not setting.is_retired)
 }
 

@@ -35,6 +35,8 @@ pub data ShownTally {
 
 // The latest day comes first.
 export query list(user: User, db: State, community_id: Text) -> List<ListedTally> {
+  claim succeeds == access.is_open_to(db, user, community_id)
+
   latest_first = access.tallies(db, user, community_id).sorted_by(it => it.sheet.day).reversed()
   latest_first.map(tally => ListedTally {
     version: Version { community_id, id: tally.id, revision: tally.revision },
