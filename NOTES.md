@@ -1,7 +1,13 @@
 # Notes
 
 ## Open questions
-1. **How much may a pooled slope tell a teacher?** The brief hides a community's figures from other teachers, but a slope pooled from one community *is* its figures, and with two a teacher can subtract their own. So a teacher sees a slope only once it pools two communities besides their own, and only as whole percentages. What's left: 0% or 100% is true of every community in the pool, and a teacher who notes the slopes just before and after another community reports can estimate its figures, or work them out by also entering false tallies. Closing that gap means showing teachers only finished survey rounds. Is that wanted?
+1. **How much may a pooled slope tell a teacher?** The brief hides a community's figures from other teachers, but a slope pooled from one community *is* its figures, and with two a teacher can subtract their own. So a teacher sees a slope only once it pools two communities besides their own, and only as whole percentages. They're also told how many communities it pools, and whether it rests on few answers. What's left:
+   - 0% or 100% is true of every community in the pool.
+   - A teacher can estimate the pool's summed counts from how far their own tallies move its shares, even honest ones.
+   - A teacher who notes the slopes just before and after another community reports can estimate its figures, or work them out by also entering false tallies.
+   - A community that a teacher has left counts as another one, though they may remember its figures.
+
+   Closing the second and third means showing teachers only finished survey rounds, and the last means remembering who used to teach where. Is either wanted?
 2. **What does "holds strongest" mean?** We take the setting in which the largest share of *children* use Quechua, since a flat slope can also be a low one.
 3. **What is "the largest drop"?** We take the largest fall, in percentage points, from one generation to the next, since that says whom an activity should reach. It isn't the whole fall from grandparents to children.
 4. **Is the survey repeated?** We assume one survey, to which every tally counts, whatever its date. A family that's asked twice is counted twice, since no names are kept.
@@ -11,7 +17,7 @@
 Who may see and do what:
 - A visitor sees only the sign-in form. Nobody joins without a coordinator's invitation.
 - A community's tallies and figures are shown only to its teachers and the coordinators. A teacher who is taken off a community loses sight of them at once.
-- A teacher sees a pooled slope only if at least two communities besides their own are in it, and never its counts.
+- A teacher sees a pooled slope only if at least two communities besides their own are in it, and is never sent its counts.
 - Only a coordinator changes the settings, the communities, or who teaches where.
 - Only a community's teachers and the coordinators add tallies to it, and always in their own name.
 - Only the teacher who reported a tally, or a coordinator, corrects or removes it. It never moves to another community.

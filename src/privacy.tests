@@ -1,0 +1,124 @@
+// Each scene is played twice, with one secret changed, while a teacher can see a slope for meals.
+// She then calls every export, and the test fails if any reply to her differs.
+import calls { Seen }
+import time
+import server/scenarios { Reply, TestClient }
+import server/two_worlds { Worlds }
+import ../share/slopes { Slope, slope }
+import ./communities { add_community, teacher_in }
+import ./entry { Entry }
+import ./figures
+import ./main { play }
+import ./people { invited }
+import ./sheet { Speakers, per }
+import ./survey { Survey, blank, report, start_survey }
+import ./tallies
+
+with scenarios
+
+// Amaru, Huilloc and Sacaca have each reported 80%, 50% and 20% for meals, which makes 40/50, 25/50
+// and 10/50. This returns the id of Viacha, which has no tallies yet.
+fn survey_with_a_slope() -> (Survey, Text) {
+  survey = start_survey()
+  _ = report(survey.ana, survey.amaru, survey.entry(per(10, 10, 10), per(8, 5, 2)))
+  for name in ["Huilloc", "Sacaca"] {
+    _ = survey.add_reporting(name, survey.entry(per(20, 20, 20), per(16, 10, 4)))
+  }
+
+  (survey, add_community(survey.carmen, "Viacha"))
+}
+
+fn add(reporter: TestClient, community_id: Str, entry: Entry) -> Reply {
+  reply = reporter.post_call(Server.tallies.add(community_id, entry))
+  expect reply.status() == 200
+  reply
+}
+
+// Ends a scene. The test can't make up the arguments for a deletion by itself.
+fn look_around(survey: Survey, teacher: TestClient, viacha: Str) {
+  expect teacher.send(Server.figures.pooled())[0].pooled?.slope == slope(80, 50, 20)
+  seen = Seen.of(survey.carmen.send(Server.communities.one(viacha)))
+  expect teacher.send(Server.communities.delete(seen)) fails e and e.kind is :forbidden
+}
+
+// The sums are 48/60, 30/60 and 12/60, or else 839/1050, 527/1051 and 213/1052. Those only round to
+// the same shares, so a finer share would give them away too.
+fn report_few_or_many(edit worlds: Worlds, survey: Survey, outsider: TestClient, viacha: Str) {
+  _ = worlds.secretly_either(
+    owner: survey.carmen,
+    outsiders: [outsider],
+    () => add(survey.carmen, viacha, survey.entry(per(10, 10, 10), per(8, 5, 2))),
+    () => add(survey.carmen, viacha, survey.entry(per(1000, 1001, 1002), per(799, 502, 203))),
+  )
+  look_around(survey, outsider, viacha)
+}
+
+test "a teacher who has no community can't tell the sums behind a slope's shares" {
+  set_time_limit(5m)
+  two_worlds.run(play, worlds => {
+    (survey, viacha) = survey_with_a_slope()
+    report_few_or_many(edit worlds, survey, invited("dora").0, viacha)
+  })
+}
+
+// Her own tallies move a small pool's shares further than a large one's. That's the first open
+// question in NOTES.md.
+test "a teacher can't tell the sums behind a slope's shares, until she changes her own tallies" {
+  set_time_limit(5m)
+  two_worlds.run(
+    play,
+    worlds => {
+      (survey, viacha) = survey_with_a_slope()
+      report_few_or_many(edit worlds, survey, survey.ana, viacha)
+    },
+    except: ["POST /_calls/tallies/add"],
+  )
+}
+
+test "a teacher learns nothing of a community that's left out of a slope, even that it reported" {
+  set_time_limit(5m)
+  speakers: Speakers = each(per(0, none, 90), per(0, 90, none))
+  two_worlds.run(play, worlds => {
+    (survey, viacha) = survey_with_a_slope()
+    _ = worlds.secretly(
+      owner: survey.carmen,
+      outsiders: [survey.ana],
+      () => add(survey.carmen, viacha, survey.entry(per(90, 90, 90), speakers, speakers)),
+    )
+    look_around(survey, survey.ana, viacha)
+  })
+}
+
+test "a teacher can't tell whom another community's tally is of, its day or who reported it" {
+  set_time_limit(5m)
+  two_worlds.run(play, worlds => {
+    (survey, viacha) = survey_with_a_slope()
+    (beto, dora) = (teacher_in(viacha, "beto").0, teacher_in(viacha, "dora").0)
+    usual = survey.entry(per(10, 10, 10), per(8, 5, 2))  // Its group and day are those of Ana's.
+    other = Entry { ..usual, group: "The weavers", day: time.Date.parse("2027-02-27") }
+    _ = worlds.secretly_either(
+      owner: survey.carmen,
+      outsiders: [survey.ana],
+      () => add(beto, viacha, usual),
+      () => add(dora, viacha, other),
+    )
+    look_around(survey, survey.ana, viacha)
+  })
+}
+
+test "a teacher can't tell how many tallies another community's figures came in" {
+  set_time_limit(5m)
+  two_worlds.run(play, worlds => {
+    (survey, viacha) = survey_with_a_slope()
+    _ = worlds.secretly_either(
+      owner: survey.carmen,
+      outsiders: [survey.ana],
+      () => {
+        _ = add(survey.carmen, viacha, survey.entry(per(10, 5, none), per(8, 5, none)))
+        add(survey.carmen, viacha, survey.entry(per(none, 5, 10), per(none, 0, 2)))
+      },
+      () => add(survey.carmen, viacha, survey.entry(per(10, 10, 10), per(8, 5, 2))),
+    )
+    look_around(survey, survey.ana, viacha)
+  })
+}
