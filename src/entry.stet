@@ -40,6 +40,7 @@ fn blank_if_zero(count: Headcount) -> Headcount? {
 
 // Fails with a message at each field that's wrong.
 pub fn Entry.to_sheet(self, db: State, now: Moment) -> Sheet {
+  claim never panics  // So a Sheet's own `where` is never what stops one.
   claim succeeds == @is_acceptable(db, now)
   claim if succeeds { @is_saved_as(result) }
 

@@ -17,8 +17,8 @@ import ./people
 import ./routes
 import ./state { database }
 
-// Nothing else can look inside a saved tally.
-claim never uses private_rows.read_as except [access.reader_for, access.pooled]
+// Nothing else can look inside a saved tally. The rules only say whether a change may be saved.
+claim never uses private_rows.read_as except [access.reader_for, access.pooled, state.State.rules]
 
 fn main() {
   system.private_file_modes()  // so that this machine's other users can't read what it saves

@@ -23,6 +23,12 @@ fn is_possible(speakers: Speakers, asked: PerGeneration<Headcount>) -> Bool {
     and (speakers.children else 0) <= asked.children
 }
 
+pub fn Sheet.has_an_answer(self) -> Bool {
+  @speakers.any(
+    (_, row) => row.grandparents is not none or row.parents is not none or row.children is not none
+  )
+}
+
 pub fn Sheet.count(self, setting_id: Str, generation: Generation) -> Count {
   spec answer = @speakers.get(setting_id)?.among(generation)
 

@@ -3,6 +3,7 @@ import server/members
 import server/private_rows { Private }
 import server/saved_state
 import server/store
+import ../share/calendar
 import ../share/symbols { Symbol }
 import ./roles { Role }
 import ./sheet { Sheet }
@@ -71,7 +72,9 @@ pub State is saved_state.Stored {
     is_coordinator = tx.role >= Role.coordinator.rank()
 
     only_own_name = names.all_changes(before.names, (id, _, _) => id == tx.user_id)
-    tx.guard_rule("only a coordinator sets someone else's name", is_coordinator or only_own_name)
+    kept_names =
+      tx.keeps_rule("only a coordinator sets someone else's name", is_coordinator or only_own_name)
+    proved require kept_names
 
     same_settings = settings.all_changes(before.settings, (_, _, _) => false)
     kept_settings =
@@ -111,6 +114,31 @@ pub State is saved_state.Stored {
 
     kept_true_reporter = tx.keeps_rule("a tally stays in its reporter's name", true_reporter)
     proved require kept_true_reporter
+
+    not_ahead = tallies.all_new_values(
+      before.tallies,
+      tally => tally.sheet,
+      saved => {
+        saved.read(private_rows.read_as(saved.owner)) is some(sheet)
+          and sheet.day <= calendar.today(tx.now)
+      },
+    )
+
+    kept_not_ahead = tx.keeps_rule("a tally isn't dated in the future", not_ahead)
+    proved require kept_not_ahead
+
+    answered = tallies.all_new_values(
+      before.tallies,
+      tally => tally.sheet,
+      saved => {
+        saved.read(private_rows.read_as(saved.owner)) is some(sheet)
+          and sheet.has_an_answer()
+          and sheet.speakers.all((id, _) => settings.has(id))
+      },
+    )
+
+    kept_answered = tx.keeps_rule("a tally has answers, and only in listed settings", answered)
+    proved require kept_answered
   }
 
   // A new release also tests these on the rows that it starts with.

@@ -1,7 +1,9 @@
 // These tests break each rule on purpose. The mutations never do, so nothing else would notice if a
 // rule were weakened or removed.
-import ./sheet { Headcount, meals_sheet, per }
+import time
+import ./sheet { Headcount, Speakers, meals_sheet, per }
 
+const seven_in_peru = Moment.epoch() + 12h  // on the day that the sample sheets are dated
 const meals = Setting { name: "Meals", quechua_name: none, symbol: :meal, position: 0 }
 const village = Community { name: "A village", district: none }
 
@@ -26,7 +28,7 @@ fn tally(reporter_id: Str, community_id: Str, children: Headcount = 1) -> Tally 
 fn is_allowed(user_id: Str, make_edit: fn(edit State)) -> Bool {
   role: Role = if user_id == "carmen" { :coordinator } else { :teacher }
   before = sample_state()
-  var after = copy before, tx = saved_state.fake_tx(user_id, Moment.epoch(), role.rank())
+  var after = copy before, tx = saved_state.fake_tx(user_id, seven_in_peru, role.rank())
   make_edit(edit after)
   saved_state.run_rules(before, after, edit tx)
   tx.broken_rule is none
@@ -74,6 +76,37 @@ test "only its reporter or a coordinator corrects or removes a tally" {
 test "a tally stays in its reporter's name" {
   (user, id) = (each("ana", "carmen"), each("first", "new"))
   expect not is_allowed(user, db => db.tallies.put(("amaru", id), tally("beto", "amaru")))
+}
+
+// Whether Ana or Carmen may save this sheet, as a new tally or in place of Ana's.
+fn may_be_saved(sheet: Sheet) -> Bool {
+  (user, id) = (each("ana", "carmen"), each("first", "new"))
+  reporter_id = if id == "new" { user } else { "ana" }
+  is_allowed(user, db => {
+    db.tallies.put(("amaru", id), Tally { reporter_id, sheet: Private("amaru", copy sheet) })
+  })
+}
+
+test "a tally isn't dated in the future" {
+  day = each(1, 2)
+  sheet = Sheet {
+    ..meals_sheet(per(5, 5, 5), per(1, 1, 1)),
+    day: time.Date { year: 1970, month: 1, day },
+  }
+
+  expect may_be_saved(sheet) == (day == 1)
+}
+
+test "a tally has answers, and only in listed settings" {
+  (zero, blank): (Speakers, Speakers) = (per(none, 0, none), per(none, none, none))
+  (rows, is_valid): (List<(Text, Speakers)>, Bool) = each(
+    ([("meals", zero)], true),
+    ([], false),
+    ([("meals", blank)], false),
+    ([("meals", zero), ("made-up", zero)], false),
+  )
+  sheet = Sheet { ..meals_sheet(per(5, 5, 5), zero), speakers: Map.of(rows, row => row) }
+  expect may_be_saved(sheet) == is_valid
 }
 
 test "a tally is filed under its own community" {

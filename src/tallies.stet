@@ -2,7 +2,7 @@
 import calls { Edit, Seen }
 import fields
 import time
-import server/backend { Now, Tx, User }
+import server/backend { Tx, User }
 import server/private_rows { Private }
 import ../share/generations { PerGeneration }
 import ./access
@@ -93,8 +93,8 @@ export mutation add(
 
 export mutation correct(
   user: User,
-  now: Now,
   edit db: State,
+  edit tx: Tx,
   community_id: Text,
   id: Text,
   change: Edit<Entry>,
@@ -105,7 +105,7 @@ export mutation correct(
     == (access.is_theirs_to_change(old db, user, community_id, id)
       and before is some(shown)
       and change.over(Entry(old db, shown)) returns typed
-      and typed.is_acceptable(old db, now))
+      and typed.is_acceptable(old db, old tx.now))
   claim if succeeds {
     before is some(shown)
       and change.over(Entry(old db, shown)) returns typed
@@ -117,7 +117,7 @@ export mutation correct(
 
   saved = access.tally_to_change(db, user, community_id, id)
   was = Entry(db, access.tally(db, user, community_id, id).sheet)
-  corrected = change.over(was).to_sheet(db, now)
+  corrected = change.over(was).to_sheet(db, tx.now)
   sheet = Private(community_id, copy corrected)
   db.tallies.put((community_id, id), Tally { ..saved, revision: saved.revision + 1, sheet })
   Entry(db, corrected)
