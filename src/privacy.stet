@@ -1,0 +1,47 @@
+// Proves that a refusal gives away nothing of a community's tallies. Nothing calls this code.
+import server/backend { User }
+import ./figures
+import ./roles { Role }
+import ./state { State, Tally }
+import ./tallies
+
+// Each query that takes a community's id and opens its tallies. Add a case for each new one.
+pub type Question = list | one(tally_id: Text) | figures
+
+type Outcome<E> = replied | refused(E)
+
+fn outcome<E>(call: fn() fails E) -> Outcome<E> {
+  call() catch refusal { return :refused(refusal) }
+  :replied
+}
+
+fn ask(db: State, user: User, community_id: Text, question: Question) {
+  match question {
+    :list => _ = tallies.list(user, db, community_id)
+    :one(tally_id) => _ = tallies.one(user, db, community_id, tally_id)
+    :figures => _ = figures.of_community(user, db, community_id)
+  }
+}
+
+// An outsider is refused, in the same words, whichever tally is added, replaced or removed.
+pub fn an_outsider_gets_the_same_refusal(
+  edit db: State,
+  user: User,
+  community_id: Text,
+  question: Question,
+  tally_id: Text,
+  other: Tally?,
+) -> ProofOnly<Bool> fails nothing {
+  claim result
+
+  // This doesn't call access.stet, or a slip there would change the rule along with the code.
+  if user.role >= Role.coordinator.rank() or db.postings.has((community_id, user.id)) {
+    return proof_only(true)
+  }
+
+  before = outcome(() => ask(db, user, community_id, question))
+  key = (community_id, tally_id)
+  if other is some(tally) { db.tallies.put(key, tally) } else { db.tallies.remove(key) }
+  after = outcome(() => ask(db, user, community_id, question))
+  proof_only(before is :refused(_) and identical(before, after))
+}
