@@ -1,0 +1,196 @@
+// Runs generated actions on the real server and on a plain model of NOTES.md, and compares what
+// each person is sent. Unlike the proofs, this takes in the store, the accounts and the JSON.
+import calls { Edit, Seen }
+import server/scenarios { TestClient, kill, start }
+import ../share/counts { Count }
+import ../share/generations { Generation, PerGeneration }
+import ./communities { add_community, teacher_in }
+import ./entry { Entry }
+import ./figures
+import ./main { play }
+import ./setting_list
+import ./sheet { Speakers, per }
+import ./survey { Survey, report, start_survey }
+import ./tallies
+
+type Person = carmen | ana | beto
+type Village = amaru | huilloc | viacha
+type Topic = meals | market
+type Box = Int where 0 <= it <= 3  // Few enough that zeros and ties are common.
+
+// Each tally asks 7 grandparents, 9 parents and 11 children, so some pools have under 20.
+data Answers { meals: PerGeneration<Box?>, market: PerGeneration<Box?> }
+
+type Action =
+  | report(Person, Village, Answers)
+  | correct_latest(Person, Answers)
+  | remove_latest(Person)
+  | post_beto(Village, Bool)
+  | retire_market(Bool)
+  | crash
+
+type Actions = List<Action> where it.size <= 12
+
+// ## The model
+
+data Row { id: Text, village: Village, reporter: Person, answers: Answers }
+data Model { rows: List<Row>, betos: Set<Village>, is_market_retired: Bool }
+
+fn Answers.box(self, topic: Topic, generation: Generation) -> Box? {
+  (if topic is :meals { @meals } else { @market }).among(generation)
+}
+
+fn Answers.has_any(self) -> Bool {
+  Topic.all.any(topic => Generation.all.any(generation => @box(topic, generation) is not none))
+}
+
+fn Model.teaches(self, person: Person, village: Village) -> Bool {
+  (person is :ana and village is :amaru) or (person is :beto and @betos.has(village))
+}
+
+fn Model.may_see(self, person: Person, village: Village) -> Bool {
+  person is :carmen or @teaches(person, village)
+}
+
+fn Model.may_change(self, person: Person, row: Row) -> Bool {
+  person is :carmen or (person == row.reporter and @teaches(person, row.village))
+}
+
+// Returns the speakers, and how many were asked.
+fn Model.sum(self, villages: [Village], topic: Topic, generation: Generation) -> (Int, Int) {
+  boxes = @rows
+    .filter(row => villages.has(row.village))
+    .filter_map(row => row.answers.box(topic, generation))
+  (boxes.sum(box => Int(box)), boxes.size * (7 + 2 * Int(generation)))
+}
+
+fn Model.entered(self, topic: Topic) -> List<Village> {
+  Village.all.filter(village => Generation.all.all(it => @sum([village], topic, it).1 > 0))
+}
+
+fn Model.topics(self) -> List<Topic> {
+  Topic.all.filter(topic => topic is :meals or not @is_market_retired)
+}
+
+// ## The server
+
+data Running { survey: Survey, clients: List<TestClient>, beto_id: Text, village_ids: List<Text> }
+
+fn entry_for(survey: Survey, answers: Answers) -> Entry {
+  meals: Speakers = PerGeneration(it => answers.box(:meals, it).map(box => box))
+  market: Speakers = PerGeneration(it => answers.box(:market, it).map(box => box))
+  survey.entry(per(7, 9, 11), meals, market)
+}
+
+fn Running.take_action(self, edit model: Model, action: Action) {
+  carmen = @survey.carmen
+  match action {
+    :report(person, village, answers) => {
+      adding = Server.tallies.add(@village_ids[Int(village)], entry_for(@survey, answers))
+      if model.may_see(person, village) and answers.has_any() {
+        id = @clients[Int(person)].send(adding)
+        model.rows.push(Row { id, village, reporter: person, answers })
+      } else {
+        expect @clients[Int(person)].send(adding) fails e and e.kind is :not_found | :invalid
+      }
+    }
+    :correct_latest(person, answers) => if model.rows.pop() is some(row) {
+      change = Edit.of(entry_for(@survey, row.answers), entry_for(@survey, answers))
+      correcting = Server.tallies.correct(@village_ids[Int(row.village)], row.id, change)
+      is_saved = @clients[Int(person)].post_call(correcting).status() == 200
+      expect is_saved == (model.may_change(person, row) and answers.has_any())
+      model.rows.push(if is_saved { Row { ..row, answers } } else { row })
+    }
+    :remove_latest(person) => if model.rows.pop() is some(row) {
+      version = carmen.send(Server.tallies.one(@village_ids[Int(row.village)], row.id)).version
+      reply = @clients[Int(person)].post_call(Server.tallies.remove(Seen.of(version)))
+      expect (reply.status() == 200) == model.may_change(person, row)
+      if reply.status() != 200 { model.rows.push(row) }
+    }
+    :post_beto(village, true) => {
+      carmen.send(Server.communities.add_teacher(@village_ids[Int(village)], @beto_id))
+      model.betos.add(village)
+    }
+    :post_beto(village, false) => {
+      carmen.send(Server.communities.remove_teacher(@village_ids[Int(village)], @beto_id))
+      _ = model.betos.swap_remove(village)
+    }
+    :retire_market(is_retired) => {
+      carmen.send(Server.setting_list.set_retired(@survey.market, is_retired))
+      model.is_market_retired = is_retired
+    }
+    :crash => {
+      kill()
+      start([])
+    }
+  }
+}
+
+fn compare_slopes(client: TestClient, model: Model, person: Person) {
+  sent = client.send(Server.figures.of_every_setting())
+  expect sent.size == model.topics().size
+  for i, topic in model.topics() {
+    (entered, pooled) = (model.entered(topic), sent[i].setting.pooled)
+    others = entered.count(village => not model.teaches(person, village))
+    expect (pooled is not none) == (others >= if person is :carmen { 1 } else { 2 })
+    visible = Village.all.filter(village => model.may_see(person, village))
+    for generation in Generation.all {
+      own = sent[i].communities.map(it => it.counts.among(generation))
+      expect own.map(it => (it.speakers, it.asked))
+        == visible.map(village => model.sum([village], topic, generation))
+
+      shown = pooled else continue
+      (speakers, asked) = model.sum(entered, topic, generation)
+      expect F64(shown.slope.among(generation)) == (F64(100 * speakers) / F64(asked)).round()
+      expect shown.counts?.among(generation)
+        == if person is :carmen { some(Count { asked, speakers }) } else { none }
+      expect shown.communities == entered.size
+      expect shown.has_few_answers == Generation.all.any(it => model.sum(entered, topic, it).1 < 20)
+    }
+  }
+}
+
+fn compare_coverage(client: TestClient, model: Model, person: Person) {
+  expected = Village.all.filter(village => model.may_see(person, village)).map(village => {
+    reported = model.rows.count(row => row.village == village)
+    (
+      reported,
+      reported * 27,
+      model.topics().count(topic => model.entered(topic).has(village)),
+      model.topics().size,
+    )
+  })
+
+  sent = client.send(Server.figures.coverage())
+  expect sent.map(it => (it.tallies, it.people_asked, it.slopes_entered, it.settings)) == expected
+}
+
+test "the server agrees with a plain model of the survey" (actions: Actions) with scenarios {
+  set_time_limit(5m)
+  play(() => {
+    survey = start_survey()
+    (huilloc, viacha) =
+      (add_community(survey.carmen, "Huilloc"), add_community(survey.carmen, "Viacha"))
+    (beto, beto_id) = teacher_in(huilloc, "beto")
+    server = Running {
+      survey,
+      clients: [survey.carmen, survey.ana, beto],
+      beto_id,
+      village_ids: [survey.amaru, huilloc, viacha],
+    }
+
+    // These put the slopes one step from being shown to a teacher, or withheld.
+    first: List<Action> = [
+      :report(:carmen, :viacha, Answers { meals: per(3, 2, 1), market: per(3, 1, none) }),
+      :report(:beto, :huilloc, Answers { meals: per(2, 2, 0), market: per(1, 0, 2) }),
+    ]
+    var model = Model { rows: [], betos: Set.of([Village.huilloc]), is_market_retired: false }
+    for action in first + actions {
+      server.take_action(edit model, action)
+      for person in Person.all {
+        compare_slopes(server.clients[Int(person)], model, person)
+        compare_coverage(server.clients[Int(person)], model, person)
+      }
+    }
+  })
+}
