@@ -80,6 +80,15 @@ test "two communities share a name only if their districts differ" with scenario
     carmen = signed_in("carmen")
     _ = (add_community(carmen, "Amaru", "Pisac"), add_community(carmen, "Amaru", "Lamay"))
     expect add_community(carmen, "amaru ", "PISAC") fails e and e.field == "name"
+
+    viacha = Place { name: "Viacha", district: "Pisac" }
+    id = carmen.send(Server.communities.add(viacha))
+    renaming = Server.communities.rename(id, Edit.of(viacha, Place { ..viacha, name: "Amaru" }))
+    expect carmen.send(renaming) fails e and e.field == "name"
+    _ = carmen.send(Server.communities.rename(id, Edit.of(viacha, Place {
+      ..viacha,
+      name: "VIACHA",
+    })))
   })
 }
 

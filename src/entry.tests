@@ -1,6 +1,7 @@
 // Scenes of the tally's form.
 import test_tabs { BrowserTab, css }
 import server/scenarios { becomes_true, wait }
+import ./account { sign_in_by_form }
 import ./communities { teacher_in }
 import ./main { play }
 import ./setting_list { add_setting }
@@ -120,6 +121,36 @@ test "a half-typed tally lasts through a reload, and a change to the settings" {
       Answer { setting_id: survey.meals, speakers: per(5, 3, 0) },
       Answer { setting_id: phone, speakers: per(none, 2, none) },
     ]
+  })
+}
+
+test "a half-typed tally is erased from the device at a sign-out" {
+  play(() => {
+    survey = start_survey()
+    tab = filled_form(survey)
+    tab.type("Which families", "The weavers")
+    tab.reload()
+    expect tab.value("Which families") == "The weavers"
+    tab.click("Sign out")
+    sign_in_by_form(tab, "ana", "a-password")
+    tab.visit("/communities/{survey.amaru}/report")
+    expect tab.value("Which families") == "" and tab.value("Meals: Parents") == ""
+    expect not tab.screen().contains("The weavers")
+  })
+}
+
+test "a count may be 9,999, and no more" {
+  play(() => {
+    survey = start_survey()
+    tab = filled_form(survey)
+    tab.type("Asked: Parents", "10000")
+    tab.click("Save the tally")
+    expect tab.is_visible("Enter a whole number from 0 to 9,999.")
+      and saved_entries(survey).is_empty()
+    tab.type("Asked: Parents", "9999")
+    tab.type("Meals: Parents", "9999")
+    tab.click("Save the tally")
+    expect saved_entries(survey) == [survey.entry(per(5, 9999, 7), per(5, 9999, 0))]
   })
 }
 
