@@ -64,11 +64,14 @@ pub fn tallies(db: State, user: User, community_id: Str) -> List<OpenTally> {
     recount.are_its_sheets(db, community_id, result.map(found => found.sheet))
   }
 
+  claim if succeeds { have_their_ids(db, community_id, result) }
+
   open_tallies(db, reader_for(db, user, community_id))
 }
 
 fn open_tallies(db: State, reader: Reader) -> List<OpenTally> {
   claim recount.are_its_sheets(db, reader.owner, result.map(found => found.sheet))
+  claim have_their_ids(db, reader.owner, result)
 
   rows = db.tallies.all().under(reader.owner).to_list()
   prove every row in rows {
@@ -88,6 +91,18 @@ fn open_tallies(db: State, reader: Reader) -> List<OpenTally> {
     revision: saved.revision,
     sheet: saved.sheet.read(reader) else panic("a tally is filed under its own community"),
   })
+}
+
+// Each has the sheet that's saved under its id, and no id is missing.
+spec fn have_their_ids(db: State, community_id: Str, opened: [OpenTally]) -> Bool {
+  (every found in opened {
+    identical(db.tallies.row((community_id, found.id))?.contents(), some(found.sheet))
+  })
+    and every id: Text {
+      if db.tallies.row((community_id, id)) is not none {
+        any found in opened { found.id == id }
+      }
+    }
 }
 
 pub fn may_change(user: User, reporter_id: Str) -> Bool {
