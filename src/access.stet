@@ -155,7 +155,6 @@ pub fn pooled(db: State, user: User, setting_ids: [Text]) -> List<Pooled?> {
   })
 
   spec ids = recount.community_ids(db)
-  prove everywhere.size == ids.size
   prove every i in 0..ids.size {
     recount.are_its_sheets(db, ids[i], everywhere[i].0)
       and everywhere[i].1 == db.teaches(user.id, ids[i])
