@@ -19,11 +19,7 @@ pub data SettingFigures { setting: PooledSetting, communities: List<CommunityCou
 // Every setting that's in use, in the coordinator's order.
 export query pooled(user: User, db: State) -> List<PooledSetting> {
   claim succeeds and every setting in result { setting.is_right(db, user) }
-  claim succeeds and every id: Text {
-    if db.settings.row(id)?.is_retired == false {
-      any setting in result { setting.id == id }
-    }
-  }
+  claim succeeds and leave_no_setting_out(db, result.map(setting => setting.id))
 
   with_pools(db, user, setting_list.in_use(db))
 }
@@ -54,6 +50,10 @@ export query of_community(user: User, db: State, id: Text?) -> List<SettingCount
     }
   }
 
+  claim if succeeds and id is not none {
+    leave_no_setting_out(db, result.map(setting => setting.id))
+  }
+
   sheets = sheets_of(db, user, id else return [])
   setting_list.in_use(db).map(setting => SettingCounts {
     id: setting.id,
@@ -78,6 +78,8 @@ export query of_every_setting(user: User, db: State) -> List<SettingFigures> {
   claim succeeds and every figures in result {
     figures.setting.is_right(db, user) and figures.has_their_communities(db, user)
   }
+
+  claim succeeds and leave_no_setting_out(db, result.map(figures => figures.setting.id))
 
   in_detail(db, user, setting_list.in_use(db))
 }
@@ -160,6 +162,12 @@ fn sheets_of(db: State, user: User, community_id: Str) -> List<Sheet> {
 }
 
 // ## What the claims mean
+
+spec fn leave_no_setting_out(db: State, ids: [Text]) -> Bool {
+  every id: Text {
+    if db.settings.row(id)?.is_retired == false { ids.has(id) }
+  }
+}
 
 spec fn PooledSetting.is_right(self, db: State, user: User) -> Bool {
   setting_list.is_in_use(db, @id, @label) and recount.is_its_pool(db, user, @id, @pooled)

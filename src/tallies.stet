@@ -51,6 +51,7 @@ export query one(user: User, db: State, community_id: Text, id: Text) -> ShownTa
   spec row = db.tallies.row((community_id, id))
   claim succeeds == (access.is_open_to(db, user, community_id) and row is not none)
   claim if succeeds { row?.contents() is some(saved) and result.entry.shows(saved) }
+  claim if succeeds { result.entry.has_a_row_for_each_setting(db) }
 
   tally = access.tally(db, user, community_id, id)
   ShownTally {
@@ -113,6 +114,11 @@ export mutation correct(
       and typed.is_saved_as(after)
       and result.shows(after)
       and db.tallies.differs_only_at(old db.tallies, key)
+  }
+
+  // So a removal that was decided on before this correction is refused.
+  claim if succeeds {
+    (db.tallies.row(key)?.revision else 0) > ((old db).tallies.row(key)?.revision else 0)
   }
 
   saved = access.tally_to_change(db, user, community_id, id)
