@@ -6,6 +6,7 @@ import server/backend { User }
 import server/private_rows { Reader }
 import ./pooling { Contribution, Pooled }
 import ./recount
+import ./recount_lemmas
 import ./roles { Role }
 import ./sheet { Sheet }
 import ./state { Community, State, Tally }
@@ -74,6 +75,8 @@ fn open_tallies(db: State, reader: Reader) -> List<OpenTally> {
   claim have_their_ids(db, reader.owner, result)
 
   rows = db.tallies.all().under(reader.owner).to_list()
+
+  // The walk and the recount have the same rows, and both are in the order of their keys.
   prove every row in rows {
     row.0.0 == reader.owner and identical(db.tallies.row(row.0), some(row.1))
   }
@@ -169,11 +172,11 @@ pub fn pooled(db: State, user: User, setting_ids: [Text]) -> List<Pooled?> {
     prove every i in 0..ids.size {
       recount.are_its_counts(db, ids[i], setting_id, contributions[i].counts)
     } by {
-      recount.sheets_add_up(db, ids[i], everywhere[i].0, setting_id, contributions[i].counts)
+      recount_lemmas.sheets_add_up(db, ids[i], everywhere[i].0, setting_id, contributions[i].counts)
     }
 
     shown = pooling.pooled_for(roles.with_rank(user.role), contributions)
-    proof recount.contributions_pool(db, user, setting_id, contributions, shown)
+    proof recount_lemmas.contributions_pool(db, user, setting_id, contributions, shown)
     shown
   })
 }

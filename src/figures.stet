@@ -7,6 +7,7 @@ import ./access
 import ./communities { Place }
 import ./pooling { Pooled }
 import ./recount
+import ./recount_lemmas
 import ./setting_list { ListedSetting, SettingLabel }
 import ./sheet { Sheet }
 import ./state { State }
@@ -98,7 +99,7 @@ fn in_detail(db: State, user: User, settings: [ListedSetting]) -> List<SettingFi
   with_pools(db, user, settings).map(setting => {
     listed = visible.map(((id, place, sheets)) => {
       sums = sheet.add_up(sheets, setting.id)
-      proof recount.sheets_add_up(db, id, sheets, setting.id, sums)
+      proof recount_lemmas.sheets_add_up(db, id, sheets, setting.id, sums)
       CommunityCounts { id, place, counts: sums }
     })
 

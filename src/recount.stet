@@ -3,7 +3,7 @@
 import server/backend { User }
 import ../share/counts { Counts }
 import ../share/generations { Generation }
-import ./pooling { Contribution, Pooled }
+import ./pooling { Pooled }
 import ./roles { Role }
 import ./sheet { Sheet }
 import ./state { State, Tally }
@@ -15,21 +15,21 @@ pub spec fn tallies_of(db: State, community_id: Str) -> List<((Text, Text), Tall
 }
 
 // People count as asked only where there's an answer.
-pub spec fn asked_on(sheet: Sheet?, setting_id: Str, generation: Generation) -> Int {
+spec fn asked_on(sheet: Sheet?, setting_id: Str, generation: Generation) -> Int {
   if sheet?.speakers.get(setting_id)?.among(generation) is none { return 0 }
   sheet?.asked.among(generation) else 0
 }
 
-pub spec fn speakers_on(sheet: Sheet?, setting_id: Str, generation: Generation) -> Int {
+spec fn speakers_on(sheet: Sheet?, setting_id: Str, generation: Generation) -> Int {
   sheet?.speakers.get(setting_id)?.among(generation) else 0
 }
 
-pub spec fn asked(db: State, community_id: Str, setting_id: Str, generation: Generation) -> Int {
+spec fn asked(db: State, community_id: Str, setting_id: Str, generation: Generation) -> Int {
   tallies_of(db, community_id)
     .sum(((_, tally)) => asked_on(tally.contents(), setting_id, generation))
 }
 
-pub spec fn speakers(db: State, community_id: Str, setting_id: Str, generation: Generation) -> Int {
+spec fn speakers(db: State, community_id: Str, setting_id: Str, generation: Generation) -> Int {
   tallies_of(db, community_id)
     .sum(((_, tally)) => speakers_on(tally.contents(), setting_id, generation))
 }
@@ -46,23 +46,6 @@ pub spec fn are_its_sheets(db: State, community_id: Str, sheets: [Sheet]) -> Boo
   saved = tallies_of(db, community_id)
   sheets.size == saved.size
     and every i in 0..sheets.size { identical(saved[i].1.contents(), some(sheets[i])) }
-}
-
-pub proof fn sheets_add_up(
-  db: State,
-  community_id: Str,
-  sheets: [Sheet],
-  setting_id: Str,
-  sums: Counts,
-) {
-  require are_its_sheets(db, community_id, sheets)
-  require every generation: Generation {
-    sums.among(generation).asked == sheets.sum(it => it.count(setting_id, generation).asked)
-      and sums.among(generation).speakers
-        == sheets.sum(it => it.count(setting_id, generation).speakers)
-  }
-
-  claim are_its_counts(db, community_id, setting_id, sums)
 }
 
 // ## The pool
@@ -117,75 +100,9 @@ pub spec fn is_its_pool(db: State, user: User, setting_id: Str, pooled: Pooled?)
 }
 
 // The nearest whole percent, except that 0 means nobody and 100 means everybody.
-spec fn is_share(share: Int, part: Int, whole: Int) -> Bool {
+pub spec fn is_share(share: Int, part: Int, whole: Int) -> Bool {
   (share == 0) == (part == 0)
     and (share == 100) == (part == whole)
     and (share == 1 or (2 * share - 1) * whole <= 200 * part)
     and (share == 99 or 200 * part < (2 * share + 1) * whole)
-}
-
-pub proof fn contributions_pool(
-  db: State,
-  user: User,
-  setting_id: Str,
-  contributions: [Contribution],
-  pooled: Pooled?,
-) {
-  require are_the_contributions(db, user, setting_id, contributions)
-  require pooling.pooled_for(roles.with_rank(user.role), contributions) == pooled
-  claim is_its_pool(db, user, setting_id, pooled)
-
-  ids = community_ids(db)
-  prove every i in 0..ids.size {
-    counts.is_complete(contributions[i].counts) == has_entered(db, ids[i], setting_id)
-  }
-
-  prove contributions.count(it => counts.is_complete(it.counts))
-    == ids.count(id => has_entered(db, id, setting_id))
-  prove contributions.count(it => counts.is_complete(it.counts) and not it.is_own)
-    == ids.count(id => has_entered(db, id, setting_id) and db.postings.row((id, user.id)) is none)
-  prove every generation: Generation {
-    contributions
-        .map(it => it.counts)
-        .filter(counts.is_complete)
-        .sum(it => it.among(generation).asked)
-      == pooled_asked(db, setting_id, generation)
-  }
-
-  prove every generation: Generation {
-    contributions
-        .map(it => it.counts)
-        .filter(counts.is_complete)
-        .sum(it => it.among(generation).speakers)
-      == pooled_speakers(db, setting_id, generation)
-  }
-
-  if pooled is some(shown) {
-    sums = counts.pool(contributions.map(it => it.counts))
-    prove every generation: Generation {
-      sums.among(generation).asked == pooled_asked(db, setting_id, generation)
-        and sums.among(generation).speakers == pooled_speakers(db, setting_id, generation)
-    }
-
-    prove every generation: Generation {
-      is_share(
-        shown.slope.among(generation),
-        sums.among(generation).speakers,
-        sums.among(generation).asked,
-      )
-    }
-  }
-}
-
-pub spec fn are_the_contributions(
-  db: State,
-  user: User,
-  setting_id: Str,
-  contributions: [Contribution],
-) -> Bool {
-  ids = community_ids(db)
-  contributions.size == ids.size and every i in 0..ids.size {
-    are_its_counts(db, ids[i], setting_id, contributions[i].counts)
-      and contributions[i].is_own == (db.postings.row((ids[i], user.id)) is not none)
-  }
 }

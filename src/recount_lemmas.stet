@@ -1,0 +1,97 @@
+// The steps that show that the code's sums agree with recount.stet.
+import server/backend { User }
+import ../share/counts { Counts }
+import ../share/generations { Generation }
+import ./pooling { Contribution, Pooled }
+import ./recount {
+  are_its_counts, are_its_sheets, community_ids, has_entered, is_its_pool, is_share, pooled_asked,
+  pooled_speakers,
+}
+import ./roles
+import ./sheet { Sheet }
+import ./state { State }
+
+// The second `require` is what `sheet.add_up` claims.
+pub proof fn sheets_add_up(
+  db: State,
+  community_id: Str,
+  sheets: [Sheet],
+  setting_id: Str,
+  sums: Counts,
+) {
+  require are_its_sheets(db, community_id, sheets)
+  require every generation: Generation {
+    sums.among(generation).asked == sheets.sum(it => it.count(setting_id, generation).asked)
+      and sums.among(generation).speakers
+        == sheets.sum(it => it.count(setting_id, generation).speakers)
+  }
+
+  claim are_its_counts(db, community_id, setting_id, sums)
+}
+
+// Given one true contribution from each community, `pooled_for` gives the true pool.
+pub proof fn contributions_pool(
+  db: State,
+  user: User,
+  setting_id: Str,
+  contributions: [Contribution],
+  pooled: Pooled?,
+) {
+  require are_the_contributions(db, user, setting_id, contributions)
+  require pooling.pooled_for(roles.with_rank(user.role), contributions) == pooled
+  claim is_its_pool(db, user, setting_id, pooled)
+
+  ids = community_ids(db)
+  prove every i in 0..ids.size {
+    counts.is_complete(contributions[i].counts) == has_entered(db, ids[i], setting_id)
+  }
+
+  prove contributions.count(it => counts.is_complete(it.counts))
+    == ids.count(id => has_entered(db, id, setting_id))
+  prove contributions.count(it => counts.is_complete(it.counts) and not it.is_own)
+    == ids.count(id => has_entered(db, id, setting_id) and db.postings.row((id, user.id)) is none)
+  prove every generation: Generation {
+    contributions
+        .map(it => it.counts)
+        .filter(counts.is_complete)
+        .sum(it => it.among(generation).asked)
+      == pooled_asked(db, setting_id, generation)
+  }
+
+  prove every generation: Generation {
+    contributions
+        .map(it => it.counts)
+        .filter(counts.is_complete)
+        .sum(it => it.among(generation).speakers)
+      == pooled_speakers(db, setting_id, generation)
+  }
+
+  if pooled is some(shown) {
+    sums = counts.pool(contributions.map(it => it.counts))
+    prove every generation: Generation {
+      sums.among(generation).asked == pooled_asked(db, setting_id, generation)
+        and sums.among(generation).speakers == pooled_speakers(db, setting_id, generation)
+    }
+
+    prove every generation: Generation {
+      is_share(
+        shown.slope.among(generation),
+        sums.among(generation).speakers,
+        sums.among(generation).asked,
+      )
+    }
+  }
+}
+
+spec fn are_the_contributions(
+  db: State,
+  user: User,
+  setting_id: Str,
+  contributions: [Contribution],
+) -> Bool {
+  ids = community_ids(db)
+  contributions.size == ids.size and every i in 0..ids.size {
+    are_its_counts(db, ids[i], setting_id, contributions[i].counts)
+      and contributions[i].is_own == (db.postings.row((ids[i], user.id)) is not none)
+  }
+}
