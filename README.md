@@ -12,28 +12,45 @@ Teachers pool tallies from willing families, to show in which everyday settings 
 Open http://127.0.0.1:8081 and sign in with those, as the first coordinator. Invitations are printed in place of being mailed. This and `stet test` need Node 22.15 or later.
 
 ## What's proved
-`stet prove` shows these for every input, trusting Stet's store and accounts.
-- A community's counts are the sums of the tallies that are added up for it, with blanks left out. Pooled counts are the sums over just those communities that have answers from all three generations. Fetching the right tallies is only tested.
-- A share is the nearest whole percent, except that 0% means nobody and 100% means everybody.
-- Given the slopes, the tests for "holds strongest" and "largest drop" pick exactly the right ones, ties included.
-- A community's saved tallies can be opened by its teachers and the coordinators, and by nobody else. The one exception is the function that pools them, which never gives a teacher summed counts.
-- A teacher gets a pooled slope exactly when two or more of its communities aren't theirs. Telling which are theirs is only tested.
-- No call lets a teacher change the settings, the communities, who teaches where, another community's tallies or a colleague's. A tally stays in its reporter's name. No setting is deleted, and nor is a community that has tallies.
+`stet prove` shows these of every call that returns. It trusts Stet's store and accounts. The proofs begin with the arguments that the server's functions are given, and end with what they return, so the page and the JSON between them are only tested.
 
-Two rules are checked on every save, and not proved: a tally has no more speakers than people asked, and its teacher has confirmed that the families were willing.
+Tallies:
+- A tally is accepted exactly when it's for a community that the caller may see, names its families, confirms that they were willing, and is dated no later than today in Peru. It also needs an answer, one row at most for each listed setting, and someone asked behind every answer, with no more speakers than that.
+- A correction is held to the same checks. It and a removal are accepted exactly when they come from a coordinator, or from a reporter who still teaches there, and the tally is as they last saw it.
+- A tally is saved as it was typed, with its blanks and zeros apart, and no other tally changes. It's sent back for correction as it was saved. The one difference is that 0 people asked comes back as a blank.
+
+Figures:
+- Each query for figures covers every setting in use, or the one that was asked for, and gives each its own figures.
+- A community's counts are the sums of all its saved tallies, with blanks left out. A setting's pool sums just those communities that have answers in it from all three generations. The number of communities and the mark for few answers are that pool's.
+- A share is the nearest whole percent, except that 0% means nobody and 100% means everybody.
+- Given the slopes, the tests for "holds strongest" and "largest drop" pick exactly the right ones, ties included. Giving them the right slopes is the page's job, and is only tested.
+
+Who sees what:
+- A community's tallies and counts are sent to its teachers and the coordinators. Anyone else who asks for them is refused, in words that don't depend on its tallies. Only two other functions can open a tally: the one that pools them, and the rules that check each change.
+- A teacher gets a pooled slope exactly when it has two or more communities where they don't teach, and is never sent its counts. A coordinator gets every slope, with its counts.
+
+For every route, including any that's added later:
+- No teacher changes the settings, the communities, who teaches where, someone else's name, another community's tallies or a colleague's.
+- A tally stays in its reporter's name, is filed under its own community, isn't dated in the future, and has answers, all in listed settings. Tallies that an earlier release saved may be dated up to a day ahead.
+- No setting is deleted, and nor is a community that has tallies.
+
+## What's checked as it runs
+Whichever route makes a tally, it's checked that the families were willing, and that it has no more speakers than people asked. Today's routes are proved to refuse such a tally first. A count is checked against 9,999 as it arrives.
 
 ## What's only tested
-- That no other reply gives away a community's figures. The tests change those figures, and compare every reply to an outsider. NOTES.md says what a teacher could still infer from watching the pooled shares change.
-- Everything on the page, including the drawings and the spreadsheet.
-- That a tally is saved as it was typed, and only once, through lost replies, crashes and two people acting at once.
+- That no other reply gives away a community's figures. The tests change a secret, and compare every reply to a teacher: the sums behind the same shares, which community gave which figures, one that's left out of a slope, and a tally's families, day and reporter. A teacher's own new tally does tell them something of the sums. NOTES.md has that, and what else they could infer.
+- The order of lists, and that no list repeats a row. The list of a community's tallies, how far each community has come, and that names differ.
+- Everything on the page, including the drawings, the spreadsheet, and what becomes of a half-typed tally at a reload, at a sign-out or when its setting is retired.
+- That a tally is saved only once, through lost replies, crashes and two people acting at once.
+- That the running server agrees with a plain model, over generated reports, corrections, postings and crashes.
 - Signing in and invitations.
 - A survey of 2,000 tallies, on the built server (`stet test --scripts`).
 
 No native speaker has checked the Spanish, or the suggested names in Quechua. A coordinator can respell those names.
 
 ## Reading the code
-- share/ has the arithmetic, which the server and the page both use.
-- src/ is the server. Begin with state.stet, which has the data and its rules, and access.stet, which says who may see what. survey.tests has the worked example that the tests of figures use.
+- share/ has the arithmetic and the calendar, which the server and the page both use.
+- src/ is the server. Begin with state.stet, which has the data and its rules, and access.stet, which says who may see what. recount.stet says what the figures have to be, for the proofs, and survey.tests has the worked example that the tests of figures use.
 - site/src/ is the page, with a file for each screen. Its Spanish is in site/catalogs/es.json, and `stet build` lists whatever is missing there.
 
 The page uses Stet's data table, sortable list, dialogs, menus, combobox and toasts. The tally form doesn't use the data table's grid, since a tally is checked and saved as a whole, and has to keep its draft on a phone. The field sheet is a plain table, since it has no data. Stet has no part for charts, so the slopes are SVG.
