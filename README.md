@@ -15,7 +15,7 @@ Open http://127.0.0.1:8081 and sign in with those, as the first coordinator. Inv
 `stet prove` shows these of every call that returns. It trusts Stet's store and accounts. The proofs begin with the arguments that the server's functions are given, and end with what they return, so the page and the JSON between them are only tested.
 
 Tallies:
-- A tally is accepted exactly when it's for a community that the caller may see, names its families, confirms that they were willing, and is dated no later than today in Peru. It also needs an answer, one row at most for each listed setting, and someone asked behind every answer, with no more speakers than that.
+- A tally is accepted exactly when it's for a community that the caller may see, names its families, confirms that they were willing, and is dated no later than today in Peru. It also needs an answer, each filled row to be for a different listed setting, and someone asked behind every answer, with no more speakers than that.
 - A correction is held to the same checks. It and a removal are accepted exactly when they come from a coordinator, or from a reporter who still teaches there, and the tally is as they last saw it.
 - A tally is saved as it was typed, with its blanks and zeros apart, and no other tally changes. It's sent back for correction as it was saved. The one difference is that 0 people asked comes back as a blank.
 
