@@ -52,6 +52,33 @@ test "a teacher gets no counts, and no slope that only one other community is in
   })
 }
 
+// Ana knows Amaru's figures, so a slope of just Amaru and Viacha would give her Viacha's.
+test "a slope that's held back from a teacher stays so when she leaves her community" {
+  play(() => {
+    survey = start_survey()
+    entry = survey.entry(per(10, 10, 10), per(8, 5, 2))
+    _ = report(each(survey.ana, survey.carmen), survey.amaru, entry)
+    _ = survey.add_reporting("Viacha", survey.entry(per(10, 10, 10), per(6, 3, 1)))
+    expect pools(survey.ana)[0] is none
+    survey.carmen.send(Server.communities.remove_teacher(survey.amaru, survey.ana_id))
+    expect pools(survey.ana)[0] is none
+
+    _ = survey.add_reporting("Huilloc", survey.entry(per(20, 20, 20), per(10, 8, 1)))
+    expect pools(survey.ana)[0]?.slope == slope(60, 40, 10)
+  })
+}
+
+// Dora has no posting in Amaru, and nor has a teacher who left it under an earlier release.
+test "a community isn't another one to someone who reported its tally, such as a past coordinator" {
+  play(() => {
+    (survey, (dora, dora_id)) = (start_survey(), invited("dora", :coordinator))
+    _ = report(dora, survey.amaru, survey.entry(per(10, 10, 10), per(8, 5, 2)))
+    survey.carmen.send(Server.people.set_role(dora_id, :teacher))
+    _ = survey.add_reporting("Viacha", survey.entry(per(10, 10, 10), per(6, 3, 1)))
+    expect pools(dora)[0] is none
+  })
+}
+
 test "a community leaves a slope when the tally with its children is removed" {
   play(() => {
     survey = full_survey()
