@@ -34,7 +34,7 @@ type Actions = List<Action> where it.size <= 12
 // ## The model
 
 data Row { id: Text, village: Village, reporter: Person, answers: Answers }
-data Model { rows: List<Row>, betos: Set<Village>, is_market_retired: Bool }
+data Model { rows: List<Row>, betos: Set<Village>, betos_ever: Set<Village>, is_market_retired: Bool }
 
 fn Answers.box(self, topic: Topic, generation: Generation) -> Box? {
   (if topic is :meals { @meals } else { @market }).among(generation)
@@ -46,6 +46,11 @@ fn Answers.has_any(self) -> Bool {
 
 fn Model.teaches(self, person: Person, village: Village) -> Bool {
   (person is :ana and village is :amaru) or (person is :beto and @betos.has(village))
+}
+
+// Nobody unlearns figures that they were once allowed to see.
+fn Model.has_taught(self, person: Person, village: Village) -> Bool {
+  @teaches(person, village) or (person is :beto and @betos_ever.has(village))
 }
 
 fn Model.may_see(self, person: Person, village: Village) -> Bool {
@@ -110,6 +115,7 @@ fn Running.take_action(self, edit model: Model, action: Action) {
     :post_beto(village, true) => {
       carmen.send(Server.communities.add_teacher(@village_ids[Int(village)], @beto_id))
       model.betos.add(village)
+      model.betos_ever.add(village)
     }
     :post_beto(village, false) => {
       carmen.send(Server.communities.remove_teacher(@village_ids[Int(village)], @beto_id))
@@ -131,7 +137,7 @@ fn compare_slopes(client: TestClient, model: Model, person: Person) {
   expect sent.size == model.topics().size
   for i, topic in model.topics() {
     (entered, pooled) = (model.entered(topic), sent[i].setting.pooled)
-    others = entered.count(village => not model.teaches(person, village))
+    others = entered.count(village => not model.has_taught(person, village))
     expect (pooled is not none) == (others >= if person is :carmen { 1 } else { 2 })
     visible = Village.all.filter(village => model.may_see(person, village))
     for generation in Generation.all {
@@ -184,7 +190,8 @@ test "the server agrees with a plain model of the survey" (actions: Actions) wit
       :report(:carmen, :viacha, Answers { meals: per(3, 2, 1), market: per(3, 1, none) }),
       :report(:beto, :huilloc, Answers { meals: per(2, 2, 0), market: per(1, 0, 2) }),
     ]
-    var model = Model { rows: [], betos: Set.of([Village.huilloc]), is_market_retired: false }
+    betos = Set.of([Village.huilloc])
+    var model = Model { rows: [], betos, betos_ever: betos, is_market_retired: false }
     for action in first + actions {
       server.take_action(edit model, action)
       for person in Person.all {

@@ -74,13 +74,20 @@ pub spec fn pooled_speakers(db: State, setting_id: Str, generation: Generation) 
   })
 }
 
+// Whether they've never taught there, and none of its tallies is theirs.
+pub spec fn is_stranger(db: State, user_id: Str, community_id: Str) -> Bool {
+  db.postings.row((community_id, user_id)) is none
+    and db.departures.row((community_id, user_id)) is none
+    and every row in tallies_of(db, community_id) { row.1.reporter_id != user_id }
+}
+
 // Whether this is just what the user should be shown of the setting's pool.
 pub spec fn is_its_pool(db: State, user: User, setting_id: Str, pooled: Pooled?) -> Bool {
   opaque
   is_coordinator = user.role >= Role.coordinator.rank()
   entered = community_ids(db).count(id => has_entered(db, id, setting_id))
   others = community_ids(db)
-    .count(id => has_entered(db, id, setting_id) and db.postings.row((id, user.id)) is none)
+    .count(id => has_entered(db, id, setting_id) and is_stranger(db, user.id, id))
   is_due = if is_coordinator { entered >= 1 } else { others >= 2 }
   shown = pooled else return not is_due
 

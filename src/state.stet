@@ -38,6 +38,9 @@ pub type State {
   // Who teaches where, and since when. The key is the community's id and the teacher's.
   pub postings: store.Table<(Text, Text), Moment> = store.Table(),
 
+  // Who has left where, and when, under the same keys. They may remember its figures.
+  pub departures: store.Table<(Text, Text), Moment> = store.Table(),
+
   // The key is the community's id and the tally's.
   pub tallies: store.Table<(Text, Text), Tally> = store.Table(),
 }
@@ -68,7 +71,7 @@ pub State is saved_state.Stored {
 
   // This runs after every change. If a rule is broken, nothing is saved.
   fn rules(before: State, after: State, edit tx: saved_state.Tx) {
-    State { names, settings, communities, postings, tallies } = after
+    State { names, settings, communities, postings, departures, tallies } = after
     is_coordinator = tx.role >= Role.coordinator.rank()
 
     only_own_name = names.all_changes(before.names, (id, _, _) => id == tx.user_id)
@@ -87,11 +90,19 @@ pub State is saved_state.Stored {
 
     same_communities = communities.all_changes(before.communities, (_, _, _) => false)
       and postings.all_changes(before.postings, (_, _, _) => false)
+      and departures.all_changes(before.departures, (_, _, _) => false)
     kept_communities = tx.keeps_rule(
       "only a coordinator changes the communities, or who teaches where",
       is_coordinator or same_communities,
     )
     proved require kept_communities
+
+    remembered = postings.all_changes(
+      before.postings,
+      (key, _, since) => since is not none or departures.has(key),
+    ) and departures.all_changes(before.departures, (_, _, left) => left is not none)
+    kept_remembered = tx.keeps_rule("where someone has taught is never forgotten", remembered)
+    proved require kept_remembered
 
     by_its_teachers =
       tallies.all_changes(before.tallies, (key, _, _) => before.teaches(tx.user_id, key.0))

@@ -7,12 +7,13 @@ const seven_in_peru = Moment.epoch() + 12h  // on the day that the sample sheets
 const meals = Setting { name: "Meals", quechua_name: none, symbol: :meal, position: 0 }
 const village = Community { name: "A village", district: none }
 
-// Ana and Beto teach in Amaru, and nobody in Viacha. Ana has reported one tally.
+// Ana and Beto teach in Amaru, and Dora has left Viacha. Ana has reported one tally.
 fn sample_state() -> State {
   var sample = State {}
   sample.settings.insert("meals", meals)
   for id in ["amaru", "viacha"] { sample.communities.insert(id, village) }
   for id in ["ana", "beto"] { sample.postings.insert(("amaru", id), Moment.epoch()) }
+  sample.departures.insert(("viacha", "dora"), Moment.epoch())
   sample.tallies.insert(("amaru", "first"), tally("ana", "amaru"))
   sample
 }
@@ -55,7 +56,16 @@ test "only a coordinator changes the communities, or who teaches where" {
   expect is_allowed(user, db => db.communities.put("new", village)) == may
   expect is_allowed(user, db => db.communities.remove("viacha")) == may
   expect is_allowed(user, db => db.postings.put(("viacha", "ana"), Moment.epoch())) == may
-  expect is_allowed(user, db => db.postings.remove(("amaru", "beto"))) == may
+  expect is_allowed(user, db => db.departures.put(("viacha", "ana"), Moment.epoch())) == may
+  expect is_allowed(user, db => {
+    db.postings.remove(("amaru", "beto"))
+    db.departures.put(("amaru", "beto"), Moment.epoch())
+  }) == may
+}
+
+test "where someone has taught is never forgotten" {
+  expect not is_allowed("carmen", db => db.postings.remove(("amaru", "beto")))
+  expect not is_allowed("carmen", db => db.departures.remove(("viacha", "dora")))
 }
 
 test "only a community's teachers and the coordinators change its tallies" {
