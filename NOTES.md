@@ -5,9 +5,8 @@
    - 0% or 100% is true of every community in the pool.
    - A teacher can estimate the pool's summed counts from how far their own tallies move its shares, even honest ones.
    - A teacher who notes the slopes just before and after another community reports can estimate its figures, or work them out by also entering false tallies.
-   - A community that a teacher has left counts as another one, though they may remember its figures.
 
-   Closing the second and third means showing teachers only finished survey rounds, and the last means remembering who used to teach where. Is either wanted?
+   Closing the second and third means showing teachers only finished survey rounds. Is that wanted?
 2. **What does "holds strongest" mean?** We take the setting in which the largest share of *children* use Quechua, since a flat slope can also be a low one.
 3. **What is "the largest drop"?** We take the largest fall, in percentage points, from one generation to the next, since that says whom an activity should reach. It isn't the whole fall from grandparents to children.
 4. **Is the survey repeated?** We assume one survey, to which every tally counts, whatever its date. A family that's asked twice is counted twice, since no names are kept.
@@ -17,7 +16,7 @@
 Who may see and do what:
 - A visitor sees only the sign-in form. Nobody joins without a coordinator's invitation.
 - A community's tallies and figures are shown only to its teachers and the coordinators. A teacher who is taken off a community loses sight of them at once.
-- A teacher sees a pooled slope only if at least two communities besides their own are in it, and is never sent its counts.
+- A teacher sees a pooled slope only if at least two communities besides their own are in it, and is never sent its counts. For this, a community that they've left is still their own, and so is one with a tally that they reported.
 - Only a coordinator changes the settings, the communities, or who teaches where.
 - Only a community's teachers and the coordinators add tallies to it, and always in their own name.
 - Only the teacher who reported a tally, or a coordinator, corrects or removes it. It never moves to another community.

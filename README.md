@@ -27,11 +27,12 @@ Figures:
 
 Who sees what:
 - A community's tallies and counts are sent to its teachers and the coordinators. Anyone else who asks for them is refused, in words that don't depend on its tallies. Only two other functions can open a tally: the one that pools them, and the rules that check each change.
-- A teacher gets a pooled slope exactly when it has two or more communities where they don't teach, and is never sent its counts. A coordinator gets every slope, with its counts.
+- A teacher gets a pooled slope exactly when it has two or more communities where they've never taught and that have no tally of theirs, and is never sent its counts. A coordinator gets every slope, with its counts.
 
 For every route, including any that's added later:
 - No teacher changes the settings, the communities, who teaches where, someone else's name, another community's tallies or a colleague's.
 - A tally stays in its reporter's name, is filed under its own community, isn't dated in the future, and has answers, all in listed settings. Tallies that an earlier release saved may be dated up to a day ahead.
+- When a teacher leaves a community, that's recorded for good. Earlier releases didn't record it, so someone who left then is known only by their tallies.
 - No setting is deleted, and nor is a community that has tallies.
 
 ## What's checked as it runs

@@ -73,6 +73,8 @@ pub fn tallies(db: State, user: User, community_id: Str) -> List<OpenTally> {
 fn open_tallies(db: State, reader: Reader) -> List<OpenTally> {
   claim recount.are_its_sheets(db, reader.owner, result.map(found => found.sheet))
   claim have_their_ids(db, reader.owner, result)
+  claim result.map(found => found.reporter_id)
+    == recount.tallies_of(db, reader.owner).map(row => row.1.reporter_id)
 
   rows = db.tallies.all().under(reader.owner).to_list()
 
@@ -143,6 +145,14 @@ pub fn tally_to_change(db: State, user: User, community_id: Str, id: Str) -> Tal
 
 // ## Pooled figures
 
+// Someone who has left a community may remember its figures. A reporter needn't have a departure,
+// since they may have been a coordinator, or have left before those were recorded.
+fn may_know(db: State, user: User, community_id: Str, opened: [OpenTally]) -> Bool {
+  db.teaches(user.id, community_id)
+    or db.departures.has((community_id, user.id))
+    or opened.any(found => found.reporter_id == user.id)
+}
+
 // Each of these settings' pooled slopes, as this user may see it. This reads every community's
 // tallies, so nothing but `pooled_for`'s answers may leave it.
 pub fn pooled(db: State, user: User, setting_ids: [Text]) -> List<Pooled?> {
@@ -153,14 +163,14 @@ pub fn pooled(db: State, user: User, setting_ids: [Text]) -> List<Pooled?> {
   }
 
   everywhere = db.communities.all().keys().map(id => {
-    sheets = open_tallies(db, private_rows.read_as(id)).map(found => found.sheet)
-    (sheets, db.teaches(user.id, id))
+    opened = open_tallies(db, private_rows.read_as(id))
+    (opened.map(found => found.sheet), may_know(db, user, id, opened))
   })
 
   spec ids = recount.community_ids(db)
   prove every i in 0..ids.size {
     recount.are_its_sheets(db, ids[i], everywhere[i].0)
-      and everywhere[i].1 == db.teaches(user.id, ids[i])
+      and everywhere[i].1 != recount.is_stranger(db, user.id, ids[i])
   }
 
   setting_ids.map(setting_id => {

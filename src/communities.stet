@@ -41,14 +41,14 @@ export mutation rename(_: Staff, edit db: State, id: Text, change: Edit<Place>) 
   place
 }
 
-export mutation delete(_: Staff, edit db: State, seen: Seen<ListedCommunity>) {
+export mutation delete(_: Staff, edit db: State, edit tx: Tx, seen: Seen<ListedCommunity>) {
   id = seen.value.id
   seen.check_unchanged(listed(db, id, find(db, id)))
   if db.tallies.count_under(id) > 0 {
     fail calls.invalid("This community has tallies, so it can't be deleted until they're removed.")
   }
 
-  for key in db.postings.all().under(id).keys() { db.postings.remove(key) }
+  for key in db.postings.all().under(id).keys() { unpost(edit db, tx.now, key.0, key.1) }
   db.communities.remove(id)
 }
 
@@ -57,7 +57,7 @@ export mutation add_teacher(_: Staff, edit db: State, edit tx: Tx, id: Text, tea
 }
 
 export mutation remove_teacher(_: Staff, edit db: State, edit tx: Tx, id: Text, teacher_id: Text) {
-  db.postings.remove((id, teacher_id))
+  unpost(edit db, tx.now, id, teacher_id)
 
   // Otherwise they could send an old call again, and get its saved reply.
   tx.withhold_stored_responses(teacher_id)
@@ -71,6 +71,13 @@ pub fn post(edit db: State, now: Moment, community_id: Str, teacher_id: Str) {
 
   if not db.teaches(teacher_id, community_id) {
     db.postings.insert((community_id, teacher_id), now)
+  }
+}
+
+pub fn unpost(edit db: State, now: Moment, community_id: Str, teacher_id: Str) {
+  if db.teaches(teacher_id, community_id) {
+    db.postings.remove((community_id, teacher_id))
+    db.departures.put((community_id, teacher_id), now)
   }
 }
 

@@ -34,7 +34,13 @@ type Actions = List<Action> where it.size <= 12
 // ## The model
 
 data Row { id: Text, village: Village, reporter: Person, answers: Answers }
-data Model { rows: List<Row>, betos: Set<Village>, betos_ever: Set<Village>, is_market_retired: Bool }
+
+data Model {
+  rows: List<Row>,
+  betos: Set<Village>,
+  betos_ever: Set<Village>,
+  is_market_retired: Bool,
+}
 
 fn Answers.box(self, topic: Topic, generation: Generation) -> Box? {
   (if topic is :meals { @meals } else { @market }).among(generation)

@@ -81,7 +81,9 @@ Invitation is backend.Change {
 export mutation withdraw(staff: Staff, edit db: State, edit tx: Tx, id: Text) {
   members.withdraw_invitation(edit tx, id, members.as_staff(staff), database)
   db.names.remove(id)
-  for community_id in db.communities.all().keys() { db.postings.remove((community_id, id)) }
+  for community_id in db.communities.all().keys() {
+    communities.unpost(edit db, tx.now, community_id, id)
+  }
 }
 
 export mutation set_role(staff: Staff, edit _db: State, edit tx: Tx, id: Text, role: Role) {

@@ -4,7 +4,8 @@ import ../share/generations { Generation }
 import ../share/slopes { Slope }
 import ./roles { Role }
 
-// One community's counts in a setting. `is_own` says whether the person who's asking teaches there.
+// One community's counts in a setting. `is_own` says whether the person who's asking may know its
+// figures already.
 pub data Contribution { counts: Counts, is_own: Bool }
 
 // Only a coordinator gets `counts`. From those, a teacher could read off each new tally, by

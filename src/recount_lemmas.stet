@@ -4,7 +4,7 @@ import ../share/counts { Counts }
 import ../share/generations { Generation }
 import ./pooling { Contribution, Pooled }
 import ./recount {
-  are_its_counts, are_its_sheets, community_ids, has_entered, is_its_pool, is_share, pooled_asked,
+  are_its_counts, are_its_sheets, community_ids, has_entered, is_its_pool, is_share, is_stranger, pooled_asked,
   pooled_speakers,
 }
 import ./roles
@@ -49,7 +49,7 @@ pub proof fn contributions_pool(
   prove contributions.count(it => counts.is_complete(it.counts))
     == ids.count(id => has_entered(db, id, setting_id))
   prove contributions.count(it => counts.is_complete(it.counts) and not it.is_own)
-    == ids.count(id => has_entered(db, id, setting_id) and db.postings.row((id, user.id)) is none)
+    == ids.count(id => has_entered(db, id, setting_id) and is_stranger(db, user.id, id))
   prove every generation: Generation {
     contributions
         .map(it => it.counts)
@@ -92,6 +92,6 @@ spec fn are_the_contributions(
   ids = community_ids(db)
   contributions.size == ids.size and every i in 0..ids.size {
     are_its_counts(db, ids[i], setting_id, contributions[i].counts)
-      and contributions[i].is_own == (db.postings.row((ids[i], user.id)) is not none)
+      and contributions[i].is_own != is_stranger(db, user.id, ids[i])
   }
 }

@@ -226,7 +226,7 @@
   "site/src/words.Say.few_answers: Few answers": "Pocas respuestas",
   "site/src/words.Say.field_sheet: Field sheet": "Ficha",
   "site/src/words.Say.grandparents: Grandparents": "Abuelos",
-  "site/src/words.Say.held_back: The pooled slope appears once two communities besides yours have answers from all three generations.": "La curva conjunta aparece cuando otras dos comunidades tienen respuestas de las tres generaciones.",
+  "site/src/words.Say.held_back: The pooled slope appears once two communities besides yours, past or present, have answers from all three generations.": "La curva conjunta aparece cuando dos comunidades que no son ni han sido suyas tienen respuestas de las tres generaciones.",
   "site/src/words.Say.in_the_pool: In the pooled slope": "En la curva conjunta",
   "site/src/words.Say.needs_all_three: A slope needs answers from all three generations.": "Una curva necesita respuestas de las tres generaciones.",
   "site/src/words.Say.no_answers: No answers yet": "Aún sin respuestas",

@@ -27,7 +27,7 @@ pub table Say                     | text: Literal? {
   drop_to_children(points: Int)   | `Down {points, plural, one {# point} other {# points}}, parents to children`
   drop_at_both(points: Int)       | `Down {points, plural, one {# point} other {# points}} at each step`
   none_complete                   | `No community has answers from all three generations yet.`
-  held_back                       | `The pooled slope appears once two communities besides yours have answers from all three generations.`
+  held_back                       | `The pooled slope appears once two communities besides yours, past or present, have answers from all three generations.`
   needs_all_three                 | `A slope needs answers from all three generations.`
   in_the_pool                     | `In the pooled slope`
   still_to_ask(generations: Text) | `Still to ask: {generations}`
