@@ -1,6 +1,6 @@
 #!/usr/bin/env node
 // Gives the built server a survey that's far larger than one association's, and compares its pooled
-// counts with sums that are worked out here.
+// counts with sums that are worked out here. It then floods one community with tallies.
 import assert from "node:assert/strict"
 import { spawn } from "node:child_process"
 import { once } from "node:events"
@@ -11,12 +11,16 @@ const generations = ["grandparents", "parents", "children"]
 const login = { email: "carmen@example.com", password: "a-long-password" }
 let cookie = ""
 
-async function call(name, args = {}) {
-  const reply = await fetch(`${process.env.URL}/_calls/${name}`, {
+function post(name, args) {
+  return fetch(`${process.env.URL}/_calls/${name}`, {
     method: "POST",
     headers: { "content-type": "application/json", origin: process.env.URL, cookie },
     body: JSON.stringify(args),
   })
+}
+
+async function call(name, args = {}) {
+  const reply = await post(name, args)
   const text = await reply.text()
   assert.ok(reply.ok, `${name} got ${reply.status}: ${text}`)
   cookie ||= reply.headers.getSetCookie().map(line => line.split(";")[0]).join("; ")
@@ -82,6 +86,34 @@ async function runSurvey() {
   console.time("the spreadsheet")
   assert.equal((await call("figures/of_every_setting"))[0].communities.length, communityCount)
   console.timeEnd("the spreadsheet")
+  return settingIds
+}
+
+// Many callers report at once, until they're refused. Without a limit, 100,000 tallies take a few
+// seconds to send, and are more than any query for figures has the memory for.
+async function flood(settingIds) {
+  const community_id = await call("communities/add", { place: { name: "Flooded" } })
+  const ones = perGeneration(() => 1)
+  const answers = settingIds.map(setting_id => ({ setting_id, speakers: ones }))
+  const entry = { ...randomEntry([]), answers }
+  let accepted = 0
+  async function reportUntilRefused() {
+    while (accepted < 100_000) {
+      const reply = await post("tallies/add", { community_id, entry })
+      const text = await reply.text()
+      if (!reply.ok) return assert.match(text, /as many tallies as it can hold/)
+      accepted++
+    }
+  }
+
+  await Promise.all(Array.from({ length: 32 }, reportUntilRefused))
+  await call("figures/of_every_setting")
+  const listed = await call("tallies/list", { community_id })
+  assert.deepEqual([accepted, listed.length], [2000, 2000])
+
+  // Removing a tally makes room for another.
+  await call("tallies/remove", { seen: listed[0].version })
+  await call("tallies/add", { community_id, entry })
 }
 
 const server = spawn(process.env.PROGRAM, {
@@ -92,7 +124,7 @@ const server = spawn(process.env.PROGRAM, {
 const stopped = once(server, "exit")
 try {
   await waitForServer()
-  await runSurvey()
+  await flood(await runSurvey())
 } finally {
   server.kill()
   await stopped
