@@ -30,6 +30,9 @@ pub data Tally { reporter_id: Text, revision: Int = 1, sheet: Private<Sheet> }
 // What's inside, for a claim to speak of. No code can call this.
 pub spec fn Tally.contents(self) -> Sheet? { @sheet.read(private_rows.read_as(@sheet.owner)) }
 
+// Every pooled slope reads every tally, so one teacher mustn't be able to add them without end.
+pub const max_tallies_per_community = 2_000
+
 pub type State {
   pub names: store.Table<Text, Name> = store.Table(),             // by account id
   pub settings: store.Table<Text, Setting> = store.Table(),       // by id
@@ -150,6 +153,14 @@ pub State is saved_state.Stored {
 
     kept_answered = tx.keeps_rule("a tally has answers, and only in listed settings", answered)
     proved require kept_answered
+
+    // This isn't an invariant, since an earlier release had no limit.
+    had_room = tallies.all_changes(before.tallies, (key, old_tally, _) => {
+      old_tally is not none or tallies.count_under(key.0) <= max_tallies_per_community
+    })
+
+    kept_had_room = tx.keeps_rule("a tally isn't added to a community that's full", had_room)
+    proved require kept_had_room
   }
 
   // A new release also tests these on the rows that it starts with.

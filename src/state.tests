@@ -27,8 +27,11 @@ fn tally(reporter_id: Str, community_id: Str, children: Headcount = 1) -> Tally 
 
 // Whether the rules let this person make this edit. Carmen is the only coordinator.
 fn is_allowed(user_id: Str, make_edit: fn(edit State)) -> Bool {
+  is_allowed_in(sample_state(), user_id, make_edit)
+}
+
+fn is_allowed_in(before: State, user_id: Str, make_edit: fn(edit State)) -> Bool {
   role: Role = if user_id == "carmen" { :coordinator } else { :teacher }
-  before = sample_state()
   var after = copy before, tx = saved_state.fake_tx(user_id, seven_in_peru, role.rank())
   make_edit(edit after)
   saved_state.run_rules(before, after, edit tx)
@@ -117,6 +120,19 @@ test "a tally has answers, and only in listed settings" {
   )
   sheet = Sheet { ..meals_sheet(per(5, 5, 5), zero), speakers: Map.of(rows, row => row) }
   expect may_be_saved(sheet) == is_valid
+}
+
+test "a tally isn't added to a community that's full, and the ones there can still be changed" {
+  var db = sample_state()
+  count = each(1_999, 2_000, 2_002)
+  for i in 1..count { db.tallies.insert(("amaru", "{i}"), tally("ana", "amaru")) }
+  expect is_allowed_in(db, "ana", it => it.tallies.put(("amaru", "new"), tally("ana", "amaru")))
+    == (count < 2_000)
+  expect is_allowed_in(db, "ana", it => it.tallies.put(("amaru", "1"), tally("ana", "amaru", 2)))
+  expect is_allowed_in(db, "ana", it => it.tallies.remove(("amaru", "1")))
+  expect is_allowed_in(db, "carmen", it => {
+    it.tallies.put(("viacha", "new"), tally("carmen", "viacha"))
+  })
 }
 
 test "a tally is filed under its own community" {
