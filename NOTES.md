@@ -35,7 +35,7 @@ The figures:
 - A slope is marked as resting on few answers while any generation in it has fewer than 20.
 - A tally can't be dated after today in Peru, which is the day that its form starts with. It needs at least one answer.
 - Two settings can't share a name, and two communities can only if their districts differ.
-- A count in a tally is at most 9,999.
+- A count in a tally is at most 9,999, and a community takes at most 2,000 tallies.
 - A coordinator may report a tally for any community, as from a teacher's paper sheet.
 - A teacher may teach in several communities. Their tallies stay when they leave one.
 - If a setting is retired while a tally is being typed, its row stays on the form, marked as retired, and its answers are saved. They count again if it's brought back. A row that nobody has typed in leaves the form.

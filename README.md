@@ -15,8 +15,8 @@ Open http://127.0.0.1:8081 and sign in with those, as the first coordinator. Inv
 `stet prove` shows these of every call that returns. It trusts Stet's store and accounts. The proofs begin with the arguments that the server's functions are given, and end with what they return, so the page and the JSON between them are only tested.
 
 Tallies:
-- A tally is accepted exactly when it's for a community that the caller may see, names its families, confirms that they were willing, and is dated no later than today in Peru. It also needs an answer, each filled row to be for a different listed setting, and someone asked behind every answer, with no more speakers than that.
-- A correction is held to the same checks. It and a removal are accepted exactly when they come from a coordinator, or from a reporter who still teaches there, and the tally is as they last saw it.
+- A tally is accepted exactly when it's for a community that the caller may see and that has fewer than 2,000, names its families, confirms that they were willing, and is dated no later than today in Peru. It also needs an answer, each filled row to be for a different listed setting, and someone asked behind every answer, with no more speakers than that.
+- A correction is held to the same checks, apart from that limit. It and a removal are accepted exactly when they come from a coordinator, or from a reporter who still teaches there, and the tally is as they last saw it.
 - A tally is saved as it was typed, with its blanks and zeros apart, and no other tally changes. It's sent back for correction as it was saved. The one difference is that 0 people asked comes back as a blank.
 
 Figures:
@@ -32,6 +32,7 @@ Who sees what:
 For every route, including any that's added later:
 - No teacher changes the settings, the communities, who teaches where, someone else's name, another community's tallies or a colleague's.
 - A tally stays in its reporter's name, is filed under its own community, isn't dated in the future, and has answers, all in listed settings. Tallies that an earlier release saved may be dated up to a day ahead.
+- No tally is added to a community that has 2,000.
 - When a teacher leaves a community, that's recorded for good. Earlier releases didn't record it, so someone who left then is known only by their tallies.
 - No setting is deleted, and nor is a community that has tallies.
 
@@ -45,7 +46,7 @@ Whichever route makes a tally, it's checked that the families were willing, and 
 - That a tally is saved only once, through lost replies, crashes and two people acting at once.
 - That the running server agrees with a plain model, over generated reports, corrections, postings and crashes.
 - Signing in and invitations.
-- A survey of 2,000 tallies, on the built server (`stet test --scripts`).
+- A survey of 2,000 tallies, and a flood of them into one community, on the built server (`stet test --scripts`).
 
 No native speaker has checked the Spanish, or the suggested names in Quechua. A coordinator can respell those names.
 

@@ -86,8 +86,8 @@ pub spec fn is_its_pool(db: State, user: User, setting_id: Str, pooled: Pooled?)
   opaque
   is_coordinator = user.role >= Role.coordinator.rank()
   entered = community_ids(db).count(id => has_entered(db, id, setting_id))
-  others = community_ids(db)
-    .count(id => has_entered(db, id, setting_id) and is_stranger(db, user.id, id))
+  others =
+    community_ids(db).count(id => has_entered(db, id, setting_id) and is_stranger(db, user.id, id))
   is_due = if is_coordinator { entered >= 1 } else { others >= 2 }
   shown = pooled else return not is_due
 

@@ -4,8 +4,8 @@ import ../share/counts { Counts }
 import ../share/generations { Generation }
 import ./pooling { Contribution, Pooled }
 import ./recount {
-  are_its_counts, are_its_sheets, community_ids, has_entered, is_its_pool, is_share, is_stranger, pooled_asked,
-  pooled_speakers,
+  are_its_counts, are_its_sheets, community_ids, has_entered, is_its_pool, is_share, is_stranger,
+  pooled_asked, pooled_speakers,
 }
 import ./roles
 import ./sheet { Sheet }

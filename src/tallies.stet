@@ -77,7 +77,9 @@ export mutation add(
   entry: Entry,
 ) -> Text {
   claim succeeds
-    == (access.is_open_to(old db, user, community_id) and entry.is_acceptable(old db, old tx.now))
+    == (access.is_open_to(old db, user, community_id)
+      and (old db).tallies.count_under(community_id) < 2_000
+      and entry.is_acceptable(old db, old tx.now))
   claim if succeeds {
     (old db).tallies.row((community_id, result)) is none
       and db.tallies.row((community_id, result))?.contents() is some(saved)
@@ -86,6 +88,10 @@ export mutation add(
   }
 
   _ = access.community(db, user, community_id)
+  if db.tallies.count_under(community_id) >= state.max_tallies_per_community {
+    fail calls.invalid("This community has as many tallies as it can hold. Tell the coordinator.")
+  }
+
   sheet = Private(community_id, entry.to_sheet(db, tx.now))
   id = tx.new_id()
   db.tallies.insert((community_id, id), Tally { reporter_id: user.id, sheet })

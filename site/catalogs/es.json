@@ -345,6 +345,7 @@
   "text: This browser is too old for this page, so parts of it may not work.": "Este navegador es muy antiguo, así que parte de la página puede no funcionar.",
   "text: This changed to “{text}” while you were editing.": "Esto cambió a «{text}» mientras usted editaba.",
   "text: This changed while you were editing.": "Esto cambió mientras usted editaba.",
+  "text: This community has as many tallies as it can hold. Tell the coordinator.": "Esta comunidad ya tiene el máximo de conteos. Avise a la coordinación.",
   "text: This community has tallies, so it can't be deleted until they're removed.": "Esta comunidad tiene conteos, así que no se puede eliminar hasta quitarlos.",
   "text: This device can't store all of your changes, so keep this page open.": "Este equipo no puede almacenar todos sus cambios, así que no cierre esta página.",
   "text: This form doesn't match the list of settings. Reload the page.": "Este formulario no coincide con la lista de situaciones. Recargue la página.",
