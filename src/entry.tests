@@ -124,6 +124,18 @@ test "a half-typed tally lasts through a reload, and a change to the settings" {
   })
 }
 
+test "a half-typed correction lasts through a reload" {
+  play(() => {
+    survey = start_survey()
+    id = report(survey.ana, survey.amaru, survey.entry(per(5, 6, 7), per(5, 3, 0)))
+    tab = survey.ana.open_tab("/communities/{survey.amaru}/tallies/{id}")
+    type_row(tab, "Market", "4", "2", "1")
+    tab.reload()
+    tab.click("Save the tally")
+    expect saved_entries(survey) == [survey.entry(per(5, 6, 7), per(5, 3, 0), per(4, 2, 1))]
+  })
+}
+
 test "a half-typed tally is erased from the device at a sign-out" {
   play(() => {
     survey = start_survey()
