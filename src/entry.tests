@@ -136,6 +136,64 @@ test "a half-typed correction lasts through a reload" {
   })
 }
 
+type Interruption = reload | back | closed_tab | new_setting | moved_setting
+
+// Returns a tab that's back at the same address.
+fn interrupt(survey: Survey, tab: BrowserTab, interruption: Interruption) -> BrowserTab {
+  address = tab.address()
+  match interruption {
+    :reload => tab.reload()
+    :back => {
+      tab.click("Field sheet")
+      tab.back()
+    }
+    :closed_tab => {
+      tab.close()
+      return survey.ana.open_tab(address)
+    }
+    :new_setting => {
+      _ = add_setting(survey.carmen, "Phone")
+      tab.reload()
+    }
+    :moved_setting => {
+      survey.carmen.send(Server.setting_list.move(survey.meals, none))
+      tab.reload()
+    }
+  }
+
+  copy tab
+}
+
+fn boxes(tab: BrowserTab) -> List<Text> {
+  counts = ["Asked", "Meals", "Market"].flat_map(
+    row => ["Grandparents", "Parents", "Children"].map(it => tab.value("{row}: {it}"))
+  )
+  counts + [tab.value("Which families"), tab.value("When you asked"), "{tab.is_checked(willing)}"]
+}
+
+test "either form of a tally comes back from any interruption as it was, and can be saved" {
+  set_time_limit(5m)
+  play(() => {
+    survey = start_survey()
+    tab = filled_form(survey)
+    if each(false, true) {
+      tab.click("Save the tally")
+      tab.click("Grade 3")
+    }
+
+    tab.type("Which families", "The weavers")
+    tab.type("Meals: Children", "")
+    type_row(tab, "Market", "4", "0", "1")
+    typed = boxes(tab)
+    resumed = interrupt(survey, tab, each(Interruption.all))
+    expect boxes(resumed) == typed
+
+    resumed.click("Save the tally")
+    resumed.click("The weavers")
+    expect boxes(resumed) == typed and saved_entries(survey).size == 1
+  })
+}
+
 test "a half-typed tally is erased from the device at a sign-out" {
   play(() => {
     survey = start_survey()
