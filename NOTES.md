@@ -39,4 +39,4 @@ The figures:
 - A coordinator may report a tally for any community, as from a teacher's paper sheet.
 - A teacher may teach in several communities. Their tallies stay when they leave one.
 - If a setting is retired while a tally is being typed, its row stays on the form, marked as retired, and its answers are saved. They count again if it's brought back. A row that nobody has typed in leaves the form.
-- An unsent tally stays on the device through a reload, and is erased at a sign-out.
+- An unsent tally or correction stays on the device through a reload, and is erased at a sign-out.

@@ -42,7 +42,7 @@ Whichever route makes a tally, it's checked that the families were willing, and 
 ## What's only tested
 - That no other reply gives away a community's figures. The tests change a secret, and compare every reply to a teacher: the sums behind the same shares, which community gave which figures, one that's left out of a slope, and a tally's families, day and reporter. A teacher's own new tally does tell them something of the sums. NOTES.md has that, and what else they could infer.
 - The order of lists, and that no list repeats a row. The list of a community's tallies, how far each community has come, and that names differ.
-- Everything on the page, including the drawings, the spreadsheet, and what becomes of a half-typed tally at a reload, at a sign-out or when its setting is retired.
+- Everything on the page, including the drawings, the spreadsheet, and what becomes of a half-typed tally or correction at a reload, at a sign-out or when its setting is retired.
 - That a tally is saved only once, through lost replies, crashes and two people acting at once.
 - That the running server agrees with a plain model, over generated reports, corrections, postings and crashes.
 - Signing in and invitations.

@@ -320,6 +320,21 @@ test "two people's corrections to different boxes are both kept" {
   })
 }
 
+test "a correction that's picked up again doesn't undo one that was saved meanwhile" {
+  play(() => {
+    survey = start_survey()
+    id = report(survey.ana, survey.amaru, survey.entry(per(5, 6, 7), per(5, 3, 0)))
+    address = "/communities/{survey.amaru}/tallies/{id}"
+    (anas, carmens) = (survey.ana.open_tab(address), survey.carmen.open_tab(address))
+    anas.type("Meals: Children", "1")
+    anas.close()
+    carmens.type("Meals: Parents", "4")
+    carmens.click("Save the tally")
+    survey.ana.open_tab(address).click("Save the tally")
+    expect saved_entries(survey) == [survey.entry(per(5, 6, 7), per(5, 4, 1))]
+  })
+}
+
 test "a colleague's tally can be read, and not changed" {
   play(() => {
     survey = start_survey()

@@ -149,6 +149,7 @@ view CorrectionForm(tally: ShownTally) {
       leave()
     }
   >
+    <drafts.Autosave name="correction"/>
     <fieldset class="stack" disabled={not tally.may_change}>
       <TallyFields entry={edit @draft} settings={tally.settings}/>
     </fieldset>
