@@ -136,7 +136,18 @@ test "a half-typed correction lasts through a reload" {
   })
 }
 
-type Interruption = reload | back | closed_tab | new_setting | moved_setting
+test "a tally that's begun with today's date keeps it, though it's finished two days later" {
+  play(() => {
+    survey = start_survey()
+    tab = survey.ana.open_tab("/communities/{survey.amaru}/report")
+    tab.type("Which families", "Grade 3")
+    later = interrupt(survey, tab, :two_days)
+    expect later.value("Which families") == "Grade 3"
+    expect later.value("When you asked") == "2027-03-01"
+  })
+}
+
+type Interruption = reload | back | closed_tab | two_days | new_setting | moved_setting
 
 // Returns a tab that's back at the same address.
 fn interrupt(survey: Survey, tab: BrowserTab, interruption: Interruption) -> BrowserTab {
@@ -149,6 +160,11 @@ fn interrupt(survey: Survey, tab: BrowserTab, interruption: Interruption) -> Bro
     }
     :closed_tab => {
       tab.close()
+      return survey.ana.open_tab(address)
+    }
+    :two_days => {
+      tab.close()
+      wait(48h)
       return survey.ana.open_tab(address)
     }
     :new_setting => {
