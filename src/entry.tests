@@ -19,11 +19,12 @@ fn type_row(tab: BrowserTab, row: Str, grandparents: Str, parents: Str, children
   tab.type("{row}: Children", children)
 }
 
-fn filled_form(survey: Survey) -> BrowserTab {
+// With no `day`, the date is left to the form.
+fn filled_form(survey: Survey, day: Text? = "2027-02-20") -> BrowserTab {
   tab = survey.ana.open_tab("/communities/{survey.amaru}")
   tab.click("Report a tally")
   tab.type("Which families", "Grade 3")
-  tab.type("When you asked", "2027-02-20")
+  if day is some(typed) { tab.type("When you asked", typed) }
   type_row(tab, "Asked", "5", "6", "7")
   type_row(tab, "Meals", "5", "3", "0")
   tab.click(willing)
@@ -191,8 +192,10 @@ test "either form of a tally comes back from any interruption as it was, and can
   set_time_limit(5m)
   play(() => {
     survey = start_survey()
-    tab = filled_form(survey)
-    if each(false, true) {
+    (day, is_correction): (Text?, Bool) =
+      each((none, false), ("2027-02-20", false), ("2027-02-20", true))
+    tab = filled_form(survey, day)
+    if is_correction {
       tab.click("Save the tally")
       tab.click("Grade 3")
     }
