@@ -33,7 +33,7 @@ The figures:
 - A community's figures are the sum of its tallies, so different teachers may ask different generations.
 - Shares are rounded to the nearest whole percent, except that 0% means nobody and 100% means everybody. Drops and rankings use the rounded shares, and a tie names every setting in it.
 - A slope is marked as resting on few answers while any generation in it has fewer than 20.
-- A tally can't be dated after today in Peru, which is the day that its form starts with. It needs at least one answer.
+- A tally can't be dated after today in Peru, which is the day that its form fills in once typing begins. It needs at least one answer.
 - Two settings can't share a name, and two communities can only if their districts differ.
 - A count in a tally is at most 9,999, and a community takes at most 2,000 tallies.
 - A coordinator may report a tally for any community, as from a teacher's paper sheet.

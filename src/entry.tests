@@ -87,12 +87,25 @@ test "the form refuses tomorrow, at seven in the morning in Peru" {
 }
 
 // The tab keeps UTC, where March 2 has begun.
-test "the form starts with a day that can be saved, even on a device that's ahead of Peru" {
+test "the form fills in a day that can be saved, even on a device that's ahead of Peru" {
   play(() => {
     survey = start_survey()
     wait(17h)
     tab = survey.ana.open_tab("/communities/{survey.amaru}/report")
+    tab.type("Which families", "Grade 3")
     expect tab.value("When you asked") == "2027-03-01"
+  })
+}
+
+test "the form doesn't fill in the day over one that was typed first, or that was cleared" {
+  play(() => {
+    survey = start_survey()
+    tab = survey.ana.open_tab("/communities/{survey.amaru}/report")
+    for day in ["2027-02-20", ""] {
+      tab.type("When you asked", day)
+      tab.type("Which families", "Asked on {day}")
+      expect tab.value("When you asked") == day
+    }
   })
 }
 

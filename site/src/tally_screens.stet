@@ -6,7 +6,6 @@ import icons { Icon }
 import locale
 import messages
 import router
-import time
 import widgets/dialog
 import widgets/toasts
 import ../../share/calendar
@@ -51,18 +50,23 @@ view NewTallyScreen(community_id: Text) at "/communities/{community_id}/report" 
 }
 
 view NewTallyForm(community_id: Str, settings: List<ListedSetting>) {
-  var today = calendar.today(Clock.now())
-
   // allow(unchecked-edit): this only adds. It follows the blank, so a new setting gets a row.
-  var draft = Draft.of(blank_entry(settings, @today))
+  var draft = Draft.of(blank_entry(settings))
   var is_begun = false
   live has_rows = settings.any(it => not it.is_retired)
     or @draft.answers.any(answer => tally_fields.has_text(answer.speakers))
 
+  // Only edits are kept on the device. So today's date is filled in as one, or a tally that's
+  // finished on a later day would get that day's.
+  fn begin() {
+    if not @is_begun and @draft.day.text() == "" { @draft.day.set(calendar.today(Clock.now())) }
+    @is_begun = true
+  }
+
   <form
     edits={edit @draft}
     key={community_id}
-    on.input={@is_begun = true}
+    on.input={begin()}
     on.submit={
       _ = await Server.tallies.add(community_id, form)
       form.reset()
@@ -91,10 +95,10 @@ view NewTallyForm(community_id: Str, settings: List<ListedSetting>) {
   </form>
 }
 
-fn blank_entry(settings: [ListedSetting], day: time.Date) -> Entry {
+fn blank_entry(settings: [ListedSetting]) -> Entry {
   answers =
     settings.map(setting => Answer { setting_id: setting.id, speakers: PerGeneration(_ => none) })
-  Entry { group: none, day, asked: PerGeneration(_ => none), answers, were_willing: false }
+  Entry { group: none, day: none, asked: PerGeneration(_ => none), answers, were_willing: false }
 }
 
 view TallyScreen(
