@@ -27,6 +27,7 @@ Figures:
 
 Who sees what:
 - A community's tallies and counts are sent to its teachers and the coordinators. Anyone else who asks for them is refused, in words that don't depend on its tallies. Only two other functions can open a tally: the one that pools them, and the rules that check each change.
+- Adding a teacher to a community, or taking one off, does so for that teacher and that community alone. Taking one off is never refused to a coordinator. The community that's named in an invitation is only tested.
 - A teacher gets a pooled slope exactly when it has two or more communities where they've never taught and that have no tally of theirs, and is never sent its counts. A coordinator gets every slope, with its counts.
 
 For every route, including any that's added later:

@@ -53,10 +53,18 @@ export mutation delete(_: Staff, edit db: State, edit tx: Tx, seen: Seen<ListedC
 }
 
 export mutation add_teacher(_: Staff, edit db: State, edit tx: Tx, id: Text, teacher_id: Text) {
+  claim if succeeds {
+    db.teaches(teacher_id, id) and db.postings.differs_only_at(old db.postings, (id, teacher_id))
+  }
+
   post(edit db, tx.now, id, teacher_id)
 }
 
 export mutation remove_teacher(_: Staff, edit db: State, edit tx: Tx, id: Text, teacher_id: Text) {
+  claim succeeds
+    and not db.teaches(teacher_id, id)
+    and db.postings.differs_only_at(old db.postings, (id, teacher_id))
+
   unpost(edit db, tx.now, id, teacher_id)
 
   // Otherwise they could send an old call again, and get its saved reply.
