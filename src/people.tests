@@ -73,7 +73,7 @@ test "an invitation can name a community, which withdrawing it takes back"
     office.type("Their community", "Viacha (Pisac)")
     office.click("Invite")
     expect office.texts(css("tr", showing: "ana@example.com"))
-      == ["A Ana ana@example.com Teacher Invited Viacha"]
+      == ["A Ana ana@example.com Teacher Invited Viacha (Pisac)"]
 
     ana_id = id_of(carmen, "ana")
     office.click("Change ana@example.com")
