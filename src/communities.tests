@@ -4,7 +4,8 @@ import ./account { signed_in }
 import ./main { play }
 import ./people { invited }
 import ./pooling { in_card }
-import ./survey { full_survey }
+import ./sheet { per }
+import ./survey { full_survey, report, start_survey }
 
 pub fn add_community(coordinator: TestClient, name: Name, district: Name? = none) -> Text {
   coordinator.send(Server.communities.add(Place { name, district }))
@@ -89,6 +90,27 @@ test "two communities share a name only if their districts differ" with scenario
       ..viacha,
       name: "VIACHA",
     })))
+  })
+}
+
+test "every screen that names a community gives its district too" with scenarios, test_tabs {
+  play(() => {
+    survey = start_survey()
+    id = add_community(survey.carmen, "Viacha", "Pisac")
+    tally = report(teacher_in(id, "beto").0, id, survey.entry(per(5, 6, 7), per(5, 3, 1)))
+    tab = survey.carmen.open_tab("/")
+    addresses: List<Text> = [
+      "/?compare={id}", "/slopes/{survey.meals}", "/communities", "/communities/{id}",
+      "/communities/{id}/report", "/communities/{id}/tallies/{tally}", "/people",
+    ]
+    var ambiguous = List<Text>()
+    for address in addresses {
+      tab.visit(address)
+      expect tab.screen().contains("Viacha")
+      if not tab.screen().contains("Pisac") { ambiguous.push(address) }
+    }
+
+    expect ambiguous == []
   })
 }
 
