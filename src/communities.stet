@@ -89,10 +89,10 @@ pub fn unpost(edit db: State, now: Moment, community_id: Str, teacher_id: Str) {
   }
 }
 
-// The names of the communities that someone teaches in.
-pub fn names_for(db: State, teacher_id: Str) -> List<Text> {
+// The communities that someone teaches in.
+pub fn places_for(db: State, teacher_id: Str) -> List<Place> {
   theirs = db.communities.all().to_list().filter(((id, _)) => db.teaches(teacher_id, id))
-  theirs.map(((_, saved)) => Text(saved.name))
+  theirs.map(((_, saved)) => place_of(saved))
 }
 
 fn find(db: State, id: Str) -> Community {

@@ -9,7 +9,7 @@ import server/members
 import server/password_reset
 import ./account
 import ./account_mail
-import ./communities
+import ./communities { Place }
 import ./roles { Role }
 import ./state { database, Name, State }
 
@@ -33,7 +33,7 @@ pub data Person {
   is_invited: Bool,
   is_disabled: Bool,
   may_change: Bool,
-  communities: List<Text>,
+  communities: List<Place>,
 }
 
 pub Person is fields.Fields
@@ -48,7 +48,7 @@ export query list(staff: Staff) -> List<Person> {
     is_invited: member.invited,
     is_disabled: member.disabled,
     may_change: member.id != staff.id,
-    communities: communities.names_for(db, member.id),
+    communities: communities.places_for(db, member.id),
   })
 }
 

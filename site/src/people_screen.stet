@@ -60,7 +60,7 @@ view PeopleScreen() at "/people" in Shell {
       match field {
         "name" => <PersonName person={person}/>
         "role" => <PersonRole person={person}/>
-        "communities" => "{locale.list(person.communities)}"
+        "communities" => "{locale.list(person.communities.map(words.place))}"
         else => if person.may_change { <PersonMenu person={person}/> }
       }
     }

@@ -41,7 +41,7 @@ view SlopeScreen(id: Text) at "/slopes/{id}" in Shell {
   <article class="card slope-card large">
     <Legend
       main={words.say(:pooled)}
-      compared={@picked?.place.name}
+      compared={@picked.map(it => words.place(it.place))}
       behind={if @others.is_empty() { none } else { say(:each_community) }}
     />
     <SlopeChart

@@ -37,6 +37,7 @@ view SlopesScreen(edit order: Order = :listed, edit compare: Text? = none) at "/
   live settings = await Server.figures.pooled()
   live places = await Server.communities.list()
   live compared = @places.first_where(it => it.id == (@compare else @me.only_community else ""))
+  live compared_name = @compared.map(it => words.place(it.place))
   live compared_counts = Server.figures.of_community(@compared?.id)
   live named = @settings.filter_map(pooled_slope)
 
@@ -59,7 +60,7 @@ view SlopesScreen(edit order: Order = :listed, edit compare: Text? = none) at "/
 
   <Findings named={@named} setting_count={@settings.size}/>
   <div class="toolbar">
-    <Legend main={words.say(:pooled)} compared={@compared?.place.name}/>
+    <Legend main={words.say(:pooled)} compared={@compared_name}/>
     <div class="row">
       <ComparePicker places={@places} chosen={@compared?.id else ""} on.choose={@compare = value}/>
       <OrderPicker order={edit @order}/>
@@ -70,7 +71,7 @@ view SlopesScreen(edit order: Order = :listed, edit compare: Text? = none) at "/
       <PooledCard
         setting={setting}
         all={@named.map(it => it.slope)}
-        compared={community_slope(@compared?.place.name, @compared_counts else [], setting.id)}
+        compared={community_slope(@compared_name, @compared_counts else [], setting.id)}
         role={@me.role}
       />
     }

@@ -40,7 +40,7 @@ view NewTallyScreen(community_id: Text) at "/communities/{community_id}/report" 
 
   <title>{words.say(:report)}</title>
   <div class="tally stack">
-    <BackLink href="/communities/{community_id}" label={@community.place.name}/>
+    <BackLink href="/communities/{community_id}" label={words.place(@community.place)}/>
     <hgroup><h1>{words.say(:report)}</h1><p>{say(:count_once)}</p></hgroup>
     if not @earlier.is_empty() {
       <p class="alert">{say(:already_counted(locale.list(@earlier.map(tally => tally.group))))}</p>
@@ -111,7 +111,7 @@ view TallyScreen(
 
   <title>{@title}</title>
   <div class="tally stack">
-    <BackLink href="/communities/{community_id}" label={@community.place.name}/>
+    <BackLink href="/communities/{community_id}" label={words.place(@community.place)}/>
     <hgroup>
       <h1>{@title}</h1>
       <p>
