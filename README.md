@@ -16,7 +16,7 @@ Open http://127.0.0.1:8081 and sign in with those, as the first coordinator. Inv
 
 Tallies:
 - A tally is accepted exactly when it's for a community that the caller may see and that has fewer than 2,000, names its families, confirms that they were willing, and is dated no later than today in Peru. It also needs an answer, each filled row to be for a different listed setting, and someone asked behind every answer, with no more speakers than that.
-- A correction is held to the same checks, apart from that limit. It and a removal are accepted exactly when they come from a coordinator, or from a reporter who still teaches there, and the tally is as they last saw it.
+- A correction is held to the same checks, apart from that limit. It and a removal are accepted exactly when they come from a coordinator, or from a reporter who still teaches there, and the tally is as they last saw it. For a correction, that includes which settings there are, and their order.
 - A tally is saved as it was typed, with its blanks and zeros apart, and no other tally changes. It's sent back for correction as it was saved. The one difference is that 0 people asked comes back as a blank.
 
 Figures:
@@ -41,7 +41,7 @@ For every route, including any that's added later:
 Whichever route makes a tally, it's checked that the families were willing, and that it has no more speakers than people asked. Today's routes are proved to refuse such a tally first. A count is checked against 9,999 as it arrives.
 
 ## What's only tested
-- That no other reply gives away a community's figures. The tests change a secret, and compare every reply to a teacher: the sums behind the same shares, which community gave which figures, one that's left out of a slope, and a tally's families, day and reporter. A teacher's own new tally does tell them something of the sums. NOTES.md has that, and what else they could infer.
+- That no other reply gives away a community's figures. The tests change a secret, and compare every reply to a teacher: the sums behind the same shares, which community gave which figures, one that's left out of a slope, and a tally's families, day and reporter. But a teacher who changes their own tallies can work out the sums, and from those, the counts of the next community to report. No claim or test rules that out, and it's the first open question in NOTES.md.
 - The order of lists, and that no list repeats a row. The list of a community's tallies, how far each community has come, and that names differ.
 - Everything on the page, including the drawings, the spreadsheet, and what becomes of a half-typed tally or correction at a reload, at a sign-out or when its setting is retired.
 - That a tally is saved only once, through lost replies, crashes and two people acting at once.
