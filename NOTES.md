@@ -24,6 +24,7 @@ Who may see and do what:
 - Only a coordinator changes the settings, the communities, or who teaches where.
 - Only a community's teachers and the coordinators add tallies to it, and always in their own name.
 - Only the teacher who reported a tally, or a coordinator, corrects or removes it. It never moves to another community.
+- Only a coordinator finishes the survey, and only once it has a tally. A finished survey stays finished, and none of its tallies ever changes.
 
 The figures:
 - A tally is saved only if its families were willing to take part.
@@ -38,6 +39,8 @@ The figures:
 - Shares are rounded to the nearest whole percent, except that 0% means nobody and 100% means everybody. Drops and rankings use the rounded shares, and a tie names every setting in it.
 - A slope is marked as resting on few answers while any generation in it has fewer than 20.
 - A tally can't be dated after today in Peru, which is the day that its form fills in once typing begins. It needs at least one answer.
+- The confirmation for finishing names each community that's missing from any slope in use, even one with no tallies. If another goes missing while it's open, finishing is refused, and the coordinator tries again.
+- A survey's day of finishing is the day in Peru, and finishing again changes nothing. Settings, communities and people can still be changed afterward. Data from an earlier release opens as an unfinished survey.
 - Two settings can't share a name, and two communities can only if their districts differ.
 - A count in a tally is at most 9,999, and a community takes at most 2,000 tallies.
 - A coordinator may report a tally for any community, as from a teacher's paper sheet.

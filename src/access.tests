@@ -12,6 +12,7 @@ import ./setting_list { add_setting }
 import ./sheet { per }
 import ./survey { report }
 import ./tallies
+import ./finishing
 
 // This fails if a teacher can see or change what's another community's, or use what's only for
 // coordinators. It finds each export by itself.
@@ -19,18 +20,24 @@ test "each route keeps communities apart" with scenarios {
   set_time_limit(5m)
   access_test.run(play_with_a_setting, set_up_community, [
     :shared("/_calls/reset/*"), :shared("/_calls/setting_list/current"),
+    :shared("/_calls/finishing/day"),
   ])
 }
 
+// The test sets up more communities as it goes, so its coordinators mustn't finish the survey. They
+// would have to name both of these empty communities, and it only makes up lists of one.
 fn play_with_a_setting(scene: fn()) {
   play(() => {
-    _ = add_setting(signed_in("carmen"), "Meals")
+    carmen = signed_in("carmen")
+    _ = add_setting(carmen, "Meals")
+    _ = (add_community(carmen, "Sacaca"), add_community(carmen, "Paru Paru"))
     scene()
   })
 }
 
 const only_for_coordinators: List<Text> = [
   "/_calls/people/*",
+  "/_calls/finishing/* except /_calls/finishing/day",
   "/_calls/setting_list/* except /_calls/setting_list/current",
   "/_calls/communities/* except /_calls/communities/list /_calls/communities/one",
 ]
@@ -85,5 +92,10 @@ test "only a coordinator can tell what a teacher's email address is" with scenar
       () => carmen.post_call(Server.people.invite("Ann", "ann@example.com", :teacher)),
       () => carmen.post_call(Server.people.invite("Ann", "amy@example.com", :teacher)),
     )
+
+    // The test can't make up this call's arguments by itself.
+    for outsider in [copy bo, anonymous()] {
+      expect outsider.send(Server.finishing.finish([])) fails _
+    }
   })
 }

@@ -10,6 +10,7 @@ import ./people { invited }
 import ./sheet { per }
 import ./survey { Survey, full_survey, report, start_survey }
 import ./tallies
+import ./finishing
 
 with scenarios
 
@@ -129,10 +130,11 @@ test "a teacher learns nothing of the only other community that's in a slope" {
       () => survey.carmen.post_call(Server.tallies.add(viacha, few)),
     )
 
-    // The test can't make up this call's arguments by itself.
+    // The test can't make up these calls' arguments by itself.
     seen = Seen.of(survey.carmen.send(Server.communities.one(viacha)))
     for outsider in [copy survey.ana, anonymous()] {
       expect outsider.send(Server.communities.delete(seen)) fails _
+      expect outsider.send(Server.finishing.finish([viacha])) fails _
     }
   })
 }
@@ -151,6 +153,7 @@ test "a teacher can't tell which community in a slope gave which figures" {
       () => report_strong_and_weak(survey, viacha, huilloc),
     )
     expect pools(survey.ana)[0] is not none
+    expect survey.ana.send(Server.finishing.finish([survey.amaru])) fails e and e.kind is :forbidden
   })
 }
 

@@ -13,6 +13,7 @@ import ./people { invited }
 import ./sheet { Speakers, per }
 import ./survey { Survey, blank, report, start_survey }
 import ./tallies
+import ./finishing
 
 with scenarios
 
@@ -34,11 +35,12 @@ fn add(reporter: TestClient, community_id: Str, entry: Entry) -> Reply {
   reply
 }
 
-// Ends a scene. The test can't make up the arguments for a deletion by itself.
+// Ends a scene. The test can't make up the arguments for a deletion or for finishing by itself.
 fn look_around(survey: Survey, teacher: TestClient, viacha: Str) {
   expect teacher.send(Server.figures.pooled())[0].pooled?.slope == slope(80, 50, 20)
   seen = Seen.of(survey.carmen.send(Server.communities.one(viacha)))
   expect teacher.send(Server.communities.delete(seen)) fails e and e.kind is :forbidden
+  expect teacher.send(Server.finishing.finish([viacha])) fails e and e.kind is :forbidden
 }
 
 // The sums are 48/60, 30/60 and 12/60, or else 839/1050, 527/1051 and 213/1052. Those only round to

@@ -5,6 +5,7 @@ import ./account
 import ./account_mail
 import ./communities
 import ./figures
+import ./finishing
 import ./people
 import ./reset
 import ./setting_list
@@ -22,6 +23,7 @@ pub fn add(edit router: backend.Router) {
   account.add_routes(edit router)
   communities.add_routes(edit router)
   figures.add_routes(edit router)
+  finishing.add_routes(edit router)
   people.add_routes(edit router)
   reset.add_routes(edit router)
   setting_list.add_routes(edit router)

@@ -1,4 +1,5 @@
 // What the server saves, and the rules that every change has to follow.
+import time
 import server/members
 import server/private_rows { Private }
 import server/saved_state
@@ -46,6 +47,9 @@ pub type State {
 
   // The key is the community's id and the tally's.
   pub tallies: store.Table<(Text, Text), Tally> = store.Table(),
+
+  // The day in Peru on which a coordinator finished the survey.
+  pub finished_on: time.Date? = none,
 }
 
 pub State is store.Tables
@@ -74,7 +78,7 @@ pub State is saved_state.Stored {
 
   // This runs after every change. If a rule is broken, nothing is saved.
   fn rules(before: State, after: State, edit tx: saved_state.Tx) {
-    State { names, settings, communities, postings, departures, tallies } = after
+    State { names, settings, communities, postings, departures, tallies, finished_on } = after
     is_coordinator = tx.role >= Role.coordinator.rank()
 
     only_own_name = names.all_changes(before.names, (id, _, _) => id == tx.user_id)
@@ -161,6 +165,22 @@ pub State is saved_state.Stored {
 
     kept_had_room = tx.keeps_rule("a tally isn't added to a community that's full", had_room)
     proved require kept_had_room
+
+    same_day = finished_on == before.finished_on
+    kept_finisher = tx.keeps_rule(
+      "only a coordinator finishes the survey, and only once it has a tally",
+      same_day or (is_coordinator and tallies.size() > 0),
+    )
+    proved require kept_finisher
+
+    kept_finished =
+      tx.keeps_rule("a finished survey stays finished", before.finished_on is none or same_day)
+    proved require kept_finished
+
+    same_tallies = tallies.all_changes(before.tallies, (_, _, _) => false)
+    kept_tallies =
+      tx.keeps_rule("a finished survey's tallies never change", finished_on is none or same_tallies)
+    proved require kept_tallies
   }
 
   // A new release also tests these on the rows that it starts with.

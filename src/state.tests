@@ -135,6 +135,32 @@ test "a tally isn't added to a community that's full, and the ones there can sti
   })
 }
 
+const a_day = time.Date { year: 1970, month: 1, day: 1 }
+
+fn finished_state() -> State { State { ..sample_state(), finished_on: a_day } }
+
+test "only a coordinator finishes the survey, and only once it has a tally" {
+  user = each("carmen", "ana", "")
+  expect is_allowed(user, db => { db.finished_on = a_day }) == (user == "carmen")
+  expect not is_allowed_in(State {}, user, db => { db.finished_on = a_day })
+}
+
+test "a finished survey stays finished" {
+  day: time.Date? = each(some(a_day), a_day.plus_days(2), none)
+  expect is_allowed_in(finished_state(), "carmen", db => { db.finished_on = day }) == (day == a_day)
+}
+
+test "a finished survey's tallies never change" {
+  (user, db) = (each("ana", "carmen"), finished_state())
+  expect not is_allowed_in(db, user, it => it.tallies.put(("amaru", "new"), tally(user, "amaru")))
+  expect not is_allowed_in(db, user, it => {
+    it.tallies.put(("amaru", "first"), tally("ana", "amaru", 2))
+  })
+
+  expect not is_allowed_in(db, user, it => it.tallies.remove(("amaru", "first")))
+  expect is_allowed_in(db, "carmen", it => it.communities.put("new", village))
+}
+
 test "a tally is filed under its own community" {
   expect not is_allowed("ana", db => db.tallies.put(("amaru", "first"), tally("ana", "viacha")))
   expect not is_allowed("carmen", db => db.tallies.put(("gone", "new"), tally("carmen", "gone")))

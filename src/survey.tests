@@ -5,6 +5,7 @@ import ../share/generations { PerGeneration }
 import ./account { signed_in }
 import ./communities { add_community, teacher_in }
 import ./entry { Answer, Entry }
+import ./finishing
 import ./setting_list { add_setting }
 import ./sheet { Headcount, Speakers, per }
 import ./state { Name }
@@ -57,6 +58,12 @@ pub fn Survey.add_reporting(self, name: Name, entry: Entry) -> Text {
   id = add_community(@carmen, name)
   _ = report(@carmen, id, entry)
   id
+}
+
+// Has Carmen finish the survey, whichever communities are missing.
+pub fn Survey.finish(self) {
+  missing = @carmen.send(Server.finishing.missing())
+  @carmen.send(Server.finishing.finish(missing.map(community => community.id)))
 }
 
 // A survey in which a likely slip in pooling gives a different figure. Each cell is speakers/asked.

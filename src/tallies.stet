@@ -8,6 +8,7 @@ import ../share/generations { PerGeneration }
 import ./access
 import ./account
 import ./entry { Entry }
+import ./finishing
 import ./setting_list { ListedSetting }
 import ./sheet { Headcount }
 import ./state { State, Tally }
@@ -77,7 +78,8 @@ export mutation add(
   entry: Entry,
 ) -> Text {
   claim succeeds
-    == (access.is_open_to(old db, user, community_id)
+    == ((old db).finished_on is none
+      and access.is_open_to(old db, user, community_id)
       and (old db).tallies.count_under(community_id) < 2_000
       and entry.is_acceptable(old db, old tx.now))
   claim if succeeds {
@@ -87,6 +89,7 @@ export mutation add(
       and db.tallies.differs_only_at(old db.tallies, (community_id, result))
   }
 
+  finishing.check_unfinished(db)
   _ = access.community(db, user, community_id)
   if db.tallies.count_under(community_id) >= state.max_tallies_per_community {
     fail calls.invalid("This community has as many tallies as it can hold. Tell the coordinator.")
@@ -109,7 +112,8 @@ export mutation correct(
   spec key = (community_id, id)
   spec before = (old db).tallies.row(key)?.contents()
   claim succeeds
-    == (access.is_theirs_to_change(old db, user, community_id, id)
+    == ((old db).finished_on is none
+      and access.is_theirs_to_change(old db, user, community_id, id)
       and before is some(shown)
       and change.over(Entry(old db, shown)) returns typed
       and typed.is_acceptable(old db, old tx.now))
@@ -127,6 +131,7 @@ export mutation correct(
     (db.tallies.row(key)?.revision else 0) > ((old db).tallies.row(key)?.revision else 0)
   }
 
+  finishing.check_unfinished(db)
   saved = access.tally_to_change(db, user, community_id, id)
   was = Entry(db, access.tally(db, user, community_id, id).sheet)
   corrected = change.over(was).to_sheet(db, tx.now)
@@ -138,12 +143,14 @@ export mutation correct(
 export mutation remove(user: User, edit db: State, seen: Seen<Version>) {
   spec key = (seen.value.community_id, seen.value.id)
   claim succeeds
-    == (access.is_theirs_to_change(old db, user, key.0, key.1)
+    == ((old db).finished_on is none
+      and access.is_theirs_to_change(old db, user, key.0, key.1)
       and (old db).tallies.row(key)?.revision == seen.value.revision)
   claim if succeeds {
     db.tallies.row(key) is none and db.tallies.differs_only_at(old db.tallies, key)
   }
 
+  finishing.check_unfinished(db)
   Version { community_id, id, .. } = seen.value
   saved = access.tally_to_change(db, user, community_id, id)
   seen.check_unchanged(Version { community_id, id, revision: saved.revision })

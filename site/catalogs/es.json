@@ -335,6 +335,9 @@
   "text: The server isn't answering, so your change may not have been saved. This page will keep checking.": "El servidor no responde, así que puede que su cambio no se haya guardado. Esta página seguirá comprobándolo.",
   "text: The server refused that.": "El servidor lo rechazó.",
   "text: The server refused to sign you out, so you may still be signed in.": "El servidor no aceptó cerrar su sesión, así que puede seguir abierta.",
+  "text: The survey hasn't been finished, since another community is now missing from a slope. Try again to see which.": "No se finalizó la encuesta, porque ahora falta otra comunidad en una curva. Inténtelo de nuevo para ver cuál.",
+  "text: The survey is finished, so no tally can be added, corrected or removed.": "La encuesta ya finalizó, así que no se puede registrar, corregir ni quitar ningún conteo.",
+  "text: There are no tallies yet, so the survey can't be finished.": "Todavía no hay conteos, así que no se puede finalizar la encuesta.",
   "text: There have been too many attempts. Try again later.": "Hubo demasiados intentos. Inténtelo más tarde.",
   "text: There have been too many tries. Please wait a while, and try again.": "Hubo demasiados intentos. Espere un rato e inténtelo de nuevo.",
   "text: There's already a setting with that name.": "Ya hay una situación con ese nombre.",

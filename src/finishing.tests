@@ -1,0 +1,144 @@
+import calls { Edit, Seen }
+import tasks
+import server/scenarios { kill, start, wait }
+import ../share/counts { counted }
+import ./communities { add_community, teacher_in }
+import ./main { play }
+import ./setting_list { add_setting }
+import ./sheet { per }
+import ./survey { Survey, full_survey, report, start_survey }
+import ./tallies
+
+with scenarios
+
+const refusal = "The survey is finished, so no tally can be added, corrected or removed."
+const march_1 = time.Date { year: 2027, month: 3, day: 1 }
+
+fn finished_on(survey: Survey) -> time.Date? { survey.ana.send(Server.finishing.day()) }
+
+fn missing_names(survey: Survey) -> List<Text> {
+  survey.carmen.send(Server.finishing.missing()).map(community => community.place.name)
+}
+
+test "a teacher can't finish the survey, or ask which communities are missing" {
+  play(() => {
+    survey = full_survey()
+    ids = survey.carmen.send(Server.finishing.missing()).map(community => community.id)
+    expect survey.ana.send(Server.finishing.missing()) fails e and e.kind is :forbidden
+    expect survey.ana.send(Server.finishing.finish(ids)) fails e and e.kind is :forbidden
+    expect finished_on(survey) is none
+  })
+}
+
+test "a survey with no tallies can't be finished, and still takes one" {
+  play(() => {
+    survey = start_survey()
+    expect survey.finish() fails e
+      and e.message == "There are no tallies yet, so the survey can't be finished."
+    _ = report(survey.carmen, survey.amaru, survey.entry(per(5, none, none), per(5, none, none)))
+    survey.finish()
+    expect finished_on(survey) == march_1
+  })
+}
+
+test "a community is missing if any slope in use lacks it, even if it has no tallies" {
+  play(() => {
+    survey = full_survey()
+    _ = add_community(survey.carmen, "Sacaca")
+    expect missing_names(survey) == ["Paru Paru", "Sacaca", "Viacha"]
+    survey.carmen.send(Server.setting_list.set_retired(survey.market, true))
+    expect missing_names(survey) == ["Paru Paru", "Sacaca"]
+  })
+}
+
+test "an old confirmation finishes the survey only if it named all that are now missing" {
+  play(() => {
+    survey = full_survey()
+    named = survey.carmen.send(Server.finishing.missing()).map(community => community.id)
+    pupils = copy survey.ana.send(Server.tallies.list(survey.amaru))[1].version
+    survey.ana.send(Server.tallies.remove(Seen.of(pupils)))
+    expect survey.carmen.send(Server.finishing.finish(named)) fails e and e.kind is :invalid
+    expect finished_on(survey) is none
+
+    children = survey.entry(per(none, none, 5), per(none, none, 1), per(none, none, 1))
+    for id in [copy survey.amaru, copy named[1]] { _ = report(survey.carmen, id, children) }
+    expect missing_names(survey) == ["Paru Paru"]
+    survey.carmen.send(Server.finishing.finish(named))
+    expect finished_on(survey) == march_1
+  })
+}
+
+test "nobody adds, corrects or removes a tally in a finished survey, also after a restart" {
+  play(() => {
+    survey = start_survey()
+    (amaru, entry) = (survey.amaru, survey.entry(per(10, 10, 10), per(10, 6, 3)))
+    id = report(survey.ana, amaru, entry)
+    saved = survey.ana.send(Server.tallies.one(amaru, id))
+    survey.finish()
+    if each(false, true) {
+      kill()
+      start([])
+    }
+
+    change = Edit.of(entry, survey.entry(per(10, 10, 10), per(1, 1, 1)))
+    for client in [copy survey.ana, copy survey.carmen] {
+      expect report(client, amaru, entry) fails e and e.message == refusal
+      expect client.send(Server.tallies.correct(amaru, id, change)) fails e and e.message == refusal
+      expect client.send(Server.tallies.remove(Seen.of(saved.version))) fails e
+        and e.message == refusal
+    }
+
+    expect survey.ana.send(Server.tallies.list(amaru)).map(it => it.version) == [saved.version]
+    expect survey.ana.send(Server.tallies.one(amaru, id)).entry == entry
+  })
+}
+
+// After 17 hours it's March 2 in UTC, and nine in the evening of March 1 in Peru.
+test "a survey keeps the day in Peru on which it was first finished" {
+  play(() => {
+    survey = full_survey()
+    wait(17h)
+    survey.finish()
+    wait(48h)
+    survey.carmen.send(Server.finishing.finish([]))
+    expect finished_on(survey) == march_1
+  })
+}
+
+test "settings, communities and people are still managed in a finished survey" {
+  play(() => {
+    survey = full_survey()
+    survey.finish()
+    survey.carmen.send(Server.setting_list.move(add_setting(survey.carmen, "Phone"), survey.meals))
+    sacaca = add_community(survey.carmen, "Sacaca")
+    expect teacher_in(sacaca, "beto").0.send(Server.communities.list()).size == 1
+    seen = Seen.of(survey.carmen.send(Server.communities.one(sacaca)))
+    survey.carmen.send(Server.communities.delete(seen))
+    expect finished_on(survey) == march_1
+  })
+}
+
+test "a tally that's sent as the survey is finished is counted from the start, or refused" {
+  play(() => {
+    survey = start_survey()
+    entry = survey.entry(per(10, 10, 10), per(8, 5, 2), per(8, 5, 2))
+    _ = report(survey.ana, survey.amaru, entry)
+    simulate(only: [], () => {
+      replies = tasks.map_index(2, i => if i == 0 {
+        survey.ana.post_call(Server.tallies.add(survey.amaru, entry))
+      } else {
+        survey.carmen.send(Server.finishing.finish([]))
+        survey.carmen.post_call(Server.figures.pooled())
+      })
+
+      expect replies[0].status() == 200 or replies[0].contains(refusal)
+      expect survey.carmen.post_call(Server.figures.pooled()).body == replies[1].body
+      expect survey.carmen.send(Server.figures.pooled())[0].pooled?.counts
+        == if replies[0].status() == 200 {
+          counted((16, 20), (10, 20), (4, 20))
+        } else {
+          counted((8, 10), (5, 10), (2, 10))
+        }
+    })
+  })
+}
