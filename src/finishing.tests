@@ -1,7 +1,9 @@
 import calls { Edit, Seen }
 import tasks
-import server/scenarios { kill, start, wait }
+import test_tabs { BrowserTab, css }
+import server/scenarios { becomes_true, kill, start, wait }
 import ../share/counts { counted }
+import ./account { signed_in }
 import ./communities { add_community, teacher_in }
 import ./main { play }
 import ./setting_list { add_setting }
@@ -140,5 +142,63 @@ test "a tally that's sent as the survey is finished is counted from the start, o
           counted((8, 10), (5, 10), (2, 10))
         }
     })
+  })
+}
+
+// ## The page
+
+const warning = "This can't be undone. Nobody will be able to add, correct or remove a tally, and teachers will get the pooled slopes."
+const notice = "The survey finished on Mar 1, 2027. Its tallies can no longer be changed."
+
+fn confirm_finishing(tab: BrowserTab) { tab.click(css("dialog button", text: "Finish the survey")) }
+
+test "a coordinator is told who's missing, and finishes the survey only by confirming"
+    with test_tabs {
+  play(() => {
+    survey = full_survey()
+    _ = add_community(survey.carmen, "Viacha", "Pisac")
+    (office, anas) = (survey.carmen.open_tab("/"), survey.ana.open_tab("/"))
+    expect not anas.is_visible("Finish the survey")
+    office.click("Finish the survey")
+    expect office.is_visible(
+      "{warning} Missing from one or more slopes: Paru Paru, Viacha, and Viacha (Pisac)."
+    )
+    office.click("Cancel")
+    expect finished_on(survey) is none
+
+    office.click("Finish the survey")
+    confirm_finishing(office)
+    expect office.is_visible(notice) and not office.is_visible("Finish the survey")
+    expect becomes_true(15s, () => anas.is_visible(notice))
+  })
+}
+
+test "the page says why a survey with no tallies can't be finished" with test_tabs {
+  play(() => {
+    office = signed_in("carmen").open_tab("/")
+    office.click("Finish the survey")
+    expect office.is_visible(warning)
+    confirm_finishing(office)
+    expect office.screen().contains("There are no tallies yet, so the survey can't be finished.")
+    expect office.is_visible("Finish the survey")
+  })
+}
+
+test "a tab that's still open from before finishes the survey again, and shows the first day"
+    with test_tabs {
+  play(() => {
+    survey = full_survey()
+    other = survey.carmen.open_tab("/")
+    other.click("Finish the survey")
+    other.hide()
+    survey.finish()
+    wait(48h)
+
+    // The line is slow, so the tab hasn't caught up when she confirms.
+    other.set_network(:late_reply(10s), only: "finishing")
+    other.show()
+    confirm_finishing(other)
+    wait(1m)
+    expect other.is_visible(notice) and finished_on(survey) == march_1
   })
 }

@@ -82,6 +82,10 @@
   "site/src/findings.Say.strongest: Holds strongest": "Donde más se mantiene",
   "site/src/findings.Say.to_children: {setting}: from {older} of parents to {younger} of children.": "{setting}: del {older} de los padres al {younger} de los niños.",
   "site/src/findings.Say.to_parents: {setting}: from {older} of grandparents to {younger} of parents.": "{setting}: del {older} de los abuelos al {younger} de los padres.",
+  "site/src/finish_button.Say.effects: This can't be undone. Nobody will be able to add, correct or remove a tally, and teachers will get the pooled slopes.": "Esto no se puede deshacer. Nadie podrá registrar, corregir ni quitar un conteo, y los docentes recibirán las curvas conjuntas.",
+  "site/src/finish_button.Say.finish: Finish the survey": "Finalizar la encuesta",
+  "site/src/finish_button.Say.missing: Missing from one or more slopes: {communities}.": "Comunidades que faltan en una o más curvas: {communities}.",
+  "site/src/finish_button.Say.question: Finish the survey?": "¿Finalizar la encuesta?",
   "site/src/first_steps.Say.add_communities: Add the communities": "Agregue las comunidades",
   "site/src/first_steps.Say.add_communities_why: Each one's figures are shown only to its teachers and the coordinators.": "Las cifras de cada una solo se muestran a sus docentes y a la coordinación.",
   "site/src/first_steps.Say.done: Done": "Listo",
@@ -99,6 +103,7 @@
   "site/src/invitation_form.Say.role: Their role": "Función",
   "site/src/invitation_form.Say.sent: The invitation is on its way.": "La invitación está en camino.",
   "site/src/invitation_form.Say.title: Invite someone": "Invitar a alguien",
+  "site/src/layout.Say.finished: The survey finished on {day}. Its tallies can no longer be changed.": "La encuesta finalizó el {day}. Sus conteos ya no se pueden cambiar.",
   "site/src/layout.Say.my_community: My community": "Mi comunidad",
   "site/src/layout.Say.people: People": "Personas",
   "site/src/layout.Say.settings: Settings": "Situaciones",

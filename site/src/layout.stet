@@ -7,15 +7,17 @@ import router
 import widgets/dialog
 import widgets/toasts
 import ../../src/account
+import ../../src/finishing
 import ./sign_in { SignInAgain }
 import ./words
 
-table Say      | text: Literal? {
-  settings     | `Settings`
-  my_community | `My community`
-  people       | `People`
-  your_account | `Your account`
-  sign_out     | `Sign out`
+table Say             | text: Literal? {
+  settings            | `Settings`
+  my_community        | `My community`
+  people              | `People`
+  your_account        | `Your account`
+  sign_out            | `Sign out`
+  finished(day: Text) | `The survey finished on {day}. Its tallies can no longer be changed.`
 }
 
 Say is translated
@@ -38,6 +40,7 @@ pub view Layout(children: view()) {
 // Goes around the screens that need an account.
 pub view Shell(children: view()) in Layout {
   live me = await Server.account.me()
+  live finished_on = await Server.finishing.day()
 
   task live { await Server.follow_changes() }
 
@@ -96,6 +99,9 @@ pub view Shell(children: view()) in Layout {
       </div>
     </header>
     <main class="flow">
+      if @finished_on is some(day) {
+        <p class="alert" role="status">{say(:finished(locale.date(day)))}</p>
+      }
       children()
       <drafts.UnsavedDrafts/>
     </main>

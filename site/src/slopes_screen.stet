@@ -5,8 +5,10 @@ import ../../share/slopes { Slope }
 import ../../src/account
 import ../../src/communities { ListedCommunity }
 import ../../src/figures { PooledSetting, SettingCounts }
+import ../../src/finishing
 import ../../src/pooling { Pooled }
 import ./findings { Findings, NamedSlope }
+import ./finish_button { FinishButton }
 import ./first_steps { FirstSteps }
 import ./layout { Shell }
 import ./slope_cards { PooledCard }
@@ -34,6 +36,7 @@ type Order = listed | drop | strength
 // `compare` is a community's id. Until one is chosen, a teacher gets their own.
 view SlopesScreen(edit order: Order = :listed, edit compare: Text? = none) at "/" in Shell {
   live me = await Server.account.me()
+  live finished_on = await Server.finishing.day()
   live settings = await Server.figures.pooled()
   live places = await Server.communities.list()
   live compared = @places.first_where(it => it.id == (@compare else @me.only_community else ""))
@@ -44,6 +47,7 @@ view SlopesScreen(edit order: Order = :listed, edit compare: Text? = none) at "/
   <header>
     <hgroup><h1>{say(:title)}</h1><p>{say(:purpose)}</p></hgroup>
     if not @named.is_empty() or @compared is not none { <DownloadButton/> }
+    if @me.role is :coordinator and @finished_on is none { <FinishButton/> }
     if @me.only_community is some(id) {
       <a class="button primary" href="/communities/{id}/report">
         <Icon name={icons.plus}/>{words.say(:report)}
