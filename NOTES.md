@@ -47,4 +47,5 @@ The figures:
 - A teacher may teach in several communities. Their tallies stay when they leave one.
 - If a setting is retired while a tally is being typed, its row stays on the form, marked as retired, and its answers are saved. They count again if it's brought back. A row that nobody has typed in leaves the form.
 - If a setting is added or moved while a correction is being typed, its first save is stopped, and the second goes through.
+- A tally's form that's open when the survey finishes stays open, and its save is refused. After a reload, what was typed is only listed, to copy or discard.
 - An unsent tally or correction stays on the device through a reload, and is erased at a sign-out.

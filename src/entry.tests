@@ -3,6 +3,7 @@ import test_tabs { BrowserTab, css }
 import server/scenarios { becomes_true, wait }
 import ./account { sign_in_by_form }
 import ./communities { teacher_in }
+import ./figures
 import ./main { play }
 import ./setting_list { add_setting }
 import ./sheet { per }
@@ -223,6 +224,53 @@ test "either form of a tally comes back from any interruption as it was, and can
     resumed.click("Save the tally")
     resumed.click("The weavers")
     expect boxes(resumed) == typed and saved_entries(survey).size == 1
+  })
+}
+
+test "either form that's open when the survey finishes is refused, and keeps what was typed" {
+  play(() => {
+    survey = start_survey()
+    id = report(survey.ana, survey.amaru, survey.entry(per(5, 6, 7), per(5, 3, 0)))
+    tab = if each(true, false) {
+      filled_form(survey)
+    } else {
+      survey.ana.open_tab("/communities/{survey.amaru}/tallies/{id}")
+    }
+
+    tab.type("Market: Parents", "2")
+    figures = survey.carmen.send(Server.figures.of_every_setting())
+    survey.finish()
+    expect becomes_true(15s, () => tab.screen().contains("The survey finished on Mar 1, 2027."))
+    expect tab.value("Market: Parents") == "2" and not tab.is_visible("Remove")
+
+    tab.type("Market: Children", "1")
+    typed = boxes(tab)
+    tab.click("Save the tally")
+    expect tab.is_visible("The survey is finished, so no tally can be added, corrected or removed.")
+    expect boxes(tab) == typed and survey.carmen.send(Server.figures.of_every_setting()) == figures
+
+    // There's then no form to put it back in.
+    tab.reload()
+    expect tab.screen().contains("Market: Parents\n2") and not tab.is_visible("Save the tally")
+  })
+}
+
+test "no screen of a finished survey offers to change a tally, and each gives the day" {
+  play(() => {
+    survey = start_survey()
+    id = report(survey.ana, survey.amaru, survey.entry(per(5, 6, 7), per(5, 3, 0)))
+    (beto, _) = teacher_in(survey.amaru, "beto")
+    survey.finish()
+    tab = each(survey.ana, survey.carmen, beto).open_tab("/")
+    community = "/communities/{survey.amaru}"
+    for address in ["/", copy community, "{community}/report", "{community}/tallies/{id}"] {
+      tab.visit(address)
+      expect tab.screen().contains("The survey finished on Mar 1, 2027.")
+      expect ["Report a tally", "Save the tally", "Remove"].all(it => not tab.is_visible(it))
+    }
+
+    expect tab.value("Meals: Parents") == "3" and tab.is_disabled("Meals: Parents")
+    expect tab.is_visible("Reported by ana.") and not tab.screen().contains("can change it")
   })
 }
 

@@ -216,6 +216,7 @@
   "site/src/tally_screens.Say.reported_by: Reported by {name}.": "Registrado por {name}.",
   "site/src/tally_screens.Say.save: Save the tally": "Guardar el conteo",
   "site/src/tally_screens.Say.saved: The tally has been saved.": "Se guardó el conteo.",
+  "site/src/tally_screens.Say.too_late: The survey is finished, so it takes no more tallies.": "La encuesta ya finalizó, así que no recibe más conteos.",
   "site/src/words.Say.app_name: Where Quechua Is Spoken": "Dónde se habla quechua",
   "site/src/words.Say.cancel: Cancel": "Cancelar",
   "site/src/words.Say.children: Children": "Niños",

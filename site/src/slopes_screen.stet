@@ -48,7 +48,7 @@ view SlopesScreen(edit order: Order = :listed, edit compare: Text? = none) at "/
     <hgroup><h1>{say(:title)}</h1><p>{say(:purpose)}</p></hgroup>
     if not @named.is_empty() or @compared is not none { <DownloadButton/> }
     if @me.role is :coordinator and @finished_on is none { <FinishButton/> }
-    if @me.only_community is some(id) {
+    if @finished_on is none and @me.only_community is some(id) {
       <a class="button primary" href="/communities/{id}/report">
         <Icon name={icons.plus}/>{words.say(:report)}
       </a>

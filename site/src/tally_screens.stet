@@ -12,6 +12,7 @@ import ../../share/calendar
 import ../../share/generations { PerGeneration }
 import ../../src/communities { ListedCommunity }
 import ../../src/entry { Answer, Entry }
+import ../../src/finishing
 import ../../src/setting_list { ListedSetting }
 import ../../src/tallies { ShownTally }
 import ./layout { BackLink, Shell }
@@ -21,6 +22,7 @@ import ./words
 table Say                       | text: Literal? {
   count_once                    | `Count each person once. You can report one generation now, and the others in another tally.`
   no_settings                   | `There's nothing to ask about yet. The coordinator has to list the settings first.`
+  too_late                      | `The survey is finished, so it takes no more tallies.`
   save                          | `Save the tally`
   already_counted(groups: Text) | `Already counted here: {groups}.`
   saved                         | `The tally has been saved.`
@@ -37,15 +39,25 @@ view NewTallyScreen(community_id: Text) at "/communities/{community_id}/report" 
   live community = await Server.communities.one(community_id)
   live settings = await Server.tallies.settings_to_report(community_id)
   live earlier = await Server.tallies.list(community_id)
+  live finished_on = await Server.finishing.day()
+
+  // A form that's open when the survey finishes stays, so that it keeps what was typed.
+  var has_form = @finished_on is none
 
   <title>{words.say(:report)}</title>
   <div class="tally stack">
     <BackLink href="/communities/{community_id}" label={words.place(@community.place)}/>
-    <hgroup><h1>{words.say(:report)}</h1><p>{say(:count_once)}</p></hgroup>
-    if not @earlier.is_empty() {
-      <p class="alert">{say(:already_counted(locale.list(@earlier.map(tally => tally.group))))}</p>
+    if @has_form {
+      <hgroup><h1>{words.say(:report)}</h1><p>{say(:count_once)}</p></hgroup>
+      if not @earlier.is_empty() {
+        <p class="alert">
+          {say(:already_counted(locale.list(@earlier.map(tally => tally.group))))}
+        </p>
+      }
+      <NewTallyForm community_id={community_id} settings={@settings}/>
+    } else {
+      <h1>{say(:too_late)}</h1>
     }
-    <NewTallyForm community_id={community_id} settings={@settings}/>
   </div>
 }
 
@@ -107,6 +119,7 @@ view TallyScreen(
 ) at "/communities/{community_id}/tallies/{id}" in Shell {
   live community = await Server.communities.one(community_id)
   live tally = await Server.tallies.one(community_id, id)
+  live finished_on = await Server.finishing.day()
   live title = @tally.entry.group else ""
 
   <title>{@title}</title>
@@ -116,17 +129,21 @@ view TallyScreen(
       <h1>{@title}</h1>
       <p>
         {say(:reported_by(@tally.reporter))}
-        if not @tally.may_change { " {say(:read_only)}" }
+        if not @tally.may_change and @finished_on is none { " {say(:read_only)}" }
       </p>
     </hgroup>
-    <CorrectionForm tally={@tally}/>
+    <CorrectionForm tally={@tally} is_finished={@finished_on is not none}/>
   </div>
 }
 
-view CorrectionForm(tally: ShownTally) {
+view CorrectionForm(tally: ShownTally, is_finished: Bool) {
   live version = tally.version
   live decision = calls.deciding_on(@version)
   var draft = Draft.of(tally.entry)
+
+  // A form that's open when the survey finishes stays so, and keeps what was typed.
+  var was_opened_in_time = not is_finished
+  live is_editable = tally.may_change and @was_opened_in_time
 
   fn leave() { router.push("/communities/{@version.community_id}") }
 
@@ -154,14 +171,16 @@ view CorrectionForm(tally: ShownTally) {
     }
   >
     <drafts.Autosave name="correction"/>
-    <fieldset class="stack" disabled={not tally.may_change}>
+    <fieldset class="stack" disabled={not @is_editable}>
       <TallyFields entry={edit @draft} settings={tally.settings}/>
     </fieldset>
-    if tally.may_change {
+    if @is_editable {
       <footer>
-        <button type="button" class="ghost remove" on.click={remove()}>
-          <Icon name={icons.trash_2}/>{say(:remove)}
-        </button>
+        if not is_finished {
+          <button type="button" class="ghost remove" on.click={remove()}>
+            <Icon name={icons.trash_2}/>{say(:remove)}
+          </button>
+        }
         <button
           type="button"
           on.click={
