@@ -1,4 +1,5 @@
 // Scenes that read the pooled slopes back from the page. survey.tests works out the figures.
+import calls { Seen }
 import test_tabs { BrowserTab, css, role }
 import server/scenarios { becomes_true }
 import ./account { signed_in }
@@ -7,7 +8,8 @@ import ./main { play }
 import ./people { invited }
 import ./setting_list { add_setting }
 import ./sheet { per }
-import ./survey { full_survey, report, start_survey }
+import ./survey { Survey, full_survey, meals_survey, report, start_survey }
+import ./tallies
 
 with scenarios, test_tabs
 
@@ -208,5 +210,42 @@ test "a coordinator's spreadsheet has the sums, and marks who was left out of th
     expect rows.has("Market,All communities, pooled,Children,70,13,19,")
     expect rows.filter(row => row.starts_with("Market,Viacha"))
       == ["Market,Viacha,Grandparents,10,8,80,no", "Market,Viacha,Parents,20,15,75,no"]
+  })
+}
+
+// These make 24/30, 17/30 and 8/30.
+fn three_other_communities() -> Survey {
+  meals_survey([
+    ("Viacha", per(10, 10, 10), per(9, 7, 4)),
+    ("Huilloc", per(10, 10, 10), per(8, 7, 2)),
+    ("Paru Paru", per(10, 10, 10), per(7, 3, 2)),
+  ])
+}
+
+// `own_rows` is what her spreadsheet should have, below its headings.
+fn expect_nothing_pooled(survey: Survey, own_rows: [Text]) {
+  for address in ["/slopes/{survey.meals}", "/"] {
+    tab = survey.ana.open_tab(address)
+    expect tab.count(css(".main, .finding, .mark, .slope-card .badge")) == 0
+    if address == "/" { expect downloaded_rows(tab)[1..] == own_rows }
+  }
+}
+
+test "a teacher sees nothing pooled while she can move it, by adding a tally and removing it" {
+  play(() => {
+    survey = three_other_communities()
+    expect survey.carmen.open_tab("/").texts(css(".main text")) == ["80%", "57%", "27%"]
+    expect_nothing_pooled(survey, [])
+
+    _ = report(survey.ana, survey.amaru, survey.entry(per(20, 20, 20), per(0, 0, 0)))
+    expect_nothing_pooled(survey, [
+      "Meals,Amaru,Grandparents,20,0,0,yes",
+      "Meals,Amaru,Parents,20,0,0,yes",
+      "Meals,Amaru,Children,20,0,0,yes",
+    ])
+
+    version = copy survey.ana.send(Server.tallies.list(survey.amaru))[0].version
+    survey.ana.send(Server.tallies.remove(Seen.of(version)))
+    expect_nothing_pooled(survey, [])
   })
 }

@@ -63,18 +63,13 @@ test "a teacher who has no community can't tell the sums behind a slope's shares
   })
 }
 
-// Her own tallies move a small pool's shares further than a large one's. That's the first open
-// question in NOTES.md.
-test "a teacher can't tell the sums behind a slope's shares, until she changes her own tallies" {
+// If she could add a tally, it would move a small pool's shares further than a large one's.
+test "a teacher can't tell the sums behind a slope's shares, even by changing her own tallies" {
   set_time_limit(5m)
-  two_worlds.run(
-    play,
-    worlds => {
-      (survey, viacha) = survey_with_a_slope()
-      report_few_or_many(edit worlds, survey, survey.ana, viacha)
-    },
-    except: ["POST /_calls/tallies/add"],
-  )
+  two_worlds.run(play, worlds => {
+    (survey, viacha) = survey_with_a_slope()
+    report_few_or_many(edit worlds, survey, survey.ana, viacha)
+  })
 }
 
 test "a teacher learns nothing of a community that's left out of a slope, even that it reported" {

@@ -66,6 +66,18 @@ pub fn Survey.finish(self) {
   @carmen.send(Server.finishing.finish(missing.map(community => community.id)))
 }
 
+// Meals is the only setting in use. Each of these communities has reported on it, with this many
+// people asked and this many speakers.
+pub fn meals_survey(reports: [(Name, PerGeneration<Headcount?>, Speakers)]) -> Survey {
+  survey = start_survey()
+  survey.carmen.send(Server.setting_list.set_retired(survey.market, true))
+  for (name, asked, speakers) in reports {
+    _ = survey.add_reporting(name, survey.entry(asked, speakers))
+  }
+
+  survey
+}
+
 // A survey in which a likely slip in pooling gives a different figure. Each cell is speakers/asked.
 //
 //               Meals                    Market
