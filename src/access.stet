@@ -162,6 +162,11 @@ pub fn pooled(db: State, user: User, setting_ids: [Text]) -> List<Pooled?> {
     every shown in result { shown?.counts is none }
   }
 
+  // So until then, `reader_for` is a teacher's only way to a tally.
+  claim if user.role < Role.coordinator.rank() and db.finished_on is none {
+    private_rows.read_as never called
+  }
+
   everywhere = db.communities.all().keys().map(id => {
     opened = open_tallies(db, private_rows.read_as(id))
     (opened.map(found => found.sheet), may_know(db, user, id, opened))

@@ -27,6 +27,7 @@ type Action =
   | remove_latest(Person)
   | post_beto(Village, Bool)
   | retire_market(Bool)
+  | finish
   | crash
 
 type Actions = List<Action> where it.size <= 12
@@ -40,6 +41,7 @@ data Model {
   betos: Set<Village>,
   betos_ever: Set<Village>,
   is_market_retired: Bool,
+  is_finished: Bool = false,
 }
 
 fn Answers.box(self, topic: Topic, generation: Generation) -> Box? {
@@ -64,7 +66,8 @@ fn Model.may_see(self, person: Person, village: Village) -> Bool {
 }
 
 fn Model.may_change(self, person: Person, row: Row) -> Bool {
-  person is :carmen or (person == row.reporter and @teaches(person, row.village))
+  not @is_finished
+    and (person is :carmen or (person == row.reporter and @teaches(person, row.village)))
 }
 
 // Returns the speakers, and how many were asked.
@@ -98,7 +101,7 @@ fn Running.take_action(self, edit model: Model, action: Action) {
   match action {
     :report(person, village, answers) => {
       adding = Server.tallies.add(@village_ids[Int(village)], entry_for(@survey, answers))
-      if model.may_see(person, village) and answers.has_any() {
+      if not model.is_finished and model.may_see(person, village) and answers.has_any() {
         id = @clients[Int(person)].send(adding)
         model.rows.push(Row { id, village, reporter: person, answers })
       } else {
@@ -131,6 +134,12 @@ fn Running.take_action(self, edit model: Model, action: Action) {
       carmen.send(Server.setting_list.set_retired(@survey.market, is_retired))
       model.is_market_retired = is_retired
     }
+    :finish => if model.rows.is_empty() {
+      expect @survey.finish() fails e and e.kind is :invalid
+    } else {
+      @survey.finish()
+      model.is_finished = true
+    }
     :crash => {
       kill()
       start([])
@@ -144,7 +153,8 @@ fn compare_slopes(client: TestClient, model: Model, person: Person) {
   for i, topic in model.topics() {
     (entered, pooled) = (model.entered(topic), sent[i].setting.pooled)
     others = entered.count(village => not model.has_taught(person, village))
-    expect (pooled is not none) == (others >= if person is :carmen { 1 } else { 2 })
+    is_due = if person is :carmen { others >= 1 } else { model.is_finished and others >= 2 }
+    expect (pooled is not none) == is_due
     visible = Village.all.filter(village => model.may_see(person, village))
     for generation in Generation.all {
       own = sent[i].communities.map(it => it.counts.among(generation))
@@ -198,7 +208,7 @@ test "the server agrees with a plain model of the survey" (actions: Actions) wit
     ]
     betos = Set.of([Village.huilloc])
     var model = Model { rows: [], betos, betos_ever: betos, is_market_retired: false }
-    for action in first + actions {
+    for action in first + actions + [Action.finish] {
       server.take_action(edit model, action)
       for person in Person.all {
         compare_slopes(server.clients[Int(person)], model, person)

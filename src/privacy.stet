@@ -1,4 +1,4 @@
-// Proves that a refusal gives away nothing of a community's tallies. Nothing calls this code.
+// Proves that replies give away nothing of a community's tallies. Nothing calls this code.
 import server/backend { User }
 import ./figures
 import ./roles { Role }
@@ -8,11 +8,10 @@ import ./tallies
 // Each query that takes a community's id and opens its tallies. Add a case for each new one.
 pub type Question = list | one(tally_id: Text) | figures
 
-type Outcome<E> = replied | refused(E)
+type Outcome<T, E> = replied(T) | refused(E)
 
-fn outcome<E>(call: fn() fails E) -> Outcome<E> {
-  call() catch refusal { return :refused(refusal) }
-  :replied
+fn outcome<T, E>(call: fn() -> T fails E) -> Outcome<T, E> {
+  :replied(call() catch refusal { return :refused(refusal) })
 }
 
 fn ask(db: State, user: User, community_id: Text, question: Question) {
@@ -44,4 +43,22 @@ pub fn an_outsider_gets_the_same_refusal(
   if other is some(tally) { db.tallies.put(key, tally) } else { db.tallies.remove(key) }
   after = outcome(() => ask(db, user, community_id, question))
   proof_only(before is :refused(_) and identical(before, after))
+}
+
+// Until the survey is finished, a teacher's pooled figures are the same whichever tally is added,
+// replaced or removed. That includes her own, so she has nothing to move.
+pub fn no_tally_moves_an_unfinished_pool(
+  edit db: State,
+  user: User,
+  key: (Text, Text),
+  other: Tally?,
+) -> ProofOnly<Bool> fails nothing {
+  claim result
+
+  if user.role >= Role.coordinator.rank() or db.finished_on is not none { return proof_only(true) }
+
+  before = outcome(() => figures.pooled(user, db))
+  if other is some(tally) { db.tallies.put(key, tally) } else { db.tallies.remove(key) }
+  after = outcome(() => figures.pooled(user, db))
+  proof_only(identical(before, after))
 }

@@ -1,6 +1,6 @@
-// Each scene is played twice, with one secret changed, while a teacher can see a slope for meals.
-// She then calls every export, and the test fails if any reply to her differs.
-import calls { Seen }
+// Each scene is played twice, with one secret changed. A teacher then calls every export, and the
+// test fails if any reply to her differs. In all but the last, she can see a slope for meals.
+import calls { Edit, Seen }
 import time
 import server/scenarios { Reply, TestClient }
 import server/two_worlds { Worlds }
@@ -35,9 +35,14 @@ fn add(reporter: TestClient, community_id: Str, entry: Entry) -> Reply {
   reply
 }
 
-// Ends a scene. The test can't make up the arguments for a deletion or for finishing by itself.
+// Ends a scene.
 fn look_around(survey: Survey, teacher: TestClient, viacha: Str) {
   expect teacher.send(Server.figures.pooled())[0].pooled?.slope == slope(80, 50, 20)
+  try_the_rest(survey, teacher, viacha)
+}
+
+// The test can't make up the arguments for a deletion or for finishing by itself.
+fn try_the_rest(survey: Survey, teacher: TestClient, viacha: Str) {
   seen = Seen.of(survey.carmen.send(Server.communities.one(viacha)))
   expect teacher.send(Server.communities.delete(seen)) fails e and e.kind is :forbidden
   expect teacher.send(Server.finishing.finish([viacha])) fails e and e.kind is :forbidden
@@ -118,4 +123,38 @@ test "a teacher can't tell how many tallies another community's figures came in"
     )
     look_around(survey, survey.ana, viacha)
   })
+}
+
+// Viacha reports in only one of the worlds, so any trace of its tally is a difference.
+test "until the survey is finished, no reply to a teacher depends on another community's tallies" {
+  set_time_limit(5m)
+  has_left_viacha = each(false, true)
+  two_worlds.run(play, worlds => {
+    (survey, viacha) = survey_with_a_slope()
+    if has_left_viacha {
+      survey.carmen.send(Server.communities.add_teacher(viacha, survey.ana_id))
+      survey.carmen.send(Server.communities.remove_teacher(viacha, survey.ana_id))
+    }
+
+    add_correct_and_remove(survey)
+    _ = worlds.secretly(
+      owner: survey.carmen,
+      outsiders: [survey.ana],
+      () => add(survey.carmen, viacha, survey.entry(per(10, 10, 10), per(7, 3, 2), per(1, 1, 1))),
+    )
+    add_correct_and_remove(survey)
+    try_the_rest(survey, survey.ana, viacha)
+  })
+}
+
+// Ana looks at the figures after each change.
+fn add_correct_and_remove(survey: Survey) {
+  (ana, amaru) = (survey.ana, survey.amaru)
+  (nobody, everybody) =
+    (survey.entry(per(20, 20, 20), per(0, 0, 0)), survey.entry(per(7, 7, 7), per(7, 7, 7)))
+  id = report(ana, amaru, nobody)
+  _ = ana.send(Server.figures.of_every_setting())
+  _ = ana.send(Server.tallies.correct(amaru, id, Edit.of(nobody, everybody)))
+  _ = ana.send(Server.figures.of_every_setting())
+  ana.send(Server.tallies.remove(Seen.of(ana.send(Server.tallies.one(amaru, id)).version)))
 }

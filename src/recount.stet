@@ -88,7 +88,7 @@ pub spec fn is_its_pool(db: State, user: User, setting_id: Str, pooled: Pooled?)
   entered = community_ids(db).count(id => has_entered(db, id, setting_id))
   others =
     community_ids(db).count(id => has_entered(db, id, setting_id) and is_stranger(db, user.id, id))
-  is_due = if is_coordinator { entered >= 1 } else { others >= 2 }
+  is_due = if is_coordinator { entered >= 1 } else { db.finished_on is not none and others >= 2 }
   shown = pooled else return not is_due
 
   // A new field won't compile until it's listed here, so say whether a teacher may have it.
