@@ -20,6 +20,7 @@
 Who may see and do what:
 - A visitor sees only the sign-in form. Nobody joins without a coordinator's invitation.
 - A community's tallies and figures are shown only to its teachers and the coordinators. A teacher who is taken off a community loses sight of them at once.
+- Until the survey is finished, nothing that's sent to a teacher depends on the tallies of a community where they don't teach, whatever they do with their own. So they get nothing pooled.
 - A teacher sees a pooled slope only if at least two communities besides their own are in it, and is never sent its counts. For this, a community that they've left is still their own, and so is one with a tally that they reported.
 - Only a coordinator changes the settings, the communities, or who teaches where.
 - Only a community's teachers and the coordinators add tallies to it, and always in their own name.

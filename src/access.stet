@@ -167,6 +167,11 @@ pub fn pooled(db: State, user: User, setting_ids: [Text]) -> List<Pooled?> {
     private_rows.read_as never called
   }
 
+  // A teacher who could move a slope with her own tallies could work out the sums behind it.
+  if not is_coordinator(user) and db.finished_on is none {
+    return List.filled(setting_ids.size, none)
+  }
+
   everywhere = db.communities.all().keys().map(id => {
     opened = open_tallies(db, private_rows.read_as(id))
     (opened.map(found => found.sheet), may_know(db, user, id, opened))

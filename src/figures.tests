@@ -3,7 +3,7 @@ import tasks
 import server/scenarios { Reply, TestClient, anonymous }
 import server/two_worlds
 import ../share/counts { counted }
-import ../share/slopes { slope }
+import ../share/slopes { Slope, slope }
 import ./communities { add_community, teacher_in }
 import ./main { play }
 import ./people { invited }
@@ -30,6 +30,7 @@ test "a coordinator gets summed counts, from the communities that have all three
 test "a teacher gets no counts, and no slope that only one other community is in" {
   play(() => {
     survey = full_survey()
+    survey.finish()
     meals = Pooled {
       slope: slope(90, 75, 40),
       communities: 3,
@@ -60,12 +61,16 @@ test "a slope that's held back from a teacher stays so when she leaves her commu
     entry = survey.entry(per(10, 10, 10), per(8, 5, 2))
     _ = report(each(survey.ana, survey.carmen), survey.amaru, entry)
     _ = survey.add_reporting("Viacha", survey.entry(per(10, 10, 10), per(6, 3, 1)))
-    expect pools(survey.ana)[0] is none
-    survey.carmen.send(Server.communities.remove_teacher(survey.amaru, survey.ana_id))
-    expect pools(survey.ana)[0] is none
+    has_huilloc = each(false, true)
+    if has_huilloc {
+      _ = survey.add_reporting("Huilloc", survey.entry(per(20, 20, 20), per(10, 8, 1)))
+    }
 
-    _ = survey.add_reporting("Huilloc", survey.entry(per(20, 20, 20), per(10, 8, 1)))
-    expect pools(survey.ana)[0]?.slope == slope(60, 40, 10)
+    survey.finish()
+    expected: Slope? = if has_huilloc { slope(60, 40, 10) } else { none }
+    expect pools(survey.ana)[0]?.slope == expected
+    survey.carmen.send(Server.communities.remove_teacher(survey.amaru, survey.ana_id))
+    expect pools(survey.ana)[0]?.slope == expected
   })
 }
 
@@ -76,6 +81,7 @@ test "a community isn't another one to someone who reported its tally, such as a
     _ = report(dora, survey.amaru, survey.entry(per(10, 10, 10), per(8, 5, 2)))
     survey.carmen.send(Server.people.set_role(dora_id, :teacher))
     _ = survey.add_reporting("Viacha", survey.entry(per(10, 10, 10), per(6, 3, 1)))
+    survey.finish()
     expect pools(dora)[0] is none
   })
 }
@@ -129,6 +135,7 @@ test "a teacher learns nothing of the only other community that's in a slope" {
       () => survey.carmen.post_call(Server.tallies.add(viacha, many)),
       () => survey.carmen.post_call(Server.tallies.add(viacha, few)),
     )
+    survey.finish()
 
     // The test can't make up these calls' arguments by itself.
     seen = Seen.of(survey.carmen.send(Server.communities.one(viacha)))
@@ -152,6 +159,7 @@ test "a teacher can't tell which community in a slope gave which figures" {
       () => report_strong_and_weak(survey, huilloc, viacha),
       () => report_strong_and_weak(survey, viacha, huilloc),
     )
+    survey.finish()
     expect pools(survey.ana)[0] is not none
     expect survey.ana.send(Server.finishing.finish([survey.amaru])) fails e and e.kind is :forbidden
   })

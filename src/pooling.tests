@@ -43,16 +43,21 @@ test "each setting's slope is drawn from its pooled shares, with its steeper ste
   })
 }
 
-test "a teacher is told why a slope is held back, and sees it when another community comes in" {
+test "a teacher is told why a slope is held back, and sees it if another community came in" {
   play(() => {
     survey = full_survey()
     tab = survey.ana.open_tab("/")
-    expect tab.texts(in_card(2, ".main text")).is_empty()
-    expect tab.screen().contains("two communities besides yours")
+    has_sacaca = each(false, true)
+    if has_sacaca {
+      // The market then has 40/50, 50/70 and 20/100.
+      _ = survey.add_reporting("Sacaca", survey.entry(per(10, 10, 30), per(0, 0, 0), per(8, 5, 7)))
+    }
 
-    // The market then has 40/50, 50/70 and 20/100.
-    _ = survey.add_reporting("Sacaca", survey.entry(per(10, 10, 30), per(0, 0, 0), per(8, 5, 7)))
-    expect becomes_true(15s, () => tab.texts(in_card(2, ".main text")) == ["80%", "71%", "20%"])
+    survey.finish()
+    expect becomes_true(15s, () => tab.count(in_card(1, ".main")) == 1)
+    shares: List<Text> = if has_sacaca { ["80%", "71%", "20%"] } else { [] }
+    expect tab.texts(in_card(2, ".main text")) == shares
+    expect tab.screen().contains("two communities besides yours") == not has_sacaca
   })
 }
 
@@ -81,6 +86,7 @@ test "the findings name where Quechua holds strongest, and where it drops most" 
       == ["Holds strongest", "Largest drop"]
 
     // The market's slope is held back from Ana, so her findings mustn't give it away.
+    survey.finish()
     anas = survey.ana.open_tab("/")
     expect anas.texts(css(".finding.drop .headline")) == ["Meals 35 points"]
     expect anas.is_visible("Among the settings that have a slope so far: 1 of 2.")
@@ -171,6 +177,7 @@ test "a coordinator opens a setting, and sees the sums and each community's part
 test "a teacher who opens a setting is sent nothing about another community" {
   play(() => {
     survey = full_survey()
+    survey.finish()
     tab = survey.ana.open_tab("/slopes/{survey.meals}")
     expect tab.texts(css(".main text")) == ["90%", "75%", "40%"] and tab.count(css(".counts")) == 0
     expect tab.texts(css("tbody tr", showing: "ed"))
@@ -184,12 +191,15 @@ test "a teacher who opens a setting is sent nothing about another community" {
 
 fn downloaded_rows(tab: BrowserTab) -> List<Text> {
   tab.click("Download the figures")
-  tab.downloads()[0].text().lines().map(line => line.trim().replace(`"`, ""))
+  latest = tab.downloads().last() else panic("nothing was downloaded")
+  latest.text().lines().map(line => line.trim().replace(`"`, ""))
 }
 
 test "a teacher's spreadsheet has their own counts, and only the shares of the pool" {
   play(() => {
-    expect downloaded_rows(full_survey().ana.open_tab("/"))[1..] == [
+    survey = full_survey()
+    survey.finish()
+    expect downloaded_rows(survey.ana.open_tab("/"))[1..] == [
       "Meals,All communities, pooled,Grandparents,,,90,",
       "Meals,All communities, pooled,Parents,,,75,",
       "Meals,All communities, pooled,Children,,,40,",
@@ -227,6 +237,8 @@ fn expect_nothing_pooled(survey: Survey, own_rows: [Text]) {
   for address in ["/slopes/{survey.meals}", "/"] {
     tab = survey.ana.open_tab(address)
     expect tab.count(css(".main, .finding, .mark, .slope-card .badge")) == 0
+    expect tab.texts(css(".slope-card footer, .plot > p"))
+      == ["The pooled slopes come when the survey is finished."]
     if address == "/" { expect downloaded_rows(tab)[1..] == own_rows }
   }
 }
@@ -247,5 +259,42 @@ test "a teacher sees nothing pooled while she can move it, by adding a tally and
     version = copy survey.ana.send(Server.tallies.list(survey.amaru))[0].version
     survey.ana.send(Server.tallies.remove(Seen.of(version)))
     expect_nothing_pooled(survey, [])
+  })
+}
+
+test "a teacher of two communities can download their figures before there's a pooled slope" {
+  play(() => {
+    survey = meals_survey([])
+    viacha = survey.add_reporting("Viacha", survey.entry(per(10, none, none), per(9, none, none)))
+    survey.carmen.send(Server.communities.add_teacher(viacha, survey.ana_id))
+    expect downloaded_rows(survey.ana.open_tab("/"))[1..]
+      == ["Meals,Viacha,Grandparents,10,9,90,no"]
+  })
+}
+
+test "a teacher gets the pooled shares once the survey is finished, and they stay as they are" {
+  play(() => {
+    survey = three_other_communities()
+    _ = report(survey.ana, survey.amaru, survey.entry(per(10, 10, 10), per(10, 6, 3)))
+    _ = survey.add_reporting("Sacaca", survey.entry(per(10, none, none), per(5, none, none)))
+    office = survey.carmen.open_tab("/")
+    office.click("Finish the survey")
+    expect office.has_text(css("dialog"), "Missing from one or more slopes: Sacaca.")
+    office.click(css("dialog button", text: "Finish the survey"))
+
+    tab = survey.ana.open_tab("/")
+    expect tab.texts(css(".main text")) == ["85%", "58%", "28%"]
+    expect tab.texts(css(".slope-card footer"))
+      == ["Down 30 points, parents to children 4 communities"]
+    expect tab.texts(css(".finding.drop"))
+      == ["Largest drop Meals 30 points Meals: from 58% of parents to 28% of children."]
+    expect downloaded_rows(tab)[1] == "Meals,All communities, pooled,Grandparents,,,85,"
+
+    for is_retired in [true, false] {
+      survey.carmen.send(Server.setting_list.set_retired(survey.meals, is_retired))
+    }
+
+    tab.visit("/slopes/{survey.meals}")
+    expect tab.texts(css(".main text")) == ["85%", "58%", "28%"] and tab.count(css(".counts")) == 0
   })
 }

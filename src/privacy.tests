@@ -37,6 +37,7 @@ fn add(reporter: TestClient, community_id: Str, entry: Entry) -> Reply {
 
 // Ends a scene.
 fn look_around(survey: Survey, teacher: TestClient, viacha: Str) {
+  survey.finish()
   expect teacher.send(Server.figures.pooled())[0].pooled?.slope == slope(80, 50, 20)
   try_the_rest(survey, teacher, viacha)
 }

@@ -38,6 +38,7 @@ pub proof fn contributions_pool(
   pooled: Pooled?,
 ) {
   require are_the_contributions(db, user, setting_id, contributions)
+  require user.role >= roles.Role.coordinator.rank() or db.finished_on is not none
   require pooling.pooled_for(roles.with_rank(user.role), contributions) == pooled
   claim is_its_pool(db, user, setting_id, pooled)
 

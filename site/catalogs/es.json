@@ -239,6 +239,7 @@
   "site/src/words.Say.no_drop: No drop": "Sin caída",
   "site/src/words.Say.none_complete: No community has answers from all three generations yet.": "Ninguna comunidad tiene todavía respuestas de las tres generaciones.",
   "site/src/words.Say.not_asked: not asked": "sin preguntar",
+  "site/src/words.Say.not_finished: The pooled slopes come when the survey is finished.": "Las curvas conjuntas se mostrarán cuando finalice la encuesta.",
   "site/src/words.Say.out_of: {part, number} of {whole, number}": "{part, number} de {whole, number}",
   "site/src/words.Say.parents: Parents": "Padres",
   "site/src/words.Say.password: Password": "Contraseña",

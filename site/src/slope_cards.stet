@@ -6,33 +6,33 @@ import ../../share/generations { Generation }
 import ../../share/slopes { Slope }
 import ../../src/figures { PooledSetting, SettingCounts }
 import ../../src/pooling { Pooled }
-import ../../src/roles { Role }
 import ./findings { FindingMarks, NamedSlope }
 import ./setting_name { SettingName }
 import ./slope_chart { SlopeChart }
 import ./words
 
 // `all` is every slope in the grid, and `compared` is one community's slope in this setting.
-pub view PooledCard(setting: PooledSetting, all: List<Slope>, compared: NamedSlope?, role: Role) {
+pub view PooledCard(
+  setting: PooledSetting,
+  all: List<Slope>,
+  compared: NamedSlope?,
+  why_no_slope: Str,
+) {
   <article class="card slope-card">
     <h3>
       <a href="/slopes/{setting.id}"><SettingName label={setting.label}/></a>
       if setting.pooled is some(pooled) { <FindingMarks slope={pooled.slope} all={all}/> }
     </h3>
-    <SlopeChart
-      slope={setting.pooled?.slope}
-      compared={compared?.slope}
-      notice={words.why_no_slope(role)}
-    >
+    <SlopeChart slope={setting.pooled?.slope} compared={compared?.slope} notice={why_no_slope}>
       if compared is some(other) { <ComparedShares compared={other}/> }
     </SlopeChart>
     if setting.pooled is not none or compared is not none {
-      <PooledFooter pooled={setting.pooled} role={role}/>
+      <PooledFooter pooled={setting.pooled} why_no_slope={why_no_slope}/>
     }
   </article>
 }
 
-pub view PooledFooter(pooled: Pooled?, role: Role) {
+pub view PooledFooter(pooled: Pooled?, why_no_slope: Str) {
   <footer>
     if pooled is some(shown) {
       <span>{words.steepest_step(shown.slope)}</span>
@@ -41,7 +41,7 @@ pub view PooledFooter(pooled: Pooled?, role: Role) {
         <span class="badge warning">{words.say(:few_answers)}</span>
       }
     } else {
-      <span class="muted">{words.why_no_slope(role)}</span>
+      <span class="muted">{why_no_slope}</span>
     }
   </footer>
 }

@@ -43,10 +43,11 @@ view SlopesScreen(edit order: Order = :listed, edit compare: Text? = none) at "/
   live compared_name = @compared.map(it => words.place(it.place))
   live compared_counts = Server.figures.of_community(@compared?.id)
   live named = @settings.filter_map(pooled_slope)
+  live has_own_figures = @me.role is :teacher and not @places.is_empty()
 
   <header>
     <hgroup><h1>{say(:title)}</h1><p>{say(:purpose)}</p></hgroup>
-    if not @named.is_empty() or @compared is not none { <DownloadButton/> }
+    if not @named.is_empty() or @compared is not none or @has_own_figures { <DownloadButton/> }
     if @me.role is :coordinator and @finished_on is none { <FinishButton/> }
     if @finished_on is none and @me.only_community is some(id) {
       <a class="button primary" href="/communities/{id}/report">
@@ -76,7 +77,7 @@ view SlopesScreen(edit order: Order = :listed, edit compare: Text? = none) at "/
         setting={setting}
         all={@named.map(it => it.slope)}
         compared={community_slope(@compared_name, @compared_counts else [], setting.id)}
-        role={@me.role}
+        why_no_slope={words.why_no_slope(@me.role, @finished_on is not none)}
       />
     }
   </div>

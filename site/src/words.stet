@@ -27,6 +27,7 @@ pub table Say                     | text: Literal? {
   drop_to_children(points: Int)   | `Down {points, plural, one {# point} other {# points}}, parents to children`
   drop_at_both(points: Int)       | `Down {points, plural, one {# point} other {# points}} at each step`
   none_complete                   | `No community has answers from all three generations yet.`
+  not_finished                    | `The pooled slopes come when the survey is finished.`
   held_back                       | `The pooled slope appears once two communities besides yours, past or present, have answers from all three generations.`
   needs_all_three                 | `A slope needs answers from all three generations.`
   in_the_pool                     | `In the pooled slope`
@@ -77,8 +78,9 @@ pub fn steepest_step(slope: Slope) -> Text {
   }
 }
 
-pub fn why_no_slope(role: Role) -> Text {
-  say(if role is :coordinator { :none_complete } else { :held_back })
+pub fn why_no_slope(role: Role, is_finished: Bool) -> Text {
+  if role is :coordinator { return say(:none_complete) }
+  say(if is_finished { :held_back } else { :not_finished })
 }
 
 pub fn count(count: Count) -> Text {
