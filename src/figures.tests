@@ -8,7 +8,7 @@ import ./communities { add_community, teacher_in }
 import ./main { play }
 import ./people { invited }
 import ./sheet { per }
-import ./survey { Survey, full_survey, report, start_survey }
+import ./survey { Survey, full_survey, meals_survey, report, start_survey }
 import ./tallies
 import ./finishing
 
@@ -83,6 +83,37 @@ test "a community isn't another one to someone who reported its tally, such as a
     _ = survey.add_reporting("Viacha", survey.entry(per(10, 10, 10), per(6, 3, 1)))
     survey.finish()
     expect pools(dora)[0] is none
+  })
+}
+
+test "a teacher gets no slope that's one large community's, beside a tiny one" {
+  play(() => {
+    survey = meals_survey([
+      ("Viacha", per(200, 200, 200), per(180, 120, 40)),
+      ("Huilloc", per(1, 1, 1), per(1, 1, 0)),
+    ])
+    survey.finish()
+    expect pools(survey.carmen)[0]?.slope == slope(90, 60, 20)
+    expect pools(survey.ana) == [none]
+  })
+}
+
+// Ana's own community is far the largest, and Sacaca isn't in the slope, so neither counts.
+test "another community may give four fifths of a generation's answers, and no more" {
+  play(() => {
+    (children, has_sacaca) = (each(40, 41), each(false, true))
+    survey = meals_survey([
+      ("Viacha", per(40, 40, children), per(32, 20, 8)),
+      ("Huilloc", per(10, 10, 10), per(8, 5, 2)),
+    ])
+    _ = report(survey.ana, survey.amaru, survey.entry(per(500, 500, 500), per(400, 250, 100)))
+    if has_sacaca {
+      _ = survey.add_reporting("Sacaca", survey.entry(per(none, none, 30), per(none, none, 6)))
+    }
+
+    survey.finish()
+    expect pools(survey.ana)[0]?.slope
+      == if children == 40 { some(slope(80, 50, 20)) } else { none }
   })
 }
 
