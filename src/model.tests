@@ -9,7 +9,7 @@ import ./entry { Entry }
 import ./figures
 import ./main { play }
 import ./setting_list
-import ./sheet { Speakers, per }
+import ./sheet { Headcount, Speakers, per }
 import ./survey { Survey, report, start_survey }
 import ./tallies
 
@@ -18,8 +18,13 @@ type Village = amaru | huilloc | viacha
 type Topic = meals | market
 type Box = Int where 0 <= it <= 3  // Few enough that zeros and ties are common.
 
-// Each tally asks 7 grandparents, 9 parents and 11 children, so some pools have under 20.
-data Answers { meals: PerGeneration<Box?>, market: PerGeneration<Box?> }
+// A tally asks 7 grandparents, 9 parents and 11 children, so some pools have under 20. A large one
+// asks four times as many, which beside a small one is exactly four fifths.
+data Answers { meals: PerGeneration<Box?>, market: PerGeneration<Box?>, is_large: Bool = false }
+
+fn Answers.asked(self) -> PerGeneration<Headcount> {
+  if @is_large { per(28, 36, 44) } else { per(7, 9, 11) }
+}
 
 type Action =
   | report(Person, Village, Answers)
@@ -72,10 +77,22 @@ fn Model.may_change(self, person: Person, row: Row) -> Bool {
 
 // Returns the speakers, and how many were asked.
 fn Model.sum(self, villages: [Village], topic: Topic, generation: Generation) -> (Int, Int) {
-  boxes = @rows
-    .filter(row => villages.has(row.village))
-    .filter_map(row => row.answers.box(topic, generation))
-  (boxes.sum(box => Int(box)), boxes.size * (7 + 2 * Int(generation)))
+  var speakers = 0, asked = 0
+  for row in @rows {
+    if not villages.has(row.village) { continue }
+    speakers += row.answers.box(topic, generation) else continue
+    asked += row.answers.asked().among(generation)
+  }
+
+  (speakers, asked)
+}
+
+// Over four fifths is over four times the rest.
+fn Model.one_outweighs(self, villages: [Village], topic: Topic) -> Bool {
+  villages.any(village => Generation.all.any(generation => {
+    rest = villages.filter(other => other != village)
+    @sum([village], topic, generation).1 > 4 * @sum(rest, topic, generation).1
+  }))
 }
 
 fn Model.entered(self, topic: Topic) -> List<Village> {
@@ -93,7 +110,7 @@ data Running { survey: Survey, clients: List<TestClient>, beto_id: Text, village
 fn entry_for(survey: Survey, answers: Answers) -> Entry {
   meals: Speakers = PerGeneration(it => answers.box(:meals, it).map(box => box))
   market: Speakers = PerGeneration(it => answers.box(:market, it).map(box => box))
-  survey.entry(per(7, 9, 11), meals, market)
+  survey.entry(PerGeneration(it => some(answers.asked().among(it))), meals, market)
 }
 
 fn Running.take_action(self, edit model: Model, action: Action) {
@@ -152,8 +169,13 @@ fn compare_slopes(client: TestClient, model: Model, person: Person) {
   expect sent.size == model.topics().size
   for i, topic in model.topics() {
     (entered, pooled) = (model.entered(topic), sent[i].setting.pooled)
-    others = entered.count(village => not model.has_taught(person, village))
-    is_due = if person is :carmen { others >= 1 } else { model.is_finished and others >= 2 }
+    others = entered.filter(village => not model.has_taught(person, village))
+    is_due = if person is :carmen {
+      entered.size >= 1
+    } else {
+      model.is_finished and others.size >= 2 and not model.one_outweighs(others, topic)
+    }
+
     expect (pooled is not none) == is_due
     visible = Village.all.filter(village => model.may_see(person, village))
     for generation in Generation.all {
@@ -163,7 +185,9 @@ fn compare_slopes(client: TestClient, model: Model, person: Person) {
 
       shown = pooled else continue
       (speakers, asked) = model.sum(entered, topic, generation)
-      expect F64(shown.slope.among(generation)) == (F64(100 * speakers) / F64(asked)).round()
+      nearest = (F64(100 * speakers) / F64(asked)).round()
+      expect F64(shown.slope.among(generation))
+        == if speakers > 0 { max(nearest, 1.0) } else { 0.0 }
       expect shown.counts?.among(generation)
         == if person is :carmen { some(Count { asked, speakers }) } else { none }
       expect shown.communities == entered.size
@@ -174,10 +198,10 @@ fn compare_slopes(client: TestClient, model: Model, person: Person) {
 
 fn compare_coverage(client: TestClient, model: Model, person: Person) {
   expected = Village.all.filter(village => model.may_see(person, village)).map(village => {
-    reported = model.rows.count(row => row.village == village)
+    reported = model.rows.filter(row => row.village == village)
     (
-      reported,
-      reported * 27,
+      reported.size,
+      reported.sum(row => if row.answers.is_large { 108 } else { 27 }),
       model.topics().count(topic => model.entered(topic).has(village)),
       model.topics().size,
     )
@@ -203,7 +227,11 @@ test "the server agrees with a plain model of the survey" (actions: Actions) wit
 
     // These put the slopes one step from being shown to a teacher, or withheld.
     first: List<Action> = [
-      :report(:carmen, :viacha, Answers { meals: per(3, 2, 1), market: per(3, 1, none) }),
+      :report(:carmen, :viacha, Answers {
+        meals: per(3, 2, 1),
+        market: per(3, 1, none),
+        is_large: true,
+      }),
       :report(:beto, :huilloc, Answers { meals: per(2, 2, 0), market: per(1, 0, 2) }),
     ]
     betos = Set.of([Village.huilloc])

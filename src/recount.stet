@@ -81,6 +81,32 @@ pub spec fn is_stranger(db: State, user_id: Str, community_id: Str) -> Bool {
     and every row in tallies_of(db, community_id) { row.1.reporter_id != user_id }
 }
 
+// A community's answers in a setting's slope, or 0 if it's one of the user's own.
+pub spec fn strangers_answers(
+  db: State,
+  user_id: Str,
+  community_id: Str,
+  setting_id: Str,
+  generation: Generation,
+) -> Int {
+  if has_entered(db, community_id, setting_id) and is_stranger(db, user_id, community_id) {
+    asked(db, community_id, setting_id, generation)
+  } else {
+    0
+  }
+}
+
+// Their own communities aside, none gave more than four fifths of a generation's answers.
+pub spec fn none_outweighs(db: State, user_id: Str, setting_id: Str) -> Bool {
+  every generation: Generation {
+    together =
+      community_ids(db).sum(id => strangers_answers(db, user_id, id, setting_id, generation))
+    every id in community_ids(db) {
+      5 * strangers_answers(db, user_id, id, setting_id, generation) <= 4 * together
+    }
+  }
+}
+
 // Whether this is just what the user should be shown of the setting's pool.
 pub spec fn is_its_pool(db: State, user: User, setting_id: Str, pooled: Pooled?) -> Bool {
   opaque
@@ -88,7 +114,12 @@ pub spec fn is_its_pool(db: State, user: User, setting_id: Str, pooled: Pooled?)
   entered = community_ids(db).count(id => has_entered(db, id, setting_id))
   others =
     community_ids(db).count(id => has_entered(db, id, setting_id) and is_stranger(db, user.id, id))
-  is_due = if is_coordinator { entered >= 1 } else { db.finished_on is not none and others >= 2 }
+  is_due = if is_coordinator {
+    entered >= 1
+  } else {
+    db.finished_on is not none and others >= 2 and none_outweighs(db, user.id, setting_id)
+  }
+
   shown = pooled else return not is_due
 
   // A new field won't compile until it's listed here, so say whether a teacher may have it.
