@@ -48,6 +48,6 @@ export mutation finish(staff: Staff, edit db: State, edit tx: Tx, named_ids: Lis
 
 pub fn check_unfinished(db: State) {
   if db.finished_on is not none {
-    fail calls.invalid("The survey is finished, so no tally can be added, corrected or removed.")
+    fail calls.forbidden("The survey is finished, so no tally can be added, corrected or removed.")
   }
 }
