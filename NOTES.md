@@ -22,6 +22,7 @@ Who may see and do what:
 - A community's tallies and figures are shown only to its teachers and the coordinators. A teacher who is taken off a community loses sight of them at once.
 - Until the survey is finished, nothing that's sent to a teacher depends on the tallies of a community where they don't teach, whatever they do with their own. So they get nothing pooled.
 - A teacher sees a pooled slope only if at least two communities besides their own are in it, and is never sent its counts. For this, a community that they've left is still their own, and so is one with a tally that they reported.
+- A teacher never gets a slope in which, their own communities aside, one community gave more than four fifths of a generation's answers. They get the same reply and words as when there are too few communities.
 - Only a coordinator changes the settings, the communities, or who teaches where.
 - Only a community's teachers and the coordinators add tallies to it, and always in their own name.
 - Only the teacher who reported a tally, or a coordinator, corrects or removes it. It never moves to another community.

@@ -7,6 +7,7 @@ import ../share/slopes { Slope, slope }
 import ./communities { add_community, teacher_in }
 import ./main { play }
 import ./people { invited }
+import ./privacy { try_coordinators_calls }
 import ./sheet { per }
 import ./survey { Survey, full_survey, meals_survey, report, start_survey }
 import ./tallies
@@ -40,9 +41,10 @@ test "a teacher gets no counts, and no slope that only one other community is in
 
     expect pools(survey.ana) == [some(meals), none]
 
-    // To someone who teaches in neither, both of the market's communities are other ones.
+    // To someone who teaches in neither, both of the market's communities are other ones. But
+    // Huilloc gave 50 of their 60 parents' answers.
     (dora, dora_id) = invited("dora")
-    expect pools(dora).map(it => it?.communities) == [some(3), some(2)]
+    expect pools(dora).map(it => it?.communities) == [some(3), none]
 
     for community in survey.carmen.send(Server.communities.list()) {
       if community.place.name is "Huilloc" | "Viacha" {
@@ -51,6 +53,15 @@ test "a teacher gets no counts, and no slope that only one other community is in
     }
 
     expect pools(dora).all(it => it is none)
+  })
+}
+
+test "a slope of two communities is shown to a teacher who's in neither" {
+  play(() => {
+    survey = meals_survey([("Viacha", per(10, 10, 10), per(6, 3, 1))])
+    _ = report(survey.ana, survey.amaru, survey.entry(per(10, 10, 10), per(8, 5, 2)))
+    survey.finish()
+    expect pools(invited("dora").0)[0]?.slope == slope(70, 40, 15)
   })
 }
 
@@ -177,11 +188,29 @@ test "a teacher learns nothing of the only other community that's in a slope" {
   })
 }
 
+test "a teacher can't tell a slope that one community outweighs from one that it's alone in" {
+  set_time_limit(5m)
+  two_worlds.run(play, worlds => {
+    survey = meals_survey([("Viacha", per(200, 200, 200), per(180, 120, 40))])
+    _ = report(survey.ana, survey.amaru, survey.entry(per(5, 6, 7), per(5, 3, 1)))
+    huilloc = add_community(survey.carmen, "Huilloc")
+    tiny = survey.entry(per(1, 1, 1), per(1, 1, 0))
+    _ = worlds.secretly(
+      owner: survey.carmen,
+      outsiders: [survey.ana],
+      () => survey.carmen.post_call(Server.tallies.add(huilloc, tiny)),
+    )
+    survey.finish()
+    try_coordinators_calls(survey, survey.ana, huilloc)
+  })
+}
+
 // Huilloc's and Viacha's figures trade places, which leaves their sums the same.
 test "a teacher can't tell which community in a slope gave which figures" {
   set_time_limit(5m)
   two_worlds.run(play, worlds => {
     survey = start_survey()
+    _ = report(survey.ana, survey.amaru, survey.entry(per(5, 6, 7), per(5, 3, 1)))
     (huilloc, viacha) =
       (add_community(survey.carmen, "Huilloc"), add_community(survey.carmen, "Viacha"))
     _ = worlds.secretly_either(
@@ -192,11 +221,11 @@ test "a teacher can't tell which community in a slope gave which figures" {
     )
     survey.finish()
     expect pools(survey.ana)[0] is not none
-    expect survey.ana.send(Server.finishing.finish([survey.amaru])) fails e and e.kind is :forbidden
+    try_coordinators_calls(survey, survey.ana, viacha)
   })
 }
 
 fn report_strong_and_weak(survey: Survey, strong: Str, weak: Str) -> Reply {
-  _ = report(survey.carmen, strong, survey.entry(per(40, 40, 40), per(40, 39, 38)))
+  _ = report(survey.carmen, strong, survey.entry(per(12, 12, 12), per(12, 11, 10)))
   survey.carmen.post_call(Server.tallies.add(weak, survey.entry(per(3, 3, 3), per(2, 1, 0))))
 }

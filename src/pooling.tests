@@ -7,7 +7,7 @@ import ./communities { add_community }
 import ./main { play }
 import ./people { invited }
 import ./setting_list { add_setting }
-import ./sheet { per }
+import ./sheet { Headcount, per }
 import ./survey { Survey, full_survey, meals_survey, report, start_survey }
 import ./tallies
 
@@ -43,21 +43,26 @@ test "each setting's slope is drawn from its pooled shares, with its steeper ste
   })
 }
 
-test "a teacher is told why a slope is held back, and sees it if another community came in" {
+test "a teacher is told why a slope is held back, and sees it if a large enough community came in" {
   play(() => {
     survey = full_survey()
     tab = survey.ana.open_tab("/")
-    has_sacaca = each(false, true)
-    if has_sacaca {
-      // The market then has 40/50, 50/70 and 20/100.
-      _ = survey.add_reporting("Sacaca", survey.entry(per(10, 10, 30), per(0, 0, 0), per(8, 5, 7)))
+
+    // Huilloc asked 50 parents, which outweighs 10. With 20, the market has 40/50, 50/80 and
+    // 20/100.
+    parents: Headcount? = each(none, 10, 20)
+    if parents is not none {
+      entry = survey.entry(per(10, parents, 30), per(0, 0, 0), per(8, 5, 7))
+      _ = survey.add_reporting("Sacaca", entry)
     }
 
     survey.finish()
     expect becomes_true(15s, () => tab.count(in_card(1, ".main")) == 1)
-    shares: List<Text> = if has_sacaca { ["80%", "71%", "20%"] } else { [] }
+    shares: List<Text> = if parents == 20 { ["80%", "63%", "20%"] } else { [] }
     expect tab.texts(in_card(2, ".main text")) == shares
-    expect tab.screen().contains("two communities besides yours") == not has_sacaca
+    expect tab.is_visible(
+      "A pooled slope needs two communities besides yours, past or present, with answers from all three generations, and none far larger than the rest."
+    ) == shares.is_empty()
   })
 }
 

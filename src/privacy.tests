@@ -39,24 +39,24 @@ fn add(reporter: TestClient, community_id: Str, entry: Entry) -> Reply {
 fn look_around(survey: Survey, teacher: TestClient, viacha: Str) {
   survey.finish()
   expect teacher.send(Server.figures.pooled())[0].pooled?.slope == slope(80, 50, 20)
-  try_the_rest(survey, teacher, viacha)
+  try_coordinators_calls(survey, teacher, viacha)
 }
 
-// The test can't make up the arguments for a deletion or for finishing by itself.
-fn try_the_rest(survey: Survey, teacher: TestClient, viacha: Str) {
+// The test can't make up these calls' arguments by itself.
+pub fn try_coordinators_calls(survey: Survey, teacher: TestClient, viacha: Str) {
   seen = Seen.of(survey.carmen.send(Server.communities.one(viacha)))
   expect teacher.send(Server.communities.delete(seen)) fails e and e.kind is :forbidden
   expect teacher.send(Server.finishing.finish([viacha])) fails e and e.kind is :forbidden
 }
 
-// The sums are 48/60, 30/60 and 12/60, or else 839/1050, 527/1051 and 213/1052. Those only round to
+// The sums are 48/60, 30/60 and 12/60, or else 161/201, 102/202 and 40/203. Those only round to
 // the same shares, so a finer share would give them away too.
 fn report_few_or_many(edit worlds: Worlds, survey: Survey, outsider: TestClient, viacha: Str) {
   _ = worlds.secretly_either(
     owner: survey.carmen,
     outsiders: [outsider],
     () => add(survey.carmen, viacha, survey.entry(per(10, 10, 10), per(8, 5, 2))),
-    () => add(survey.carmen, viacha, survey.entry(per(1000, 1001, 1002), per(799, 502, 203))),
+    () => add(survey.carmen, viacha, survey.entry(per(151, 152, 153), per(121, 77, 30))),
   )
   look_around(survey, outsider, viacha)
 }
@@ -144,7 +144,7 @@ test "until the survey is finished, no reply to a teacher depends on another com
       () => add(survey.carmen, viacha, survey.entry(per(10, 10, 10), per(7, 3, 2), per(1, 1, 1))),
     )
     add_correct_and_remove(survey)
-    try_the_rest(survey, survey.ana, viacha)
+    try_coordinators_calls(survey, survey.ana, viacha)
   })
 }
 

@@ -5,7 +5,7 @@ import ../share/generations { Generation }
 import ./pooling { Contribution, Pooled }
 import ./recount {
   are_its_counts, are_its_sheets, community_ids, has_entered, is_its_pool, is_share, is_stranger,
-  pooled_asked, pooled_speakers,
+  none_outweighs, pooled_asked, pooled_speakers, strangers_answers,
 }
 import ./roles
 import ./sheet { Sheet }
@@ -67,6 +67,7 @@ pub proof fn contributions_pool(
       == pooled_speakers(db, setting_id, generation)
   }
 
+  proof contributions_weigh(db, user, setting_id, contributions)
   if pooled is some(shown) {
     sums = counts.pool(contributions.map(it => it.counts))
     prove every generation: Generation {
@@ -81,6 +82,29 @@ pub proof fn contributions_pool(
         sums.among(generation).asked,
       )
     }
+  }
+}
+
+proof fn contributions_weigh(
+  db: State,
+  user: User,
+  setting_id: Str,
+  contributions: [Contribution],
+) {
+  require are_the_contributions(db, user, setting_id, contributions)
+  claim pooling.one_outweighs(contributions) != none_outweighs(db, user.id, setting_id)
+
+  ids = community_ids(db)
+  prove every generation: Generation {
+    every i in 0..ids.size {
+      contributions[i].unknown_answers(generation)
+        == strangers_answers(db, user.id, ids[i], setting_id, generation)
+    }
+  }
+
+  prove every generation: Generation {
+    contributions.sum(it => it.unknown_answers(generation))
+      == ids.sum(id => strangers_answers(db, user.id, id, setting_id, generation))
   }
 }
 

@@ -232,7 +232,7 @@
   "site/src/words.Say.few_answers: Few answers": "Pocas respuestas",
   "site/src/words.Say.field_sheet: Field sheet": "Ficha",
   "site/src/words.Say.grandparents: Grandparents": "Abuelos",
-  "site/src/words.Say.held_back: The pooled slope appears once two communities besides yours, past or present, have answers from all three generations.": "La curva conjunta aparece cuando dos comunidades que no son ni han sido suyas tienen respuestas de las tres generaciones.",
+  "site/src/words.Say.held_back: A pooled slope needs two communities besides yours, past or present, with answers from all three generations, and none far larger than the rest.": "Una curva conjunta necesita dos comunidades que no son ni han sido suyas, con respuestas de las tres generaciones, y ninguna mucho mayor que las demás.",
   "site/src/words.Say.in_the_pool: In the pooled slope": "En la curva conjunta",
   "site/src/words.Say.needs_all_three: A slope needs answers from all three generations.": "Una curva necesita respuestas de las tres generaciones.",
   "site/src/words.Say.no_answers: No answers yet": "Aún sin respuestas",

@@ -28,7 +28,7 @@ pub table Say                     | text: Literal? {
   drop_at_both(points: Int)       | `Down {points, plural, one {# point} other {# points}} at each step`
   none_complete                   | `No community has answers from all three generations yet.`
   not_finished                    | `The pooled slopes come when the survey is finished.`
-  held_back                       | `The pooled slope appears once two communities besides yours, past or present, have answers from all three generations.`
+  held_back                       | `A pooled slope needs two communities besides yours, past or present, with answers from all three generations, and none far larger than the rest.`
   needs_all_three                 | `A slope needs answers from all three generations.`
   in_the_pool                     | `In the pooled slope`
   still_to_ask(generations: Text) | `Still to ask: {generations}`
