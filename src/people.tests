@@ -1,11 +1,15 @@
 import test_tabs { css }
-import server/scenarios { TestClient, anonymous, checkpoint }
+import server/scenarios { TestClient, anonymous, checkpoint, wait }
 import ./account { mailed_code, signed_in }
 import ./communities { add_community }
+import ./figures
 import ./main { play }
 import ./people
 import ./reset
 import ./roles { Role }
+import ./sheet { per }
+import ./survey { start_survey }
+import ./tallies
 
 // Returns someone whom the coordinator has invited, and their account's id.
 pub fn invited(name: Str, role: Role = :teacher) -> (TestClient, Text) {
@@ -81,6 +85,27 @@ test "an invitation can name a community, which withdrawing it takes back"
     expect carmen.send(Server.communities.one(viacha)).teachers.is_empty()
     expect carmen.send(Server.communities.add_teacher(viacha, ana_id)) fails e
       and e.message == "That person's invitation was withdrawn."
+  })
+}
+
+test "someone who's invited again to another community can't read the first one's figures"
+    with scenarios, test_tabs {
+  play(() => {
+    survey = start_survey()
+    (carmen, entry) = (survey.carmen, survey.entry(per(10, 10, 10), per(9, 7, 4)))
+    (viacha, huilloc) =
+      (survey.add_reporting("Viacha", entry), survey.add_reporting("Huilloc", entry))
+    for id in [copy viacha, copy huilloc] {
+      carmen.send(Server.people.invite("beto", "beto@example.com", :teacher, id))
+    }
+
+    wait(1m)                     // for those two mails to go
+    (beto, _) = invited("beto")  // This names no community.
+    expect carmen.open_tab("/people").texts(css("tr", showing: "beto@example.com"))
+      == ["b beto beto@example.com Teacher Huilloc"]
+    expect beto.send(Server.figures.of_community(viacha)) fails e and e.kind is :not_found
+    expect beto.send(Server.tallies.list(viacha)) fails e and e.kind is :not_found
+    expect beto.send(Server.tallies.list(huilloc)).size == 1
   })
 }
 
