@@ -71,7 +71,25 @@ export mutation remove_teacher(_: Staff, edit db: State, edit tx: Tx, id: Text, 
   tx.withhold_stored_responses(teacher_id)
 }
 
-pub fn post(edit db: State, now: Moment, community_id: Str, teacher_id: Str) {
+// An invitation's community replaces all that they had. With none, they keep theirs.
+pub fn post_invited(edit db: State, now: Moment, community_id: Text?, teacher_id: Str) {
+  claim if succeeds {
+    every person: Text {
+      every id: Text {
+        db.teaches(person, id)
+          == if person == teacher_id and community_id is not none {
+            id == community_id
+          } else {
+            (old db).teaches(person, id)
+          }
+      }
+    }
+  }
+
+  post(edit db, now, community_id else return, teacher_id)
+}
+
+fn post(edit db: State, now: Moment, community_id: Str, teacher_id: Str) {
   _ = find(db, community_id)
   if not db.names.has(teacher_id) {
     fail calls.not_found("That person's invitation was withdrawn.")

@@ -73,7 +73,7 @@ Invitation is backend.Change {
     member = password_reset.invite(edit tx, @email, members.as_staff(staff), database)
     members.set_role(edit tx, member.id, @role.rank(), members.as_staff(staff), database)
     db.names.put(member.id, @name)
-    if @community_id is some(id) { communities.post(edit db, tx.now, id, member.id) }
+    communities.post_invited(edit db, tx.now, @community_id, member.id)
   }
 }
 
