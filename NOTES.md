@@ -47,6 +47,7 @@ The figures:
 - A count in a tally is at most 9,999, and a community takes at most 2,000 tallies.
 - A coordinator may report a tally for any community, as from a teacher's paper sheet.
 - A teacher may teach in several communities. Their tallies stay when they leave one.
+- Inviting someone again, before they've accepted, replaces their name and role. If it names a community, that replaces all that they had, and those count as ones that they've left. With none, they keep theirs.
 - If a setting is retired while a tally is being typed, its row stays on the form, marked as retired, and its answers are saved. They count again if it's brought back. A row that nobody has typed in leaves the form.
 - If a setting is added or moved while a correction is being typed, its first save is stopped, and the second goes through.
 - A tally's form that's open when the survey finishes stays open, and its save is refused. After a reload, what was typed is only listed, to copy or discard.

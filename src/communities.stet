@@ -86,7 +86,18 @@ pub fn post_invited(edit db: State, now: Moment, community_id: Text?, teacher_id
     }
   }
 
-  post(edit db, now, community_id else return, teacher_id)
+  chosen = community_id else return
+  replaced = db.postings.all().keys().filter(key => key.1 == teacher_id and key.0 != chosen)
+  for done, key in replaced {
+    invariant every other: (Text, Text) {
+      db.teaches(other.1, other.0)
+        == ((old db).teaches(other.1, other.0) and not replaced[..done].has(other))
+    }
+
+    unpost(edit db, now, key.0, key.1)
+  }
+
+  post(edit db, now, chosen, teacher_id)
 }
 
 fn post(edit db: State, now: Moment, community_id: Str, teacher_id: Str) {

@@ -8,7 +8,7 @@ import ./people
 import ./reset
 import ./roles { Role }
 import ./sheet { per }
-import ./survey { start_survey }
+import ./survey { meals_survey, start_survey }
 import ./tallies
 
 // Returns someone whom the coordinator has invited, and their account's id.
@@ -106,6 +106,33 @@ test "someone who's invited again to another community can't read the first one'
     expect beto.send(Server.figures.of_community(viacha)) fails e and e.kind is :not_found
     expect beto.send(Server.tallies.list(viacha)) fails e and e.kind is :not_found
     expect beto.send(Server.tallies.list(huilloc)).size == 1
+  })
+}
+
+test "inviting someone again replaces all of their communities, which count as ones they've left"
+    with scenarios {
+  play(() => {
+    survey = meals_survey([])
+    (carmen, entry) = (survey.carmen, survey.entry(per(10, 10, 10), per(9, 7, 4)))
+    (viacha, huilloc) =
+      (survey.add_reporting("Viacha", entry), survey.add_reporting("Huilloc", entry))
+    carmen.send(Server.people.invite("beto", "beto@example.com", :teacher, viacha))
+    carmen.send(Server.communities.add_teacher(survey.amaru, id_of(carmen, "beto")))
+    (chosen, name) = each((copy survey.amaru, "Amaru"), (add_community(carmen, "Sacaca"), "Sacaca"))
+    carmen.send(Server.people.invite("beto", "beto@example.com", :teacher, chosen))
+
+    // An invitation that's refused takes nothing away.
+    expect carmen.send(Server.people.invite("beto", "beto@example.com", :teacher, "gone")) fails _
+    expect carmen.send(Server.people.invite("ana", "ana@example.com", :teacher, huilloc)) fails _
+    wait(1m)
+    (beto, _) = invited("beto")
+    expect beto.send(Server.communities.list()).map(it => it.place.name) == [name]
+    expect survey.ana.send(Server.communities.list()).map(it => it.place.name) == ["Amaru"]
+
+    // Only Huilloc is another community to him.
+    survey.finish()
+    expect survey.ana.send(Server.figures.pooled())[0].pooled is not none
+    expect beto.send(Server.figures.pooled())[0].pooled is none
   })
 }
 
