@@ -1,6 +1,7 @@
 #!/usr/bin/env node
 // Gives the built server a survey that's far larger than one association's, and compares its pooled
-// counts with sums that are worked out here. It then floods one community with tallies.
+// counts with sums that are worked out here. It then floods one community with tallies, and
+// finishes the survey while more are arriving.
 import assert from "node:assert/strict"
 import { spawn } from "node:child_process"
 import { once } from "node:events"
@@ -116,6 +117,39 @@ async function flood(settingIds) {
   await call("tallies/add", { community_id, entry })
 }
 
+// Each tally is either in the figures as soon as the survey is finished, or refused.
+async function finishInARush(settingIds) {
+  const community_id = await call("communities/add", { place: { name: "Late" } })
+  console.time("the confirmation")
+  const named_ids = (await call("finishing/missing")).map(community => community.id)
+  console.timeEnd("the confirmation")
+  const coverage = await call("figures/coverage")
+  assert.deepEqual(named_ids, coverage.filter(it => it.slopes_entered < settingCount).map(it => it.id))
+
+  let accepted = 0
+  async function reportUntilRefused() {
+    for (;;) {
+      const reply = await post("tallies/add", { community_id, entry: randomEntry(settingIds) })
+      const text = await reply.text()
+      if (!reply.ok) return assert.match(text, /The survey is finished/)
+      accepted++
+    }
+  }
+
+  async function finish() {
+    await call("tallies/add", { community_id, entry: randomEntry(settingIds) })
+    accepted++
+    console.time("finishing")
+    await call("finishing/finish", { named_ids })
+    console.timeEnd("finishing")
+    return call("figures/pooled")
+  }
+
+  const [atFirst] = await Promise.all([finish(), ...Array.from({ length: 8 }, reportUntilRefused)])
+  assert.deepEqual(await call("figures/pooled"), atFirst)
+  assert.equal((await call("tallies/list", { community_id })).length, accepted)
+}
+
 const server = spawn(process.env.PROGRAM, {
   env: { ...process.env, ADMIN_EMAIL: login.email, ADMIN_PASSWORD: login.password },
   stdio: "ignore",
@@ -124,7 +158,9 @@ const server = spawn(process.env.PROGRAM, {
 const stopped = once(server, "exit")
 try {
   await waitForServer()
-  await flood(await runSurvey())
+  const settingIds = await runSurvey()
+  await flood(settingIds)
+  await finishInARush(settingIds)
 } finally {
   server.kill()
   await stopped
