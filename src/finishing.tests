@@ -161,7 +161,7 @@ test "a coordinator is told who's missing, and finishes the survey only by confi
     expect not anas.is_visible("Finish the survey")
     office.click("Finish the survey")
     expect office.is_visible(
-      "{warning} Missing from one or more slopes: Paru Paru, Viacha, and Viacha (Pisac)."
+      "Missing from one or more slopes: Paru Paru, Viacha, and Viacha (Pisac). {warning}"
     )
     office.click("Cancel")
     expect finished_on(survey) is none
@@ -200,5 +200,19 @@ test "a tab that's still open from before finishes the survey again, and shows t
     confirm_finishing(other)
     wait(1m)
     expect other.is_visible(notice) and finished_on(survey) == march_1
+  })
+}
+
+test "finishing, and what a teacher is told before and after it, are in Spanish too"
+    with test_tabs {
+  play(() => {
+    survey = full_survey()
+    (office, anas) = (survey.carmen.open_tab("/?lang=es"), survey.ana.open_tab("/?lang=es"))
+    expect anas.screen().contains("Las curvas conjuntas se mostrarán cuando finalice la encuesta.")
+    office.click("Finalizar la encuesta")
+    expect office.has_text(css("dialog"), "curvas: Paru Paru y Viacha. Esto no se puede deshacer.")
+    office.click(css("dialog button", text: "Finalizar la encuesta"))
+    expect becomes_true(15s, () => anas.screen().contains("La encuesta finalizó el 1 mar 2027."))
+    expect anas.screen().contains("Una curva conjunta necesita dos comunidades")
   })
 }

@@ -33,8 +33,9 @@ pub view FinishButton() {
   <button on.click={finish()}><Icon name={icons.flag}/>{say(:finish)}</button>
 }
 
+// A long dialog opens at its buttons, so what matters most goes last.
 fn warning(missing: [MissingCommunity]) -> Text {
   if missing.is_empty() { return say(:effects) }
   names = locale.list(missing.map(community => words.place(community.place)))
-  "{say(:effects)} {say(:missing(names))}"
+  "{say(:missing(names))} {say(:effects)}"
 }

@@ -100,7 +100,7 @@ pub view Shell(children: view()) in Layout {
     </header>
     <main class="flow">
       if @finished_on is some(day) {
-        <p class="alert" role="status">{say(:finished(locale.date(day)))}</p>
+        <p class="alert finished" role="status">{say(:finished(locale.date(day)))}</p>
       }
       children()
       <drafts.UnsavedDrafts/>
