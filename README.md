@@ -37,7 +37,7 @@ Figures:
 Who sees what:
 - A community's tallies and counts are sent to its teachers and the coordinators. Anyone else who asks for them is refused, in words that don't depend on its tallies. Only two other functions can open a tally: the one that pools them, and the rules that check each change.
 - Adding a teacher to a community, or taking one off, does so for that teacher and that community alone. Taking one off is never refused to a coordinator.
-- An invitation's community replaces all that the person had, and with none they keep theirs. Nobody else's change. Passing on the right person and community from the invitation is only tested.
+- An invitation's community replaces all that the person had, and with none they keep theirs. Nobody else is affected. Passing on the right person and community from the invitation is only tested.
 - Until the survey is finished, a teacher is sent nothing pooled, and pooling opens no tally for them.
 - After that, a teacher gets a pooled slope exactly when it has two or more other communities, and none of those gave more than four fifths of the answers that they gave together in any generation. A community is another one if they've never taught there and it has no tally of theirs. They're never sent the slope's counts. A coordinator gets every slope, with its counts.
 
@@ -53,7 +53,7 @@ For every route, including any that's added later:
 Whichever route makes a tally, it's checked that the families were willing, and that it has no more speakers than people asked. Today's routes are proved to refuse such a tally first. A count is checked against 9,999 as it arrives.
 
 ## What's only tested
-- That no other reply gives away a community's figures. The tests change a secret, and compare every reply to a teacher. Before the survey is finished, the secret is whether another community has reported at all, while she adds, corrects and removes tallies of her own. Afterward it's the sums behind the same shares, which community gave which figures, one that's left out of a slope, why a slope is held back, and a tally's families, day and reporter. They don't compare how long a reply takes.
+- That no other reply gives away a community's figures. The tests change a secret, and compare every reply to a teacher. Before the survey is finished, the secret is whether another community has reported at all, while they add, correct and remove tallies of their own. Afterward it's the sums behind the same shares, which community gave which figures, one that's left out of a slope, why a slope is held back, and a tally's families, day and reporter. They don't compare how long a reply takes.
 - The order of lists, and that no list repeats a row. The list of a community's tallies, how far each community has come, and that names differ.
 - Everything on the page, including the drawings, the spreadsheet, and what becomes of a half-typed tally or correction at a reload, at a sign-out, when its setting is retired or when the survey is finished.
 - That a tally is saved only once, through lost replies, crashes and two people acting at once, and that one sent as the survey is finished is either counted from the start or refused.
