@@ -118,7 +118,9 @@ fn Running.take_action(self, edit model: Model, action: Action) {
   match action {
     :report(person, village, answers) => {
       adding = Server.tallies.add(@village_ids[Int(village)], entry_for(@survey, answers))
-      if not model.is_finished and model.may_see(person, village) and answers.has_any() {
+      if model.is_finished {
+        expect @clients[Int(person)].send(adding) fails e and e.kind is :forbidden
+      } else if model.may_see(person, village) and answers.has_any() {
         id = @clients[Int(person)].send(adding)
         model.rows.push(Row { id, village, reporter: person, answers })
       } else {
