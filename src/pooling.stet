@@ -8,8 +8,8 @@ import ./roles { Role }
 // figures already.
 pub data Contribution { counts: Counts, is_own: Bool }
 
-// Only a coordinator gets `counts`. From those, a teacher could read off each new tally, by
-// subtracting the sums from before it.
+// Only a coordinator gets `counts`. From those, a teacher could subtract their own, and be left
+// with the other communities' exact sums.
 pub data Pooled { slope: Slope, communities: Int, has_few_answers: Bool, counts: Counts? }
 
 // With just one other community, a teacher could subtract their own, and be left with its figures.
