@@ -6,39 +6,49 @@ None.
 ## Rules that must always hold
 Who may see and do what:
 - A visitor sees only the sign-in form. Nobody joins without a coordinator's invitation.
-- A community's tallies and figures are shown only to its teachers and the coordinators. A teacher who is taken off a community loses sight of them at once.
-- Until the survey is finished, nothing that's sent to a teacher depends on the tallies of a community where they don't teach, whatever they do with their own. So they get nothing pooled.
-- A teacher sees a pooled slope only if at least two communities besides their own are in it, and is never sent its counts. For this, a community that they've left is still their own, and so is one with a tally that they reported.
-- A teacher never gets a slope in which, their own communities aside, one community gave more than four fifths of a generation's answers. They get the same reply and words as when there are too few communities.
+- A community's tallies and figures, from every round, are shown only to those who teach there now and the coordinators. A teacher who is taken off a community loses sight of them at once.
+- A teacher's own communities are those where they teach, those that they've left, and those with a tally that they reported. One that's their own in one round is their own in all.
+- Nothing that's sent to a teacher depends on an unfinished round's tallies from a community that isn't their own, whatever they do with their own.
+- The only pooled figures that a teacher gets are a finished round's whole slopes. So their comparison of two rounds has just the communities where they now teach, each by itself.
+- A teacher sees a pooled slope only if at least two communities besides their own are in it, and is never sent its counts.
+- A teacher never gets a slope in which, their own communities aside, one community gave more than four fifths of a generation's answers. Nor do they if one of their own, where they don't teach now, gave more than four times as many of a generation's answers as those that aren't their own gave together. They get the same reply and words as when there are too few communities.
 - Only a coordinator changes the settings, the communities, or who teaches where.
 - Only a community's teachers and the coordinators add tallies to it, and always in their own name.
 - Only the teacher who reported a tally, or a coordinator, corrects or removes it. It never moves to another community.
-- Only a coordinator finishes the survey, and only once it has a tally. A finished survey stays finished, and none of its tallies ever changes.
+
+Rounds:
+- Only a coordinator finishes a round, and only once it has a tally. A finished round stays finished, and none of its tallies ever changes.
+- Only a coordinator starts a round, and only once the one before is finished. Rounds are numbered from 1, and start with no tallies.
+- A tally counts only in the round that it was typed for. A form, a draft or a confirmation that's left from one round never acts on another.
 
 The figures:
 - A tally is saved only if its families were willing to take part.
 - Nobody reports more people using Quechua than they asked.
 - Pooled shares come from summed counts, and never from averaged percentages.
 - A community enters a setting's slope only when it has answers from all three generations in that setting. Until then, none of its answers in that setting count.
+- A change between two rounds always comes from the same communities in both: those that entered that setting's slope in each.
 - A blank means that the question wasn't asked, and 0 means that nobody uses Quechua. A blank never lowers a share.
-- No answers are lost by tidying up: a setting is retired and never deleted, and a community that has tallies can't be deleted.
+- No answers are lost by tidying up: a setting is retired and never deleted, and a community that has tallies in any round can't be deleted.
 
 ## Other rules
-- There's one survey, to which every tally counts, whatever its date. A family that's asked twice is counted twice, since no names are kept.
-- A community's figures are the sum of its tallies, so different teachers may ask different generations.
+- All rounds share the settings, communities and people, so retiring a setting hides it in every round. A family that's asked twice in a round is counted twice, since no names are kept.
+- Screens with figures or tallies open on the latest round. A round that someone chooses is in the address, and the app's links keep it. A single tally's screen shows that tally's round, and the form for a new one is always for the round that was the latest when it opened.
+- A community's figures are the sum of its tallies in a round, so different teachers may ask different generations.
 - Quechua "holds strongest" in the setting where the largest share of children use it. The "largest drop" is the largest fall, in percentage points, from one generation to the next.
 - Shares are rounded to the nearest whole percent, except that 0% means nobody and 100% means everybody. Drops and rankings use the rounded shares, and a tie names every setting in it.
 - A slope is marked as resting on few answers while any generation in it has fewer than 20.
-- A tally can't be dated after today in Peru (UTC−5), which is the day that its form fills in once typing begins. It needs at least one answer.
+- A change is the later round's rounded share minus the earlier's, in points, and is marked for few answers if either slope is. The largest gain and loss are among children, in the pooled changes. A tie names every setting in it, and 0 is neither.
+- The comparison opens on the latest two rounds, whichever round was chosen elsewhere. It lists communities by their change among children, lowest first, and then by name. It names those that entered a setting's slope in only one of the two rounds, and not those that entered in neither.
+- A tally can't be dated before the day on which the previous round finished, or after today in Peru (UTC−5), which is the day that its form fills in once typing begins. It needs at least one answer.
 - The confirmation for finishing names each community that's missing from any slope in use, even one with no tallies. If another goes missing while it's open, finishing is refused, and the coordinator tries again.
-- A survey's day of finishing is the day in Peru, and finishing again changes nothing. Settings, communities and people can still be changed afterward. Data from an earlier release opens as an unfinished survey.
+- A round's day of finishing is the day in Peru. Finishing it again changes nothing, and nor does starting it again. Settings, communities and people can still be changed afterward. Data from before there were rounds opens as round 1, finished or not as it was.
 - Two settings can't share a name, and two communities can only if their districts differ.
-- A count in a tally is at most 9,999, and a community takes at most 2,000 tallies.
+- A count in a tally is at most 9,999, and a community takes at most 2,000 tallies in each round.
 - A coordinator may report a tally for any community, as from a teacher's paper sheet.
 - A teacher may take any name, even a colleague's. A tally shows its reporter's name, and doesn't say if a coordinator has corrected it.
 - A teacher may teach in several communities. Their tallies stay when they leave one.
 - Inviting someone again, before they've accepted, replaces their name and role. If it names a community, that replaces all that they had, and those count as ones that they've left. With none, they keep theirs.
 - If a setting is retired while a tally is being typed, its row stays on the form, marked as retired, and its answers are saved. They count again if it's brought back. A row that nobody has typed in leaves the form.
 - If a setting is added or moved while a correction is being typed, its first save is stopped, and the second goes through.
-- A tally's form that's open when the survey finishes stays open, and its save is refused. After a reload, what was typed is only listed, to copy or discard.
+- A tally's form that's open when its round finishes stays open, and its save is refused, even once the next round has started. After a reload, what was typed is only listed, to copy or discard.
 - An unsent tally or correction stays on the device through a reload, and is erased at a sign-out.
