@@ -145,6 +145,35 @@ test "a teacher's own slopes are drawn beside the pooled ones, and no other comm
   })
 }
 
+// At meals Amaru is 10 points above the pool, level with it, and 10 below. At the market it's above
+// shares that are close to 0%.
+test "a pooled share's label covers neither the compared community's dot nor a generation's name" {
+  play(() => {
+    survey = start_survey()
+    amarus = survey.entry(per(10, 10, 10), per(10, 5, 2), per(4, 2, 1))
+    _ = report(survey.ana, survey.amaru, amarus)
+    _ = survey.add_reporting("Viacha", survey.entry(per(10, 10, 10), per(8, 5, 4), per(0, 0, 0)))
+    tab = survey.carmen.open_tab("/?compare={survey.amaru}")
+    expect tab.texts(css(".main text")) == ["90%", "50%", "30%", "20%", "10%", "5%"]
+    expect_clear_labels(tab)
+
+    tab.visit("/slopes/{each(survey.meals, survey.market)}")
+    tab.click(role(:button, "Amaru"))
+    expect_clear_labels(tab)
+  })
+}
+
+fn expect_clear_labels(tab: BrowserTab) {
+  for width in [360, 1280] {
+    tab.resize(width, 800)
+    others = tab.bounding_boxes(css("g.compared circle, .by-generation span"))
+    expect tab.count(css("g.compared circle")) >= 3
+    for label in tab.bounding_boxes(css(".main text")) {
+      expect others.all(other => not label.overlaps(other))
+    }
+  }
+}
+
 test "a new coordinator is led through the first steps" {
   play(() => {
     carmen = signed_in("carmen")

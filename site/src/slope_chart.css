@@ -1,4 +1,5 @@
 .plot { position: relative; padding: 1.9rem 0 0.6rem }
+.plot.has-compared { padding-bottom: 1.7rem } /* for a label under 0% */
 .plot > svg { display: block; width: 100%; height: var(--chart-height, 8.5rem); overflow: visible }
 .plot > p {
   position: absolute; inset: 2.1rem 0 0.8rem; display: grid; place-content: center; margin: 0; padding-inline: 1rem;

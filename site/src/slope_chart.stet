@@ -21,7 +21,7 @@ pub view SlopeChart(
   children: view(),
 ) {
   <div class="chart">
-    <div class="plot">
+    <div class="plot" class.has-compared={compared is not none}>
       <svg
         role="img"
         aria-label={if slope is some(shown) { describe(shown) } else { Text(notice) }}
@@ -36,7 +36,7 @@ pub view SlopeChart(
           <g class="compared"><Lines slope={other}/><Dots slope={other}/></g>
         }
         if slope is some(shown) {
-          <g class="main"><Lines slope={shown}/><Dots slope={shown}/><Shares slope={shown}/></g>
+          <g class="main"><Lines slope={shown}/><Dots slope={shown}/><Shares slope={shown} compared={compared}/></g>
         }
       </svg>
       if slope is none and compared is none and not notice.is_empty() {
@@ -99,10 +99,12 @@ view Dots(slope: Slope) {
   }
 }
 
-view Shares(slope: Slope) {
+// A label goes on the side of its dot that's away from the compared one.
+view Shares(slope: Slope, compared: Slope?) {
   for generation in Generation.all key generation {
     share = slope.among(generation)
-    <text x="{x(generation)}%" y="{y(share)}%" dx="4" dy="-12">{words.percent(share)}</text>
+    (dx, dy) = if (compared?.among(generation) else 0) > share { (-4, 23) } else { (4, -12) }
+    <text x="{x(generation)}%" y="{y(share)}%" dx={dx} dy={dy}>{words.percent(share)}</text>
   }
 }
 
