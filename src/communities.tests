@@ -120,7 +120,7 @@ test "a community's page adds up its tallies, and lists the latest first"
     tab = full_survey().ana.open_tab("/")
     tab.click("My community")
     expect tab.texts(css("tbody tr", showing: "ana"))
-      == ["Elders ana Feb 25, 2027 10 4 0", "Grade 3 ana Feb 20, 2027 0 6 10"]
+      == ["Elders ana Feb 25, 2027 10 4 not asked", "Grade 3 ana Feb 20, 2027 not asked 6 10"]
     expect tab.texts(css(".counts")) == ["10 of 10 8 of 10 6 of 10", "8 of 10 5 of 10 1 of 10"]
     expect tab.texts(in_card(2, ".main text")) == ["80%", "50%", "10%"]
     expect tab.texts(css(".headline")) == ["Meals 60%", "Market 40 points"]

@@ -2,6 +2,7 @@
 import locale
 import messages
 import extra/data_table
+import ../../share/generations { Generation }
 import ../../src/tallies { ListedTally }
 import ./words
 
@@ -40,6 +41,8 @@ pub view TallyList(tallies: List<ListedTally>) {
           <small class="muted below">{tally.reporter}</small>
         } else if field == "day" {
           "{locale.date(tally.day)}"
+        } else if Generation.all.any(it => field == "asked.{it.name}" and tally.asked.among(it) == 0) {
+          <span class="muted">{words.say(:not_asked)}</span>
         } else {
           "{@table.cell_text(tally, field)}"
         }
