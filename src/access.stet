@@ -9,7 +9,7 @@ import ./recount
 import ./recount_lemmas
 import ./roles { Role }
 import ./sheet { Sheet }
-import ./state { Community, State, Tally }
+import ./state { Community, Round, State, Tally }
 
 fn is_coordinator(user: User) -> Bool { roles.with_rank(user.role) is :coordinator }
 
@@ -48,7 +48,7 @@ pub fn communities(db: State, user: User) -> List<(Text, Community)> {
 // ## Tallies
 
 // A tally that's been opened for someone who may see it.
-pub data OpenTally { id: Text, reporter_id: Text, revision: Int, sheet: Sheet }
+pub data OpenTally { id: Text, round: Round, reporter_id: Text, revision: Int, sheet: Sheet }
 
 // This is the only way to one community's tallies.
 pub fn reader_for(db: State, user: User, community_id: Str) -> Reader {
@@ -59,52 +59,55 @@ pub fn reader_for(db: State, user: User, community_id: Str) -> Reader {
   private_rows.read_as(community_id)
 }
 
-pub fn tallies(db: State, user: User, community_id: Str) -> List<OpenTally> {
+pub fn tallies(db: State, round: Round, user: User, community_id: Str) -> List<OpenTally> {
   claim succeeds == is_open_to(db, user, community_id)
   claim if succeeds {
-    recount.are_its_sheets(db, community_id, result.map(found => found.sheet))
+    recount.are_its_sheets(db, round, community_id, result.map(found => found.sheet))
   }
 
-  claim if succeeds { have_their_ids(db, community_id, result) }
+  claim if succeeds { have_their_ids(db, round, community_id, result) }
 
-  open_tallies(db, reader_for(db, user, community_id))
+  open_tallies(db, round, reader_for(db, user, community_id))
 }
 
-fn open_tallies(db: State, reader: Reader) -> List<OpenTally> {
-  claim recount.are_its_sheets(db, reader.owner, result.map(found => found.sheet))
-  claim have_their_ids(db, reader.owner, result)
-  claim result.map(found => found.reporter_id)
-    == recount.tallies_of(db, reader.owner).map(row => row.1.reporter_id)
+fn open_tallies(db: State, round: Round, reader: Reader) -> List<OpenTally> {
+  claim recount.are_its_sheets(db, round, reader.owner, result.map(found => found.sheet))
+  claim have_their_ids(db, round, reader.owner, result)
 
-  rows = db.tallies.all().under(reader.owner).to_list()
+  rows = db.tallies.all_with_key(it => it.round, (reader.owner, round)).to_list()
 
   // The walk and the recount have the same rows, and both are in the order of their keys.
   prove every row in rows {
     row.0.0 == reader.owner and identical(db.tallies.row(row.0), some(row.1))
   }
 
-  prove every row in recount.tallies_of(db, reader.owner) {
+  prove every row in recount.tallies_of(db, round, reader.owner) {
     any other in rows { other.0 == row.0 }
   }
 
   prove rows.all_distinct(row => row.0)
   prove every i in 1..rows.size { rows[i - 1].0 < rows[i].0 }
-  proof same_members_sorted(rows, recount.tallies_of(db, reader.owner), (a, b) => a.0 < b.0)
-  rows.map(((key, saved)) => OpenTally {
-    id: key.1,
+  proof same_members_sorted(rows, recount.tallies_of(db, round, reader.owner), (a, b) => a.0 < b.0)
+  rows.map(((key, saved)) => open(key.1, saved, reader))
+}
+
+fn open(id: Str, saved: Tally, reader: Reader) -> OpenTally {
+  OpenTally {
+    id,
+    round: saved.round,
     reporter_id: saved.reporter_id,
     revision: saved.revision,
     sheet: saved.sheet.read(reader) else panic("a tally is filed under its own community"),
-  })
+  }
 }
 
-// Each has the sheet that's saved under its id, and no id is missing.
-spec fn have_their_ids(db: State, community_id: Str, opened: [OpenTally]) -> Bool {
+// Each has the sheet that's saved under its id, and no id in the round is missing.
+spec fn have_their_ids(db: State, round: Round, community_id: Str, opened: [OpenTally]) -> Bool {
   (every found in opened {
     identical(db.tallies.row((community_id, found.id))?.contents(), some(found.sheet))
   })
     and every id: Text {
-      if db.tallies.row((community_id, id)) is not none {
+      if db.tallies.row((community_id, id))?.round == round {
         any found in opened { found.id == id }
       }
     }
@@ -118,9 +121,12 @@ pub fn tally(db: State, user: User, community_id: Str, id: Str) -> OpenTally {
   spec row = db.tallies.row((community_id, id))
   claim succeeds == (is_open_to(db, user, community_id) and row is not none)
   claim if succeeds { identical(row?.contents(), some(result.sheet)) }
+  claim if succeeds { row?.round == result.round }
 
-  tallies(db, user, community_id).first_where(found => found.id == id)
-    else fail calls.not_found("That tally has been removed.")
+  reader = reader_for(db, user, community_id)
+  saved =
+    db.tallies.get((community_id, id)) else fail calls.not_found("That tally has been removed.")
+  open(id, saved, reader)
 }
 
 pub spec fn is_theirs_to_change(db: State, user: User, community_id: Str, id: Str) -> Bool {
@@ -147,39 +153,44 @@ pub fn tally_to_change(db: State, user: User, community_id: Str, id: Str) -> Tal
 
 // Someone who has left a community may remember its figures. A reporter needn't have a departure,
 // since they may have been a coordinator, or have left before those were recorded.
-fn may_know(db: State, user: User, community_id: Str, opened: [OpenTally]) -> Bool {
+fn may_know(db: State, user: User, community_id: Str) -> Bool {
+  claim result != recount.is_stranger(db, user.id, community_id)
+
   db.teaches(user.id, community_id)
     or db.departures.has((community_id, user.id))
-    or opened.any(found => found.reporter_id == user.id)
+    or db.tallies.count_by(it => it.reporter, (community_id, user.id)) > 0
 }
 
-// Each of these settings' pooled slopes, as this user may see it. This reads every community's
-// tallies, so nothing but `pooled_for`'s answers may leave it.
-pub fn pooled(db: State, user: User, setting_ids: [Text]) -> List<Pooled?> {
+// Each of these settings' pooled slopes in a round, as this user may see it. This reads every
+// community's tallies, so nothing but `pooled_for`'s answers may leave it.
+pub fn pooled(db: State, round: Round, user: User, setting_ids: [Text]) -> List<Pooled?> {
   claim result.size == setting_ids.size
-  claim every i in 0..result.size { recount.is_its_pool(db, user, setting_ids[i], result[i]) }
+  claim every i in 0..result.size {
+    recount.is_its_pool(db, round, user, setting_ids[i], result[i])
+  }
+
   claim if user.role < Role.coordinator.rank() {
     every shown in result { shown?.counts is none }
   }
 
-  // So until then, `reader_for` is a teacher's only way to a tally.
-  claim if user.role < Role.coordinator.rank() and db.finished_on is none {
+  // So in an unfinished round, `reader_for` is a teacher's only way to a tally.
+  claim if user.role < Role.coordinator.rank() and db.finished_on(round) is none {
     private_rows.read_as never called
   }
 
   // A teacher who could move a slope with her own tallies could work out the sums behind it.
-  if not is_coordinator(user) and db.finished_on is none {
+  if not is_coordinator(user) and db.finished_on(round) is none {
     return List.filled(setting_ids.size, none)
   }
 
   everywhere = db.communities.all().keys().map(id => {
-    opened = open_tallies(db, private_rows.read_as(id))
-    (opened.map(found => found.sheet), may_know(db, user, id, opened))
+    opened = open_tallies(db, round, private_rows.read_as(id))
+    (opened.map(found => found.sheet), may_know(db, user, id))
   })
 
   spec ids = recount.community_ids(db)
   prove every i in 0..ids.size {
-    recount.are_its_sheets(db, ids[i], everywhere[i].0)
+    recount.are_its_sheets(db, round, ids[i], everywhere[i].0)
       and everywhere[i].1 != recount.is_stranger(db, user.id, ids[i])
   }
 
@@ -190,13 +201,20 @@ pub fn pooled(db: State, user: User, setting_ids: [Text]) -> List<Pooled?> {
     })
 
     prove every i in 0..ids.size {
-      recount.are_its_counts(db, ids[i], setting_id, contributions[i].counts)
+      recount.are_its_counts(db, round, ids[i], setting_id, contributions[i].counts)
     } by {
-      recount_lemmas.sheets_add_up(db, ids[i], everywhere[i].0, setting_id, contributions[i].counts)
+      recount_lemmas.sheets_add_up(
+        db,
+        round,
+        ids[i],
+        everywhere[i].0,
+        setting_id,
+        contributions[i].counts,
+      )
     }
 
     shown = pooling.pooled_for(roles.with_rank(user.role), contributions)
-    proof recount_lemmas.contributions_pool(db, user, setting_id, contributions, shown)
+    proof recount_lemmas.contributions_pool(db, round, user, setting_id, contributions, shown)
     shown
   })
 }

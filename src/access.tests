@@ -20,7 +20,7 @@ test "each route keeps communities apart" with scenarios {
   set_time_limit(5m)
   access_test.run(play_with_a_setting, set_up_community, [
     :shared("/_calls/reset/*"), :shared("/_calls/setting_list/current"),
-    :shared("/_calls/finishing/day"),
+    :shared("/_calls/rounds/one"),
   ])
 }
 
@@ -37,7 +37,7 @@ fn play_with_a_setting(scene: fn()) {
 
 const only_for_coordinators: List<Text> = [
   "/_calls/people/*",
-  "/_calls/finishing/* except /_calls/finishing/day",
+  "/_calls/finishing/*",
   "/_calls/setting_list/* except /_calls/setting_list/current",
   "/_calls/communities/* except /_calls/communities/list /_calls/communities/one",
 ]
@@ -95,7 +95,7 @@ test "only a coordinator can tell what a teacher's email address is" with scenar
 
     // The test can't make up this call's arguments by itself.
     for outsider in [copy bo, anonymous()] {
-      expect outsider.send(Server.finishing.finish([])) fails _
+      expect outsider.send(Server.finishing.finish(1, [])) fails _
     }
   })
 }

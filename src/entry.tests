@@ -246,7 +246,9 @@ test "either form that's open when the survey finishes is refused, and keeps wha
     tab.type("Market: Children", "1")
     typed = boxes(tab)
     tab.click("Save the tally")
-    expect tab.is_visible("The survey is finished, so no tally can be added, corrected or removed.")
+    expect tab.is_visible(
+      "Round 1 is finished, so no tally can be added, corrected or removed in it."
+    )
     expect boxes(tab) == typed and survey.carmen.send(Server.figures.of_every_setting()) == figures
 
     // There's then no form to put it back in.

@@ -1,5 +1,6 @@
 // The figures that the slopes are drawn from. They're worked out from the tallies at each call, so
-// there's no saved total to go stale.
+// there's no saved total to go stale. Each query is for the round that was chosen, or else the
+// latest.
 import calls
 import server/backend { User }
 import ../share/counts { Counts }
@@ -10,7 +11,7 @@ import ./recount
 import ./recount_lemmas
 import ./setting_list { ListedSetting, SettingLabel }
 import ./sheet { Sheet }
-import ./state { State }
+import ./state { Round, State }
 
 pub data PooledSetting { key id: Text, label: SettingLabel, pooled: Pooled? }
 pub data SettingCounts { key id: Text, label: SettingLabel, counts: Counts }
@@ -18,22 +19,28 @@ pub data CommunityCounts { key id: Text, place: Place, counts: Counts }
 pub data SettingFigures { setting: PooledSetting, communities: List<CommunityCounts> }
 
 // Every setting that's in use, in the coordinator's order.
-export query pooled(user: User, db: State) -> List<PooledSetting> {
-  claim succeeds and every setting in result { setting.is_right(db, user) }
+export query pooled(user: User, db: State, chosen: Round? = none) -> List<PooledSetting> {
+  spec round = chosen else db.latest_round()
+  claim succeeds and every setting in result { setting.is_right(db, round, user) }
   claim succeeds and leave_no_setting_out(db, result.map(setting => setting.id))
 
-  with_pools(db, user, setting_list.in_use(db))
+  with_pools(db, db.or_latest(chosen), user, setting_list.in_use(db))
 }
 
-fn with_pools(db: State, user: User, settings: [ListedSetting]) -> List<PooledSetting> {
+fn with_pools(
+  db: State,
+  round: Round,
+  user: User,
+  settings: [ListedSetting],
+) -> List<PooledSetting> {
   claim result.size == settings.size
   claim every i in 0..result.size {
     result[i].id == settings[i].id
       and result[i].label == settings[i].label
-      and recount.is_its_pool(db, user, result[i].id, result[i].pooled)
+      and recount.is_its_pool(db, round, user, result[i].id, result[i].pooled)
   }
 
-  pools = access.pooled(db, user, settings.map(setting => setting.id))
+  pools = access.pooled(db, round, user, settings.map(setting => setting.id))
   List.filled_by(settings.size, i => PooledSetting {
     id: settings[i].id,
     label: settings[i].label,
@@ -42,12 +49,18 @@ fn with_pools(db: State, user: User, settings: [ListedSetting]) -> List<PooledSe
 }
 
 // One community's own figures, in the same settings. There are none until one is chosen.
-export query of_community(user: User, db: State, id: Text?) -> List<SettingCounts> {
-  claim if id is some(chosen) { succeeds == access.is_open_to(db, user, chosen) }
-  claim if succeeds and id is some(chosen) {
+export query of_community(
+  user: User,
+  db: State,
+  id: Text?,
+  chosen: Round? = none,
+) -> List<SettingCounts> {
+  spec round = chosen else db.latest_round()
+  claim if id is some(community_id) { succeeds == access.is_open_to(db, user, community_id) }
+  claim if succeeds and id is some(community_id) {
     every setting in result {
       setting_list.is_in_use(db, setting.id, setting.label)
-        and recount.are_its_counts(db, chosen, setting.id, setting.counts)
+        and recount.are_its_counts(db, round, community_id, setting.id, setting.counts)
     }
   }
 
@@ -55,7 +68,7 @@ export query of_community(user: User, db: State, id: Text?) -> List<SettingCount
     leave_no_setting_out(db, result.map(setting => setting.id))
   }
 
-  sheets = sheets_of(db, user, id else return [])
+  sheets = sheets_of(db, db.or_latest(chosen), user, id else return [])
   setting_list.in_use(db).map(setting => SettingCounts {
     id: setting.id,
     label: setting.label,
@@ -63,57 +76,73 @@ export query of_community(user: User, db: State, id: Text?) -> List<SettingCount
   })
 }
 
-export query of_setting(user: User, db: State, id: Text) -> SettingFigures {
+export query of_setting(user: User, db: State, id: Text, chosen: Round? = none) -> SettingFigures {
+  spec round = chosen else db.latest_round()
   claim succeeds == (db.settings.row(id)?.is_retired == false)
   claim if succeeds {
     result.setting.id == id
-      and result.setting.is_right(db, user)
-      and result.has_their_communities(db, user)
+      and result.setting.is_right(db, round, user)
+      and result.has_their_communities(db, round, user)
   }
 
-  found = in_detail(db, user, setting_list.in_use(db).filter(setting => setting.id == id))
+  found = in_detail(
+    db,
+    db.or_latest(chosen),
+    user,
+    setting_list.in_use(db).filter(setting => setting.id == id),
+  )
   found.first() else fail calls.not_found("That setting isn't in use.")
 }
 
-export query of_every_setting(user: User, db: State) -> List<SettingFigures> {
+export query of_every_setting(
+  user: User,
+  db: State,
+  chosen: Round? = none,
+) -> List<SettingFigures> {
+  spec round = chosen else db.latest_round()
   claim succeeds and every figures in result {
-    figures.setting.is_right(db, user) and figures.has_their_communities(db, user)
+    figures.setting.is_right(db, round, user) and figures.has_their_communities(db, round, user)
   }
 
   claim succeeds and leave_no_setting_out(db, result.map(figures => figures.setting.id))
 
-  in_detail(db, user, setting_list.in_use(db))
+  in_detail(db, db.or_latest(chosen), user, setting_list.in_use(db))
 }
 
 // Each setting's pooled slope, with the figures of each community that the user may see.
-fn in_detail(db: State, user: User, settings: [ListedSetting]) -> List<SettingFigures> {
+fn in_detail(
+  db: State,
+  round: Round,
+  user: User,
+  settings: [ListedSetting],
+) -> List<SettingFigures> {
   claim succeeds and result.size == settings.size
   claim succeeds and every i in 0..result.size {
     result[i].setting.id == settings[i].id
       and result[i].setting.label == settings[i].label
-      and recount.is_its_pool(db, user, result[i].setting.id, result[i].setting.pooled)
-      and result[i].has_their_communities(db, user)
+      and recount.is_its_pool(db, round, user, result[i].setting.id, result[i].setting.pooled)
+      and result[i].has_their_communities(db, round, user)
   }
 
-  visible = open_communities(db, user)
-  with_pools(db, user, settings).map(setting => {
+  visible = open_communities(db, round, user)
+  with_pools(db, round, user, settings).map(setting => {
     listed = visible.map(((id, place, sheets)) => {
       sums = sheet.add_up(sheets, setting.id)
-      proof recount_lemmas.sheets_add_up(db, id, sheets, setting.id, sums)
+      proof recount_lemmas.sheets_add_up(db, round, id, sheets, setting.id, sums)
       CommunityCounts { id, place, counts: sums }
     })
 
     figures = SettingFigures { setting, communities: listed }
-    prove figures.has_their_communities(db, user)
+    prove figures.has_their_communities(db, round, user)
     figures
   })
 }
 
-fn open_communities(db: State, user: User) -> List<(Text, Place, List<Sheet>)> {
+fn open_communities(db: State, round: Round, user: User) -> List<(Text, Place, List<Sheet>)> {
   claim succeeds and every (id, place, sheets) in result {
     access.is_open_to(db, user, id)
       and db.communities.row(id)?.name == place.name
-      and recount.are_its_sheets(db, id, sheets)
+      and recount.are_its_sheets(db, round, id, sheets)
   }
 
   claim succeeds and every id: Text {
@@ -122,8 +151,9 @@ fn open_communities(db: State, user: User) -> List<(Text, Place, List<Sheet>)> {
     }
   }
 
-  access.communities(db, user)
-    .map(((id, saved)) => { (id, communities.place_of(saved), sheets_of(db, user, id)) })
+  access.communities(db, user).map(((id, saved)) => {
+    (id, communities.place_of(saved), sheets_of(db, round, user, id))
+  })
 }
 
 // How far one community has come.
@@ -135,14 +165,16 @@ pub data Coverage {
   settings: Int,
 }
 
-export query coverage(user: User, db: State) -> List<Coverage> {
+export query coverage(user: User, db: State, chosen: Round? = none) -> List<Coverage> {
+  spec round = chosen else db.latest_round()
   claim succeeds and every row in result {
-    access.is_open_to(db, user, row.id) and row.tallies == recount.tallies_of(db, row.id).size
+    access.is_open_to(db, user, row.id)
+      and row.tallies == recount.tallies_of(db, round, row.id).size
   }
 
   in_use = setting_list.in_use(db)
   access.communities(db, user).map(((id, _)) => {
-    sheets = sheets_of(db, user, id)
+    sheets = sheets_of(db, db.or_latest(chosen), user, id)
     Coverage {
       id,
       tallies: sheets.size,
@@ -155,11 +187,11 @@ export query coverage(user: User, db: State) -> List<Coverage> {
   })
 }
 
-fn sheets_of(db: State, user: User, community_id: Str) -> List<Sheet> {
+fn sheets_of(db: State, round: Round, user: User, community_id: Str) -> List<Sheet> {
   claim succeeds == access.is_open_to(db, user, community_id)
-  claim if succeeds { recount.are_its_sheets(db, community_id, result) }
+  claim if succeeds { recount.are_its_sheets(db, round, community_id, result) }
 
-  access.tallies(db, user, community_id).map(tally => tally.sheet)
+  access.tallies(db, round, user, community_id).map(tally => tally.sheet)
 }
 
 // ## What the claims mean
@@ -170,16 +202,16 @@ spec fn leave_no_setting_out(db: State, ids: [Text]) -> Bool {
   }
 }
 
-spec fn PooledSetting.is_right(self, db: State, user: User) -> Bool {
-  setting_list.is_in_use(db, @id, @label) and recount.is_its_pool(db, user, @id, @pooled)
+spec fn PooledSetting.is_right(self, db: State, round: Round, user: User) -> Bool {
+  setting_list.is_in_use(db, @id, @label) and recount.is_its_pool(db, round, user, @id, @pooled)
 }
 
 // It lists just the communities that the user may see, each with its own name and counts.
-spec fn SettingFigures.has_their_communities(self, db: State, user: User) -> Bool {
+spec fn SettingFigures.has_their_communities(self, db: State, round: Round, user: User) -> Bool {
   (every listed in @communities {
     access.is_open_to(db, user, listed.id)
       and db.communities.row(listed.id)?.name == listed.place.name
-      and recount.are_its_counts(db, listed.id, @setting.id, listed.counts)
+      and recount.are_its_counts(db, round, listed.id, @setting.id, listed.counts)
   })
     and every id: Text {
       if access.is_open_to(db, user, id) {

@@ -174,8 +174,8 @@ test "a teacher learns nothing of the only other community that's in a slope" {
     _ = worlds.secretly_either(
       owner: survey.carmen,
       outsiders: [survey.ana, anonymous()],
-      () => survey.carmen.post_call(Server.tallies.add(viacha, many)),
-      () => survey.carmen.post_call(Server.tallies.add(viacha, few)),
+      () => survey.carmen.post_call(Server.tallies.add(1, viacha, many)),
+      () => survey.carmen.post_call(Server.tallies.add(1, viacha, few)),
     )
     survey.finish()
 
@@ -183,7 +183,7 @@ test "a teacher learns nothing of the only other community that's in a slope" {
     seen = Seen.of(survey.carmen.send(Server.communities.one(viacha)))
     for outsider in [copy survey.ana, anonymous()] {
       expect outsider.send(Server.communities.delete(seen)) fails _
-      expect outsider.send(Server.finishing.finish([viacha])) fails _
+      expect outsider.send(Server.finishing.finish(1, [viacha])) fails _
     }
   })
 }
@@ -198,7 +198,7 @@ test "a teacher can't tell a slope that one community outweighs from one that it
     _ = worlds.secretly(
       owner: survey.carmen,
       outsiders: [survey.ana],
-      () => survey.carmen.post_call(Server.tallies.add(huilloc, tiny)),
+      () => survey.carmen.post_call(Server.tallies.add(1, huilloc, tiny)),
     )
     survey.finish()
     try_coordinators_calls(survey, survey.ana, huilloc)
@@ -227,5 +227,5 @@ test "a teacher can't tell which community in a slope gave which figures" {
 
 fn report_strong_and_weak(survey: Survey, strong: Str, weak: Str) -> Reply {
   _ = report(survey.carmen, strong, survey.entry(per(12, 12, 12), per(12, 11, 10)))
-  survey.carmen.post_call(Server.tallies.add(weak, survey.entry(per(3, 3, 3), per(2, 1, 0))))
+  survey.carmen.post_call(Server.tallies.add(1, weak, survey.entry(per(3, 3, 3), per(2, 1, 0))))
 }

@@ -1,6 +1,7 @@
 import calls { Edit, Seen }
 import tasks
 import test_tabs { BrowserTab, css }
+import time
 import server/scenarios { becomes_true, kill, start, wait }
 import ../share/counts { counted }
 import ./account { signed_in }
@@ -13,21 +14,21 @@ import ./tallies
 
 with scenarios
 
-const refusal = "The survey is finished, so no tally can be added, corrected or removed."
+const refusal = "Round 1 is finished, so no tally can be added, corrected or removed in it."
 const march_1 = time.Date { year: 2027, month: 3, day: 1 }
 
-fn finished_on(survey: Survey) -> time.Date? { survey.ana.send(Server.finishing.day()) }
+fn finished_on(survey: Survey) -> time.Date? { survey.ana.send(Server.rounds.one(1)).finished_on }
 
 fn missing_names(survey: Survey) -> List<Text> {
-  survey.carmen.send(Server.finishing.missing()).map(community => community.place.name)
+  survey.carmen.send(Server.finishing.missing(1)).map(community => community.place.name)
 }
 
 test "a teacher can't finish the survey, or ask which communities are missing" {
   play(() => {
     survey = full_survey()
-    ids = survey.carmen.send(Server.finishing.missing()).map(community => community.id)
-    expect survey.ana.send(Server.finishing.missing()) fails e and e.kind is :forbidden
-    expect survey.ana.send(Server.finishing.finish(ids)) fails e and e.kind is :forbidden
+    ids = survey.carmen.send(Server.finishing.missing(1)).map(community => community.id)
+    expect survey.ana.send(Server.finishing.missing(1)) fails e and e.kind is :forbidden
+    expect survey.ana.send(Server.finishing.finish(1, ids)) fails e and e.kind is :forbidden
     expect finished_on(survey) is none
   })
 }
@@ -36,7 +37,7 @@ test "a survey with no tallies can't be finished, and still takes one" {
   play(() => {
     survey = start_survey()
     expect survey.finish() fails e
-      and e.message == "There are no tallies yet, so the survey can't be finished."
+      and e.message == "There are no tallies yet, so the round can't be finished."
     _ = report(survey.carmen, survey.amaru, survey.entry(per(5, none, none), per(5, none, none)))
     survey.finish()
     expect finished_on(survey) == march_1
@@ -56,16 +57,16 @@ test "a community is missing if any slope in use lacks it, even if it has no tal
 test "an old confirmation finishes the survey only if it named all that are now missing" {
   play(() => {
     survey = full_survey()
-    named = survey.carmen.send(Server.finishing.missing()).map(community => community.id)
+    named = survey.carmen.send(Server.finishing.missing(1)).map(community => community.id)
     pupils = copy survey.ana.send(Server.tallies.list(survey.amaru))[1].version
     survey.ana.send(Server.tallies.remove(Seen.of(pupils)))
-    expect survey.carmen.send(Server.finishing.finish(named)) fails e and e.kind is :invalid
+    expect survey.carmen.send(Server.finishing.finish(1, named)) fails e and e.kind is :invalid
     expect finished_on(survey) is none
 
     children = survey.entry(per(none, none, 5), per(none, none, 1), per(none, none, 1))
     for id in [copy survey.amaru, copy named[1]] { _ = report(survey.carmen, id, children) }
     expect missing_names(survey) == ["Paru Paru"]
-    survey.carmen.send(Server.finishing.finish(named))
+    survey.carmen.send(Server.finishing.finish(1, named))
     expect finished_on(survey) == march_1
   })
 }
@@ -102,7 +103,7 @@ test "a survey keeps the day in Peru on which it was first finished" {
     wait(17h)
     survey.finish()
     wait(48h)
-    survey.carmen.send(Server.finishing.finish([]))
+    survey.carmen.send(Server.finishing.finish(1, []))
     expect finished_on(survey) == march_1
   })
 }
@@ -127,9 +128,9 @@ test "a tally that's sent as the survey is finished is counted from the start, o
     _ = report(survey.ana, survey.amaru, entry)
     simulate(only: [], () => {
       replies = tasks.map_index(2, i => if i == 0 {
-        survey.ana.post_call(Server.tallies.add(survey.amaru, entry))
+        survey.ana.post_call(Server.tallies.add(1, survey.amaru, entry))
       } else {
-        survey.carmen.send(Server.finishing.finish([]))
+        survey.carmen.send(Server.finishing.finish(1, []))
         survey.carmen.post_call(Server.figures.pooled())
       })
 
@@ -179,7 +180,7 @@ test "the page says why a survey with no tallies can't be finished" with test_ta
     office.click("Finish the survey")
     expect office.is_visible(warning)
     confirm_finishing(office)
-    expect office.screen().contains("There are no tallies yet, so the survey can't be finished.")
+    expect office.screen().contains("There are no tallies yet, so the round can't be finished.")
     expect office.is_visible("Finish the survey")
   })
 }
@@ -195,7 +196,7 @@ test "a tab that's still open from before finishes the survey again, and shows t
     wait(48h)
 
     // The line is slow, so the tab hasn't caught up when she confirms.
-    other.set_network(:late_reply(10s), only: "finishing")
+    other.set_network(:late_reply(10s), only: "rounds")
     other.show()
     confirm_finishing(other)
     wait(1m)

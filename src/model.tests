@@ -117,7 +117,7 @@ fn Running.take_action(self, edit model: Model, action: Action) {
   carmen = @survey.carmen
   match action {
     :report(person, village, answers) => {
-      adding = Server.tallies.add(@village_ids[Int(village)], entry_for(@survey, answers))
+      adding = Server.tallies.add(1, @village_ids[Int(village)], entry_for(@survey, answers))
       if model.is_finished {
         expect @clients[Int(person)].send(adding) fails e and e.kind is :forbidden
       } else if model.may_see(person, village) and answers.has_any() {

@@ -2,11 +2,11 @@
 import server/backend { User }
 import ./figures
 import ./roles { Role }
-import ./state { State, Tally }
+import ./state { Round, State, Tally }
 import ./tallies
 
 // Each query that takes a community's id and opens its tallies. Add a case for each new one.
-pub type Question = list | one(tally_id: Text) | figures
+pub type Question = list(round: Round?) | one(tally_id: Text) | figures(round: Round?)
 
 type Outcome<T, E> = replied(T) | refused(E)
 
@@ -16,9 +16,9 @@ fn outcome<T, E>(call: fn() -> T fails E) -> Outcome<T, E> {
 
 fn ask(db: State, user: User, community_id: Text, question: Question) {
   match question {
-    :list => _ = tallies.list(user, db, community_id)
+    :list(round) => _ = tallies.list(user, db, community_id, round)
     :one(tally_id) => _ = tallies.one(user, db, community_id, tally_id)
-    :figures => _ = figures.of_community(user, db, community_id)
+    :figures(round) => _ = figures.of_community(user, db, community_id, round)
   }
 }
 
@@ -45,20 +45,23 @@ pub fn an_outsider_gets_the_same_refusal(
   proof_only(before is :refused(_) and identical(before, after))
 }
 
-// Until the survey is finished, a teacher's pooled figures are the same whichever tally is added,
+// Until a round is finished, a teacher's pooled figures are the same whichever tally is added,
 // replaced or removed. That includes her own, so she has nothing to move.
 pub fn no_tally_moves_an_unfinished_pool(
   edit db: State,
   user: User,
+  round: Round,
   key: (Text, Text),
   other: Tally?,
 ) -> ProofOnly<Bool> fails nothing {
   claim result
 
-  if user.role >= Role.coordinator.rank() or db.finished_on is not none { return proof_only(true) }
+  if user.role >= Role.coordinator.rank() or db.finished_on(round) is not none {
+    return proof_only(true)
+  }
 
-  before = outcome(() => figures.pooled(user, db))
+  before = outcome(() => figures.pooled(user, db, round))
   if other is some(tally) { db.tallies.put(key, tally) } else { db.tallies.remove(key) }
-  after = outcome(() => figures.pooled(user, db))
+  after = outcome(() => figures.pooled(user, db, round))
   proof_only(identical(before, after))
 }

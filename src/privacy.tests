@@ -30,7 +30,7 @@ fn survey_with_a_slope() -> (Survey, Text) {
 }
 
 fn add(reporter: TestClient, community_id: Str, entry: Entry) -> Reply {
-  reply = reporter.post_call(Server.tallies.add(community_id, entry))
+  reply = reporter.post_call(Server.tallies.add(1, community_id, entry))
   expect reply.status() == 200
   reply
 }
@@ -46,7 +46,7 @@ fn look_around(survey: Survey, teacher: TestClient, viacha: Str) {
 pub fn try_coordinators_calls(survey: Survey, teacher: TestClient, viacha: Str) {
   seen = Seen.of(survey.carmen.send(Server.communities.one(viacha)))
   expect teacher.send(Server.communities.delete(seen)) fails e and e.kind is :forbidden
-  expect teacher.send(Server.finishing.finish([viacha])) fails e and e.kind is :forbidden
+  expect teacher.send(Server.finishing.finish(1, [viacha])) fails e and e.kind is :forbidden
 }
 
 // The sums are 48/60, 30/60 and 12/60, or else 161/201, 102/202 and 40/203. Those only round to

@@ -6,12 +6,12 @@ import ../share/generations { Generation }
 import ./pooling { Pooled }
 import ./roles { Role }
 import ./sheet { Sheet }
-import ./state { State, Tally }
+import ./state { Round, State, Tally }
 
 // ## One community
 
-pub spec fn tallies_of(db: State, community_id: Str) -> List<((Text, Text), Tally)> {
-  db.tallies.entries().filter(((key, _)) => key.0 == community_id)
+pub spec fn tallies_of(db: State, round: Round, community_id: Str) -> List<((Text, Text), Tally)> {
+  db.tallies.entries().filter(((key, tally)) => key.0 == community_id and tally.round == round)
 }
 
 // People count as asked only where there's an answer.
@@ -24,100 +24,135 @@ spec fn speakers_on(sheet: Sheet?, setting_id: Str, generation: Generation) -> I
   sheet?.speakers.get(setting_id)?.among(generation) else 0
 }
 
-spec fn asked(db: State, community_id: Str, setting_id: Str, generation: Generation) -> Int {
-  tallies_of(db, community_id)
+spec fn asked(
+  db: State,
+  round: Round,
+  community_id: Str,
+  setting_id: Str,
+  generation: Generation,
+) -> Int {
+  tallies_of(db, round, community_id)
     .sum(((_, tally)) => asked_on(tally.contents(), setting_id, generation))
 }
 
-spec fn speakers(db: State, community_id: Str, setting_id: Str, generation: Generation) -> Int {
-  tallies_of(db, community_id)
+spec fn speakers(
+  db: State,
+  round: Round,
+  community_id: Str,
+  setting_id: Str,
+  generation: Generation,
+) -> Int {
+  tallies_of(db, round, community_id)
     .sum(((_, tally)) => speakers_on(tally.contents(), setting_id, generation))
 }
 
-pub spec fn are_its_counts(db: State, community_id: Str, setting_id: Str, shown: Counts) -> Bool {
+pub spec fn are_its_counts(
+  db: State,
+  round: Round,
+  community_id: Str,
+  setting_id: Str,
+  shown: Counts,
+) -> Bool {
   every generation: Generation {
-    shown.among(generation).asked == asked(db, community_id, setting_id, generation)
-      and shown.among(generation).speakers == speakers(db, community_id, setting_id, generation)
+    shown.among(generation).asked == asked(db, round, community_id, setting_id, generation)
+      and shown.among(generation).speakers
+        == speakers(db, round, community_id, setting_id, generation)
   }
 }
 
 // Whether these are the community's saved sheets, each once.
-pub spec fn are_its_sheets(db: State, community_id: Str, sheets: [Sheet]) -> Bool {
-  saved = tallies_of(db, community_id)
+pub spec fn are_its_sheets(db: State, round: Round, community_id: Str, sheets: [Sheet]) -> Bool {
+  saved = tallies_of(db, round, community_id)
   sheets.size == saved.size
     and every i in 0..sheets.size { identical(saved[i].1.contents(), some(sheets[i])) }
 }
 
 // ## The pool
 
-pub spec fn has_entered(db: State, community_id: Str, setting_id: Str) -> Bool {
-  every generation: Generation { asked(db, community_id, setting_id, generation) > 0 }
+pub spec fn has_entered(db: State, round: Round, community_id: Str, setting_id: Str) -> Bool {
+  every generation: Generation { asked(db, round, community_id, setting_id, generation) > 0 }
 }
 
 pub spec fn community_ids(db: State) -> List<Text> {
   db.communities.entries().map(entry => entry.0)
 }
 
-pub spec fn pooled_asked(db: State, setting_id: Str, generation: Generation) -> Int {
-  community_ids(db).sum(id => if has_entered(db, id, setting_id) {
-    asked(db, id, setting_id, generation)
+pub spec fn pooled_asked(db: State, round: Round, setting_id: Str, generation: Generation) -> Int {
+  community_ids(db).sum(id => if has_entered(db, round, id, setting_id) {
+    asked(db, round, id, setting_id, generation)
   } else {
     0
   })
 }
 
-pub spec fn pooled_speakers(db: State, setting_id: Str, generation: Generation) -> Int {
-  community_ids(db).sum(id => if has_entered(db, id, setting_id) {
-    speakers(db, id, setting_id, generation)
+pub spec fn pooled_speakers(
+  db: State,
+  round: Round,
+  setting_id: Str,
+  generation: Generation,
+) -> Int {
+  community_ids(db).sum(id => if has_entered(db, round, id, setting_id) {
+    speakers(db, round, id, setting_id, generation)
   } else {
     0
   })
 }
 
-// Whether they've never taught there, and none of its tallies is theirs.
+// Whether they've never taught there, and none of its tallies in any round is theirs.
 pub spec fn is_stranger(db: State, user_id: Str, community_id: Str) -> Bool {
   db.postings.row((community_id, user_id)) is none
     and db.departures.row((community_id, user_id)) is none
-    and every row in tallies_of(db, community_id) { row.1.reporter_id != user_id }
+    and every row in db.tallies.entries() {
+      row.0.0 != community_id or row.1.reporter_id != user_id
+    }
 }
 
 // A community's answers in a setting's slope, or 0 if it's one of the user's own.
 pub spec fn strangers_answers(
   db: State,
+  round: Round,
   user_id: Str,
   community_id: Str,
   setting_id: Str,
   generation: Generation,
 ) -> Int {
-  if has_entered(db, community_id, setting_id) and is_stranger(db, user_id, community_id) {
-    asked(db, community_id, setting_id, generation)
+  if has_entered(db, round, community_id, setting_id) and is_stranger(db, user_id, community_id) {
+    asked(db, round, community_id, setting_id, generation)
   } else {
     0
   }
 }
 
 // Their own communities aside, none gave more than four fifths of a generation's answers.
-pub spec fn none_outweighs(db: State, user_id: Str, setting_id: Str) -> Bool {
+pub spec fn none_outweighs(db: State, round: Round, user_id: Str, setting_id: Str) -> Bool {
   every generation: Generation {
     together =
-      community_ids(db).sum(id => strangers_answers(db, user_id, id, setting_id, generation))
+      community_ids(db).sum(id => strangers_answers(db, round, user_id, id, setting_id, generation))
     every id in community_ids(db) {
-      5 * strangers_answers(db, user_id, id, setting_id, generation) <= 4 * together
+      5 * strangers_answers(db, round, user_id, id, setting_id, generation) <= 4 * together
     }
   }
 }
 
 // Whether this is just what the user should be shown of the setting's pool.
-pub spec fn is_its_pool(db: State, user: User, setting_id: Str, pooled: Pooled?) -> Bool {
+pub spec fn is_its_pool(
+  db: State,
+  round: Round,
+  user: User,
+  setting_id: Str,
+  pooled: Pooled?,
+) -> Bool {
   opaque
   is_coordinator = user.role >= Role.coordinator.rank()
-  entered = community_ids(db).count(id => has_entered(db, id, setting_id))
-  others =
-    community_ids(db).count(id => has_entered(db, id, setting_id) and is_stranger(db, user.id, id))
+  entered = community_ids(db).count(id => has_entered(db, round, id, setting_id))
+  others = community_ids(db)
+    .count(id => has_entered(db, round, id, setting_id) and is_stranger(db, user.id, id))
   is_due = if is_coordinator {
     entered >= 1
   } else {
-    db.finished_on is not none and others >= 2 and none_outweighs(db, user.id, setting_id)
+    db.finished_on(round) is not none
+      and others >= 2
+      and none_outweighs(db, round, user.id, setting_id)
   }
 
   shown = pooled else return not is_due
@@ -128,10 +163,10 @@ pub spec fn is_its_pool(db: State, user: User, setting_id: Str, pooled: Pooled?)
     and communities == entered
     and (sums is not none) == is_coordinator
     and has_few_answers
-      == (any generation: Generation { pooled_asked(db, setting_id, generation) < 20 })
+      == (any generation: Generation { pooled_asked(db, round, setting_id, generation) < 20 })
     and every generation: Generation {
-      part = pooled_speakers(db, setting_id, generation)
-      whole = pooled_asked(db, setting_id, generation)
+      part = pooled_speakers(db, round, setting_id, generation)
+      whole = pooled_asked(db, round, setting_id, generation)
       is_share(slope.among(generation), part, whole)
         and if sums?.among(generation) is some(sum) { sum.speakers == part and sum.asked == whole }
     }

@@ -9,54 +9,56 @@ import ./recount {
 }
 import ./roles
 import ./sheet { Sheet }
-import ./state { State }
+import ./state { Round, State }
 
 // The second `require` is what `sheet.add_up` claims.
 pub proof fn sheets_add_up(
   db: State,
+  round: Round,
   community_id: Str,
   sheets: [Sheet],
   setting_id: Str,
   sums: Counts,
 ) {
-  require are_its_sheets(db, community_id, sheets)
+  require are_its_sheets(db, round, community_id, sheets)
   require every generation: Generation {
     sums.among(generation).asked == sheets.sum(it => it.count(setting_id, generation).asked)
       and sums.among(generation).speakers
         == sheets.sum(it => it.count(setting_id, generation).speakers)
   }
 
-  claim are_its_counts(db, community_id, setting_id, sums)
+  claim are_its_counts(db, round, community_id, setting_id, sums)
 }
 
 // Given one true contribution from each community, `pooled_for` gives the true pool.
 pub proof fn contributions_pool(
   db: State,
+  round: Round,
   user: User,
   setting_id: Str,
   contributions: [Contribution],
   pooled: Pooled?,
 ) {
-  require are_the_contributions(db, user, setting_id, contributions)
-  require user.role >= roles.Role.coordinator.rank() or db.finished_on is not none
+  require are_the_contributions(db, round, user, setting_id, contributions)
+  require user.role >= roles.Role.coordinator.rank() or db.finished_on(round) is not none
   require pooling.pooled_for(roles.with_rank(user.role), contributions) == pooled
-  claim is_its_pool(db, user, setting_id, pooled)
+  claim is_its_pool(db, round, user, setting_id, pooled)
 
   ids = community_ids(db)
   prove every i in 0..ids.size {
-    counts.is_complete(contributions[i].counts) == has_entered(db, ids[i], setting_id)
+    counts.is_complete(contributions[i].counts) == has_entered(db, round, ids[i], setting_id)
   }
 
   prove contributions.count(it => counts.is_complete(it.counts))
-    == ids.count(id => has_entered(db, id, setting_id))
+    == ids.count(id => has_entered(db, round, id, setting_id))
   prove contributions.count(it => counts.is_complete(it.counts) and not it.is_own)
-    == ids.count(id => has_entered(db, id, setting_id) and is_stranger(db, user.id, id))
+    == ids.count(id => has_entered(db, round, id, setting_id) and is_stranger(db, user.id, id))
   prove every generation: Generation {
     contributions
         .map(it => it.counts)
         .filter(counts.is_complete)
         .sum(it => it.among(generation).asked)
-      == pooled_asked(db, setting_id, generation)
+      == pooled_asked(db, round, setting_id, generation)
   }
 
   prove every generation: Generation {
@@ -64,15 +66,15 @@ pub proof fn contributions_pool(
         .map(it => it.counts)
         .filter(counts.is_complete)
         .sum(it => it.among(generation).speakers)
-      == pooled_speakers(db, setting_id, generation)
+      == pooled_speakers(db, round, setting_id, generation)
   }
 
-  proof contributions_weigh(db, user, setting_id, contributions)
+  proof contributions_weigh(db, round, user, setting_id, contributions)
   if pooled is some(shown) {
     sums = counts.pool(contributions.map(it => it.counts))
     prove every generation: Generation {
-      sums.among(generation).asked == pooled_asked(db, setting_id, generation)
-        and sums.among(generation).speakers == pooled_speakers(db, setting_id, generation)
+      sums.among(generation).asked == pooled_asked(db, round, setting_id, generation)
+        and sums.among(generation).speakers == pooled_speakers(db, round, setting_id, generation)
     }
 
     prove every generation: Generation {
@@ -87,36 +89,38 @@ pub proof fn contributions_pool(
 
 proof fn contributions_weigh(
   db: State,
+  round: Round,
   user: User,
   setting_id: Str,
   contributions: [Contribution],
 ) {
-  require are_the_contributions(db, user, setting_id, contributions)
-  claim pooling.one_outweighs(contributions) != none_outweighs(db, user.id, setting_id)
+  require are_the_contributions(db, round, user, setting_id, contributions)
+  claim pooling.one_outweighs(contributions) != none_outweighs(db, round, user.id, setting_id)
 
   ids = community_ids(db)
   prove every generation: Generation {
     every i in 0..ids.size {
       contributions[i].unknown_answers(generation)
-        == strangers_answers(db, user.id, ids[i], setting_id, generation)
+        == strangers_answers(db, round, user.id, ids[i], setting_id, generation)
     }
   }
 
   prove every generation: Generation {
     contributions.sum(it => it.unknown_answers(generation))
-      == ids.sum(id => strangers_answers(db, user.id, id, setting_id, generation))
+      == ids.sum(id => strangers_answers(db, round, user.id, id, setting_id, generation))
   }
 }
 
 spec fn are_the_contributions(
   db: State,
+  round: Round,
   user: User,
   setting_id: Str,
   contributions: [Contribution],
 ) -> Bool {
   ids = community_ids(db)
   contributions.size == ids.size and every i in 0..ids.size {
-    are_its_counts(db, ids[i], setting_id, contributions[i].counts)
+    are_its_counts(db, round, ids[i], setting_id, contributions[i].counts)
       and contributions[i].is_own != is_stranger(db, user.id, ids[i])
   }
 }

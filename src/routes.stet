@@ -8,6 +8,7 @@ import ./figures
 import ./finishing
 import ./people
 import ./reset
+import ./rounds
 import ./setting_list
 import ./state { database }
 import ./tallies
@@ -26,6 +27,7 @@ pub fn add(edit router: backend.Router) {
   finishing.add_routes(edit router)
   people.add_routes(edit router)
   reset.add_routes(edit router)
+  rounds.add_routes(edit router)
   setting_list.add_routes(edit router)
   tallies.add_routes(edit router)
   backend.add_sign_out(edit router, database)

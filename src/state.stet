@@ -24,14 +24,28 @@ pub data Setting {
 
 pub data Community { name: Name, district: Name? }
 
+// The survey is repeated in rounds, which are numbered from 1.
+pub type Round = Int where 1 <= it
+
 // Only src/access.stet can look inside `sheet`, whose owner is the community. `revision` goes up
-// with each correction.
-pub data Tally { reporter_id: Text, revision: Int = 1, sheet: Private<Sheet> }
+// with each correction. A tally that was saved before there were rounds is in the first.
+pub data Tally { reporter_id: Text, revision: Int = 1, sheet: Private<Sheet>, round: Round = 1 }
+
+// Each key begins with the community's id.
+pub data TallyIndexes { round: store.Index<(Text, Int)>, reporter: store.Index<(Text, Text)> }
+
+pub TallyIndexes is store.Indexes<(Text, Text), Tally> {
+  fn add_keys(edit self, key: (Text, Text), tally: Tally) {
+    @round.add((key.0, tally.round))
+    @reporter.add((key.0, tally.reporter_id))
+  }
+}
 
 // What's inside, for a claim to speak of. No code can call this.
 pub spec fn Tally.contents(self) -> Sheet? { @sheet.read(private_rows.read_as(@sheet.owner)) }
 
-// Every pooled slope reads every tally, so one teacher mustn't be able to add them without end.
+// This is for each round. A pooled slope reads all of a round's tallies, so one teacher mustn't be
+// able to add them without end.
 pub const max_tallies_per_community = 2_000
 
 pub type State {
@@ -46,13 +60,42 @@ pub type State {
   pub departures: store.Table<(Text, Text), Moment> = store.Table(),
 
   // The key is the community's id and the tally's.
-  pub tallies: store.Table<(Text, Text), Tally> = store.Table(),
+  pub tallies: store.Table<(Text, Text), Tally, store.InMemory, TallyIndexes> = store.Table(),
 
-  // The day in Peru on which a coordinator finished the survey.
-  pub finished_on: time.Date? = none,
+  // The day in Peru on which each round before the latest was finished, in order.
+  pub earlier_finished_on: List<time.Date> = [],
+
+  // The same for the latest round, which is the only one that can be unfinished.
+  pub latest_finished_on: time.Date? = none,
 }
 
-pub State is store.Tables
+pub State is store.Tables { latest_finished_on as "finished_on" }
+
+pub fn State.latest_round(self) -> Round { @earlier_finished_on.size + 1 }
+
+pub fn State.or_latest(self, chosen: Round?) -> Round { chosen else @latest_round() }
+
+// This is none for a round that's unfinished, or that hasn't started.
+pub fn State.finished_on(self, round: Round) -> time.Date? {
+  if round == @latest_round() { @latest_finished_on } else { @earlier_finished_on.get(round - 1) }
+}
+
+// Whether the round has started, and is unfinished.
+pub fn State.is_under_way(self, round: Round) -> Bool {
+  claim result == (round <= @latest_round() and @finished_on(round) is none)
+
+  round == @latest_round() and @latest_finished_on is none
+}
+
+pub fn State.has_tallies(self, round: Round) -> Bool {
+  claim result == (any row in @tallies.entries() { row.1.round == round })
+
+  @tallies.all().map(row => row.read(tally => tally.round)).has(round)
+}
+
+pub fn State.tally_count(self, community_id: Str, round: Round) -> Int {
+  @tallies.count_by(it => it.round, (community_id, round))
+}
 
 pub fn State.teaches(self, user_id: Str, community_id: Str) -> Bool {
   claim result == (@postings.row((community_id, user_id)) is not none)
@@ -78,7 +121,17 @@ pub State is saved_state.Stored {
 
   // This runs after every change. If a rule is broken, nothing is saved.
   fn rules(before: State, after: State, edit tx: saved_state.Tx) {
-    State { names, settings, communities, postings, departures, tallies, finished_on } = after
+    State {
+      names,
+      settings,
+      communities,
+      postings,
+      departures,
+      tallies,
+      earlier_finished_on,
+      latest_finished_on,
+    } = after
+
     is_coordinator = tx.role >= Role.coordinator.rank()
 
     only_own_name = names.all_changes(before.names, (id, _, _) => id == tx.user_id)
@@ -159,28 +212,50 @@ pub State is saved_state.Stored {
     proved require kept_answered
 
     // This isn't an invariant, since an earlier release had no limit.
-    had_room = tallies.all_changes(before.tallies, (key, old_tally, _) => {
-      old_tally is not none or tallies.count_under(key.0) <= max_tallies_per_community
+    had_room = tallies.all_changes(before.tallies, (key, old_tally, new_tally) => {
+      (none, some(added)) = (old_tally, new_tally) else return true
+      after.tally_count(key.0, added.round) <= max_tallies_per_community
     })
 
     kept_had_room = tx.keeps_rule("a tally isn't added to a community that's full", had_room)
     proved require kept_had_room
 
-    same_day = finished_on == before.finished_on
-    kept_finisher = tx.keeps_rule(
-      "only a coordinator finishes the survey, and only once it has a tally",
-      same_day or (is_coordinator and tallies.size() > 0),
+    same_latest = earlier_finished_on == before.earlier_finished_on
+    same_rounds = same_latest and latest_finished_on == before.latest_finished_on
+    kept_rounds = tx.keeps_rule(
+      "only a coordinator finishes a round or starts one",
+      is_coordinator or same_rounds,
     )
-    proved require kept_finisher
+    proved require kept_rounds
 
-    kept_finished =
-      tx.keeps_rule("a finished survey stays finished", before.finished_on is none or same_day)
-    proved require kept_finished
+    finishes = same_latest and before.latest_finished_on is none and latest_finished_on is not none
+    starts = before.latest_finished_on is some(day)
+      and earlier_finished_on == before.earlier_finished_on + [day]
+      and latest_finished_on is none
+    kept_in_order = tx.keeps_rule(
+      "a finished round stays finished, and only then does the next one start",
+      same_rounds or finishes or starts,
+    )
+    proved require kept_in_order
 
-    same_tallies = tallies.all_changes(before.tallies, (_, _, _) => false)
-    kept_tallies =
-      tx.keeps_rule("a finished survey's tallies never change", finished_on is none or same_tallies)
-    proved require kept_tallies
+    kept_not_empty = tx.keeps_rule(
+      "a round is finished only once it has a tally",
+      not finishes or after.has_tallies(after.latest_round()),
+    )
+    proved require kept_not_empty
+
+    under_way = tallies.all_changes(before.tallies, (_, old_tally, new_tally) => {
+      same_rounds
+        and latest_finished_on is none
+        and (old_tally is none or old_tally?.round == after.latest_round())
+        and (new_tally is none or new_tally?.round == after.latest_round())
+    })
+
+    kept_under_way = tx.keeps_rule(
+      "a tally is added, changed or removed only in the round that's under way",
+      under_way,
+    )
+    proved require kept_under_way
   }
 
   // A new release also tests these on the rows that it starts with.

@@ -137,21 +137,49 @@ test "a tally isn't added to a community that's full, and the ones there can sti
 
 const a_day = time.Date { year: 1970, month: 1, day: 1 }
 
-fn finished_state() -> State { State { ..sample_state(), finished_on: a_day } }
+const another_day = time.Date { year: 1970, month: 1, day: 3 }
 
-test "only a coordinator finishes the survey, and only once it has a tally" {
+fn finished_state() -> State { State { ..sample_state(), latest_finished_on: a_day } }
+
+// Ana's tally is in round 1, and round 2 has none.
+fn second_round() -> State { State { ..sample_state(), earlier_finished_on: [a_day] } }
+
+fn set_rounds(edit db: State, earlier: [time.Date], latest: time.Date?) {
+  db.earlier_finished_on = earlier
+  db.latest_finished_on = latest
+}
+
+test "only a coordinator finishes a round or starts one" {
   user = each("carmen", "ana", "")
-  expect is_allowed(user, db => { db.finished_on = a_day }) == (user == "carmen")
-  expect not is_allowed_in(State {}, user, db => { db.finished_on = a_day })
+  may = user == "carmen"
+  expect is_allowed(user, db => set_rounds(edit db, [], a_day)) == may
+  expect is_allowed_in(finished_state(), user, db => set_rounds(edit db, [a_day], none)) == may
 }
 
-test "a finished survey stays finished" {
-  day: time.Date? = each(some(a_day), a_day.plus_days(2), none)
-  expect is_allowed_in(finished_state(), "carmen", db => { db.finished_on = day }) == (day == a_day)
+test "a round is finished only once it has a tally" {
+  expect not is_allowed_in(each(State {}, second_round()), "carmen", db => {
+    db.latest_finished_on = a_day
+  })
 }
 
-test "a finished survey's tallies never change" {
-  (user, db) = (each("ana", "carmen"), finished_state())
+test "a finished round stays finished, and only then does the next one start" {
+  (earlier, latest): (List<time.Date>, time.Date?) = each(
+    ([], none),
+    ([], another_day),
+    ([another_day], none),
+    ([a_day], a_day),
+    ([a_day, a_day], none),
+  )
+  expect not is_allowed_in(each(finished_state(), second_round()), "carmen", db => {
+    set_rounds(edit db, earlier, latest)
+  })
+
+  expect not is_allowed("carmen", db => set_rounds(edit db, [a_day], none))
+  expect not is_allowed_in(second_round(), "carmen", db => set_rounds(edit db, [], a_day))
+}
+
+test "a finished round's tallies never change" {
+  (user, db) = (each("ana", "carmen"), each(finished_state(), second_round()))
   expect not is_allowed_in(db, user, it => it.tallies.put(("amaru", "new"), tally(user, "amaru")))
   expect not is_allowed_in(db, user, it => {
     it.tallies.put(("amaru", "first"), tally("ana", "amaru", 2))
@@ -159,6 +187,21 @@ test "a finished survey's tallies never change" {
 
   expect not is_allowed_in(db, user, it => it.tallies.remove(("amaru", "first")))
   expect is_allowed_in(db, "carmen", it => it.communities.put("new", village))
+}
+
+test "a tally is saved only in the round that's under way, and never moves to it" {
+  (round, id): (Round, Text) = (each(1, 2, 3), each("first", "new"))
+  saved = Tally { ..tally("ana", "amaru", 2), round }
+  expect is_allowed_in(second_round(), "ana", db => db.tallies.put(("amaru", id), saved))
+    == (round == 2 and id == "new")
+}
+
+test "a community that was full in round 1 takes a tally in round 2" {
+  var db = second_round()
+  for i in 1..2_000 { db.tallies.insert(("amaru", "{i}"), tally("ana", "amaru")) }
+  expect is_allowed_in(db, "ana", it => {
+    it.tallies.put(("amaru", "new"), Tally { ..tally("ana", "amaru"), round: 2 })
+  })
 }
 
 test "a tally is filed under its own community" {

@@ -8,7 +8,7 @@ import ./entry { Answer, Entry }
 import ./finishing
 import ./setting_list { add_setting }
 import ./sheet { Headcount, Speakers, per }
-import ./state { Name }
+import ./state { Name, Round }
 import ./tallies
 
 // Carmen is the coordinator, and Ana teaches in Amaru. The rest are ids.
@@ -49,8 +49,8 @@ pub fn Survey.entry(
   }
 }
 
-pub fn report(reporter: TestClient, community_id: Str, entry: Entry) -> Text {
-  reporter.send(Server.tallies.add(community_id, entry))
+pub fn report(reporter: TestClient, community_id: Str, entry: Entry, round: Round = 1) -> Text {
+  reporter.send(Server.tallies.add(round, community_id, entry))
 }
 
 // Has Carmen add a community, and report a tally for it.
@@ -60,10 +60,10 @@ pub fn Survey.add_reporting(self, name: Name, entry: Entry) -> Text {
   id
 }
 
-// Has Carmen finish the survey, whichever communities are missing.
-pub fn Survey.finish(self) {
-  missing = @carmen.send(Server.finishing.missing())
-  @carmen.send(Server.finishing.finish(missing.map(community => community.id)))
+// Has Carmen finish a round, whichever communities are missing.
+pub fn Survey.finish(self, round: Round = 1) {
+  missing = @carmen.send(Server.finishing.missing(round))
+  @carmen.send(Server.finishing.finish(round, missing.map(community => community.id)))
 }
 
 // Meals is the only setting in use. Each of these communities has reported on it, with this many

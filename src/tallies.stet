@@ -8,10 +8,10 @@ import ../share/generations { PerGeneration }
 import ./access
 import ./account
 import ./entry { Entry }
-import ./finishing
+import ./rounds { ShownRound }
 import ./setting_list { ListedSetting }
 import ./sheet { Headcount }
-import ./state { State, Tally }
+import ./state { Round, State, Tally }
 
 // Which tally someone chose to remove, as it was when they saw it.
 pub data Version { community_id: Text, id: Text, revision: Int }
@@ -28,17 +28,25 @@ pub ListedTally is fields.Fields
 
 pub data ShownTally {
   version: Version,
+  round: ShownRound,
   entry: Entry,
   settings: List<ListedSetting>,
   reporter: Text,
   may_change: Bool,
 }
 
-// The latest day comes first.
-export query list(user: User, db: State, community_id: Text) -> List<ListedTally> {
+// Those of the round that was chosen, or else of the latest. The latest day comes first.
+export query list(
+  user: User,
+  db: State,
+  community_id: Text,
+  chosen: Round? = none,
+) -> List<ListedTally> {
   claim succeeds == access.is_open_to(db, user, community_id)
 
-  latest_first = access.tallies(db, user, community_id).sorted_by(it => it.sheet.day).reversed()
+  latest_first = access.tallies(db, db.or_latest(chosen), user, community_id)
+    .sorted_by(it => it.sheet.day)
+    .reversed()
   latest_first.map(tally => ListedTally {
     version: Version { community_id, id: tally.id, revision: tally.revision },
     group: tally.sheet.group,
@@ -57,6 +65,7 @@ export query one(user: User, db: State, community_id: Text, id: Text) -> ShownTa
   tally = access.tally(db, user, community_id, id)
   ShownTally {
     version: Version { community_id, id, revision: tally.revision },
+    round: rounds.shown(db, tally.round),
     entry: Entry(db, tally.sheet),
     settings: setting_list.in_order(db),
     reporter: account.name_of(db, tally.reporter_id),
@@ -70,34 +79,37 @@ export query settings_to_report(user: User, db: State, community_id: Text) -> Li
   setting_list.in_order(db)
 }
 
+// `round` is the one that the form was opened for.
 export mutation add(
   user: User,
   edit db: State,
   edit tx: Tx,
+  round: Round,
   community_id: Text,
   entry: Entry,
 ) -> Text {
   claim succeeds
-    == ((old db).finished_on is none
+    == ((old db).is_under_way(round)
       and access.is_open_to(old db, user, community_id)
-      and (old db).tallies.count_under(community_id) < 2_000
+      and (old db).tally_count(community_id, round) < 2_000
       and entry.is_acceptable(old db, old tx.now))
   claim if succeeds {
     (old db).tallies.row((community_id, result)) is none
       and db.tallies.row((community_id, result))?.contents() is some(saved)
       and entry.is_saved_as(saved)
+      and db.tallies.row((community_id, result))?.round == round
       and db.tallies.differs_only_at(old db.tallies, (community_id, result))
   }
 
-  finishing.check_unfinished(db)
+  rounds.check_under_way(db, round)
   _ = access.community(db, user, community_id)
-  if db.tallies.count_under(community_id) >= state.max_tallies_per_community {
+  if db.tally_count(community_id, round) >= state.max_tallies_per_community {
     fail calls.invalid("This community has as many tallies as it can hold. Tell the coordinator.")
   }
 
   sheet = Private(community_id, entry.to_sheet(db, tx.now))
   id = tx.new_id()
-  db.tallies.insert((community_id, id), Tally { reporter_id: user.id, sheet })
+  db.tallies.insert((community_id, id), Tally { reporter_id: user.id, sheet, round })
   id
 }
 
@@ -112,7 +124,7 @@ export mutation correct(
   spec key = (community_id, id)
   spec before = (old db).tallies.row(key)?.contents()
   claim succeeds
-    == ((old db).finished_on is none
+    == (is_in_a_round_under_way(old db, key)
       and access.is_theirs_to_change(old db, user, community_id, id)
       and before is some(shown)
       and change.over(Entry(old db, shown)) returns typed
@@ -131,8 +143,8 @@ export mutation correct(
     (db.tallies.row(key)?.revision else 0) > ((old db).tallies.row(key)?.revision else 0)
   }
 
-  finishing.check_unfinished(db)
   saved = access.tally_to_change(db, user, community_id, id)
+  rounds.check_under_way(db, saved.round)
   was = Entry(db, access.tally(db, user, community_id, id).sheet)
   corrected = change.over(was).to_sheet(db, tx.now)
   sheet = Private(community_id, copy corrected)
@@ -143,16 +155,20 @@ export mutation correct(
 export mutation remove(user: User, edit db: State, seen: Seen<Version>) {
   spec key = (seen.value.community_id, seen.value.id)
   claim succeeds
-    == ((old db).finished_on is none
+    == (is_in_a_round_under_way(old db, key)
       and access.is_theirs_to_change(old db, user, key.0, key.1)
       and (old db).tallies.row(key)?.revision == seen.value.revision)
   claim if succeeds {
     db.tallies.row(key) is none and db.tallies.differs_only_at(old db.tallies, key)
   }
 
-  finishing.check_unfinished(db)
   Version { community_id, id, .. } = seen.value
   saved = access.tally_to_change(db, user, community_id, id)
+  rounds.check_under_way(db, saved.round)
   seen.check_unchanged(Version { community_id, id, revision: saved.revision })
   db.tallies.remove((community_id, id))
+}
+
+spec fn is_in_a_round_under_way(db: State, key: (Text, Text)) -> Bool {
+  db.tallies.row(key) is some(saved) and db.is_under_way(saved.round)
 }

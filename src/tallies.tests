@@ -63,7 +63,7 @@ test "at no hour is a tally reported or corrected to a day that hasn't come in P
         entry = Entry { ..usual, day: time.Date.of(2027, 3, day) }
         change = Edit.of(shown(survey, id).entry, entry)
         status = if (day - 1) * 24 <= hour { 200 } else { 400 }
-        expect survey.ana.post_call(Server.tallies.add(survey.amaru, entry)).status() == status
+        expect survey.ana.post_call(Server.tallies.add(1, survey.amaru, entry)).status() == status
         expect survey.ana.post_call(Server.tallies.correct(survey.amaru, id, change)).status()
           == status
       }
@@ -89,7 +89,7 @@ test "an outsider can't read, add to, correct or remove a community's tallies" {
         outsider.post_call(Server.tallies.one(amaru, id)),
         outsider.post_call(Server.tallies.one(viacha, id)),
         outsider.post_call(Server.tallies.settings_to_report(amaru)),
-        outsider.post_call(Server.tallies.add(amaru, usual)),
+        outsider.post_call(Server.tallies.add(1, amaru, usual)),
         outsider.post_call(Server.tallies.correct(amaru, id, Edit.of(usual, usual))),
         outsider.post_call(Server.tallies.remove(Seen.of(version))),
       ] {
@@ -142,7 +142,7 @@ test "a community isn't deleted from under a tally that's being reported" {
     seen = Seen.of(survey.carmen.send(Server.communities.one(survey.amaru)))
     simulate(only: [], () => {
       statuses = tasks.map_index(2, i => if i == 0 {
-        survey.ana.post_call(Server.tallies.add(survey.amaru, usual_entry(survey))).status()
+        survey.ana.post_call(Server.tallies.add(1, survey.amaru, usual_entry(survey))).status()
       } else {
         survey.carmen.post_call(Server.communities.delete(seen)).status()
       })
@@ -156,7 +156,7 @@ test "a tally is counted once, even if the server crashes and it's sent again" {
   play(() => {
     survey = start_survey()
     same_call = survey.ana.with_header("idempotency-key", "first-tally")
-    adding = Server.tallies.add(survey.amaru, usual_entry(survey))
+    adding = Server.tallies.add(1, survey.amaru, usual_entry(survey))
     _ = simulate(() => same_call.post_call(adding))
     id = same_call.send(adding)
     kill()

@@ -11,6 +11,7 @@ const [communityCount, talliesEach, settingCount] = [200, 10, 20]
 const generations = ["grandparents", "parents", "children"]
 const login = { email: "carmen@example.com", password: "a-long-password" }
 let cookie = ""
+let round = 1
 
 function post(name, args) {
   return fetch(`${process.env.URL}/_calls/${name}`, {
@@ -74,7 +75,7 @@ async function runSurvey() {
   for (let i = 0; i < communityCount; i++) {
     const community_id = await call("communities/add", { place: { name: `Village ${i}` } })
     const entries = Array.from({ length: talliesEach }, () => randomEntry(settingIds))
-    await Promise.all(entries.map(entry => call("tallies/add", { community_id, entry })))
+    await Promise.all(entries.map(entry => call("tallies/add", { round, community_id, entry })))
     expected.forEach((sums, row) => addUp(sums, entries, row))
   }
 
@@ -100,7 +101,7 @@ async function flood(settingIds) {
   let accepted = 0
   async function reportUntilRefused() {
     while (accepted < 100_000) {
-      const reply = await post("tallies/add", { community_id, entry })
+      const reply = await post("tallies/add", { round, community_id, entry })
       const text = await reply.text()
       if (!reply.ok) return assert.match(text, /as many tallies as it can hold/)
       accepted++
@@ -114,14 +115,14 @@ async function flood(settingIds) {
 
   // Removing a tally makes room for another.
   await call("tallies/remove", { seen: listed[0].version })
-  await call("tallies/add", { community_id, entry })
+  await call("tallies/add", { round, community_id, entry })
 }
 
 // Each tally is either in the figures as soon as the survey is finished, or refused.
 async function finishInARush(settingIds) {
   const community_id = await call("communities/add", { place: { name: "Late" } })
   console.time("the confirmation")
-  const named_ids = (await call("finishing/missing")).map(community => community.id)
+  const named_ids = (await call("finishing/missing", { round })).map(community => community.id)
   console.timeEnd("the confirmation")
   const coverage = await call("figures/coverage")
   assert.deepEqual(named_ids, coverage.filter(it => it.slopes_entered < settingCount).map(it => it.id))
@@ -129,18 +130,18 @@ async function finishInARush(settingIds) {
   let accepted = 0
   async function reportUntilRefused() {
     for (;;) {
-      const reply = await post("tallies/add", { community_id, entry: randomEntry(settingIds) })
+      const reply = await post("tallies/add", { round, community_id, entry: randomEntry(settingIds) })
       const text = await reply.text()
-      if (!reply.ok) return assert.match(text, /The survey is finished/)
+      if (!reply.ok) return assert.match(text, /is finished, so no tally/)
       accepted++
     }
   }
 
   async function finish() {
-    await call("tallies/add", { community_id, entry: randomEntry(settingIds) })
+    await call("tallies/add", { round, community_id, entry: randomEntry(settingIds) })
     accepted++
     console.time("finishing")
-    await call("finishing/finish", { named_ids })
+    await call("finishing/finish", { round, named_ids })
     console.timeEnd("finishing")
     return call("figures/pooled")
   }

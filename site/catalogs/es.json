@@ -289,6 +289,7 @@
   "text: Please sign in.": "Ingrese con su cuenta.",
   "text: Reload": "Recargar",
   "text: Report only families who were willing to take part.": "Registre solo a las familias que aceptaron participar.",
+  "text: Round {round} is finished, so no tally can be added, corrected or removed in it.": "La ronda {round} ya finalizó, así que en ella no se puede registrar, corregir ni quitar ningún conteo.",
   "text: Say how many you asked, or clear this column.": "Indique a cuántos preguntó, o vacíe esta columna.",
   "text: Say when you asked them.": "Indique cuándo les preguntó.",
   "text: Say which families these are.": "Indique qué familias son.",
@@ -322,6 +323,7 @@
   "text: That name or email address already has an account. If it's yours, sign in.": "Ese nombre o correo ya tiene cuenta. Si es suyo, ingrese con él.",
   "text: That password is too common.": "Esa contraseña es demasiado común.",
   "text: That person's invitation was withdrawn.": "La invitación de esa persona fue retirada.",
+  "text: That round hasn't started.": "Esa ronda no ha comenzado.",
   "text: That setting isn't in use.": "Esa situación no está en uso.",
   "text: That tally has been removed.": "Ese conteo fue quitado.",
   "text: That was saved, but the server's reply was lost. Please reload the page.": "Se guardó, pero se perdió la respuesta del servidor. Recargue la página.",
@@ -337,14 +339,13 @@
   "text: The password is too long. It can be at most {count} bytes.": "La contraseña es demasiado larga. Puede tener hasta {count} bytes.",
   "text: The password is too long. It can have at most {count} characters.": "La contraseña es demasiado larga. Puede tener hasta {count} caracteres.",
   "text: The password is too short. It needs at least {count} characters.": "La contraseña es demasiado corta. Necesita al menos {count} caracteres.",
+  "text: The round hasn't been finished, since another community is now missing from a slope. Try again to see which.": "No se finalizó la ronda, porque ahora falta otra comunidad en una curva. Inténtelo de nuevo para ver cuál.",
   "text: The server can't be reached. Please try again.": "No hay conexión con el servidor. Inténtelo de nuevo.",
   "text: The server didn't answer. Please try again.": "El servidor no respondió. Inténtelo de nuevo.",
   "text: The server isn't answering, so your change may not have been saved. This page will keep checking.": "El servidor no responde, así que puede que su cambio no se haya guardado. Esta página seguirá comprobándolo.",
   "text: The server refused that.": "El servidor lo rechazó.",
   "text: The server refused to sign you out, so you may still be signed in.": "El servidor no aceptó cerrar su sesión, así que puede seguir abierta.",
-  "text: The survey hasn't been finished, since another community is now missing from a slope. Try again to see which.": "No se finalizó la encuesta, porque ahora falta otra comunidad en una curva. Inténtelo de nuevo para ver cuál.",
-  "text: The survey is finished, so no tally can be added, corrected or removed.": "La encuesta ya finalizó, así que no se puede registrar, corregir ni quitar ningún conteo.",
-  "text: There are no tallies yet, so the survey can't be finished.": "Todavía no hay conteos, así que no se puede finalizar la encuesta.",
+  "text: There are no tallies yet, so the round can't be finished.": "Todavía no hay conteos, así que no se puede finalizar la ronda.",
   "text: There have been too many attempts. Try again later.": "Hubo demasiados intentos. Inténtelo más tarde.",
   "text: There have been too many tries. Please wait a while, and try again.": "Hubo demasiados intentos. Espere un rato e inténtelo de nuevo.",
   "text: There's already a setting with that name.": "Ya hay una situación con ese nombre.",

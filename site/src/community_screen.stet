@@ -15,7 +15,7 @@ import ./slope_cards { CommunityCard }
 import ./tally_list { TallyList }
 import ./words
 import ../../src/figures { SettingCounts }
-import ../../src/finishing
+import ../../src/rounds
 import ../../src/tallies
 
 table Say                    | text: Literal? {
@@ -35,7 +35,7 @@ view CommunityScreen(id: Text) at "/communities/{id}" in Shell {
   live community = await Server.communities.one(id)
   live tallies = await Server.tallies.list(id)
   live settings = await Server.figures.of_community(id)
-  live finished_on = await Server.finishing.day()
+  live round = await Server.rounds.one()
   live is_coordinator = @me.role is :coordinator
 
   <title>{@community.place.name}</title>
@@ -47,7 +47,7 @@ view CommunityScreen(id: Text) at "/communities/{id}" in Shell {
         {say(:who_sees)}
       </p>
     </hgroup>
-    if @finished_on is none {
+    if @round.finished_on is none {
       <a class="button primary" href="/communities/{id}/report">
         <Icon name={icons.plus}/>{words.say(:report)}
       </a>

@@ -4,6 +4,7 @@ import locale
 import messages
 import widgets/dialog
 import ../../src/finishing { MissingCommunity }
+import ../../src/state { Round }
 import ./words
 
 table Say                    | text: Literal? {
@@ -15,18 +16,18 @@ table Say                    | text: Literal? {
 
 Say is translated
 
-pub view FinishButton() {
+pub view FinishButton(round: Round) {
   action finish() {
     skip if running
 
-    missing = await Server.finishing.missing()
+    missing = await Server.finishing.missing(round)
     if await dialog.confirm(
       say(:question),
       detail: warning(missing),
       accept: say(:finish),
       is_destructive: true,
     ) {
-      await Server.finishing.finish(missing.map(community => community.id))
+      await Server.finishing.finish(round, missing.map(community => community.id))
     }
   }
 

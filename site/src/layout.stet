@@ -7,7 +7,7 @@ import router
 import widgets/dialog
 import widgets/toasts
 import ../../src/account
-import ../../src/finishing
+import ../../src/rounds
 import ./sign_in { SignInAgain }
 import ./words
 
@@ -40,7 +40,7 @@ pub view Layout(children: view()) {
 // Goes around the screens that need an account.
 pub view Shell(children: view()) in Layout {
   live me = await Server.account.me()
-  live finished_on = await Server.finishing.day()
+  live round = await Server.rounds.one()
 
   task live { await Server.follow_changes() }
 
@@ -99,7 +99,7 @@ pub view Shell(children: view()) in Layout {
       </div>
     </header>
     <main class="flow">
-      if @finished_on is some(day) {
+      if @round.finished_on is some(day) {
         <p class="alert finished" role="status">{say(:finished(locale.date(day)))}</p>
       }
       children()

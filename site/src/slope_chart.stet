@@ -36,7 +36,9 @@ pub view SlopeChart(
           <g class="compared"><Lines slope={other}/><Dots slope={other}/></g>
         }
         if slope is some(shown) {
-          <g class="main"><Lines slope={shown}/><Dots slope={shown}/><Shares slope={shown} compared={compared}/></g>
+          <g class="main">
+            <Lines slope={shown}/><Dots slope={shown}/><Shares slope={shown} compared={compared}/>
+          </g>
         }
       </svg>
       if slope is none and compared is none and not notice.is_empty() {

@@ -6,7 +6,7 @@ import ../../share/counts { Count, Counts, Percent }
 import ../../share/generations { Generation, PerGeneration }
 import ../../src/account
 import ../../src/figures { CommunityCounts }
-import ../../src/finishing
+import ../../src/rounds
 import ./layout { BackLink, Shell }
 import ./setting_name { SettingName }
 import ./slope_cards { CountsRow, PooledFooter, Standing }
@@ -28,7 +28,7 @@ Say is translated
 view SlopeScreen(id: Text) at "/slopes/{id}" in Shell {
   live me = await Server.account.me()
   live figures = await Server.figures.of_setting(id)
-  live finished_on = await Server.finishing.day()
+  live round = await Server.rounds.one()
   live setting = @figures.setting
   var picked_id: Text? = @me.only_community
   live picked =
@@ -55,7 +55,7 @@ view SlopeScreen(id: Text) at "/slopes/{id}" in Shell {
     </SlopeChart>
     <PooledFooter
       pooled={@setting.pooled}
-      why_no_slope={words.why_no_slope(@me.role, @finished_on is not none)}
+      why_no_slope={words.why_no_slope(@me.role, @round.finished_on is not none)}
     />
   </article>
   if not @figures.communities.is_empty() {

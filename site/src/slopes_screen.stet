@@ -5,7 +5,7 @@ import ../../share/slopes { Slope }
 import ../../src/account
 import ../../src/communities { ListedCommunity }
 import ../../src/figures { PooledSetting, SettingCounts }
-import ../../src/finishing
+import ../../src/rounds
 import ../../src/pooling { Pooled }
 import ./findings { Findings, NamedSlope }
 import ./finish_button { FinishButton }
@@ -36,7 +36,7 @@ type Order = listed | drop | strength
 // `compare` is a community's id. Until one is chosen, a teacher gets their own.
 view SlopesScreen(edit order: Order = :listed, edit compare: Text? = none) at "/" in Shell {
   live me = await Server.account.me()
-  live finished_on = await Server.finishing.day()
+  live round = await Server.rounds.one()
   live settings = await Server.figures.pooled()
   live places = await Server.communities.list()
   live compared = @places.first_where(it => it.id == (@compare else @me.only_community else ""))
@@ -48,8 +48,10 @@ view SlopesScreen(edit order: Order = :listed, edit compare: Text? = none) at "/
   <header>
     <hgroup><h1>{say(:title)}</h1><p>{say(:purpose)}</p></hgroup>
     if not @named.is_empty() or @compared is not none or @has_own_figures { <DownloadButton/> }
-    if @me.role is :coordinator and @finished_on is none { <FinishButton/> }
-    if @finished_on is none and @me.only_community is some(id) {
+    if @me.role is :coordinator and @round.finished_on is none {
+      <FinishButton round={@round.number}/>
+    }
+    if @round.finished_on is none and @me.only_community is some(id) {
       <a class="button primary" href="/communities/{id}/report">
         <Icon name={icons.plus}/>{words.say(:report)}
       </a>
@@ -77,7 +79,7 @@ view SlopesScreen(edit order: Order = :listed, edit compare: Text? = none) at "/
         setting={setting}
         all={@named.map(it => it.slope)}
         compared={community_slope(@compared_name, @compared_counts else [], setting.id)}
-        why_no_slope={words.why_no_slope(@me.role, @finished_on is not none)}
+        why_no_slope={words.why_no_slope(@me.role, @round.finished_on is not none)}
       />
     }
   </div>

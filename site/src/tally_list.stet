@@ -41,7 +41,9 @@ pub view TallyList(tallies: List<ListedTally>) {
           <small class="muted below">{tally.reporter}</small>
         } else if field == "day" {
           "{locale.date(tally.day)}"
-        } else if Generation.all.any(it => field == "asked.{it.name}" and tally.asked.among(it) == 0) {
+        } else if Generation.all.any(
+          it => field == "asked.{it.name}" and tally.asked.among(it) == 0
+        ) {
           <span class="muted">{words.say(:not_asked)}</span>
         } else {
           "{@table.cell_text(tally, field)}"

@@ -12,8 +12,9 @@ import ../../share/calendar
 import ../../share/generations { PerGeneration }
 import ../../src/communities { ListedCommunity }
 import ../../src/entry { Answer, Entry }
-import ../../src/finishing
+import ../../src/rounds
 import ../../src/setting_list { ListedSetting }
+import ../../src/state { Round }
 import ../../src/tallies { ShownTally }
 import ./layout { BackLink, Shell }
 import ./tally_fields { TallyFields }
@@ -39,10 +40,10 @@ view NewTallyScreen(community_id: Text) at "/communities/{community_id}/report" 
   live community = await Server.communities.one(community_id)
   live settings = await Server.tallies.settings_to_report(community_id)
   live earlier = await Server.tallies.list(community_id)
-  live finished_on = await Server.finishing.day()
+  live round = await Server.rounds.one()
 
   // A form that's open when the survey finishes stays, so that it keeps what was typed.
-  var has_form = @finished_on is none
+  var has_form = @round.finished_on is none
 
   <title>{words.say(:report)}</title>
   <div class="tally stack">
@@ -54,14 +55,14 @@ view NewTallyScreen(community_id: Text) at "/communities/{community_id}/report" 
           {say(:already_counted(locale.list(@earlier.map(tally => tally.group))))}
         </p>
       }
-      <NewTallyForm community_id={community_id} settings={@settings}/>
+      <NewTallyForm round={@round.number} community_id={community_id} settings={@settings}/>
     } else {
       <h1>{say(:too_late)}</h1>
     }
   </div>
 }
 
-view NewTallyForm(community_id: Str, settings: List<ListedSetting>) {
+view NewTallyForm(round: Round, community_id: Str, settings: List<ListedSetting>) {
   // allow(unchecked-edit): this only adds. It follows the blank, so a new setting gets a row.
   var draft = Draft.of(blank_entry(settings))
   var is_begun = false
@@ -80,7 +81,7 @@ view NewTallyForm(community_id: Str, settings: List<ListedSetting>) {
     key={community_id}
     on.input={begin()}
     on.submit={
-      _ = await Server.tallies.add(community_id, form)
+      _ = await Server.tallies.add(round, community_id, form)
       form.reset()
       toasts.show(say(:saved), kind: :success)
       router.push("/communities/{community_id}")
@@ -119,7 +120,6 @@ view TallyScreen(
 ) at "/communities/{community_id}/tallies/{id}" in Shell {
   live community = await Server.communities.one(community_id)
   live tally = await Server.tallies.one(community_id, id)
-  live finished_on = await Server.finishing.day()
   live title = @tally.entry.group else ""
 
   <title>{@title}</title>
@@ -129,20 +129,21 @@ view TallyScreen(
       <h1>{@title}</h1>
       <p>
         {say(:reported_by(@tally.reporter))}
-        if not @tally.may_change and @finished_on is none { " {say(:read_only)}" }
+        if not @tally.may_change and @tally.round.finished_on is none { " {say(:read_only)}" }
       </p>
     </hgroup>
-    <CorrectionForm tally={@tally} is_finished={@finished_on is not none}/>
+    <CorrectionForm tally={@tally}/>
   </div>
 }
 
-view CorrectionForm(tally: ShownTally, is_finished: Bool) {
+view CorrectionForm(tally: ShownTally) {
+  live is_finished = tally.round.finished_on is not none
   live version = tally.version
   live decision = calls.deciding_on(@version)
   var draft = Draft.of(tally.entry)
 
   // A form that's open when the survey finishes stays so, and keeps what was typed.
-  var was_opened_in_time = not is_finished
+  var was_opened_in_time = not @is_finished
   live is_editable = tally.may_change and @was_opened_in_time
 
   fn leave() { router.push("/communities/{@version.community_id}") }
@@ -176,7 +177,7 @@ view CorrectionForm(tally: ShownTally, is_finished: Bool) {
     </fieldset>
     if @is_editable {
       <footer>
-        if not is_finished {
+        if not @is_finished {
           <button type="button" class="ghost remove" on.click={remove()}>
             <Icon name={icons.trash_2}/>{say(:remove)}
           </button>
