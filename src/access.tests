@@ -8,6 +8,7 @@ import ./communities { add_community, teacher_in }
 import ./entry { Answer, Entry }
 import ./main { play }
 import ./people { invited }
+import ./rounds
 import ./setting_list { add_setting }
 import ./sheet { per }
 import ./survey { report }
@@ -38,6 +39,7 @@ fn play_with_a_setting(scene: fn()) {
 const only_for_coordinators: List<Text> = [
   "/_calls/people/*",
   "/_calls/finishing/*",
+  "/_calls/rounds/start_next",
   "/_calls/setting_list/* except /_calls/setting_list/current",
   "/_calls/communities/* except /_calls/communities/list /_calls/communities/one",
 ]
@@ -93,9 +95,10 @@ test "only a coordinator can tell what a teacher's email address is" with scenar
       () => carmen.post_call(Server.people.invite("Ann", "amy@example.com", :teacher)),
     )
 
-    // The test can't make up this call's arguments by itself.
+    // The test can't make up these calls' arguments by itself.
     for outsider in [copy bo, anonymous()] {
       expect outsider.send(Server.finishing.finish(1, [])) fails _
+      expect outsider.send(Server.rounds.start_next(1)) fails _
     }
   })
 }

@@ -240,7 +240,7 @@ test "either form that's open when the survey finishes is refused, and keeps wha
     tab.type("Market: Parents", "2")
     figures = survey.carmen.send(Server.figures.of_every_setting())
     survey.finish()
-    expect becomes_true(15s, () => tab.screen().contains("The survey finished on Mar 1, 2027."))
+    expect becomes_true(15s, () => tab.screen().contains("Round 1 finished on Mar 1, 2027."))
     expect tab.value("Market: Parents") == "2" and not tab.is_visible("Remove")
 
     tab.type("Market: Children", "1")
@@ -257,6 +257,42 @@ test "either form that's open when the survey finishes is refused, and keeps wha
   })
 }
 
+test "a tally that was begun in round 1 never reaches round 2, and stays until it's discarded" {
+  play(() => {
+    survey = start_survey()
+    _ = survey.add_reporting("Huilloc", survey.entry(per(10, 10, 10), per(8, 7, 2)))
+    tab = filled_form(survey, day: none)
+    survey.move_on_from(1)
+    survey.report_meals(2, [("Viacha", per(10, 10, 10), per(9, 7, 4))])
+    wait(15s)
+    if each(true, false) {
+      tab.type("Market: Parents", "2")
+      typed = boxes(tab)
+      tab.click("Save the tally")
+      expect tab.is_visible(
+        "Round 1 is finished, so no tally can be added, corrected or removed in it."
+      )
+      expect boxes(tab) == typed
+    }
+
+    tab.reload()
+    expect tab.screen().contains("Meals: Parents\n3") and tab.value("Meals: Parents") == ""
+    expect saved_entries(survey).is_empty() and not tab.is_visible("Continue here")
+    tab.click("Discard")
+    expect not tab.screen().contains("Meals: Parents\n3")
+
+    tab.type("Which families", "Grade 4")
+    type_row(tab, "Asked", "9", "9", "9")
+    type_row(tab, "Market", "4", "2", "1")
+    tab.reload()
+    tab.click(willing)
+    tab.click("Save the tally")
+    expect saved_entries(survey).map(entry => entry.answers.map(row => row.speakers))
+      == [[blank, per(4, 2, 1)]]
+    expect survey.ana.send(Server.tallies.list(survey.amaru, 1)).is_empty()
+  })
+}
+
 test "no screen of a finished survey offers to change a tally, and each gives the day" {
   play(() => {
     survey = start_survey()
@@ -267,7 +303,7 @@ test "no screen of a finished survey offers to change a tally, and each gives th
     community = "/communities/{survey.amaru}"
     for address in ["/", copy community, "{community}/report", "{community}/tallies/{id}"] {
       tab.visit(address)
-      expect tab.screen().contains("The survey finished on Mar 1, 2027.")
+      expect tab.screen().contains("Round 1 finished on Mar 1, 2027.")
       expect ["Report a tally", "Save the tally", "Remove"].all(it => not tab.is_visible(it))
     }
 

@@ -8,6 +8,7 @@ import ./communities { add_community, teacher_in }
 import ./main { play }
 import ./people { invited }
 import ./privacy { try_coordinators_calls }
+import ./rounds
 import ./sheet { per }
 import ./survey { Survey, full_survey, meals_survey, report, start_survey }
 import ./tallies
@@ -184,6 +185,7 @@ test "a teacher learns nothing of the only other community that's in a slope" {
     for outsider in [copy survey.ana, anonymous()] {
       expect outsider.send(Server.communities.delete(seen)) fails _
       expect outsider.send(Server.finishing.finish(1, [viacha])) fails _
+      expect outsider.send(Server.rounds.start_next(1)) fails _
     }
   })
 }

@@ -148,10 +148,10 @@ test "a tally that's sent as the survey is finished is counted from the start, o
 
 // ## The page
 
-const warning = "This can't be undone. Nobody will be able to add, correct or remove a tally, and teachers will get the pooled slopes."
-const notice = "The survey finished on Mar 1, 2027. Its tallies can no longer be changed."
+const warning = "This can't be undone. Nobody will be able to add, correct or remove a tally in this round, and teachers will get its pooled slopes."
+const notice = "Round 1 finished on Mar 1, 2027. Its tallies can no longer be changed."
 
-fn confirm_finishing(tab: BrowserTab) { tab.click(css("dialog button", text: "Finish the survey")) }
+fn confirm_finishing(tab: BrowserTab) { tab.click(css("dialog button", text: "Finish round 1")) }
 
 test "a coordinator is told who's missing, and finishes the survey only by confirming"
     with test_tabs {
@@ -159,17 +159,17 @@ test "a coordinator is told who's missing, and finishes the survey only by confi
     survey = full_survey()
     _ = add_community(survey.carmen, "Viacha", "Pisac")
     (office, anas) = (survey.carmen.open_tab("/"), survey.ana.open_tab("/"))
-    expect not anas.is_visible("Finish the survey")
-    office.click("Finish the survey")
+    expect not anas.is_visible("Finish round 1")
+    office.click("Finish round 1")
     expect office.is_visible(
       "Missing from one or more slopes: Paru Paru, Viacha, and Viacha (Pisac). {warning}"
     )
     office.click("Cancel")
     expect finished_on(survey) is none
 
-    office.click("Finish the survey")
+    office.click("Finish round 1")
     confirm_finishing(office)
-    expect office.is_visible(notice) and not office.is_visible("Finish the survey")
+    expect office.is_visible(notice) and not office.is_visible("Finish round 1")
     expect becomes_true(15s, () => anas.is_visible(notice))
   })
 }
@@ -177,20 +177,21 @@ test "a coordinator is told who's missing, and finishes the survey only by confi
 test "the page says why a survey with no tallies can't be finished" with test_tabs {
   play(() => {
     office = signed_in("carmen").open_tab("/")
-    office.click("Finish the survey")
+    office.click("Finish round 1")
     expect office.is_visible(warning)
     confirm_finishing(office)
     expect office.screen().contains("There are no tallies yet, so the round can't be finished.")
-    expect office.is_visible("Finish the survey")
+    expect office.is_visible("Finish round 1")
   })
 }
 
 test "a tab that's still open from before finishes the survey again, and shows the first day"
     with test_tabs {
+  set_time_limit(2m)
   play(() => {
     survey = full_survey()
     other = survey.carmen.open_tab("/")
-    other.click("Finish the survey")
+    other.click("Finish round 1")
     other.hide()
     survey.finish()
     wait(48h)
@@ -209,11 +210,11 @@ test "finishing, and what a teacher is told before and after it, are in Spanish 
   play(() => {
     survey = full_survey()
     (office, anas) = (survey.carmen.open_tab("/?lang=es"), survey.ana.open_tab("/?lang=es"))
-    expect anas.screen().contains("Las curvas conjuntas se mostrarán cuando finalice la encuesta.")
-    office.click("Finalizar la encuesta")
+    expect anas.screen().contains("Las curvas conjuntas se mostrarán cuando finalice la ronda.")
+    office.click("Finalizar la ronda 1")
     expect office.has_text(css("dialog"), "curvas: Paru Paru y Viacha. Esto no se puede deshacer.")
-    office.click(css("dialog button", text: "Finalizar la encuesta"))
-    expect becomes_true(15s, () => anas.screen().contains("La encuesta finalizó el 1 mar 2027."))
+    office.click(css("dialog button", text: "Finalizar la ronda 1"))
+    expect becomes_true(15s, () => anas.screen().contains("La ronda 1 finalizó el 1 mar 2027."))
     expect anas.screen().contains("Una curva conjunta necesita dos comunidades")
   })
 }

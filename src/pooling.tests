@@ -272,7 +272,7 @@ fn expect_nothing_pooled(survey: Survey, own_rows: [Text]) {
     tab = survey.ana.open_tab(address)
     expect tab.count(css(".main, .finding, .mark, .slope-card .badge")) == 0
     expect tab.texts(css(".slope-card footer, .plot > p"))
-      == ["The pooled slopes come when the survey is finished."]
+      == ["The pooled slopes come when the round is finished."]
     if address == "/" { expect downloaded_rows(tab)[1..] == own_rows }
   }
 }
@@ -312,9 +312,9 @@ test "a teacher gets the pooled shares once the survey is finished, and they sta
     _ = report(survey.ana, survey.amaru, survey.entry(per(10, 10, 10), per(10, 6, 3)))
     _ = survey.add_reporting("Sacaca", survey.entry(per(10, none, none), per(5, none, none)))
     office = survey.carmen.open_tab("/")
-    office.click("Finish the survey")
+    office.click("Finish round 1")
     expect office.has_text(css("dialog"), "Missing from one or more slopes: Sacaca.")
-    office.click(css("dialog button", text: "Finish the survey"))
+    office.click(css("dialog button", text: "Finish round 1"))
 
     tab = survey.ana.open_tab("/")
     expect tab.texts(css(".main text")) == ["85%", "58%", "28%"]

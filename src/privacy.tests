@@ -10,6 +10,7 @@ import ./entry { Entry }
 import ./figures
 import ./main { play }
 import ./people { invited }
+import ./rounds
 import ./sheet { Speakers, per }
 import ./survey { Survey, blank, report, start_survey }
 import ./tallies
@@ -47,6 +48,7 @@ pub fn try_coordinators_calls(survey: Survey, teacher: TestClient, viacha: Str) 
   seen = Seen.of(survey.carmen.send(Server.communities.one(viacha)))
   expect teacher.send(Server.communities.delete(seen)) fails e and e.kind is :forbidden
   expect teacher.send(Server.finishing.finish(1, [viacha])) fails e and e.kind is :forbidden
+  expect teacher.send(Server.rounds.start_next(1)) fails e and e.kind is :forbidden
 }
 
 // The sums are 48/60, 30/60 and 12/60, or else 161/201, 102/202 and 40/203. Those only round to

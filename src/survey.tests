@@ -6,6 +6,7 @@ import ./account { signed_in }
 import ./communities { add_community, teacher_in }
 import ./entry { Answer, Entry }
 import ./finishing
+import ./rounds
 import ./setting_list { add_setting }
 import ./sheet { Headcount, Speakers, per }
 import ./state { Name, Round }
@@ -66,15 +67,63 @@ pub fn Survey.finish(self, round: Round = 1) {
   @carmen.send(Server.finishing.finish(round, missing.map(community => community.id)))
 }
 
-// Meals is the only setting in use. Each of these communities has reported on it, with this many
-// people asked and this many speakers.
-pub fn meals_survey(reports: [(Name, PerGeneration<Headcount?>, Speakers)]) -> Survey {
+// Has Carmen finish this round, and start the next.
+pub fn Survey.move_on_from(self, round: Round) {
+  @finish(round)
+  @carmen.send(Server.rounds.start_next(round))
+}
+
+// The id of the community that has this name. Carmen adds it if there's none.
+pub fn Survey.community(self, name: Name) -> Text {
+  listed = @carmen.send(Server.communities.list())
+  listed.first_where(it => it.place.name == name)?.id else add_community(@carmen, name)
+}
+
+// A community, how many people it asked, and how many of them use Quechua at meals.
+pub type MealsReport = (Name, PerGeneration<Headcount?>, Speakers)
+
+// Has Carmen report these, dated as early as the round allows.
+pub fn Survey.report_meals(self, round: Round, reports: [MealsReport]) {
+  earliest = if round > 1 { @carmen.send(Server.rounds.one(round - 1)).finished_on } else { none }
+  for (name, asked, speakers) in reports {
+    var entry = @entry(asked, speakers)
+    if earliest is not none { entry.day = earliest }
+    _ = report(@carmen, @community(name), entry, round)
+  }
+}
+
+// Meals is the only setting in use, and these are round 1's tallies.
+pub fn meals_survey(reports: [MealsReport]) -> Survey {
   survey = start_survey()
   survey.carmen.send(Server.setting_list.set_retired(survey.market, true))
-  for (name, asked, speakers) in reports {
-    _ = survey.add_reporting(name, survey.entry(asked, speakers))
-  }
+  survey.report_meals(1, reports)
+  survey
+}
 
+pub const ten_each: PerGeneration<Headcount?> = per(10, 10, 10)
+
+// These pool to 34/40, 23/40 and 11/40, or 85%, 58% and 28%.
+pub const first_round: List<MealsReport> = [
+  ("Amaru", ten_each, per(10, 6, 3)),
+  ("Viacha", ten_each, per(9, 7, 4)),
+  ("Huilloc", ten_each, per(8, 7, 2)),
+  ("Paru Paru", ten_each, per(7, 3, 2)),
+]
+
+// Without Paru Paru, these pool to 66/70, 57/70 and 44/70, or 94%, 81% and 63%.
+pub const second_round: List<MealsReport> = [
+  ("Amaru", ten_each, per(10, 7, 5)),
+  ("Viacha", per(20, 20, 20), per(18, 14, 10)),
+  ("Huilloc", ten_each, per(8, 6, 1)),
+  ("Paru Paru", per(10, 10, none), per(7, 3, none)),
+  ("Sacaca", per(30, 30, 30), per(30, 30, 28)),
+]
+
+// Round 1 finished on March 1, 2027, and round 2 is under way.
+pub fn two_rounds() -> Survey {
+  survey = meals_survey(first_round)
+  survey.move_on_from(1)
+  survey.report_meals(2, second_round)
   survey
 }
 

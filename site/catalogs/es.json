@@ -82,10 +82,6 @@
   "site/src/findings.Say.strongest: Holds strongest": "Donde más se mantiene",
   "site/src/findings.Say.to_children: {setting}: from {older} of parents to {younger} of children.": "{setting}: del {older} de los padres al {younger} de los niños.",
   "site/src/findings.Say.to_parents: {setting}: from {older} of grandparents to {younger} of parents.": "{setting}: del {older} de los abuelos al {younger} de los padres.",
-  "site/src/finish_button.Say.effects: This can't be undone. Nobody will be able to add, correct or remove a tally, and teachers will get the pooled slopes.": "Esto no se puede deshacer. Nadie podrá registrar, corregir ni quitar un conteo, y los docentes recibirán las curvas conjuntas.",
-  "site/src/finish_button.Say.finish: Finish the survey": "Finalizar la encuesta",
-  "site/src/finish_button.Say.missing: Missing from one or more slopes: {communities}.": "Comunidades que faltan en una o más curvas: {communities}.",
-  "site/src/finish_button.Say.question: Finish the survey?": "¿Finalizar la encuesta?",
   "site/src/first_steps.Say.add_communities: Add the communities": "Agregue las comunidades",
   "site/src/first_steps.Say.add_communities_why: Each one's figures are shown only to its teachers and the coordinators.": "Las cifras de cada una solo se muestran a sus docentes y a la coordinación.",
   "site/src/first_steps.Say.done: Done": "Listo",
@@ -103,7 +99,7 @@
   "site/src/invitation_form.Say.role: Their role": "Función",
   "site/src/invitation_form.Say.sent: The invitation is on its way.": "La invitación está en camino.",
   "site/src/invitation_form.Say.title: Invite someone": "Invitar a alguien",
-  "site/src/layout.Say.finished: The survey finished on {day}. Its tallies can no longer be changed.": "La encuesta finalizó el {day}. Sus conteos ya no se pueden cambiar.",
+  "site/src/layout.Say.finished: Round {round} finished on {day}. Its tallies can no longer be changed.": "La ronda {round} finalizó el {day}. Sus conteos ya no se pueden cambiar.",
   "site/src/layout.Say.my_community: My community": "Mi comunidad",
   "site/src/layout.Say.people: People": "Personas",
   "site/src/layout.Say.settings: Settings": "Situaciones",
@@ -132,6 +128,13 @@
   "site/src/reset_screens.Say.send_link: Send a link": "Enviar un enlace",
   "site/src/reset_screens.Say.set_password: Set password": "Guardar la contraseña",
   "site/src/reset_screens.Say.sign_in_with_it: Sign in with it": "Ingresar con ella",
+  "site/src/round_button.Say.effects: This can't be undone. Nobody will be able to add, correct or remove a tally in this round, and teachers will get its pooled slopes.": "Esto no se puede deshacer. Nadie podrá registrar, corregir ni quitar un conteo en esta ronda, y los docentes recibirán sus curvas conjuntas.",
+  "site/src/round_button.Say.finish: Finish round {round}": "Finalizar la ronda {round}",
+  "site/src/round_button.Say.missing: Missing from one or more slopes: {communities}.": "Comunidades que faltan en una o más curvas: {communities}.",
+  "site/src/round_button.Say.question: Finish round {round}?": "¿Finalizar la ronda {round}?",
+  "site/src/round_button.Say.start: Start round {round}": "Iniciar la ronda {round}",
+  "site/src/round_button.Say.start_effects: This can't be undone. The new round starts with no tallies, and with the same settings, communities and people. Earlier rounds stay as they are.": "Esto no se puede deshacer. La nueva ronda empieza sin conteos, y con las mismas situaciones, comunidades y personas. Las rondas anteriores quedan como están.",
+  "site/src/round_button.Say.start_question: Start round {round}?": "¿Iniciar la ronda {round}?",
   "site/src/setting_form.Say.edit_setting: Edit this setting": "Editar esta situación",
   "site/src/setting_form.Say.keep_meaning: Answers stay with a setting when it's renamed. To ask about something else, add a new one.": "Las respuestas siguen con la situación aunque cambie de nombre. Para preguntar por otra cosa, agregue una nueva.",
   "site/src/setting_form.Say.name: Name": "Nombre",
@@ -216,7 +219,7 @@
   "site/src/tally_screens.Say.reported_by: Reported by {name}.": "Registrado por {name}.",
   "site/src/tally_screens.Say.save: Save the tally": "Guardar el conteo",
   "site/src/tally_screens.Say.saved: The tally has been saved.": "Se guardó el conteo.",
-  "site/src/tally_screens.Say.too_late: The survey is finished, so it takes no more tallies.": "La encuesta ya finalizó, así que no recibe más conteos.",
+  "site/src/tally_screens.Say.too_late: Round {round} is finished, so it takes no more tallies.": "La ronda {round} ya finalizó, así que no recibe más conteos.",
   "site/src/words.Say.app_name: Where Quechua Is Spoken": "Dónde se habla quechua",
   "site/src/words.Say.cancel: Cancel": "Cancelar",
   "site/src/words.Say.children: Children": "Niños",
@@ -239,7 +242,7 @@
   "site/src/words.Say.no_drop: No drop": "Sin caída",
   "site/src/words.Say.none_complete: No community has answers from all three generations yet.": "Ninguna comunidad tiene todavía respuestas de las tres generaciones.",
   "site/src/words.Say.not_asked: not asked": "sin preguntar",
-  "site/src/words.Say.not_finished: The pooled slopes come when the survey is finished.": "Las curvas conjuntas se mostrarán cuando finalice la encuesta.",
+  "site/src/words.Say.not_finished: The pooled slopes come when the round is finished.": "Las curvas conjuntas se mostrarán cuando finalice la ronda.",
   "site/src/words.Say.out_of: {part, number} of {whole, number}": "{part, number} de {whole, number}",
   "site/src/words.Say.parents: Parents": "Padres",
   "site/src/words.Say.password: Password": "Contraseña",
@@ -336,6 +339,7 @@
   "text: The form that you sent before this page loaded was saved.": "El formulario que envió antes de cargar esta página se guardó.",
   "text: The form was busy, so it didn't take what you typed: “{text}”": "El formulario estaba ocupado y no recibió lo que escribió: «{text}»",
   "text: The form was busy, so your last press didn't count.": "El formulario estaba ocupado, así que su última pulsación no contó.",
+  "text: The next round can't start until this one is finished.": "No se puede iniciar la siguiente ronda hasta finalizar esta.",
   "text: The password is too long. It can be at most {count} bytes.": "La contraseña es demasiado larga. Puede tener hasta {count} bytes.",
   "text: The password is too long. It can have at most {count} characters.": "La contraseña es demasiado larga. Puede tener hasta {count} caracteres.",
   "text: The password is too short. It needs at least {count} characters.": "La contraseña es demasiado corta. Necesita al menos {count} caracteres.",

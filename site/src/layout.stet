@@ -11,13 +11,13 @@ import ../../src/rounds
 import ./sign_in { SignInAgain }
 import ./words
 
-table Say             | text: Literal? {
-  settings            | `Settings`
-  my_community        | `My community`
-  people              | `People`
-  your_account        | `Your account`
-  sign_out            | `Sign out`
-  finished(day: Text) | `The survey finished on {day}. Its tallies can no longer be changed.`
+table Say                         | text: Literal? {
+  settings                        | `Settings`
+  my_community                    | `My community`
+  people                          | `People`
+  your_account                    | `Your account`
+  sign_out                        | `Sign out`
+  finished(round: Int, day: Text) | `Round {round} finished on {day}. Its tallies can no longer be changed.`
 }
 
 Say is translated
@@ -100,7 +100,9 @@ pub view Shell(children: view()) in Layout {
     </header>
     <main class="flow">
       if @round.finished_on is some(day) {
-        <p class="alert finished" role="status">{say(:finished(locale.date(day)))}</p>
+        <p class="alert finished" role="status">
+          {say(:finished(@round.number, locale.date(day)))}
+        </p>
       }
       children()
       <drafts.UnsavedDrafts/>

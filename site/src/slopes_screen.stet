@@ -8,9 +8,9 @@ import ../../src/figures { PooledSetting, SettingCounts }
 import ../../src/rounds
 import ../../src/pooling { Pooled }
 import ./findings { Findings, NamedSlope }
-import ./finish_button { FinishButton }
 import ./first_steps { FirstSteps }
 import ./layout { Shell }
+import ./round_button { RoundButton }
 import ./slope_cards { PooledCard }
 import ./slope_chart { Legend }
 import ./spreadsheet { DownloadButton }
@@ -48,16 +48,14 @@ view SlopesScreen(edit order: Order = :listed, edit compare: Text? = none) at "/
   <header>
     <hgroup><h1>{say(:title)}</h1><p>{say(:purpose)}</p></hgroup>
     if not @named.is_empty() or @compared is not none or @has_own_figures { <DownloadButton/> }
-    if @me.role is :coordinator and @round.finished_on is none {
-      <FinishButton round={@round.number}/>
-    }
+    if @me.role is :coordinator { <RoundButton round={@round}/> }
     if @round.finished_on is none and @me.only_community is some(id) {
       <a class="button primary" href="/communities/{id}/report">
         <Icon name={icons.plus}/>{words.say(:report)}
       </a>
     }
   </header>
-  if @me.role is :coordinator and @named.is_empty() {
+  if @me.role is :coordinator and @round.latest == 1 and @named.is_empty() {
     <FirstSteps has_settings={not @settings.is_empty()} places={@places}/>
   }
   if @settings.is_empty() {

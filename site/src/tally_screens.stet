@@ -23,7 +23,7 @@ import ./words
 table Say                       | text: Literal? {
   count_once                    | `Count each person once. You can report one generation now, and the others in another tally.`
   no_settings                   | `There's nothing to ask about yet. The coordinator has to list the settings first.`
-  too_late                      | `The survey is finished, so it takes no more tallies.`
+  too_late(round: Int)          | `Round {round} is finished, so it takes no more tallies.`
   save                          | `Save the tally`
   already_counted(groups: Text) | `Already counted here: {groups}.`
   saved                         | `The tally has been saved.`
@@ -40,24 +40,26 @@ view NewTallyScreen(community_id: Text) at "/communities/{community_id}/report" 
   live community = await Server.communities.one(community_id)
   live settings = await Server.tallies.settings_to_report(community_id)
   live earlier = await Server.tallies.list(community_id)
-  live round = await Server.rounds.one()
+  live latest = await Server.rounds.one()
 
-  // A form that's open when the survey finishes stays, so that it keeps what was typed.
-  var has_form = @round.finished_on is none
+  // A form stays with the round that it was opened for, and keeps what was typed when that
+  // finishes.
+  var round = @latest.number
+  var has_form = @latest.finished_on is none
 
   <title>{words.say(:report)}</title>
   <div class="tally stack">
     <BackLink href="/communities/{community_id}" label={words.place(@community.place)}/>
     if @has_form {
       <hgroup><h1>{words.say(:report)}</h1><p>{say(:count_once)}</p></hgroup>
-      if not @earlier.is_empty() {
+      if @round == @latest.number and not @earlier.is_empty() {
         <p class="alert">
           {say(:already_counted(locale.list(@earlier.map(tally => tally.group))))}
         </p>
       }
-      <NewTallyForm round={@round.number} community_id={community_id} settings={@settings}/>
+      <NewTallyForm round={@round} community_id={community_id} settings={@settings}/>
     } else {
-      <h1>{say(:too_late)}</h1>
+      <h1>{say(:too_late(@round))}</h1>
     }
   </div>
 }
@@ -87,7 +89,7 @@ view NewTallyForm(round: Round, community_id: Str, settings: List<ListedSetting>
       router.push("/communities/{community_id}")
     }
   >
-    <drafts.Autosave name="new tally"/>
+    <drafts.Autosave name={draft_name(round)}/>
     if @has_rows or @is_begun {
       <TallyFields entry={edit @draft} settings={settings}/>
       <footer>
@@ -106,6 +108,12 @@ view NewTallyForm(round: Round, community_id: Str, settings: List<ListedSetting>
       <p class="empty">{say(:no_settings)}</p>
     }
   </form>
+}
+
+// A draft comes back only to a form of the same name. Round 1's has the name that drafts had before
+// there were rounds.
+fn draft_name(round: Round) -> Text {
+  if round == 1 { "new tally" } else { "new tally in round {round}" }
 }
 
 fn blank_entry(settings: [ListedSetting]) -> Entry {
@@ -142,7 +150,7 @@ view CorrectionForm(tally: ShownTally) {
   live decision = calls.deciding_on(@version)
   var draft = Draft.of(tally.entry)
 
-  // A form that's open when the survey finishes stays so, and keeps what was typed.
+  // A form that's open when its round finishes stays so, and keeps what was typed.
   var was_opened_in_time = not @is_finished
   live is_editable = tally.may_change and @was_opened_in_time
 

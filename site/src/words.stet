@@ -27,7 +27,7 @@ pub table Say                     | text: Literal? {
   drop_to_children(points: Int)   | `Down {points, plural, one {# point} other {# points}}, parents to children`
   drop_at_both(points: Int)       | `Down {points, plural, one {# point} other {# points}} at each step`
   none_complete                   | `No community has answers from all three generations yet.`
-  not_finished                    | `The pooled slopes come when the survey is finished.`
+  not_finished                    | `The pooled slopes come when the round is finished.`
   held_back                       | `A pooled slope needs two communities besides yours, past or present, with answers from all three generations, and none far larger than the rest.`
   needs_all_three                 | `A slope needs answers from all three generations.`
   in_the_pool                     | `In the pooled slope`

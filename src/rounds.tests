@@ -1,0 +1,171 @@
+import calls { Edit, Seen }
+import tasks
+import test_tabs { BrowserTab, css }
+import server/scenarios { TestClient, becomes_true, kill, start, wait }
+import ../share/slopes { Slope, slope }
+import ./entry { Entry }
+import ./figures
+import ./finishing
+import ./main { play }
+import ./sheet { per }
+import ./survey { Survey, first_round, meals_survey, report, ten_each, two_rounds }
+import ./tallies
+import ./communities
+
+with scenarios
+
+const march_1 = time.Date { year: 2027, month: 3, day: 1 }
+const refusal = "Round 1 is finished, so no tally can be added, corrected or removed in it."
+
+fn latest(survey: Survey) -> ShownRound { survey.ana.send(Server.rounds.one()) }
+
+fn under_way(number: Round) -> ShownRound {
+  ShownRound { number, finished_on: none, latest: number }
+}
+
+fn meals_slope(client: TestClient, round: Round) -> Slope? {
+  client.send(Server.figures.pooled(round))[0].pooled?.slope
+}
+
+fn dated(survey: Survey, day: Str) -> Entry {
+  Entry { ..survey.entry(ten_each, per(10, 8, 6)), day: time.Date.parse(day) }
+}
+
+test "only a coordinator starts a round, once the latest is finished, and it has no tallies" {
+  play(() => {
+    survey = meals_survey(first_round)
+    expect survey.carmen.send(Server.rounds.start_next(1)) fails e
+      and e.message == "The next round can't start until this one is finished."
+    survey.finish()
+    expect survey.ana.send(Server.rounds.start_next(1)) fails e and e.kind is :forbidden
+    expect survey.carmen.send(Server.rounds.start_next(2)) fails e and e.kind is :invalid
+    expect latest(survey) == ShownRound { number: 1, finished_on: march_1, latest: 1 }
+
+    survey.carmen.send(Server.rounds.start_next(1))
+    expect survey.carmen.send(Server.figures.coverage()).map(it => it.tallies) == [0, 0, 0, 0]
+    expect survey.finish(2) fails e
+      and e.message == "There are no tallies yet, so the round can't be finished."
+    expect latest(survey) == under_way(2)
+  })
+}
+
+test "a round that hasn't started can't be opened, reported to or finished" {
+  play(() => {
+    survey = meals_survey(first_round)
+    expect survey.ana.send(Server.rounds.one(2)) fails e and e.kind is :not_found
+    expect report(survey.ana, survey.amaru, dated(survey, "2027-03-01"), 2) fails e
+      and e.kind is :not_found
+    expect survey.finish(2) fails e and e.kind is :not_found
+    expect latest(survey) == under_way(1)
+  })
+}
+
+test "each round has its own figures and its own day of finishing, also after a restart" {
+  play(() => {
+    survey = two_rounds()
+    expect meals_slope(survey.carmen, 2) == slope(94, 81, 63) and meals_slope(survey.ana, 2) is none
+    expect meals_slope(survey.ana, 1) == slope(85, 58, 28)
+
+    wait(48h)
+    survey.finish(2)
+    kill()
+    start([])
+    expect survey.ana.send(Server.figures.pooled())[0].pooled?.communities == 4
+    expect [1, 2].map(round => meals_slope(survey.ana, round))
+      == [some(slope(85, 58, 28)), some(slope(94, 81, 63))]
+    expect [1, 2].map(round => survey.ana.send(Server.rounds.one(round)).finished_on)
+      == [some(march_1), march_1.plus_days(2)]
+  })
+}
+
+test "nobody adds, corrects or removes a tally in an earlier round" {
+  play(() => {
+    survey = meals_survey([])
+    (amaru, entry) = (survey.amaru, dated(survey, "2027-03-01"))
+    id = report(survey.ana, amaru, entry)
+    saved = survey.ana.send(Server.tallies.one(amaru, id))
+    survey.move_on_from(1)
+    change = Edit.of(entry, Entry { ..entry, group: "Grade 4" })
+    for client in [copy survey.ana, copy survey.carmen] {
+      expect report(client, amaru, entry, 1) fails e and e.message == refusal
+      expect client.send(Server.tallies.correct(amaru, id, change)) fails e and e.message == refusal
+      expect client.send(Server.tallies.remove(Seen.of(saved.version))) fails e
+        and e.message == refusal
+    }
+
+    expect survey.ana.send(Server.tallies.list(amaru, 1)).map(it => it.version) == [saved.version]
+    expect survey.ana.send(Server.tallies.list(amaru, 2)).is_empty()
+  })
+}
+
+test "a confirmation from round 1 neither finishes round 2 nor starts round 3" {
+  play(() => {
+    survey = two_rounds()
+    everyone = survey.carmen.send(Server.communities.list()).map(it => it.id)
+    survey.carmen.send(Server.finishing.finish(1, everyone))
+    expect latest(survey) == under_way(2)
+    survey.finish(2)
+    survey.carmen.send(Server.rounds.start_next(1))
+    expect latest(survey).number == 2
+  })
+}
+
+test "when two people move on to round 2 as a tally is sent, it's in round 1 or refused" {
+  play(() => {
+    survey = meals_survey([("Amaru", ten_each, per(10, 6, 3))])
+    adding = Server.tallies.add(1, survey.amaru, dated(survey, "2027-03-01"))
+    simulate(only: [], () => {
+      replies = tasks.map_index(3, i => if i == 0 {
+        survey.ana.post_call(adding)
+      } else {
+        survey.carmen.send(Server.finishing.finish(1, []))
+        survey.carmen.post_call(Server.rounds.start_next(1))
+      })
+
+      is_saved = replies[0].status() == 200
+      expect is_saved or replies[0].status() == 403
+      expect [1, 2].map(round => survey.ana.send(Server.tallies.list(survey.amaru, round)).size)
+        == [if is_saved { 2 } else { 1 }, 0]
+      expect latest(survey) == under_way(2)
+    })
+  })
+}
+
+// ## The page
+
+fn confirm(tab: BrowserTab, label: Str) { tab.click(css("dialog button", text: label)) }
+
+test "a coordinator starts a round only by confirming, and two tabs start just one" with test_tabs {
+  play(() => {
+    survey = meals_survey(first_round)
+    (first, second) = (survey.carmen.open_tab("/"), survey.carmen.open_tab("/"))
+    expect not first.is_visible("Start round 2")
+    survey.finish()
+    expect becomes_true(15s, () => [first, second].all(tab => tab.is_visible("Start round 2")))
+    expect not survey.ana.open_tab("/").is_visible("Start round 2")
+    first.click("Start round 2")
+    first.click("Cancel")
+    expect latest(survey).number == 1
+
+    for tab in [first, second] { tab.click("Start round 2") }
+    confirm(first, "Start round 2")
+    wait(15s)
+    confirm(second, "Start round 2")
+    expect latest(survey) == under_way(2)
+    expect second.is_visible("Finish round 2") and second.count(css(".main, ol li")) == 0
+  })
+}
+
+test "a confirmation that's left open while its round finishes doesn't finish the next"
+    with test_tabs {
+  play(() => {
+    survey = meals_survey([("Huilloc", ten_each, per(8, 7, 2))])
+    tab = survey.carmen.open_tab("/")
+    tab.click("Finish round 1")
+    survey.move_on_from(1)
+    survey.report_meals(2, [("Huilloc", ten_each, per(9, 7, 4))])
+    expect becomes_true(15s, () => tab.texts(css(".main text")) == ["90%", "70%", "40%"])
+    confirm(tab, "Finish round 1")
+    expect latest(survey) == under_way(2)
+  })
+}
