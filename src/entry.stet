@@ -50,6 +50,12 @@ pub fn Entry.to_sheet(self, db: State, now: Moment) -> Sheet {
     fail calls.invalid("That day hasn't come yet.", field: "day")
   }
 
+  // Only the latest round takes tallies.
+  if db.earlier_finished_on.last() is some(earliest) and day < earliest {
+    fail calls.invalid(`That's before the previous round finished, on {day}.`, field: "day")
+      .with_value("day", "{earliest}")
+  }
+
   problems = @impossible_counts()
   if not problems.is_empty() { fail calls.invalid_fields(problems) }
 
@@ -128,9 +134,13 @@ spec fn Answer.is_filled(self) -> Bool {
 pub spec fn Entry.is_acceptable(self, db: State, now: Moment) -> Bool {
   @were_willing
     and @group is not none
-    and (@day is some(day) and day <= calendar.today(now))
+    and (@day is some(day) and day <= calendar.today(now) and not is_too_early(day, db))
     and (every generation: Generation { @is_possible_among(generation) })
     and @has_known_rows(db)
+}
+
+spec fn is_too_early(day: time.Date, db: State) -> Bool {
+  db.latest_round() > 1 and db.finished_on(db.latest_round() - 1) is some(end) and day < end
 }
 
 // Even a 0 needs someone to have been asked.

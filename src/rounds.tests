@@ -98,6 +98,20 @@ test "nobody adds, corrects or removes a tally in an earlier round" {
   })
 }
 
+test "a tally is reported or corrected to the day when the previous round finished, and no earlier" {
+  play(() => {
+    survey = two_rounds()
+    wait(48h)
+    survey.move_on_from(2)
+    (early, in_time) = (dated(survey, "2027-03-02"), dated(survey, "2027-03-03"))
+    expect report(survey.ana, survey.amaru, early, 3) fails e and e.field == "day"
+    id = report(survey.ana, survey.amaru, in_time, 3)
+    expect survey.ana.send(
+      Server.tallies.correct(survey.amaru, id, Edit.of(in_time, early))
+    ) fails e and e.message == "That's before the previous round finished, on 2027-03-03."
+  })
+}
+
 test "a confirmation from round 1 neither finishes round 2 nor starts round 3" {
   play(() => {
     survey = two_rounds()

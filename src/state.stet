@@ -198,6 +198,19 @@ pub State is saved_state.Stored {
     kept_not_ahead = tx.keeps_rule("a tally isn't dated in the future", not_ahead)
     proved require kept_not_ahead
 
+    not_early = tallies.all_new_values(
+      before.tallies,
+      tally => tally.sheet,
+      saved => {
+        saved.read(private_rows.read_as(saved.owner)) is some(sheet)
+          and sheet.day >= (earlier_finished_on.last() else sheet.day)
+      },
+    )
+
+    kept_not_early =
+      tx.keeps_rule("a tally isn't dated before the previous round finished", not_early)
+    proved require kept_not_early
+
     answered = tallies.all_new_values(
       before.tallies,
       tally => tally.sheet,

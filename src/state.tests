@@ -196,6 +196,15 @@ test "a tally is saved only in the round that's under way, and never moves to it
     == (round == 2 and id == "new")
 }
 
+test "a tally isn't dated before the previous round finished" {
+  day = each(a_day, another_day)  // The tally is dated on the first.
+  var db = State { ..sample_state(), earlier_finished_on: [a_day, day] }
+  db.tallies.insert(("amaru", "third"), Tally { ..tally("ana", "amaru"), round: 3 })
+  saved = Tally { ..tally("ana", "amaru", 2), round: 3 }
+  expect is_allowed_in(db, "ana", it => it.tallies.put(("amaru", each("third", "new")), saved))
+    == (day == a_day)
+}
+
 test "a community that was full in round 1 takes a tally in round 2" {
   var db = second_round()
   for i in 1..2_000 { db.tallies.insert(("amaru", "{i}"), tally("ana", "amaru")) }
