@@ -4,7 +4,7 @@ import calls
 import unicode
 import server/backend { User }
 import server/private_rows { Reader }
-import ./pooling { Contribution, Pooled }
+import ./pooling { Contribution, Pooled, Tie }
 import ./recount
 import ./recount_lemmas
 import ./roles { Role }
@@ -153,12 +153,12 @@ pub fn tally_to_change(db: State, user: User, community_id: Str, id: Str) -> Tal
 
 // Someone who has left a community may remember its figures. A reporter needn't have a departure,
 // since they may have been a coordinator, or have left before those were recorded.
-fn may_know(db: State, user: User, community_id: Str) -> Bool {
-  claim result != recount.is_stranger(db, user.id, community_id)
+fn tie_to(db: State, user: User, community_id: Str) -> Tie {
+  claim recount.is_their_tie(db, user.id, community_id, result)
 
-  db.teaches(user.id, community_id)
-    or db.departures.has((community_id, user.id))
-    or db.tallies.count_by(it => it.reporter, (community_id, user.id)) > 0
+  if db.teaches(user.id, community_id) { return :current }
+  has_reported = db.tallies.count_by(it => it.reporter, (community_id, user.id)) > 0
+  if has_reported or db.departures.has((community_id, user.id)) { :former } else { :stranger }
 }
 
 // Each of these settings' pooled slopes in a round, as this user may see it. This reads every
@@ -185,19 +185,19 @@ pub fn pooled(db: State, round: Round, user: User, setting_ids: [Text]) -> List<
 
   everywhere = db.communities.all().keys().map(id => {
     opened = open_tallies(db, round, private_rows.read_as(id))
-    (opened.map(found => found.sheet), may_know(db, user, id))
+    (opened.map(found => found.sheet), tie_to(db, user, id))
   })
 
   spec ids = recount.community_ids(db)
   prove every i in 0..ids.size {
     recount.are_its_sheets(db, round, ids[i], everywhere[i].0)
-      and everywhere[i].1 != recount.is_stranger(db, user.id, ids[i])
+      and recount.is_their_tie(db, user.id, ids[i], everywhere[i].1)
   }
 
   setting_ids.map(setting_id => {
-    contributions = everywhere.map(((sheets, is_own)) => Contribution {
+    contributions = everywhere.map(((sheets, tie)) => Contribution {
       counts: sheet.add_up(sheets, setting_id),
-      is_own,
+      tie,
     })
 
     prove every i in 0..ids.size {

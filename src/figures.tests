@@ -10,7 +10,7 @@ import ./people { invited }
 import ./privacy { try_coordinators_calls }
 import ./rounds
 import ./sheet { per }
-import ./survey { Survey, full_survey, meals_survey, report, start_survey }
+import ./survey { Survey, full_survey, first_round, meals_survey, report, start_survey, ten_each }
 import ./tallies
 import ./finishing
 
@@ -126,6 +126,81 @@ test "another community may give four fifths of a generation's answers, and no m
     survey.finish()
     expect pools(survey.ana)[0]?.slope
       == if children == 40 { some(slope(80, 50, 20)) } else { none }
+  })
+}
+
+// Beto taught in Viacha during round 1, and has moved to Amaru for round 2.
+fn after_beto_has_moved() -> (Survey, TestClient) {
+  survey = meals_survey(first_round)
+  viacha = survey.community("Viacha")
+  (beto, beto_id) = teacher_in(viacha, "beto")
+  survey.move_on_from(1)
+  survey.carmen.send(Server.communities.remove_teacher(viacha, beto_id))
+  survey.carmen.send(Server.communities.add_teacher(survey.amaru, beto_id))
+  (survey, beto)
+}
+
+test "a teacher who has moved sees every round of their new community, and none of their old" {
+  play(() => {
+    (survey, beto) = after_beto_has_moved()
+    expect beto.send(Server.figures.of_community(survey.amaru, 1))[0].counts
+      == counted((10, 10), (6, 10), (3, 10))
+    expect beto.send(Server.tallies.list(survey.amaru, 1)).size == 1
+    viacha = survey.community("Viacha")
+    id = copy survey.carmen.send(Server.tallies.list(viacha, 1))[0].version.id
+    expect beto.send(Server.tallies.one(viacha, id)) fails e and e.kind is :not_found
+    for round in [1, 2] {
+      expect beto.send(Server.tallies.list(viacha, round)) fails e and e.kind is :not_found
+      expect beto.send(Server.figures.of_community(viacha, round)) fails e and e.kind is :not_found
+    }
+  })
+}
+
+test "a community that a teacher has left may give four times what the others did, and no more" {
+  play(() => {
+    (survey, beto) = after_beto_has_moved()
+    children = each(80, 81)
+    survey.report_meals(2, [
+      ("Viacha", per(80, 80, children), per(64, 40, 16)),
+      ("Huilloc", ten_each, per(8, 5, 2)),
+      ("Paru Paru", ten_each, per(8, 5, 2)),
+    ])
+
+    // He can subtract Amaru's answers, so they hide nothing, however many there are.
+    if each(false, true) {
+      survey.report_meals(2, [("Amaru", per(500, 500, 500), per(400, 250, 100))])
+    }
+
+    survey.finish(2)
+    expect pools(beto)[0]?.slope == if children == 80 { some(slope(80, 50, 20)) } else { none }
+  })
+}
+
+test "a community where a teacher taught only in round 1 is still their own in round 2" {
+  play(() => {
+    (survey, beto) = after_beto_has_moved()
+    survey.report_meals(2, [
+      ("Viacha", per(80, 80, 80), per(64, 40, 16)),
+      ("Huilloc", per(80, 80, 80), per(64, 40, 16)),
+    ])
+    survey.finish(2)
+    expect pools(beto) == [none] and pools(survey.ana)[0]?.slope == slope(80, 50, 20)
+  })
+}
+
+test "a community that has someone's tally in one round is their own in the other" {
+  play(() => {
+    (survey, (dora, dora_id)) = (meals_survey([]), invited("dora", :coordinator))
+    hers = each(1, 2)
+    for round in [1, 2] {
+      survey.report_meals(round, first_round[..2])
+      if round == hers { _ = report(dora, survey.amaru, survey.march_entry(), round) }
+      survey.move_on_from(round)
+    }
+
+    survey.carmen.send(Server.people.set_role(dora_id, :teacher))
+    expect dora.send(Server.figures.pooled(3 - hers))[0].pooled is none
+    expect invited("eli").0.send(Server.figures.pooled(3 - hers))[0].pooled is not none
   })
 }
 

@@ -4,9 +4,12 @@ import ../share/generations { Generation }
 import ../share/slopes { Slope }
 import ./roles { Role }
 
-// One community's counts in a setting. `is_own` says whether the person who's asking may know its
-// figures already.
-pub data Contribution { counts: Counts, is_own: Bool }
+// What a community is to the person who's asking. A current or a former one is their own, so they
+// may know some of its figures. But they aren't to learn more of a former one's.
+pub type Tie = current | former | stranger
+
+// One community's counts in a setting.
+pub data Contribution { counts: Counts, tie: Tie }
 
 // Only a coordinator gets `counts`. From those, a teacher could subtract their own, and be left
 // with the other communities' exact sums.
@@ -15,22 +18,26 @@ pub data Pooled { slope: Slope, communities: Int, has_few_answers: Bool, counts:
 // With just one other community, a teacher could subtract their own, and be left with its figures.
 const least_other_communities = 2
 
-// Its answers in the slope, or 0 if the person who's asking may know them already.
-pub fn Contribution.unknown_answers(self, generation: Generation) -> Int {
-  if is_complete(@counts) and not @is_own { @counts.among(generation).asked } else { 0 }
+// Its answers in the slope, or 0 if it has another tie to the person who's asking.
+pub fn Contribution.answers_as(self, tie: Tie, generation: Generation) -> Int {
+  if is_complete(@counts) and @tie == tie { @counts.among(generation).asked } else { 0 }
 }
 
-// Once a teacher had subtracted their own, what's left would be close to that community's figures.
+// Once a teacher had subtracted what they can see, what's left would be close to one community's
+// figures.
 pub fn one_outweighs(contributions: [Contribution]) -> Bool {
   Generation.all.any(generation => {
-    together = contributions.sum(it => it.unknown_answers(generation))
-    contributions.any(it => 5 * it.unknown_answers(generation) > 4 * together)
+    together = contributions.sum(it => it.answers_as(:stranger, generation))
+    contributions.any(it => {
+      5 * it.answers_as(:stranger, generation) > 4 * together
+        or it.answers_as(:former, generation) > 4 * together
+    })
   })
 }
 
 pub fn pooled_for(role: Role, contributions: [Contribution]) -> Pooled? {
   spec entered = contributions.count(it => is_complete(it.counts))
-  spec strangers = contributions.count(it => is_complete(it.counts) and not it.is_own)
+  spec strangers = contributions.count(it => is_complete(it.counts) and it.tie is :stranger)
   claim (result is not none)
     == if role is :coordinator {
       entered >= 1
@@ -50,7 +57,7 @@ pub fn pooled_for(role: Role, contributions: [Contribution]) -> Pooled? {
       and if role is :coordinator { shown.counts == pool }
   }
 
-  others = contributions.count(it => is_complete(it.counts) and not it.is_own)
+  others = contributions.count(it => is_complete(it.counts) and it.tie is :stranger)
   if role is :teacher and (others < least_other_communities or one_outweighs(contributions)) {
     return none
   }

@@ -3,7 +3,7 @@
 import server/backend { User }
 import ../share/counts { Counts }
 import ../share/generations { Generation }
-import ./pooling { Pooled }
+import ./pooling { Pooled, Tie }
 import ./roles { Role }
 import ./sheet { Sheet }
 import ./state { Round, State, Tally }
@@ -107,6 +107,16 @@ pub spec fn is_stranger(db: State, user_id: Str, community_id: Str) -> Bool {
     }
 }
 
+// Whether it's their own, though they don't teach there now.
+pub spec fn is_former(db: State, user_id: Str, community_id: Str) -> Bool {
+  db.postings.row((community_id, user_id)) is none and not is_stranger(db, user_id, community_id)
+}
+
+pub spec fn is_their_tie(db: State, user_id: Str, community_id: Str, tie: Tie) -> Bool {
+  (tie is :stranger) == is_stranger(db, user_id, community_id)
+    and (tie is :former) == is_former(db, user_id, community_id)
+}
+
 // A community's answers in a setting's slope, or 0 if it's one of the user's own.
 pub spec fn strangers_answers(
   db: State,
@@ -123,13 +133,17 @@ pub spec fn strangers_answers(
   }
 }
 
-// Their own communities aside, none gave more than four fifths of a generation's answers.
+// Their own communities aside, none gave more than four fifths of a generation's answers. Nor did a
+// former one of theirs give more than four times as many as those others gave together.
 pub spec fn none_outweighs(db: State, round: Round, user_id: Str, setting_id: Str) -> Bool {
   every generation: Generation {
     together =
       community_ids(db).sum(id => strangers_answers(db, round, user_id, id, setting_id, generation))
     every id in community_ids(db) {
       5 * strangers_answers(db, round, user_id, id, setting_id, generation) <= 4 * together
+        and if has_entered(db, round, id, setting_id) and is_former(db, user_id, id) {
+          asked(db, round, id, setting_id, generation) <= 4 * together
+        }
     }
   }
 }

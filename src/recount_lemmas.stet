@@ -5,7 +5,7 @@ import ../share/generations { Generation }
 import ./pooling { Contribution, Pooled }
 import ./recount {
   are_its_counts, are_its_sheets, community_ids, has_entered, is_its_pool, is_share, is_stranger,
-  none_outweighs, pooled_asked, pooled_speakers, strangers_answers,
+  is_their_tie, none_outweighs, pooled_asked, pooled_speakers, strangers_answers,
 }
 import ./roles
 import ./sheet { Sheet }
@@ -51,7 +51,7 @@ pub proof fn contributions_pool(
 
   prove contributions.count(it => counts.is_complete(it.counts))
     == ids.count(id => has_entered(db, round, id, setting_id))
-  prove contributions.count(it => counts.is_complete(it.counts) and not it.is_own)
+  prove contributions.count(it => counts.is_complete(it.counts) and it.tie is :stranger)
     == ids.count(id => has_entered(db, round, id, setting_id) and is_stranger(db, user.id, id))
   prove every generation: Generation {
     contributions
@@ -100,13 +100,13 @@ proof fn contributions_weigh(
   ids = community_ids(db)
   prove every generation: Generation {
     every i in 0..ids.size {
-      contributions[i].unknown_answers(generation)
+      contributions[i].answers_as(:stranger, generation)
         == strangers_answers(db, round, user.id, ids[i], setting_id, generation)
     }
   }
 
   prove every generation: Generation {
-    contributions.sum(it => it.unknown_answers(generation))
+    contributions.sum(it => it.answers_as(:stranger, generation))
       == ids.sum(id => strangers_answers(db, round, user.id, id, setting_id, generation))
   }
 }
@@ -121,6 +121,6 @@ spec fn are_the_contributions(
   ids = community_ids(db)
   contributions.size == ids.size and every i in 0..ids.size {
     are_its_counts(db, round, ids[i], setting_id, contributions[i].counts)
-      and contributions[i].is_own != is_stranger(db, user.id, ids[i])
+      and is_their_tie(db, user.id, ids[i], contributions[i].tie)
   }
 }

@@ -28,7 +28,7 @@ fn meals_slope(client: TestClient, round: Round) -> Slope? {
 }
 
 fn dated(survey: Survey, day: Str) -> Entry {
-  Entry { ..survey.entry(ten_each, per(10, 8, 6)), day: time.Date.parse(day) }
+  Entry { ..survey.march_entry(), day: time.Date.parse(day) }
 }
 
 test "only a coordinator starts a round, once the latest is finished, and it has no tallies" {
@@ -53,7 +53,7 @@ test "a round that hasn't started can't be opened, reported to or finished" {
   play(() => {
     survey = meals_survey(first_round)
     expect survey.ana.send(Server.rounds.one(2)) fails e and e.kind is :not_found
-    expect report(survey.ana, survey.amaru, dated(survey, "2027-03-01"), 2) fails e
+    expect report(survey.ana, survey.amaru, survey.march_entry(), 2) fails e
       and e.kind is :not_found
     expect survey.finish(2) fails e and e.kind is :not_found
     expect latest(survey) == under_way(1)
@@ -81,7 +81,7 @@ test "each round has its own figures and its own day of finishing, also after a 
 test "nobody adds, corrects or removes a tally in an earlier round" {
   play(() => {
     survey = meals_survey([])
-    (amaru, entry) = (survey.amaru, dated(survey, "2027-03-01"))
+    (amaru, entry) = (survey.amaru, survey.march_entry())
     id = report(survey.ana, amaru, entry)
     saved = survey.ana.send(Server.tallies.one(amaru, id))
     survey.move_on_from(1)
@@ -127,7 +127,7 @@ test "a confirmation from round 1 neither finishes round 2 nor starts round 3" {
 test "when two people move on to round 2 as a tally is sent, it's in round 1 or refused" {
   play(() => {
     survey = meals_survey([("Amaru", ten_each, per(10, 6, 3))])
-    adding = Server.tallies.add(1, survey.amaru, dated(survey, "2027-03-01"))
+    adding = Server.tallies.add(1, survey.amaru, survey.march_entry())
     simulate(only: [], () => {
       replies = tasks.map_index(3, i => if i == 0 {
         survey.ana.post_call(adding)

@@ -50,6 +50,11 @@ pub fn Survey.entry(
   }
 }
 
+// This has the day on which a scene starts, so it suits any round that starts then too.
+pub fn Survey.march_entry(self, meals: Speakers = per(10, 8, 6)) -> Entry {
+  Entry { ..@entry(ten_each, meals), day: time.Date.parse("2027-03-01") }
+}
+
 pub fn report(reporter: TestClient, community_id: Str, entry: Entry, round: Round = 1) -> Text {
   reporter.send(Server.tallies.add(round, community_id, entry))
 }
