@@ -26,7 +26,6 @@ hgroup > p { max-width: 46rem }
 }
 
 .brand { font-family: var(--font-heading); font-size: 1.1rem; line-height: 1.05 }
-.alert.finished { max-width: none }
 .my-name { max-width: 9rem; overflow: hidden; text-overflow: ellipsis }
 
 /* The bar gives up words as it narrows, until its links move to the foot of a phone. */

@@ -223,7 +223,7 @@ test "a teacher who opens a setting is sent nothing about another community" {
   })
 }
 
-fn downloaded_rows(tab: BrowserTab) -> List<Text> {
+pub fn downloaded_rows(tab: BrowserTab) -> List<Text> {
   tab.click("Download the figures")
   latest = tab.downloads().last() else panic("nothing was downloaded")
   latest.text().lines().map(line => line.trim().replace(`"`, ""))
@@ -234,15 +234,15 @@ test "a teacher's spreadsheet has their own counts, and only the shares of the p
     survey = full_survey()
     survey.finish()
     expect downloaded_rows(survey.ana.open_tab("/"))[1..] == [
-      "Meals,All communities, pooled,Grandparents,,,90,",
-      "Meals,All communities, pooled,Parents,,,75,",
-      "Meals,All communities, pooled,Children,,,40,",
-      "Meals,Amaru,Grandparents,10,10,100,yes",
-      "Meals,Amaru,Parents,10,8,80,yes",
-      "Meals,Amaru,Children,10,6,60,yes",
-      "Market,Amaru,Grandparents,10,8,80,yes",
-      "Market,Amaru,Parents,10,5,50,yes",
-      "Market,Amaru,Children,10,1,10,yes",
+      "1,Meals,All communities, pooled,Grandparents,,,90,",
+      "1,Meals,All communities, pooled,Parents,,,75,",
+      "1,Meals,All communities, pooled,Children,,,40,",
+      "1,Meals,Amaru,Grandparents,10,10,100,yes",
+      "1,Meals,Amaru,Parents,10,8,80,yes",
+      "1,Meals,Amaru,Children,10,6,60,yes",
+      "1,Market,Amaru,Grandparents,10,8,80,yes",
+      "1,Market,Amaru,Parents,10,5,50,yes",
+      "1,Market,Amaru,Children,10,1,10,yes",
     ]
   })
 }
@@ -251,9 +251,9 @@ test "a coordinator's spreadsheet has the sums, and marks who was left out of th
   play(() => {
     rows = downloaded_rows(full_survey().carmen.open_tab("/"))
     expect rows[0].ends_with("Generation,Asked,Use Quechua,Percent,In the pooled slope")
-    expect rows.has("Market,All communities, pooled,Children,70,13,19,")
-    expect rows.filter(row => row.starts_with("Market,Viacha"))
-      == ["Market,Viacha,Grandparents,10,8,80,no", "Market,Viacha,Parents,20,15,75,no"]
+    expect rows.has("1,Market,All communities, pooled,Children,70,13,19,")
+    expect rows.filter(row => row.starts_with("1,Market,Viacha"))
+      == ["1,Market,Viacha,Grandparents,10,8,80,no", "1,Market,Viacha,Parents,20,15,75,no"]
   })
 }
 
@@ -285,9 +285,9 @@ test "a teacher sees nothing pooled while she can move it, by adding a tally and
 
     _ = report(survey.ana, survey.amaru, survey.entry(per(20, 20, 20), per(0, 0, 0)))
     expect_nothing_pooled(survey, [
-      "Meals,Amaru,Grandparents,20,0,0,yes",
-      "Meals,Amaru,Parents,20,0,0,yes",
-      "Meals,Amaru,Children,20,0,0,yes",
+      "1,Meals,Amaru,Grandparents,20,0,0,yes",
+      "1,Meals,Amaru,Parents,20,0,0,yes",
+      "1,Meals,Amaru,Children,20,0,0,yes",
     ])
 
     version = copy survey.ana.send(Server.tallies.list(survey.amaru))[0].version
@@ -302,7 +302,7 @@ test "a teacher of two communities can download their figures before there's a p
     viacha = survey.add_reporting("Viacha", survey.entry(per(10, none, none), per(9, none, none)))
     survey.carmen.send(Server.communities.add_teacher(viacha, survey.ana_id))
     expect downloaded_rows(survey.ana.open_tab("/"))[1..]
-      == ["Meals,Viacha,Grandparents,10,9,90,no"]
+      == ["1,Meals,Viacha,Grandparents,10,9,90,no"]
   })
 }
 
@@ -322,7 +322,7 @@ test "a teacher gets the pooled shares once the survey is finished, and they sta
       == ["Down 30 points, parents to children 4 communities"]
     expect tab.texts(css(".finding.drop"))
       == ["Largest drop Meals 30 points Meals: from 58% of parents to 28% of children."]
-    expect downloaded_rows(tab)[1] == "Meals,All communities, pooled,Grandparents,,,85,"
+    expect downloaded_rows(tab)[1] == "1,Meals,All communities, pooled,Grandparents,,,85,"
 
     for is_retired in [true, false] {
       survey.carmen.send(Server.setting_list.set_retired(survey.meals, is_retired))

@@ -7,6 +7,7 @@ import ./entry { Entry }
 import ./figures
 import ./finishing
 import ./main { play }
+import ./pooling { downloaded_rows, in_card }
 import ./sheet { per }
 import ./survey { Survey, first_round, meals_survey, report, ten_each, two_rounds }
 import ./tallies
@@ -181,5 +182,121 @@ test "a confirmation that's left open while its round finishes doesn't finish th
     expect becomes_true(15s, () => tab.texts(css(".main text")) == ["90%", "70%", "40%"])
     confirm(tab, "Finish round 1")
     expect latest(survey) == under_way(2)
+  })
+}
+
+const first_notice = "Round 1 finished on Mar 1, 2027. Its tallies can no longer be changed."
+
+fn notice(tab: BrowserTab) -> Text { tab.texts(css(".round-notice")).join(" ") }
+
+test "each screen with figures opens on the latest round, and shows another that's chosen"
+    with test_tabs {
+  play(() => {
+    survey = two_rounds()
+    (address, figures, second, first): (Text, Text, Text, Text) = each(
+      (
+        "/?compare={survey.amaru}",
+        css(".main text, .compared-shares"),
+        "94% 81% 63% 100% 70% 50%",
+        "85% 58% 28% 100% 60% 30%",
+      ),
+      (
+        "/slopes/{survey.meals}",
+        css(".counts"),
+        "66 of 70 57 of 70 44 of 70",
+        "34 of 40 23 of 40 11 of 40",
+      ),
+      (
+        "/communities",
+        css("tr", showing: "Sacaca"),
+        "Sacaca No teacher yet 1 90 1 of 1",
+        "Sacaca No teacher yet 0 0 0 of 1",
+      ),
+      (
+        "/communities/{survey.amaru}",
+        css("td:nth-child(2), .main text"),
+        "Mar 1, 2027 100% 70% 50%",
+        "Feb 20, 2027 100% 60% 30%",
+      ),
+    )
+    tab = survey.carmen.open_tab(address)
+    expect notice(tab) == "Round 2 is unfinished." and tab.texts(figures).join(" ") == second
+    tab.type("Round", "Round 1")
+    expect notice(tab) == first_notice and tab.texts(figures).join(" ") == first
+    expect ["Report a tally", "Finish round 1", "Start round 2"].all(it => not tab.is_visible(it))
+    tab.reload()
+    expect tab.value("Round") == "1" and tab.texts(figures).join(" ") == first
+  })
+}
+
+test "the round that's chosen lasts through every link, a reload and a change of language"
+    with test_tabs {
+  set_time_limit(2m)
+  play(() => {
+    tab = two_rounds().ana.open_tab("/")
+    tab.type("Round", "Round 1")
+    tab.click(in_card(1, "h3 a"))
+    tab.reload()
+    expect tab.texts(css(".main text")) == ["85%", "58%", "28%"]
+    for link in [css(".back"), "My community", "Grade 3", css(".back")] {
+      tab.click(link)
+      expect notice(tab) == first_notice and not tab.is_visible("Report a tally")
+    }
+
+    for link in ["Compare with the pooled slopes", "Field sheet", "Your account", css(".brand")] {
+      tab.click(link)
+    }
+
+    tab.click("Español")
+    expect notice(tab).starts_with("La ronda 1 finalizó el 1 mar 2027.")
+    tab.reload()
+    expect tab.value("Ronda") == "1"
+    tab.click("English")
+    expect notice(tab) == first_notice
+  })
+}
+
+test "a link from before there were rounds opens its tally, and leads back to that round's list"
+    with test_tabs {
+  play(() => {
+    survey = two_rounds()
+    id = copy survey.ana.send(Server.tallies.list(survey.amaru, 1))[0].version.id
+    tab = survey.carmen.open_tab("/communities/{survey.amaru}/tallies/{id}")
+    expect notice(tab) == first_notice and tab.is_disabled("Meals: Parents")
+    expect not tab.is_visible("Save the tally") and not tab.is_visible("Remove")
+    tab.click(css(".back"))
+    tab.click("Communities")
+    tab.click("Viacha")
+    expect notice(tab) == first_notice
+  })
+}
+
+test "a coordinator who had chosen a round is taken to the one that she starts" with test_tabs {
+  play(() => {
+    survey = two_rounds()
+    survey.finish(2)
+    tab = survey.carmen.open_tab("/?round=2")
+    tab.click("Start round 3")
+    confirm(tab, "Start round 3")
+    expect notice(tab) == "Round 3 is unfinished."
+    tab.visit("/?round=4")
+    expect tab.is_visible("That round hasn't started.")
+  })
+}
+
+test "the spreadsheet holds the round that's chosen, and names it" with test_tabs {
+  play(() => {
+    tab = two_rounds().ana.open_tab("/")
+    expect downloaded_rows(tab)[1..] == [
+      "2,Meals,Amaru,Grandparents,10,10,100,yes",
+      "2,Meals,Amaru,Parents,10,7,70,yes",
+      "2,Meals,Amaru,Children,10,5,50,yes",
+    ]
+
+    tab.type("Round", "Round 1")
+    rows = downloaded_rows(tab)
+    expect rows[0].contains("Round,Setting,") and rows[6] == "1,Meals,Amaru,Children,10,3,30,yes"
+    expect tab.downloads().map(file => file.name)
+      == ["quechua-figures-round-2.csv", "quechua-figures-round-1.csv"]
   })
 }

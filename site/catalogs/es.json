@@ -99,7 +99,6 @@
   "site/src/invitation_form.Say.role: Their role": "Función",
   "site/src/invitation_form.Say.sent: The invitation is on its way.": "La invitación está en camino.",
   "site/src/invitation_form.Say.title: Invite someone": "Invitar a alguien",
-  "site/src/layout.Say.finished: Round {round} finished on {day}. Its tallies can no longer be changed.": "La ronda {round} finalizó el {day}. Sus conteos ya no se pueden cambiar.",
   "site/src/layout.Say.my_community: My community": "Mi comunidad",
   "site/src/layout.Say.people: People": "Personas",
   "site/src/layout.Say.settings: Settings": "Situaciones",
@@ -135,6 +134,8 @@
   "site/src/round_button.Say.start: Start round {round}": "Iniciar la ronda {round}",
   "site/src/round_button.Say.start_effects: This can't be undone. The new round starts with no tallies, and with the same settings, communities and people. Earlier rounds stay as they are.": "Esto no se puede deshacer. La nueva ronda empieza sin conteos, y con las mismas situaciones, comunidades y personas. Las rondas anteriores quedan como están.",
   "site/src/round_button.Say.start_question: Start round {round}?": "¿Iniciar la ronda {round}?",
+  "site/src/round_choice.Say.finished: Round {round} finished on {day}. Its tallies can no longer be changed.": "La ronda {round} finalizó el {day}. Sus conteos ya no se pueden cambiar.",
+  "site/src/round_choice.Say.unfinished: Round {round} is unfinished.": "La ronda {round} no ha finalizado.",
   "site/src/setting_form.Say.edit_setting: Edit this setting": "Editar esta situación",
   "site/src/setting_form.Say.keep_meaning: Answers stay with a setting when it's renamed. To ask about something else, add a new one.": "Las respuestas siguen con la situación aunque cambie de nombre. Para preguntar por otra cosa, agregue una nueva.",
   "site/src/setting_form.Say.name: Name": "Nombre",
@@ -188,7 +189,7 @@
   "site/src/slopes_screen.Say.title: From one generation to the next": "De una generación a la siguiente",
   "site/src/spreadsheet.Say.asked: Asked": "Consultados",
   "site/src/spreadsheet.Say.download: Download the figures": "Descargar las cifras",
-  "site/src/spreadsheet.Say.file_name: quechua-figures.csv": "cifras-quechua.csv",
+  "site/src/spreadsheet.Say.file_name: quechua-figures-round-{round}.csv": "cifras-quechua-ronda-{round}.csv",
   "site/src/spreadsheet.Say.generation: Generation": "Generación",
   "site/src/spreadsheet.Say.no: no": "no",
   "site/src/spreadsheet.Say.percent: Percent": "Porcentaje",
@@ -249,6 +250,8 @@
   "site/src/words.Say.pooled: All communities, pooled": "Conjunto de comunidades",
   "site/src/words.Say.report: Report a tally": "Registrar un conteo",
   "site/src/words.Say.role: Role": "Función",
+  "site/src/words.Say.round: Round": "Ronda",
+  "site/src/words.Say.round_name: Round {round}": "Ronda {round}",
   "site/src/words.Say.save: Save": "Guardar",
   "site/src/words.Say.slopes: Slopes": "Curvas",
   "site/src/words.Say.steeper_step: Steeper step": "Tramo que más cae",

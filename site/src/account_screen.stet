@@ -3,7 +3,7 @@ import editing { Draft }
 import messages
 import widgets/toasts
 import ../../src/account
-import ./layout { Field, Shell }
+import ./layout { Field, WithLatestRound }
 
 table Say          | text: Literal? {
   title            | `Your account`
@@ -18,7 +18,7 @@ table Say          | text: Literal? {
 
 Say is translated
 
-view AccountScreen() at "/account" in Shell {
+view AccountScreen() at "/account" in WithLatestRound {
   live me = await Server.account.me()
 
   <title>{say(:title)}</title>

@@ -7,8 +7,11 @@ import extra/data_table
 import ../../src/account
 import ../../src/communities { ListedCommunity }
 import ../../src/figures { Coverage }
+import ../../src/rounds
+import ../../src/state { Round }
 import ./community_form { NewCommunityDialog }
 import ./layout { Shell }
+import ./round_choice { RoundBar, in_chosen_round }
 import ./words
 
 table Say        | text: Literal? {
@@ -38,14 +41,16 @@ fn row_for(community: ListedCommunity, coverage: [Coverage]) -> Row? {
   }
 }
 
-view CommunitiesScreen() at "/communities" in Shell {
+view CommunitiesScreen(edit round: Round? = none) at "/communities" in Shell {
   live me = await Server.account.me()
   live listed = await Server.communities.list()
-  live coverage = await Server.figures.coverage()
+  live shown = await Server.rounds.one(@round)
+  live coverage = await Server.figures.coverage(@round)
   live is_coordinator = @me.role is :coordinator
   var is_adding = false
 
   <title>{words.say(:communities)}</title>
+  <RoundBar round={@shown} on.choose={@round = value}/>
   <header>
     <hgroup><h1>{words.say(:communities)}</h1><p>{say(:purpose)}</p></hgroup>
     if @is_coordinator {
@@ -79,7 +84,7 @@ view CommunityTable(rows: List<Row>) {
   <data_table.Table table={@table} label={words.say(:communities)}>
     view cell(row, field) {
       match field {
-        "name" => <a class="row-link" href="/communities/{row.id}">{row.name}</a>
+        "name" => <a class="row-link" href={in_chosen_round("/communities/{row.id}")}>{row.name}</a>
         "teachers" if row.teachers.is_empty() => <span class="muted">{say(:no_teacher)}</span>
         "coverage.slopes_entered" => <SlopesEntered coverage={row.coverage}/>
         else => "{@table.cell_text(row, field)}"

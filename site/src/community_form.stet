@@ -5,6 +5,7 @@ import router
 import widgets/dialog
 import ../../src/communities { ListedCommunity, Place }
 import ./layout { Field, FormButtons }
+import ./round_choice { in_chosen_round }
 
 table Say       | text: Literal? {
   new_community | `New community`
@@ -25,7 +26,7 @@ pub view NewCommunityDialog(on.close) {
       on.submit={
         id = await Server.communities.add(form)
         form.reset()
-        router.push("/communities/{id}")
+        router.push(in_chosen_round("/communities/{id}"))
       }
     >
       <h2>{say(:new_community)}</h2>

@@ -7,10 +7,12 @@ import widgets/dialog
 import widgets/menus
 import ../../src/account
 import ../../src/communities { ListedCommunity }
+import ../../src/state { Round }
 import ./community_form { RenameCommunityDialog }
 import ./community_teachers { Teachers }
 import ./findings { Findings, NamedSlope }
 import ./layout { Shell }
+import ./round_choice { RoundBar, in_chosen_round }
 import ./slope_cards { CommunityCard }
 import ./tally_list { TallyList }
 import ./words
@@ -30,15 +32,16 @@ table Say                    | text: Literal? {
 
 Say is translated
 
-view CommunityScreen(id: Text) at "/communities/{id}" in Shell {
+view CommunityScreen(id: Text, edit round: Round? = none) at "/communities/{id}" in Shell {
   live me = await Server.account.me()
   live community = await Server.communities.one(id)
-  live tallies = await Server.tallies.list(id)
-  live settings = await Server.figures.of_community(id)
-  live round = await Server.rounds.one()
+  live tallies = await Server.tallies.list(id, @round)
+  live settings = await Server.figures.of_community(id, @round)
+  live shown = await Server.rounds.one(@round)
   live is_coordinator = @me.role is :coordinator
 
   <title>{@community.place.name}</title>
+  <RoundBar round={@shown} on.choose={@round = value}/>
   <header>
     <hgroup>
       <h1>{@community.place.name}</h1>
@@ -47,7 +50,7 @@ view CommunityScreen(id: Text) at "/communities/{id}" in Shell {
         {say(:who_sees)}
       </p>
     </hgroup>
-    if @round.finished_on is none {
+    if @shown.finished_on is none {
       <a class="button primary" href="/communities/{id}/report">
         <Icon name={icons.plus}/>{words.say(:report)}
       </a>
@@ -67,7 +70,7 @@ view OwnSlopes(community: ListedCommunity, settings: List<SettingCounts>) {
   <section>
     <header>
       <h2>{say(:own_slopes(community.place.name))}</h2>
-      <a href="/?compare={community.id}">{say(:compare)}</a>
+      <a href={router.with_current_query("/?compare={community.id}")}>{say(:compare)}</a>
     </header>
     <Findings named={@named} setting_count={settings.size}/>
     <div class="slopes">
@@ -88,7 +91,7 @@ view CommunityMenu(community: ListedCommunity) {
     question = say(:confirm_delete(community.place.name))
     if await dialog.confirm(question, accept: say(:delete), is_destructive: true) {
       await Server.communities.delete(@decision.seen)
-      router.replace("/communities")
+      router.replace(in_chosen_round("/communities"))
     }
   }
 

@@ -3,7 +3,7 @@ import icons { Icon }
 import messages
 import ../../share/generations { Generation }
 import ../../src/setting_list
-import ./layout { Shell }
+import ./layout { WithLatestRound }
 import ./setting_name { SettingName }
 import ./words
 
@@ -19,7 +19,7 @@ table Say  | text: Literal? {
 
 Say is translated
 
-view FieldSheetScreen() at "/field-sheet" in Shell {
+view FieldSheetScreen() at "/field-sheet" in WithLatestRound {
   live settings = await Server.setting_list.current()
 
   <title>{words.say(:field_sheet)}</title>

@@ -8,16 +8,16 @@ import widgets/dialog
 import widgets/toasts
 import ../../src/account
 import ../../src/rounds
+import ./round_choice { RoundNotice, in_chosen_round }
 import ./sign_in { SignInAgain }
 import ./words
 
-table Say                         | text: Literal? {
-  settings                        | `Settings`
-  my_community                    | `My community`
-  people                          | `People`
-  your_account                    | `Your account`
-  sign_out                        | `Sign out`
-  finished(round: Int, day: Text) | `Round {round} finished on {day}. Its tallies can no longer be changed.`
+table Say      | text: Literal? {
+  settings     | `Settings`
+  my_community | `My community`
+  people       | `People`
+  your_account | `Your account`
+  sign_out     | `Sign out`
 }
 
 Say is translated
@@ -40,13 +40,12 @@ pub view Layout(children: view()) {
 // Goes around the screens that need an account.
 pub view Shell(children: view()) in Layout {
   live me = await Server.account.me()
-  live round = await Server.rounds.one()
 
   task live { await Server.follow_changes() }
 
   <div class="shell">
     <header>
-      <a class="brand" href="/" aria-label={words.say(:app_name)}>
+      <a class="brand" href={in_chosen_round("/")} aria-label={words.say(:app_name)}>
         <Logo/><span>{words.say(:app_name)}</span>
       </a>
       <nav>
@@ -84,7 +83,7 @@ pub view Shell(children: view()) in Layout {
       </nav>
       <div class="row">
         <LanguageLink/>
-        <a class="button ghost" href="/account" aria-label={say(:your_account)}>
+        <a class="button ghost" href={in_chosen_round("/account")} aria-label={say(:your_account)}>
           <Icon name={icons.circle_user}/>
           <span class="my-name">{@me.name}</span>
         </a>
@@ -99,21 +98,24 @@ pub view Shell(children: view()) in Layout {
       </div>
     </header>
     <main class="flow">
-      if @round.finished_on is some(day) {
-        <p class="alert finished" role="status">
-          {say(:finished(@round.number, locale.date(day)))}
-        </p>
-      }
       children()
       <drafts.UnsavedDrafts/>
     </main>
   </div>
 }
 
+// Goes around those of them that have no round of their own to name.
+pub view WithLatestRound(children: view()) in Shell {
+  live latest = await Server.rounds.one()
+
+  if @latest.finished_on is not none { <RoundNotice round={@latest}/> }
+  children()
+}
+
 view NavLink(section: Str, href: Href, icon: icons.Drawing, label: Str) {
   live is_current = (router.segments().first() else "slopes") == section
 
-  <a href={href} aria-current={if @is_current { "page" }}>
+  <a href={in_chosen_round(href)} aria-current={if @is_current { "page" }}>
     <Icon name={icon}/>{label}
   </a>
 }
@@ -121,9 +123,25 @@ view NavLink(section: Str, href: Href, icon: icons.Drawing, label: Str) {
 // Each language is named in its own words, for someone who can't read the other.
 pub view LanguageLink() {
   if locale.language().starts_with("es") {
-    <a class="button ghost" href="?lang=en" lang="en" aria-label="English" title="English">"EN"</a>
+    <a
+      class="button ghost"
+      href={router.with_current_query("?lang=en")}
+      lang="en"
+      aria-label="English"
+      title="English"
+    >
+      "EN"
+    </a>
   } else {
-    <a class="button ghost" href="?lang=es" lang="es" aria-label="Español" title="Español">"ES"</a>
+    <a
+      class="button ghost"
+      href={router.with_current_query("?lang=es")}
+      lang="es"
+      aria-label="Español"
+      title="Español"
+    >
+      "ES"
+    </a>
   }
 }
 

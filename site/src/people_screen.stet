@@ -8,7 +8,7 @@ import widgets/dialog
 import widgets/menus
 import ../../src/people { Person }
 import ./invitation_form { InvitationDialog }
-import ./layout { Shell }
+import ./layout { WithLatestRound }
 import ./words
 
 table Say                         | text: Literal? {
@@ -30,7 +30,7 @@ table Say                         | text: Literal? {
 
 Say is translated
 
-view PeopleScreen() at "/people" in Shell {
+view PeopleScreen() at "/people" in WithLatestRound {
   live everyone = await Server.people.list()
   live columns = [
     data_table.column("name", say(:name), also_shows: ["email"]),

@@ -21,7 +21,7 @@ table Say                    | text: Literal? {
 Say is translated
 
 // Each action is given its round at the press, since `round` may move on while a question is open.
-pub view RoundButton(round: ShownRound) {
+pub view RoundButton(round: ShownRound, on.start) {
   live is_finished = round.finished_on is not none
 
   action finish(number: Round) {
@@ -47,6 +47,7 @@ pub view RoundButton(round: ShownRound) {
       accept: say(:start(after + 1)),
     ) {
       await Server.rounds.start_next(after)
+      await on.start()
     }
   }
 

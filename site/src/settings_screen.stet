@@ -3,7 +3,7 @@ import icons { Icon }
 import messages
 import extra/sortable { Sortable }
 import ../../src/setting_list { ListedSetting, SettingLabel }
-import ./layout { Shell }
+import ./layout { WithLatestRound }
 import ./setting_form { EditSettingDialog, NewSettingDialog }
 import ./setting_name { SettingName }
 
@@ -34,7 +34,7 @@ table Say                   | text: Literal? {
 
 Say is translated
 
-view SettingsScreen() at "/settings" in Shell {
+view SettingsScreen() at "/settings" in WithLatestRound {
   live settings = await Server.setting_list.all()
   live in_use = @settings.filter(setting => not setting.is_retired)
   live retired = @settings.filter(setting => setting.is_retired)

@@ -7,7 +7,9 @@ import ../../share/generations { Generation, PerGeneration }
 import ../../src/account
 import ../../src/figures { CommunityCounts }
 import ../../src/rounds
+import ../../src/state { Round }
 import ./layout { BackLink, Shell }
+import ./round_choice { RoundBar, in_chosen_round }
 import ./setting_name { SettingName }
 import ./slope_cards { CountsRow, PooledFooter, Standing }
 import ./slope_chart { Legend, SlopeChart }
@@ -25,10 +27,10 @@ table Say        | text: Literal? {
 
 Say is translated
 
-view SlopeScreen(id: Text) at "/slopes/{id}" in Shell {
+view SlopeScreen(id: Text, edit round: Round? = none) at "/slopes/{id}" in Shell {
   live me = await Server.account.me()
-  live figures = await Server.figures.of_setting(id)
-  live round = await Server.rounds.one()
+  live figures = await Server.figures.of_setting(id, @round)
+  live shown = await Server.rounds.one(@round)
   live setting = @figures.setting
   var picked_id: Text? = @me.only_community
   live picked =
@@ -38,7 +40,8 @@ view SlopeScreen(id: Text) at "/slopes/{id}" in Shell {
     .filter_map(it => slopes.slope_of(it.counts))
 
   <title>{@setting.label.name}</title>
-  <BackLink href="/" label={words.say(:slopes)}/>
+  <RoundBar round={@shown} on.choose={@round = value}/>
+  <BackLink href={in_chosen_round("/")} label={words.say(:slopes)}/>
   <h1><SettingName label={@setting.label}/></h1>
   <article class="card slope-card large">
     <Legend
@@ -55,7 +58,7 @@ view SlopeScreen(id: Text) at "/slopes/{id}" in Shell {
     </SlopeChart>
     <PooledFooter
       pooled={@setting.pooled}
-      why_no_slope={words.why_no_slope(@me.role, @round.finished_on is not none)}
+      why_no_slope={words.why_no_slope(@me.role, @shown.finished_on is not none)}
     />
   </article>
   if not @figures.communities.is_empty() {

@@ -7,10 +7,12 @@ import ../../src/communities { ListedCommunity }
 import ../../src/figures { PooledSetting, SettingCounts }
 import ../../src/rounds
 import ../../src/pooling { Pooled }
+import ../../src/state { Round }
 import ./findings { Findings, NamedSlope }
 import ./first_steps { FirstSteps }
 import ./layout { Shell }
 import ./round_button { RoundButton }
+import ./round_choice { RoundBar }
 import ./slope_cards { PooledCard }
 import ./slope_chart { Legend }
 import ./spreadsheet { DownloadButton }
@@ -34,28 +36,35 @@ Say is translated
 type Order = listed | drop | strength
 
 // `compare` is a community's id. Until one is chosen, a teacher gets their own.
-view SlopesScreen(edit order: Order = :listed, edit compare: Text? = none) at "/" in Shell {
+view SlopesScreen(
+  edit order: Order = :listed,
+  edit compare: Text? = none,
+  edit round: Round? = none,
+) at "/" in Shell {
   live me = await Server.account.me()
-  live round = await Server.rounds.one()
-  live settings = await Server.figures.pooled()
+  live shown = await Server.rounds.one(@round)
+  live settings = await Server.figures.pooled(@round)
   live places = await Server.communities.list()
   live compared = @places.first_where(it => it.id == (@compare else @me.only_community else ""))
   live compared_name = @compared.map(it => words.place(it.place))
-  live compared_counts = Server.figures.of_community(@compared?.id)
+  live compared_counts = Server.figures.of_community(@compared?.id, @shown.number)
   live named = @settings.filter_map(pooled_slope)
   live has_own_figures = @me.role is :teacher and not @places.is_empty()
 
+  <RoundBar round={@shown} on.choose={@round = value}/>
   <header>
     <hgroup><h1>{say(:title)}</h1><p>{say(:purpose)}</p></hgroup>
-    if not @named.is_empty() or @compared is not none or @has_own_figures { <DownloadButton/> }
-    if @me.role is :coordinator { <RoundButton round={@round}/> }
-    if @round.finished_on is none and @me.only_community is some(id) {
+    if not @named.is_empty() or @compared is not none or @has_own_figures {
+      <DownloadButton round={@shown.number}/>
+    }
+    if @me.role is :coordinator { <RoundButton round={@shown} on.start={@round = none}/> }
+    if @shown.finished_on is none and @me.only_community is some(id) {
       <a class="button primary" href="/communities/{id}/report">
         <Icon name={icons.plus}/>{words.say(:report)}
       </a>
     }
   </header>
-  if @me.role is :coordinator and @round.latest == 1 and @named.is_empty() {
+  if @me.role is :coordinator and @shown.latest == 1 and @named.is_empty() {
     <FirstSteps has_settings={not @settings.is_empty()} places={@places}/>
   }
   if @settings.is_empty() {
@@ -77,7 +86,7 @@ view SlopesScreen(edit order: Order = :listed, edit compare: Text? = none) at "/
         setting={setting}
         all={@named.map(it => it.slope)}
         compared={community_slope(@compared_name, @compared_counts else [], setting.id)}
-        why_no_slope={words.why_no_slope(@me.role, @round.finished_on is not none)}
+        why_no_slope={words.why_no_slope(@me.role, @shown.finished_on is not none)}
       />
     }
   </div>

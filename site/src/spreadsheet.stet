@@ -1,4 +1,4 @@
-// A spreadsheet of all the figures that the person may see.
+// A spreadsheet of all of a round's figures that the person may see.
 import browser
 import csv
 import icons { Icon }
@@ -6,37 +6,39 @@ import messages
 import ../../share/counts { Count }
 import ../../share/generations { Generation }
 import ../../src/figures { SettingFigures }
+import ../../src/state { Round }
 import ./words
 
-table Say    | text: Literal? {
-  download   | `Download the figures`
-  file_name  | `quechua-figures.csv`
-  setting    | `Setting`
-  generation | `Generation`
-  asked      | `Asked`
-  speakers   | `Use Quechua`
-  percent    | `Percent`
-  yes        | `yes`
-  no         | `no`
+table Say               | text: Literal? {
+  download              | `Download the figures`
+  file_name(round: Int) | `quechua-figures-round-{round}.csv`
+  setting               | `Setting`
+  generation            | `Generation`
+  asked                 | `Asked`
+  speakers              | `Use Quechua`
+  percent               | `Percent`
+  yes                   | `yes`
+  no                    | `no`
 }
 
 Say is translated
 
-pub view DownloadButton() {
-  <button
-    on.click={
-      text = spreadsheet(await Server.figures.of_every_setting())
-      Files.download(File([text], say(:file_name)))
-    }
-  >
+pub view DownloadButton(round: Round) {
+  <button on.click={await download(round)}>
     <Icon name={icons.download}/>
     {say(:download)}
   </button>
 }
 
-fn spreadsheet(settings: [SettingFigures]) -> Text {
-  var sheet = csv.Writer.for_people(',', [:words, :words])
+fn download(round: Round) {
+  text = spreadsheet(round, await Server.figures.of_every_setting(round))
+  Files.download(File([text], say(:file_name(round))))
+}
+
+fn spreadsheet(round: Round, settings: [SettingFigures]) -> Text {
+  var sheet = csv.Writer.for_people(',', [:general, :words, :words])
   sheet.write_row([
+    words.say(:round),
     say(:setting),
     words.say(:community),
     say(:generation),
@@ -47,19 +49,20 @@ fn spreadsheet(settings: [SettingFigures]) -> Text {
   ])
 
   for figures in settings {
-    write_pooled(edit sheet, figures)
-    write_communities(edit sheet, figures)
+    write_pooled(edit sheet, round, figures)
+    write_communities(edit sheet, round, figures)
   }
 
   // Without this mark at the start, Excel garbles letters such as ñ.
   "\u{feff}{sheet.take_text()}"
 }
 
-fn write_pooled(edit sheet: csv.Writer, figures: SettingFigures) {
+fn write_pooled(edit sheet: csv.Writer, round: Round, figures: SettingFigures) {
   pooled = figures.setting.pooled else return
   for generation in Generation.all {
     count = pooled.counts?.among(generation)
     sheet.write_row([
+      cell(round),
       figures.setting.label.name,
       words.say(:pooled),
       words.generation(generation),
@@ -71,12 +74,13 @@ fn write_pooled(edit sheet: csv.Writer, figures: SettingFigures) {
   }
 }
 
-fn write_communities(edit sheet: csv.Writer, figures: SettingFigures) {
+fn write_communities(edit sheet: csv.Writer, round: Round, figures: SettingFigures) {
   for community in figures.communities {
     for generation in Generation.all {
       count = community.counts.among(generation)
       share = count.percent() else continue
       sheet.write_row([
+        cell(round),
         figures.setting.label.name,
         words.place(community.place),
         words.generation(generation),

@@ -4,6 +4,7 @@ import messages
 import extra/data_table
 import ../../share/generations { Generation }
 import ../../src/tallies { ListedTally }
+import ./round_choice { in_chosen_round }
 import ./words
 
 table Say  | text: Literal? {
@@ -34,7 +35,9 @@ pub view TallyList(tallies: List<ListedTally>) {
         if field == "group" {
           <a
             class="row-link"
-            href="/communities/{tally.version.community_id}/tallies/{tally.version.id}"
+            href={in_chosen_round(
+              "/communities/{tally.version.community_id}/tallies/{tally.version.id}"
+            )}
           >
             {tally.group}
           </a>

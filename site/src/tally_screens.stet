@@ -12,11 +12,12 @@ import ../../share/calendar
 import ../../share/generations { PerGeneration }
 import ../../src/communities { ListedCommunity }
 import ../../src/entry { Answer, Entry }
-import ../../src/rounds
+import ../../src/rounds { ShownRound }
 import ../../src/setting_list { ListedSetting }
 import ../../src/state { Round }
 import ../../src/tallies { ShownTally }
 import ./layout { BackLink, Shell }
+import ./round_choice { RoundNotice, in_chosen_round }
 import ./tally_fields { TallyFields }
 import ./words
 
@@ -45,10 +46,12 @@ view NewTallyScreen(community_id: Text) at "/communities/{community_id}/report" 
   // A form stays with the round that it was opened for, and keeps what was typed when that
   // finishes.
   var round = @latest.number
+  live shown = Server.rounds.one(@round)
   var has_form = @latest.finished_on is none
 
   <title>{words.say(:report)}</title>
   <div class="tally stack">
+    <RoundNotice round={@shown else @latest}/>
     <BackLink href="/communities/{community_id}" label={words.place(@community.place)}/>
     if @has_form {
       <hgroup><h1>{words.say(:report)}</h1><p>{say(:count_once)}</p></hgroup>
@@ -132,7 +135,8 @@ view TallyScreen(
 
   <title>{@title}</title>
   <div class="tally stack">
-    <BackLink href="/communities/{community_id}" label={words.place(@community.place)}/>
+    <RoundNotice round={@tally.round}/>
+    <BackLink href={its_list(@tally)} label={words.place(@community.place)}/>
     <hgroup>
       <h1>{@title}</h1>
       <p>
@@ -142,6 +146,13 @@ view TallyScreen(
     </hgroup>
     <CorrectionForm tally={@tally}/>
   </div>
+}
+
+// The address of the screen that lists this tally.
+fn its_list(tally: ShownTally) -> Href {
+  path: Href = "/communities/{tally.version.community_id}"
+  ShownRound { number, latest, .. } = tally.round
+  if number == latest { in_chosen_round(path) } else { "{path}?round={number}" }
 }
 
 view CorrectionForm(tally: ShownTally) {
@@ -154,7 +165,7 @@ view CorrectionForm(tally: ShownTally) {
   var was_opened_in_time = not @is_finished
   live is_editable = tally.may_change and @was_opened_in_time
 
-  fn leave() { router.push("/communities/{@version.community_id}") }
+  fn leave() { router.push(its_list(tally)) }
 
   action remove() {
     skip if running

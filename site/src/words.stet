@@ -18,6 +18,8 @@ pub table Say                     | text: Literal? {
   communities                     | `Communities`
   teachers                        | `Teachers`
   slopes                          | `Slopes`
+  round                           | `Round`
+  round_name(round: Int)          | `Round {round}`
   pooled                          | `All communities, pooled`
   steeper_step                    | `Steeper step`
   community_count(count: Int)     | `{count, plural, one {# community} other {# communities}}`
