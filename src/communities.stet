@@ -44,7 +44,13 @@ export mutation rename(_: Staff, edit db: State, id: Text, change: Edit<Place>) 
 export mutation delete(_: Staff, edit db: State, edit tx: Tx, seen: Seen<ListedCommunity>) {
   id = seen.value.id
   seen.check_unchanged(listed(db, id, find(db, id)))
-  if db.tallies.count_under(id) > 0 {
+  tally_count = db.tallies.count_under(id)
+  removable = if db.latest_finished_on is none { db.tally_count(id, db.latest_round()) } else { 0 }
+  if tally_count > removable {
+    fail calls.invalid("This community has tallies in a finished round, so it can't be deleted.")
+  }
+
+  if tally_count > 0 {
     fail calls.invalid("This community has tallies, so it can't be deleted until they're removed.")
   }
 

@@ -205,6 +205,44 @@ test "a tab that's still open from before finishes the survey again, and shows t
   })
 }
 
+test "a finished round's screens don't speak as if more tallies could come" with test_tabs {
+  set_time_limit(2m)
+  play(() => {
+    survey = start_survey()
+    _ = report(survey.ana, survey.amaru, survey.entry(per(5, 6, 7), per(5, 3, 0), per(4, 2, none)))
+    viacha = add_community(survey.carmen, "Viacha")
+    screens: List<(Text, Text, Text)> = [
+      ("/", "Nowhere yet", "Nowhere"),
+      (
+        "/",
+        "No community has answers from all three generations yet.",
+        "No community has answers from all three generations.",
+      ),
+      ("/slopes/{survey.market}", "Still to ask: children", "Not asked: children"),
+      ("/slopes/{survey.market}", "No answers yet", "No answers"),
+      ("/communities/{survey.amaru}", "Still to ask: children", "Not asked: children"),
+      (
+        "/communities/{survey.amaru}",
+        "Among the settings that have a slope so far: 1 of 2.",
+        "Among the settings that have a slope: 1 of 2.",
+      ),
+      (
+        "/communities/{viacha}",
+        "No tallies have been reported here yet.",
+        "No tallies were reported here in this round.",
+      ),
+    ]
+    is_finished = each(false, true)
+    if is_finished { survey.move_on_from(1) }
+    tab = survey.carmen.open_tab("/")
+    for (path, before, after) in screens {
+      tab.visit("{path}?round=1")
+      expect [before, after].map(text => tab.count(css("main *", text: text)) > 0)
+        == [not is_finished, is_finished]
+    }
+  })
+}
+
 test "finishing, and what a teacher is told before and after it, are in Spanish too"
     with test_tabs {
   play(() => {

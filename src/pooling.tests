@@ -94,7 +94,7 @@ test "the findings name where Quechua holds strongest, and where it drops most" 
     survey.finish()
     anas = survey.ana.open_tab("/")
     expect anas.texts(css(".finding.drop .headline")) == ["Meals 35 points"]
-    expect anas.is_visible("Among the settings that have a slope so far: 1 of 2.")
+    expect anas.is_visible("Among the settings that have a slope: 1 of 2.")
   })
 }
 

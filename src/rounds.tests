@@ -113,6 +113,24 @@ test "a tally is reported or corrected to the day when the previous round finish
   })
 }
 
+test "a community with tallies in any round isn't deleted, and the refusal says if that can change" {
+  play(() => {
+    survey = two_rounds()
+    for_good = "This community has tallies in a finished round, so it can't be deleted."
+    expect delete(survey, "Viacha") fails e and e.message == for_good
+    expect delete(survey, "Sacaca") fails e and e.message.ends_with("until they're removed.")
+    survey.finish(2)
+    expect delete(survey, "Sacaca") fails e and e.message == for_good
+    survey.carmen.send(Server.rounds.start_next(2))
+    expect delete(survey, "Sacaca") fails e and e.message == for_good
+  })
+}
+
+fn delete(survey: Survey, name: Str) {
+  seen = Seen.of(survey.carmen.send(Server.communities.one(survey.community(name))))
+  survey.carmen.send(Server.communities.delete(seen))
+}
+
 test "a confirmation from round 1 neither finishes round 2 nor starts round 3" {
   play(() => {
     survey = two_rounds()

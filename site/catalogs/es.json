@@ -72,13 +72,15 @@
   "site/src/field_sheet_screen.Say.print: Print": "Imprimir",
   "site/src/field_sheet_screen.Say.purpose: Take this on your visits, and report the totals when you're back.": "Llévela en sus visitas y registre los totales al volver.",
   "site/src/field_sheet_screen.Say.speakers: Of those, who uses Quechua in each setting?": "De ellos, ¿quiénes usan el quechua en cada situación?",
-  "site/src/findings.Say.based_on: Among the settings that have a slope so far: {count} of {total}.": "Entre las situaciones que ya tienen curva: {count} de {total}.",
+  "site/src/findings.Say.based_on: Among the settings that have a slope: {count} of {total}.": "Entre las situaciones que tienen curva: {count} de {total}.",
   "site/src/findings.Say.children_use: {share} of children use Quechua there.": "El {share} de los niños usa allí el quechua.",
   "site/src/findings.Say.largest_drop: Largest drop": "Mayor caída",
   "site/src/findings.Say.never_falls: Each generation uses Quechua at least as much as the one before.": "Cada generación usa el quechua al menos tanto como la anterior.",
   "site/src/findings.Say.no_child: No child who was asked uses Quechua in these settings.": "Ningún niño consultado usa el quechua en estas situaciones.",
-  "site/src/findings.Say.nowhere: Nowhere yet": "En ninguna todavía",
+  "site/src/findings.Say.nowhere: Nowhere": "En ninguna",
+  "site/src/findings.Say.nowhere_yet: Nowhere yet": "En ninguna todavía",
   "site/src/findings.Say.points: {count, plural, one {# point} other {# points}}": "{count, plural, one {# punto} other {# puntos}}",
+  "site/src/findings.Say.so_far: Among the settings that have a slope so far: {count} of {total}.": "Entre las situaciones que ya tienen curva: {count} de {total}.",
   "site/src/findings.Say.strongest: Holds strongest": "Donde más se mantiene",
   "site/src/findings.Say.to_children: {setting}: from {older} of parents to {younger} of children.": "{setting}: del {older} de los padres al {younger} de los niños.",
   "site/src/findings.Say.to_parents: {setting}: from {older} of grandparents to {younger} of parents.": "{setting}: del {older} de los abuelos al {younger} de los padres.",
@@ -208,6 +210,7 @@
   "site/src/tally_fields.Say.willing: Every family in this tally was willing to take part.": "Todas las familias de este conteo aceptaron participar.",
   "site/src/tally_list.Say.day: Asked on": "Fecha",
   "site/src/tally_list.Say.group: Families": "Familias",
+  "site/src/tally_list.Say.none_came: No tallies were reported here in this round.": "No se registraron conteos aquí en esta ronda.",
   "site/src/tally_list.Say.none_yet: No tallies have been reported here yet.": "Todavía no se han registrado conteos aquí.",
   "site/src/tally_list.Say.purpose: How many people were asked each time. Open a tally to see their answers.": "A cuántas personas se preguntó cada vez. Abra un conteo para ver sus respuestas.",
   "site/src/tally_screens.Say.already_counted: Already counted here: {groups}.": "Ya se contó aquí a: {groups}.",
@@ -239,9 +242,12 @@
   "site/src/words.Say.held_back: A pooled slope needs two communities besides yours, past or present, with answers from all three generations, and none far larger than the rest.": "Una curva conjunta necesita dos comunidades que no son ni han sido suyas, con respuestas de las tres generaciones, y ninguna mucho mayor que las demás.",
   "site/src/words.Say.in_the_pool: In the pooled slope": "En la curva conjunta",
   "site/src/words.Say.needs_all_three: A slope needs answers from all three generations.": "Una curva necesita respuestas de las tres generaciones.",
+  "site/src/words.Say.never_answered: No answers": "Sin respuestas",
+  "site/src/words.Say.never_asked: Not asked: {generations}": "No se preguntó a: {generations}",
   "site/src/words.Say.no_answers: No answers yet": "Aún sin respuestas",
   "site/src/words.Say.no_drop: No drop": "Sin caída",
   "site/src/words.Say.none_complete: No community has answers from all three generations yet.": "Ninguna comunidad tiene todavía respuestas de las tres generaciones.",
+  "site/src/words.Say.none_was_complete: No community has answers from all three generations.": "Ninguna comunidad tiene respuestas de las tres generaciones.",
   "site/src/words.Say.not_asked: not asked": "sin preguntar",
   "site/src/words.Say.not_finished: The pooled slopes come when the round is finished.": "Las curvas conjuntas se mostrarán cuando finalice la ronda.",
   "site/src/words.Say.out_of: {part, number} of {whole, number}": "{part, number} de {whole, number}",
@@ -365,6 +371,7 @@
   "text: This changed to “{text}” while you were editing.": "Esto cambió a «{text}» mientras usted editaba.",
   "text: This changed while you were editing.": "Esto cambió mientras usted editaba.",
   "text: This community has as many tallies as it can hold. Tell the coordinator.": "Esta comunidad ya tiene el máximo de conteos. Avise a la coordinación.",
+  "text: This community has tallies in a finished round, so it can't be deleted.": "Esta comunidad tiene conteos en una ronda finalizada, así que no se puede eliminar.",
   "text: This community has tallies, so it can't be deleted until they're removed.": "Esta comunidad tiene conteos, así que no se puede eliminar hasta quitarlos.",
   "text: This device can't store all of your changes, so keep this page open.": "Este equipo no puede almacenar todos sus cambios, así que no cierre esta página.",
   "text: This form doesn't match the list of settings. Reload the page.": "Este formulario no coincide con la lista de situaciones. Recargue la página.",

@@ -38,6 +38,7 @@ view CommunityScreen(id: Text, edit round: Round? = none) at "/communities/{id}"
   live tallies = await Server.tallies.list(id, @round)
   live settings = await Server.figures.of_community(id, @round)
   live shown = await Server.rounds.one(@round)
+  live is_finished = @shown.finished_on is not none
   live is_coordinator = @me.role is :coordinator
 
   <title>{@community.place.name}</title>
@@ -50,7 +51,7 @@ view CommunityScreen(id: Text, edit round: Round? = none) at "/communities/{id}"
         {say(:who_sees)}
       </p>
     </hgroup>
-    if @shown.finished_on is none {
+    if not @is_finished {
       <a class="button primary" href="/communities/{id}/report">
         <Icon name={icons.plus}/>{words.say(:report)}
       </a>
@@ -58,13 +59,13 @@ view CommunityScreen(id: Text, edit round: Round? = none) at "/communities/{id}"
     if @is_coordinator { <CommunityMenu community={@community}/> }
   </header>
   <div class="with-aside">
-    <div class="stack"><TallyList tallies={@tallies}/></div>
+    <div class="stack"><TallyList tallies={@tallies} is_finished={@is_finished}/></div>
     <Teachers community={@community} may_change={@is_coordinator}/>
   </div>
-  if not @tallies.is_empty() { <OwnSlopes community={@community} settings={@settings}/> }
+  if not @tallies.is_empty() { <OwnSlopes community={@community} settings={@settings} is_finished={@is_finished}/> }
 }
 
-view OwnSlopes(community: ListedCommunity, settings: List<SettingCounts>) {
+view OwnSlopes(community: ListedCommunity, settings: List<SettingCounts>, is_finished: Bool) {
   live named = settings.filter_map(it => NamedSlope.of_counts(it.label.name, it.counts))
 
   <section>
@@ -72,10 +73,10 @@ view OwnSlopes(community: ListedCommunity, settings: List<SettingCounts>) {
       <h2>{say(:own_slopes(community.place.name))}</h2>
       <a href={router.with_current_query("/?compare={community.id}")}>{say(:compare)}</a>
     </header>
-    <Findings named={@named} setting_count={settings.size}/>
+    <Findings named={@named} setting_count={settings.size} is_finished={is_finished}/>
     <div class="slopes">
       for setting in settings {
-        <CommunityCard setting={setting} all={@named.map(it => it.slope)}/>
+        <CommunityCard setting={setting} all={@named.map(it => it.slope)} is_finished={is_finished}/>
       }
     </div>
   </section>

@@ -9,14 +9,16 @@ import ./words
 table Say                          | text: Literal? {
   strongest                        | `Holds strongest`
   children_use(share: Text)        | `{share} of children use Quechua there.`
-  nowhere                          | `Nowhere yet`
+  nowhere_yet | `Nowhere yet`
+  nowhere | `Nowhere`
   no_child                         | `No child who was asked uses Quechua in these settings.`
   largest_drop                     | `Largest drop`
   to_parents(setting: Text, older: Text, younger: Text) | `{setting}: from {older} of grandparents to {younger} of parents.`
   to_children(setting: Text, older: Text, younger: Text) | `{setting}: from {older} of parents to {younger} of children.`
   points(count: Int)               | `{count, plural, one {# point} other {# points}}`
   never_falls                      | `Each generation uses Quechua at least as much as the one before.`
-  based_on(count: Int, total: Int) | `Among the settings that have a slope so far: {count} of {total}.`
+  based_on(count: Int, total: Int) | `Among the settings that have a slope: {count} of {total}.`
+  so_far(count: Int, total: Int) | `Among the settings that have a slope so far: {count} of {total}.`
 }
 
 Say is translated
@@ -32,14 +34,15 @@ pub fn NamedSlope.of_counts(name: Str, counted: Counts) -> NamedSlope? {
 }
 
 // `setting_count` includes the settings that have no slope.
-pub view Findings(named: List<NamedSlope>, setting_count: Int) {
+pub view Findings(named: List<NamedSlope>, setting_count: Int, is_finished: Bool) {
   if named.is_empty() { return }
 
   <div class="findings">
-    <Strongest named={named}/>
+    <Strongest named={named} is_finished={is_finished}/>
     <LargestDrop named={named}/>
     if named.size < setting_count {
-      <small class="muted">{say(:based_on(named.size, setting_count))}</small>
+      (count, total) = (named.size, setting_count)
+      <small class="muted">{say(if is_finished { :based_on(count, total) } else { :so_far(count, total) })}</small>
     }
   </div>
 }
@@ -50,7 +53,7 @@ view Caution(named: List<NamedSlope>) {
   }
 }
 
-view Strongest(named: List<NamedSlope>) {
+view Strongest(named: List<NamedSlope>, is_finished: Bool) {
   live all = named.map(it => it.slope)
   live strongest = named.filter(it => slopes.holds_strongest(it.slope, @all))
 
@@ -61,7 +64,7 @@ view Strongest(named: List<NamedSlope>) {
       <p class="headline"><b>{names(@strongest)}</b><span>{share}</span></p>
       <p>{say(:children_use(share))}</p>
     } else {
-      <p class="headline"><b>{say(:nowhere)}</b></p>
+      <p class="headline"><b>{say(if is_finished { :nowhere } else { :nowhere_yet })}</b></p>
       <p>{say(:no_child)}</p>
     }
   </div>

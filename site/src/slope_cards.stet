@@ -59,7 +59,7 @@ view ComparedShares(compared: NamedSlope) {
 }
 
 // One community's own slope in a setting, with its counts.
-pub view CommunityCard(setting: SettingCounts, all: List<Slope>) {
+pub view CommunityCard(setting: SettingCounts, all: List<Slope>, is_finished: Bool) {
   live slope = slopes.slope_of(setting.counts)
 
   <article class="card slope-card">
@@ -72,7 +72,7 @@ pub view CommunityCard(setting: SettingCounts, all: List<Slope>) {
     </SlopeChart>
     <footer>
       if @slope is some(own) { <span>{words.steepest_step(own)}</span> }
-      <Standing counts={setting.counts}/>
+      <Standing counts={setting.counts} is_finished={is_finished}/>
       if @slope is not none and counts.has_few_answers(setting.counts) {
         <span class="badge warning">{words.say(:few_answers)}</span>
       }
@@ -88,19 +88,18 @@ pub view CountsRow(counts: Counts) {
   </div>
 }
 
-// Whether a community is in a setting's pooled slope, and if not, whom it still has to ask.
-pub view Standing(counts: Counts) {
+// Whether a community is in a setting's pooled slope, and if not, whose answers it lacks.
+pub view Standing(counts: Counts, is_finished: Bool) {
   live missing = missing_generations(counts)
+  live names = locale.list(@missing.map(it => unicode.lower(words.generation(it))))
 
   if @missing.is_empty() {
     <span class="status success">{words.say(:in_the_pool)}</span>
   } else if @missing == Generation.all {
-    <span class="status">{words.say(:no_answers)}</span>
+    <span class="status">{words.say(if is_finished { :never_answered } else { :no_answers })}</span>
   } else {
     <span class="status warning">
-      {words.say(
-        :still_to_ask(locale.list(@missing.map(it => unicode.lower(words.generation(it)))))
-      )}
+      {words.say(if is_finished { :never_asked(@names) } else { :still_to_ask(@names) })}
     </span>
   }
 }

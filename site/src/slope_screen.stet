@@ -31,6 +31,7 @@ view SlopeScreen(id: Text, edit round: Round? = none) at "/slopes/{id}" in Shell
   live me = await Server.account.me()
   live figures = await Server.figures.of_setting(id, @round)
   live shown = await Server.rounds.one(@round)
+  live is_finished = @shown.finished_on is not none
   live setting = @figures.setting
   var picked_id: Text? = @me.only_community
   live picked =
@@ -58,7 +59,7 @@ view SlopeScreen(id: Text, edit round: Round? = none) at "/slopes/{id}" in Shell
     </SlopeChart>
     <PooledFooter
       pooled={@setting.pooled}
-      why_no_slope={words.why_no_slope(@me.role, @shown.finished_on is not none)}
+      why_no_slope={words.why_no_slope(@me.role, @is_finished)}
     />
   </article>
   if not @figures.communities.is_empty() {
@@ -68,7 +69,7 @@ view SlopeScreen(id: Text, edit round: Round? = none) at "/slopes/{id}" in Shell
         {say(if @me.role is :coordinator { :pick_one } else { :only_yours })}
       </p>
     </hgroup>
-    <CommunityFigures communities={@figures.communities} picked_id={edit @picked_id}/>
+    <CommunityFigures communities={@figures.communities} is_finished={@is_finished} picked_id={edit @picked_id}/>
   }
 }
 
@@ -86,7 +87,7 @@ fn row_for(community: CommunityCounts) -> Row {
   }
 }
 
-view CommunityFigures(communities: List<CommunityCounts>, edit picked_id: Text?) {
+view CommunityFigures(communities: List<CommunityCounts>, is_finished: Bool, edit picked_id: Text?) {
   live columns = [
     data_table.column("name", words.say(:community)),
     data_table.column("shares.grandparents", words.generation(:grandparents)),
@@ -110,7 +111,7 @@ view CommunityFigures(communities: List<CommunityCounts>, edit picked_id: Text?)
         "shares.grandparents" => <Share count={row.counts.grandparents}/>
         "shares.parents" => <Share count={row.counts.parents}/>
         "shares.children" => <Share count={row.counts.children}/>
-        "standing" => <Standing counts={row.counts}/>
+        "standing" => <Standing counts={row.counts} is_finished={is_finished}/>
         else => "{@table.cell_text(row, field)}"
       }
     }

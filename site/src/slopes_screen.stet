@@ -43,6 +43,7 @@ view SlopesScreen(
 ) at "/" in Shell {
   live me = await Server.account.me()
   live shown = await Server.rounds.one(@round)
+  live is_finished = @shown.finished_on is not none
   live settings = await Server.figures.pooled(@round)
   live places = await Server.communities.list()
   live compared = @places.first_where(it => it.id == (@compare else @me.only_community else ""))
@@ -58,7 +59,7 @@ view SlopesScreen(
       <DownloadButton round={@shown.number}/>
     }
     if @me.role is :coordinator { <RoundButton round={@shown} on.start={@round = none}/> }
-    if @shown.finished_on is none and @me.only_community is some(id) {
+    if not @is_finished and @me.only_community is some(id) {
       <a class="button primary" href="/communities/{id}/report">
         <Icon name={icons.plus}/>{words.say(:report)}
       </a>
@@ -72,7 +73,7 @@ view SlopesScreen(
     return
   }
 
-  <Findings named={@named} setting_count={@settings.size}/>
+  <Findings named={@named} setting_count={@settings.size} is_finished={@is_finished}/>
   <div class="toolbar">
     <Legend main={words.say(:pooled)} compared={@compared_name}/>
     <div class="row">
@@ -86,7 +87,7 @@ view SlopesScreen(
         setting={setting}
         all={@named.map(it => it.slope)}
         compared={community_slope(@compared_name, @compared_counts else [], setting.id)}
-        why_no_slope={words.why_no_slope(@me.role, @shown.finished_on is not none)}
+        why_no_slope={words.why_no_slope(@me.role, @is_finished)}
       />
     }
   </div>

@@ -9,6 +9,7 @@ import ./words
 
 table Say  | text: Literal? {
   none_yet | `No tallies have been reported here yet.`
+  none_came | `No tallies were reported here in this round.`
   group    | `Families`
   purpose  | `How many people were asked each time. Open a tally to see their answers.`
   day      | `Asked on`
@@ -16,7 +17,7 @@ table Say  | text: Literal? {
 
 Say is translated
 
-pub view TallyList(tallies: List<ListedTally>) {
+pub view TallyList(tallies: List<ListedTally>, is_finished: Bool) {
   live columns = [
     data_table.column("group", say(:group), cell_class: "wrap"),
     data_table.column("day", say(:day)),
@@ -28,7 +29,7 @@ pub view TallyList(tallies: List<ListedTally>) {
 
   <hgroup><h2>{words.say(:tallies)}</h2><p>{say(:purpose)}</p></hgroup>
   if tallies.is_empty() {
-    <p class="empty">{say(:none_yet)}</p>
+    <p class="empty">{say(if is_finished { :none_came } else { :none_yet })}</p>
   } else {
     <data_table.Table table={@table} label={words.say(:tallies)}>
       view cell(tally, field) {

@@ -29,14 +29,17 @@ pub table Say                     | text: Literal? {
   drop_to_children(points: Int)   | `Down {points, plural, one {# point} other {# points}}, parents to children`
   drop_at_both(points: Int)       | `Down {points, plural, one {# point} other {# points}} at each step`
   none_complete                   | `No community has answers from all three generations yet.`
+  none_was_complete | `No community has answers from all three generations.`
   not_finished                    | `The pooled slopes come when the round is finished.`
   held_back                       | `A pooled slope needs two communities besides yours, past or present, with answers from all three generations, and none far larger than the rest.`
   needs_all_three                 | `A slope needs answers from all three generations.`
   in_the_pool                     | `In the pooled slope`
   still_to_ask(generations: Text) | `Still to ask: {generations}`
+  never_asked(generations: Text) | `Not asked: {generations}`
   out_of(part: Int, whole: Int)   | `{part, number} of {whole, number}`
   not_asked                       | `not asked`
   no_answers                      | `No answers yet`
+  never_answered | `No answers`
   grandparents                    | `Grandparents`
   parents                         | `Parents`
   children                        | `Children`
@@ -81,7 +84,7 @@ pub fn steepest_step(slope: Slope) -> Text {
 }
 
 pub fn why_no_slope(role: Role, is_finished: Bool) -> Text {
-  if role is :coordinator { return say(:none_complete) }
+  if role is :coordinator { return say(if is_finished { :none_was_complete } else { :none_complete }) }
   say(if is_finished { :held_back } else { :not_finished })
 }
 
