@@ -151,6 +151,10 @@ pub fn tally_to_change(db: State, user: User, community_id: Str, id: Str) -> Tal
 
 // ## Pooled figures
 
+// A teacher could subtract a comparison's pool from a round's whole one, and be left with the
+// communities that weren't compared.
+pub fn may_see_pooled_changes(user: User) -> Bool { is_coordinator(user) }
+
 // Someone who has left a community may remember its figures. A reporter needn't have a departure,
 // since they may have been a coordinator, or have left before those were recorded.
 fn tie_to(db: State, user: User, community_id: Str) -> Tie {

@@ -19,19 +19,23 @@ import ./finishing
 // coordinators. It finds each export by itself.
 test "each route keeps communities apart" with scenarios {
   set_time_limit(5m)
-  access_test.run(play_with_a_setting, set_up_community, [
+  access_test.run(play_in_round_2, set_up_community, [
     :shared("/_calls/reset/*"), :shared("/_calls/setting_list/current"),
     :shared("/_calls/rounds/one"),
   ])
 }
 
-// The test sets up more communities as it goes, so its coordinators mustn't finish the survey. They
-// would have to name both of these empty communities, and it only makes up lists of one.
-fn play_with_a_setting(scene: fn()) {
+// The test sets up more communities as it goes, so its coordinators mustn't finish round 2. They
+// would have to name both of these communities, which are empty in it, and it only makes up lists
+// of one.
+fn play_in_round_2(scene: fn()) {
   play(() => {
     carmen = signed_in("carmen")
-    _ = add_setting(carmen, "Meals")
-    _ = (add_community(carmen, "Sacaca"), add_community(carmen, "Paru Paru"))
+    meals = add_setting(carmen, "Meals")
+    (sacaca, paru_paru) = (add_community(carmen, "Sacaca"), add_community(carmen, "Paru Paru"))
+    _ = report(carmen, sacaca, entry_of("Sacaca", meals))
+    carmen.send(Server.finishing.finish(1, [paru_paru]))
+    carmen.send(Server.rounds.start_next(1))
     scene()
   })
 }
@@ -67,17 +71,19 @@ fn set_up_community(name: Str) -> Customer {
   }
 }
 
-// The access test learns from these calls what a tally looks like.
-fn report_and_correct(teacher: TestClient, community: Str, setting_id: Str, name: Str) {
-  entry = Entry {
+fn entry_of(name: Str, setting_id: Str) -> Entry {
+  Entry {
     group: "Families of {name}",
-    day: time.Date.parse("2027-02-20"),
+    day: time.Date.parse("2027-03-01"),
     asked: per(5, 6, 7),
     answers: [Answer { setting_id, speakers: per(5, 3, 1) }],
     were_willing: true,
   }
+}
 
-  id = report(teacher, community, entry)
+// The access test learns from these calls what a tally looks like.
+fn report_and_correct(teacher: TestClient, community: Str, setting_id: Str, name: Str) {
+  id = report(teacher, community, entry_of(name, setting_id), 2)
   saved = teacher.send(Server.tallies.one(community, id)).entry
   _ = teacher.send(Server.tallies.correct(community, id, Edit.of(saved, saved)))
 }

@@ -4,6 +4,7 @@ import server/http
 import ./account
 import ./account_mail
 import ./communities
+import ./comparison
 import ./figures
 import ./finishing
 import ./people
@@ -23,6 +24,7 @@ pub fn config() -> http.Config {
 pub fn add(edit router: backend.Router) {
   account.add_routes(edit router)
   communities.add_routes(edit router)
+  comparison.add_routes(edit router)
   figures.add_routes(edit router)
   finishing.add_routes(edit router)
   people.add_routes(edit router)

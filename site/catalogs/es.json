@@ -270,6 +270,7 @@
   "text: A change wasn't kept, because its item has been closed, replaced or removed.": "Un cambio no se conservó, porque su elemento se cerró, se reemplazó o se quitó.",
   "text: A password has to be 1 to 4,096 bytes.": "La contraseña debe tener de 1 a 4096 bytes.",
   "text: A retired setting has that name. Bring it back instead.": "Una situación fuera de uso tiene ese nombre. Recupérela en su lugar.",
+  "text: A round can't be compared with itself.": "No se puede comparar una ronda consigo misma.",
   "text: A row": "Una fila",
   "text: A service that this site needs isn't available. Please try again.": "Un servicio que este sitio necesita no está disponible. Inténtelo de nuevo.",
   "text: Another tab is sending this.": "Otra pestaña lo está enviando.",

@@ -1,0 +1,191 @@
+// What changed from one round to another. Different communities take part in each, so a setting is
+// compared over just those that entered its slope in both.
+import calls
+import server/backend { User }
+import ../share/changes { Change }
+import ../share/counts { Counts, is_complete }
+import ./access
+import ./communities { Place }
+import ./recount
+import ./recount_lemmas
+import ./roles { Role }
+import ./rounds { ShownRound }
+import ./setting_list { ListedSetting, SettingLabel }
+import ./sheet
+import ./state { Round, State }
+
+pub data ComparedCommunity { key id: Text, place: Place, change: Change }
+pub data LeftOutCommunity { key id: Text, place: Place }
+
+// The lists have only communities that the user may see, and only a coordinator gets `pooled`.
+pub data ComparedSetting {
+  key id: Text,
+  label: SettingLabel,
+  pooled: Change?,
+  compared: List<ComparedCommunity>,
+  left_out: List<LeftOutCommunity>,
+}
+
+pub data Comparison { earlier: ShownRound, later: ShownRound, settings: List<ComparedSetting> }
+
+// Compares two rounds, given in either order, or else the latest two. This is none until there's a
+// second round.
+export query between(user: User, db: State, from: Round? = none, to: Round? = none) -> Comparison? {
+  spec one = from else (db.latest_round() - 1)
+  spec other = to else db.latest_round()
+  claim succeeds
+    == (db.latest_round() == 1 or (one != other and max(one, other) <= db.latest_round()))
+  claim if succeeds { (result is none) == (db.latest_round() == 1) }
+  claim if succeeds and result is some(shown) {
+    shown.earlier.number == min(one, other)
+      and shown.later.number == max(one, other)
+      and are_right(shown.settings, db, user, (shown.earlier.number, shown.later.number))
+  }
+
+  if db.latest_round() == 1 { return none }
+  (first, second): (Round, Round) = (from else (db.latest_round() - 1), db.or_latest(to))
+  (earlier, later): (Round, Round) = (min(first, second), max(first, second))
+  rounds.check_started(db, later)
+  if earlier == later {
+    fail calls.not_found("A round can't be compared with itself.")
+  }
+
+  Comparison {
+    earlier: rounds.shown(db, earlier),
+    later: rounds.shown(db, later),
+    settings: compare_settings(db, user, (earlier, later)),
+  }
+}
+
+// The earlier round, and the later.
+type Pair = (Round, Round)
+
+// One community's counts in a setting, in both rounds.
+data Counted { id: Text, place: Place, earlier: Counts, later: Counts }
+
+fn compare_settings(db: State, user: User, pair: Pair) -> List<ComparedSetting> {
+  claim succeeds and are_right(result, db, user, pair)
+
+  settings = setting_list.in_use(db)
+  visible = access.communities(db, user).map(
+    ((id, saved)) => (
+      id,
+      communities.place_of(saved),
+      counts_in(db, pair.0, user, id, settings),
+      counts_in(db, pair.1, user, id, settings),
+    )
+  )
+
+  List.filled_by(settings.size, i => {
+    counted = visible.map(((id, place, earlier, later)) => Counted {
+      id,
+      place,
+      earlier: earlier[i],
+      later: later[i],
+    })
+
+    compare(user, settings[i], counted)
+  })
+}
+
+// A community's counts in each of these settings.
+fn counts_in(
+  db: State,
+  round: Round,
+  user: User,
+  id: Str,
+  settings: [ListedSetting],
+) -> List<Counts> {
+  claim succeeds == access.is_open_to(db, user, id)
+  claim if succeeds {
+    result.size == settings.size and every i in 0..result.size {
+      recount.are_its_counts(db, round, id, settings[i].id, result[i])
+    }
+  }
+
+  sheets = access.tallies(db, round, user, id).map(tally => tally.sheet)
+  settings.map(setting => {
+    sums = sheet.add_up(sheets, setting.id)
+    proof recount_lemmas.sheets_add_up(db, round, id, sheets, setting.id, sums)
+    sums
+  })
+}
+
+// `counted` is in the order of the names, which the sort keeps wherever the changes are equal.
+fn compare(user: User, setting: ListedSetting, counted: [Counted]) -> ComparedSetting {
+  in_both = counted.filter(it => is_complete(it.earlier) and is_complete(it.later))
+  compared = in_both
+    .map(it => ComparedCommunity {
+      id: it.id,
+      place: it.place,
+      change: Change { earlier: it.earlier, later: it.later },
+    })
+    .sorted_by(it => it.change.points(:children))
+
+  in_one = counted.filter(it => is_complete(it.earlier) != is_complete(it.later))
+  ComparedSetting {
+    id: setting.id,
+    label: setting.label,
+    pooled: if access.may_see_pooled_changes(user) {
+      changes.pool(compared.map(it => it.change))
+    } else {
+      none
+    },
+    compared,
+    left_out: in_one.map(it => LeftOutCommunity { id: it.id, place: it.place }),
+  }
+}
+
+// ## What the claims mean
+
+spec fn are_right(shown: [ComparedSetting], db: State, user: User, pair: Pair) -> Bool {
+  (every setting in shown {
+    setting_list.is_in_use(db, setting.id, setting.label)
+      and setting.compares_those_in_both(db, user, pair)
+      and setting.leaves_out_those_in_one(db, user, pair)
+      and setting.pools_the_compared(user)
+  })
+    and every id: Text {
+      if db.settings.row(id)?.is_retired == false {
+        any setting in shown { setting.id == id }
+      }
+    }
+}
+
+// In how many of the two rounds a community entered this setting's slope.
+spec fn ComparedSetting.times_entered(self, db: State, pair: Pair, community_id: Str) -> Int {
+  (if recount.has_entered(db, pair.0, community_id, @id) { 1 } else { 0 })
+    + (if recount.has_entered(db, pair.1, community_id, @id) { 1 } else { 0 })
+}
+
+// Each is listed once, with its own name and counts.
+spec fn ComparedSetting.compares_those_in_both(self, db: State, user: User, pair: Pair) -> Bool {
+  @compared.all_distinct(it => it.id)
+    and (every listed in @compared {
+      db.communities.row(listed.id)?.name == listed.place.name
+        and recount.are_its_counts(db, pair.0, listed.id, @id, listed.change.earlier)
+        and recount.are_its_counts(db, pair.1, listed.id, @id, listed.change.later)
+    })
+    and every id: Text {
+      (access.is_open_to(db, user, id) and @times_entered(db, pair, id) == 2)
+        == (any listed in @compared { listed.id == id })
+    }
+}
+
+spec fn ComparedSetting.leaves_out_those_in_one(self, db: State, user: User, pair: Pair) -> Bool {
+  (every listed in @left_out { db.communities.row(listed.id)?.name == listed.place.name })
+    and every id: Text {
+      (access.is_open_to(db, user, id) and @times_entered(db, pair, id) == 1)
+        == (any listed in @left_out { listed.id == id })
+    }
+}
+
+// Both of the pool's slopes come from the same communities, and a teacher gets neither.
+spec fn ComparedSetting.pools_the_compared(self, user: User) -> Bool {
+  is_due = user.role >= Role.coordinator.rank() and not @compared.is_empty()
+  sums = @pooled else return not is_due
+  parts = @compared.map(it => it.change)
+  is_due
+    and changes.is_total(sums.earlier, parts.map(it => it.earlier))
+    and changes.is_total(sums.later, parts.map(it => it.later))
+}
