@@ -1,10 +1,14 @@
-import server/scenarios { TestClient }
+import test_tabs { BrowserTab, css }
+import server/scenarios { TestClient, becomes_true }
 import ../share/counts { counted }
 import ../share/generations { Generation }
 import ../share/slopes { slope }
+import ./entry { Answer, Entry }
 import ./main { play }
-import ./sheet { per }
-import ./survey { Survey, first_round, meals_survey, ten_each, two_rounds }
+import ./pooling { dot_heights, in_card }
+import ./setting_list { add_setting }
+import ./sheet { Headcount, per }
+import ./survey { Survey, first_round, meals_survey, report, start_survey, ten_each, two_rounds }
 
 with scenarios
 
@@ -99,5 +103,132 @@ test "there's nothing to compare in round 1, and no comparison while round 2 has
     survey.move_on_from(1)
     shown = meals(survey.carmen)
     expect shown.pooled is none and points(shown) == [] and left_out(shown) == ["Amaru"]
+  })
+}
+
+// ## The page
+
+// What's under the drawing in the card that's at this place.
+fn figures(tab: BrowserTab, place: Int = 1) -> List<Text> {
+  tab.texts(in_card(place, ":is(h4, .compared-figures, .later-figures, .change-figures)"))
+}
+
+test "a coordinator sees both pooled slopes, each community's change and who was left out"
+    with test_tabs {
+  play(() => {
+    tab = two_rounds().carmen.open_tab("/")
+    tab.click("Changes")
+    expect tab.texts(css(".round-notice")) == ["Round 2 is unfinished."]
+    expect tab.texts(css(".legend li")) == ["Round 2", "Steeper step", "Round 1"]
+    expect dot_heights(tab, 1, "compared") == ["10%", "33%", "70%"]
+    expect dot_heights(tab, 1, "main") == ["10%", "32%", "60%"]
+    expect figures(tab) == [
+      "3 communities, pooled",
+      "Round 1 90% 67% 30% 27 of 30 20 of 30 9 of 30",
+      "Round 2 90% 68% 40% 36 of 40 27 of 40 16 of 40",
+      "Change, in points 0 +1 +10",
+    ]
+    expect tab.texts(css(".community"))
+      == ["Huilloc Few answers", "Viacha Few answers", "Amaru Few answers"]
+    expect tab.texts(css("td .points")) == ["0", "−10", "−10", "0", "0", "+10", "0", "+10", "+20"]
+    expect tab.texts(css(".change-cell"))[3..6] == [
+      "0 90% → 90% 9 of 10 → 18 of 20",
+      "0 70% → 70% 7 of 10 → 14 of 20",
+      "+10 40% → 50% 4 of 10 → 10 of 20",
+    ]
+    expect tab.is_visible(
+      "Left out for entering in only one of the two rounds: Paru Paru and Sacaca."
+    )
+  })
+}
+
+test "a teacher sees her own community's change, and is sent nothing of another's" with test_tabs {
+  play(() => {
+    survey = two_rounds()
+    is_finished = each(false, true)
+    if is_finished { survey.finish(2) }
+    tab = survey.ana.open_tab("/changes")
+    expect figures(tab) == [
+      "Amaru Few answers",
+      "Round 1 100% 60% 30% 10 of 10 6 of 10 3 of 10",
+      "Round 2 100% 70% 50% 10 of 10 7 of 10 5 of 10",
+      "Change, in points 0 +10 +20",
+    ]
+    expect tab.count(css(".finding")) == 0
+      and tab.is_visible("Round 2 is unfinished.") != is_finished
+    expect ["Viacha", "Huilloc", "Paru", "Sacaca"].all(it => not tab.received_text().contains(it))
+  })
+}
+
+test "the comparison opens on the latest two rounds, and keeps another two through a reload"
+    with test_tabs {
+  play(() => {
+    tab = three_rounds().carmen.open_tab("/?round=1")
+    tab.click("Changes")
+    expect (tab.value("Earlier round"), tab.value("Later round")) == ("2", "3")
+    expect figures(tab)[0] == "1 community, pooled Few answers"
+    tab.type("Earlier round", "Round 1")
+    tab.reload()
+    expect figures(tab)[1..3] == [
+      "Round 1 85% 45% 25% 17 of 20 9 of 20 5 of 20",
+      "Round 3 90% 60% 45% 18 of 20 12 of 20 9 of 20",
+    ]
+
+    tab.type("Later round", "Round 2")
+    expect figures(tab)[3] == "Change, in points 0 +1 +10" and tab.count(css(".round-notice")) == 0
+    tab.type("Earlier round", "Round 2")
+    expect tab.value("Later round") == "3"
+    tab.click("Slopes")
+    expect tab.value("Round") == "1"
+  })
+}
+
+// Amaru asks 20 of each generation, and this many of its children use Quechua in each setting.
+fn report_children(survey: Survey, round: Round, children: [(Text, Headcount)]) {
+  answers =
+    children.map(((setting_id, count)) => Answer { setting_id, speakers: per(20, 15, count) })
+  entry = Entry { ..survey.march_entry(), asked: per(20, 20, 20), answers }
+  _ = report(survey.ana, survey.amaru, entry, round)
+}
+
+test "the largest gain and loss are named, with ties, among the settings in use" with test_tabs {
+  play(() => {
+    survey = start_survey()
+    phone = add_setting(survey.carmen, "Phone calls")
+    report_children(survey, 1, [(survey.meals, 8), (survey.market, 4), (phone, 10)])
+    survey.move_on_from(1)
+    farm = add_setting(survey.carmen, "Farm work")
+    report_children(survey, 2, [(survey.meals, 12), (survey.market, 8), (phone, 7), (farm, 20)])
+
+    tab = survey.carmen.open_tab("/changes")
+    expect tab.texts(css(".finding p")) == [
+      "Meals and Market 20 points",
+      "Meals: from 40% of children to 60%.",
+      "Market: from 20% of children to 40%.",
+      "Phone calls 15 points",
+      "Phone calls: from 50% of children to 35%.",
+    ]
+    expect tab.texts(in_card(4, "p"))
+      == ["No comparison: no community entered this slope in both rounds."]
+
+    survey.carmen.send(Server.setting_list.set_retired(phone, true))
+    expect becomes_true(15s, () => tab.is_visible("No loss"))
+    expect not tab.screen().contains("Phone calls")
+  })
+}
+
+test "the screen says that there's nothing to compare, until there's a second round"
+    with test_tabs {
+  play(() => {
+    survey = meals_survey(first_round[..1])
+    survey.finish()
+    tab = survey.ana.open_tab("/changes")
+    expect tab.is_visible("There's nothing to compare until there's a second round.")
+    tab.click("Español")
+    survey.carmen.send(Server.rounds.start_next(1))
+    expect becomes_true(15s, () => tab.is_visible("La ronda 2 no ha finalizado."))
+    expect tab.is_visible(
+      "Sin comparación: ninguna comunidad en la que enseña entró en esta curva en ambas rondas."
+    )
   })
 }

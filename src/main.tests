@@ -2,7 +2,7 @@
 import test_tabs { css }
 import server/scenarios
 import ./account { signed_in }  // so that stet eval has it
-import ./survey { full_survey }
+import ./survey { full_survey, second_round }
 
 // Starts the server and runs a scene.
 pub fn play(scene: fn()) {
@@ -21,11 +21,13 @@ test "no screen is wider than a phone, a tablet or a laptop" with scenarios, tes
   set_time_limit(5m)
   play(() => {
     survey = full_survey()
+    survey.move_on_from(1)
+    survey.report_meals(2, second_round)
     tab = survey.carmen.open_tab("/?lang={each("en", "es")}")
     community = "/communities/{survey.amaru}"
     for address in [
       "/", "/slopes/{survey.meals}", "/communities", copy community, "{community}/report",
-      "/field-sheet", "/settings", "/people", "/account",
+      "/field-sheet", "/settings", "/people", "/account", "/changes", "/?round=1",
     ] {
       tab.visit(address)
       for width in [360, 780, 1100, 1280] {

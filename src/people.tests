@@ -142,7 +142,7 @@ test "a teacher gets the coordinator's screens only once they've been made one"
     tab = invited("ann").0.open_tab("/people")
     expect not tab.is_visible("Invite someone") and tab.is_visible("Go to the slopes")
     tab.click("Go to the slopes")
-    expect tab.texts(css("nav a")) == ["Slopes", "Communities", "Field sheet"]
+    expect tab.texts(css("nav a")) == ["Slopes", "Changes", "Communities", "Field sheet"]
 
     office = signed_in("carmen").open_tab("/people")
     office.click("Change ann@example.com")

@@ -42,6 +42,18 @@
   "site/src/account_screen.Say.renamed: Your name has been changed.": "Se cambió su nombre.",
   "site/src/account_screen.Say.title: Your account": "Su cuenta",
   "site/src/app.Say.go_home: Go to the slopes": "Ir a las curvas",
+  "site/src/change_figures.Say.by_community: {setting}, community by community": "{setting}, comunidad por comunidad",
+  "site/src/changes_screen.Say.earlier: Earlier round": "Ronda anterior",
+  "site/src/changes_screen.Say.later: Later round": "Ronda posterior",
+  "site/src/changes_screen.Say.left_out: Left out for entering in only one of the two rounds: {communities}.": "Comunidades excluidas por entrar en solo una de las dos rondas: {communities}.",
+  "site/src/changes_screen.Say.method: A change is the later round's rounded share minus the earlier's, in percentage points.": "El cambio es el porcentaje redondeado de la ronda posterior menos el de la anterior, en puntos porcentuales.",
+  "site/src/changes_screen.Say.no_settings: No setting is in use, so there's nothing to compare.": "No hay ninguna situación en uso, así que no hay nada que comparar.",
+  "site/src/changes_screen.Say.none_in_both: No comparison: no community entered this slope in both rounds.": "Sin comparación: ninguna comunidad entró en esta curva en ambas rondas.",
+  "site/src/changes_screen.Say.none_of_yours: No comparison: no community where you teach entered this slope in both rounds.": "Sin comparación: ninguna comunidad en la que enseña entró en esta curva en ambas rondas.",
+  "site/src/changes_screen.Say.one_round: There's nothing to compare until there's a second round.": "No hay nada que comparar hasta que haya una segunda ronda.",
+  "site/src/changes_screen.Say.only_yours: You see only the communities that you teach in, each by itself.": "Solo ve las comunidades en las que enseña, cada una por separado.",
+  "site/src/changes_screen.Say.purpose: Each setting is compared over just the communities that entered its slope in both rounds.": "Cada situación se compara solo con las comunidades que entraron en su curva en ambas rondas.",
+  "site/src/changes_screen.Say.title: What changed": "Qué cambió",
   "site/src/communities_screen.Say.add: Add a community": "Agregar una comunidad",
   "site/src/communities_screen.Say.district: District": "Distrito",
   "site/src/communities_screen.Say.no_teacher: No teacher yet": "Aún sin docente",
@@ -74,9 +86,14 @@
   "site/src/field_sheet_screen.Say.speakers: Of those, who uses Quechua in each setting?": "De ellos, ¿quiénes usan el quechua en cada situación?",
   "site/src/findings.Say.based_on: Among the settings that have a slope: {count} of {total}.": "Entre las situaciones que tienen curva: {count} de {total}.",
   "site/src/findings.Say.children_use: {share} of children use Quechua there.": "El {share} de los niños usa allí el quechua.",
+  "site/src/findings.Say.children_went: {setting}: from {earlier} of children to {later}.": "{setting}: del {earlier} de los niños al {later}.",
   "site/src/findings.Say.largest_drop: Largest drop": "Mayor caída",
+  "site/src/findings.Say.largest_gain: Largest gain among children": "Mayor avance entre los niños",
+  "site/src/findings.Say.largest_loss: Largest loss among children": "Mayor retroceso entre los niños",
   "site/src/findings.Say.never_falls: Each generation uses Quechua at least as much as the one before.": "Cada generación usa el quechua al menos tanto como la anterior.",
   "site/src/findings.Say.no_child: No child who was asked uses Quechua in these settings.": "Ningún niño consultado usa el quechua en estas situaciones.",
+  "site/src/findings.Say.no_gain: No gain": "Sin avance",
+  "site/src/findings.Say.no_loss: No loss": "Sin retroceso",
   "site/src/findings.Say.nowhere: Nowhere": "En ninguna",
   "site/src/findings.Say.nowhere_yet: Nowhere yet": "En ninguna todavía",
   "site/src/findings.Say.points: {count, plural, one {# point} other {# points}}": "{count, plural, one {# punto} other {# puntos}}",
@@ -101,6 +118,7 @@
   "site/src/invitation_form.Say.role: Their role": "Función",
   "site/src/invitation_form.Say.sent: The invitation is on its way.": "La invitación está en camino.",
   "site/src/invitation_form.Say.title: Invite someone": "Invitar a alguien",
+  "site/src/layout.Say.changes: Changes": "Cambios",
   "site/src/layout.Say.my_community: My community": "Mi comunidad",
   "site/src/layout.Say.people: People": "Personas",
   "site/src/layout.Say.settings: Settings": "Situaciones",
@@ -226,6 +244,7 @@
   "site/src/tally_screens.Say.too_late: Round {round} is finished, so it takes no more tallies.": "La ronda {round} ya finalizó, así que no recibe más conteos.",
   "site/src/words.Say.app_name: Where Quechua Is Spoken": "Dónde se habla quechua",
   "site/src/words.Say.cancel: Cancel": "Cancelar",
+  "site/src/words.Say.change_in_points: Change, in points": "Cambio, en puntos",
   "site/src/words.Say.children: Children": "Niños",
   "site/src/words.Say.communities: Communities": "Comunidades",
   "site/src/words.Say.community: Community": "Comunidad",
@@ -254,6 +273,7 @@
   "site/src/words.Say.parents: Parents": "Padres",
   "site/src/words.Say.password: Password": "Contraseña",
   "site/src/words.Say.pooled: All communities, pooled": "Conjunto de comunidades",
+  "site/src/words.Say.pooled_over: {count, plural, one {# community} other {# communities}}, pooled": "Conjunto de {count, plural, one {# comunidad} other {# comunidades}}",
   "site/src/words.Say.report: Report a tally": "Registrar un conteo",
   "site/src/words.Say.role: Role": "Función",
   "site/src/words.Say.round: Round": "Ronda",

@@ -3,6 +3,7 @@ import calls { CallError }
 import messages
 import site
 import ./account_screen
+import ./changes_screen
 import ./communities_screen
 import ./community_screen
 import ./field_sheet_screen

@@ -62,7 +62,9 @@ view CommunityScreen(id: Text, edit round: Round? = none) at "/communities/{id}"
     <div class="stack"><TallyList tallies={@tallies} is_finished={@is_finished}/></div>
     <Teachers community={@community} may_change={@is_coordinator}/>
   </div>
-  if not @tallies.is_empty() { <OwnSlopes community={@community} settings={@settings} is_finished={@is_finished}/> }
+  if not @tallies.is_empty() {
+    <OwnSlopes community={@community} settings={@settings} is_finished={@is_finished}/>
+  }
 }
 
 view OwnSlopes(community: ListedCommunity, settings: List<SettingCounts>, is_finished: Bool) {
@@ -76,7 +78,11 @@ view OwnSlopes(community: ListedCommunity, settings: List<SettingCounts>, is_fin
     <Findings named={@named} setting_count={settings.size} is_finished={is_finished}/>
     <div class="slopes">
       for setting in settings {
-        <CommunityCard setting={setting} all={@named.map(it => it.slope)} is_finished={is_finished}/>
+        <CommunityCard
+          setting={setting}
+          all={@named.map(it => it.slope)}
+          is_finished={is_finished}
+        />
       }
     </div>
   </section>

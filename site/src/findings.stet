@@ -1,7 +1,8 @@
-// Says where Quechua holds strongest, and where the largest drop falls.
+// Says where Quechua holds strongest, where the largest drop falls, and where it changed most.
 import icons { Icon }
 import locale
 import messages
+import ../../share/changes { Change, Direction }
 import ../../share/counts { Counts }
 import ../../share/slopes { Slope, Step }
 import ./words
@@ -9,8 +10,8 @@ import ./words
 table Say                          | text: Literal? {
   strongest                        | `Holds strongest`
   children_use(share: Text)        | `{share} of children use Quechua there.`
-  nowhere_yet | `Nowhere yet`
-  nowhere | `Nowhere`
+  nowhere_yet                      | `Nowhere yet`
+  nowhere                          | `Nowhere`
   no_child                         | `No child who was asked uses Quechua in these settings.`
   largest_drop                     | `Largest drop`
   to_parents(setting: Text, older: Text, younger: Text) | `{setting}: from {older} of grandparents to {younger} of parents.`
@@ -18,7 +19,12 @@ table Say                          | text: Literal? {
   points(count: Int)               | `{count, plural, one {# point} other {# points}}`
   never_falls                      | `Each generation uses Quechua at least as much as the one before.`
   based_on(count: Int, total: Int) | `Among the settings that have a slope: {count} of {total}.`
-  so_far(count: Int, total: Int) | `Among the settings that have a slope so far: {count} of {total}.`
+  so_far(count: Int, total: Int)   | `Among the settings that have a slope so far: {count} of {total}.`
+  largest_gain                     | `Largest gain among children`
+  largest_loss                     | `Largest loss among children`
+  no_gain                          | `No gain`
+  no_loss                          | `No loss`
+  children_went(setting: Text, earlier: Text, later: Text) | `{setting}: from {earlier} of children to {later}.`
 }
 
 Say is translated
@@ -42,7 +48,9 @@ pub view Findings(named: List<NamedSlope>, setting_count: Int, is_finished: Bool
     <LargestDrop named={named}/>
     if named.size < setting_count {
       (count, total) = (named.size, setting_count)
-      <small class="muted">{say(if is_finished { :based_on(count, total) } else { :so_far(count, total) })}</small>
+      <small class="muted">
+        {say(if is_finished { :based_on(count, total) } else { :so_far(count, total) })}
+      </small>
     }
   </div>
 }
@@ -64,7 +72,11 @@ view Strongest(named: List<NamedSlope>, is_finished: Bool) {
       <p class="headline"><b>{names(@strongest)}</b><span>{share}</span></p>
       <p>{say(:children_use(share))}</p>
     } else {
-      <p class="headline"><b>{say(if is_finished { :nowhere } else { :nowhere_yet })}</b></p>
+      <p class="headline">
+        <b>
+          {say(if is_finished { :nowhere } else { :nowhere_yet })}
+        </b>
+      </p>
       <p>{say(:no_child)}</p>
     }
   </div>
@@ -122,4 +134,53 @@ fn describe_drop(setting: NamedSlope, step: Step) -> Text {
     :to_parents => say(:to_parents(setting.name, older, younger))
     :to_children => say(:to_children(setting.name, older, younger))
   }
+}
+
+// ## Between two rounds
+
+pub data NamedChange { name: Text, change: Change }
+
+pub view ChangeFindings(named: List<NamedChange>) {
+  if named.is_empty() { return }
+
+  <div class="findings">
+    for direction in Direction.all key direction {
+      <LargestChange direction={direction} named={named}/>
+    }
+  </div>
+}
+
+view LargestChange(direction: Direction, named: List<NamedChange>) {
+  live is_gain = direction is :gain
+  live all = named.map(it => it.change)
+  live largest = named.filter(it => changes.is_largest(direction, it.change, @all))
+
+  <div class="finding" class.strongest={@is_gain} class.drop={not @is_gain}>
+    <h2>
+      <Icon name={if @is_gain { icons.trending_up } else { icons.trending_down }}/>
+      {say(if @is_gain { :largest_gain } else { :largest_loss })}
+      if @largest.any(it => it.change.has_few_answers()) {
+        <span class="badge warning">{words.say(:few_answers)}</span>
+      }
+    </h2>
+    if @largest.first() is some(first) {
+      <p class="headline">
+        <b>{locale.list(@largest.map(it => it.name))}</b>
+        <span>{say(:points(first.change.points(:children).abs()))}</span>
+      </p>
+      for setting in @largest key setting.name { <p>{describe_change(setting)}</p> }
+    } else {
+      <p class="headline">
+        <b>
+          {say(if @is_gain { :no_gain } else { :no_loss })}
+        </b>
+      </p>
+    }
+  </div>
+}
+
+fn describe_change(setting: NamedChange) -> Text {
+  earlier = words.percent(setting.change.earlier_slope().children)
+  later = words.percent(setting.change.later_slope().children)
+  say(:children_went(setting.name, earlier, later))
 }

@@ -14,6 +14,7 @@ import ./words
 
 table Say      | text: Literal? {
   settings     | `Settings`
+  changes      | `Changes`
   my_community | `My community`
   people       | `People`
   your_account | `Your account`
@@ -50,6 +51,12 @@ pub view Shell(children: view()) in Layout {
       </a>
       <nav>
         <NavLink section="slopes" href="/" icon={icons.trending_down} label={words.say(:slopes)}/>
+        <NavLink
+          section="changes"
+          href="/changes"
+          icon={icons.arrow_up_down}
+          label={say(:changes)}
+        />
         if @me.only_community is some(id) {
           <NavLink
             section="communities"

@@ -1,5 +1,6 @@
 .round-bar { display: flex; align-items: center; gap: 0.75rem }
-.round-notice { flex: 1; max-width: none; margin-block: 0 }
+.round-bar > .round-notice { flex: 1; margin: 0 }
+.round-notice { max-width: none }
 select { flex: none; width: auto; font-weight: 600 }
 
 @media print {

@@ -96,7 +96,9 @@ pub view Standing(counts: Counts, is_finished: Bool) {
   if @missing.is_empty() {
     <span class="status success">{words.say(:in_the_pool)}</span>
   } else if @missing == Generation.all {
-    <span class="status">{words.say(if is_finished { :never_answered } else { :no_answers })}</span>
+    <span class="status">
+      {words.say(if is_finished { :never_answered } else { :no_answers })}
+    </span>
   } else {
     <span class="status warning">
       {words.say(if is_finished { :never_asked(@names) } else { :still_to_ask(@names) })}

@@ -69,7 +69,11 @@ view SlopeScreen(id: Text, edit round: Round? = none) at "/slopes/{id}" in Shell
         {say(if @me.role is :coordinator { :pick_one } else { :only_yours })}
       </p>
     </hgroup>
-    <CommunityFigures communities={@figures.communities} is_finished={@is_finished} picked_id={edit @picked_id}/>
+    <CommunityFigures
+      communities={@figures.communities}
+      is_finished={@is_finished}
+      picked_id={edit @picked_id}
+    />
   }
 }
 
@@ -87,7 +91,11 @@ fn row_for(community: CommunityCounts) -> Row {
   }
 }
 
-view CommunityFigures(communities: List<CommunityCounts>, is_finished: Bool, edit picked_id: Text?) {
+view CommunityFigures(
+  communities: List<CommunityCounts>,
+  is_finished: Bool,
+  edit picked_id: Text?,
+) {
   live columns = [
     data_table.column("name", words.say(:community)),
     data_table.column("shares.grandparents", words.generation(:grandparents)),

@@ -7,12 +7,12 @@ import ../../src/tallies { ListedTally }
 import ./round_choice { in_chosen_round }
 import ./words
 
-table Say  | text: Literal? {
-  none_yet | `No tallies have been reported here yet.`
+table Say   | text: Literal? {
+  none_yet  | `No tallies have been reported here yet.`
   none_came | `No tallies were reported here in this round.`
-  group    | `Families`
-  purpose  | `How many people were asked each time. Open a tally to see their answers.`
-  day      | `Asked on`
+  group     | `Families`
+  purpose   | `How many people were asked each time. Open a tally to see their answers.`
+  day       | `Asked on`
 }
 
 Say is translated
@@ -29,7 +29,9 @@ pub view TallyList(tallies: List<ListedTally>, is_finished: Bool) {
 
   <hgroup><h2>{words.say(:tallies)}</h2><p>{say(:purpose)}</p></hgroup>
   if tallies.is_empty() {
-    <p class="empty">{say(if is_finished { :none_came } else { :none_yet })}</p>
+    <p class="empty">
+      {say(if is_finished { :none_came } else { :none_yet })}
+    </p>
   } else {
     <data_table.Table table={@table} label={words.say(:tallies)}>
       view cell(tally, field) {

@@ -21,6 +21,8 @@ pub table Say                     | text: Literal? {
   round                           | `Round`
   round_name(round: Int)          | `Round {round}`
   pooled                          | `All communities, pooled`
+  pooled_over(count: Int)         | `{count, plural, one {# community} other {# communities}}, pooled`
+  change_in_points                | `Change, in points`
   steeper_step                    | `Steeper step`
   community_count(count: Int)     | `{count, plural, one {# community} other {# communities}}`
   few_answers                     | `Few answers`
@@ -29,17 +31,17 @@ pub table Say                     | text: Literal? {
   drop_to_children(points: Int)   | `Down {points, plural, one {# point} other {# points}}, parents to children`
   drop_at_both(points: Int)       | `Down {points, plural, one {# point} other {# points}} at each step`
   none_complete                   | `No community has answers from all three generations yet.`
-  none_was_complete | `No community has answers from all three generations.`
+  none_was_complete               | `No community has answers from all three generations.`
   not_finished                    | `The pooled slopes come when the round is finished.`
   held_back                       | `A pooled slope needs two communities besides yours, past or present, with answers from all three generations, and none far larger than the rest.`
   needs_all_three                 | `A slope needs answers from all three generations.`
   in_the_pool                     | `In the pooled slope`
   still_to_ask(generations: Text) | `Still to ask: {generations}`
-  never_asked(generations: Text) | `Not asked: {generations}`
+  never_asked(generations: Text)  | `Not asked: {generations}`
   out_of(part: Int, whole: Int)   | `{part, number} of {whole, number}`
   not_asked                       | `not asked`
   no_answers                      | `No answers yet`
-  never_answered | `No answers`
+  never_answered                  | `No answers`
   grandparents                    | `Grandparents`
   parents                         | `Parents`
   children                        | `Children`
@@ -72,6 +74,10 @@ pub fn generation(generation: Generation) -> Text {
 
 pub fn percent(share: Int) -> Text { locale.percent(F64(share) / 100.0) }
 
+pub fn signed(points: Int) -> Text {
+  if points > 0 { "+{points}" } else if points < 0 { "−{-points}" } else { "0" }
+}
+
 pub fn steepest_step(slope: Slope) -> Text {
   points = slopes.largest_drop(slope)
   if points == 0 { return say(:no_drop) }
@@ -84,7 +90,10 @@ pub fn steepest_step(slope: Slope) -> Text {
 }
 
 pub fn why_no_slope(role: Role, is_finished: Bool) -> Text {
-  if role is :coordinator { return say(if is_finished { :none_was_complete } else { :none_complete }) }
+  if role is :coordinator {
+    return say(if is_finished { :none_was_complete } else { :none_complete })
+  }
+
   say(if is_finished { :held_back } else { :not_finished })
 }
 
