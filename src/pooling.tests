@@ -223,8 +223,8 @@ test "a teacher who opens a setting is sent nothing about another community" {
   })
 }
 
-pub fn downloaded_rows(tab: BrowserTab) -> List<Text> {
-  tab.click("Download the figures")
+pub fn downloaded_rows(tab: BrowserTab, button: Str = "Download the figures") -> List<Text> {
+  tab.click(button)
   latest = tab.downloads().last() else panic("nothing was downloaded")
   latest.text().lines().map(line => line.trim().replace(`"`, ""))
 }

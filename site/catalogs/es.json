@@ -208,13 +208,20 @@
   "site/src/slopes_screen.Say.purpose: The share of grandparents, parents and children who use Quechua in each everyday setting.": "El porcentaje de abuelos, padres y niños que usan el quechua en cada situación cotidiana.",
   "site/src/slopes_screen.Say.title: From one generation to the next": "De una generación a la siguiente",
   "site/src/spreadsheet.Say.asked: Asked": "Consultados",
+  "site/src/spreadsheet.Say.changes_file_name: quechua-changes-round-{earlier}-to-{later}.csv": "cambios-quechua-ronda-{earlier}-a-{later}.csv",
+  "site/src/spreadsheet.Say.compared_pool: Compared communities, pooled": "Conjunto de comunidades comparadas",
   "site/src/spreadsheet.Say.download: Download the figures": "Descargar las cifras",
+  "site/src/spreadsheet.Say.download_changes: Download the comparison": "Descargar la comparación",
   "site/src/spreadsheet.Say.file_name: quechua-figures-round-{round}.csv": "cifras-quechua-ronda-{round}.csv",
   "site/src/spreadsheet.Say.generation: Generation": "Generación",
+  "site/src/spreadsheet.Say.left_out: Left out for entering in only one of the two rounds": "Excluida por entrar en solo una de las dos rondas",
   "site/src/spreadsheet.Say.no: no": "no",
+  "site/src/spreadsheet.Say.no_comparison: No comparison": "Sin comparación",
+  "site/src/spreadsheet.Say.note: Note": "Nota",
   "site/src/spreadsheet.Say.percent: Percent": "Porcentaje",
   "site/src/spreadsheet.Say.setting: Setting": "Situación",
   "site/src/spreadsheet.Say.speakers: Use Quechua": "Usan el quechua",
+  "site/src/spreadsheet.Say.unfinished: Round {round} (unfinished)": "Ronda {round} (sin finalizar)",
   "site/src/spreadsheet.Say.yes: yes": "sí",
   "site/src/tally_fields.Say.asked_label: Asked": "Consultados",
   "site/src/tally_fields.Say.blank_or_zero: Enter 0 if nobody does. Leave a box blank if you didn't ask.": "Ponga 0 si nadie lo usa. Deje la casilla en blanco si no preguntó.",

@@ -10,6 +10,7 @@ import ./layout { Shell }
 import ./round_choice { RoundNotice, RoundPicker }
 import ./setting_name { SettingName }
 import ./slope_chart { Legend }
+import ./spreadsheet { DownloadChangesButton }
 import ./words
 
 table Say                     | text: Literal? {
@@ -41,6 +42,7 @@ view ChangesScreen(edit from: Round? = none, edit to: Round? = none) at "/change
         {say(if @is_coordinator { :purpose } else { :only_yours })}
       </p>
     </hgroup>
+    if @comparison is some(shown) { <DownloadChangesButton comparison={shown}/> }
   </header>
   if @comparison is some(shown) {
     <PairPicker comparison={shown} on.choose={(@from, @to) = (value.0, value.1)}/>

@@ -1,11 +1,14 @@
-// A spreadsheet of all of a round's figures that the person may see.
+// Spreadsheets of all that the person may see of a round, or of a comparison between two.
 import browser
 import csv
 import icons { Icon }
 import messages
+import ../../share/changes { Change }
 import ../../share/counts { Count }
 import ../../share/generations { Generation }
+import ../../src/comparison { Comparison }
 import ../../src/figures { SettingFigures }
+import ../../src/rounds { ShownRound }
 import ../../src/state { Round }
 import ./words
 
@@ -19,6 +22,13 @@ table Say               | text: Literal? {
   percent               | `Percent`
   yes                   | `yes`
   no                    | `no`
+  download_changes | `Download the comparison`
+  changes_file_name(earlier: Int, later: Int) | `quechua-changes-round-{earlier}-to-{later}.csv`
+  unfinished(round: Int) | `Round {round} (unfinished)`
+  note | `Note`
+  compared_pool | `Compared communities, pooled`
+  no_comparison | `No comparison`
+  left_out | `Left out for entering in only one of the two rounds`
 }
 
 Say is translated
@@ -32,8 +42,11 @@ pub view DownloadButton(round: Round) {
 
 fn download(round: Round) {
   text = spreadsheet(round, await Server.figures.of_every_setting(round))
-  Files.download(File([text], say(:file_name(round))))
+  save(say(:file_name(round)), text)
 }
+
+// Without the mark at the start, Excel garbles letters such as ñ.
+fn save(file_name: Str, text: Str) { Files.download(File(["\u{feff}{text}"], file_name)) }
 
 fn spreadsheet(round: Round, settings: [SettingFigures]) -> Text {
   var sheet = csv.Writer.for_people(',', [:general, :words, :words])
@@ -53,8 +66,7 @@ fn spreadsheet(round: Round, settings: [SettingFigures]) -> Text {
     write_communities(edit sheet, round, figures)
   }
 
-  // Without this mark at the start, Excel garbles letters such as ñ.
-  "\u{feff}{sheet.take_text()}"
+  sheet.take_text()
 }
 
 fn write_pooled(edit sheet: csv.Writer, round: Round, figures: SettingFigures) {
@@ -95,4 +107,69 @@ fn write_communities(edit sheet: csv.Writer, round: Round, figures: SettingFigur
 
 fn cell(number: Int?) -> Text {
   if number is some(known) { "{known}" } else { "" }
+}
+
+// ## The comparison
+
+pub view DownloadChangesButton(comparison: Comparison) {
+  live file_name = say(:changes_file_name(comparison.earlier.number, comparison.later.number))
+
+  <button on.click={save(@file_name, changes_spreadsheet(comparison))}>
+    <Icon name={icons.download}/>
+    {say(:download_changes)}
+  </button>
+}
+
+fn changes_spreadsheet(comparison: Comparison) -> Text {
+  var sheet = csv.Writer.for_people(',', [:words, :words])
+  sheet.write_row(
+    [say(:setting), words.say(:community), say(:generation)]
+      + round_headings(comparison.earlier)
+      + round_headings(comparison.later)
+      + [words.say(:change_in_points), say(:note)]
+  )
+
+  for setting in comparison.settings {
+    name = setting.label.name
+    if setting.pooled is some(pooled) { write_change(edit sheet, name, say(:compared_pool), pooled) }
+    for community in setting.compared {
+      write_change(edit sheet, name, words.place(community.place), community.change)
+    }
+
+    if setting.compared.is_empty() { write_note(edit sheet, name, "", say(:no_comparison)) }
+    for community in setting.left_out {
+      write_note(edit sheet, name, words.place(community.place), say(:left_out))
+    }
+  }
+
+  sheet.take_text()
+}
+
+fn round_headings(round: ShownRound) -> List<Text> {
+  name = if round.finished_on is none { say(:unfinished(round.number)) } else { words.say(:round_name(round.number)) }
+  [say(:asked), say(:speakers), say(:percent)].map(heading => "{name}: {heading}")
+}
+
+fn write_change(edit sheet: csv.Writer, setting: Str, community: Str, change: Change) {
+  for generation in Generation.all {
+    (earlier, later) = (change.earlier.among(generation), change.later.among(generation))
+    sheet.write_row([
+      setting,
+      community,
+      words.generation(generation),
+      cell(earlier.asked),
+      cell(earlier.speakers),
+      cell(change.earlier_slope().among(generation)),
+      cell(later.asked),
+      cell(later.speakers),
+      cell(change.later_slope().among(generation)),
+      cell(change.points(generation)),
+      if change.has_few_answers() { words.say(:few_answers) } else { "" },
+    ])
+  }
+}
+
+// A row with no generation and no figures.
+fn write_note(edit sheet: csv.Writer, setting: Str, community: Str, note: Str) {
+  sheet.write_row([setting, community, "", "", "", "", "", "", "", "", note])
 }
