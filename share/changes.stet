@@ -1,6 +1,6 @@
 // How a setting's slope changed from one round to a later one, and what stands out among several.
 import ./counts { Counts, is_complete }
-import ./generations { Generation }
+import ./generations { Generation, PerGeneration }
 import ./slopes { Slope }
 
 // The counts behind both slopes, for one community or for the same several in each.
@@ -40,7 +40,15 @@ pub fn pool(changes: [Change]) -> Change? {
       and is_total(sums.later, changes.map(it => it.later))
   }
 
-  between(counts.pool(changes.map(it => it.earlier)), counts.pool(changes.map(it => it.later)))
+  between(add_up(changes.map(it => it.earlier)), add_up(changes.map(it => it.later)))
+}
+
+fn add_up(parts: [Counts]) -> Counts {
+  proved require every part in parts { is_complete(part) }
+  claim is_total(result, parts)
+  claim is_complete(result) != parts.is_empty()
+
+  PerGeneration(generation => counts.total(parts.map(it => it.among(generation))))
 }
 
 pub spec fn is_total(sums: Counts, parts: [Counts]) -> Bool {

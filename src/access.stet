@@ -35,6 +35,7 @@ pub fn community(db: State, user: User, id: Str) -> Community {
 // A teacher's own communities, or all of them for a coordinator, in the order of their names.
 pub fn communities(db: State, user: User) -> List<(Text, Community)> {
   claim every (id, found) in result { is_open_to(db, user, id) and db.communities.row(id) == found }
+  claim result.all_distinct(listed => listed.0)
   claim every id: Text {
     if is_open_to(db, user, id) {
       any listed in result { listed.0 == id }
@@ -162,6 +163,17 @@ fn tie_to(db: State, user: User, community_id: Str) -> Tie {
 
   if db.teaches(user.id, community_id) { return :current }
   has_reported = db.tallies.count_by(it => it.reporter, (community_id, user.id)) > 0
+  spec theirs = db.tallies.rows_with(it => it.reporter, (community_id, user.id))
+  prove has_reported == (theirs.size() > 0)
+  prove every row in db.tallies.entries() {
+    theirs.has(row.0) == (row.0.0 == community_id and row.1.reporter_id == user.id)
+  }
+
+  prove if has_reported {
+    any key: (Text, Text) { theirs.has(key) }
+  }
+
+  prove has_reported == (any row in db.tallies.entries() { theirs.has(row.0) })
   if has_reported or db.departures.has((community_id, user.id)) { :former } else { :stranger }
 }
 

@@ -60,31 +60,54 @@ export query between(user: User, db: State, from: Round? = none, to: Round? = no
 // The earlier round, and the later.
 type Pair = (Round, Round)
 
-// One community's counts in a setting, in both rounds.
-data Counted { id: Text, place: Place, earlier: Counts, later: Counts }
+// One community's counts in both rounds, for one setting or for each.
+data Counted<T> { id: Text, place: Place, earlier: T, later: T }
 
 fn compare_settings(db: State, user: User, pair: Pair) -> List<ComparedSetting> {
   claim succeeds and are_right(result, db, user, pair)
 
   settings = setting_list.in_use(db)
-  visible = access.communities(db, user).map(
-    ((id, saved)) => (
-      id,
-      communities.place_of(saved),
-      counts_in(db, pair.0, user, id, settings),
-      counts_in(db, pair.1, user, id, settings),
-    )
-  )
-
+  visible = count_communities(db, user, pair, settings)
   List.filled_by(settings.size, i => {
-    counted = visible.map(((id, place, earlier, later)) => Counted {
-      id,
-      place,
-      earlier: earlier[i],
-      later: later[i],
+    counted = visible.map(it => Counted {
+      id: it.id,
+      place: it.place,
+      earlier: it.earlier[i],
+      later: it.later[i],
     })
 
-    compare(user, settings[i], counted)
+    prove are_the_counts(counted, db, user, pair, settings[i].id)
+    shown = compare(user, settings[i], counted)
+    proof sorts_them_rightly(shown, counted, db, user, pair)
+    shown
+  })
+}
+
+fn count_communities(
+  db: State,
+  user: User,
+  pair: Pair,
+  settings: [ListedSetting],
+) -> List<Counted<List<Counts>>> {
+  claim succeeds and result.all_distinct(it => it.id)
+  claim succeeds and every one in result {
+    access.is_open_to(db, user, one.id)
+      and db.communities.row(one.id)?.name == one.place.name
+      and are_its_counts_in(db, pair.0, one.id, settings, one.earlier)
+      and are_its_counts_in(db, pair.1, one.id, settings, one.later)
+  }
+
+  claim succeeds and every id: Text {
+    if access.is_open_to(db, user, id) {
+      any one in result { one.id == id }
+    }
+  }
+
+  access.communities(db, user).map(((id, saved)) => Counted {
+    id,
+    place: communities.place_of(saved),
+    earlier: counts_in(db, pair.0, user, id, settings),
+    later: counts_in(db, pair.1, user, id, settings),
   })
 }
 
@@ -97,11 +120,7 @@ fn counts_in(
   settings: [ListedSetting],
 ) -> List<Counts> {
   claim succeeds == access.is_open_to(db, user, id)
-  claim if succeeds {
-    result.size == settings.size and every i in 0..result.size {
-      recount.are_its_counts(db, round, id, settings[i].id, result[i])
-    }
-  }
+  claim if succeeds { are_its_counts_in(db, round, id, settings, result) }
 
   sheets = access.tallies(db, round, user, id).map(tally => tally.sheet)
   settings.map(setting => {
@@ -112,7 +131,11 @@ fn counts_in(
 }
 
 // `counted` is in the order of the names, which the sort keeps wherever the changes are equal.
-fn compare(user: User, setting: ListedSetting, counted: [Counted]) -> ComparedSetting {
+fn compare(user: User, setting: ListedSetting, counted: [Counted<Counts>]) -> ComparedSetting {
+  claim result.id == setting.id and result.label == setting.label
+  claim result.sorts(counted) and result.pools_the_compared(user)
+  claim if counted.all_distinct(it => it.id) { result.compared.all_distinct(it => it.id) }
+
   in_both = counted.filter(it => is_complete(it.earlier) and is_complete(it.later))
   compared = in_both
     .map(it => ComparedCommunity {
@@ -188,4 +211,87 @@ spec fn ComparedSetting.pools_the_compared(self, user: User) -> Bool {
   is_due
     and changes.is_total(sums.earlier, parts.map(it => it.earlier))
     and changes.is_total(sums.later, parts.map(it => it.later))
+}
+
+// ## Steps of the proof
+
+spec fn are_its_counts_in(
+  db: State,
+  round: Round,
+  id: Str,
+  settings: [ListedSetting],
+  sums: [Counts],
+) -> Bool {
+  sums.size == settings.size and every i in 0..sums.size {
+    recount.are_its_counts(db, round, id, settings[i].id, sums[i])
+  }
+}
+
+// There's one for each community that the user may see, with its own name and counts.
+spec fn are_the_counts(
+  counted: [Counted<Counts>],
+  db: State,
+  user: User,
+  pair: Pair,
+  setting_id: Str,
+) -> Bool {
+  counted.all_distinct(it => it.id)
+    and (every one in counted {
+      access.is_open_to(db, user, one.id)
+        and db.communities.row(one.id)?.name == one.place.name
+        and recount.are_its_counts(db, pair.0, one.id, setting_id, one.earlier)
+        and recount.are_its_counts(db, pair.1, one.id, setting_id, one.later)
+    })
+    and every id: Text {
+      if access.is_open_to(db, user, id) {
+        any one in counted { one.id == id }
+      }
+    }
+}
+
+// Whether each of these is in the list where it belongs, and nothing else is.
+spec fn ComparedSetting.sorts(self, counted: [Counted<Counts>]) -> Bool {
+  (every listed in @compared {
+    any one in counted {
+      one.id == listed.id
+        and one.place == listed.place
+        and one.earlier == listed.change.earlier
+        and one.later == listed.change.later
+    }
+  })
+    and (every listed in @left_out {
+      any one in counted {
+        one.id == listed.id
+          and one.place == listed.place
+          and is_complete(one.earlier) != is_complete(one.later)
+      }
+    })
+    and (every one in counted {
+      if is_complete(one.earlier) and is_complete(one.later) {
+        any listed in @compared { listed.id == one.id }
+      }
+    })
+    and every one in counted {
+      if is_complete(one.earlier) != is_complete(one.later) {
+        any listed in @left_out { listed.id == one.id }
+      }
+    }
+}
+
+proof fn sorts_them_rightly(
+  shown: ComparedSetting,
+  counted: [Counted<Counts>],
+  db: State,
+  user: User,
+  pair: Pair,
+) {
+  require are_the_counts(counted, db, user, pair, shown.id)
+  require shown.sorts(counted) and shown.compared.all_distinct(it => it.id)
+  claim shown.compares_those_in_both(db, user, pair)
+  claim shown.leaves_out_those_in_one(db, user, pair)
+
+  prove every one in counted {
+    is_complete(one.earlier) == recount.has_entered(db, pair.0, one.id, shown.id)
+      and is_complete(one.later) == recount.has_entered(db, pair.1, one.id, shown.id)
+  }
 }

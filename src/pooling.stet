@@ -35,6 +35,10 @@ pub fn one_outweighs(contributions: [Contribution]) -> Bool {
   })
 }
 
+spec fn Contribution.unseen_answers(self, generation: Generation) -> Int {
+  if is_complete(@counts) and @tie is not :current { @counts.among(generation).asked } else { 0 }
+}
+
 pub fn pooled_for(role: Role, contributions: [Contribution]) -> Pooled? {
   spec entered = contributions.count(it => is_complete(it.counts))
   spec strangers = contributions.count(it => is_complete(it.counts) and it.tie is :stranger)
@@ -44,6 +48,15 @@ pub fn pooled_for(role: Role, contributions: [Contribution]) -> Pooled? {
     } else {
       strangers >= 2 and not one_outweighs(contributions)
     }
+
+  // Whatever the rule, a teacher who subtracts the communities that they can see is never left with
+  // figures that are over four fifths one community's.
+  claim if role is :teacher and result is not none {
+    every generation: Generation {
+      left = contributions.sum(it => it.unseen_answers(generation))
+      every one in contributions { 5 * one.unseen_answers(generation) <= 4 * left }
+    }
+  }
 
   claim if role is :teacher { result?.counts is none }
   claim if result is some(shown) {
@@ -60,6 +73,19 @@ pub fn pooled_for(role: Role, contributions: [Contribution]) -> Pooled? {
   others = contributions.count(it => is_complete(it.counts) and it.tie is :stranger)
   if role is :teacher and (others < least_other_communities or one_outweighs(contributions)) {
     return none
+  }
+
+  prove every generation: Generation {
+    contributions.sum(it => it.unseen_answers(generation))
+      == contributions.sum(it => it.answers_as(:stranger, generation))
+        + contributions.sum(it => it.answers_as(:former, generation))
+  }
+
+  prove every generation: Generation {
+    every one in contributions {
+      one.answers_as(:former, generation)
+        <= contributions.sum(it => it.answers_as(:former, generation))
+    }
   }
 
   sums = counts.pool(contributions.map(it => it.counts))

@@ -133,6 +133,22 @@ pub spec fn strangers_answers(
   }
 }
 
+// The same, or 0 unless it's a former one of theirs.
+pub spec fn formers_answers(
+  db: State,
+  round: Round,
+  user_id: Str,
+  community_id: Str,
+  setting_id: Str,
+  generation: Generation,
+) -> Int {
+  if has_entered(db, round, community_id, setting_id) and is_former(db, user_id, community_id) {
+    asked(db, round, community_id, setting_id, generation)
+  } else {
+    0
+  }
+}
+
 // Their own communities aside, none gave more than four fifths of a generation's answers. Nor did a
 // former one of theirs give more than four times as many as those others gave together.
 pub spec fn none_outweighs(db: State, round: Round, user_id: Str, setting_id: Str) -> Bool {
@@ -141,9 +157,7 @@ pub spec fn none_outweighs(db: State, round: Round, user_id: Str, setting_id: St
       community_ids(db).sum(id => strangers_answers(db, round, user_id, id, setting_id, generation))
     every id in community_ids(db) {
       5 * strangers_answers(db, round, user_id, id, setting_id, generation) <= 4 * together
-        and if has_entered(db, round, id, setting_id) and is_former(db, user_id, id) {
-          asked(db, round, id, setting_id, generation) <= 4 * together
-        }
+        and formers_answers(db, round, user_id, id, setting_id, generation) <= 4 * together
     }
   }
 }

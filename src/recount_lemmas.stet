@@ -4,8 +4,9 @@ import ../share/counts { Counts }
 import ../share/generations { Generation }
 import ./pooling { Contribution, Pooled }
 import ./recount {
-  are_its_counts, are_its_sheets, community_ids, has_entered, is_its_pool, is_share, is_stranger,
-  is_their_tie, none_outweighs, pooled_asked, pooled_speakers, strangers_answers,
+  are_its_counts, are_its_sheets, community_ids, formers_answers, has_entered, is_its_pool,
+  is_share, is_stranger, is_their_tie, none_outweighs, pooled_asked, pooled_speakers,
+  strangers_answers,
 }
 import ./roles
 import ./sheet { Sheet }
@@ -95,6 +96,7 @@ proof fn contributions_weigh(
   contributions: [Contribution],
 ) {
   require are_the_contributions(db, round, user, setting_id, contributions)
+  require contributions.size <= Size.max_items()
   claim pooling.one_outweighs(contributions) != none_outweighs(db, round, user.id, setting_id)
 
   ids = community_ids(db)
@@ -108,6 +110,13 @@ proof fn contributions_weigh(
   prove every generation: Generation {
     contributions.sum(it => it.answers_as(:stranger, generation))
       == ids.sum(id => strangers_answers(db, round, user.id, id, setting_id, generation))
+  }
+
+  prove every generation: Generation {
+    every i in 0..ids.size {
+      contributions[i].answers_as(:former, generation)
+        == formers_answers(db, round, user.id, ids[i], setting_id, generation)
+    }
   }
 }
 

@@ -90,7 +90,7 @@ pub fn State.is_under_way(self, round: Round) -> Bool {
 pub fn State.has_tallies(self, round: Round) -> Bool {
   claim result == (any row in @tallies.entries() { row.1.round == round })
 
-  @tallies.all().map(row => row.read(tally => tally.round)).has(round)
+  @tallies.all().keys().any(key => @tallies.get(key)?.round == round)
 }
 
 pub fn State.tally_count(self, community_id: Str, round: Round) -> Int {

@@ -12,23 +12,23 @@ import ../../src/rounds { ShownRound }
 import ../../src/state { Round }
 import ./words
 
-table Say               | text: Literal? {
-  download              | `Download the figures`
-  file_name(round: Int) | `quechua-figures-round-{round}.csv`
-  setting               | `Setting`
-  generation            | `Generation`
-  asked                 | `Asked`
-  speakers              | `Use Quechua`
-  percent               | `Percent`
-  yes                   | `yes`
-  no                    | `no`
-  download_changes | `Download the comparison`
+table Say                | text: Literal? {
+  download               | `Download the figures`
+  file_name(round: Int)  | `quechua-figures-round-{round}.csv`
+  setting                | `Setting`
+  generation             | `Generation`
+  asked                  | `Asked`
+  speakers               | `Use Quechua`
+  percent                | `Percent`
+  yes                    | `yes`
+  no                     | `no`
+  download_changes       | `Download the comparison`
   changes_file_name(earlier: Int, later: Int) | `quechua-changes-round-{earlier}-to-{later}.csv`
   unfinished(round: Int) | `Round {round} (unfinished)`
-  note | `Note`
-  compared_pool | `Compared communities, pooled`
-  no_comparison | `No comparison`
-  left_out | `Left out for entering in only one of the two rounds`
+  note                   | `Note`
+  compared_pool          | `Compared communities, pooled`
+  no_comparison          | `No comparison`
+  left_out               | `Left out for entering in only one of the two rounds`
 }
 
 Say is translated
@@ -131,7 +131,10 @@ fn changes_spreadsheet(comparison: Comparison) -> Text {
 
   for setting in comparison.settings {
     name = setting.label.name
-    if setting.pooled is some(pooled) { write_change(edit sheet, name, say(:compared_pool), pooled) }
+    if setting.pooled is some(pooled) {
+      write_change(edit sheet, name, say(:compared_pool), pooled)
+    }
+
     for community in setting.compared {
       write_change(edit sheet, name, words.place(community.place), community.change)
     }
@@ -146,7 +149,12 @@ fn changes_spreadsheet(comparison: Comparison) -> Text {
 }
 
 fn round_headings(round: ShownRound) -> List<Text> {
-  name = if round.finished_on is none { say(:unfinished(round.number)) } else { words.say(:round_name(round.number)) }
+  name = if round.finished_on is none {
+    say(:unfinished(round.number))
+  } else {
+    words.say(:round_name(round.number))
+  }
+
   [say(:asked), say(:speakers), say(:percent)].map(heading => "{name}: {heading}")
 }
 
