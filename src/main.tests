@@ -5,7 +5,10 @@ import ./account { signed_in }  // so that stet eval has it
 import ./survey { full_survey, second_round }
 
 // Starts the server and runs a scene.
-pub fn play(scene: fn()) {
+pub fn play(scene: fn()) { play_on([], scene) }
+
+// The same, on a disk that starts with these files.
+pub fn play_on(files: [(Str, [u8])], scene: fn()) {
   settings: [Str] = [
     "ADMIN_EMAIL=carmen@example.com",
     "ADMIN_PASSWORD=a-password",
@@ -14,7 +17,7 @@ pub fn play(scene: fn()) {
     "SITE_URL=https://app.example",
   ]
 
-  scenarios.run(main, settings: settings, scene)
+  scenarios.run(main, settings: settings, files: files, scene)
 }
 
 test "no screen is wider than a phone, a tablet or a laptop" with scenarios, test_tabs {
