@@ -2,16 +2,21 @@
 // each person is sent. Unlike the proofs, this takes in the store, the accounts and the JSON.
 import calls { Edit, Seen }
 import server/scenarios { TestClient, kill, start }
+import ../share/changes { Change }
 import ../share/counts { Count }
 import ../share/generations { Generation, PerGeneration }
 import ./communities { add_community, teacher_in }
+import ./comparison
 import ./entry { Entry }
 import ./figures
 import ./main { play }
+import ./rounds
 import ./setting_list
 import ./sheet { Headcount, Speakers, per }
+import ./state { Round }
 import ./survey { Survey, report, start_survey }
 import ./tallies
+import ./finishing
 
 type Person = carmen | ana | beto
 type Village = amaru | huilloc | viacha
@@ -33,20 +38,29 @@ type Action =
   | post_beto(Village, Bool)
   | retire_market(Bool)
   | finish
+  | start_next
+  | late_calls
   | crash
 
 type Actions = List<Action> where it.size <= 12
 
 // ## The model
 
-data Row { id: Text, village: Village, reporter: Person, answers: Answers }
+data Row { id: Text, round: Round, village: Village, reporter: Person, answers: Answers }
 
 data Model {
   rows: List<Row>,
   betos: Set<Village>,
   betos_ever: Set<Village>,
   is_market_retired: Bool,
+  round: Round = 1,
   is_finished: Bool = false,
+}
+
+// The survey as it would be if this were its only round.
+fn Model.just(self, round: Round) -> Model {
+  rows = @rows.filter(row => row.round == round)
+  Model { ..self, rows, round, is_finished: round < @round or @is_finished }
 }
 
 fn Answers.box(self, topic: Topic, generation: Generation) -> Box? {
@@ -71,7 +85,7 @@ fn Model.may_see(self, person: Person, village: Village) -> Bool {
 }
 
 fn Model.may_change(self, person: Person, row: Row) -> Bool {
-  not @is_finished
+  not @just(row.round).is_finished
     and (person is :carmen or (person == row.reporter and @teaches(person, row.village)))
 }
 
@@ -95,6 +109,14 @@ fn Model.one_outweighs(self, villages: [Village], topic: Topic) -> Bool {
   }))
 }
 
+// Whether one that they've left gave over four times as many answers as the others together.
+fn Model.past_outweighs(self, person: Person, others: [Village], topic: Topic) -> Bool {
+  left = @entered(topic).filter(it => @has_taught(person, it) and not @teaches(person, it))
+  left.any(village => Generation.all.any(generation => {
+    @sum([village], topic, generation).1 > 4 * @sum(others, topic, generation).1
+  }))
+}
+
 fn Model.entered(self, topic: Topic) -> List<Village> {
   Village.all.filter(village => Generation.all.all(it => @sum([village], topic, it).1 > 0))
 }
@@ -110,19 +132,21 @@ data Running { survey: Survey, clients: List<TestClient>, beto_id: Text, village
 fn entry_for(survey: Survey, answers: Answers) -> Entry {
   meals: Speakers = PerGeneration(it => answers.box(:meals, it).map(box => box))
   market: Speakers = PerGeneration(it => answers.box(:market, it).map(box => box))
-  survey.entry(PerGeneration(it => some(answers.asked().among(it))), meals, market)
+  entry = survey.entry(PerGeneration(it => some(answers.asked().among(it))), meals, market)
+  Entry { ..entry, day: survey.march_entry().day }
 }
 
 fn Running.take_action(self, edit model: Model, action: Action) {
   carmen = @survey.carmen
   match action {
     :report(person, village, answers) => {
-      adding = Server.tallies.add(1, @village_ids[Int(village)], entry_for(@survey, answers))
+      adding =
+        Server.tallies.add(model.round, @village_ids[Int(village)], entry_for(@survey, answers))
       if model.is_finished {
         expect @clients[Int(person)].send(adding) fails e and e.kind is :forbidden
       } else if model.may_see(person, village) and answers.has_any() {
         id = @clients[Int(person)].send(adding)
-        model.rows.push(Row { id, village, reporter: person, answers })
+        model.rows.push(Row { id, round: model.round, village, reporter: person, answers })
       } else {
         expect @clients[Int(person)].send(adding) fails e and e.kind is :not_found | :invalid
       }
@@ -153,11 +177,26 @@ fn Running.take_action(self, edit model: Model, action: Action) {
       carmen.send(Server.setting_list.set_retired(@survey.market, is_retired))
       model.is_market_retired = is_retired
     }
-    :finish => if model.rows.is_empty() {
-      expect @survey.finish() fails e and e.kind is :invalid
+    :finish => if model.just(model.round).rows.is_empty() {
+      expect @survey.finish(model.round) fails e and e.kind is :invalid
     } else {
-      @survey.finish()
+      @survey.finish(model.round)
       model.is_finished = true
+    }
+    :start_next => if model.is_finished {
+      carmen.send(Server.rounds.start_next(model.round))
+      model.round += 1
+      model.is_finished = false
+    } else {
+      expect carmen.send(Server.rounds.start_next(model.round)) fails e and e.kind is :invalid
+    }
+
+    // These come from a tab that was left open in the round before, and change nothing.
+    :late_calls => if Round.of(model.round - 1) is some(past) {
+      expect report(carmen, @survey.amaru, @survey.march_entry(), past) fails e
+        and e.kind is :forbidden
+      carmen.send(Server.finishing.finish(past, @village_ids))
+      carmen.send(Server.rounds.start_next(past))
     }
     :crash => {
       kill()
@@ -167,7 +206,7 @@ fn Running.take_action(self, edit model: Model, action: Action) {
 }
 
 fn compare_slopes(client: TestClient, model: Model, person: Person) {
-  sent = client.send(Server.figures.of_every_setting())
+  sent = client.send(Server.figures.of_every_setting(model.round))
   expect sent.size == model.topics().size
   for i, topic in model.topics() {
     (entered, pooled) = (model.entered(topic), sent[i].setting.pooled)
@@ -175,7 +214,10 @@ fn compare_slopes(client: TestClient, model: Model, person: Person) {
     is_due = if person is :carmen {
       entered.size >= 1
     } else {
-      model.is_finished and others.size >= 2 and not model.one_outweighs(others, topic)
+      model.is_finished
+        and others.size >= 2
+        and not model.one_outweighs(others, topic)
+        and not model.past_outweighs(person, others, topic)
     }
 
     expect (pooled is not none) == is_due
@@ -209,11 +251,70 @@ fn compare_coverage(client: TestClient, model: Model, person: Person) {
     )
   })
 
-  sent = client.send(Server.figures.coverage())
+  sent = client.send(Server.figures.coverage(model.round))
   expect sent.map(it => (it.tallies, it.people_asked, it.slopes_entered, it.settings)) == expected
 }
 
-test "the server agrees with a plain model of the survey" (actions: Actions) with scenarios {
+// Whether these are the villages' sums in each of the two rounds.
+fn are_sums(
+  change: Change,
+  earlier: Model,
+  later: Model,
+  villages: [Village],
+  topic: Topic,
+) -> Bool {
+  [(change.earlier, earlier), (change.later, later)].all(
+    ((sent, model)) => Generation.all.all(it => {
+      (sent.among(it).speakers, sent.among(it).asked) == model.sum(villages, topic, it)
+    })
+  )
+}
+
+// No share in the model comes near 100%.
+fn Model.childrens_share(self, village: Village, topic: Topic) -> Int {
+  (speakers, asked) = @sum([village], topic, :children)
+  if speakers == 0 { 0 } else { max(1, (200 * speakers + asked) / (2 * asked)) }
+}
+
+fn Running.compare_changes(self, earlier: Model, later: Model, person: Person) {
+  comparing = Server.comparison.between(earlier.round, later.round)
+  sent = @clients[Int(person)].send(comparing)?.settings else []
+  expect sent.size == later.topics().size
+  visible = Village.all.filter(village => later.may_see(person, village))
+  for i, topic in later.topics() {
+    (before, after) = (earlier.entered(topic), later.entered(topic))
+    in_one = visible.filter(it => before.has(it) != after.has(it))
+    expect sent[i].left_out.map(it => it.id) == in_one.map(it => @village_ids[Int(it)])
+
+    in_both = visible
+      .filter(it => before.has(it) and after.has(it))
+      .sorted_by(
+        it => (later.childrens_share(it, topic) - earlier.childrens_share(it, topic), it.name)
+      )
+    expect sent[i].compared.map(it => it.id) == in_both.map(it => @village_ids[Int(it)])
+    for row, village in in_both {
+      expect are_sums(sent[i].compared[row].change, earlier, later, [village], topic)
+    }
+
+    expect (sent[i].pooled is not none) == (person is :carmen and not in_both.is_empty())
+    if sent[i].pooled is some(pooled) { expect are_sums(pooled, earlier, later, in_both, topic) }
+  }
+}
+
+fn Running.compare_all(self, model: Model) {
+  for person in Person.all {
+    for round in 1..=model.round {
+      compare_slopes(@clients[Int(person)], model.just(round), person)
+      compare_coverage(@clients[Int(person)], model.just(round), person)
+      if round < model.round {
+        @compare_changes(model.just(round), model.just(model.round), person)
+      }
+    }
+  }
+}
+
+test "the server agrees with a plain model of the survey" (actions: Actions, is_repeated: Bool)
+    with scenarios {
   set_time_limit(5m)
   play(() => {
     survey = start_survey()
@@ -238,12 +339,20 @@ test "the server agrees with a plain model of the survey" (actions: Actions) wit
     ]
     betos = Set.of([Village.huilloc])
     var model = Model { rows: [], betos, betos_ever: betos, is_market_retired: false }
+
+    // With these, round 2 has something to compare, and Beto has a community that he's left.
+    small = Answers { meals: per(1, 2, 3), market: per(0, 0, 0) }
+    second: List<Action> = [
+      :report(:ana, :amaru, small), :post_beto(:viacha, true), :finish, :start_next,
+      :post_beto(:viacha, false), :report(:ana, :amaru, small),
+    ]
+    if is_repeated {
+      for action in first + second { server.take_action(edit model, action) }
+    }
+
     for action in first + actions + [Action.finish] {
       server.take_action(edit model, action)
-      for person in Person.all {
-        compare_slopes(server.clients[Int(person)], model, person)
-        compare_coverage(server.clients[Int(person)], model, person)
-      }
+      server.compare_all(model)
     }
   })
 }
