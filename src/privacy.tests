@@ -1,18 +1,21 @@
 // Each scene is played twice, with one secret changed. A teacher then calls every export, and the
-// test fails if any reply to her differs. In all but the last, she can see a slope for meals.
+// test fails if any reply to her differs. Unless its round is unfinished, she can see a slope for
+// meals.
 import calls { Edit, Seen }
 import time
 import server/scenarios { Reply, TestClient }
 import server/two_worlds { Worlds }
 import ../share/slopes { Slope, slope }
 import ./communities { add_community, teacher_in }
+import ./comparison
 import ./entry { Entry }
 import ./figures
 import ./main { play }
 import ./people { invited }
 import ./rounds
 import ./sheet { Speakers, per }
-import ./survey { Survey, blank, report, start_survey }
+import ./state { Round }
+import ./survey { Survey, blank, report, second_round, start_survey }
 import ./tallies
 import ./finishing
 
@@ -30,8 +33,8 @@ fn survey_with_a_slope() -> (Survey, Text) {
   (survey, add_community(survey.carmen, "Viacha"))
 }
 
-fn add(reporter: TestClient, community_id: Str, entry: Entry) -> Reply {
-  reply = reporter.post_call(Server.tallies.add(1, community_id, entry))
+fn add(reporter: TestClient, community_id: Str, entry: Entry, round: Round = 1) -> Reply {
+  reply = reporter.post_call(Server.tallies.add(round, community_id, entry))
   expect reply.status() == 200
   reply
 }
@@ -150,14 +153,65 @@ test "until the survey is finished, no reply to a teacher depends on another com
   })
 }
 
+// Round 1's slope and the comparison mustn't move either, whether or not Viacha was in round 1.
+test "while round 2 is unfinished, no reply to a teacher depends on another community's part in it" {
+  set_time_limit(5m)
+  was_in_round_1 = each(false, true)
+  two_worlds.run(play, worlds => {
+    (survey, viacha) = survey_with_a_slope()
+    if was_in_round_1 {
+      survey.report_meals(1, [("Viacha", per(10, 10, 10), per(8, 5, 2))])
+    }
+
+    survey.move_on_from(1)
+    survey.report_meals(2, second_round[..1] + second_round[2..3])
+    _ = worlds.secretly(
+      owner: survey.carmen,
+      outsiders: [survey.ana],
+      () => add(survey.carmen, viacha, survey.march_entry(), 2),
+    )
+    add_correct_and_remove(survey, 2)
+    expect survey.ana.send(Server.figures.pooled(1))[0].pooled?.slope == slope(80, 50, 20)
+    try_coordinators_calls(survey, survey.ana, viacha)
+  })
+}
+
+// Viacha and Paru Paru trade figures in round 2. That leaves its whole slope as it was, and changes
+// the pool of those that entered in both rounds, which has only Viacha.
+test "a teacher can't tell what the communities that entered in both rounds pool to" {
+  set_time_limit(5m)
+  two_worlds.run(play, worlds => {
+    (survey, viacha) = survey_with_a_slope()
+    survey.report_meals(1, [("Viacha", per(10, 10, 10), per(8, 5, 2))])
+    survey.move_on_from(1)
+    survey.report_meals(2, second_round[..1] + second_round[2..3])
+    paru_paru = survey.community("Paru Paru")
+    _ = worlds.secretly_either(
+      owner: survey.carmen,
+      outsiders: [survey.ana],
+      () => report_gain_and_loss(survey, viacha, paru_paru),
+      () => report_gain_and_loss(survey, paru_paru, viacha),
+    )
+    survey.finish(2)
+    expect survey.ana.send(Server.figures.pooled(2))[0].pooled?.communities == 4
+    expect survey.ana.send(Server.comparison.between(1, 2)) is not none
+    try_coordinators_calls(survey, survey.ana, viacha)
+  })
+}
+
+fn report_gain_and_loss(survey: Survey, gaining: Str, losing: Str) -> Reply {
+  _ = add(survey.carmen, gaining, survey.march_entry(per(10, 9, 8)), 2)
+  add(survey.carmen, losing, survey.march_entry(per(2, 1, 0)), 2)
+}
+
 // Ana looks at the figures after each change.
-fn add_correct_and_remove(survey: Survey) {
+fn add_correct_and_remove(survey: Survey, round: Round = 1) {
   (ana, amaru) = (survey.ana, survey.amaru)
-  (nobody, everybody) =
-    (survey.entry(per(20, 20, 20), per(0, 0, 0)), survey.entry(per(7, 7, 7), per(7, 7, 7)))
-  id = report(ana, amaru, nobody)
-  _ = ana.send(Server.figures.of_every_setting())
+  nobody = Entry { ..survey.march_entry(per(0, 0, 0)), asked: per(20, 20, 20) }
+  everybody = Entry { ..survey.march_entry(per(7, 7, 7)), asked: per(7, 7, 7) }
+  id = report(ana, amaru, nobody, round)
+  _ = (ana.send(Server.figures.of_every_setting()), ana.send(Server.comparison.between()))
   _ = ana.send(Server.tallies.correct(amaru, id, Edit.of(nobody, everybody)))
-  _ = ana.send(Server.figures.of_every_setting())
+  _ = (ana.send(Server.figures.of_every_setting()), ana.send(Server.comparison.between()))
   ana.send(Server.tallies.remove(Seen.of(ana.send(Server.tallies.one(amaru, id)).version)))
 }
