@@ -1,7 +1,7 @@
 #!/usr/bin/env node
 // Gives the built server a survey that's far larger than one association's, and compares its pooled
 // counts with sums that are worked out here. It then floods one community with tallies, and
-// finishes the survey while more are arriving.
+// finishes the round while more are arriving. Last, it repeats the survey and compares the rounds.
 import assert from "node:assert/strict"
 import { spawn } from "node:child_process"
 import { once } from "node:events"
@@ -12,6 +12,8 @@ const generations = ["grandparents", "parents", "children"]
 const login = { email: "carmen@example.com", password: "a-long-password" }
 let cookie = ""
 let round = 1
+let day = "2020-05-01"
+const firstEntries = new Map() // by community id
 
 function post(name, args) {
   return fetch(`${process.env.URL}/_calls/${name}`, {
@@ -49,19 +51,27 @@ function randomEntry(settingIds) {
     setting_id,
     speakers: perGeneration(it => (row === 0 || below(4) === 0 ? below(asked[it] + 1) : null)),
   }))
-  return { group: "Some families", day: "2020-05-01", asked, answers, were_willing: true }
+  return { group: "Some families", day, asked, answers, were_willing: true }
 }
+
+const answered = (entries, row, it) => entries.filter(entry => entry.answers[row].speakers[it] !== null)
+const hasEntered = (entries, row) => generations.every(it => answered(entries, row, it).length > 0)
 
 // Adds one community's answers in a setting to the sums, if it has all three generations there.
 function addUp(sums, entries, row) {
-  const answered = it => entries.filter(entry => entry.answers[row].speakers[it] !== null)
-  if (generations.some(it => answered(it).length === 0)) return
+  if (!hasEntered(entries, row)) return
   for (const it of generations) {
-    for (const entry of answered(it)) {
+    for (const entry of answered(entries, row, it)) {
       sums[it].asked += entry.asked[it]
       sums[it].speakers += entry.answers[row].speakers[it]
     }
   }
+}
+
+async function reportSome(community_id, settingIds) {
+  const entries = Array.from({ length: talliesEach }, () => randomEntry(settingIds))
+  await Promise.all(entries.map(entry => call("tallies/add", { round, community_id, entry })))
+  return entries
 }
 
 async function runSurvey() {
@@ -74,8 +84,8 @@ async function runSurvey() {
   const expected = settingIds.map(noCounts)
   for (let i = 0; i < communityCount; i++) {
     const community_id = await call("communities/add", { place: { name: `Village ${i}` } })
-    const entries = Array.from({ length: talliesEach }, () => randomEntry(settingIds))
-    await Promise.all(entries.map(entry => call("tallies/add", { round, community_id, entry })))
+    const entries = await reportSome(community_id, settingIds)
+    firstEntries.set(community_id, entries)
     expected.forEach((sums, row) => addUp(sums, entries, row))
   }
 
@@ -93,8 +103,7 @@ async function runSurvey() {
 
 // Many callers report at once, until they're refused. Without a limit, 100,000 tallies take a few
 // seconds to send, and are more than any query for figures has the memory for.
-async function flood(settingIds) {
-  const community_id = await call("communities/add", { place: { name: "Flooded" } })
+async function flood(community_id, settingIds) {
   const ones = perGeneration(() => 1)
   const answers = settingIds.map(setting_id => ({ setting_id, speakers: ones }))
   const entry = { ...randomEntry([]), answers }
@@ -118,7 +127,7 @@ async function flood(settingIds) {
   await call("tallies/add", { round, community_id, entry })
 }
 
-// Each tally is either in the figures as soon as the survey is finished, or refused.
+// Each tally is either in the figures as soon as the round is finished, or refused.
 async function finishInARush(settingIds) {
   const community_id = await call("communities/add", { place: { name: "Late" } })
   console.time("the confirmation")
@@ -151,6 +160,35 @@ async function finishInARush(settingIds) {
   assert.equal((await call("tallies/list", { community_id })).length, accepted)
 }
 
+// The community that was full in round 1 takes as many again.
+async function repeatSurvey(floodedId, settingIds) {
+  const firstPools = await call("figures/pooled")
+  day = (await call("rounds/one")).finished_on
+  await Promise.all(Array.from({ length: 8 }, () => call("rounds/start_next", { after: 1 })))
+  round = (await call("rounds/one")).number
+  assert.equal(round, 2)
+
+  const expected = settingIds.map(() => ({ earlier: noCounts(), later: noCounts() }))
+  for (const [community_id, earlier] of firstEntries) {
+    const later = await reportSome(community_id, settingIds)
+    expected.forEach((sums, row) => {
+      if (!hasEntered(earlier, row) || !hasEntered(later, row)) return
+      addUp(sums.earlier, earlier, row)
+      addUp(sums.later, later, row)
+    })
+  }
+
+  const { settings } = await call("comparison/between")
+  assert.deepEqual(settings.map(setting => setting.pooled), expected)
+  assert.ok(settings[1].left_out.length > 2, "every village entered in both rounds")
+
+  await flood(floodedId, settingIds)
+  console.time("the comparison")
+  assert.equal((await call("comparison/between")).settings[0].compared.length, communityCount + 1)
+  console.timeEnd("the comparison")
+  assert.deepEqual(await call("figures/pooled", { chosen: 1 }), firstPools)
+}
+
 const server = spawn(process.env.PROGRAM, {
   env: { ...process.env, ADMIN_EMAIL: login.email, ADMIN_PASSWORD: login.password },
   stdio: "ignore",
@@ -160,8 +198,10 @@ const stopped = once(server, "exit")
 try {
   await waitForServer()
   const settingIds = await runSurvey()
-  await flood(settingIds)
+  const floodedId = await call("communities/add", { place: { name: "Flooded" } })
+  await flood(floodedId, settingIds)
   await finishInARush(settingIds)
+  await repeatSurvey(floodedId, settingIds)
 } finally {
   server.kill()
   await stopped
