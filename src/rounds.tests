@@ -63,13 +63,18 @@ test "a round that hasn't started can't be opened, reported to or finished" {
   })
 }
 
+// It's then March 1, 2028, and the sessions have long since ended.
+fn a_year_later(survey: Survey) -> Survey {
+  wait(366 * 24h)
+  Survey { ..survey, carmen: signed_in("carmen"), ana: signed_in("ana") }
+}
+
 test "each round has its own figures and its own day of finishing, also after a restart" {
   play(() => {
-    survey = two_rounds()
+    survey = a_year_later(two_rounds())
     expect meals_slope(survey.carmen, 2) == slope(94, 81, 63) and meals_slope(survey.ana, 2) is none
     expect meals_slope(survey.ana, 1) == slope(85, 58, 28)
 
-    wait(48h)
     survey.finish(2)
     kill()
     start([])
@@ -77,7 +82,7 @@ test "each round has its own figures and its own day of finishing, also after a 
     expect [1, 2].map(round => meals_slope(survey.ana, round))
       == [some(slope(85, 58, 28)), some(slope(94, 81, 63))]
     expect [1, 2].map(round => survey.ana.send(Server.rounds.one(round)).finished_on)
-      == [some(march_1), march_1.plus_days(2)]
+      == [some(march_1), time.Date.parse("2028-03-01")]
   })
 }
 
@@ -103,15 +108,14 @@ test "nobody adds, corrects or removes a tally in an earlier round" {
 
 test "a tally is reported or corrected to the day when the previous round finished, and no earlier" {
   play(() => {
-    survey = two_rounds()
-    wait(48h)
+    survey = a_year_later(two_rounds())
     survey.move_on_from(2)
-    (early, in_time) = (dated(survey, "2027-03-02"), dated(survey, "2027-03-03"))
+    (early, in_time) = (dated(survey, "2028-02-29"), dated(survey, "2028-03-01"))
     expect report(survey.ana, survey.amaru, early, 3) fails e and e.field == "day"
     id = report(survey.ana, survey.amaru, in_time, 3)
     expect survey.ana.send(
       Server.tallies.correct(survey.amaru, id, Edit.of(in_time, early))
-    ) fails e and e.message == "That's before the previous round finished, on 2027-03-03."
+    ) fails e and e.message == "That's before the previous round finished, on 2028-03-01."
   })
 }
 
