@@ -2,13 +2,15 @@
 
 Teachers pool tallies from willing families, to show in which everyday settings Quechua carries from one generation to the next. It's a web app in English and Spanish, written in Stet.
 
-- **A coordinator** lists the settings, adds the communities, invites the teachers, and sees every figure. When the tallies are in, they finish the survey from the slopes page, which can't be undone.
-- **A teacher** prints a field sheet, asks grandparents, parents and children, and reports the counts. They see their own community's slopes at once, and the pooled ones when the survey is finished.
+- **A coordinator** lists the settings, adds the communities, invites the teachers, and sees every figure. When the tallies are in, they finish the round from the slopes page, and later start the next one there. Neither can be undone.
+- **A teacher** prints a field sheet, asks grandparents, parents and children, and reports the counts. They see their own community's slopes at once, and a round's pooled ones when it's finished.
 - **Every setting gets a three-generation slope,** and the app names where Quechua holds strongest and where the largest drop falls. The figures download as a spreadsheet.
+- **Changes compares any two rounds,** over just the communities that entered a setting's slope in both, and names the largest gain and loss among children. A teacher gets it only for where they now teach, with nothing pooled. It downloads too.
 
 ## What a teacher can still learn
-A teacher gets a pooled slope only when it can no longer move, and only if two or more other communities are in it, none of which gave over four fifths of their answers in any generation. That has limits:
+A teacher gets a pooled slope only when it can no longer move, and only if two or more other communities are in it, none of which gave over four fifths of their answers in any generation. Nor may a community that they've left have given over four times as many as those others together. That has limits:
 - 0% and 100% are still shown, and each is true of every community in the slope.
+- Each community that they've left is weighed by itself, so two of them can together make up eight ninths of a slope.
 - People can pool what they know, or remember it from another role or community. Teachers of all but one of a slope's communities can together estimate the last one's shares, and so can a past coordinator who remembers the others.
 
 ## Starting it
@@ -20,46 +22,57 @@ Open http://127.0.0.1:8081 and sign in with those, as the first coordinator. Inv
 `stet prove` shows these of every call that returns. It trusts Stet's store and accounts. The proofs begin with the arguments that the server's functions are given, and end with what they return, so the page and the JSON between them are only tested.
 
 Tallies:
-- A tally is accepted exactly when the survey is unfinished, and it's for a community that the caller may see and that has fewer than 2,000, names its families, confirms that they were willing, and is dated no later than today in Peru. It also needs an answer, each filled row to be for a different listed setting, and someone asked behind every answer, with no more speakers than that.
-- A correction is held to the same checks, apart from that limit. It and a removal are accepted exactly when the survey is unfinished, they come from a coordinator, or from a reporter who still teaches there, and the tally is as they last saw it. For a correction, that includes which settings there are, and their order.
-- A tally is saved as it was typed, with its blanks and zeros apart, and no other tally changes. It's sent back for correction as it was saved. The one difference is that 0 people asked comes back as a blank.
+- A tally is accepted exactly when it's for the latest round and that's unfinished, and it's for a community that the caller may see and that has fewer than 2,000 in that round, names its families, confirms that they were willing, and is dated no later than today in Peru and no earlier than the day when the previous round finished. It also needs an answer, each filled row to be for a different listed setting, and someone asked behind every answer, with no more speakers than that.
+- A correction is held to the same checks, apart from that limit. It and a removal are accepted exactly when the tally's round is unfinished, they come from a coordinator, or from a reporter who still teaches there, and the tally is as they last saw it. For a correction, that includes which settings there are, and their order.
+- A tally is saved in the round that it was sent for, as it was typed, with its blanks and zeros apart, and no other tally changes. It's sent back for correction as it was saved. The one difference is that 0 people asked comes back as a blank.
 
-Finishing:
-- A coordinator is sent just the communities that are missing from some slope in use. Putting their names in the confirmation is only tested.
-- Finishing is accepted exactly when there's a tally, and the confirmation covered every community that's missing by then. It records that day in Peru. Finishing again changes nothing.
+Rounds:
+- A coordinator is sent just the communities that are missing from one of the round's slopes in use. Putting their names in the confirmation is only tested.
+- Finishing a round is accepted exactly when it has a tally, and the confirmation covered every community that's missing by then. It records that day in Peru. Finishing it again changes nothing, even once a later one has started.
+- The round after a given one is started exactly when that one is finished, and is the latest. Starting it again changes nothing.
+- That a form or a confirmation sends the round that it was opened for is only tested.
 
 Figures:
-- Each query for figures covers every setting in use, or the one that was asked for, and gives each its own figures.
-- A community's counts are the sums of all its saved tallies, with blanks left out. A setting's pool sums just those communities that have answers in it from all three generations. The number of communities and the mark for few answers are that pool's.
+- Each query for figures covers every setting in use, or the one that was asked for, and gives each its own figures, from the round that was asked for or else the latest.
+- A community's counts are the sums of all its saved tallies in that round, with blanks left out. A setting's pool sums just those communities that have answers in it from all three generations. The number of communities and the mark for few answers are that pool's.
 - A share is the nearest whole percent, except that 0% means nobody and 100% means everybody.
 - Given the slopes, the tests for "holds strongest" and "largest drop" pick exactly the right ones, ties included. Giving them the right slopes is the page's job, and is only tested.
+
+The comparison:
+- It's of the two rounds that were asked for, or else the latest two, and covers every setting in use.
+- Among the communities that the caller may see, it compares exactly those that entered a setting's slope in both rounds, each once and with its own counts. It names as left out exactly those that entered in one.
+- A coordinator's pool sums just the compared communities, in both rounds. A teacher gets no pool.
+- A change is the later rounded share minus the earlier, and is marked for few answers exactly when either slope is. Given the changes, the tests for the largest gain and loss pick exactly the right ones, ties included. Giving them the right changes is the page's job, and is only tested.
 
 Who sees what:
 - A community's tallies and counts are sent to its teachers and the coordinators. Anyone else who asks for them is refused, in words that don't depend on its tallies. Only two other functions can open a tally: the one that pools them, and the rules that check each change.
 - Adding a teacher to a community, or taking one off, does so for that teacher and that community alone. Taking one off is never refused to a coordinator.
 - An invitation's community replaces all that the person had, and with none they keep theirs. Nobody else is affected. Passing on the right person and community from the invitation is only tested.
-- Until the survey is finished, a teacher is sent nothing pooled, and pooling opens no tally for them.
-- After that, a teacher gets a pooled slope exactly when it has two or more other communities, and none of those gave more than four fifths of the answers that they gave together in any generation. A community is another one if they've never taught there and it has no tally of theirs. They're never sent the slope's counts. A coordinator gets every slope, with its counts.
+- Until a round is finished, a teacher is sent nothing pooled from it, and pooling it opens no tally for them.
+- After that, a teacher gets a pooled slope exactly when it has two or more other communities, and in no generation did one of those give more than four fifths of the answers that they gave together, or one of the teacher's own where they don't teach now give more than four times those answers. A community is another one if they've never taught there and it has no tally of theirs in any round. They're never sent the slope's counts. A coordinator gets every slope, with its counts.
+- So once a teacher subtracts the communities where they teach, what's left of a slope is never over four fifths one community's.
 
 For every route, including any that's added later:
 - No teacher changes the settings, the communities, who teaches where, someone else's name, another community's tallies or a colleague's.
-- A tally stays in its reporter's name, is filed under its own community, isn't dated in the future, and has answers, all in listed settings. Tallies that an earlier release saved may be dated up to a day ahead.
-- No tally is added to a community that has 2,000.
-- Only a coordinator finishes the survey, and only once it has a tally. It then stays finished, on the same day, and no tally is added, changed or removed.
+- A tally stays in its reporter's name, is filed under its own community, isn't dated in the future or before the previous round finished, and has answers, all in listed settings. Tallies that an earlier release saved may be dated up to a day ahead.
+- No tally is added to a community that has 2,000 in that round.
+- Only a coordinator finishes a round, and only once it has a tally. It then stays finished, on the same day. Only a coordinator starts the next, and only after that.
+- A tally is added, changed or removed only in the latest round, while that's unfinished, and never moves to another.
 - When a teacher leaves a community, that's recorded for good. Earlier releases didn't record it, so someone who left then is known only by their tallies.
-- No setting is deleted, and nor is a community that has tallies.
+- No setting is deleted, and nor is a community that has tallies in any round.
 
 ## What's checked as it runs
 Whichever route makes a tally, it's checked that the families were willing, and that it has no more speakers than people asked. Today's routes are proved to refuse such a tally first. A count is checked against 9,999 as it arrives.
 
 ## What's only tested
-- That no other reply gives away a community's figures. The tests change a secret, and compare every reply to a teacher. Before the survey is finished, the secret is whether another community has reported at all, while they add, correct and remove tallies of their own. Afterward it's the sums behind the same shares, which community gave which figures, one that's left out of a slope, why a slope is held back, and a tally's families, day and reporter. They don't compare how long a reply takes.
-- The order of lists, and that no list repeats a row. The list of a community's tallies, how far each community has come, and that names differ.
-- Everything on the page, including the drawings, the spreadsheet, and what becomes of a half-typed tally or correction at a reload, at a sign-out, when its setting is retired or when the survey is finished.
-- That a tally is saved only once, through lost replies, crashes and two people acting at once, and that one sent as the survey is finished is either counted from the start or refused.
-- That the running server agrees with a plain model, over generated reports, corrections, postings, finishing and crashes.
+- That no other reply gives away a community's figures. The tests change a secret, and compare every reply to a teacher. While round 1 or round 2 is unfinished, the secret is whether another community has reported in it at all, while they add, correct and remove tallies of their own. Afterward it's the sums behind the same shares, which community gave which figures, one that's left out of a slope, why a slope is held back, the comparison's pool, and a tally's families, day and reporter. They don't compare how long a reply takes.
+- The order of lists, the comparison's included, and that no list but that of the compared communities repeats a row. The list of a community's tallies, how far each community has come, and that names differ.
+- Everything on the page, including the drawings, the spreadsheets, which round a screen shows and names, and what becomes of a half-typed tally or correction at a reload, at a sign-out, when its setting is retired or when its round is finished.
+- That a tally is saved only once, through lost replies, crashes and two people acting at once, and that one sent as its round is finished is either counted from the start or refused.
+- That the running server agrees with a plain model, over generated reports, corrections, postings, rounds and crashes.
+- That data from the last release without rounds opens as round 1. src/before_rounds.journal is a store that it wrote.
 - Signing in and invitations.
-- A survey of 2,000 tallies, a flood of them into one community, and finishing while more arrive, on the built server (`stet test --scripts`).
+- A survey of 2,000 tallies, a flood of them into one community, finishing while more arrive, and a second round with its comparison, on the built server (`stet test --scripts`).
 
 No native speaker has checked the Spanish, or the suggested names in Quechua. A coordinator can respell those names.
 
@@ -71,7 +84,7 @@ No native speaker has checked the Spanish, or the suggested names in Quechua. A 
 The page uses Stet's data table, sortable list, dialogs, menus, combobox and toasts. The tally form doesn't use the data table's grid, since a tally is checked and saved as a whole, and has to keep its draft on a phone. The field sheet is a plain table, since it has no data. Stet has no part for charts, so the slopes are SVG.
 
 ## Putting it online
-Stet's pages are experimental. After changing a saved type, run `stet accept`. Data from an earlier release opens as an unfinished survey, and that release then can't start on it, so back it up first.
+Stet's pages are experimental. After changing a saved type, run `stet accept`. Data from before there were rounds opens as round 1, finished or not as it was, and that release then can't start on it, so back it up first.
 
 For a hosting service, run `stet release --verify --target x86_64-linux-gnu` and then `stet deploy docker`, which adds a Dockerfile and out/backup. Ship everything in out/, and give it these settings. `stet doc DEPLOY BACKUPS` has the rest.
 - HOST=0.0.0.0 serves other machines, and PORT is 8080 by default. HOSTS lists the names that people call it by, separated by commas, such as notes.example.com or a router's nas.lan or nas.fritz.box. The server refuses any other, apart from an address or a local name such as localhost.
