@@ -10,7 +10,7 @@ Teachers pool tallies from willing families, to show in which everyday settings 
 ## What a teacher can still learn
 A teacher gets a pooled slope only when it can no longer move, and only if two or more other communities are in it, none of which gave over four fifths of their answers in any generation. Nor may a community that they've left have given over four times as many as those others together. That has limits:
 - 0% and 100% are still shown, and each is true of every community in the slope.
-- Each community that they've left is weighed by itself, so two of them can together make up eight ninths of a slope.
+- Each community that they've left is weighed by itself, so several of them together can still make up most of a slope.
 - People can pool what they know, or remember it from another role or community. Teachers of all but one of a slope's communities can together estimate the last one's shares, and so can a past coordinator who remembers the others.
 
 ## Starting it
