@@ -1,7 +1,7 @@
 # Notes
 
 ## Open questions
-None.
+- Should a teacher ever get a district's pooled slope? The ticket for districts doesn't say who gets one, and a rule below gives teachers only a round's whole slopes. With both, a teacher could subtract one from the other, and be left with the figures of a single community outside the district. So only a coordinator gets a district's slopes, and a teacher who chooses a district is told so.
 
 ## Rules that must always hold
 Who may see and do what:
@@ -9,7 +9,7 @@ Who may see and do what:
 - A community's tallies and figures, from every round, are shown only to those who teach there now and the coordinators. A teacher who is taken off a community loses sight of them at once.
 - A teacher's own communities are those where they teach, those that they've left, and those with a tally that they reported. One that's their own in one round is their own in all.
 - Nothing that's sent to a teacher depends on an unfinished round's tallies from a community that isn't their own, whatever they do with their own.
-- The only pooled figures that a teacher gets are a finished round's whole slopes. So their comparison of two rounds has just the communities where they now teach, each by itself.
+- The only pooled figures that a teacher gets are a finished round's whole slopes. So their comparison of two rounds has just the communities where they now teach, each by itself, and they get no district's slope.
 - A teacher sees a pooled slope only if at least two communities besides their own are in it, and is never sent its counts.
 - A teacher never gets a slope in which, their own communities aside, one community gave more than four fifths of a generation's answers. Nor do they if one of their own, where they don't teach now, gave more than four times as many of a generation's answers as those that aren't their own gave together. They get the same reply and words as when there are too few communities.
 - Only a coordinator changes the settings, the communities, or who teaches where.
@@ -25,6 +25,7 @@ The figures:
 - A tally is saved only if its families were willing to take part.
 - Nobody reports more people using Quechua than they asked.
 - Pooled shares come from summed counts, and never from averaged percentages.
+- A district's shares come from the summed counts of its own communities, and of no others. With "All districts", every community counts, whatever its district.
 - A community enters a setting's slope only when it has answers from all three generations in that setting. Until then, none of its answers in that setting count.
 - A change between two rounds always comes from the same communities in both: those that entered that setting's slope in each.
 - A blank means that the question wasn't asked, and 0 means that nobody uses Quechua. A blank never lowers a share.
@@ -33,11 +34,15 @@ The figures:
 ## Other rules
 - All rounds share the settings, communities and people, so retiring a setting hides it in every round. A family that's asked twice in a round is counted twice, since no names are kept.
 - Screens with figures or tallies open on the latest round. A round that someone chooses is in the address, and the app's links keep it. A single tally's screen shows that tally's round, and the form for a new one is always for the round that was the latest when it opened.
+- The slopes page and each setting's page open on "All districts". The other choices are the districts of the communities that the person may see, in the reader's alphabetical order, and last "No district" if one of those has none. If none of them has a district, there's no choice.
+- Districts that differ only in capitals, or in spaces at their ends, are one. It's spelled as its first community in the list of communities spells it. A community's present district applies in every round.
+- A chosen district narrows the pooled slopes, the findings, a setting's communities and the spreadsheet, and is named in place of "All communities" and in the file's name. It doesn't narrow "Compare with" or the comparison of rounds.
+- A chosen district is in the address, and lasts through a change of round and between those two pages, but not through other screens. An address with a district that isn't among the choices opens on "All districts".
 - A community's figures are the sum of its tallies in a round, so different teachers may ask different generations.
 - Quechua "holds strongest" in the setting where the largest share of children use it. The "largest drop" is the largest fall, in percentage points, from one generation to the next.
 - Shares are rounded to the nearest whole percent, except that 0% means nobody and 100% means everybody. Drops and rankings use the rounded shares, and a tie names every setting in it.
 - A slope is marked as resting on few answers while any generation in it has fewer than 20.
-- A change is the later round's rounded share minus the earlier's, in points, and is marked for few answers if either slope is. The largest gain and loss are among children, in the pooled changes. A tie names every setting in it, and 0 is neither.
+- A change is the later round's rounded share minus the earlier's, in points, and is marked for few answers if either slope is. The largest gain and loss are among children, in the pooled changes. A tie names every setting in it, and 0 is neither. A card that has no gain or no loss to name is a neutral color.
 - The comparison opens on the latest two rounds, whichever round was chosen elsewhere. It lists communities by their change among children, lowest first, and then by name. It names those that entered a setting's slope in only one of the two rounds, and not those that entered in neither.
 - A tally can't be dated before the day on which the previous round finished, or after today in Peru (UTC−5), which is the day that its form fills in once typing begins. It needs at least one answer.
 - The confirmation for finishing names each community that's missing from any slope in use, even one with no tallies. If another goes missing while it's open, finishing is refused, and the coordinator tries again.
