@@ -217,6 +217,27 @@ test "the largest gain and loss are named, with ties, among the settings in use"
   })
 }
 
+test "a card that has no gain or no loss to name is neutral" with test_tabs {
+  play(() => {
+    survey = start_survey()
+    report_children(survey, 1, [(survey.meals, 8)])
+    survey.move_on_from(1)
+    later: Headcount = each(7, 8, 9)
+    report_children(survey, 2, [(survey.meals, later)])
+
+    tab = survey.carmen.open_tab("/changes")
+    neutral: List<Text> = match later {
+      7 => ["No gain"]
+      8 => ["No gain", "No loss"]
+      else => ["No loss"]
+    }
+
+    expect tab.texts(css(".finding.neutral .headline")) == neutral
+    expect tab.count(css(".finding.strongest")) == if later == 9 { 1 } else { 0 }
+    expect tab.count(css(".finding.drop")) == if later == 7 { 1 } else { 0 }
+  })
+}
+
 test "the screen says that there's nothing to compare, until there's a second round"
     with test_tabs {
   play(() => {

@@ -3,6 +3,7 @@
 .badge { margin-inline-start: auto }
 .strongest { background: #245c43 }
 .drop { background: #8f1d36 }
+.neutral { background: #57534e }
 .finding { padding: 1.1rem 1.4rem 1.2rem; border-radius: var(--radius); color: #fff8ee; print-color-adjust: exact }
 .finding > * { margin: 0 }
 .finding h2 { display: flex; align-items: center; gap: 0.45rem; font: 600 0.95rem var(--font-sans); color: inherit }

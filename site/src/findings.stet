@@ -154,8 +154,15 @@ view LargestChange(direction: Direction, named: List<NamedChange>) {
   live is_gain = direction is :gain
   live all = named.map(it => it.change)
   live largest = named.filter(it => changes.is_largest(direction, it.change, @all))
+  live color: Literal = if @largest.is_empty() {
+    "neutral"
+  } else if @is_gain {
+    "strongest"
+  } else {
+    "drop"
+  }
 
-  <div class="finding" class.strongest={@is_gain} class.drop={not @is_gain}>
+  <div class="finding {@color}">
     <h2>
       <Icon name={if @is_gain { icons.trending_up } else { icons.trending_down }}/>
       {say(if @is_gain { :largest_gain } else { :largest_loss })}
