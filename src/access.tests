@@ -52,7 +52,7 @@ const only_for_coordinators: List<Text> = [
 fn set_up_community(name: Str) -> Customer {
   carmen = signed_in("carmen")
   meals = copy carmen.send(Server.setting_list.all())[0].id
-  community = add_community(carmen, "Village of {name}")
+  community = add_community(carmen, "Village of {name}", "District of {name}")
   (teacher, _) = teacher_in(community, name)
   report_and_correct(teacher, community, meals, name)
   (moved, moved_id) = teacher_in(community, "moved-{name}")

@@ -1,12 +1,13 @@
 // What the figures have to be, counted straight from the saved rows. Only claims use this. It calls
 // none of the code that it checks, so that one slip can't change both.
+import unicode
 import server/backend { User }
 import ../share/counts { Counts }
 import ../share/generations { Generation }
 import ./pooling { Pooled, Tie }
 import ./roles { Role }
 import ./sheet { Sheet }
-import ./state { Round, State, Tally }
+import ./state { DistrictId, Round, State, Tally }
 
 // ## One community
 
@@ -65,6 +66,23 @@ pub spec fn are_its_sheets(db: State, round: Round, community_id: Str, sheets: [
   saved = tallies_of(db, round, community_id)
   sheets.size == saved.size
     and every i in 0..sheets.size { identical(saved[i].1.contents(), some(sheets[i])) }
+}
+
+// ## Districts
+
+spec fn district_key(db: State, community_id: Str) -> Text {
+  unicode.name_key(db.communities.row(community_id)?.district else "")
+}
+
+pub spec fn has_a_district(db: State, community_id: Str) -> Bool {
+  not is_in(db, community_id, state.no_district)
+}
+
+// Every community is in none, which stands for all districts.
+pub spec fn is_in(db: State, community_id: Str, district: DistrictId?) -> Bool {
+  id = district else return true
+  key = district_key(db, community_id)
+  if key == "" { id == state.no_district } else { id == key }
 }
 
 // ## The pool

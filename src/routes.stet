@@ -5,6 +5,7 @@ import ./account
 import ./account_mail
 import ./communities
 import ./comparison
+import ./districts
 import ./figures
 import ./finishing
 import ./people
@@ -25,6 +26,7 @@ pub fn add(edit router: backend.Router) {
   account.add_routes(edit router)
   communities.add_routes(edit router)
   comparison.add_routes(edit router)
+  districts.add_routes(edit router)
   figures.add_routes(edit router)
   finishing.add_routes(edit router)
   people.add_routes(edit router)
