@@ -9,7 +9,7 @@ import ./recount
 import ./recount_lemmas
 import ./roles { Role }
 import ./sheet { Sheet }
-import ./state { Community, Round, State, Tally }
+import ./state { Community, DistrictId, Round, State, Tally }
 
 fn is_coordinator(user: User) -> Bool { roles.with_rank(user.role) is :coordinator }
 
@@ -177,41 +177,50 @@ fn tie_to(db: State, user: User, community_id: Str) -> Tie {
   if has_reported or db.departures.has((community_id, user.id)) { :former } else { :stranger }
 }
 
-// Each of these settings' pooled slopes in a round, as this user may see it. This reads every
-// community's tallies, so nothing but `pooled_for`'s answers may leave it.
-pub fn pooled(db: State, round: Round, user: User, setting_ids: [Text]) -> List<Pooled?> {
+// Each of these settings' pooled slopes in a round, over one district or all of them, as this user
+// may see it. This reads every community's tallies, so nothing but `pooled_for`'s answers may leave
+// it.
+pub fn pooled(
+  db: State,
+  round: Round,
+  district: DistrictId?,
+  user: User,
+  setting_ids: [Text],
+) -> List<Pooled?> {
   claim result.size == setting_ids.size
   claim every i in 0..result.size {
-    recount.is_its_pool(db, round, user, setting_ids[i], result[i])
+    recount.is_its_pool(db, round, district, user, setting_ids[i], result[i])
   }
 
   claim if user.role < Role.coordinator.rank() {
     every shown in result { shown?.counts is none }
   }
 
-  // So in an unfinished round, `reader_for` is a teacher's only way to a tally.
-  claim if user.role < Role.coordinator.rank() and db.finished_on(round) is none {
+  // So in an unfinished round or a district, `reader_for` is a teacher's only way to a tally.
+  claim if user.role < Role.coordinator.rank()
+      and (db.finished_on(round) is none or district is not none) {
     private_rows.read_as never called
   }
 
-  // A teacher who could move a slope with her own tallies could work out the sums behind it.
-  if not is_coordinator(user) and db.finished_on(round) is none {
+  // A teacher who could move a slope with her own tallies could work out the sums behind it. And
+  // one who had a district's slope could subtract it from the whole, which may leave one community.
+  if not is_coordinator(user) and (db.finished_on(round) is none or district is not none) {
     return List.filled(setting_ids.size, none)
   }
 
-  everywhere = db.communities.all().keys().map(id => {
+  gathered = db.communities.all().keys().filter(id => db.is_in(id, district)).map(id => {
     opened = open_tallies(db, round, private_rows.read_as(id))
     (opened.map(found => found.sheet), tie_to(db, user, id))
   })
 
-  spec ids = recount.community_ids(db)
+  spec ids = recount.community_ids(db, district)
   prove every i in 0..ids.size {
-    recount.are_its_sheets(db, round, ids[i], everywhere[i].0)
-      and recount.is_their_tie(db, user.id, ids[i], everywhere[i].1)
+    recount.are_its_sheets(db, round, ids[i], gathered[i].0)
+      and recount.is_their_tie(db, user.id, ids[i], gathered[i].1)
   }
 
   setting_ids.map(setting_id => {
-    contributions = everywhere.map(((sheets, tie)) => Contribution {
+    contributions = gathered.map(((sheets, tie)) => Contribution {
       counts: sheet.add_up(sheets, setting_id),
       tie,
     })
@@ -223,14 +232,16 @@ pub fn pooled(db: State, round: Round, user: User, setting_ids: [Text]) -> List<
         db,
         round,
         ids[i],
-        everywhere[i].0,
+        gathered[i].0,
         setting_id,
         contributions[i].counts,
       )
     }
 
     shown = pooling.pooled_for(roles.with_rank(user.role), contributions)
-    proof recount_lemmas.contributions_pool(db, round, user, setting_id, contributions, shown)
+    proof recount_lemmas.contributions_pool(
+      db, round, district, user, setting_id, contributions, shown,
+    )
     shown
   })
 }

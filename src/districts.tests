@@ -1,12 +1,15 @@
 import calls { Edit }
 import server/scenarios { TestClient }
+import ../share/counts { counted }
+import ../share/slopes { slope }
 import ./communities { Place, add_community }
 import ./entry { Entry }
+import ./figures
 import ./main { play }
 import ./people { invited }
 import ./sheet { per }
-import ./state { Name }
-import ./survey { Survey, report, start_survey, ten_each }
+import ./state { Name, no_district }
+import ./survey { Survey, first_round, meals_survey, report, start_survey, ten_each }
 
 with scenarios
 
@@ -71,5 +74,51 @@ test "a teacher is sent only the districts where she teaches" {
   play(() => {
     survey = district_survey()
     expect names(survey.ana) == ["Pisac"] and names(invited("dora").0).is_empty()
+  })
+}
+
+test "a district's slope comes from the summed counts of its own communities" {
+  play(() => {
+    survey = district_survey()
+    pisac = survey.carmen.send(Server.figures.pooled(1, "pisac"))
+    expect pisac[0].pooled?.counts == counted((37, 40), (30, 40), (21, 40))
+    expect pisac[1].pooled?.counts == counted((32, 40), (26, 40), (4, 40))
+    rest = survey.carmen.send(Server.figures.of_setting(survey.meals, 1, no_district))
+    expect rest.setting.pooled?.slope == slope(100, 100, 50)
+    expect rest.communities.map(it => it.place.name) == ["Sacaca"]
+  })
+}
+
+test "a district that no community has gives a screen all districts, and a spreadsheet nothing" {
+  play(() => {
+    carmen = district_survey().carmen
+    expect carmen.send(Server.figures.pooled(1, "urubamba")) == carmen.send(Server.figures.pooled())
+    sheet = carmen.send(Server.figures.of_every_setting(1, "urubamba"))
+    expect sheet.all(it => it.setting.pooled is none and it.communities.is_empty())
+  })
+}
+
+// Pisac has two communities of a size besides Ana's, so by itself its slope would pass the tests
+// for a teacher. But the whole one less Pisac's would be Huilloc's.
+test "a teacher gets no district's slope, whichever one she asks for" {
+  play(() => {
+    survey = meals_survey(first_round)
+    for name in ["Amaru", "Viacha", "Paru Paru"] { set_district(survey, name, "Pisac") }
+    set_district(survey, "Huilloc", "Ollantaytambo")
+    survey.finish()
+    whole = survey.ana.send(Server.figures.pooled())
+    expect whole[0].pooled?.slope == slope(85, 58, 28)
+
+    expect survey.ana.send(Server.figures.pooled(1, "pisac"))[0].pooled is none
+    hers = survey.ana.send(Server.figures.of_setting(survey.meals, 1, "pisac"))
+    expect hers.setting.pooled is none and hers.communities.map(it => it.place.name) == ["Amaru"]
+    expect survey.ana.send(Server.figures.of_every_setting(1, "pisac")) == [hers]
+
+    // She can't tell another's district from one that doesn't exist.
+    for other in ["ollantaytambo", "urubamba"] {
+      expect survey.ana.send(Server.figures.pooled(1, other)) == whole
+      sheet = survey.ana.send(Server.figures.of_every_setting(1, other))
+      expect sheet[0].setting.pooled is none and sheet[0].communities.is_empty()
+    }
   })
 }

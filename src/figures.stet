@@ -1,17 +1,18 @@
 // The figures that the slopes are drawn from. They're worked out from the tallies at each call, so
 // there's no saved total to go stale. Each query is for the round that was chosen, or else the
-// latest.
+// latest. A screen's query is for the district that was asked for, or else for all of them.
 import calls
 import server/backend { User }
 import ../share/counts { Counts }
 import ./access
 import ./communities { Place }
+import ./districts
 import ./pooling { Pooled }
 import ./recount
 import ./recount_lemmas
 import ./setting_list { ListedSetting, SettingLabel }
 import ./sheet { Sheet }
-import ./state { Round, State }
+import ./state { DistrictId, Round, State }
 
 pub data PooledSetting { key id: Text, label: SettingLabel, pooled: Pooled? }
 pub data SettingCounts { key id: Text, label: SettingLabel, counts: Counts }
@@ -19,17 +20,30 @@ pub data CommunityCounts { key id: Text, place: Place, counts: Counts }
 pub data SettingFigures { setting: PooledSetting, communities: List<CommunityCounts> }
 
 // Every setting that's in use, in the coordinator's order.
-export query pooled(user: User, db: State, chosen: Round? = none) -> List<PooledSetting> {
+export query pooled(
+  user: User,
+  db: State,
+  chosen: Round? = none,
+  asked: DistrictId? = none,
+) -> List<PooledSetting> {
   spec round = chosen else db.latest_round()
-  claim succeeds and every setting in result { setting.is_right(db, round, user) }
+  spec district = districts.or_all(db, user, asked)
+  claim succeeds and every setting in result { setting.is_right(db, round, district, user) }
   claim succeeds and leave_no_setting_out(db, result.map(setting => setting.id))
 
-  with_pools(db, db.or_latest(chosen), user, setting_list.in_use(db))
+  with_pools(
+    db,
+    db.or_latest(chosen),
+    districts.or_all(db, user, asked),
+    user,
+    setting_list.in_use(db),
+  )
 }
 
 fn with_pools(
   db: State,
   round: Round,
+  district: DistrictId?,
   user: User,
   settings: [ListedSetting],
 ) -> List<PooledSetting> {
@@ -37,10 +51,10 @@ fn with_pools(
   claim every i in 0..result.size {
     result[i].id == settings[i].id
       and result[i].label == settings[i].label
-      and recount.is_its_pool(db, round, user, result[i].id, result[i].pooled)
+      and recount.is_its_pool(db, round, district, user, result[i].id, result[i].pooled)
   }
 
-  pools = access.pooled(db, round, user, settings.map(setting => setting.id))
+  pools = access.pooled(db, round, district, user, settings.map(setting => setting.id))
   List.filled_by(settings.size, i => PooledSetting {
     id: settings[i].id,
     label: settings[i].label,
@@ -76,43 +90,57 @@ export query of_community(
   })
 }
 
-export query of_setting(user: User, db: State, id: Text, chosen: Round? = none) -> SettingFigures {
+export query of_setting(
+  user: User,
+  db: State,
+  id: Text,
+  chosen: Round? = none,
+  asked: DistrictId? = none,
+) -> SettingFigures {
   spec round = chosen else db.latest_round()
+  spec district = districts.or_all(db, user, asked)
   claim succeeds == (db.settings.row(id)?.is_retired == false)
   claim if succeeds {
     result.setting.id == id
-      and result.setting.is_right(db, round, user)
-      and result.has_their_communities(db, round, user)
+      and result.setting.is_right(db, round, district, user)
+      and result.has_their_communities(db, round, district, user)
   }
 
   found = in_detail(
     db,
     db.or_latest(chosen),
+    districts.or_all(db, user, asked),
     user,
     setting_list.in_use(db).filter(setting => setting.id == id),
   )
   found.first() else fail calls.not_found("That setting isn't in use.")
 }
 
+// This is for a spreadsheet, which is already named for its district. So one that has just lost its
+// last community has no figures, and doesn't get everyone's.
 export query of_every_setting(
   user: User,
   db: State,
   chosen: Round? = none,
+  district: DistrictId? = none,
 ) -> List<SettingFigures> {
   spec round = chosen else db.latest_round()
   claim succeeds and every figures in result {
-    figures.setting.is_right(db, round, user) and figures.has_their_communities(db, round, user)
+    figures.setting.is_right(db, round, district, user)
+      and figures.has_their_communities(db, round, district, user)
   }
 
   claim succeeds and leave_no_setting_out(db, result.map(figures => figures.setting.id))
 
-  in_detail(db, db.or_latest(chosen), user, setting_list.in_use(db))
+  in_detail(db, db.or_latest(chosen), district, user, setting_list.in_use(db))
 }
 
-// Each setting's pooled slope, with the figures of each community that the user may see.
+// Each setting's pooled slope, with the figures of each of the district's communities that the user
+// may see.
 fn in_detail(
   db: State,
   round: Round,
+  district: DistrictId?,
   user: User,
   settings: [ListedSetting],
 ) -> List<SettingFigures> {
@@ -120,12 +148,19 @@ fn in_detail(
   claim succeeds and every i in 0..result.size {
     result[i].setting.id == settings[i].id
       and result[i].setting.label == settings[i].label
-      and recount.is_its_pool(db, round, user, result[i].setting.id, result[i].setting.pooled)
-      and result[i].has_their_communities(db, round, user)
+      and recount.is_its_pool(
+        db,
+        round,
+        district,
+        user,
+        result[i].setting.id,
+        result[i].setting.pooled,
+      )
+      and result[i].has_their_communities(db, round, district, user)
   }
 
-  visible = open_communities(db, round, user)
-  with_pools(db, round, user, settings).map(setting => {
+  visible = open_communities(db, round, district, user)
+  with_pools(db, round, district, user, settings).map(setting => {
     listed = visible.map(((id, place, sheets)) => {
       sums = sheet.add_up(sheets, setting.id)
       proof recount_lemmas.sheets_add_up(db, round, id, sheets, setting.id, sums)
@@ -133,25 +168,31 @@ fn in_detail(
     })
 
     figures = SettingFigures { setting, communities: listed }
-    prove figures.has_their_communities(db, round, user)
+    prove figures.has_their_communities(db, round, district, user)
     figures
   })
 }
 
-fn open_communities(db: State, round: Round, user: User) -> List<(Text, Place, List<Sheet>)> {
+fn open_communities(
+  db: State,
+  round: Round,
+  district: DistrictId?,
+  user: User,
+) -> List<(Text, Place, List<Sheet>)> {
   claim succeeds and every (id, place, sheets) in result {
     access.is_open_to(db, user, id)
+      and recount.is_in(db, id, district)
       and db.communities.row(id)?.name == place.name
       and recount.are_its_sheets(db, round, id, sheets)
   }
 
   claim succeeds and every id: Text {
-    if access.is_open_to(db, user, id) {
+    if access.is_open_to(db, user, id) and recount.is_in(db, id, district) {
       any listed in result { listed.0 == id }
     }
   }
 
-  access.communities(db, user).map(((id, saved)) => {
+  access.communities(db, user).filter(((id, _)) => db.is_in(id, district)).map(((id, saved)) => {
     (id, communities.place_of(saved), sheets_of(db, round, user, id))
   })
 }
@@ -202,19 +243,34 @@ spec fn leave_no_setting_out(db: State, ids: [Text]) -> Bool {
   }
 }
 
-spec fn PooledSetting.is_right(self, db: State, round: Round, user: User) -> Bool {
-  setting_list.is_in_use(db, @id, @label) and recount.is_its_pool(db, round, user, @id, @pooled)
+spec fn PooledSetting.is_right(
+  self,
+  db: State,
+  round: Round,
+  district: DistrictId?,
+  user: User,
+) -> Bool {
+  setting_list.is_in_use(db, @id, @label)
+    and recount.is_its_pool(db, round, district, user, @id, @pooled)
 }
 
-// It lists just the communities that the user may see, each with its own name and counts.
-spec fn SettingFigures.has_their_communities(self, db: State, round: Round, user: User) -> Bool {
+// It lists just the district's communities that the user may see, each with its own name and
+// counts.
+spec fn SettingFigures.has_their_communities(
+  self,
+  db: State,
+  round: Round,
+  district: DistrictId?,
+  user: User,
+) -> Bool {
   (every listed in @communities {
     access.is_open_to(db, user, listed.id)
+      and recount.is_in(db, listed.id, district)
       and db.communities.row(listed.id)?.name == listed.place.name
       and recount.are_its_counts(db, round, listed.id, @setting.id, listed.counts)
   })
     and every id: Text {
-      if access.is_open_to(db, user, id) {
+      if access.is_open_to(db, user, id) and recount.is_in(db, id, district) {
         any listed in @communities { listed.id == id }
       }
     }

@@ -2,7 +2,7 @@
 import server/backend { User }
 import ./figures
 import ./roles { Role }
-import ./state { Round, State, Tally }
+import ./state { DistrictId, Round, State, Tally }
 import ./tallies
 
 // Each query that takes a community's id and opens its tallies. Add a case for each new one.
@@ -51,6 +51,7 @@ pub fn no_tally_moves_an_unfinished_pool(
   edit db: State,
   user: User,
   round: Round,
+  district: DistrictId?,
   key: (Text, Text),
   other: Tally?,
 ) -> ProofOnly<Bool> fails nothing {
@@ -60,8 +61,25 @@ pub fn no_tally_moves_an_unfinished_pool(
     return proof_only(true)
   }
 
-  before = outcome(() => figures.pooled(user, db, round))
+  before = outcome(() => figures.pooled(user, db, round, district))
   if other is some(tally) { db.tallies.put(key, tally) } else { db.tallies.remove(key) }
-  after = outcome(() => figures.pooled(user, db, round))
+  after = outcome(() => figures.pooled(user, db, round, district))
   proof_only(identical(before, after))
+}
+
+// Whichever district a teacher asks for, she gets no slope that differs from the whole one. So she
+// has nothing to subtract from it.
+pub fn a_district_gives_a_teacher_no_other_slope(
+  db: State,
+  user: User,
+  round: Round?,
+  district: DistrictId,
+) -> ProofOnly<Bool> fails nothing {
+  claim result
+
+  if user.role >= Role.coordinator.rank() { return proof_only(true) }
+  whole = outcome(() => figures.pooled(user, db, round))
+  part = outcome(() => figures.pooled(user, db, round, district))
+  is_blank = part is :replied(settings) and settings.all(setting => setting.pooled is none)
+  proof_only(is_blank or identical(part, whole))
 }

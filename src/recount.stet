@@ -91,12 +91,18 @@ pub spec fn has_entered(db: State, round: Round, community_id: Str, setting_id: 
   every generation: Generation { asked(db, round, community_id, setting_id, generation) > 0 }
 }
 
-pub spec fn community_ids(db: State) -> List<Text> {
-  db.communities.entries().map(entry => entry.0)
+pub spec fn community_ids(db: State, district: DistrictId?) -> List<Text> {
+  db.communities.entries().map(entry => entry.0).filter(id => is_in(db, id, district))
 }
 
-pub spec fn pooled_asked(db: State, round: Round, setting_id: Str, generation: Generation) -> Int {
-  community_ids(db).sum(id => if has_entered(db, round, id, setting_id) {
+pub spec fn pooled_asked(
+  db: State,
+  round: Round,
+  district: DistrictId?,
+  setting_id: Str,
+  generation: Generation,
+) -> Int {
+  community_ids(db, district).sum(id => if has_entered(db, round, id, setting_id) {
     asked(db, round, id, setting_id, generation)
   } else {
     0
@@ -106,10 +112,11 @@ pub spec fn pooled_asked(db: State, round: Round, setting_id: Str, generation: G
 pub spec fn pooled_speakers(
   db: State,
   round: Round,
+  district: DistrictId?,
   setting_id: Str,
   generation: Generation,
 ) -> Int {
-  community_ids(db).sum(id => if has_entered(db, round, id, setting_id) {
+  community_ids(db, district).sum(id => if has_entered(db, round, id, setting_id) {
     speakers(db, round, id, setting_id, generation)
   } else {
     0
@@ -169,36 +176,44 @@ pub spec fn formers_answers(
 
 // Their own communities aside, none gave more than four fifths of a generation's answers. Nor did a
 // former one of theirs give more than four times as many as those others gave together.
-pub spec fn none_outweighs(db: State, round: Round, user_id: Str, setting_id: Str) -> Bool {
+pub spec fn none_outweighs(
+  db: State,
+  round: Round,
+  district: DistrictId?,
+  user_id: Str,
+  setting_id: Str,
+) -> Bool {
   every generation: Generation {
-    together =
-      community_ids(db).sum(id => strangers_answers(db, round, user_id, id, setting_id, generation))
-    every id in community_ids(db) {
+    together = community_ids(db, district)
+      .sum(id => strangers_answers(db, round, user_id, id, setting_id, generation))
+    every id in community_ids(db, district) {
       5 * strangers_answers(db, round, user_id, id, setting_id, generation) <= 4 * together
         and formers_answers(db, round, user_id, id, setting_id, generation) <= 4 * together
     }
   }
 }
 
-// Whether this is just what the user should be shown of the setting's pool.
+// Whether this is just what the user should be shown of the setting's pool in the district.
 pub spec fn is_its_pool(
   db: State,
   round: Round,
+  district: DistrictId?,
   user: User,
   setting_id: Str,
   pooled: Pooled?,
 ) -> Bool {
   opaque
   is_coordinator = user.role >= Role.coordinator.rank()
-  entered = community_ids(db).count(id => has_entered(db, round, id, setting_id))
-  others = community_ids(db)
+  entered = community_ids(db, district).count(id => has_entered(db, round, id, setting_id))
+  others = community_ids(db, district)
     .count(id => has_entered(db, round, id, setting_id) and is_stranger(db, user.id, id))
   is_due = if is_coordinator {
     entered >= 1
   } else {
-    db.finished_on(round) is not none
+    district is none
+      and db.finished_on(round) is not none
       and others >= 2
-      and none_outweighs(db, round, user.id, setting_id)
+      and none_outweighs(db, round, district, user.id, setting_id)
   }
 
   shown = pooled else return not is_due
@@ -208,11 +223,12 @@ pub spec fn is_its_pool(
   is_due
     and communities == entered
     and (sums is not none) == is_coordinator
-    and has_few_answers
-      == (any generation: Generation { pooled_asked(db, round, setting_id, generation) < 20 })
+    and has_few_answers == (any generation: Generation {
+      pooled_asked(db, round, district, setting_id, generation) < 20
+    })
     and every generation: Generation {
-      part = pooled_speakers(db, round, setting_id, generation)
-      whole = pooled_asked(db, round, setting_id, generation)
+      part = pooled_speakers(db, round, district, setting_id, generation)
+      whole = pooled_asked(db, round, district, setting_id, generation)
       is_share(slope.among(generation), part, whole)
         and if sums?.among(generation) is some(sum) { sum.speakers == part and sum.asked == whole }
     }

@@ -10,7 +10,7 @@ import ./recount {
 }
 import ./roles
 import ./sheet { Sheet }
-import ./state { Round, State }
+import ./state { DistrictId, Round, State }
 
 // The second `require` is what `sheet.add_up` claims.
 pub proof fn sheets_add_up(
@@ -31,21 +31,24 @@ pub proof fn sheets_add_up(
   claim are_its_counts(db, round, community_id, setting_id, sums)
 }
 
-// Given one true contribution from each community, `pooled_for` gives the true pool.
+// Given one true contribution from each of the district's communities, `pooled_for` gives the true
+// pool.
 pub proof fn contributions_pool(
   db: State,
   round: Round,
+  district: DistrictId?,
   user: User,
   setting_id: Str,
   contributions: [Contribution],
   pooled: Pooled?,
 ) {
-  require are_the_contributions(db, round, user, setting_id, contributions)
-  require user.role >= roles.Role.coordinator.rank() or db.finished_on(round) is not none
+  require are_the_contributions(db, round, district, user, setting_id, contributions)
+  require user.role >= roles.Role.coordinator.rank()
+    or (district is none and db.finished_on(round) is not none)
   require pooling.pooled_for(roles.with_rank(user.role), contributions) == pooled
-  claim is_its_pool(db, round, user, setting_id, pooled)
+  claim is_its_pool(db, round, district, user, setting_id, pooled)
 
-  ids = community_ids(db)
+  ids = community_ids(db, district)
   prove every i in 0..ids.size {
     counts.is_complete(contributions[i].counts) == has_entered(db, round, ids[i], setting_id)
   }
@@ -59,7 +62,7 @@ pub proof fn contributions_pool(
         .map(it => it.counts)
         .filter(counts.is_complete)
         .sum(it => it.among(generation).asked)
-      == pooled_asked(db, round, setting_id, generation)
+      == pooled_asked(db, round, district, setting_id, generation)
   }
 
   prove every generation: Generation {
@@ -67,15 +70,16 @@ pub proof fn contributions_pool(
         .map(it => it.counts)
         .filter(counts.is_complete)
         .sum(it => it.among(generation).speakers)
-      == pooled_speakers(db, round, setting_id, generation)
+      == pooled_speakers(db, round, district, setting_id, generation)
   }
 
-  proof contributions_weigh(db, round, user, setting_id, contributions)
+  proof contributions_weigh(db, round, district, user, setting_id, contributions)
   if pooled is some(shown) {
     sums = counts.pool(contributions.map(it => it.counts))
     prove every generation: Generation {
-      sums.among(generation).asked == pooled_asked(db, round, setting_id, generation)
-        and sums.among(generation).speakers == pooled_speakers(db, round, setting_id, generation)
+      sums.among(generation).asked == pooled_asked(db, round, district, setting_id, generation)
+        and sums.among(generation).speakers
+          == pooled_speakers(db, round, district, setting_id, generation)
     }
 
     prove every generation: Generation {
@@ -91,15 +95,17 @@ pub proof fn contributions_pool(
 proof fn contributions_weigh(
   db: State,
   round: Round,
+  district: DistrictId?,
   user: User,
   setting_id: Str,
   contributions: [Contribution],
 ) {
-  require are_the_contributions(db, round, user, setting_id, contributions)
+  require are_the_contributions(db, round, district, user, setting_id, contributions)
   require contributions.size <= Size.max_items()
-  claim pooling.one_outweighs(contributions) != none_outweighs(db, round, user.id, setting_id)
+  claim pooling.one_outweighs(contributions)
+    != none_outweighs(db, round, district, user.id, setting_id)
 
-  ids = community_ids(db)
+  ids = community_ids(db, district)
   prove every generation: Generation {
     every i in 0..ids.size {
       contributions[i].answers_as(:stranger, generation)
@@ -123,11 +129,12 @@ proof fn contributions_weigh(
 spec fn are_the_contributions(
   db: State,
   round: Round,
+  district: DistrictId?,
   user: User,
   setting_id: Str,
   contributions: [Contribution],
 ) -> Bool {
-  ids = community_ids(db)
+  ids = community_ids(db, district)
   contributions.size == ids.size and every i in 0..ids.size {
     are_its_counts(db, round, ids[i], setting_id, contributions[i].counts)
       and is_their_tie(db, user.id, ids[i], contributions[i].tie)

@@ -115,6 +115,11 @@ pub fn State.teaches(self, user_id: Str, community_id: Str) -> Bool {
   @postings.has((community_id, user_id))
 }
 
+// With no district given, every community counts.
+pub fn State.is_in(self, community_id: Str, district: DistrictId?) -> Bool {
+  district is none or @communities.get(community_id)?.district_id() == district
+}
+
 pub const database = saved_state.Database<State>.new()
 
 // People sign in with an email address that they've shown is theirs. Their session is in a cookie.
