@@ -1,5 +1,6 @@
 import calls { Edit }
-import server/scenarios { TestClient }
+import test_tabs { BrowserTab, css }
+import server/scenarios { TestClient, becomes_true }
 import ../share/counts { counted }
 import ../share/slopes { slope }
 import ./communities { Place, add_community }
@@ -7,6 +8,8 @@ import ./entry { Entry }
 import ./figures
 import ./main { play }
 import ./people { invited }
+import ./pooling { in_card }
+import ./setting_list { add_setting }
 import ./sheet { per }
 import ./state { Name, no_district }
 import ./survey { Survey, first_round, meals_survey, report, start_survey, ten_each }
@@ -120,5 +123,168 @@ test "a teacher gets no district's slope, whichever one she asks for" {
       sheet = survey.ana.send(Server.figures.of_every_setting(1, other))
       expect sheet[0].setting.pooled is none and sheet[0].communities.is_empty()
     }
+  })
+}
+
+// ## The page
+
+fn choices(tab: BrowserTab) -> List<Text> { tab.texts(css(".district-choice option")) }
+
+fn shares(tab: BrowserTab, place: Int) -> List<Text> { tab.texts(in_card(place, ".main text")) }
+
+fn pool_name(tab: BrowserTab) -> List<Text> { tab.texts(css(".legend li:first-child")) }
+
+test "the slopes open on all districts, and follow the one that's chosen" with test_tabs {
+  play(() => {
+    tab = district_survey().carmen.open_tab("/")
+    expect choices(tab) == ["All districts", "Ollantaytambo", "Pisac", "No district"]
+    expect shares(tab, 1) == ["92%", "78%", "47%"] and pool_name(tab) == ["All communities, pooled"]
+    expect tab.has_text(in_card(1, "footer"), "4 communities")
+
+    tab.type("District", "Pisac")
+    expect shares(tab, 1) == ["93%", "75%", "53%"] and shares(tab, 2) == ["80%", "65%", "10%"]
+    expect tab.texts(css(".slope-card footer")) == [
+      "Down 22 points, parents to children 2 communities",
+      "Down 55 points, parents to children 2 communities",
+    ]
+    expect tab.texts(css(".headline")) == ["Meals 53%", "Market 55 points"]
+    expect pool_name(tab) == ["Pisac, pooled"] and not tab.screen().contains("All communities")
+
+    tab.type("District", "Ollantaytambo")
+    expect shares(tab, 1) == ["80%", "70%", "20%"] and shares(tab, 2) == ["90%", "80%", "70%"]
+    expect tab.texts(css(".slope-card footer")) == [
+      "Down 50 points, parents to children 1 community Few answers",
+      "Down 10 points at each step 1 community Few answers",
+    ]
+    expect tab.texts(css(".headline")) == ["Market 70%", "Meals 50 points"]
+
+    tab.type("District", "No district")
+    expect shares(tab, 1) == ["100%", "100%", "50%"] and shares(tab, 2).is_empty()
+    expect pool_name(tab) == ["No district, pooled"]
+    expect tab.texts(in_card(2, ".plot > p"))
+      == ["No community without a district has answers from all three generations yet."]
+
+    tab.type("District", "All districts")
+    expect shares(tab, 1) == ["92%", "78%", "47%"] and tab.address() == "/"
+  })
+}
+
+test "the order of the settings follows the district, and Compare with doesn't" with test_tabs {
+  play(() => {
+    tab = district_survey().carmen.open_tab("/?order=drop")
+    tab.type("Compare with", "Amaru (Pisac)")
+    expect tab.texts(css(".slope-card h3 b")) == ["Market", "Meals"]
+    tab.type("District", "Ollantaytambo")
+    expect tab.texts(css(".slope-card h3 b")) == ["Meals", "Market"]
+    expect tab.texts(css(".compared-shares")) == ["100% 60% 30%", "80% 50% 10%"]
+    tab.type("Compare with", "Sacaca")
+    expect tab.texts(css(".compared-shares")) == ["100% 100% 50%"]
+  })
+}
+
+test "a setting's page has just the district, which lasts through a reload and the way back"
+    with test_tabs {
+  play(() => {
+    tab = district_survey().carmen.open_tab(each("/", "/?round=1"))
+    tab.type("District", "Pisac")
+    tab.click(in_card(1, "h3 a"))
+    tab.reload()
+    expect tab.texts(css(".counts")) == ["37 of 40 30 of 40 21 of 40"]
+    expect tab.texts(css("tbody tr", showing: "ed")) == [
+      "Amaru (Pisac) 100% 10 of 10 60% 6 of 10 30% 3 of 10 40 In the pooled slope",
+      "Paru Paru (Pisac) 70% 7 of 10 30% 3 of 10 not asked Still to ask: children",
+      "Viacha (Pisac) 90% 27 of 30 80% 24 of 30 60% 18 of 30 20 In the pooled slope",
+    ]
+    expect tab.count(css("g.behind")) == 2 and pool_name(tab) == ["Pisac, pooled"]
+
+    tab.click(css(each("a.back", "nav a:first-child", "a.brand")))
+    expect pool_name(tab) == ["Pisac, pooled"] and shares(tab, 2) == ["80%", "65%", "10%"]
+  })
+}
+
+test "the page follows a community into another district, in every round" with test_tabs {
+  play(() => {
+    survey = district_survey()
+    tab = survey.carmen.open_tab("/")
+    set_district(survey, "Sacaca", "pisac")
+    expect becomes_true(15s, () => choices(tab) == ["All districts", "Ollantaytambo", "Pisac"])
+    expect shares(tab, 1) == ["92%", "78%", "47%"]
+    tab.type("District", "Pisac")
+    expect shares(tab, 1) == ["94%", "80%", "52%"] and shares(tab, 2) == ["80%", "65%", "10%"]
+    expect tab.has_text(in_card(1, "footer"), "3 communities")
+
+    survey.move_on_from(1)
+    survey.report_meals(2, [("Huilloc", ten_each, per(9, 9, 9))])
+    tab.reload()
+    expect tab.count(css(".main, .finding")) == 0
+    expect tab.texts(in_card(1, ".plot > p"))
+      == ["No community in Pisac has answers from all three generations yet."]
+    tab.type("Round", "Round 1")
+    expect shares(tab, 1) == ["94%", "80%", "52%"]
+
+    tab.type("District", "Ollantaytambo")
+    kept = tab.address()
+    set_district(survey, "Huilloc", "Urubamba")
+    tab.visit(kept)
+    expect tab.value("District") == "" and pool_name(tab) == ["All communities, pooled"]
+    expect shares(tab, 1) == ["92%", "78%", "47%"]
+    tab.click(in_card(1, "h3 a"))
+    expect tab.value("District") == "" and tab.count(css("g.behind")) == 4
+    tab.type("District", "Urubamba")
+    tab.click(css("a.back"))
+    expect shares(tab, 1) == ["80%", "70%", "20%"]
+
+    for name in ["Amaru", "Viacha", "Paru Paru", "Huilloc", "Sacaca"] {
+      set_district(survey, name, none)
+    }
+
+    tab.visit("/?round=1&district={no_district}")
+    expect tab.count(css(".district-choice")) == 0 and pool_name(tab) == ["All communities, pooled"]
+  })
+}
+
+test "districts are in alphabetical order, and any name lasts from page to page" with test_tabs {
+  play(() => {
+    survey = district_survey()
+    for name in ["Ñuñoa", "ácora", "San José & Co/#1+ 100%?"] { set_district(survey, name, name) }
+    tab = survey.carmen.open_tab("/")
+    expect choices(tab)[1..]
+      == ["ácora", "Ñuñoa", "Ollantaytambo", "Pisac", "San José & Co/#1+ 100%?", "No district"]
+
+    // It has no slopes, though the coordinator is well past her first steps.
+    tab.type("District", "San José & Co/#1+ 100%?")
+    expect not tab.is_visible("Three steps to your first slopes")
+    tab.click(in_card(1, "h3 a"))
+    tab.reload()
+    expect pool_name(tab) == ["San José & Co/#1+ 100%?, pooled"]
+  })
+}
+
+test "a teacher who chooses her district is told why it has no slopes" with test_tabs {
+  play(() => {
+    survey = district_survey()
+    if each(false, true) { survey.finish() }
+    tab = survey.ana.open_tab(each("/", "/slopes/{survey.meals}"))
+    expect choices(tab) == ["All districts", "Pisac"]
+    tab.type("District", "Pisac")
+    expect tab.count(css(".main, .finding, .counts")) == 0
+    expect tab.texts(css(".slope-card footer"))[0]
+      == "Only a coordinator gets a district's pooled slopes, since they could give away a community's figures."
+    expect not tab.received_text().contains("Ollantaytambo")
+  })
+}
+
+test "the choice of district is in Spanish too" with test_tabs {
+  play(() => {
+    survey = district_survey()
+    _ = add_setting(survey.carmen, "Phone calls")
+    survey.finish()
+    tab = survey.carmen.open_tab("/?district=pisac")
+    tab.click("Español")
+    expect choices(tab) == ["Todos los distritos", "Ollantaytambo", "Pisac", "Sin distrito"]
+    expect pool_name(tab) == ["Conjunto de Pisac"]
+    expect tab.is_visible("Ninguna comunidad de Pisac tiene respuestas de las tres generaciones.")
+    tab.type("Distrito", "Sin distrito")
+    expect pool_name(tab) == ["Conjunto de comunidades sin distrito"]
   })
 }

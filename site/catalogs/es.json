@@ -77,6 +77,9 @@
   "site/src/community_teachers.Say.nobody_found: Nobody by that name. Invite them under People.": "No hay nadie con ese nombre. Puede invitarle desde Personas.",
   "site/src/community_teachers.Say.none_yet: Nobody teaches here yet.": "Todavía nadie enseña aquí.",
   "site/src/community_teachers.Say.remove: Remove {name}": "Quitar a {name}",
+  "site/src/district_choice.Say.all_districts: All districts": "Todos los distritos",
+  "site/src/district_choice.Say.district: District": "Distrito",
+  "site/src/district_choice.Say.no_district: No district": "Sin distrito",
   "site/src/field_sheet_screen.Say.asked: People asked": "Consultados",
   "site/src/field_sheet_screen.Say.day: Date": "Fecha",
   "site/src/field_sheet_screen.Say.group: Which families": "Qué familias",
@@ -273,13 +276,20 @@
   "site/src/words.Say.no_answers: No answers yet": "Aún sin respuestas",
   "site/src/words.Say.no_drop: No drop": "Sin caída",
   "site/src/words.Say.none_complete: No community has answers from all three generations yet.": "Ninguna comunidad tiene todavía respuestas de las tres generaciones.",
+  "site/src/words.Say.none_complete_in: No community in {district} has answers from all three generations yet.": "Ninguna comunidad de {district} tiene todavía respuestas de las tres generaciones.",
+  "site/src/words.Say.none_complete_outside: No community without a district has answers from all three generations yet.": "Ninguna comunidad sin distrito tiene todavía respuestas de las tres generaciones.",
   "site/src/words.Say.none_was_complete: No community has answers from all three generations.": "Ninguna comunidad tiene respuestas de las tres generaciones.",
+  "site/src/words.Say.none_was_complete_in: No community in {district} has answers from all three generations.": "Ninguna comunidad de {district} tiene respuestas de las tres generaciones.",
+  "site/src/words.Say.none_was_complete_outside: No community without a district has answers from all three generations.": "Ninguna comunidad sin distrito tiene respuestas de las tres generaciones.",
   "site/src/words.Say.not_asked: not asked": "sin preguntar",
   "site/src/words.Say.not_finished: The pooled slopes come when the round is finished.": "Las curvas conjuntas se mostrarán cuando finalice la ronda.",
+  "site/src/words.Say.only_whole_slopes: Only a coordinator gets a district's pooled slopes, since they could give away a community's figures.": "Solo la coordinación ve las curvas conjuntas de un distrito, ya que podrían revelar las cifras de una comunidad.",
   "site/src/words.Say.out_of: {part, number} of {whole, number}": "{part, number} de {whole, number}",
   "site/src/words.Say.parents: Parents": "Padres",
   "site/src/words.Say.password: Password": "Contraseña",
   "site/src/words.Say.pooled: All communities, pooled": "Conjunto de comunidades",
+  "site/src/words.Say.pooled_in: {district}, pooled": "Conjunto de {district}",
+  "site/src/words.Say.pooled_outside: No district, pooled": "Conjunto de comunidades sin distrito",
   "site/src/words.Say.pooled_over: {count, plural, one {# community} other {# communities}}, pooled": "Conjunto de {count, plural, one {# comunidad} other {# comunidades}}",
   "site/src/words.Say.report: Report a tally": "Registrar un conteo",
   "site/src/words.Say.role: Role": "Función",

@@ -8,6 +8,7 @@ import widgets/dialog
 import widgets/toasts
 import ../../src/account
 import ../../src/rounds
+import ./district_choice { in_chosen_district }
 import ./round_choice { RoundNotice, in_chosen_round }
 import ./sign_in { SignInAgain }
 import ./words
@@ -46,7 +47,7 @@ pub view Shell(children: view()) in Layout {
 
   <div class="shell">
     <header>
-      <a class="brand" href={in_chosen_round("/")} aria-label={words.say(:app_name)}>
+      <a class="brand" href={in_chosen_district("/")} aria-label={words.say(:app_name)}>
         <Logo/><span>{words.say(:app_name)}</span>
       </a>
       <nav>
@@ -121,8 +122,9 @@ pub view WithLatestRound(children: view()) in Shell {
 
 view NavLink(section: Str, href: Href, icon: icons.Drawing, label: Str) {
   live is_current = (router.segments().first() else "slopes") == section
+  live address = if section == "slopes" { in_chosen_district(href) } else { in_chosen_round(href) }
 
-  <a href={in_chosen_round(href)} aria-current={if @is_current { "page" }}>
+  <a href={@address} aria-current={if @is_current { "page" }}>
     <Icon name={icon}/>{label}
   </a>
 }

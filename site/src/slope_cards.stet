@@ -6,8 +6,8 @@ import ../../share/generations { Generation }
 import ../../share/slopes { Slope }
 import ../../src/figures { PooledSetting, SettingCounts }
 import ../../src/pooling { Pooled }
+import ./district_choice { in_chosen_district }
 import ./findings { FindingMarks, NamedSlope }
-import ./round_choice { in_chosen_round }
 import ./setting_name { SettingName }
 import ./slope_chart { SlopeChart }
 import ./words
@@ -21,7 +21,7 @@ pub view PooledCard(
 ) {
   <article class="card slope-card">
     <h3>
-      <a href={in_chosen_round("/slopes/{setting.id}")}><SettingName label={setting.label}/></a>
+      <a href={in_chosen_district("/slopes/{setting.id}")}><SettingName label={setting.label}/></a>
       if setting.pooled is some(pooled) { <FindingMarks slope={pooled.slope} all={all}/> }
     </h3>
     <SlopeChart slope={setting.pooled?.slope} compared={compared?.slope} notice={why_no_slope}>

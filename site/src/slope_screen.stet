@@ -5,11 +5,13 @@ import extra/data_table
 import ../../share/counts { Count, Counts, Percent }
 import ../../share/generations { Generation, PerGeneration }
 import ../../src/account
+import ../../src/districts
 import ../../src/figures { CommunityCounts }
 import ../../src/rounds
-import ../../src/state { Round }
+import ../../src/state { DistrictId, Round }
+import ./district_choice { DistrictPicker, in_chosen_district }
 import ./layout { BackLink, Shell }
-import ./round_choice { RoundBar, in_chosen_round }
+import ./round_choice { RoundBar }
 import ./setting_name { SettingName }
 import ./slope_cards { CountsRow, PooledFooter, Standing }
 import ./slope_chart { Legend, SlopeChart }
@@ -27,10 +29,16 @@ table Say        | text: Literal? {
 
 Say is translated
 
-view SlopeScreen(id: Text, edit round: Round? = none) at "/slopes/{id}" in Shell {
+view SlopeScreen(
+  id: Text,
+  edit round: Round? = none,
+  edit district: DistrictId? = none,
+) at "/slopes/{id}" in Shell {
   live me = await Server.account.me()
-  live figures = await Server.figures.of_setting(id, @round)
+  live figures = await Server.figures.of_setting(id, @round, @district)
   live shown = await Server.rounds.one(@round)
+  live choices = await Server.districts.list()
+  live chosen_district = @choices.first_where(it => it.id == @district)
   live is_finished = @shown.finished_on is not none
   live setting = @figures.setting
   var picked_id: Text? = @me.only_community
@@ -42,11 +50,12 @@ view SlopeScreen(id: Text, edit round: Round? = none) at "/slopes/{id}" in Shell
 
   <title>{@setting.label.name}</title>
   <RoundBar round={@shown} on.choose={@round = value}/>
-  <BackLink href={in_chosen_round("/")} label={words.say(:slopes)}/>
+  <BackLink href={in_chosen_district("/")} label={words.say(:slopes)}/>
   <h1><SettingName label={@setting.label}/></h1>
+  <DistrictPicker districts={@choices} chosen={@chosen_district} on.choose={@district = value}/>
   <article class="card slope-card large">
     <Legend
-      main={words.say(:pooled)}
+      main={words.pool(@chosen_district)}
       compared={@picked.map(it => words.place(it.place))}
       behind={if @others.is_empty() { none } else { say(:each_community) }}
     />
@@ -59,7 +68,7 @@ view SlopeScreen(id: Text, edit round: Round? = none) at "/slopes/{id}" in Shell
     </SlopeChart>
     <PooledFooter
       pooled={@setting.pooled}
-      why_no_slope={words.why_no_slope(@me.role, @is_finished)}
+      why_no_slope={words.why_no_slope(@me.role, @is_finished, @chosen_district)}
     />
   </article>
   if not @figures.communities.is_empty() {

@@ -4,10 +4,12 @@ import messages
 import ../../share/slopes { Slope }
 import ../../src/account
 import ../../src/communities { ListedCommunity }
+import ../../src/districts
 import ../../src/figures { PooledSetting, SettingCounts }
 import ../../src/rounds
 import ../../src/pooling { Pooled }
-import ../../src/state { Round }
+import ../../src/state { DistrictId, Round }
+import ./district_choice { DistrictPicker }
 import ./findings { Findings, NamedSlope }
 import ./first_steps { FirstSteps }
 import ./layout { Shell }
@@ -40,11 +42,14 @@ view SlopesScreen(
   edit order: Order = :listed,
   edit compare: Text? = none,
   edit round: Round? = none,
+  edit district: DistrictId? = none,
 ) at "/" in Shell {
   live me = await Server.account.me()
   live shown = await Server.rounds.one(@round)
+  live choices = await Server.districts.list()
+  live chosen_district = @choices.first_where(it => it.id == @district)
   live is_finished = @shown.finished_on is not none
-  live settings = await Server.figures.pooled(@round)
+  live settings = await Server.figures.pooled(@round, @district)
   live places = await Server.communities.list()
   live compared = @places.first_where(it => it.id == (@compare else @me.only_community else ""))
   live compared_name = @compared.map(it => words.place(it.place))
@@ -65,7 +70,10 @@ view SlopesScreen(
       </a>
     }
   </header>
-  if @me.role is :coordinator and @shown.latest == 1 and @named.is_empty() {
+  if @me.role is :coordinator
+      and @shown.latest == 1
+      and @chosen_district is none
+      and @named.is_empty() {
     <FirstSteps has_settings={not @settings.is_empty()} places={@places}/>
   }
   if @settings.is_empty() {
@@ -73,9 +81,10 @@ view SlopesScreen(
     return
   }
 
+  <DistrictPicker districts={@choices} chosen={@chosen_district} on.choose={@district = value}/>
   <Findings named={@named} setting_count={@settings.size} is_finished={@is_finished}/>
   <div class="toolbar">
-    <Legend main={words.say(:pooled)} compared={@compared_name}/>
+    <Legend main={words.pool(@chosen_district)} compared={@compared_name}/>
     <div class="row">
       <ComparePicker places={@places} chosen={@compared?.id else ""} on.choose={@compare = value}/>
       <OrderPicker order={edit @order}/>
@@ -87,7 +96,7 @@ view SlopesScreen(
         setting={setting}
         all={@named.map(it => it.slope)}
         compared={community_slope(@compared_name, @compared_counts else [], setting.id)}
-        why_no_slope={words.why_no_slope(@me.role, @is_finished)}
+        why_no_slope={words.why_no_slope(@me.role, @is_finished, @chosen_district)}
       />
     }
   </div>

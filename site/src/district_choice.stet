@@ -1,0 +1,49 @@
+// Which district the slopes are for. One that someone has chosen is in the address, as
+// ?district=pisac.
+import locale
+import messages
+import router
+import ../../src/districts { District }
+import ../../src/state { DistrictId }
+import ./round_choice { in_chosen_round }
+
+table Say       | text: Literal? {
+  district      | `District`
+  all_districts | `All districts`
+  no_district   | `No district`
+}
+
+Say is translated
+
+// Links to the slopes and to a setting go through this, which keeps the round too.
+pub fn in_chosen_district(path: Href) -> Href {
+  district = router.query("district") else return in_chosen_round(path)
+  if router.query("round")?.to_int() is some(round) {
+    "{path}?round={round}&district={district}"
+  } else {
+    "{path}?district={district}"
+  }
+}
+
+pub view DistrictPicker(districts: List<District>, chosen: District?, on.choose: DistrictId?) {
+  if districts.is_empty() { return }
+
+  <label class="district-choice">
+    {say(:district)}
+    <select
+      value={chosen?.id else ""}
+      on.change={on.choose(if value == "" { none } else { value })}
+    >
+      <option value="">{say(:all_districts)}</option>
+      for district in in_order(districts) {
+        <option value={district.id}>{district.name else say(:no_district)}</option>
+      }
+    </select>
+  </label>
+}
+
+fn in_order(districts: [District]) -> List<District> {
+  var named = districts.filter(it => it.name is not none)
+  locale.sort_by(edit named, it => it.name else "")
+  named + districts.filter(it => it.name is none)
+}
