@@ -216,6 +216,8 @@
   "site/src/spreadsheet.Say.download: Download the figures": "Descargar las cifras",
   "site/src/spreadsheet.Say.download_changes: Download the comparison": "Descargar la comparación",
   "site/src/spreadsheet.Say.file_name: quechua-figures-round-{round}.csv": "cifras-quechua-ronda-{round}.csv",
+  "site/src/spreadsheet.Say.file_name_in: quechua-figures-round-{round}-{district}.csv": "cifras-quechua-ronda-{round}-{district}.csv",
+  "site/src/spreadsheet.Say.file_name_outside: quechua-figures-round-{round}-no-district.csv": "cifras-quechua-ronda-{round}-sin-distrito.csv",
   "site/src/spreadsheet.Say.generation: Generation": "Generación",
   "site/src/spreadsheet.Say.left_out: Left out for entering in only one of the two rounds": "Excluida por entrar en solo una de las dos rondas",
   "site/src/spreadsheet.Say.no: no": "no",

@@ -61,7 +61,7 @@ view SlopesScreen(
   <header>
     <hgroup><h1>{say(:title)}</h1><p>{say(:purpose)}</p></hgroup>
     if not @named.is_empty() or @compared is not none or @has_own_figures {
-      <DownloadButton round={@shown.number}/>
+      <DownloadButton round={@shown.number} district={@chosen_district}/>
     }
     if @me.role is :coordinator { <RoundButton round={@shown} on.start={@round = none}/> }
     if not @is_finished and @me.only_community is some(id) {

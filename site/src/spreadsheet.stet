@@ -7,48 +7,58 @@ import ../../share/changes { Change }
 import ../../share/counts { Count }
 import ../../share/generations { Generation }
 import ../../src/comparison { Comparison }
+import ../../src/districts { District }
 import ../../src/figures { SettingFigures }
 import ../../src/rounds { ShownRound }
 import ../../src/state { Round }
 import ./words
 
-table Say                | text: Literal? {
-  download               | `Download the figures`
-  file_name(round: Int)  | `quechua-figures-round-{round}.csv`
-  setting                | `Setting`
-  generation             | `Generation`
-  asked                  | `Asked`
-  speakers               | `Use Quechua`
-  percent                | `Percent`
-  yes                    | `yes`
-  no                     | `no`
-  download_changes       | `Download the comparison`
+table Say                                  | text: Literal? {
+  download                                 | `Download the figures`
+  file_name(round: Int)                    | `quechua-figures-round-{round}.csv`
+  file_name_in(round: Int, district: Text) | `quechua-figures-round-{round}-{district}.csv`
+  file_name_outside(round: Int)            | `quechua-figures-round-{round}-no-district.csv`
+  setting                                  | `Setting`
+  generation                               | `Generation`
+  asked                                    | `Asked`
+  speakers                                 | `Use Quechua`
+  percent                                  | `Percent`
+  yes                                      | `yes`
+  no                                       | `no`
+  download_changes                         | `Download the comparison`
   changes_file_name(earlier: Int, later: Int) | `quechua-changes-round-{earlier}-to-{later}.csv`
-  unfinished(round: Int) | `Round {round} (unfinished)`
-  note                   | `Note`
-  compared_pool          | `Compared communities, pooled`
-  no_comparison          | `No comparison`
-  left_out               | `Left out for entering in only one of the two rounds`
+  unfinished(round: Int)                   | `Round {round} (unfinished)`
+  note                                     | `Note`
+  compared_pool                            | `Compared communities, pooled`
+  no_comparison                            | `No comparison`
+  left_out                                 | `Left out for entering in only one of the two rounds`
 }
 
 Say is translated
 
-pub view DownloadButton(round: Round) {
-  <button on.click={await download(round)}>
+pub view DownloadButton(round: Round, district: District?) {
+  <button on.click={await download(round, district)}>
     <Icon name={icons.download}/>
     {say(:download)}
   </button>
 }
 
-fn download(round: Round) {
-  text = spreadsheet(round, await Server.figures.of_every_setting(round))
-  save(say(:file_name(round)), text)
+fn download(round: Round, district: District?) {
+  settings = await Server.figures.of_every_setting(round, district?.id)
+  save(name_for(round, district), spreadsheet(round, district, settings))
+}
+
+fn name_for(round: Round, district: District?) -> Text {
+  chosen = district else return say(:file_name(round))
+  say(
+    if chosen.name is some(name) { :file_name_in(round, name) } else { :file_name_outside(round) }
+  )
 }
 
 // Without the mark at the start, Excel garbles letters such as ñ.
 fn save(file_name: Str, text: Str) { Files.download(File(["\u{feff}{text}"], file_name)) }
 
-fn spreadsheet(round: Round, settings: [SettingFigures]) -> Text {
+fn spreadsheet(round: Round, district: District?, settings: [SettingFigures]) -> Text {
   var sheet = csv.Writer.for_people(',', [:general, :words, :words])
   sheet.write_row([
     words.say(:round),
@@ -62,21 +72,26 @@ fn spreadsheet(round: Round, settings: [SettingFigures]) -> Text {
   ])
 
   for figures in settings {
-    write_pooled(edit sheet, round, figures)
+    write_pooled(edit sheet, round, district, figures)
     write_communities(edit sheet, round, figures)
   }
 
   sheet.take_text()
 }
 
-fn write_pooled(edit sheet: csv.Writer, round: Round, figures: SettingFigures) {
+fn write_pooled(
+  edit sheet: csv.Writer,
+  round: Round,
+  district: District?,
+  figures: SettingFigures,
+) {
   pooled = figures.setting.pooled else return
   for generation in Generation.all {
     count = pooled.counts?.among(generation)
     sheet.write_row([
       cell(round),
       figures.setting.label.name,
-      words.say(:pooled),
+      words.pool(district),
       words.generation(generation),
       cell(count?.asked),
       cell(count?.speakers),
