@@ -177,6 +177,14 @@ fn tie_to(db: State, user: User, community_id: Str) -> Tie {
   if has_reported or db.departures.has((community_id, user.id)) { :former } else { :stranger }
 }
 
+fn community_ids(db: State, district: DistrictId?) -> List<Text> {
+  claim result == recount.community_ids(db, district)
+
+  ids = db.communities.all().keys()
+  prove ids == db.communities.entries().map(entry => entry.0)
+  ids.filter(id => db.is_in(id, district))
+}
+
 // Each of these settings' pooled slopes in a round, over one district or all of them, as this user
 // may see it. This reads every community's tallies, so nothing but `pooled_for`'s answers may leave
 // it.
@@ -208,7 +216,7 @@ pub fn pooled(
     return List.filled(setting_ids.size, none)
   }
 
-  gathered = db.communities.all().keys().filter(id => db.is_in(id, district)).map(id => {
+  gathered = community_ids(db, district).map(id => {
     opened = open_tallies(db, round, private_rows.read_as(id))
     (opened.map(found => found.sheet), tie_to(db, user, id))
   })
