@@ -7,21 +7,36 @@ import ../share/counts { Count }
 import ../share/generations { Generation, PerGeneration }
 import ./communities { add_community, teacher_in }
 import ./comparison
+import ./districts { set_district }
 import ./entry { Entry }
 import ./figures
 import ./main { play }
 import ./rounds
 import ./setting_list
 import ./sheet { Headcount, Speakers, per }
-import ./state { Round }
+import ./state { DistrictId, Name, Round, no_district }
 import ./survey { Survey, report, start_survey }
 import ./tallies
 import ./finishing
 
 type Person = carmen | ana | beto
-type Village = amaru | huilloc | viacha
+
+table Village | title: Name {
+  amaru       | "Amaru"
+  huilloc     | "Huilloc"
+  viacha      | "Viacha"
+}
+
 type Topic = meals | market
 type Box = Int where 0 <= it <= 3  // Few enough that zeros and ties are common.
+
+// What a coordinator may type as a district, which district that is, and how it's listed.
+table Spelling | typed: Name? | id: DistrictId | listed: Text? {
+  blank        | none         | no_district    | none
+  pisac        | "Pisac"      | "pisac"        | "Pisac"
+  shouted      | " PISAC "    | "pisac"        | "PISAC"
+  calca        | "Calca"      | "calca"        | "Calca"
+}
 
 // A tally asks 7 grandparents, 9 parents and 11 children, so some pools have under 20. A large one
 // asks four times as many, which beside a small one is exactly four fifths.
@@ -37,6 +52,7 @@ type Action =
   | remove_latest(Person)
   | post_beto(Village, Bool)
   | retire_market(Bool)
+  | set_district(Village, Spelling)
   | finish
   | start_next
   | late_calls
@@ -53,6 +69,7 @@ data Model {
   betos: Set<Village>,
   betos_ever: Set<Village>,
   is_market_retired: Bool,
+  spellings: List<Spelling> = [:blank, :blank, :blank],  // for each village
   round: Round = 1,
   is_finished: Bool = false,
 }
@@ -61,6 +78,23 @@ data Model {
 fn Model.just(self, round: Round) -> Model {
   rows = @rows.filter(row => row.round == round)
   Model { ..self, rows, round, is_finished: round < @round or @is_finished }
+}
+
+fn Model.is_in(self, village: Village, district: DistrictId?) -> Bool {
+  district is none or district == @spellings[Int(village)].id
+}
+
+// The first spelling of each district that they can see, unless they can see none with a name.
+fn Model.choices(self, person: Person) -> List<Spelling> {
+  var choices = List<Spelling>()
+  for village in Village.all {
+    spelling = @spellings[Int(village)]
+    if @may_see(person, village) and choices.all(it => it.id != spelling.id) {
+      choices.push(spelling)
+    }
+  }
+
+  if choices == [Spelling.blank] { [] } else { choices }
 }
 
 fn Answers.box(self, topic: Topic, generation: Generation) -> Box? {
@@ -177,6 +211,10 @@ fn Running.take_action(self, edit model: Model, action: Action) {
       carmen.send(Server.setting_list.set_retired(@survey.market, is_retired))
       model.is_market_retired = is_retired
     }
+    :set_district(village, spelling) => {
+      set_district(@survey, village.title, spelling.typed)
+      model.spellings[Int(village)] = spelling
+    }
     :finish => if model.just(model.round).rows.is_empty() {
       expect @survey.finish(model.round) fails e and e.kind is :invalid
     } else {
@@ -205,23 +243,25 @@ fn Running.take_action(self, edit model: Model, action: Action) {
   }
 }
 
-fn compare_slopes(client: TestClient, model: Model, person: Person) {
-  sent = client.send(Server.figures.of_every_setting(model.round))
+fn compare_slopes(client: TestClient, model: Model, person: Person, district: DistrictId?) {
+  sent = client.send(Server.figures.of_every_setting(model.round, district))
   expect sent.size == model.topics().size
   for i, topic in model.topics() {
-    (entered, pooled) = (model.entered(topic), sent[i].setting.pooled)
+    entered = model.entered(topic).filter(village => model.is_in(village, district))
+    pooled = sent[i].setting.pooled
     others = entered.filter(village => not model.has_taught(person, village))
     is_due = if person is :carmen {
       entered.size >= 1
     } else {
-      model.is_finished
+      district is none
+        and model.is_finished
         and others.size >= 2
         and not model.one_outweighs(others, topic)
         and not model.past_outweighs(person, others, topic)
     }
 
     expect (pooled is not none) == is_due
-    visible = Village.all.filter(village => model.may_see(person, village))
+    visible = Village.all.filter(it => model.may_see(person, it) and model.is_in(it, district))
     for generation in Generation.all {
       own = sent[i].communities.map(it => it.counts.among(generation))
       expect own.map(it => (it.speakers, it.asked))
@@ -238,6 +278,19 @@ fn compare_slopes(client: TestClient, model: Model, person: Person) {
       expect shown.has_few_answers == Generation.all.any(it => model.sum(entered, topic, it).1 < 20)
     }
   }
+}
+
+// A screen gets the same figures as a spreadsheet, or all districts' if that isn't a choice.
+fn compare_district(client: TestClient, model: Model, person: Person, asked: DistrictId) {
+  choices = model.choices(person)
+  expect client.send(Server.districts.list()).map(it => (it.id, it.name))
+    == choices.map(it => (it.id, it.listed))
+
+  compare_slopes(client, model, person, asked)
+  district: DistrictId? = if choices.any(it => it.id == asked) { asked } else { none }
+  due = client.send(Server.figures.of_every_setting(model.round, district))
+  expect client.send(Server.figures.pooled(model.round, asked)) == due.map(it => it.setting)
+  expect client.send(Server.figures.of_setting(due[0].setting.id, model.round, asked)) == due[0]
 }
 
 fn compare_coverage(client: TestClient, model: Model, person: Person) {
@@ -301,10 +354,11 @@ fn Running.compare_changes(self, earlier: Model, later: Model, person: Person) {
   }
 }
 
-fn Running.compare_all(self, model: Model) {
+fn Running.compare_all(self, model: Model, district: DistrictId) {
   for person in Person.all {
     for round in 1..=model.round {
-      compare_slopes(@clients[Int(person)], model.just(round), person)
+      compare_slopes(@clients[Int(person)], model.just(round), person, none)
+      compare_district(@clients[Int(person)], model.just(round), person, district)
       compare_coverage(@clients[Int(person)], model.just(round), person)
       if round < model.round {
         @compare_changes(model.just(round), model.just(model.round), person)
@@ -313,8 +367,11 @@ fn Running.compare_all(self, model: Model) {
   }
 }
 
-test "the server agrees with a plain model of the survey" (actions: Actions, is_repeated: Bool)
-    with scenarios {
+test "the server agrees with a plain model of the survey" (
+  actions: Actions,
+  is_repeated: Bool,
+  asked: Spelling,
+) with scenarios {
   set_time_limit(5m)
   play(() => {
     survey = start_survey()
@@ -336,6 +393,7 @@ test "the server agrees with a plain model of the survey" (actions: Actions, is_
         is_large: true,
       }),
       :report(:beto, :huilloc, Answers { meals: per(2, 2, 0), market: per(1, 0, 2) }),
+      :set_district(:huilloc, :shouted),
     ]
     betos = Set.of([Village.huilloc])
     var model = Model { rows: [], betos, betos_ever: betos, is_market_retired: false }
@@ -352,7 +410,7 @@ test "the server agrees with a plain model of the survey" (actions: Actions, is_
 
     for action in first + actions + [Action.finish] {
       server.take_action(edit model, action)
-      server.compare_all(model)
+      server.compare_all(model, asked.id)
     }
   })
 }
