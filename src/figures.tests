@@ -5,11 +5,13 @@ import server/two_worlds
 import ../share/counts { counted }
 import ../share/slopes { Slope, slope }
 import ./communities { add_community, teacher_in }
+import ./districts { set_district }
 import ./main { play }
 import ./people { invited }
 import ./privacy { try_coordinators_calls }
 import ./rounds
 import ./sheet { per }
+import ./state
 import ./survey { Survey, full_survey, first_round, meals_survey, report, start_survey, ten_each }
 import ./tallies
 import ./finishing
@@ -298,6 +300,33 @@ test "a teacher can't tell which community in a slope gave which figures" {
     )
     survey.finish()
     expect pools(survey.ana)[0] is not none
+    try_coordinators_calls(survey, survey.ana, viacha)
+  })
+}
+
+// They trade places across the border of Ana's district, so its slope would differ.
+test "a teacher can't tell which district in a slope gave which figures" {
+  set_time_limit(5m)
+  two_worlds.run(play, worlds => {
+    survey = meals_survey([("Amaru", ten_each, per(8, 5, 2)), ("Sacaca", ten_each, per(9, 7, 4))])
+    for name in ["Amaru", "Sacaca", "Viacha"] { set_district(survey, name, "Pisac") }
+    (huilloc, viacha) = (survey.community("Huilloc"), survey.community("Viacha"))
+    _ = worlds.secretly_either(
+      owner: survey.carmen,
+      outsiders: [survey.ana],
+      () => report_strong_and_weak(survey, huilloc, viacha),
+      () => report_strong_and_weak(survey, viacha, huilloc),
+    )
+    survey.finish()
+    expect pools(survey.ana)[0] is not none
+    for district in ["pisac", state.no_district] {
+      _ = survey.ana.send(Server.figures.pooled(1, district))
+      _ = survey.ana.send(Server.figures.of_setting(survey.meals, 1, district))
+      _ = survey.ana.send(Server.figures.of_every_setting(1, district))
+    }
+
+    id = copy survey.carmen.send(Server.tallies.list(viacha))[0].version.id
+    expect survey.ana.send(Server.tallies.one(viacha, id)) fails e and e.kind is :not_found
     try_coordinators_calls(survey, survey.ana, viacha)
   })
 }

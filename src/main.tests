@@ -2,6 +2,7 @@
 import test_tabs { css }
 import server/scenarios
 import ./account { signed_in }  // so that stet eval has it
+import ./districts { set_district }
 import ./survey { full_survey, second_round }
 
 // Starts the server and runs a scene.
@@ -26,11 +27,25 @@ test "no screen is wider than a phone, a tablet or a laptop" with scenarios, tes
     survey = full_survey()
     survey.move_on_from(1)
     survey.report_meals(2, second_round)
+    district = "san sebastian ".repeat(5) + "de huanca"
+    set_district(survey, "Paru Paru", district)
     tab = survey.carmen.open_tab("/?lang={each("en", "es")}")
+    in_address = district.replace(" ", "%20")
     community = "/communities/{survey.amaru}"
     for address in [
-      "/", "/slopes/{survey.meals}", "/communities", copy community, "{community}/report",
-      "/field-sheet", "/settings", "/people", "/account", "/changes", "/?round=1",
+      "/",
+      "/slopes/{survey.meals}",
+      "/communities",
+      copy community,
+      "{community}/report",
+      "/field-sheet",
+      "/settings",
+      "/people",
+      "/account",
+      "/changes",
+      "/?round=1",
+      "/?district={in_address}",
+      "/slopes/{survey.meals}?district={in_address}",
     ] {
       tab.visit(address)
       for width in [360, 780, 1100, 1280] {

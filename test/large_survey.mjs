@@ -1,13 +1,14 @@
 #!/usr/bin/env node
 // Gives the built server a survey that's far larger than one association's, and compares its pooled
-// counts with sums that are worked out here. It then floods one community with tallies, and
-// finishes the round while more are arriving. Last, it repeats the survey and compares the rounds.
+// counts, and each district's, with sums that are worked out here. It then floods one community
+// with tallies, and finishes the round while more are arriving. Last, it repeats the survey and
+// compares the rounds.
 import assert from "node:assert/strict"
 import { spawn } from "node:child_process"
 import { once } from "node:events"
 import { setTimeout as sleep } from "node:timers/promises"
 
-const [communityCount, talliesEach, settingCount] = [200, 10, 20]
+const [communityCount, talliesEach, settingCount, districtCount] = [200, 10, 20, 7]
 const generations = ["grandparents", "parents", "children"]
 const login = { email: "carmen@example.com", password: "a-long-password" }
 let cookie = ""
@@ -82,11 +83,14 @@ async function runSurvey() {
   }
 
   const expected = settingIds.map(noCounts)
+  const inDistrict = Array.from({ length: districtCount }, () => settingIds.map(noCounts))
   for (let i = 0; i < communityCount; i++) {
-    const community_id = await call("communities/add", { place: { name: `Village ${i}` } })
+    const place = { name: `Village ${i}`, district: `District ${i % districtCount}` }
+    const community_id = await call("communities/add", { place })
     const entries = await reportSome(community_id, settingIds)
     firstEntries.set(community_id, entries)
     expected.forEach((sums, row) => addUp(sums, entries, row))
+    inDistrict[i % districtCount].forEach((sums, row) => addUp(sums, entries, row))
   }
 
   console.time("the pooled slopes")
@@ -94,6 +98,14 @@ async function runSurvey() {
   console.timeEnd("the pooled slopes")
   assert.deepEqual(pooled.map(setting => setting.pooled.counts), expected)
   assert.ok(pooled[1].pooled.communities < communityCount, "no community was left out")
+
+  console.time("every district's slopes")
+  const districts = await call("districts/list")
+  for (const [i, sums] of inDistrict.entries()) {
+    const asked = districts.find(it => it.name === `District ${i}`).id
+    assert.deepEqual((await call("figures/pooled", { asked })).map(it => it.pooled.counts), sums)
+  }
+  console.timeEnd("every district's slopes")
 
   console.time("the spreadsheet")
   assert.equal((await call("figures/of_every_setting"))[0].communities.length, communityCount)
