@@ -5,10 +5,11 @@ Teachers pool tallies from willing families, to show in which everyday settings 
 - **A coordinator** lists the settings, adds the communities, invites the teachers, and sees every figure. When the tallies are in, they finish the round from the slopes page, and later start the next one there. Neither can be undone.
 - **A teacher** prints a field sheet, asks grandparents, parents and children, and reports the counts. They see their own community's slopes at once, and a round's pooled ones when it's finished.
 - **Every setting gets a three-generation slope,** and the app names where Quechua holds strongest and where the largest drop falls. The figures download as a spreadsheet.
+- **A district can be chosen** on the slopes page and on a setting's, which narrows the slopes, the communities and the spreadsheet to it. Only a coordinator gets a district's pooled slopes, since a teacher could subtract them from the whole ones.
 - **Changes compares any two rounds,** over just the communities that entered a setting's slope in both, and names the largest gain and loss among children. A teacher gets it only for where they now teach, with nothing pooled. It downloads too.
 
 ## What a teacher can still learn
-A teacher gets a pooled slope only when it can no longer move, and only if two or more other communities are in it, none of which gave over four fifths of their answers in any generation. Nor may a community that they've left have given over four times as many as those others together. That has limits:
+A teacher gets a pooled slope only for all districts together, only when it can no longer move, and only if two or more other communities are in it, none of which gave over four fifths of their answers in any generation. Nor may a community that they've left have given over four times as many as those others together. That has limits:
 - 0% and 100% are still shown, and each is true of every community in the slope.
 - Each community that they've left is weighed by itself, so several of them together can still make up most of a slope.
 - People can pool what they know, or remember it from another role or community. Teachers of all but one of a slope's communities can together estimate the last one's shares, and so can a past coordinator who remembers the others.
@@ -35,6 +36,8 @@ Rounds:
 Figures:
 - Each query for figures covers every setting in use, or the one that was asked for, and gives each its own figures, from the round that was asked for or else the latest.
 - A community's counts are the sums of all its saved tallies in that round, with blanks left out. A setting's pool sums just those communities that have answers in it from all three generations. The number of communities and the mark for few answers are that pool's.
+- With a district, the pool and the list of communities are of just those that are in it now, in any round. With none, they're of all. Names are one district when Stet's `unicode.name_key` matches them, and that this ignores capitals and end spaces is only tested.
+- A screen's figures are for the district that was asked for exactly when the caller may see a community that's in it, and one that has a district. Otherwise they're for all districts. That the page names the same district is only tested.
 - A share is the nearest whole percent, except that 0% means nobody and 100% means everybody.
 - Given the slopes, the tests for "holds strongest" and "largest drop" pick exactly the right ones, ties included. Giving them the right slopes is the page's job, and is only tested.
 
@@ -49,7 +52,8 @@ Who sees what:
 - Adding a teacher to a community, or taking one off, does so for that teacher and that community alone. Taking one off is never refused to a coordinator.
 - An invitation's community replaces all that the person had, and with none they keep theirs. Nobody else is affected. Passing on the right person and community from the invitation is only tested.
 - Until a round is finished, a teacher is sent nothing pooled from it, and pooling it opens no tally for them.
-- After that, a teacher gets a pooled slope exactly when it has two or more other communities, and in no generation did one of those give more than four fifths of the answers that they gave together, or one of the teacher's own where they don't teach now give more than four times those answers. A community is another one if they've never taught there and it has no tally of theirs in any round. They're never sent the slope's counts. A coordinator gets every slope, with its counts.
+- Whichever district a teacher asks for, they get no slope but the whole one, and pooling a district opens no tally for them.
+- Once a round is finished, a teacher gets its whole slope in a setting exactly when it has two or more other communities, and in no generation did one of those give more than four fifths of the answers that they gave together, or one of the teacher's own where they don't teach now give more than four times those answers. A community is another one if they've never taught there and it has no tally of theirs in any round. They're never sent the slope's counts. A coordinator gets every slope, with its counts.
 - So once a teacher subtracts the communities where they teach, what's left of a slope is never over four fifths one community's.
 
 For every route, including any that's added later:
@@ -65,14 +69,14 @@ For every route, including any that's added later:
 Whichever route makes a tally, it's checked that the families were willing, and that it has no more speakers than people asked. Today's routes are proved to refuse such a tally first. A count is checked against 9,999 as it arrives.
 
 ## What's only tested
-- That no other reply gives away a community's figures. The tests change a secret, and compare every reply to a teacher. While round 1 or round 2 is unfinished, the secret is whether another community has reported in it at all, while they add, correct and remove tallies of their own. Afterward it's the sums behind the same shares, which community gave which figures, one that's left out of a slope, why a slope is held back, the comparison's pool, and a tally's families, day and reporter. They don't compare how long a reply takes.
-- The order of lists, the comparison's included, and that no list but that of the compared communities repeats a row. The list of a community's tallies, how far each community has come, and that names differ.
-- Everything on the page, including the drawings, the spreadsheets, which round a screen shows and names, and what becomes of a half-typed tally or correction at a reload, at a sign-out, when its setting is retired or when its round is finished.
+- That no other reply gives away a community's figures. The tests change a secret, and compare every reply to a teacher. While round 1 or round 2 is unfinished, the secret is whether another community has reported in it at all, while they add, correct and remove tallies of their own. Afterward it's the sums behind the same shares, which community or district gave which figures, one that's left out of a slope, why a slope is held back, the comparison's pool, and a tally's families, day and reporter. They don't compare how long a reply takes.
+- The order of lists, the comparison's included, and that no list but that of the compared communities repeats a row. The list of districts and their spelling, the list of a community's tallies, how far each community has come, and that names differ.
+- Everything on the page, including the drawings, the spreadsheets, which round and district a screen shows and names, and what becomes of a half-typed tally or correction at a reload, at a sign-out, when its setting is retired or when its round is finished.
 - That a tally is saved only once, through lost replies, crashes and two people acting at once, and that one sent as its round is finished is either counted from the start or refused.
-- That the running server agrees with a plain model, over generated reports, corrections, postings, rounds and crashes.
+- That the running server agrees with a plain model, over generated reports, corrections, postings, districts, rounds and crashes.
 - That data from the last release without rounds opens as round 1. src/before_rounds.journal is a store that it wrote.
 - Signing in and invitations.
-- A survey of 2,000 tallies, a flood of them into one community, finishing while more arrive, and a second round with its comparison, on the built server (`stet test --scripts`).
+- A survey of 2,000 tallies in seven districts, a flood of them into one community, finishing while more arrive, and a second round with its comparison, on the built server (`stet test --scripts`).
 
 No native speaker has checked the Spanish, or the suggested names in Quechua. A coordinator can respell those names.
 
