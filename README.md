@@ -20,45 +20,54 @@ A teacher gets a pooled slope only for all districts together, only when it can 
 Open http://127.0.0.1:8081 and sign in with those, as the first coordinator. Invitations are printed in place of being mailed. This and `stet test` need Node 22.15 or later.
 
 ## What's proved
-`stet prove` shows these of every call that returns. It trusts Stet's store and accounts. The proofs begin with the arguments that the server's functions are given, and end with what they return, so the page and the JSON between them are only tested.
+`stet prove` shows these of every call that returns. It trusts Stet's store and accounts. The proofs cover the server's replies, and the arithmetic that the page shares with it. What the page sends, and what it shows of a reply, is only tested. That includes which round a form is for, which slopes the findings are picked from, and which district's name is over the figures. That name is wrong while a newly chosen district's figures are still on their way (see REVIEWS.md).
 
 Tallies:
-- A tally is accepted exactly when it's for the latest round and that's unfinished, and it's for a community that the caller may see and that has fewer than 2,000 in that round, names its families, confirms that they were willing, and is dated no later than today in Peru and no earlier than the day when the previous round finished. It also needs an answer, each filled row to be for a different listed setting, and someone asked behind every answer, with no more speakers than that.
-- A correction is held to the same checks, apart from that limit. It and a removal are accepted exactly when the tally's round is unfinished, they come from a coordinator, or from a reporter who still teaches there, and the tally is as they last saw it. For a correction, that includes which settings there are, and their order.
+- A tally is accepted exactly when all of these hold:
+  - It's for the latest round, and that's unfinished.
+  - It comes from a coordinator or one of the community's teachers, and the community has fewer than 2,000 in that round.
+  - It says which families were asked, and confirms that they were willing.
+  - It's dated no later than today in Peru, and no earlier than the day when the previous round finished.
+  - It has an answer, and each filled row is for a different listed setting.
+  - Someone was asked behind every answer, and there are no more speakers than people asked.
+- A tally can be corrected or removed exactly when its round is unfinished, it's as the person last saw it, and they're a coordinator, or its reporter and still teach there. A correction also has to pass the checks above, apart from the limit of 2,000, and is stopped if a setting has been added or moved since they last saw it.
 - A tally is saved in the round that it was sent for, as it was typed, with its blanks and zeros apart, and no other tally changes. It's sent back for correction as it was saved. The one difference is that 0 people asked comes back as a blank.
 
 Rounds:
-- A coordinator is sent just the communities that are missing from one of the round's slopes in use. Putting their names in the confirmation is only tested.
+- Before finishing a round, a coordinator is sent just the communities that are missing from the slope of a setting in use.
 - Finishing a round is accepted exactly when it has a tally, and the confirmation covered every community that's missing by then. It records that day in Peru. Finishing it again changes nothing, even once a later one has started.
-- The round after a given one is started exactly when that one is finished, and is the latest. Starting it again changes nothing.
-- That a form or a confirmation sends the round that it was opened for is only tested.
+- The next round can be started exactly when the latest is finished. Starting it again changes nothing.
 
 Figures:
-- Each query for figures covers every setting in use, or the one that was asked for, and gives each its own figures, from the round that was asked for or else the latest.
+- Each reply with slopes or counts covers every setting in use, or the one that was asked for, and gives each its own figures, from the round that was asked for or else the latest.
 - A community's counts are the sums of all its saved tallies in that round, with blanks left out. A setting's pool sums just those communities that have answers in it from all three generations. The number of communities and the mark for few answers are that pool's.
-- With a district, the pool and the list of communities are of just those that are in it now, in any round. With none, they're of all. Names are one district when Stet's `unicode.name_key` matches them, and that this ignores capitals and end spaces is only tested.
-- A screen's figures are for the district that was asked for exactly when the caller may see a community that's in it, and one that has a district. Otherwise they're for all districts. That the page names the same district is only tested.
+- A district's pool and list have just the communities that are in it now, whichever round is shown. "All districts" has every community. That districts' names are matched without their capitals and end spaces is only tested.
+- The figures that a screen is sent are for the district that it asked for, if that's one of the person's choices, and otherwise for all districts. Their choices are the districts of the communities that they may see, and there are none unless one of those has a district.
 - A share is the nearest whole percent, except that 0% means nobody and 100% means everybody.
-- Given the slopes, the tests for "holds strongest" and "largest drop" pick exactly the right ones, ties included. Giving them the right slopes is the page's job, and is only tested.
+- Given the slopes, "holds strongest" and "largest drop" pick exactly the right ones, ties included.
 
 The comparison:
 - It's of the two rounds that were asked for, or else the latest two, and covers every setting in use.
 - Among the communities that the caller may see, it compares exactly those that entered a setting's slope in both rounds, each once and with its own counts. It names as left out exactly those that entered in one.
 - A coordinator's pool sums just the compared communities, in both rounds. A teacher gets no pool.
-- A change is the later rounded share minus the earlier, and is marked for few answers exactly when either slope is. Given the changes, the tests for the largest gain and loss pick exactly the right ones, ties included. Giving them the right changes is the page's job, and is only tested.
+- A change is the later rounded share minus the earlier, and is marked for few answers exactly when either slope is. Given the changes, the largest gain and loss are exactly the right ones, ties included.
 
 Who sees what:
-- A community's tallies and counts are sent to its teachers and the coordinators. Anyone else who asks for them is refused, in words that don't depend on its tallies. Only two other functions can open a tally: the one that pools them, and the rules that check each change.
+- A community's tallies and counts are sent to its teachers and the coordinators. Anyone else who asks for them is refused, in words that don't depend on its tallies. Apart from that, a tally's answers are read only to pool them, and to check a change before it's saved.
 - Adding a teacher to a community, or taking one off, does so for that teacher and that community alone. Taking one off is never refused to a coordinator.
 - An invitation's community replaces all that the person had, and with none they keep theirs. Nobody else is affected. Passing on the right person and community from the invitation is only tested.
-- Until a round is finished, a teacher is sent nothing pooled from it, and pooling it opens no tally for them.
-- Whichever district a teacher asks for, they get no slope but the whole one, and pooling a district opens no tally for them.
-- Once a round is finished, a teacher gets its whole slope in a setting exactly when it has two or more other communities, and in no generation did one of those give more than four fifths of the answers that they gave together, or one of the teacher's own where they don't teach now give more than four times those answers. A community is another one if they've never taught there and it has no tally of theirs in any round. They're never sent the slope's counts. A coordinator gets every slope, with its counts.
-- So once a teacher subtracts the communities where they teach, what's left of a slope is never over four fifths one community's.
+- A teacher is sent no pooled slope from an unfinished round, and none for a district.
+- Once a round is finished, a teacher gets a setting's slope for all districts exactly when all of these hold. An "other" community is one where they've never taught, and that has no tally of theirs in any round.
+  - Two or more other communities are in it.
+  - In each generation, none of those gave over four fifths of the answers that they gave together.
+  - In each generation, no community where the teacher once taught or reported, and doesn't teach now, gave over four times as many answers as the others together.
+- A teacher is never sent a pooled slope's counts. A coordinator gets every slope, with its counts.
+- If a teacher subtracts the communities where they teach, no one community gave over four fifths of the answers that are left. This holds when the slope is sent. A teacher who keeps it, and is later given another of its communities, can subtract that one too.
 
 For every route, including any that's added later:
 - No teacher changes the settings, the communities, who teaches where, someone else's name, another community's tallies or a colleague's.
-- A tally stays in its reporter's name, is filed under its own community, isn't dated in the future or before the previous round finished, and has answers, all in listed settings. Tallies that an earlier release saved may be dated up to a day ahead.
+- A tally stays under its reporter's account and its own community. The name shown on it is whatever its reporter now calls themselves.
+- A tally isn't dated in the future or before the previous round finished, and has answers, all in listed settings. Tallies that an earlier release saved may be dated up to a day ahead.
 - No tally is added to a community that has 2,000 in that round.
 - Only a coordinator finishes a round, and only once it has a tally. It then stays finished, on the same day. Only a coordinator starts the next, and only after that.
 - A tally is added, changed or removed only in the latest round, while that's unfinished, and never moves to another.
@@ -70,12 +79,13 @@ Whichever route makes a tally, it's checked that the families were willing, and 
 
 ## What's only tested
 - That no other reply gives away a community's figures. The tests change a secret, and compare every reply to a teacher. While round 1 or round 2 is unfinished, the secret is whether another community has reported in it at all, while they add, correct and remove tallies of their own. Afterward it's the sums behind the same shares, which community or district gave which figures, one that's left out of a slope, why a slope is held back, the comparison's pool, and a tally's families, day and reporter. They don't compare how long a reply takes.
-- The order of lists, the comparison's included, and that no list but that of the compared communities repeats a row. The list of districts and their spelling, the list of a community's tallies, how far each community has come, and that names differ.
+- The order of lists, the comparison's included, and that no list but that of the compared communities repeats a row. The list of districts and their spelling, the district beside a community's name, the list of a community's tallies, how far each community has come, and that names differ.
+- That a community's tallies are counted rightly toward its limit of 2,000.
 - Everything on the page, including the drawings, the spreadsheets, which round and district a screen shows and names, and what becomes of a half-typed tally or correction at a reload, at a sign-out, when its setting is retired or when its round is finished.
 - That a tally is saved only once, through lost replies, crashes and two people acting at once, and that one sent as its round is finished is either counted from the start or refused.
 - That the running server agrees with a plain model, over generated reports, corrections, postings, districts, rounds and crashes.
 - That data from the last release without rounds opens as round 1. src/before_rounds.journal is a store that it wrote.
-- Signing in and invitations.
+- Signing in and invitations, and that only a coordinator can give someone a role or disable them. Each rule above takes a person's role as given.
 - A survey of 2,000 tallies in seven districts, a flood of them into one community, finishing while more arrive, and a second round with its comparison, on the built server (`stet test --scripts`).
 
 No native speaker has checked the Spanish, or the suggested names in Quechua. A coordinator can respell those names.
