@@ -25,3 +25,23 @@ README.md or NOTES.md allows each of these, and I saw each happen.
 - **A teacher gets no district's slope,** though the ticket doesn't limit them to coordinators. This is the open question in NOTES.md.
 
 One more, which neither file mentions: **a district that has tallies but no slope has no download button** for a coordinator, unless they choose a community to compare with. I saw it with Paru Paru alone in a district.
+
+## 2027-01-09, again, at 89766e0
+I looked where the review above didn't: sessions that end, password resets, a shared computer, invitations and who outlasts them, a draft in two tabs or two communities, a reply that's lost for days, two corrections to one box, double clicks, the downloads with names like formulas, and the field sheet's print style. On the built server I also tried data files that were removed, cut short or changed by a bit, and other values of ADMIN_EMAIL. A release build sent 60 invitations through a local relay that was down until after a crash, and each link worked. I found one bug, which loses typing. The program lost or miscounted no saved tally. The two bugs above haven't been fixed, since no code has changed.
+
+Backups are still untried. This machine lacks the tools for `stet deploy docker`, which makes out/backup, and for verifying a release.
+
+### Bug
+**3. An unsent tally is erased when the session runs out, though nobody signed out.**
+- Input: Ana signed in 29 days and 23 hours ago. She fills in a tally and presses Save while offline, is told to try again, and closes the tab. Twelve hours later she opens the form's address, and signs in as she's asked to. In a scene, call `start_survey()`, `wait(29 * 24h + 23h)` and `filled_form(survey)`, and then `wait(2h)`, `tab.reload()` and `sign_in_by_form(tab, "ana", "a-password")`.
+- Right: the form comes back as she typed it. NOTES.md says that an unsent tally or correction "stays on the device through a reload, and is erased at a sign-out". It does come back if the session has half an hour left, or if she signs in again without reloading.
+- Seen: the form is blank, the server has no tally, and what she typed isn't listed to copy. She's only told "Your last change may not have been saved before you left." Every session ends 30 days after its sign-in, however much it's used, and nothing warns her beforehand.
+- A correction is lost in the same way. So is a tally when she resets a forgotten password, or changes it on another device. I saw that last case in Chromium on the built server, and the rest in scenes.
+
+### For the owner to decide
+No rule forbids these, and I saw each happen.
+- **A disabled coordinator can come back through an invitation that they sent.** Bo invites a second address of his own as a coordinator, under the name Rosa. Carmen disables Bo. He then uses the link, reads Amaru's counts, and disables Carmen. People lists such an invitation, but doesn't say who sent it, and disabling him gives no warning of it.
+- **After a lost reply, the next tally is taken for a repeat.** Ana's tally for Amaru is saved, but she's told that it "may or may not have been", and presses Cancel. Three hours later in that tab, she saves other families for Huilloc, and gets "Your earlier try was saved, so this one wasn't sent. Please check." Huilloc has no tally until she presses Save again, and she could take those words to mean that it has.
+- **A round's spreadsheet drops the mark for few answers.** With three communities of 3 people a generation, Ana's screen marks the pooled 100%, 67% and 33%. Her download has those shares with neither the mark nor the counts. A round's download doesn't say that it's unfinished, either. The comparison's has both marks.
+- **The coordinator can't see that a community has no working teacher.** A disabled teacher is still listed as Amaru's, with no mark there or in the list of communities. An invitation that has expired, or that the relay refused, still shows as "Invited". Only the server's log tells of the refusal.
+- **A data file that's cut short after a crash still opens, even with DATA_THERE=1.** With half of the journal, the server started with 13 of 50 tallies, and said so only in its log. After a clean stop, it refused such a file.
