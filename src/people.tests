@@ -152,3 +152,35 @@ test "a teacher gets the coordinator's screens only once they've been made one"
     expect tab.is_visible("Invite someone")
   })
 }
+
+// ## A coordinator who's removed
+
+type Removal = disable | demote
+
+fn remove_coordinator(staff: TestClient, id: Str, removal: Removal) {
+  match removal {
+    :disable => staff.send(Server.people.set_disabled(id, true))
+    :demote => staff.send(Server.people.set_role(id, :teacher))
+  }
+}
+
+// Returns the code in their link.
+fn invite_by(sender: TestClient, name: Str, role: Role, community_id: Text? = none) -> Text {
+  since = checkpoint()
+  sender.send(Server.people.invite(name, "{name}@example.com", role, community_id))
+  mailed_code(name, since)
+}
+
+// Tries a link, and says whether it worked.
+fn accepts(code: Str) -> Bool {
+  anonymous().post_call(Server.reset.set_password(code, "a-password")).status() == 200
+}
+
+test "a coordinator who's removed can't come back by inviting himself first" with scenarios {
+  play(() => {
+    (bo, bo_id) = invited("bo", :coordinator)
+    code = invite_by(bo, "rosa", :coordinator)
+    remove_coordinator(signed_in("carmen"), bo_id, each(Removal.all))
+    expect not accepts(code)
+  })
+}
