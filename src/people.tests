@@ -1,5 +1,5 @@
 import test_tabs { css }
-import server/scenarios { TestClient, anonymous, checkpoint, wait }
+import server/scenarios { TestClient, anonymous, checkpoint, kill, start, wait }
 import ./account { mailed_code, signed_in }
 import ./communities { add_community }
 import ./figures
@@ -182,5 +182,70 @@ test "a coordinator who's removed can't come back by inviting himself first" wit
     code = invite_by(bo, "rosa", :coordinator)
     remove_coordinator(signed_in("carmen"), bo_id, each(Removal.all))
     expect not accepts(code)
+  })
+}
+
+type Sender = carmen | bo | cy
+type Invitee = rosa | dora | luz
+
+type Step =
+  | invite(Sender, Invitee, Role)
+  | accept(Invitee)
+  | remove(Sender, Removal)
+  | restore(Sender)
+  | crash
+
+type Steps = List<Step> where it.size <= 10
+
+// The newest link that was mailed to someone.
+data Link { code: Text, sender: Sender, is_good: Bool = true }
+
+// Carmen does the removing and the restoring, and can do neither to herself.
+test "a link works exactly when its last sender hasn't been removed since" (
+  steps: Steps,
+  last: Removal,
+) with scenarios {
+  set_time_limit(5m)
+  play(() => {
+    carmen = signed_in("carmen")
+    for name in ["bo", "cy"] { _ = invited(name, :coordinator) }
+    var links = Map<Invitee, Link>(), joined = Set<Invitee>(), removed = Set<Sender>()
+    first: List<Step> = [:invite(:bo, :rosa, :coordinator), :invite(:cy, :dora, :teacher)]
+    ending: List<Step> = [:remove(:bo, last), :accept(:rosa), :accept(:dora), :accept(:luz)]
+    for step in first + steps + ending {
+      match step {
+        :invite(sender, invitee, role) => if not removed.has(sender) and not joined.has(invitee) {
+          links[invitee] = Link {
+            code: invite_by(signed_in(sender.name), invitee.name, role),
+            sender,
+          }
+        }
+        :accept(invitee) => if links.swap_remove(invitee) is some(link) {
+          expect accepts(link.code) == link.is_good
+          if link.is_good { joined.add(invitee) }
+        }
+        :remove(:carmen, _) | :restore(:carmen) => {}
+        :remove(sender, removal) => {
+          remove_coordinator(carmen, id_of(carmen, sender.name), removal)
+          removed.add(sender)
+          for _, edit link in links {
+            if link.sender == sender { link.is_good = false }
+          }
+        }
+        :restore(sender) => {
+          carmen.send(Server.people.set_disabled(id_of(carmen, sender.name), false))
+          carmen.send(Server.people.set_role(id_of(carmen, sender.name), :coordinator))
+          _ = removed.swap_remove(sender)
+        }
+        :crash => {
+          kill()
+          start([])
+        }
+      }
+    }
+
+    // Whoever has accepted stays, and nobody else is left.
+    expect carmen.send(Server.people.list()).size == 3 + joined.size
+    for invitee in joined { _ = signed_in(invitee.name).send(Server.account.me()) }
   })
 }
