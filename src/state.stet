@@ -65,6 +65,10 @@ pub type State {
   pub settings: store.Table<Text, Setting> = store.Table(),       // by id
   pub communities: store.Table<Text, Community> = store.Table(),  // by id
 
+  // Who last sent each invitation that hasn't been accepted, by the invited account's id. One that
+  // was sent before this was recorded has no row.
+  pub inviters: store.Table<Text, Text> = store.Table(),
+
   // Who teaches where, and since when. The key is the community's id and the teacher's.
   pub postings: store.Table<(Text, Text), Moment> = store.Table(),
 
@@ -142,6 +146,7 @@ pub State is saved_state.Stored {
       names,
       settings,
       communities,
+      inviters,
       postings,
       departures,
       tallies,
@@ -155,6 +160,22 @@ pub State is saved_state.Stored {
     kept_names =
       tx.keeps_rule("only a coordinator sets someone else's name", is_coordinator or only_own_name)
     proved require kept_names
+
+    true_inviter = inviters.all_changes(before.inviters, (id, _, inviter_id) => match inviter_id {
+      some(sender) => sender == tx.user_id
+      none => tx.members.get(id)?.invited != true
+    })
+
+    tx.guard_rule("an invitation stays in its last sender's name until it's over", true_inviter)
+
+    // Accounts aren't in State, so this can't look at just the rows that changed.
+    vouched_for = inviters.all().values().all(inviter_id => {
+      tx.members.get(inviter_id) is some(sender)
+        and not sender.disabled
+        and sender.role >= Role.coordinator.rank()
+    })
+
+    tx.guard_rule("no invitation outlasts the coordinator who last sent it", vouched_for)
 
     same_settings = settings.all_changes(before.settings, (_, _, _) => false)
     kept_settings =

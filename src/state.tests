@@ -43,6 +43,36 @@ test "only a coordinator sets someone else's name" {
   expect not is_allowed("beto", db => db.names.put("ana", "Ana"))
 }
 
+// Adds an account that has no password yet, and returns its id.
+fn add_member(edit tx: saved_state.Tx, name: Str, role: Role) -> Text {
+  added = members.add_account(edit tx, "{name}@example.com", members.no_password(), database)
+  members.set_role(edit tx, added.id, role.rank(), members.allowed_by_app(), database)
+  added.id
+}
+
+test "no invitation outlasts the coordinator who last sent it" {
+  var db = State {}, tx = saved_state.fake_tx("carmen", seven_in_peru, Role.coordinator.rank())
+  (role, is_disabled) = (each(Role.all), each(false, true))
+  bo = add_member(edit tx, "bo", role)
+  if is_disabled {
+    members.disable(edit tx, bo, members.allowed_by_app(), database)
+  }
+
+  db.inviters.put(add_member(edit tx, "rosa", :teacher), bo)
+  saved_state.run_rules(db, db, edit tx)
+  expect (tx.broken_rule is none) == (role is :coordinator and not is_disabled)
+}
+
+test "an invitation stays in its last sender's name until it's over" {
+  var before = State {}, tx = saved_state.fake_tx("carmen", seven_in_peru, Role.coordinator.rank())
+  bo = add_member(edit tx, "bo", :coordinator)
+  rosa = add_member(edit tx, "rosa", :teacher)
+  var after = State {}
+  if each(true, false) { after.inviters.put(rosa, bo) } else { before.inviters.put(rosa, bo) }
+  saved_state.run_rules(before, after, edit tx)
+  expect tx.broken_rule?.text() == "an invitation stays in its last sender's name until it's over"
+}
+
 test "only a coordinator changes the settings" {
   (id, supper) = (each("meals", "new"), Setting { ..meals, name: "Supper" })
   expect is_allowed("carmen", db => db.settings.put(id, supper))
