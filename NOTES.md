@@ -6,6 +6,7 @@
 ## Rules that must always hold
 Who may see and do what:
 - A visitor sees only the sign-in form. Nobody joins without a coordinator's invitation.
+- No invitation works once the coordinator who last sent it has been disabled or demoted, even if they're later restored. README.md gives the limits.
 - A community's tallies and figures, from every round, are shown only to those who teach there now and the coordinators. A teacher who is taken off a community loses sight of them at once.
 - A teacher's own communities are those where they teach, those that they've left, and those with a tally that they reported. One that's their own in one round is their own in all.
 - Nothing that's sent to a teacher depends on an unfinished round's tallies from a community that isn't their own, whatever they do with their own.
@@ -53,6 +54,7 @@ The figures:
 - A teacher may take any name, even a colleague's. A tally shows its reporter's name, and doesn't say if a coordinator has corrected it.
 - A teacher may teach in several communities. Their tallies stay when they leave one.
 - Inviting someone again, before they've accepted, replaces their name and role. If it names a community, that replaces all that they had, and those count as ones that they've left. With none, they keep theirs.
+- Before a coordinator is disabled or demoted, a confirmation gives the name and address in each unaccepted invitation that they were the last to send, expired or not. With none, nothing is asked. One that they send while it's open is withdrawn too, and is named afterward, so that they can't put off their removal.
 - If a setting is retired while a tally is being typed, its row stays on the form, marked as retired, and its answers are saved. They count again if it's brought back. A row that nobody has typed in leaves the form.
 - If a setting is added or moved while a correction is being typed, its first save is stopped, and the second goes through.
 - A tally's form that's open when its round finishes stays open, and its save is refused, even once the next round has started. After a reload, what was typed is only listed, to copy or discard.

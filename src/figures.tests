@@ -93,7 +93,7 @@ test "a community isn't another one to someone who reported its tally, such as a
   play(() => {
     (survey, (dora, dora_id)) = (start_survey(), invited("dora", :coordinator))
     _ = report(dora, survey.amaru, survey.entry(per(10, 10, 10), per(8, 5, 2)))
-    survey.carmen.send(Server.people.set_role(dora_id, :teacher))
+    _ = survey.carmen.send(Server.people.set_role(dora_id, :teacher))
     _ = survey.add_reporting("Viacha", survey.entry(per(10, 10, 10), per(6, 3, 1)))
     survey.finish()
     expect pools(dora)[0] is none
@@ -200,7 +200,7 @@ test "a community that has someone's tally in one round is their own in the othe
       survey.move_on_from(round)
     }
 
-    survey.carmen.send(Server.people.set_role(dora_id, :teacher))
+    _ = survey.carmen.send(Server.people.set_role(dora_id, :teacher))
     expect dora.send(Server.figures.pooled(3 - hers))[0].pooled is none
     expect invited("eli").0.send(Server.figures.pooled(3 - hers))[0].pooled is not none
   })

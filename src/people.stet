@@ -88,21 +88,56 @@ export mutation withdraw(staff: Staff, edit db: State, edit tx: Tx, id: Text) {
   }
 }
 
-export mutation set_role(staff: Staff, edit _db: State, edit tx: Tx, id: Text, role: Role) {
+pub data Invitee { key id: Text, name: Text, email: Text }
+
+// Whoever would lose their invitation if this person were disabled or demoted, for the confirmation
+// to name.
+export query invited_by(_: Staff, id: Text) -> List<Invitee> {
+  invitees(database.state(), database.members(), id)
+}
+
+fn invitees(db: State, accounts: members.Members, inviter_id: Str) -> List<Invitee> {
+  ids = db.inviters.all().keys().filter(id => db.inviters.get(id) == inviter_id)
+  ids.filter_map(id => Invitee {
+    id,
+    name: account.name_of(db, id),
+    email: (try accounts.get(id)).name,
+  })
+}
+
+// This and `set_disabled` return those whose invitations were withdrawn.
+export mutation set_role(
+  staff: Staff,
+  edit db: State,
+  edit tx: Tx,
+  id: Text,
+  role: Role,
+) -> List<Invitee> {
   members.set_role(edit tx, id, role.rank(), members.as_staff(staff), database)
+  if role is :coordinator { [] } else { withdraw_sent_by(staff, edit db, edit tx, id) }
 }
 
 // For someone who has left. They're signed out and can't sign in, and their rows stay.
 export mutation set_disabled(
   staff: Staff,
-  edit _db: State,
+  edit db: State,
   edit tx: Tx,
   id: Text,
   is_disabled: Bool,
-) {
+) -> List<Invitee> {
   if is_disabled {
     members.disable(edit tx, id, members.as_staff(staff), database)
+    withdraw_sent_by(staff, edit db, edit tx, id)
   } else {
     members.enable(edit tx, id, members.as_staff(staff), database)
+    []
   }
+}
+
+// Any of these addresses may be the inviter's own. One that the confirmation didn't name doesn't
+// stop this, or they could stay by inviting without a pause.
+fn withdraw_sent_by(staff: Staff, edit db: State, edit tx: Tx, inviter_id: Str) -> List<Invitee> {
+  withdrawn = invitees(db, tx.members, inviter_id)
+  for invitee in withdrawn { withdraw(staff, edit db, edit tx, invitee.id) }
+  withdrawn
 }

@@ -1,9 +1,10 @@
-import test_tabs { css }
+import tasks
+import test_tabs { BrowserTab, css }
 import server/scenarios { TestClient, anonymous, checkpoint, kill, start, wait }
 import ./account { mailed_code, signed_in }
 import ./communities { add_community }
 import ./figures
-import ./main { play }
+import ./main { play, play_before_inviters }
 import ./people
 import ./reset
 import ./roles { Role }
@@ -59,7 +60,7 @@ test "a teacher can't invite anyone, give a role or disable an account" with sce
 test "a coordinator can disable another, even the first, but not themselves" with scenarios {
   play(() => {
     ((ann, ann_id), first) = (invited("ann", :coordinator), signed_in("carmen"))
-    ann.send(Server.people.set_disabled(id_of(ann, "carmen"), true))
+    _ = ann.send(Server.people.set_disabled(id_of(ann, "carmen"), true))
     expect first.send(Server.people.list()) fails e and e.kind is :signed_out
     expect ann.send(Server.people.set_disabled(ann_id, true)) fails e and e.kind is :forbidden
   })
@@ -155,10 +156,13 @@ test "a teacher gets the coordinator's screens only once they've been made one"
 
 // ## A coordinator who's removed
 
-type Removal = disable | demote
+table Removal | label: Str {
+  disable     | "Disable the account"
+  demote      | "Make a teacher"
+}
 
 fn remove_coordinator(staff: TestClient, id: Str, removal: Removal) {
-  match removal {
+  _ = match removal {
     :disable => staff.send(Server.people.set_disabled(id, true))
     :demote => staff.send(Server.people.set_role(id, :teacher))
   }
@@ -185,12 +189,116 @@ test "a coordinator who's removed can't come back by inviting himself first" wit
   })
 }
 
+// Has Carmen start to remove Bo, which opens a confirmation.
+fn go_to_remove_bo(removal: Removal) -> BrowserTab {
+  office = signed_in("carmen").open_tab("/people")
+  office.click("Change bo@example.com")
+  office.click(removal.label)
+  office
+}
+
+fn confirm(office: BrowserTab, removal: Removal) {
+  office.click(css("dialog button", text: removal.label))
+}
+
+test "removing a coordinator names their unaccepted invitations, and withdraws them for good"
+    with scenarios, test_tabs {
+  play(() => {
+    (carmen, (bo, bo_id)) = (signed_in("carmen"), invited("bo", :coordinator))
+    amaru = add_community(carmen, "Amaru")
+    (rosas, doras) = (invite_by(bo, "rosa", :coordinator), invite_by(bo, "dora", :teacher, amaru))
+    expect accepts(invite_by(bo, "eva", :teacher, amaru))
+    luzs = invite_by(carmen, "luz", :teacher)
+    kill()
+    start([])
+
+    removal = each(Removal.all)
+    office = go_to_remove_bo(removal)
+    expect office.has_text(
+      css("dialog"),
+      "sent to rosa (rosa@example.com) and dora (dora@example.com).",
+    )
+    confirm(office, removal)
+    expect not accepts(rosas) and not accepts(doras)
+    expect bo.send(Server.people.list()) fails _
+    expect office.texts(css(".person small")).sorted()
+      == ["bo@example.com", "carmen@example.com", "eva@example.com", "luz@example.com"]
+    expect carmen.send(Server.communities.one(amaru)).teachers.map(it => it.name) == ["eva"]
+
+    _ = carmen.send(Server.people.set_disabled(bo_id, false))
+    _ = carmen.send(Server.people.set_role(bo_id, :coordinator))
+    expect not accepts(rosas) and not accepts(doras)
+    expect signed_in("eva").send(Server.account.me()).only_community == amaru
+    expect accepts(luzs) and accepts(invite_by(carmen, "dora", :teacher, amaru))
+  })
+}
+
+test "an invitation goes with whoever sent it last, and canceling changes nothing"
+    with scenarios, test_tabs {
+  play(() => {
+    (carmen, (bo, _)) = (signed_in("carmen"), invited("bo", :coordinator))
+    _ = (invite_by(bo, "rosa", :coordinator), invite_by(carmen, "luz", :teacher))
+    (rosas, luzs) = (invite_by(carmen, "rosa", :coordinator), invite_by(bo, "luz", :teacher))
+    everyone = carmen.send(Server.people.list())
+    office = go_to_remove_bo(:disable)
+    expect office.has_text(css("dialog"), "sent to luz (luz@example.com).")
+    office.click("Cancel")
+    expect carmen.send(Server.people.list()) == everyone
+
+    office.click("Español")
+    office.click("Cambiar bo@example.com")
+    office.click("Desactivar la cuenta")
+    expect office.has_text(css("dialog"), "que envió a luz (luz@example.com).")
+    office.click(css("dialog button", text: "Desactivar la cuenta"))
+    expect accepts(rosas) and not accepts(luzs)
+  })
+}
+
+test "an invitation that's sent while the confirmation is open goes too, and is then named"
+    with scenarios, test_tabs {
+  play(() => {
+    ((bo, _), removal) = (invited("bo", :coordinator), each(Removal.all))
+    _ = invite_by(bo, "rosa", :coordinator)
+    office = go_to_remove_bo(removal)
+    doras = invite_by(bo, "dora", :coordinator)
+    confirm(office, removal)
+    expect not accepts(doras)
+    wait(30s)
+    expect office.screen().contains("They had just invited dora (dora@example.com) too.")
+  })
+}
+
+test "an invitation that's sent as its sender is removed is either refused or withdrawn"
+    with scenarios {
+  play(() => {
+    (carmen, (bo, bo_id)) = (signed_in("carmen"), invited("bo", :coordinator))
+    removal = each(Removal.all)
+    simulate(only: [], () => {
+      _ = tasks.map_index(2, i => if i == 0 {
+        _ = bo.post_call(Server.people.invite("rosa", "rosa@example.com", :coordinator))
+      } else {
+        remove_coordinator(carmen, bo_id, removal)
+      })
+
+      expect carmen.send(Server.people.list()).all(it => not it.is_invited)
+    })
+  })
+}
+
+test "an invitation from before senders were recorded outlasts its sender" with scenarios {
+  play_before_inviters(() => {
+    carmen = signed_in("carmen")
+    remove_coordinator(carmen, id_of(carmen, "bo"), each(Removal.all))
+    expect accepts("1ed05b3c0376a8fa0a7fd6d1ccf6be8n")
+  })
+}
+
 type Sender = carmen | bo | cy
-type Invitee = rosa | dora | luz
+type Newcomer = rosa | dora | luz
 
 type Step =
-  | invite(Sender, Invitee, Role)
-  | accept(Invitee)
+  | invite(Sender, Newcomer, Role)
+  | accept(Newcomer)
   | remove(Sender, Removal)
   | restore(Sender)
   | crash
@@ -209,7 +317,7 @@ test "a link works exactly when its last sender hasn't been removed since" (
   play(() => {
     carmen = signed_in("carmen")
     for name in ["bo", "cy"] { _ = invited(name, :coordinator) }
-    var links = Map<Invitee, Link>(), joined = Set<Invitee>(), removed = Set<Sender>()
+    var links = Map<Newcomer, Link>(), joined = Set<Newcomer>(), removed = Set<Sender>()
     first: List<Step> = [:invite(:bo, :rosa, :coordinator), :invite(:cy, :dora, :teacher)]
     ending: List<Step> = [:remove(:bo, last), :accept(:rosa), :accept(:dora), :accept(:luz)]
     for step in first + steps + ending {
@@ -233,8 +341,8 @@ test "a link works exactly when its last sender hasn't been removed since" (
           }
         }
         :restore(sender) => {
-          carmen.send(Server.people.set_disabled(id_of(carmen, sender.name), false))
-          carmen.send(Server.people.set_role(id_of(carmen, sender.name), :coordinator))
+          _ = carmen.send(Server.people.set_disabled(id_of(carmen, sender.name), false))
+          _ = carmen.send(Server.people.set_role(id_of(carmen, sender.name), :coordinator))
           _ = removed.swap_remove(sender)
         }
         :crash => {

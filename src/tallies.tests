@@ -187,7 +187,7 @@ test "a coordinator who is made a teacher can't get a tally by an old call, or a
     same_call = dora.with_header("idempotency-key", "correction")
     correcting = Server.tallies.correct(survey.amaru, id, Edit.of(usual, usual))
     _ = same_call.send(correcting)
-    survey.carmen.send(Server.people.set_role(dora_id, :teacher))
+    _ = survey.carmen.send(Server.people.set_role(dora_id, :teacher))
     expect not same_call.post_call(correcting).contains("Grade 3")
     expect dora.send(Server.tallies.list(survey.amaru)) fails e and e.kind is :not_found
   })

@@ -128,8 +128,11 @@
   "site/src/layout.Say.sign_out: Sign out": "Cerrar sesión",
   "site/src/layout.Say.your_account: Your account": "Su cuenta",
   "site/src/people_screen.Say.actions: Actions": "Acciones",
+  "site/src/people_screen.Say.also_withdrew: They had just invited {invitees} too. That has also been withdrawn.": "También acababa de invitar a {invitees}. Eso también se retiró.",
   "site/src/people_screen.Say.change: Change {email}": "Cambiar {email}",
   "site/src/people_screen.Say.confirm_coordinator: Make {name} a coordinator?": "¿Pasar a {name} a la coordinación?",
+  "site/src/people_screen.Say.confirm_disable: Disable {name}'s account?": "¿Desactivar la cuenta de {name}?",
+  "site/src/people_screen.Say.confirm_teacher: Make {name} a teacher?": "¿Pasar a {name} a docente?",
   "site/src/people_screen.Say.disable: Disable the account": "Desactivar la cuenta",
   "site/src/people_screen.Say.disabled: Disabled": "Desactivada",
   "site/src/people_screen.Say.enable: Enable the account": "Activar la cuenta",
@@ -140,6 +143,7 @@
   "site/src/people_screen.Say.name: Name": "Nombre",
   "site/src/people_screen.Say.purpose: Only people whom a coordinator has invited can sign in.": "Solo pueden ingresar las personas invitadas por la coordinación.",
   "site/src/people_screen.Say.title: People": "Personas",
+  "site/src/people_screen.Say.will_withdraw: This withdraws the invitations that they sent to {invitees}. Invite again anyone who should still join.": "Se retirarán las invitaciones que envió a {invitees}. Vuelva a invitar a quienes sí deban ingresar.",
   "site/src/people_screen.Say.withdraw: Withdraw the invitation": "Retirar la invitación",
   "site/src/reset_screens.Say.back: Back": "Volver",
   "site/src/reset_screens.Say.choose: Choose a password": "Elija una contraseña",

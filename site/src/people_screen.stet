@@ -6,7 +6,8 @@ import messages
 import extra/data_table
 import widgets/dialog
 import widgets/menus
-import ../../src/people { Person }
+import widgets/toasts
+import ../../src/people { Invitee, Person }
 import ./invitation_form { InvitationDialog }
 import ./layout { WithLatestRound }
 import ./words
@@ -26,6 +27,10 @@ table Say                         | text: Literal? {
   disable                         | `Disable the account`
   enable                          | `Enable the account`
   withdraw                        | `Withdraw the invitation`
+  confirm_teacher(name: Text)     | `Make {name} a teacher?`
+  confirm_disable(name: Text)     | `Disable {name}'s account?`
+  also_withdrew(invitees: Text)   | `They had just invited {invitees} too. That has also been withdrawn.`
+  will_withdraw(invitees: Text)   | `This withdraws the invitations that they sent to {invitees}. Invite again anyone who should still join.`
 }
 
 Say is translated
@@ -93,8 +98,24 @@ view PersonMenu(person: Person) {
       detail: words.say(:coordinator_powers),
       accept: say(:make_coordinator),
     ) {
-      await Server.people.set_role(person.id, :coordinator)
+      _ = await Server.people.set_role(person.id, :coordinator)
     }
+  }
+
+  action demote() {
+    skip if running
+
+    question = say(:confirm_teacher(person.name))
+    named = await confirm_withdrawals(person.id, question, say(:make_teacher)) else return
+    tell_of_unnamed(await Server.people.set_role(person.id, :teacher), named)
+  }
+
+  action disable() {
+    skip if running
+
+    question = say(:confirm_disable(person.name))
+    named = await confirm_withdrawals(person.id, question, say(:disable)) else return
+    tell_of_unnamed(await Server.people.set_disabled(person.id, true), named)
   }
 
   <menus.Menu class="ghost icon" aria-label={say(:change(person.email))}>
@@ -102,15 +123,36 @@ view PersonMenu(person: Person) {
     if person.role is :teacher {
       <menus.MenuItem on.click={promote()}>{say(:make_coordinator)}</menus.MenuItem>
     } else {
-      <menus.MenuItem on.click={Server.people.set_role(person.id, :teacher)}>
-        {say(:make_teacher)}
-      </menus.MenuItem>
+      <menus.MenuItem on.click={demote()}>{say(:make_teacher)}</menus.MenuItem>
     }
-    <menus.MenuItem on.click={Server.people.set_disabled(person.id, not person.is_disabled)}>
-      {say(if person.is_disabled { :enable } else { :disable })}
-    </menus.MenuItem>
+    if person.is_disabled {
+      <menus.MenuItem on.click={Server.people.set_disabled(person.id, false)}>
+        {say(:enable)}
+      </menus.MenuItem>
+    } else {
+      <menus.MenuItem on.click={disable()}>{say(:disable)}</menus.MenuItem>
+    }
     if person.is_invited {
       <menus.MenuItem on.click={Server.people.withdraw(person.id)}>{say(:withdraw)}</menus.MenuItem>
     }
   </menus.Menu>
 }
+
+// Returns those whose invitations would go with this person, or none if that's declined. It asks
+// only if there are any.
+fn confirm_withdrawals(inviter_id: Str, question: Str, accept: Str) -> List<Invitee>? {
+  invitees = await Server.people.invited_by(inviter_id)
+  if invitees.is_empty() { return [] }
+
+  detail = say(:will_withdraw(listed(invitees)))
+  if await dialog.confirm(question, detail, accept, is_destructive: true) { invitees } else { none }
+}
+
+// These were invited while the confirmation was open.
+fn tell_of_unnamed(withdrawn: [Invitee], named: [Invitee]) {
+  unnamed = withdrawn.filter(it => not named.has(it))
+  if unnamed.is_empty() { return }
+  toasts.show(say(:also_withdrew(listed(unnamed))), kind: :warning, duration: 0s)
+}
+
+fn listed(invitees: [Invitee]) -> Text { locale.list(invitees.map(it => "{it.name} ({it.email})")) }
