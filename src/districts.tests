@@ -1,6 +1,6 @@
 import calls { Edit }
 import test_tabs { BrowserTab, css }
-import server/scenarios { TestClient, becomes_true }
+import server/scenarios { TestClient, becomes_true, wait }
 import ../share/counts { counted }
 import ../share/slopes { slope }
 import ./communities { Place, add_community }
@@ -166,6 +166,37 @@ test "the slopes open on all districts, and follow the one that's chosen" with t
 
     tab.type("District", "All districts")
     expect shares(tab, 1) == ["92%", "78%", "47%"] and tab.address() == "/"
+  })
+}
+
+test "offline, a newly chosen district's name isn't put over the last one's slopes" with test_tabs {
+  play(() => {
+    tab = district_survey().carmen.open_tab("/?district=pisac")
+    tab.set_network(:offline)
+    tab.type("District", "Ollantaytambo")
+    wait(1m)
+    expect tab.texts(css(".main text, .headline")).is_empty()
+    expect tab.is_visible("Waiting for the figures…")
+
+    tab.set_network(:ok)
+    expect becomes_true(15s, () => shares(tab, 1) == ["80%", "70%", "20%"])
+    expect pool_name(tab) == ["Ollantaytambo, pooled"]
+    expect tab.texts(css(".headline")) == ["Market 70%", "Meals 50 points"]
+    expect not tab.is_visible("Waiting for the figures…")
+  })
+}
+
+test "a setting's page has no counts while a newly chosen district's are on their way"
+    with test_tabs {
+  play(() => {
+    survey = district_survey()
+    tab = survey.carmen.open_tab("/slopes/{survey.meals}?lang=es")
+    expect tab.texts(css(".counts")) == ["55 de 60 47 de 60 28 de 60"]
+    tab.set_network(:late_reply(6s), only: "figures/of_setting")
+    tab.type("Distrito", "Ollantaytambo")
+    expect tab.texts(css(".counts, .main text, td")).is_empty()
+    expect tab.is_visible("Esperando las cifras…")
+    expect becomes_true(15s, () => tab.texts(css(".counts")) == ["8 de 10 7 de 10 2 de 10"])
   })
 }
 
