@@ -367,3 +367,84 @@ test "the choice of district is in Spanish too" with test_tabs {
     expect tab.downloads()[0].name == "cifras-quechua-ronda-1-sin-distrito.csv"
   })
 }
+
+// ## Figures and their names, on any connection
+
+// The shares at meals, in each of two rounds.
+table Area      | option: Str     | pool: Str                 | first: Str      | second: Str {
+  everywhere    | "All districts" | "All communities, pooled" | "92% 78% 47%"   | "60% 50% 50%"
+  pisac         | "Pisac"         | "Pisac, pooled"           | "93% 75% 53%"   | "90% 80% 70%"
+  ollantaytambo | "Ollantaytambo" | "Ollantaytambo, pooled"   | "80% 70% 20%"   | "60% 50% 40%"
+  outside       | "No district"   | "No district, pooled"     | "100% 100% 50%" | "30% 20% 40%"
+}
+
+table Village | label: Str      | first: Str      | second: Str {
+  amaru       | "Amaru (Pisac)" | "100% 60% 30%"  | "90% 80% 70%"
+  sacaca      | "Sacaca"        | "100% 100% 50%" | "30% 20% 40%"
+}
+
+type Move = district(Area) | round(is_first: Bool) | compare(Village) | pause
+type Line = clear | dead | slow_figures | slow_rounds | slow_districts
+type Moves = List<(Line, Move)> where it.size <= 6
+
+fn set_line(tab: BrowserTab, line: Line) {
+  match line {
+    :clear => tab.set_network(:ok)
+    :dead => tab.set_network(:offline, optional: true)
+    :slow_figures => tab.set_network(:late_reply(5s), only: "figures/", optional: true)
+    :slow_rounds => tab.set_network(:late_reply(5s), only: "rounds/", optional: true)
+    :slow_districts => tab.set_network(:late_reply(5s), only: "districts/", optional: true)
+  }
+}
+
+fn expect_true_names(tab: BrowserTab) {
+  is_first = tab.texts(css(".round-notice"))[0].starts_with("Round 1")
+  expect tab.value("Round") == if is_first { "1" } else { "2" }
+  pooled = tab.texts(css(".main text")).join(" ")
+  expect pooled.is_empty() == tab.is_visible("Waiting for the figures…")
+  if not pooled.is_empty() {
+    area = Area.all.first_where(it => pool_name(tab) == [it.pool]) else panic("no name")
+    expect pooled == if is_first { area.first } else { area.second }
+  }
+
+  for name in tab.texts(css(".compared-figures small")) {
+    village = Village.all.first_where(it => it.label == name) else panic("no name")
+    expect tab.texts(css(".compared-shares"))
+      == [if is_first { village.first } else { village.second }]
+  }
+}
+
+test "figures are only shown under the district, community and round that they're from" (
+  moves: Moves,
+  is_one_setting: Bool,
+) with test_tabs {
+  set_time_limit(5m)
+  play(() => {
+    survey = district_survey()
+    survey.carmen.send(Server.setting_list.set_retired(survey.market, true))
+    survey.move_on_from(1)
+    survey.report_meals(2, [
+      ("Amaru", ten_each, per(9, 8, 7)),
+      ("Huilloc", ten_each, per(6, 5, 4)),
+      ("Sacaca", ten_each, per(3, 2, 4)),
+    ])
+    tab = survey.carmen.open_tab(if is_one_setting { "/slopes/{survey.meals}" } else { "/" })
+    for (line, move) in moves {
+      set_line(tab, line)
+      match move {
+        :district(area) => tab.type("District", area.option)
+        :round(is_first) => tab.type("Round", if is_first { "Round 1" } else { "Round 2" })
+        :compare(village) => if tab.is_visible("Compare with") {
+          tab.type("Compare with", village.label)
+        }
+        :pause => wait(3s)
+      }
+
+      expect_true_names(tab)
+    }
+
+    tab.set_network(:ok)
+    expect becomes_true(30s, () => not tab.is_visible("Waiting for the figures…"))
+    expect_true_names(tab)
+  })
+}
