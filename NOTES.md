@@ -27,6 +27,7 @@ The figures:
 - Nobody reports more people using Quechua than they asked.
 - Pooled shares come from summed counts, and never from averaged percentages.
 - A district's shares come from the summed counts of its own communities, and of no others. With "All districts", every community counts, whatever its district.
+- Figures are only ever shown under the name of the district, community and round that they're from.
 - A community enters a setting's slope only when it has answers from all three generations in that setting. Until then, none of its answers in that setting count.
 - A change between two rounds always comes from the same communities in both: those that entered that setting's slope in each.
 - A blank means that the question wasn't asked, and 0 means that nobody uses Quechua. A blank never lowers a share.
@@ -38,6 +39,7 @@ The figures:
 - The slopes page and each setting's page open on "All districts". The other choices are the districts of the communities that the person may see, in the reader's alphabetical order, and last "No district" if one of those has none. If none of them has a district, there's no choice.
 - Districts that differ only in capitals, or in spaces at their ends, are one. It's spelled as its first community in the list of communities spells it. A community's present district applies in every round.
 - A chosen district narrows the pooled slopes, the findings, a setting's communities and the spreadsheet, and is named in place of "All communities" and in the file's name. It doesn't narrow "Compare with" or the comparison of rounds.
+- Until a newly chosen district's figures come, those pages show none, and say that they're waiting. Until a newly chosen round's come, a screen keeps the old round's, under its name.
 - A chosen district is in the address, and lasts through a change of round and between those two pages, but not through other screens. An address with a district that isn't among the choices opens on "All districts".
 - A community's figures are the sum of its tallies in a round, so different teachers may ask different generations.
 - Quechua "holds strongest" in the setting where the largest share of children use it. The "largest drop" is the largest fall, in percentage points, from one generation to the next.

@@ -200,6 +200,17 @@ test "a setting's page has no counts while a newly chosen district's are on thei
   })
 }
 
+test "a setting's table keeps its order from one district to the next" with test_tabs {
+  play(() => {
+    survey = district_survey()
+    tab = survey.carmen.open_tab("/slopes/{survey.meals}")
+    tab.click(css("th button", text: "Grandparents"))
+    tab.type("District", "Pisac")
+    expect tab.texts(css("td:first-child"))
+      == ["Paru Paru (Pisac)", "Viacha (Pisac)", "Amaru (Pisac)"]
+  })
+}
+
 test "the order of the settings follows the district, and Compare with doesn't" with test_tabs {
   play(() => {
     tab = district_survey().carmen.open_tab("/?order=drop")

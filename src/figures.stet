@@ -10,11 +10,20 @@ import ./districts
 import ./pooling { Pooled }
 import ./recount
 import ./recount_lemmas
+import ./rounds { ShownRound }
 import ./setting_list { ListedSetting, SettingLabel }
 import ./sheet { Sheet }
 import ./state { DistrictId, Round, State }
 
-pub data PooledSetting { key id: Text, label: SettingLabel, pooled: Pooled? }
+// It says which round and district it's from, since a page may have moved on to another.
+pub data PooledSetting {
+  key id: Text,
+  label: SettingLabel,
+  round: ShownRound,
+  district: DistrictId?,
+  pooled: Pooled?,
+}
+
 pub data SettingCounts { key id: Text, label: SettingLabel, counts: Counts }
 pub data CommunityCounts { key id: Text, place: Place, counts: Counts }
 pub data SettingFigures { setting: PooledSetting, communities: List<CommunityCounts> }
@@ -51,6 +60,7 @@ fn with_pools(
   claim every i in 0..result.size {
     result[i].id == settings[i].id
       and result[i].label == settings[i].label
+      and result[i].names(db, round, district)
       and recount.is_its_pool(db, round, district, user, result[i].id, result[i].pooled)
   }
 
@@ -58,6 +68,8 @@ fn with_pools(
   List.filled_by(settings.size, i => PooledSetting {
     id: settings[i].id,
     label: settings[i].label,
+    round: rounds.shown(db, round),
+    district,
     pooled: pools[i],
   })
 }
@@ -148,6 +160,7 @@ fn in_detail(
   claim succeeds and every i in 0..result.size {
     result[i].setting.id == settings[i].id
       and result[i].setting.label == settings[i].label
+      and result[i].setting.names(db, round, district)
       and recount.is_its_pool(
         db,
         round,
@@ -251,7 +264,12 @@ spec fn PooledSetting.is_right(
   user: User,
 ) -> Bool {
   setting_list.is_in_use(db, @id, @label)
+    and @names(db, round, district)
     and recount.is_its_pool(db, round, district, user, @id, @pooled)
+}
+
+spec fn PooledSetting.names(self, db: State, round: Round, district: DistrictId?) -> Bool {
+  @round.number == round and @round.finished_on == db.finished_on(round) and @district == district
 }
 
 // It lists just the district's communities that the user may see, each with its own name and

@@ -80,6 +80,7 @@
   "site/src/district_choice.Say.all_districts: All districts": "Todos los distritos",
   "site/src/district_choice.Say.district: District": "Distrito",
   "site/src/district_choice.Say.no_district: No district": "Sin distrito",
+  "site/src/district_choice.Say.waiting: Waiting for the figures…": "Esperando las cifras…",
   "site/src/field_sheet_screen.Say.asked: People asked": "Consultados",
   "site/src/field_sheet_screen.Say.day: Date": "Fecha",
   "site/src/field_sheet_screen.Say.group: Which families": "Qué familias",

@@ -4,13 +4,15 @@ import locale
 import messages
 import router
 import ../../src/districts { District }
-import ../../src/state { DistrictId }
+import ../../src/figures { PooledSetting }
+import ../../src/state { DistrictId, Round }
 import ./round_choice { in_chosen_round }
 
 table Say       | text: Literal? {
   district      | `District`
   all_districts | `All districts`
   no_district   | `No district`
+  waiting       | `Waiting for the figures…`
 }
 
 Say is translated
@@ -24,6 +26,14 @@ pub fn in_chosen_district(path: Href) -> Href {
     "{path}?district={district}"
   }
 }
+
+// A screen keeps its last figures until those for a new choice come. So it asks this before it
+// draws them, and otherwise draws `Waiting`.
+pub fn is_from(figures: PooledSetting, round: Round, district: District?) -> Bool {
+  figures.round.number == round and figures.district == district?.id
+}
+
+pub view Waiting() { <p class="empty" role="status">{say(:waiting)}</p> }
 
 pub view DistrictPicker(districts: List<District>, chosen: District?, on.choose: DistrictId?) {
   if districts.is_empty() { return }

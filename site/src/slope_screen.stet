@@ -9,7 +9,7 @@ import ../../src/districts
 import ../../src/figures { CommunityCounts }
 import ../../src/rounds
 import ../../src/state { DistrictId, Round }
-import ./district_choice { DistrictPicker, in_chosen_district }
+import ./district_choice { DistrictPicker, Waiting, in_chosen_district, is_from }
 import ./layout { BackLink, Shell }
 import ./round_choice { RoundBar }
 import ./setting_name { SettingName }
@@ -41,6 +41,7 @@ view SlopeScreen(
   live chosen_district = @choices.first_where(it => it.id == @district)
   live is_finished = @shown.finished_on is not none
   live setting = @figures.setting
+  live is_waiting = not is_from(@setting, @shown.number, @chosen_district)
   var picked_id: Text? = @me.only_community
   live picked =
     @figures.communities.first_where(it => it.id == @picked_id and counts.is_complete(it.counts))
@@ -53,37 +54,36 @@ view SlopeScreen(
   <BackLink href={in_chosen_district("/")} label={words.say(:slopes)}/>
   <h1><SettingName label={@setting.label}/></h1>
   <DistrictPicker districts={@choices} chosen={@chosen_district} on.choose={@district = value}/>
-  <article class="card slope-card large">
-    <Legend
-      main={words.pool(@chosen_district)}
-      compared={@picked.map(it => words.place(it.place))}
-      behind={if @others.is_empty() { none } else { say(:each_community) }}
-    />
-    <SlopeChart
-      slope={@setting.pooled?.slope}
-      compared={if @picked is some(it) { slopes.slope_of(it.counts) } else { none }}
-      behind={@others}
-    >
-      if @setting.pooled?.counts is some(sums) { <CountsRow counts={sums}/> }
-    </SlopeChart>
-    <PooledFooter
-      pooled={@setting.pooled}
-      why_no_slope={words.why_no_slope(@me.role, @is_finished, @chosen_district)}
-    />
-  </article>
-  if not @figures.communities.is_empty() {
-    <hgroup>
-      <h2>{say(:by_community)}</h2>
-      <p>
-        {say(if @me.role is :coordinator { :pick_one } else { :only_yours })}
-      </p>
-    </hgroup>
-    <CommunityFigures
-      communities={@figures.communities}
-      is_finished={@is_finished}
-      picked_id={edit @picked_id}
-    />
+  if @is_waiting {
+    <Waiting/>
+  } else {
+    <article class="card slope-card large">
+      <Legend
+        main={words.pool(@chosen_district)}
+        compared={@picked.map(it => words.place(it.place))}
+        behind={if @others.is_empty() { none } else { say(:each_community) }}
+      />
+      <SlopeChart
+        slope={@setting.pooled?.slope}
+        compared={if @picked is some(it) { slopes.slope_of(it.counts) } else { none }}
+        behind={@others}
+      >
+        if @setting.pooled?.counts is some(sums) { <CountsRow counts={sums}/> }
+      </SlopeChart>
+      <PooledFooter
+        pooled={@setting.pooled}
+        why_no_slope={words.why_no_slope(@me.role, @is_finished, @chosen_district)}
+      />
+    </article>
   }
+
+  // This stays while it's waiting, so that its table keeps its order.
+  <CommunityFigures
+    communities={if @is_waiting { [] } else { @figures.communities }}
+    is_coordinator={@me.role is :coordinator}
+    is_finished={@is_finished}
+    picked_id={edit @picked_id}
+  />
 }
 
 // The table sorts by these shares, and draws the counts beside them.
@@ -102,6 +102,7 @@ fn row_for(community: CommunityCounts) -> Row {
 
 view CommunityFigures(
   communities: List<CommunityCounts>,
+  is_coordinator: Bool,
   is_finished: Bool,
   edit picked_id: Text?,
 ) {
@@ -115,6 +116,14 @@ view CommunityFigures(
   ]
   live table = data_table.table(communities.map(row_for), row => row.id, @columns, is_paged: false)
 
+  if communities.is_empty() { return }
+
+  <hgroup>
+    <h2>{say(:by_community)}</h2>
+    <p>
+      {say(if is_coordinator { :pick_one } else { :only_yours })}
+    </p>
+  </hgroup>
   <data_table.Table table={@table} label={say(:by_community)}>
     view cell(row, field) {
       match field {

@@ -9,7 +9,7 @@ import ../../src/figures { PooledSetting, SettingCounts }
 import ../../src/rounds
 import ../../src/pooling { Pooled }
 import ../../src/state { DistrictId, Round }
-import ./district_choice { DistrictPicker }
+import ./district_choice { DistrictPicker, Waiting, is_from }
 import ./findings { Findings, NamedSlope }
 import ./first_steps { FirstSteps }
 import ./layout { Shell }
@@ -50,6 +50,7 @@ view SlopesScreen(
   live chosen_district = @choices.first_where(it => it.id == @district)
   live is_finished = @shown.finished_on is not none
   live settings = await Server.figures.pooled(@round, @district)
+  live is_waiting = not @settings.all(it => is_from(it, @shown.number, @chosen_district))
   live places = await Server.communities.list()
   live compared = @places.first_where(it => it.id == (@compare else @me.only_community else ""))
   live compared_name = @compared.map(it => words.place(it.place))
@@ -73,6 +74,7 @@ view SlopesScreen(
   if @me.role is :coordinator
       and @shown.latest == 1
       and @chosen_district is none
+      and not @is_waiting
       and @named.is_empty() {
     <FirstSteps has_settings={not @settings.is_empty()} places={@places}/>
   }
@@ -82,6 +84,11 @@ view SlopesScreen(
   }
 
   <DistrictPicker districts={@choices} chosen={@chosen_district} on.choose={@district = value}/>
+  if @is_waiting {
+    <Waiting/>
+    return
+  }
+
   <Findings named={@named} setting_count={@settings.size} is_finished={@is_finished}/>
   <div class="toolbar">
     <Legend main={words.pool(@chosen_district)} compared={@compared_name}/>
