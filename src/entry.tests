@@ -12,7 +12,7 @@ import ./tallies
 
 with scenarios, test_tabs
 
-const willing = "Every family in this tally was willing to take part."
+pub const willing = "Every family in this tally was willing to take part."
 
 fn type_row(tab: BrowserTab, row: Str, grandparents: Str, parents: Str, children: Str) {
   tab.type("{row}: Grandparents", grandparents)
