@@ -16,6 +16,7 @@ Who may see and do what:
 - Only a coordinator changes the settings, the communities, or who teaches where.
 - Only a community's teachers and the coordinators add tallies to it, and always in their own name.
 - Only the teacher who reported a tally, or a coordinator, corrects or removes it. It never moves to another community.
+- An unsent tally or correction outlasts a reload, and a session that runs out or is ended by a new password. It never outlasts a sign-out, and is never shown to another account.
 
 Rounds:
 - Only a coordinator finishes a round, and only once it has a tally. A finished round stays finished, and none of its tallies ever changes.
@@ -60,4 +61,4 @@ The figures:
 - If a setting is retired while a tally is being typed, its row stays on the form, marked as retired, and its answers are saved. They count again if it's brought back. A row that nobody has typed in leaves the form.
 - If a setting is added or moved while a correction is being typed, its first save is stopped, and the second goes through.
 - A tally's form that's open when its round finishes stays open, and its save is refused, even once the next round has started. After a reload, what was typed is only listed, to copy or discard.
-- An unsent tally or correction stays on the device through a reload, and is erased at a sign-out.
+- An unsent tally or correction comes back when its account next opens that form on that device, unless nobody has opened it for six months. A sign-out erases just that account's, on that device. Following someone else's link to choose a password, and then "Sign in with it", signs out whoever was signed in.

@@ -37,11 +37,10 @@ test "an unsent tally comes back after its session has run out" {
 // Ana's tab, at a new tally's form or a correction's, and what that form starts with.
 data Typing { survey: Survey, tab: BrowserTab, address: Text, untouched: List<Text> }
 
-// Her session has an hour left.
-fn begin_typing(is_correction: Bool) -> Typing {
+fn begin_typing(is_correction: Bool, has_an_hour_left: Bool) -> Typing {
   survey = start_survey()
   id = report(survey.ana, survey.amaru, survey.entry(per(9, 9, 9), per(5, 5, 5)))
-  wait(29 * 24h + 23h)
+  if has_an_hour_left { wait(29 * 24h + 23h) }
   address = "/communities/{survey.amaru}/{if is_correction { "tallies/{id}" } else { "report" }}"
   tab = survey.ana.open_tab(address)
   untouched = boxes(tab)
@@ -79,6 +78,7 @@ type Lapse =
   | runs_out
   | runs_out_after_failed_save
   | continued_as_visitor
+  | carmen_signs_in_over_it
   | changed_elsewhere
   | reset_elsewhere
   | reset_here
@@ -86,18 +86,26 @@ type Lapse =
 test "either form outlasts any session that ends by itself, and is shown to nobody else" {
   set_time_limit(5m)
   play(() => {
-    typing = begin_typing(is_correction: each(false, true))
+    lapse = each(Lapse.all)
+    is_by_password = lapse is :changed_elsewhere | :reset_elsewhere | :reset_here
+    typing = begin_typing(is_correction: each(false, true), has_an_hour_left: not is_by_password)
     tab = typing.tab
-    match each(Lapse.all) {
+    match lapse {
       :runs_out => run_out(tab)
       :runs_out_after_failed_save => {
-        fail_to_save(tab, then_wait: 40s)
+        fail_to_save(tab)
         run_out(tab)
         tab.set_network(:ok)
       }
       :continued_as_visitor => {
         run_out(tab)
         tab.click("Continue as a visitor")
+      }
+      :carmen_signs_in_over_it => {
+        run_out(tab)
+        sign_in_by_form(tab, "carmen", "a-password")
+        expect boxes(tab) == typing.untouched and not tab.screen().contains("The weavers")
+        tab.click("Sign out")
       }
       :changed_elsewhere =>
         signed_in("ana").send(Server.account.change_password("a-password", "a-password"))
@@ -114,12 +122,25 @@ test "either form outlasts any session that ends by itself, and is shown to nobo
   })
 }
 
+// The save never arrives, and the page goes on trying for 30 seconds.
+fn begin_doomed_save(tab: BrowserTab) {
+  if not tab.is_checked(willing) { tab.click(willing) }
+  tab.set_network(:lost_request(1_000))
+  tab.click("Save the tally")
+}
+
+fn begin_refused_save(tab: BrowserTab) {
+  tab.type("Market: Parents", "7")
+  tab.set_network(:late_reply(5s))
+  tab.click("Save the tally")
+}
+
 // Leaves the tab offline.
-fn fail_to_save(tab: BrowserTab, then_wait: Duration) {
+fn fail_to_save(tab: BrowserTab) {
   if not tab.is_checked(willing) { tab.click(willing) }
   tab.set_network(:offline)
   tab.click("Save the tally")
-  wait(then_wait)
+  wait(40s)
 }
 
 type SignOut =
@@ -128,6 +149,10 @@ type SignOut =
   | in_another_tab
   | after_closing_its_tab
   | while_saving
+  | before_a_refusal
+  | closed_before_a_refusal
+  | before_another_tabs_refusal
+  | while_another_tab_saves
   | after_failed_save
   | unaware_that_it_ran_out
   | by_someone_elses_link
@@ -135,9 +160,13 @@ type SignOut =
 test "neither form outlasts any sign-out" {
   set_time_limit(5m)
   play(() => {
-    typing = begin_typing(is_correction: each(false, true))
+    how = each(SignOut.all)
+    typing = begin_typing(
+      is_correction: each(false, true),
+      has_an_hour_left: how is :unaware_that_it_ran_out,
+    )
     tab = typing.tab
-    match each(SignOut.all) {
+    match how {
       :at_the_form => tab.click("Sign out")
       :on_another_screen => {
         tab.click("Field sheet")
@@ -149,13 +178,37 @@ test "neither form outlasts any sign-out" {
         open_tab("/account", browser: "ana").click("Sign out")
       }
       :while_saving => {
-        fail_to_save(tab, then_wait: 1s)
+        begin_doomed_save(tab)
         tab.click("Sign out")
         wait(1m)
         tab.set_network(:ok)
       }
+      :before_a_refusal => {
+        begin_refused_save(tab)
+        tab.click("Sign out")
+        wait(10s)
+      }
+      :closed_before_a_refusal => {
+        begin_refused_save(tab)
+        tab.click("Sign out")
+        tab.close()
+        wait(10s)
+      }
+      :before_another_tabs_refusal => {
+        other = open_tab("/account", browser: "ana")
+        begin_refused_save(tab)
+        other.click("Sign out")
+        wait(10s)
+      }
+      :while_another_tab_saves => {
+        other = open_tab("/account", browser: "ana")
+        begin_doomed_save(tab)
+        other.click("Sign out")
+        wait(1m)
+        tab.set_network(:ok)
+      }
       :after_failed_save => {
-        fail_to_save(tab, then_wait: 40s)
+        fail_to_save(tab)
         tab.click("Sign out")
         tab.set_network(:ok)
       }

@@ -1,7 +1,6 @@
 // The page. Each screen is a view with an address, in one of the files that are imported here.
 import calls { CallError }
 import messages
-import site
 import ./account_screen
 import ./changes_screen
 import ./communities_screen
@@ -12,12 +11,13 @@ import ./people_screen
 import ./reset_screens
 import ./settings_screen
 import ./sign_in { SignInForm, Welcome }
+import ./sign_out
 import ./slope_screen
 import ./slopes_screen
 import ./tally_screens
 
-// A school's computer is often shared, so an unsent tally doesn't stay on it after a sign-out.
-const config = site.Config { erase_unsent_at_sign_out: true }
+// No screen signs someone out and leaves their drafts on the device.
+claim never uses Server.sign_out except [sign_out.sign_out]
 
 table Say | text: Literal? {
   go_home | `Go to the slopes`

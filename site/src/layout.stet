@@ -11,6 +11,7 @@ import ../../src/rounds
 import ./district_choice { in_chosen_district }
 import ./round_choice { RoundNotice, in_chosen_round }
 import ./sign_in { SignInAgain }
+import ./sign_out { sign_out }
 import ./words
 
 table Say      | text: Literal? {
@@ -99,7 +100,7 @@ pub view Shell(children: view()) in Layout {
           class="ghost icon"
           aria-label={say(:sign_out)}
           title={say(:sign_out)}
-          on.click={Server.sign_out("/")}
+          on.click={sign_out()}
         >
           <Icon name={icons.log_out}/>
         </button>

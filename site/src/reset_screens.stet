@@ -1,9 +1,11 @@
 // A form that asks for a link by email, and the form that a reset link or an invitation opens.
 import messages
 import router
+import ../../src/account
 import ../../src/reset
 import ./layout { Field, Layout }
 import ./sign_in { Welcome }
+import ./sign_out { sign_out }
 import ./words
 
 table Say         | text: Literal? {
@@ -59,8 +61,7 @@ view ChoosePassword() at "/reset" in Layout {
     <h2>{say(:choose)}</h2>
     if @is_set and router.fragment().is_empty() {
       <p role="status">{say(:password_set)}</p>
-      // Someone else may be signed in on this browser.
-      <button class="primary" autofocus on.click={Server.sign_out("/")}>
+      <button class="primary" autofocus on.click={await go_to_sign_in()}>
         {say(:sign_in_with_it)}
       </button>
     } else {
@@ -83,4 +84,16 @@ view ChoosePassword() at "/reset" in Layout {
       </form>
     }
   </Welcome>
+}
+
+// Someone else may be signed in on this browser, and is signed out. But if the new password has
+// ended the session here, nobody is signing out, so its drafts stay.
+fn go_to_sign_in() {
+  _ = await Server.account.me() catch e {
+    if e.kind is not :signed_out { fail e }
+    router.replace("/")
+    return Nav.reload()
+  }
+
+  sign_out()
 }
