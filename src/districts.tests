@@ -211,6 +211,30 @@ test "a setting's table keeps its order from one district to the next" with test
   })
 }
 
+test "a second space, or a phone's apostrophe, doesn't split a district" with test_tabs {
+  play(() => {
+    survey = district_survey()
+    set_district(survey, "Amaru", "San Salvador")
+    set_district(survey, "Viacha", "San  Salvador")
+    set_district(survey, "Huilloc", "Q'eros")
+    set_district(survey, "Sacaca", "Q’eros")
+    tab = survey.carmen.open_tab("/")
+    expect choices(tab) == ["All districts", "Pisac", "Q'eros", "San Salvador"]
+    expect shares(tab, 1) == ["92%", "78%", "47%"]
+    tab.type("District", "San Salvador")
+    expect shares(tab, 1) == ["93%", "75%", "53%"]
+      and tab.has_text(in_card(1, "footer"), "2 communities")
+    tab.type("District", "Q'eros")
+    expect shares(tab, 1) == ["90%", "85%", "35%"]
+      and tab.has_text(in_card(1, "footer"), "2 communities")
+
+    for name in ["Paru  Paru", "Paru\nParu"] {
+      expect add_community(survey.carmen, name, "Pisac") fails e
+        and e.message.contains("already listed")
+    }
+  })
+}
+
 test "the order of the settings follows the district, and Compare with doesn't" with test_tabs {
   play(() => {
     tab = district_survey().carmen.open_tab("/?order=drop")
