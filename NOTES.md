@@ -38,7 +38,8 @@ The figures:
 - All rounds share the settings, communities and people, so retiring a setting hides it in every round. A family that's asked twice in a round is counted twice, since no names are kept.
 - Screens with figures or tallies open on the latest round. A round that someone chooses is in the address, and the app's links keep it. A single tally's screen shows that tally's round, and the form for a new one is always for the round that was the latest when it opened.
 - The slopes page and each setting's page open on "All districts". The other choices are the districts of the communities that the person may see, in the reader's alphabetical order, and last "No district" if one of those has none. If none of them has a district, there's no choice.
-- Districts that differ only in capitals, or in spaces at their ends, are one. It's spelled as its first community in the list of communities spells it. A community's present district applies in every round.
+- In telling districts, communities or settings apart, capitals and the spaces at a name's ends don't count. Any run of spaces or line breaks counts as one space, and the marks ' ’ ‘ ʼ ´ count as the same. Accents matter.
+- A district is spelled as its first community in the list of communities spells it. A community's present district applies in every round.
 - A chosen district narrows the pooled slopes, the findings, a setting's communities and the spreadsheet, and is named in place of "All communities" and in the file's name. It doesn't narrow "Compare with" or the comparison of rounds.
 - Until a newly chosen district's figures come, those pages show none, and say that they're waiting. Until a newly chosen round's come, a screen keeps the old round's, under its name.
 - A chosen district is in the address, and lasts through a change of round and between those two pages, but not through other screens. An address with a district that isn't among the choices opens on "All districts".
@@ -51,7 +52,7 @@ The figures:
 - A tally can't be dated before the day on which the previous round finished, or after today in Peru (UTC−5), which is the day that its form fills in once typing begins. It needs at least one answer.
 - The confirmation for finishing names each community that's missing from any slope in use, even one with no tallies. If another goes missing while it's open, finishing is refused, and the coordinator tries again.
 - A round's day of finishing is the day in Peru. Finishing it again changes nothing, and nor does starting it again. Settings, communities and people can still be changed afterward. Data from before there were rounds opens as round 1, finished or not as it was.
-- Two settings can't share a name, and two communities can only if their districts differ.
+- Two settings can't share a name, and two communities can only if their districts differ. Those that an earlier release saved all stay, and can be edited, but not respelled to a name that's taken.
 - A count in a tally is at most 9,999, and a community takes at most 2,000 tallies in each round.
 - A coordinator may report a tally for any community, as from a teacher's paper sheet.
 - A teacher may take any name, even a colleague's. A tally shows its reporter's name, and doesn't say if a coordinator has corrected it.

@@ -1,7 +1,7 @@
 // The communities that take part, and who teaches in each.
 import calls { Edit, Seen }
-import unicode
 import server/backend { Staff, Tx, User }
+import ../share/spelling
 import ./access
 import ./account
 import ./state { Community, Name, State }
@@ -36,8 +36,11 @@ export mutation add(_: Staff, edit db: State, edit tx: Tx, place: Place) -> Text
 }
 
 export mutation rename(_: Staff, edit db: State, id: Text, change: Edit<Place>) -> Place {
-  place = change.over(place_of(find(db, id)))
-  save(edit db, id, place)
+  saved = place_of(find(db, id))
+  place = change.over(saved)
+
+  // An earlier release may have saved another community that now counts as the same.
+  if place != saved { save(edit db, id, place) }
   place
 }
 
@@ -149,5 +152,5 @@ fn save(edit db: State, id: Str, place: Place) {
 }
 
 fn place_key(place: Place) -> (Text, Text) {
-  (unicode.name_key(place.name), unicode.name_key(place.district else ""))
+  (spelling.name_key(place.name), spelling.name_key(place.district else ""))
 }

@@ -31,11 +31,13 @@ type Topic = meals | market
 type Box = Int where 0 <= it <= 3  // Few enough that zeros and ties are common.
 
 // What a coordinator may type as a district, which district that is, and how it's listed.
-table Spelling | typed: Name? | id: DistrictId | listed: Text? {
-  blank        | none         | no_district    | none
-  pisac        | "Pisac"      | "pisac"        | "Pisac"
-  shouted      | " PISAC "    | "pisac"        | "PISAC"
-  calca        | "Calca"      | "calca"        | "Calca"
+table Spelling | typed: Name?   | id: DistrictId | listed: Text? {
+  blank        | none           | no_district    | none
+  pisac        | "Pisac"        | "pisac"        | "Pisac"
+  shouted      | " PISAC "      | "pisac"        | "PISAC"
+  calca        | "Calca"        | "calca"        | "Calca"
+  straight     | "Hatun Q'ero"  | "hatun q'ero"  | "Hatun Q'ero"
+  by_phone     | "Hatun  Q’ero" | "hatun q'ero"  | "Hatun  Q’ero"
 }
 
 // A tally asks 7 grandparents, 9 parents and 11 children, so some pools have under 20. A large one

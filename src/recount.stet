@@ -1,9 +1,9 @@
 // What the figures have to be, counted straight from the saved rows. Only claims use this. It calls
 // none of the code that it checks, so that one slip can't change both.
-import unicode
 import server/backend { User }
 import ../share/counts { Counts }
 import ../share/generations { Generation }
+import ../share/spelling
 import ./pooling { Pooled, Tie }
 import ./roles { Role }
 import ./sheet { Sheet }
@@ -71,7 +71,7 @@ pub spec fn are_its_sheets(db: State, round: Round, community_id: Str, sheets: [
 // ## Districts
 
 spec fn district_key(db: State, community_id: Str) -> Text {
-  unicode.name_key(db.communities.row(community_id)?.district else "")
+  spelling.name_key(db.communities.row(community_id)?.district else "")
 }
 
 pub spec fn has_a_district(db: State, community_id: Str) -> Bool {

@@ -1,7 +1,7 @@
 // The coordinator's list of everyday settings, which every teacher may read.
 import calls { Edit }
-import unicode
 import server/backend { Staff, Tx, User }
+import ../share/spelling
 import ../share/symbols { Symbol }
 import ./state { Name, Setting, State }
 
@@ -71,7 +71,9 @@ export mutation relabel(
 ) -> SettingLabel {
   saved = find(db, id)
   label = change.over(label_of(saved))
-  check_name_is_free(db, id, label.name)
+
+  // An earlier release may have saved another setting whose name now counts as the same.
+  if label.name != saved.name { check_name_is_free(db, id, label.name) }
   SettingLabel { name, quechua_name, symbol } = label
   db.settings.put(id, Setting { ..saved, name, quechua_name, symbol })
   label
@@ -97,7 +99,7 @@ fn find(db: State, id: Str) -> Setting {
 
 fn check_name_is_free(db: State, id: Str, name: Str) {
   for other in in_order(db) {
-    if other.id == id or unicode.name_key(other.label.name) != unicode.name_key(name) { continue }
+    if other.id == id or spelling.name_key(other.label.name) != spelling.name_key(name) { continue }
     if other.is_retired {
       fail calls.invalid("A retired setting has that name. Bring it back instead.", field: "name")
     }

@@ -1,11 +1,11 @@
 // What the server saves, and the rules that every change has to follow.
 import time
-import unicode
 import server/members
 import server/private_rows { Private }
 import server/saved_state
 import server/store
 import ../share/calendar
+import ../share/spelling
 import ../share/symbols { Symbol }
 import ./roles { Role }
 import ./sheet { Sheet }
@@ -25,14 +25,14 @@ pub data Setting {
 
 pub data Community { name: Name, district: Name? }
 
-// A district's name without its capitals or the spaces at its ends, or else `no_district`.
+// The `spelling.name_key` of a district's name, or else `no_district`.
 pub type DistrictId = Text
 
 // This is in capitals so that no district's name can give it.
 pub const no_district: DistrictId = "NONE"
 
 pub fn Community.district_id(self) -> DistrictId {
-  key = unicode.name_key(@district else "")
+  key = spelling.name_key(@district else "")
   if key.is_empty() { no_district } else { key }
 }
 
