@@ -1,10 +1,15 @@
-import calls { Edit }
+import calls { Edit, Seen }
+import test_tabs { css }
 import server/scenarios
 import ./account { signed_in }
 import ./communities { Place, add_community }
-import ./districts
+import ./districts { set_district }
 import ./main { play, play_before_inviters }
+import ./pooling { downloaded_rows }
 import ./setting_list { SettingLabel, add_setting }
+import ./sheet { per }
+import ./state { Name }
+import ./survey { MealsReport, Survey, meals_survey, ten_each }
 
 // Pieces of a name. Those with the same `reading` count as the same.
 table Piece    | typed: Str  | reading: Str {
@@ -62,5 +67,55 @@ test "saved names that now count as the same all stay, and can still be edited" 
     for typed in [place, Place { ..place, name: "Paru Alto" }] {
       _ = carmen.send(Server.communities.rename(places[2].id, Edit.of(place, typed)))
     }
+  })
+}
+
+// ## Their order
+
+// These communities have the same tallies in two rounds, and there are no others.
+fn survey_of(names: [Name]) -> Survey {
+  survey = meals_survey([])
+  survey.carmen.send(
+    Server.communities.delete(Seen.of(survey.carmen.send(Server.communities.one(survey.amaru))))
+  )
+  reports: List<MealsReport> = names.map(name => (name, ten_each, per(9, 7, 4)))
+  survey.report_meals(1, reports)
+  survey.move_on_from(1)
+  survey.report_meals(2, reports)
+  survey
+}
+
+// The names, in the order in which the text first has each.
+fn order_in(text: Str, names: [Name]) -> List<Name> {
+  names.sorted_by(name => text.bytes.find_bytes(name) else panic("{name} is missing"))
+}
+
+const five: List<Name> = ["Ánimas", "Nuñoa", "Ñaupa", "Ocra", "Viacha"]
+
+test "communities are in the Spanish order, for every reader" with scenarios, test_tabs {
+  play(() => {
+    survey = survey_of(["Viacha", "Ñaupa", "Ocra", "Nuñoa", "Ánimas"])
+    set_district(survey, "Viacha", "PISAC")
+    set_district(survey, "Ñaupa", "Pisac")
+    (language, figures, changes) = each(
+      ("en", "Download the figures", "Download the comparison"),
+      ("es", "Descargar las cifras", "Descargar la comparación"),
+    )
+    tab = survey.carmen.open_tab("/?lang={language}")
+    expect order_in(tab.texts(css(".toolbar option")).join(" "), five) == five
+    expect order_in(downloaded_rows(tab, figures).join(" "), five) == five
+    expect tab.texts(css(".district-choice option"))[1] == "Pisac"
+    for address in ["/communities", "/slopes/{survey.meals}", "/changes"] {
+      tab.visit(address)
+      expect order_in(tab.screen(), five) == five
+
+      // The table is then sorted by name, one way and the other.
+      for order in [five, five.reversed()] {
+        tab.click(css("th:first-child button"))
+        expect order_in(tab.screen(), five) == order
+      }
+    }
+
+    expect order_in(downloaded_rows(tab, changes).join(" "), five) == five
   })
 }
