@@ -119,3 +119,51 @@ test "communities are in the Spanish order, for every reader" with scenarios, te
     expect order_in(downloaded_rows(tab, changes).join(" "), five) == five
   })
 }
+
+// `place` is the letter's in the Spanish alphabet.
+table Letter    | typed: Str | place: Int {
+  a             | "a"        | 1
+  accented_a    | "Á"        | 1
+  n             | "n"        | 14
+  capital_n     | "N"        | 14
+  enye          | "ñ"        | 15
+  capital_enye  | "Ñ"        | 15
+  combined_enye | "n\u{303}" | 15
+  o             | "O"        | 16
+  accented_o    | "ó"        | 16
+  u             | "ü"        | 22
+  z             | "z"        | 27
+}
+
+type Word = List<Letter> where 1 <= it.size <= 3
+type Words = List<Word> where it.size <= 12
+
+fn is_alphabetical(names: [Text], places: Map<Text, List<Int>>) -> Bool {
+  listed = names.map(name => places.get(name) else panic("{name} wasn't added"))
+  listed.size == places.size and listed == listed.sorted()
+}
+
+test "any communities go by the Spanish alphabet, whatever their capitals and accents" (
+  words: Words,
+) with scenarios, test_tabs {
+  set_time_limit(5m)
+  play(() => {
+    carmen = signed_in("carmen")
+    var places = Map<Text, List<Int>>()
+    always_there: List<Word> = [[:n, :z], [:enye, :a]]
+    for i, word in always_there + words {
+      name = word.map(it => Text(it.typed)).join("")
+      if places.has(name) { continue }
+      _ = add_community(carmen, name, "District {i}")
+      places[name] = word.map(it => it.place)
+    }
+
+    expect is_alphabetical(
+      carmen.send(Server.communities.list()).map(it => Text(it.place.name)),
+      places,
+    )
+    tab = carmen.open_tab("/communities?lang=en")
+    tab.click(css("th:first-child button"))
+    expect is_alphabetical(tab.texts(css("a.row-link")), places)
+  })
+}
