@@ -39,6 +39,7 @@ The figures:
 - Screens with figures or tallies open on the latest round. A round that someone chooses is in the address, and the app's links keep it. A single tally's screen shows that tally's round, and the form for a new one is always for the round that was the latest when it opened.
 - The slopes page and each setting's page open on "All districts". The other choices are the districts of the communities that the person may see, in the reader's alphabetical order, and last "No district" if one of those has none. If none of them has a district, there's no choice.
 - In telling districts, communities or settings apart, capitals and the spaces at a name's ends don't count. Any run of spaces or line breaks counts as one space, and the marks ' ’ ‘ ʼ ´ count as the same. Accents matter.
+- Wherever communities go by name, they're in the Spanish order, for every reader. Capitals and accents only break ties, and Ñ comes between N and O.
 - A district is spelled as its first community in the list of communities spells it. A community's present district applies in every round.
 - A chosen district narrows the pooled slopes, the findings, a setting's communities and the spreadsheet, and is named in place of "All communities" and in the file's name. It doesn't narrow "Compare with" or the comparison of rounds.
 - Until a newly chosen district's figures come, those pages show none, and say that they're waiting. Until a newly chosen round's come, a screen keeps the old round's, under its name.

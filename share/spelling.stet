@@ -1,4 +1,5 @@
-// How the names that people type are told apart.
+// How the names that people type are told apart, and put in order.
+import text_search
 import unicode
 
 // Keyboards type these in place of the apostrophe in a name such as Q'eros.
@@ -10,4 +11,14 @@ pub fn name_key(name: Str) -> Text {
   var folded = unicode.words(unicode.name_key(name)).join(" ")
   for mark in apostrophes { folded = folded.replace(mark, "'") }
   folded
+}
+
+// Text that any language's order, such as a table's, sorts as Spanish sorts the name. Ñ becomes an
+// N and then the character that every language puts last.
+pub fn for_sorting(name: Str) -> Text { unicode.nfc(name_key(name)).replace("ñ", "n\u{ffff}") }
+
+// Compared with `<`, these are in the Spanish order. Accents, and then capitals, only break ties.
+pub fn spanish_order(name: Str) -> (Text, Text, List<Bool>) {
+  letters = for_sorting(name)
+  (text_search.fold(letters), letters, name.chars.map(unicode.is_upper))
 }

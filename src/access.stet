@@ -1,9 +1,9 @@
 // Who may see and do what. Queries and mutations get their rows from these functions, and don't
 // test the user themselves.
 import calls
-import unicode
 import server/backend { User }
 import server/private_rows { Reader }
+import ../share/spelling
 import ./pooling { Contribution, Pooled, Tie }
 import ./recount
 import ./recount_lemmas
@@ -32,7 +32,7 @@ pub fn community(db: State, user: User, id: Str) -> Community {
   fail calls.not_found("That community isn't one of yours, or it has been deleted.")
 }
 
-// A teacher's own communities, or all of them for a coordinator, in the order of their names.
+// A teacher's own communities, or all of them for a coordinator, by name in the Spanish order.
 pub fn communities(db: State, user: User) -> List<(Text, Community)> {
   claim every (id, found) in result { is_open_to(db, user, id) and db.communities.row(id) == found }
   claim result.all_distinct(listed => listed.0)
@@ -43,7 +43,7 @@ pub fn communities(db: State, user: User) -> List<(Text, Community)> {
   }
 
   visible = db.communities.all().to_list().filter(((id, _)) => may_see(db, user, id))
-  visible.sorted_by(((_, found)) => unicode.name_key(found.name))
+  visible.sorted_by(((_, found)) => spelling.spanish_order(found.name))
 }
 
 // ## Tallies

@@ -1,6 +1,6 @@
 import calls { Edit, Seen }
 import test_tabs { css }
-import server/scenarios
+import server/scenarios { becomes_true }
 import ./account { signed_in }
 import ./communities { Place, add_community }
 import ./districts { set_district }
@@ -117,6 +117,19 @@ test "communities are in the Spanish order, for every reader" with scenarios, te
     }
 
     expect order_in(downloaded_rows(tab, changes).join(" "), five) == five
+  })
+}
+
+test "a search of the communities finds one by its name as it's spelled" with scenarios, test_tabs {
+  play(() => {
+    carmen = signed_in("carmen")
+    for name in five {
+      for district in ["Pisac", "Lamay", "Calca"] { _ = add_community(carmen, name, district) }
+    }
+
+    tab = carmen.open_tab("/communities")
+    tab.type(css("input[type=search]"), "Nuñoa")
+    expect becomes_true(2s, () => tab.texts(css("a.row-link")) == ["Nuñoa", "Nuñoa", "Nuñoa"])
   })
 }
 

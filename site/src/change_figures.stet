@@ -6,6 +6,7 @@ import ../../share/changes { Change }
 import ../../share/counts { Counts }
 import ../../share/generations { Generation, PerGeneration }
 import ../../share/slopes { Slope }
+import ../../share/spelling
 import ../../src/comparison { ComparedCommunity }
 import ./slope_cards { CountsRow }
 import ./slope_chart { SlopeChart }
@@ -61,13 +62,14 @@ view FewAnswers(change: Change) {
 }
 
 // The table sorts by these points, and draws the shares and the counts beside them.
-data Row { id: Text, name: Text, points: PerGeneration<Int>, change: Change }
+data Row { id: Text, name: Text, sort_name: Text, points: PerGeneration<Int>, change: Change }
 Row is fields.Fields
 
 fn row_for(community: ComparedCommunity) -> Row {
   Row {
     id: community.id,
     name: words.place(community.place),
+    sort_name: spelling.for_sorting(words.place(community.place)),
     points: PerGeneration(generation => community.change.points(generation)),
     change: community.change,
   }
@@ -75,7 +77,7 @@ fn row_for(community: ComparedCommunity) -> Row {
 
 pub view ChangeTable(label: Str, communities: List<ComparedCommunity>) {
   live columns = [
-    data_table.column("name", words.say(:community), cell_class: "wrap"),
+    data_table.column("sort_name", words.say(:community), cell_class: "wrap"),
     data_table.column("points.grandparents", words.generation(:grandparents)),
     data_table.column("points.parents", words.generation(:parents)),
     data_table.column("points.children", words.generation(:children)),

@@ -4,6 +4,7 @@ import icons { Icon }
 import locale
 import messages
 import extra/data_table
+import ../../share/spelling
 import ../../src/account
 import ../../src/communities { ListedCommunity }
 import ../../src/figures { Coverage }
@@ -27,7 +28,15 @@ table Say        | text: Literal? {
 
 Say is translated
 
-data Row { id: Text, name: Text, district: Text, teachers: Text, coverage: Coverage }
+data Row {
+  id: Text,
+  name: Text,
+  sort_name: Text,
+  district: Text,
+  teachers: Text,
+  coverage: Coverage,
+}
+
 Row is fields.Fields
 
 // The two queries may be answered a moment apart, so a new community may have no coverage yet.
@@ -35,6 +44,7 @@ fn row_for(community: ListedCommunity, coverage: [Coverage]) -> Row? {
   Row {
     id: community.id,
     name: community.place.name,
+    sort_name: spelling.for_sorting(community.place.name),
     district: community.place.district else "",
     teachers: locale.list(community.teachers.map(teacher => teacher.name)),
     coverage: try coverage.first_where(it => it.id == community.id),
@@ -71,7 +81,7 @@ view CommunitiesScreen(edit round: Round? = none) at "/communities" in Shell {
 
 view CommunityTable(rows: List<Row>) {
   live columns = [
-    data_table.column("name", words.say(:community)),
+    data_table.column("sort_name", words.say(:community), also_shows: ["name"]),
     data_table.column("district", say(:district)),
     data_table.column("teachers", words.say(:teachers), cell_class: "wrap"),
     data_table.column("coverage.tallies", words.say(:tallies)),
@@ -84,7 +94,9 @@ view CommunityTable(rows: List<Row>) {
   <data_table.Table table={@table} label={words.say(:communities)}>
     view cell(row, field) {
       match field {
-        "name" => <a class="row-link" href={in_chosen_round("/communities/{row.id}")}>{row.name}</a>
+        "sort_name" => <a class="row-link" href={in_chosen_round("/communities/{row.id}")}>
+          {row.name}
+        </a>
         "teachers" if row.teachers.is_empty() => <span class="muted">{say(:no_teacher)}</span>
         "coverage.slopes_entered" => <SlopesEntered coverage={row.coverage}/>
         else => "{@table.cell_text(row, field)}"

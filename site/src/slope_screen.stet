@@ -4,6 +4,7 @@ import messages
 import extra/data_table
 import ../../share/counts { Count, Counts, Percent }
 import ../../share/generations { Generation, PerGeneration }
+import ../../share/spelling
 import ../../src/account
 import ../../src/districts
 import ../../src/figures { CommunityCounts }
@@ -87,13 +88,22 @@ view SlopeScreen(
 }
 
 // The table sorts by these shares, and draws the counts beside them.
-data Row { id: Text, name: Text, shares: PerGeneration<Percent?>, drop: Int?, counts: Counts }
+data Row {
+  id: Text,
+  name: Text,
+  sort_name: Text,
+  shares: PerGeneration<Percent?>,
+  drop: Int?,
+  counts: Counts,
+}
+
 Row is fields.Fields
 
 fn row_for(community: CommunityCounts) -> Row {
   Row {
     id: community.id,
     name: words.place(community.place),
+    sort_name: spelling.for_sorting(words.place(community.place)),
     shares: PerGeneration(generation => community.counts.among(generation).percent()),
     drop: slopes.slope_of(community.counts).map(slopes.largest_drop),
     counts: community.counts,
@@ -107,7 +117,7 @@ view CommunityFigures(
   edit picked_id: Text?,
 ) {
   live columns = [
-    data_table.column("name", words.say(:community)),
+    data_table.column("sort_name", words.say(:community)),
     data_table.column("shares.grandparents", words.generation(:grandparents)),
     data_table.column("shares.parents", words.generation(:parents)),
     data_table.column("shares.children", words.generation(:children)),
@@ -127,13 +137,14 @@ view CommunityFigures(
   <data_table.Table table={@table} label={say(:by_community)}>
     view cell(row, field) {
       match field {
-        "name" if row.drop is not none => <button
+        "sort_name" if row.drop is not none => <button
           class="link"
           aria-pressed={@picked_id == row.id}
           on.click={@picked_id = if @picked_id == row.id { none } else { row.id }}
         >
           {row.name}
         </button>
+        "sort_name" => "{row.name}"
         "shares.grandparents" => <Share count={row.counts.grandparents}/>
         "shares.parents" => <Share count={row.counts.parents}/>
         "shares.children" => <Share count={row.counts.children}/>
