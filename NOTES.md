@@ -48,6 +48,7 @@ The figures:
 - Quechua "holds strongest" in the setting where the largest share of children use it. The "largest drop" is the largest fall, in percentage points, from one generation to the next.
 - Shares are rounded to the nearest whole percent, except that 0% means nobody and 100% means everybody. Drops and rankings use the rounded shares, and a tie names every setting in it.
 - A slope is marked as resting on few answers while any generation in it has fewer than 20.
+- A round's spreadsheet ends with two columns of yes or no. "Few answers" is for the slope that the row belongs to, pooled or a community's, and is blank where the community has no slope. "Round finished" is as of the download.
 - A change is the later round's rounded share minus the earlier's, in points, and is marked for few answers if either slope is. The largest gain and loss are among children, in the pooled changes. A tie names every setting in it, and 0 is neither. A card that has no gain or no loss to name is a neutral color.
 - The comparison opens on the latest two rounds, whichever round was chosen elsewhere. It lists communities by their change among children, lowest first, and then by name. It names those that entered a setting's slope in only one of the two rounds, and not those that entered in neither.
 - A tally can't be dated before the day on which the previous round finished, or after today in Peru (UTC−5), which is the day that its form fills in once typing begins. It needs at least one answer.

@@ -345,29 +345,30 @@ test "the spreadsheet holds just the chosen district, and names it" with test_ta
     tab = district_survey().carmen.open_tab("/?district=pisac")
     rows = downloaded_rows(tab)
     expect rows[1..12] == [
-      "1,Meals,Pisac, pooled,Grandparents,40,37,93,",
-      "1,Meals,Pisac, pooled,Parents,40,30,75,",
-      "1,Meals,Pisac, pooled,Children,40,21,53,",
-      "1,Meals,Amaru (Pisac),Grandparents,10,10,100,yes",
-      "1,Meals,Amaru (Pisac),Parents,10,6,60,yes",
-      "1,Meals,Amaru (Pisac),Children,10,3,30,yes",
-      "1,Meals,Paru Paru (Pisac),Grandparents,10,7,70,no",
-      "1,Meals,Paru Paru (Pisac),Parents,10,3,30,no",
-      "1,Meals,Viacha (Pisac),Grandparents,30,27,90,yes",
-      "1,Meals,Viacha (Pisac),Parents,30,24,80,yes",
-      "1,Meals,Viacha (Pisac),Children,30,18,60,yes",
+      "1,Meals,Pisac, pooled,Grandparents,40,37,93,,no,no",
+      "1,Meals,Pisac, pooled,Parents,40,30,75,,no,no",
+      "1,Meals,Pisac, pooled,Children,40,21,53,,no,no",
+      "1,Meals,Amaru (Pisac),Grandparents,10,10,100,yes,yes,no",
+      "1,Meals,Amaru (Pisac),Parents,10,6,60,yes,yes,no",
+      "1,Meals,Amaru (Pisac),Children,10,3,30,yes,yes,no",
+      "1,Meals,Paru Paru (Pisac),Grandparents,10,7,70,no,,no",
+      "1,Meals,Paru Paru (Pisac),Parents,10,3,30,no,,no",
+      "1,Meals,Viacha (Pisac),Grandparents,30,27,90,yes,no,no",
+      "1,Meals,Viacha (Pisac),Parents,30,24,80,yes,no,no",
+      "1,Meals,Viacha (Pisac),Children,30,18,60,yes,no,no",
     ]
-    expect rows[12..].size == 9 and rows[12] == "1,Market,Pisac, pooled,Grandparents,40,32,80,"
+    expect rows[12..].size == 9
+      and rows[12] == "1,Market,Pisac, pooled,Grandparents,40,32,80,,no,no"
     expect not rows.any(row => row.contains("Huilloc") or row.contains("Sacaca"))
 
     tab.type("District", "No district")
     expect downloaded_rows(tab)[3..5] == [
-      "1,Meals,No district, pooled,Children,10,5,50,",
-      "1,Meals,Sacaca,Grandparents,10,10,100,yes",
+      "1,Meals,No district, pooled,Children,10,5,50,,yes,no",
+      "1,Meals,Sacaca,Grandparents,10,10,100,yes,yes,no",
     ]
 
     tab.visit("/?district=urubamba")
-    expect downloaded_rows(tab)[1] == "1,Meals,All communities, pooled,Grandparents,60,55,92,"
+    expect downloaded_rows(tab)[1] == "1,Meals,All communities, pooled,Grandparents,60,55,92,,no,no"
     expect tab.downloads().map(it => it.name) == [
       "quechua-figures-round-1-Pisac.csv",
       "quechua-figures-round-1-no-district.csv",

@@ -234,15 +234,15 @@ test "a teacher's spreadsheet has their own counts, and only the shares of the p
     survey = full_survey()
     survey.finish()
     expect downloaded_rows(survey.ana.open_tab("/"))[1..] == [
-      "1,Meals,All communities, pooled,Grandparents,,,90,",
-      "1,Meals,All communities, pooled,Parents,,,75,",
-      "1,Meals,All communities, pooled,Children,,,40,",
-      "1,Meals,Amaru,Grandparents,10,10,100,yes",
-      "1,Meals,Amaru,Parents,10,8,80,yes",
-      "1,Meals,Amaru,Children,10,6,60,yes",
-      "1,Market,Amaru,Grandparents,10,8,80,yes",
-      "1,Market,Amaru,Parents,10,5,50,yes",
-      "1,Market,Amaru,Children,10,1,10,yes",
+      "1,Meals,All communities, pooled,Grandparents,,,90,,no,yes",
+      "1,Meals,All communities, pooled,Parents,,,75,,no,yes",
+      "1,Meals,All communities, pooled,Children,,,40,,no,yes",
+      "1,Meals,Amaru,Grandparents,10,10,100,yes,yes,yes",
+      "1,Meals,Amaru,Parents,10,8,80,yes,yes,yes",
+      "1,Meals,Amaru,Children,10,6,60,yes,yes,yes",
+      "1,Market,Amaru,Grandparents,10,8,80,yes,yes,yes",
+      "1,Market,Amaru,Parents,10,5,50,yes,yes,yes",
+      "1,Market,Amaru,Children,10,1,10,yes,yes,yes",
     ]
   })
 }
@@ -250,10 +250,12 @@ test "a teacher's spreadsheet has their own counts, and only the shares of the p
 test "a coordinator's spreadsheet has the sums, and marks who was left out of them" {
   play(() => {
     rows = downloaded_rows(full_survey().carmen.open_tab("/"))
-    expect rows[0].ends_with("Generation,Asked,Use Quechua,Percent,In the pooled slope")
-    expect rows.has("1,Market,All communities, pooled,Children,70,13,19,")
+    expect rows[0].ends_with(
+      "Generation,Asked,Use Quechua,Percent,In the pooled slope,Few answers,Round finished"
+    )
+    expect rows.has("1,Market,All communities, pooled,Children,70,13,19,,no,no")
     expect rows.filter(row => row.starts_with("1,Market,Viacha"))
-      == ["1,Market,Viacha,Grandparents,10,8,80,no", "1,Market,Viacha,Parents,20,15,75,no"]
+      == ["1,Market,Viacha,Grandparents,10,8,80,no,,no", "1,Market,Viacha,Parents,20,15,75,no,,no"]
   })
 }
 
@@ -285,9 +287,9 @@ test "a teacher sees nothing pooled while she can move it, by adding a tally and
 
     _ = report(survey.ana, survey.amaru, survey.entry(per(20, 20, 20), per(0, 0, 0)))
     expect_nothing_pooled(survey, [
-      "1,Meals,Amaru,Grandparents,20,0,0,yes",
-      "1,Meals,Amaru,Parents,20,0,0,yes",
-      "1,Meals,Amaru,Children,20,0,0,yes",
+      "1,Meals,Amaru,Grandparents,20,0,0,yes,no,no",
+      "1,Meals,Amaru,Parents,20,0,0,yes,no,no",
+      "1,Meals,Amaru,Children,20,0,0,yes,no,no",
     ])
 
     version = copy survey.ana.send(Server.tallies.list(survey.amaru))[0].version
@@ -302,7 +304,7 @@ test "a teacher of two communities can download their figures before there's a p
     viacha = survey.add_reporting("Viacha", survey.entry(per(10, none, none), per(9, none, none)))
     survey.carmen.send(Server.communities.add_teacher(viacha, survey.ana_id))
     expect downloaded_rows(survey.ana.open_tab("/"))[1..]
-      == ["1,Meals,Viacha,Grandparents,10,9,90,no"]
+      == ["1,Meals,Viacha,Grandparents,10,9,90,no,,no"]
   })
 }
 
@@ -322,7 +324,7 @@ test "a teacher gets the pooled shares once the survey is finished, and they sta
       == ["Down 30 points, parents to children 4 communities"]
     expect tab.texts(css(".finding.drop"))
       == ["Largest drop Meals 30 points Meals: from 58% of parents to 28% of children."]
-    expect downloaded_rows(tab)[1] == "1,Meals,All communities, pooled,Grandparents,,,85,"
+    expect downloaded_rows(tab)[1] == "1,Meals,All communities, pooled,Grandparents,,,85,,no,yes"
 
     for is_retired in [true, false] {
       survey.carmen.send(Server.setting_list.set_retired(survey.meals, is_retired))

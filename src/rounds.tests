@@ -340,14 +340,15 @@ test "the spreadsheet holds the round that's chosen, and names it" with test_tab
   play(() => {
     tab = two_rounds().ana.open_tab("/")
     expect downloaded_rows(tab)[1..] == [
-      "2,Meals,Amaru,Grandparents,10,10,100,yes",
-      "2,Meals,Amaru,Parents,10,7,70,yes",
-      "2,Meals,Amaru,Children,10,5,50,yes",
+      "2,Meals,Amaru,Grandparents,10,10,100,yes,yes,no",
+      "2,Meals,Amaru,Parents,10,7,70,yes,yes,no",
+      "2,Meals,Amaru,Children,10,5,50,yes,yes,no",
     ]
 
     tab.type("Round", "Round 1")
     rows = downloaded_rows(tab)
-    expect rows[0].contains("Round,Setting,") and rows[6] == "1,Meals,Amaru,Children,10,3,30,yes"
+    expect rows[0].contains("Round,Setting,")
+      and rows[6] == "1,Meals,Amaru,Children,10,3,30,yes,yes,yes"
     expect tab.downloads().map(file => file.name)
       == ["quechua-figures-round-2.csv", "quechua-figures-round-1.csv"]
   })

@@ -229,6 +229,7 @@
   "site/src/spreadsheet.Say.no_comparison: No comparison": "Sin comparación",
   "site/src/spreadsheet.Say.note: Note": "Nota",
   "site/src/spreadsheet.Say.percent: Percent": "Porcentaje",
+  "site/src/spreadsheet.Say.round_finished: Round finished": "Ronda finalizada",
   "site/src/spreadsheet.Say.setting: Setting": "Situación",
   "site/src/spreadsheet.Say.speakers: Use Quechua": "Usan el quechua",
   "site/src/spreadsheet.Say.unfinished: Round {round} (unfinished)": "Ronda {round} (sin finalizar)",

@@ -23,6 +23,7 @@ table Say                                  | text: Literal? {
   asked                                    | `Asked`
   speakers                                 | `Use Quechua`
   percent                                  | `Percent`
+  round_finished                           | `Round finished`
   yes                                      | `yes`
   no                                       | `no`
   download_changes                         | `Download the comparison`
@@ -69,6 +70,8 @@ fn spreadsheet(round: Round, district: District?, settings: [SettingFigures]) ->
     say(:speakers),
     say(:percent),
     words.say(:in_the_pool),
+    words.say(:few_answers),
+    say(:round_finished),
   ])
 
   for figures in settings {
@@ -97,12 +100,15 @@ fn write_pooled(
       cell(count?.speakers),
       cell(pooled.slope.among(generation)),
       "",
+      yes_or_no(pooled.has_few_answers),
+      yes_or_no(figures.setting.round.finished_on is not none),
     ])
   }
 }
 
 fn write_communities(edit sheet: csv.Writer, round: Round, figures: SettingFigures) {
   for community in figures.communities {
+    has_slope = counts.is_complete(community.counts)
     for generation in Generation.all {
       count = community.counts.among(generation)
       share = count.percent() else continue
@@ -114,10 +120,16 @@ fn write_communities(edit sheet: csv.Writer, round: Round, figures: SettingFigur
         cell(count.asked),
         cell(count.speakers),
         cell(share),
-        say(if counts.is_complete(community.counts) { :yes } else { :no }),
+        yes_or_no(has_slope),
+        if has_slope { yes_or_no(counts.has_few_answers(community.counts)) } else { "" },
+        yes_or_no(figures.setting.round.finished_on is not none),
       ])
     }
   }
+}
+
+fn yes_or_no(answer: Bool) -> Text {
+  say(if answer { :yes } else { :no })
 }
 
 fn cell(number: Int?) -> Text {
