@@ -87,6 +87,31 @@ test "the form refuses tomorrow, at seven in the morning in Peru" {
   })
 }
 
+test "either form refuses a day before 2000, says why, and keeps what was typed" {
+  play(() => {
+    survey = start_survey()
+    tab = filled_form(survey)
+    why = "That's before the year 2000. Check the year."
+    for day in ["0026-11-03", "1999-12-31"] {
+      tab.type("When you asked", day)
+      typed = boxes(tab)
+      tab.click("Save the tally")
+      expect tab.is_visible(why) and boxes(tab) == typed and saved_entries(survey).is_empty()
+    }
+
+    tab.type("When you asked", "2000-01-01")
+    tab.click("Save the tally")
+    tab.click("Grade 3")
+    tab.type("When you asked", "1926-11-03")
+    tab.click("Save the tally")
+    expect tab.is_visible(why) and tab.value("When you asked") == "1926-11-03"
+    tab.click("Español")
+    tab.click("Guardar el conteo")
+    expect tab.is_visible("Esa fecha es anterior al año 2000. Revise el año.")
+    expect saved_entries(survey).map(it => it.day) == [time.Date.parse("2000-01-01")]
+  })
+}
+
 // The tab keeps UTC, where March 2 has begun.
 test "the form fills in a day that can be saved, even on a device that's ahead of Peru" {
   play(() => {
