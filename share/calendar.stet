@@ -1,6 +1,9 @@
 // Which day it is for the survey.
 import time
 
+// A tally that's dated before this has a slip in its year.
+pub const first_year = 2000
+
 // Peru is five hours behind UTC all year. No Andean country is further behind, so a day that has
 // come there has come wherever the families live.
 pub fn today(now: Moment) -> time.Date { time.date(now - 5h) }

@@ -140,7 +140,8 @@ pub spec fn Entry.is_acceptable(self, db: State, now: Moment) -> Bool {
 }
 
 spec fn is_too_early(day: time.Date, db: State) -> Bool {
-  db.latest_round() > 1 and db.finished_on(db.latest_round() - 1) is some(end) and day < end
+  day.year < 2000
+    or (db.latest_round() > 1 and db.finished_on(db.latest_round() - 1) is some(end) and day < end)
 }
 
 // Even a 0 needs someone to have been asked.

@@ -7,7 +7,7 @@ pub fn per<T: Copy + Owned>(grandparents: T, parents: T, children: T) -> PerGene
 pub fn meals_sheet(asked: PerGeneration<Headcount>, speakers: Speakers) -> Sheet {
   Sheet {
     group: "Grade 3",
-    day: time.date(Moment.epoch()),
+    day: time.Date { year: 2000, month: 1, day: 1 },
     were_willing: true,
     asked,
     speakers: Map.of([speakers], it => ("meals", it)),

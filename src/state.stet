@@ -249,6 +249,17 @@ pub State is saved_state.Stored {
       tx.keeps_rule("a tally isn't dated before the previous round finished", not_early)
     proved require kept_not_early
 
+    // This isn't an invariant, since an earlier release saved any year.
+    not_ancient = tallies.all_new_values(
+      before.tallies,
+      tally => tally.sheet,
+      saved => saved.read(private_rows.read_as(saved.owner)) is some(sheet)
+        and sheet.day.year >= calendar.first_year,
+    )
+
+    kept_not_ancient = tx.keeps_rule("a tally isn't dated before 2000", not_ancient)
+    proved require kept_not_ancient
+
     answered = tallies.all_new_values(
       before.tallies,
       tally => tally.sheet,

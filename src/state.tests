@@ -3,7 +3,7 @@
 import time
 import ./sheet { Headcount, Speakers, meals_sheet, per }
 
-const seven_in_peru = Moment.epoch() + 12h  // on the day that the sample sheets are dated
+const seven_in_peru = a_day.start_of_day() + 12h  // on the day that the sample sheets are dated
 const meals = Setting { name: "Meals", quechua_name: none, symbol: :meal, position: 0 }
 const village = Community { name: "A village", district: none }
 
@@ -134,10 +134,19 @@ test "a tally isn't dated in the future" {
   day = each(1, 2)
   sheet = Sheet {
     ..meals_sheet(per(5, 5, 5), per(1, 1, 1)),
-    day: time.Date { year: 1970, month: 1, day },
+    day: time.Date { year: 2000, month: 1, day },
   }
 
   expect may_be_saved(sheet) == (day == 1)
+}
+
+test "a tally isn't dated before 2000" {
+  day = each(
+    a_day,
+    time.Date { year: 1999, month: 12, day: 31 },
+    time.Date { year: 26, month: 1, day: 1 },
+  )
+  expect may_be_saved(Sheet { ..meals_sheet(per(5, 5, 5), per(1, 1, 1)), day }) == (day == a_day)
 }
 
 test "a tally has answers, and only in listed settings" {
@@ -165,9 +174,9 @@ test "a tally isn't added to a community that's full, and the ones there can sti
   })
 }
 
-const a_day = time.Date { year: 1970, month: 1, day: 1 }
+const a_day = time.Date { year: 2000, month: 1, day: 1 }
 
-const another_day = time.Date { year: 1970, month: 1, day: 3 }
+const another_day = time.Date { year: 2000, month: 1, day: 3 }
 
 fn finished_state() -> State { State { ..sample_state(), latest_finished_on: a_day } }
 
