@@ -51,6 +51,7 @@ The figures:
 - A round's spreadsheet ends with two columns of yes or no. "Few answers" is for the slope that the row belongs to, pooled or a community's, and is blank where the community has no slope. "Round finished" is as of the download.
 - A change is the later round's rounded share minus the earlier's, in points, and is marked for few answers if either slope is. The largest gain and loss are among children, in the pooled changes. A tie names every setting in it, and 0 is neither. A card that has no gain or no loss to name is a neutral color.
 - The comparison opens on the latest two rounds, whichever round was chosen elsewhere. It lists communities by their change among children, lowest first, and then by name. It names those that entered a setting's slope in only one of the two rounds, and not those that entered in neither.
+- A new or corrected tally can't be dated before 2000. One that an earlier release saved still counts, and its day has to be put right with any correction.
 - A tally can't be dated before the day on which the previous round finished, or after today in Peru (UTC−5), which is the day that its form fills in once typing begins. It needs at least one answer.
 - The confirmation for finishing names each community that's missing from any slope in use, even one with no tallies. If another goes missing while it's open, finishing is refused, and the coordinator tries again.
 - A round's day of finishing is the day in Peru. Finishing it again changes nothing, and nor does starting it again. Settings, communities and people can still be changed afterward. Data from before there were rounds opens as round 1, finished or not as it was.

@@ -56,6 +56,10 @@ pub fn Entry.to_sheet(self, db: State, now: Moment) -> Sheet {
       .with_value("day", "{earliest}")
   }
 
+  if day.year < calendar.first_year {
+    fail calls.invalid("That's before the year 2000. Check the year.", field: "day")
+  }
+
   problems = @impossible_counts()
   if not problems.is_empty() { fail calls.invalid_fields(problems) }
 

@@ -92,11 +92,13 @@ test "either form refuses a day before 2000, says why, and keeps what was typed"
     survey = start_survey()
     tab = filled_form(survey)
     why = "That's before the year 2000. Check the year."
-    for day in ["0026-11-03", "1999-12-31"] {
+
+    // Stet's own date field stops the first, so src/tallies.tests sends it to the server.
+    for (day, reason) in [("0026-11-03", "Enter the year in full."), ("1999-12-31", why)] {
       tab.type("When you asked", day)
       typed = boxes(tab)
       tab.click("Save the tally")
-      expect tab.is_visible(why) and boxes(tab) == typed and saved_entries(survey).is_empty()
+      expect tab.is_visible(reason) and boxes(tab) == typed and saved_entries(survey).is_empty()
     }
 
     tab.type("When you asked", "2000-01-01")

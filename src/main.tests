@@ -21,19 +21,6 @@ pub fn play_on(files: [(Str, [u8])], scene: fn()) {
   scenarios.run(main, settings: settings, files: files, scene)
 }
 
-// The last release that didn't record who sent an invitation wrote this, in a scene. It has:
-// - an invitation from Bo, a coordinator, to Rosa
-// - Ana's tally for Amaru, dated in 1926, with 10, 6 and 3 of 10 at meals
-// - two communities in Pisac and two settings whose names differ only in a second space
-const before_inviters: [u8] = embed "before_inviters.journal"
-
-pub fn play_before_inviters(scene: fn()) {
-  play_on([("data/state.1", before_inviters)], () => {
-    scenarios.wait(48h)  // Otherwise this scene's calls would be taken for repeats of that one's.
-    scene()
-  })
-}
-
 test "no screen is wider than a phone, a tablet or a laptop" with scenarios, test_tabs {
   set_time_limit(5m)
   play(() => {

@@ -4,12 +4,12 @@ import server/scenarios { TestClient, anonymous, checkpoint, kill, start, wait }
 import ./account { mailed_code, signed_in }
 import ./communities { add_community }
 import ./figures
-import ./main { play, play_before_inviters }
+import ./main { play }
 import ./people
 import ./reset
 import ./roles { Role }
 import ./sheet { per }
-import ./survey { meals_survey, start_survey }
+import ./survey { meals_survey, play_before_inviters, start_survey }
 import ./tallies
 
 // Returns someone whom the coordinator has invited, and their account's id.

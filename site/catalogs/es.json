@@ -391,6 +391,7 @@
   "text: That wasn't saved, because the server can't be reached. Please try again.": "No se guardó, porque no hay conexión con el servidor. Inténtelo de nuevo.",
   "text: That wasn't saved, because this has changed since you opened it. Please check it and try again.": "No se guardó, porque esto cambió desde que lo abrió. Revíselo e inténtelo de nuevo.",
   "text: That's before the previous round finished, on {day}.": "Esa fecha es anterior al final de la ronda previa, el {day}.",
+  "text: That's before the year 2000. Check the year.": "Esa fecha es anterior al año 2000. Revise el año.",
   "text: The change that this page was checking on was saved after all.": "El cambio que se estaba comprobando sí se guardó.",
   "text: The form that you sent before this page loaded was saved.": "El formulario que envió antes de cargar esta página se guardó.",
   "text: The form was busy, so it didn't take what you typed: “{text}”": "El formulario estaba ocupado y no recibió lo que escribió: «{text}»",
