@@ -46,7 +46,7 @@ The figures:
 - A chosen district is in the address, and lasts through a change of round and between those two pages, but not through other screens. An address with a district that isn't among the choices opens on "All districts".
 - A community's figures are the sum of its tallies in a round, so different teachers may ask different generations.
 - Quechua "holds strongest" in the setting where the largest share of children use it. The "largest drop" is the largest fall, in percentage points, from one generation to the next.
-- Shares are rounded to the nearest whole percent, except that 0% means nobody and 100% means everybody. Drops and rankings use the rounded shares, and a tie names every setting in it.
+- Shares are rounded to the nearest whole percent, except that 0% means nobody and 100% means everybody. Drops and rankings use the rounded shares, and a tie names every setting in it. A card that has no setting to name is a neutral color.
 - A slope is marked as resting on few answers while any generation in it has fewer than 20.
 - A round's spreadsheet ends with two columns of yes or no. "Few answers" is for the slope that the row belongs to, pooled or a community's, and is blank where the community has no slope. "Round finished" is as of the download.
 - A change is the later round's rounded share minus the earlier's, in points, and is marked for few answers if either slope is. The largest gain and loss are among children, in the pooled changes. A tie names every setting in it, and 0 is neither. A card that has no gain or no loss to name is a neutral color.

@@ -7,7 +7,7 @@ import ./communities { add_community }
 import ./main { play }
 import ./people { invited }
 import ./setting_list { add_setting }
-import ./sheet { Headcount, per }
+import ./sheet { Headcount, Speakers, per }
 import ./survey { Survey, full_survey, meals_survey, report, start_survey }
 import ./tallies
 
@@ -74,8 +74,23 @@ test "a slope says when it rests on few answers, and when it doesn't fall" {
     expect tab.texts(in_card(1, "footer")) == ["No drop 1 community Few answers"]
     expect tab.count(in_card(1, ".steepest")) == 0
     expect tab.texts(css(".finding h2")) == ["Holds strongest Few answers", "Largest drop"]
-    expect tab.texts(css(".finding.drop .headline")) == ["No drop"]
+    expect tab.texts(css(".finding.neutral .headline")) == ["No drop"]
     expect tab.screen().contains("No community has answers from all three generations yet.")
+  })
+}
+
+test "a finding that has no setting to name is neutral" {
+  play(() => {
+    (speakers, neutral): (Speakers, List<Text>) = each(
+      (per(9, 7, 4), []),
+      (per(4, 4, 4), ["No drop"]),
+      (per(9, 7, 0), ["Nowhere yet"]),
+      (per(0, 0, 0), ["Nowhere yet", "No drop"]),
+    )
+    tab = meals_survey([("Amaru", per(10, 10, 10), speakers)]).carmen.open_tab("/")
+    expect tab.texts(css(".finding.neutral .headline")) == neutral
+    expect tab.count(css(".finding.strongest")) == if neutral.has("Nowhere yet") { 0 } else { 1 }
+    expect tab.count(css(".finding.drop")) == if neutral.has("No drop") { 0 } else { 1 }
   })
 }
 

@@ -64,8 +64,9 @@ view Caution(named: List<NamedSlope>) {
 view Strongest(named: List<NamedSlope>, is_finished: Bool) {
   live all = named.map(it => it.slope)
   live strongest = named.filter(it => slopes.holds_strongest(it.slope, @all))
+  live color: Literal = if @strongest.is_empty() { "neutral" } else { "strongest" }
 
-  <div class="finding strongest">
+  <div class="finding {@color}">
     <h2><Icon name={icons.sprout}/>{say(:strongest)}<Caution named={@strongest}/></h2>
     if @strongest.first() is some(first) {
       share = words.percent(first.slope.children)
@@ -85,8 +86,9 @@ view Strongest(named: List<NamedSlope>, is_finished: Bool) {
 view LargestDrop(named: List<NamedSlope>) {
   live all = named.map(it => it.slope)
   live steepest = named.filter(it => has_largest_drop(it.slope, @all))
+  live color: Literal = if @steepest.is_empty() { "neutral" } else { "drop" }
 
-  <div class="finding drop">
+  <div class="finding {@color}">
     <h2><Icon name={icons.trending_down}/>{say(:largest_drop)}<Caution named={@steepest}/></h2>
     if @steepest.first() is some(first) {
       <p class="headline">
