@@ -403,6 +403,7 @@
   "text: The round hasn't been finished, since another community is now missing from a slope. Try again to see which.": "No se finalizó la ronda, porque ahora falta otra comunidad en una curva. Inténtelo de nuevo para ver cuál.",
   "text: The server can't be reached. Please try again.": "No hay conexión con el servidor. Inténtelo de nuevo.",
   "text: The server didn't answer. Please try again.": "El servidor no respondió. Inténtelo de nuevo.",
+  "text: The server hasn't confirmed the sign-out, so the previous account may still be signed in.": "El servidor no confirmó el cierre de sesión, así que la cuenta anterior puede seguir abierta.",
   "text: The server isn't answering, so your change may not have been saved. This page will keep checking.": "El servidor no responde, así que puede que su cambio no se haya guardado. Esta página seguirá comprobándolo.",
   "text: The server refused that.": "El servidor lo rechazó.",
   "text: The server refused to sign you out, so you may still be signed in.": "El servidor no aceptó cerrar su sesión, así que puede seguir abierta.",
