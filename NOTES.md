@@ -1,7 +1,7 @@
 # Notes
 
 ## Open questions
-- Should a teacher ever get a district's pooled slope? The ticket for districts doesn't say who gets one, and a rule below gives teachers only a round's whole slopes. With both, a teacher could subtract one from the other, and be left with the figures of a single community outside the district. So only a coordinator gets a district's slopes, and a teacher who chooses a district is told so.
+None.
 
 ## Rules that must always hold
 Who may see and do what:
@@ -10,7 +10,7 @@ Who may see and do what:
 - A community's tallies and figures, from every round, are shown only to those who teach there now and the coordinators. A teacher who is taken off a community loses sight of them at once.
 - A teacher's own communities are those where they teach, those that they've left, and those with a tally that they reported. One that's their own in one round is their own in all.
 - Nothing that's sent to a teacher depends on an unfinished round's tallies from a community that isn't their own, whatever they do with their own.
-- The only pooled figures that a teacher gets are a finished round's whole slopes. So their comparison of two rounds has just the communities where they now teach, each by itself, and they get no district's slope.
+- The only pooled figures that a teacher gets are a finished round's whole slopes. So their comparison of two rounds has just the communities where they now teach, each by itself, and they never get a district's slope. One who chooses a district is told so.
 - A teacher sees a pooled slope only if at least two communities besides their own are in it, and is never sent its counts.
 - A teacher never gets a slope in which, their own communities aside, one community gave more than four fifths of a generation's answers. Nor do they if one of their own, where they don't teach now, gave more than four times as many of a generation's answers as those that aren't their own gave together. They get the same reply and words as when there are too few communities.
 - Only a coordinator changes the settings, the communities, or who teaches where.
@@ -65,4 +65,4 @@ The figures:
 - If a setting is retired while a tally is being typed, its row stays on the form, marked as retired, and its answers are saved. They count again if it's brought back. A row that nobody has typed in leaves the form.
 - If a setting is added or moved while a correction is being typed, its first save is stopped, and the second goes through.
 - A tally's form that's open when its round finishes stays open, and its save is refused, even once the next round has started. After a reload, what was typed is only listed, to copy or discard.
-- An unsent tally or correction comes back when its account next opens that form on that device, unless nobody has opened it for six months. A sign-out erases just that account's, on that device. Following someone else's link to choose a password, and then "Sign in with it", signs out whoever was signed in.
+- An unsent tally or correction comes back when its account next opens that form on that device, unless nobody has opened it for six months. A sign-out erases just that account's, on that device. After choosing a password by a link, "Sign in with it" is a sign-out for anyone who's still signed in on that browser.

@@ -14,20 +14,28 @@ A teacher gets a pooled slope only for all districts together, only when it can 
 - Each community that they've left is weighed by itself, so several of them together can still make up most of a slope.
 - People can pool what they know, or remember it from another role or community. Teachers of all but one of a slope's communities can together estimate the last one's shares, and so can a past coordinator who remembers the others.
 
+## Removing a coordinator
+Disabling or demoting a coordinator withdraws every unaccepted invitation that they were the last to send, after a confirmation that names each. Two things stay, so look through People afterward for anyone whom you don't know:
+- Accounts that were already accepted, even while the confirmation was open.
+- Invitations from before the app recorded who sent them. Withdraw those by hand, or send them again.
+
+## On a shared computer
+An unsent tally stays on the device until it's saved or discarded, or its author signs out. The app shows it to no other account, but it isn't encrypted, so someone who looks in the browser's storage can read it. Sign out before leaving.
+
 ## Starting it
     ADMIN_EMAIL=you@example.com ADMIN_PASSWORD=a-long-password stet run --watch
 
 Open http://127.0.0.1:8081 and sign in with those, as the first coordinator. Invitations are printed in place of being mailed. This and `stet test` need Node 22.15 or later.
 
 ## What's proved
-`stet prove` shows these of every call that returns. It trusts Stet's store and accounts. The proofs cover the server's replies, and the arithmetic that the page shares with it. What the page sends, and what it shows of a reply, is only tested. That includes which round a form is for, which slopes the findings are picked from, and which district's name is over the figures. That name is wrong while a newly chosen district's figures are still on their way (see REVIEWS.md).
+`stet prove` shows these of every call that returns. It trusts Stet's store and accounts. The proofs cover the server's replies, and the arithmetic that the page shares with it. What the page sends, and what it shows of a reply, is only tested. That includes which round a form is for, which slopes the findings are picked from, and which district's name is over the figures.
 
 Tallies:
 - A tally is accepted exactly when all of these hold:
   - It's for the latest round, and that's unfinished.
   - It comes from a coordinator or one of the community's teachers, and the community has fewer than 2,000 in that round.
   - It says which families were asked, and confirms that they were willing.
-  - It's dated no later than today in Peru, and no earlier than the day when the previous round finished.
+  - It's dated no later than today in Peru, and no earlier than the year 2000 or the day when the previous round finished.
   - It has an answer, and each filled row is for a different listed setting.
   - Someone was asked behind every answer, and there are no more speakers than people asked.
 - A tally can be corrected or removed exactly when its round is unfinished, it's as the person last saw it, and they're a coordinator, or its reporter and still teach there. A correction also has to pass the checks above, apart from the limit of 2,000, and is stopped if a setting has been added or moved since they last saw it.
@@ -41,7 +49,8 @@ Rounds:
 Figures:
 - Each reply with slopes or counts covers every setting in use, or the one that was asked for, and gives each its own figures, from the round that was asked for or else the latest.
 - A community's counts are the sums of all its saved tallies in that round, with blanks left out. A setting's pool sums just those communities that have answers in it from all three generations. The number of communities and the mark for few answers are that pool's.
-- A district's pool and list have just the communities that are in it now, whichever round is shown. "All districts" has every community. That districts' names are matched without their capitals and end spaces is only tested.
+- A district's pool and list have just the communities that are in it now, whichever round is shown. "All districts" has every community. Which spellings count as the same district is only tested.
+- Each pooled slope says truly which round and district it's from, and whether that round is finished.
 - The figures that a screen is sent are for the district that it asked for, if that's one of the person's choices, and otherwise for all districts. Their choices are the districts of the communities that they may see, and there are none unless one of those has a district.
 - A share is the nearest whole percent, except that 0% means nobody and 100% means everybody.
 - Given the slopes, "holds strongest" and "largest drop" pick exactly the right ones, ties included.
@@ -67,7 +76,7 @@ Who sees what:
 For every route, including any that's added later:
 - No teacher changes the settings, the communities, who teaches where, someone else's name, another community's tallies or a colleague's.
 - A tally stays under its reporter's account and its own community. The name shown on it is whatever its reporter now calls themselves.
-- A tally isn't dated in the future or before the previous round finished, and has answers, all in listed settings. Tallies that an earlier release saved may be dated up to a day ahead.
+- A tally isn't dated in the future, before 2000 or before the previous round finished, and has answers, all in listed settings. Tallies that an earlier release saved may be dated up to a day ahead, or before 2000.
 - No tally is added to a community that has 2,000 in that round.
 - Only a coordinator finishes a round, and only once it has a tally. It then stays finished, on the same day. Only a coordinator starts the next, and only after that.
 - A tally is added, changed or removed only in the latest round, while that's unfinished, and never moves to another.
@@ -77,28 +86,31 @@ For every route, including any that's added later:
 ## What's checked as it runs
 Whichever route makes a tally, it's checked that the families were willing, and that it has no more speakers than people asked. Today's routes are proved to refuse such a tally first. A count is checked against 9,999 as it arrives.
 
+After every change, it's checked that whoever is recorded as an unaccepted invitation's last sender is still a coordinator, and isn't disabled. That sending one records its sender is only tested.
+
 ## What's only tested
 - That no other reply gives away a community's figures. The tests change a secret, and compare every reply to a teacher. While round 1 or round 2 is unfinished, the secret is whether another community has reported in it at all, while they add, correct and remove tallies of their own. Afterward it's the sums behind the same shares, which community or district gave which figures, one that's left out of a slope, why a slope is held back, the comparison's pool, and a tally's families, day and reporter. They don't compare how long a reply takes.
-- The order of lists, the comparison's included, and that no list but that of the compared communities repeats a row. The list of districts and their spelling, the district beside a community's name, the list of a community's tallies, how far each community has come, and that names differ.
+- The order of lists, the comparison's and the Spanish order of communities included, and that no list but that of the compared communities repeats a row. The list of districts and their spelling, the district beside a community's name, the list of a community's tallies, how far each community has come, and that names differ.
 - That a community's tallies are counted rightly toward its limit of 2,000.
-- Everything on the page, including the drawings, the spreadsheets, which round and district a screen shows and names, and what becomes of a half-typed tally or correction at a reload, at a sign-out, when its setting is retired or when its round is finished.
+- Everything on the page, including the drawings, the spreadsheets, which round and district a screen shows and names on a slow or lost connection, and what becomes of a half-typed tally or correction at a reload, at a sign-out, when its session ends, when its setting is retired or when its round is finished.
 - That a tally is saved only once, through lost replies, crashes and two people acting at once, and that one sent as its round is finished is either counted from the start or refused.
 - That the running server agrees with a plain model, over generated reports, corrections, postings, districts, rounds and crashes.
 - That data from the last release without rounds opens as round 1. src/before_rounds.journal is a store that it wrote.
-- Signing in and invitations, and that only a coordinator can give someone a role or disable them. Each rule above takes a person's role as given.
+- That an older invitation, a tally from 1926 and names that now count as the same all stay. src/before_inviters.journal is a store that has them.
+- Signing in and invitations, that a withdrawn link stays dead, and that only a coordinator can give someone a role or disable them. Each rule above takes a person's role as given.
 - A survey of 2,000 tallies in seven districts, a flood of them into one community, finishing while more arrive, and a second round with its comparison, on the built server (`stet test --scripts`).
 
 No native speaker has checked the Spanish, or the suggested names in Quechua. A coordinator can respell those names.
 
 ## Reading the code
-- share/ has the arithmetic and the calendar, which the server and the page both use.
+- share/ has the arithmetic, the calendar and the comparing of names, which the server and the page both use.
 - src/ is the server. Begin with state.stet, which has the data and its rules, and access.stet, which says who may see what. recount.stet says what the figures have to be, for the proofs, and survey.tests has the worked example that the tests of figures use.
 - site/src/ is the page, with a file for each screen. Its Spanish is in site/catalogs/es.json, and `stet build` lists whatever is missing there.
 
 The page uses Stet's data table, sortable list, dialogs, menus, combobox and toasts. The tally form doesn't use the data table's grid, since a tally is checked and saved as a whole, and has to keep its draft on a phone. The field sheet is a plain table, since it has no data. Stet has no part for charts, so the slopes are SVG.
 
 ## Putting it online
-Stet's pages are experimental. After changing a saved type, run `stet accept`. Data from before there were rounds opens as round 1, finished or not as it was, and that release then can't start on it, so back it up first.
+Stet's pages are experimental. After changing a saved type, run `stet accept`. Data from before there were rounds opens as round 1, finished or not as it was, and that release then can't start on it, so back it up first. Nor can a release from before invitations had senders start on this one's data.
 
 For a hosting service, run `stet release --verify --target x86_64-linux-gnu` and then `stet deploy docker`, which adds a Dockerfile and out/backup. Ship everything in out/, and give it these settings. `stet doc DEPLOY BACKUPS` has the rest.
 - HOST=0.0.0.0 serves other machines, and PORT is 8080 by default. HOSTS lists the names that people call it by, separated by commas, such as notes.example.com or a router's nas.lan or nas.fritz.box. The server refuses any other, apart from an address or a local name such as localhost.

@@ -1,4 +1,5 @@
 # Reviews
+Each is of the commit that it names. The three numbered bugs have since been fixed, as have the disabled coordinator's invitations and the spreadsheet's warnings.
 
 ## 2027-01-09, at 0627241
 I tried scenes, and the built server with Chromium: a visitor and another community's teacher, a repeated tally across a restart, two coordinators demoting each other at once, a teacher taken off or disabled with a page open, drafts through moved settings and new rounds, odd numbers, district names and addresses, slow and lost connections, and two rounds of 200 communities, 20 settings and one full community. I found two bugs, both in what a page shows. No saved tally was lost or miscounted, and no reply broke a rule about who sees what.
