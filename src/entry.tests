@@ -267,10 +267,7 @@ test "either form that's open when the survey finishes is refused, and keeps wha
     tab.type("Market: Parents", "2")
     var figures = survey.carmen.send(Server.figures.of_every_setting())
     survey.finish()
-    for edit one in figures {
-      one.setting.round.finished_on = time.Date.parse("2027-03-01")
-    }
-
+    for edit one in figures { one.setting.is_finished = true }
     expect becomes_true(15s, () => tab.screen().contains("Round 1 finished on Mar 1, 2027."))
     expect tab.value("Market: Parents") == "2" and not tab.is_visible("Remove")
 

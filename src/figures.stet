@@ -10,7 +10,6 @@ import ./districts
 import ./pooling { Pooled }
 import ./recount
 import ./recount_lemmas
-import ./rounds { ShownRound }
 import ./setting_list { ListedSetting, SettingLabel }
 import ./sheet { Sheet }
 import ./state { DistrictId, Round, State }
@@ -19,7 +18,8 @@ import ./state { DistrictId, Round, State }
 pub data PooledSetting {
   key id: Text,
   label: SettingLabel,
-  round: ShownRound,
+  round: Round,
+  is_finished: Bool,
   district: DistrictId?,
   pooled: Pooled?,
 }
@@ -68,7 +68,8 @@ fn with_pools(
   List.filled_by(settings.size, i => PooledSetting {
     id: settings[i].id,
     label: settings[i].label,
-    round: rounds.shown(db, round),
+    round,
+    is_finished: db.finished_on(round) is not none,
     district,
     pooled: pools[i],
   })
@@ -269,7 +270,7 @@ spec fn PooledSetting.is_right(
 }
 
 spec fn PooledSetting.names(self, db: State, round: Round, district: DistrictId?) -> Bool {
-  @round.number == round and @round.finished_on == db.finished_on(round) and @district == district
+  @round == round and @is_finished == (db.finished_on(round) is not none) and @district == district
 }
 
 // It lists just the district's communities that the user may see, each with its own name and

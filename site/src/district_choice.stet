@@ -30,7 +30,7 @@ pub fn in_chosen_district(path: Href) -> Href {
 // A screen keeps its last figures until those for a new choice come. So it asks this before it
 // draws them, and otherwise draws `Waiting`.
 pub fn is_from(figures: PooledSetting, round: Round, district: District?) -> Bool {
-  figures.round.number == round and figures.district == district?.id
+  figures.round == round and figures.district == district?.id
 }
 
 pub view Waiting() { <p class="empty" role="status">{say(:waiting)}</p> }

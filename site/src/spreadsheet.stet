@@ -101,7 +101,7 @@ fn write_pooled(
       cell(pooled.slope.among(generation)),
       "",
       yes_or_no(pooled.has_few_answers),
-      yes_or_no(figures.setting.round.finished_on is not none),
+      yes_or_no(figures.setting.is_finished),
     ])
   }
 }
@@ -122,7 +122,7 @@ fn write_communities(edit sheet: csv.Writer, round: Round, figures: SettingFigur
         cell(share),
         yes_or_no(has_slope),
         if has_slope { yes_or_no(counts.has_few_answers(community.counts)) } else { "" },
-        yes_or_no(figures.setting.round.finished_on is not none),
+        yes_or_no(figures.setting.is_finished),
       ])
     }
   }
