@@ -2,8 +2,8 @@ import test_tabs { css, role }
 import server/scenarios { TestClient, becomes_true }
 import ./account { signed_in }
 import ./main { play }
+import ./page { in_card }
 import ./people { invited }
-import ./pooling { in_card }
 import ./sheet { per }
 import ./survey { full_survey, report, start_survey }
 

@@ -5,10 +5,13 @@ import ../share/generations { Generation }
 import ../share/slopes { slope }
 import ./entry { Answer, Entry }
 import ./main { play }
-import ./pooling { dot_heights, downloaded_rows, in_card }
+import ./page { dot_heights, in_card }
+import ./pooling { downloaded_rows }
 import ./setting_list { add_setting }
 import ./sheet { Headcount, per }
-import ./survey { Survey, first_round, meals_survey, report, start_survey, ten_each, two_rounds }
+import ./survey {
+  Survey, first_round, meals_survey, report, start_survey, ten_each, three_rounds, two_rounds,
+}
 
 with scenarios
 
@@ -69,16 +72,6 @@ test "a teacher's comparison has only where she now teaches, and nothing pooled"
     expect points(moved) == ["Huilloc 0 -10 -10", "Viacha 0 0 10"] and moved.pooled is none
     expect left_out(moved) == ["Sacaca"]
   })
-}
-
-pub fn three_rounds() -> Survey {
-  survey = two_rounds()
-  survey.move_on_from(2)
-  survey.report_meals(3, [
-    ("Amaru", ten_each, per(10, 8, 6)),
-    ("Paru Paru", ten_each, per(8, 4, 3)),
-  ])
-  survey
 }
 
 test "any two rounds are compared, from the earlier to the later, and at first the latest two" {

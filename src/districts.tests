@@ -4,49 +4,19 @@ import server/scenarios { TestClient, becomes_true, wait }
 import ../share/counts { counted }
 import ../share/slopes { slope }
 import ./communities { Place, add_community }
-import ./entry { Entry }
 import ./figures
 import ./main { play }
+import ./page { in_card }
 import ./people { invited }
-import ./pooling { downloaded_rows, in_card }
+import ./pooling { downloaded_rows }
 import ./setting_list { add_setting }
 import ./sheet { per }
 import ./state { Name, no_district }
-import ./survey { Survey, first_round, meals_survey, report, start_survey, ten_each }
+import ./survey {
+  Survey, district_survey, first_round, meals_survey, report, set_district, start_survey, ten_each,
+}
 
 with scenarios
-
-// Has Carmen give a community this district. She adds the community if there's none.
-pub fn set_district(survey: Survey, name: Name, district: Name?) {
-  id = survey.community(name)
-  saved = survey.carmen.send(Server.communities.one(id)).place
-  _ = survey.carmen.send(Server.communities.rename(id, Edit.of(saved, Place { name, district })))
-}
-
-// Each cell is speakers/asked.
-//
-//                              Meals                    Market
-//   Amaru      Pisac           10/10   6/10   3/10      8/10   5/10   1/10
-//   Viacha     Pisac           27/30  24/30  18/30      24/30  21/30  3/30
-//   Paru Paru  Pisac            7/10   3/10  not asked
-//   Huilloc    Ollantaytambo    8/10   7/10   2/10      9/10   8/10   7/10
-//   Sacaca     none            10/10  10/10   5/10
-pub fn district_survey() -> Survey {
-  survey = start_survey()
-  reports: List<(Name, Name?, Entry)> = [
-    ("Amaru", "Pisac", survey.entry(ten_each, per(10, 6, 3), per(8, 5, 1))),
-    ("Viacha", "Pisac", survey.entry(per(30, 30, 30), per(27, 24, 18), per(24, 21, 3))),
-    ("Paru Paru", "Pisac", survey.entry(per(10, 10, none), per(7, 3, none))),
-    ("Huilloc", "Ollantaytambo", survey.entry(ten_each, per(8, 7, 2), per(9, 8, 7))),
-    ("Sacaca", none, survey.entry(ten_each, per(10, 10, 5))),
-  ]
-  for (name, district, entry) in reports {
-    set_district(survey, name, district)
-    _ = report(survey.carmen, survey.community(name), entry)
-  }
-
-  survey
-}
 
 fn names(client: TestClient) -> List<Text> {
   client.send(Server.districts.list()).map(district => Text(district.name else "(none)")).sorted()

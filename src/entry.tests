@@ -5,9 +5,10 @@ import ./account { sign_in_by_form }
 import ./communities { teacher_in }
 import ./figures
 import ./main { play }
+import ./page { confirm }
 import ./setting_list { add_setting }
 import ./sheet { per }
-import ./survey { Survey, blank, report, start_survey }
+import ./survey { Survey, blank, report, round_1_refusal, start_survey }
 import ./tallies
 
 with scenarios, test_tabs
@@ -53,7 +54,7 @@ test "a teacher reports a tally, corrects it and removes it" {
 
     tab.click("Grade 3")
     tab.click("Remove")
-    tab.click(css("dialog button", text: "Remove"))
+    confirm(tab, "Remove")
     expect tab.is_visible("No tallies have been reported here yet.")
   })
 }
@@ -274,9 +275,7 @@ test "either form that's open when the survey finishes is refused, and keeps wha
     tab.type("Market: Children", "1")
     typed = boxes(tab)
     tab.click("Save the tally")
-    expect tab.is_visible(
-      "Round 1 is finished, so no tally can be added, corrected or removed in it."
-    )
+    expect tab.is_visible(round_1_refusal)
     expect boxes(tab) == typed and survey.carmen.send(Server.figures.of_every_setting()) == figures
 
     // There's then no form to put it back in.
@@ -297,9 +296,7 @@ test "a tally that was begun in round 1 never reaches round 2, and stays until i
       tab.type("Market: Parents", "2")
       typed = boxes(tab)
       tab.click("Save the tally")
-      expect tab.is_visible(
-        "Round 1 is finished, so no tally can be added, corrected or removed in it."
-      )
+      expect tab.is_visible(round_1_refusal)
       expect boxes(tab) == typed
     }
 

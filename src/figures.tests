@@ -5,14 +5,15 @@ import server/two_worlds
 import ../share/counts { counted }
 import ../share/slopes { Slope, slope }
 import ./communities { add_community, teacher_in }
-import ./districts { set_district }
 import ./main { play }
 import ./people { invited }
 import ./privacy { try_coordinators_calls }
 import ./rounds
 import ./sheet { per }
 import ./state
-import ./survey { Survey, full_survey, first_round, meals_survey, report, start_survey, ten_each }
+import ./survey {
+  Survey, first_round, full_survey, meals_survey, report, set_district, start_survey, ten_each,
+}
 import ./tallies
 import ./finishing
 

@@ -7,15 +7,15 @@ import ../share/counts { counted }
 import ./account { signed_in }
 import ./communities { add_community, teacher_in }
 import ./main { play }
+import ./page { confirm }
 import ./setting_list { add_setting }
 import ./sheet { per }
-import ./survey { Survey, full_survey, report, start_survey }
+import ./survey {
+  Survey, full_survey, march_1, report, round_1_notice, round_1_refusal, start_survey,
+}
 import ./tallies
 
 with scenarios
-
-const refusal = "Round 1 is finished, so no tally can be added, corrected or removed in it."
-const march_1 = time.Date { year: 2027, month: 3, day: 1 }
 
 fn finished_on(survey: Survey) -> time.Date? { survey.ana.send(Server.rounds.one(1)).finished_on }
 
@@ -85,10 +85,11 @@ test "nobody adds, corrects or removes a tally in a finished survey, also after 
 
     change = Edit.of(entry, survey.entry(per(10, 10, 10), per(1, 1, 1)))
     for client in [copy survey.ana, copy survey.carmen] {
-      expect report(client, amaru, entry) fails e and e.message == refusal
-      expect client.send(Server.tallies.correct(amaru, id, change)) fails e and e.message == refusal
+      expect report(client, amaru, entry) fails e and e.message == round_1_refusal
+      expect client.send(Server.tallies.correct(amaru, id, change)) fails e
+        and e.message == round_1_refusal
       expect client.send(Server.tallies.remove(Seen.of(saved.version))) fails e
-        and e.message == refusal
+        and e.message == round_1_refusal
     }
 
     expect survey.ana.send(Server.tallies.list(amaru)).map(it => it.version) == [saved.version]
@@ -134,7 +135,7 @@ test "a tally that's sent as the survey is finished is counted from the start, o
         survey.carmen.post_call(Server.figures.pooled())
       })
 
-      expect replies[0].status() == 200 or replies[0].contains(refusal)
+      expect replies[0].status() == 200 or replies[0].contains(round_1_refusal)
       expect survey.carmen.post_call(Server.figures.pooled()).body == replies[1].body
       expect survey.carmen.send(Server.figures.pooled())[0].pooled?.counts
         == if replies[0].status() == 200 {
@@ -149,9 +150,6 @@ test "a tally that's sent as the survey is finished is counted from the start, o
 // ## The page
 
 const warning = "This can't be undone. Nobody will be able to add, correct or remove a tally in this round, and teachers will get its pooled slopes."
-const notice = "Round 1 finished on Mar 1, 2027. Its tallies can no longer be changed."
-
-fn confirm_finishing(tab: BrowserTab) { tab.click(css("dialog button", text: "Finish round 1")) }
 
 test "a coordinator is told who's missing, and finishes the survey only by confirming"
     with test_tabs {
@@ -168,9 +166,9 @@ test "a coordinator is told who's missing, and finishes the survey only by confi
     expect finished_on(survey) is none
 
     office.click("Finish round 1")
-    confirm_finishing(office)
-    expect office.is_visible(notice) and not office.is_visible("Finish round 1")
-    expect becomes_true(15s, () => anas.is_visible(notice))
+    confirm(office, "Finish round 1")
+    expect office.is_visible(round_1_notice) and not office.is_visible("Finish round 1")
+    expect becomes_true(15s, () => anas.is_visible(round_1_notice))
   })
 }
 
@@ -179,7 +177,7 @@ test "the page says why a survey with no tallies can't be finished" with test_ta
     office = signed_in("carmen").open_tab("/")
     office.click("Finish round 1")
     expect office.is_visible(warning)
-    confirm_finishing(office)
+    confirm(office, "Finish round 1")
     expect office.screen().contains("There are no tallies yet, so the round can't be finished.")
     expect office.is_visible("Finish round 1")
   })
@@ -199,9 +197,9 @@ test "a tab that's still open from before finishes the survey again, and shows t
     // The line is slow, so the tab hasn't caught up when she confirms.
     other.set_network(:late_reply(10s), only: "rounds")
     other.show()
-    confirm_finishing(other)
+    confirm(other, "Finish round 1")
     wait(1m)
-    expect other.is_visible(notice) and finished_on(survey) == march_1
+    expect other.is_visible(round_1_notice) and finished_on(survey) == march_1
   })
 }
 
@@ -251,7 +249,7 @@ test "finishing, and what a teacher is told before and after it, are in Spanish 
     expect anas.screen().contains("Las curvas conjuntas se mostrarán cuando finalice la ronda.")
     office.click("Finalizar la ronda 1")
     expect office.has_text(css("dialog"), "curvas: Paru Paru y Viacha. Esto no se puede deshacer.")
-    office.click(css("dialog button", text: "Finalizar la ronda 1"))
+    confirm(office, "Finalizar la ronda 1")
     expect becomes_true(15s, () => anas.screen().contains("La ronda 1 finalizó el 1 mar 2027."))
     expect anas.screen().contains("Una curva conjunta necesita dos comunidades")
   })

@@ -2,8 +2,7 @@
 import test_tabs { css }
 import server/scenarios
 import ./account { signed_in }  // so that stet eval has it
-import ./districts { set_district }
-import ./survey { full_survey, second_round }
+import ./survey { full_survey, second_round, set_district }
 
 // Starts the server and runs a scene.
 pub fn play(scene: fn()) { play_on([], scene) }

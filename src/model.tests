@@ -7,7 +7,6 @@ import ../share/counts { Count }
 import ../share/generations { Generation, PerGeneration }
 import ./communities { add_community, teacher_in }
 import ./comparison
-import ./districts { set_district }
 import ./entry { Entry }
 import ./figures
 import ./main { play }
@@ -15,9 +14,10 @@ import ./rounds
 import ./setting_list
 import ./sheet { Headcount, Speakers, per }
 import ./state { DistrictId, Name, Round, no_district }
-import ./survey { Survey, report, start_survey }
+import ./survey { Survey, report, set_district, start_survey }
 import ./tallies
 import ./finishing
+import ./districts
 
 type Person = carmen | ana | beto
 

@@ -3,13 +3,13 @@ import test_tabs { css }
 import server/scenarios { becomes_true }
 import ./account { signed_in }
 import ./communities { Place, add_community }
-import ./districts { set_district }
 import ./main { play }
 import ./pooling { downloaded_rows }
 import ./setting_list { SettingLabel, add_setting }
 import ./sheet { per }
 import ./state { Name }
-import ./survey { MealsReport, Survey, meals_survey, play_before_inviters, ten_each }
+import ./survey { MealsReport, Survey, meals_survey, play_before_inviters, set_district, ten_each }
+import ./districts
 
 // Pieces of a name. Those with the same `reading` count as the same.
 table Piece    | typed: Str  | reading: Str {

@@ -5,6 +5,7 @@ import ./account { mailed_code, signed_in }
 import ./communities { add_community }
 import ./figures
 import ./main { play }
+import ./page { confirm }
 import ./people
 import ./reset
 import ./roles { Role }
@@ -12,11 +13,22 @@ import ./sheet { per }
 import ./survey { meals_survey, play_before_inviters, start_survey }
 import ./tallies
 
+// Returns the code in their link.
+fn invite_by(sender: TestClient, name: Str, role: Role, community_id: Text? = none) -> Text {
+  since = checkpoint()
+  sender.send(Server.people.invite(name, "{name}@example.com", role, community_id))
+  mailed_code(name, since)
+}
+
+// Tries a link, and says whether it worked.
+fn accepts(code: Str) -> Bool {
+  anonymous().post_call(Server.reset.set_password(code, "a-password")).status() == 200
+}
+
 // Returns someone whom the coordinator has invited, and their account's id.
 pub fn invited(name: Str, role: Role = :teacher) -> (TestClient, Text) {
-  (carmen, since) = (signed_in("carmen"), checkpoint())
-  carmen.send(Server.people.invite(name, "{name}@example.com", role))
-  anonymous().send(Server.reset.set_password(mailed_code(name, since), "a-password"))
+  carmen = signed_in("carmen")
+  expect accepts(invite_by(carmen, name, role))
   (signed_in(name), id_of(carmen, name))
 }
 
@@ -148,7 +160,7 @@ test "a teacher gets the coordinator's screens only once they've been made one"
     office = signed_in("carmen").open_tab("/people")
     office.click("Change ann@example.com")
     office.click("Make a coordinator")
-    office.click(css("dialog button", text: "Make a coordinator"))
+    confirm(office, "Make a coordinator")
     tab.visit("/people")
     expect tab.is_visible("Invite someone")
   })
@@ -168,18 +180,6 @@ fn remove_coordinator(staff: TestClient, id: Str, removal: Removal) {
   }
 }
 
-// Returns the code in their link.
-fn invite_by(sender: TestClient, name: Str, role: Role, community_id: Text? = none) -> Text {
-  since = checkpoint()
-  sender.send(Server.people.invite(name, "{name}@example.com", role, community_id))
-  mailed_code(name, since)
-}
-
-// Tries a link, and says whether it worked.
-fn accepts(code: Str) -> Bool {
-  anonymous().post_call(Server.reset.set_password(code, "a-password")).status() == 200
-}
-
 test "a coordinator who's removed can't come back by inviting himself first" with scenarios {
   play(() => {
     (bo, bo_id) = invited("bo", :coordinator)
@@ -195,10 +195,6 @@ fn go_to_remove_bo(removal: Removal) -> BrowserTab {
   office.click("Change bo@example.com")
   office.click(removal.label)
   office
-}
-
-fn confirm(office: BrowserTab, removal: Removal) {
-  office.click(css("dialog button", text: removal.label))
 }
 
 test "removing a coordinator names their unaccepted invitations, and withdraws them for good"
@@ -218,7 +214,7 @@ test "removing a coordinator names their unaccepted invitations, and withdraws t
       css("dialog"),
       "sent to rosa (rosa@example.com) and dora (dora@example.com).",
     )
-    confirm(office, removal)
+    confirm(office, removal.label)
     expect not accepts(rosas) and not accepts(doras)
     expect bo.send(Server.people.list()) fails _
     expect office.texts(css(".person small")).sorted()
@@ -249,7 +245,7 @@ test "an invitation goes with whoever sent it last, and canceling changes nothin
     office.click("Cambiar bo@example.com")
     office.click("Desactivar la cuenta")
     expect office.has_text(css("dialog"), "que envió a luz (luz@example.com).")
-    office.click(css("dialog button", text: "Desactivar la cuenta"))
+    confirm(office, "Desactivar la cuenta")
     expect accepts(rosas) and not accepts(luzs)
   })
 }
@@ -261,7 +257,7 @@ test "an invitation that's sent while the confirmation is open goes too, and is 
     _ = invite_by(bo, "rosa", :coordinator)
     office = go_to_remove_bo(removal)
     doras = invite_by(bo, "dora", :coordinator)
-    confirm(office, removal)
+    confirm(office, removal.label)
     expect not accepts(doras)
     wait(30s)
     expect office.screen().contains("They had just invited dora (dora@example.com) too.")

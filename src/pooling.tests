@@ -5,6 +5,7 @@ import server/scenarios { becomes_true }
 import ./account { signed_in }
 import ./communities { add_community }
 import ./main { play }
+import ./page { confirm, dot_heights, in_card }
 import ./people { invited }
 import ./setting_list { add_setting }
 import ./sheet { Headcount, Speakers, per }
@@ -12,16 +13,6 @@ import ./survey { Survey, full_survey, meals_survey, report, start_survey }
 import ./tallies
 
 with scenarios, test_tabs
-
-// Finds elements in the card that's at this place, counting from 1.
-pub fn in_card(place: Int, selector: Str) -> Text {
-  css(".slope-card:nth-child({place}) {selector}")
-}
-
-// How far from the top a card's line has each generation's dot.
-pub fn dot_heights(tab: BrowserTab, place: Int, line: Str) -> List<Text> {
-  [1, 2, 3].map(n => tab.attribute(in_card(place, ".{line} circle:nth-of-type({n})"), "cy") else "")
-}
 
 test "each setting's slope is drawn from its pooled shares, with its steeper step marked" {
   play(() => {
@@ -331,7 +322,7 @@ test "a teacher gets the pooled shares once the survey is finished, and they sta
     office = survey.carmen.open_tab("/")
     office.click("Finish round 1")
     expect office.has_text(css("dialog"), "Missing from one or more slopes: Sacaca.")
-    office.click(css("dialog button", text: "Finish round 1"))
+    confirm(office, "Finish round 1")
 
     tab = survey.ana.open_tab("/")
     expect tab.texts(css(".main text")) == ["85%", "58%", "28%"]

@@ -9,16 +9,17 @@ import ./entry { Entry }
 import ./figures
 import ./finishing
 import ./main { play, play_on }
-import ./pooling { downloaded_rows, in_card }
+import ./page { confirm, in_card }
+import ./pooling { downloaded_rows }
 import ./sheet { per }
-import ./survey { Survey, first_round, meals_survey, report, ten_each, two_rounds }
+import ./survey {
+  Survey, first_round, march_1, meals_survey, report, round_1_notice, round_1_refusal, ten_each,
+  two_rounds,
+}
 import ./tallies
 import ./communities
 
 with scenarios
-
-const march_1 = time.Date { year: 2027, month: 3, day: 1 }
-const refusal = "Round 1 is finished, so no tally can be added, corrected or removed in it."
 
 fn latest(survey: Survey) -> ShownRound { survey.ana.send(Server.rounds.one()) }
 
@@ -95,10 +96,11 @@ test "nobody adds, corrects or removes a tally in an earlier round" {
     survey.move_on_from(1)
     change = Edit.of(entry, Entry { ..entry, group: "Grade 4" })
     for client in [copy survey.ana, copy survey.carmen] {
-      expect report(client, amaru, entry, 1) fails e and e.message == refusal
-      expect client.send(Server.tallies.correct(amaru, id, change)) fails e and e.message == refusal
+      expect report(client, amaru, entry, 1) fails e and e.message == round_1_refusal
+      expect client.send(Server.tallies.correct(amaru, id, change)) fails e
+        and e.message == round_1_refusal
       expect client.send(Server.tallies.remove(Seen.of(saved.version))) fails e
-        and e.message == refusal
+        and e.message == round_1_refusal
     }
 
     expect survey.ana.send(Server.tallies.list(amaru, 1)).map(it => it.version) == [saved.version]
@@ -200,8 +202,6 @@ test "data from before there were rounds opens as round 1, and can go on to roun
 
 // ## The page
 
-fn confirm(tab: BrowserTab, label: Str) { tab.click(css("dialog button", text: label)) }
-
 test "a coordinator starts a round only by confirming, and two tabs start just one" with test_tabs {
   play(() => {
     survey = meals_survey(first_round)
@@ -236,8 +236,6 @@ test "a confirmation that's left open while its round finishes doesn't finish th
     expect latest(survey) == under_way(2)
   })
 }
-
-const first_notice = "Round 1 finished on Mar 1, 2027. Its tallies can no longer be changed."
 
 fn notice(tab: BrowserTab) -> Text { tab.texts(css(".round-notice")).join(" ") }
 
@@ -274,7 +272,7 @@ test "each screen with figures opens on the latest round, and shows another that
     tab = survey.carmen.open_tab(address)
     expect notice(tab) == "Round 2 is unfinished." and tab.texts(figures).join(" ") == second
     tab.type("Round", "Round 1")
-    expect notice(tab) == first_notice and tab.texts(figures).join(" ") == first
+    expect notice(tab) == round_1_notice and tab.texts(figures).join(" ") == first
     expect ["Report a tally", "Finish round 1", "Start round 2"].all(it => not tab.is_visible(it))
     tab.reload()
     expect tab.value("Round") == "1" and tab.texts(figures).join(" ") == first
@@ -292,7 +290,7 @@ test "the round that's chosen lasts through every link, a reload and a change of
     expect tab.texts(css(".main text")) == ["85%", "58%", "28%"]
     for link in [css(".back"), "My community", "Grade 3", css(".back")] {
       tab.click(link)
-      expect notice(tab) == first_notice and not tab.is_visible("Report a tally")
+      expect notice(tab) == round_1_notice and not tab.is_visible("Report a tally")
     }
 
     for link in ["Compare with the pooled slopes", "Field sheet", "Your account", css(".brand")] {
@@ -304,7 +302,7 @@ test "the round that's chosen lasts through every link, a reload and a change of
     tab.reload()
     expect tab.value("Ronda") == "1"
     tab.click("English")
-    expect notice(tab) == first_notice
+    expect notice(tab) == round_1_notice
   })
 }
 
@@ -314,12 +312,12 @@ test "a link from before there were rounds opens its tally, and leads back to th
     survey = two_rounds()
     id = copy survey.ana.send(Server.tallies.list(survey.amaru, 1))[0].version.id
     tab = survey.carmen.open_tab("/communities/{survey.amaru}/tallies/{id}")
-    expect notice(tab) == first_notice and tab.is_disabled("Meals: Parents")
+    expect notice(tab) == round_1_notice and tab.is_disabled("Meals: Parents")
     expect not tab.is_visible("Save the tally") and not tab.is_visible("Remove")
     tab.click(css(".back"))
     tab.click("Communities")
     tab.click("Viacha")
-    expect notice(tab) == first_notice
+    expect notice(tab) == round_1_notice
   })
 }
 

@@ -2,11 +2,10 @@
 import test_tabs { css }
 import server/scenarios
 import ../share/generations { PerGeneration }
-import ./districts { district_survey }
 import ./main { play }
 import ./pooling { downloaded_rows }
 import ./sheet { Headcount, per }
-import ./survey { MealsReport, meals_survey }
+import ./survey { MealsReport, district_survey, meals_survey }
 
 with scenarios, test_tabs
 

@@ -1,9 +1,10 @@
 // What the scenes about tallies and figures start from.
+import calls { Edit }
 import time
 import server/scenarios { TestClient }
 import ../share/generations { PerGeneration }
 import ./account { signed_in }
-import ./communities { add_community, teacher_in }
+import ./communities { Place, add_community, teacher_in }
 import ./entry { Answer, Entry }
 import ./finishing
 import ./main { play_on }
@@ -51,9 +52,12 @@ pub fn Survey.entry(
   }
 }
 
-// This has the day on which a scene starts, so it suits any round that starts then too.
+// The day on which a scene starts.
+pub const march_1 = time.Date { year: 2027, month: 3, day: 1 }
+
+// This suits any round that starts on the same day as its scene.
 pub fn Survey.march_entry(self, meals: Speakers = per(10, 8, 6)) -> Entry {
-  Entry { ..@entry(ten_each, meals), day: time.Date.parse("2027-03-01") }
+  Entry { ..@entry(ten_each, meals), day: march_1 }
 }
 
 pub fn report(reporter: TestClient, community_id: Str, entry: Entry, round: Round = 1) -> Text {
@@ -73,6 +77,12 @@ pub fn Survey.finish(self, round: Round = 1) {
   @carmen.send(Server.finishing.finish(round, missing.map(community => community.id)))
 }
 
+// What the page says once round 1 has finished on March 1, and what a change to its tallies gets.
+pub const round_1_notice = "Round 1 finished on Mar 1, 2027. Its tallies can no longer be changed."
+
+pub const round_1_refusal =
+  "Round 1 is finished, so no tally can be added, corrected or removed in it."
+
 // Has Carmen finish this round, and start the next.
 pub fn Survey.move_on_from(self, round: Round) {
   @finish(round)
@@ -83,6 +93,13 @@ pub fn Survey.move_on_from(self, round: Round) {
 pub fn Survey.community(self, name: Name) -> Text {
   listed = @carmen.send(Server.communities.list())
   listed.first_where(it => it.place.name == name)?.id else add_community(@carmen, name)
+}
+
+// Has Carmen give a community this district. She adds the community if there's none.
+pub fn set_district(survey: Survey, name: Name, district: Name?) {
+  id = survey.community(name)
+  saved = survey.carmen.send(Server.communities.one(id)).place
+  _ = survey.carmen.send(Server.communities.rename(id, Edit.of(saved, Place { name, district })))
 }
 
 // A community, how many people it asked, and how many of them use Quechua at meals.
@@ -133,6 +150,17 @@ pub fn two_rounds() -> Survey {
   survey
 }
 
+// Round 2 finished on the same day, and round 3 is under way.
+pub fn three_rounds() -> Survey {
+  survey = two_rounds()
+  survey.move_on_from(2)
+  survey.report_meals(3, [
+    ("Amaru", ten_each, per(10, 8, 6)),
+    ("Paru Paru", ten_each, per(8, 4, 3)),
+  ])
+  survey
+}
+
 // A survey in which a likely slip in pooling gives a different figure. Each cell is speakers/asked.
 //
 //               Meals                    Market
@@ -163,6 +191,31 @@ pub fn full_survey() -> Survey {
     survey.entry(per(10, 20, 30), per(8, 16, 10), per(8, 15, none)),
   )
   _ = survey.add_reporting("Paru Paru", survey.entry(per(50, 50, none), per(0, 0, none)))
+  survey
+}
+
+// Each cell is speakers/asked.
+//
+//                              Meals                    Market
+//   Amaru      Pisac           10/10   6/10   3/10      8/10   5/10   1/10
+//   Viacha     Pisac           27/30  24/30  18/30      24/30  21/30  3/30
+//   Paru Paru  Pisac            7/10   3/10  not asked
+//   Huilloc    Ollantaytambo    8/10   7/10   2/10      9/10   8/10   7/10
+//   Sacaca     none            10/10  10/10   5/10
+pub fn district_survey() -> Survey {
+  survey = start_survey()
+  reports: List<(Name, Name?, Entry)> = [
+    ("Amaru", "Pisac", survey.entry(ten_each, per(10, 6, 3), per(8, 5, 1))),
+    ("Viacha", "Pisac", survey.entry(per(30, 30, 30), per(27, 24, 18), per(24, 21, 3))),
+    ("Paru Paru", "Pisac", survey.entry(per(10, 10, none), per(7, 3, none))),
+    ("Huilloc", "Ollantaytambo", survey.entry(ten_each, per(8, 7, 2), per(9, 8, 7))),
+    ("Sacaca", none, survey.entry(ten_each, per(10, 10, 5))),
+  ]
+  for (name, district, entry) in reports {
+    set_district(survey, name, district)
+    _ = report(survey.carmen, survey.community(name), entry)
+  }
+
   survey
 }
 
