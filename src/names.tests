@@ -8,7 +8,7 @@ import ./pooling { downloaded_rows }
 import ./setting_list { SettingLabel, add_setting }
 import ./sheet { per }
 import ./state { Name }
-import ./survey { MealsReport, Survey, meals_survey, play_before_inviters, set_district, ten_each }
+import ./survey { MealsReport, Survey, meals_survey, set_district, ten_each }
 import ./districts
 
 // Pieces of a name. Those with the same `reading` count as the same.
@@ -45,27 +45,6 @@ test "two districts, communities or settings are one exactly when they read the 
       expect carmen.send(Server.districts.list()).count(it => it.name is not none)
         == before + if is_same { 1 } else { 2 }
       expect (add_community(carmen, "Amaru", other) catch _ { "" }).is_empty() == is_same
-    }
-  })
-}
-
-test "saved names that now count as the same all stay, and can still be edited" with scenarios {
-  play_before_inviters(() => {
-    carmen = signed_in("carmen")
-    (places, settings) =
-      (carmen.send(Server.communities.list()), carmen.send(Server.setting_list.current()))
-    expect places.map(it => it.place.name).sorted() == ["Amaru", "Paru  Paru", "Paru Paru"]
-    expect settings.map(it => it.label.name) == ["Meals", "Market", "Farm work", "Farm  work"]
-
-    (id, label) = (settings[3].id, settings[3].label)
-    relabeled = SettingLabel { ..label, symbol: :field }
-    _ = carmen.send(Server.setting_list.relabel(id, Edit.of(label, relabeled)))
-    renaming = Edit.of(relabeled, SettingLabel { ..label, name: "Farm work" })
-    expect carmen.send(Server.setting_list.relabel(id, renaming)) fails e and e.field == "name"
-
-    place = places[2].place
-    for typed in [place, Place { ..place, name: "Paru Alto" }] {
-      _ = carmen.send(Server.communities.rename(places[2].id, Edit.of(place, typed)))
     }
   })
 }

@@ -10,7 +10,7 @@ import ./people
 import ./reset
 import ./roles { Role }
 import ./sheet { per }
-import ./survey { meals_survey, play_before_inviters, start_survey }
+import ./survey { meals_survey, start_survey }
 import ./tallies
 
 // Returns the code in their link.
@@ -21,7 +21,7 @@ fn invite_by(sender: TestClient, name: Str, role: Role, community_id: Text? = no
 }
 
 // Tries a link, and says whether it worked.
-fn accepts(code: Str) -> Bool {
+pub fn accepts(code: Str) -> Bool {
   anonymous().post_call(Server.reset.set_password(code, "a-password")).status() == 200
 }
 
@@ -32,7 +32,7 @@ pub fn invited(name: Str, role: Role = :teacher) -> (TestClient, Text) {
   (signed_in(name), id_of(carmen, name))
 }
 
-fn id_of(staff: TestClient, name: Str) -> Text {
+pub fn id_of(staff: TestClient, name: Str) -> Text {
   everyone = staff.send(Server.people.list())
   copy (everyone.first_where(it => it.email == "{name}@example.com") else panic("not listed")).id
 }
@@ -168,12 +168,12 @@ test "a teacher gets the coordinator's screens only once they've been made one"
 
 // ## A coordinator who's removed
 
-table Removal | label: Str {
-  disable     | "Disable the account"
-  demote      | "Make a teacher"
+pub table Removal | label: Str {
+  disable         | "Disable the account"
+  demote          | "Make a teacher"
 }
 
-fn remove_coordinator(staff: TestClient, id: Str, removal: Removal) {
+pub fn remove_coordinator(staff: TestClient, id: Str, removal: Removal) {
   _ = match removal {
     :disable => staff.send(Server.people.set_disabled(id, true))
     :demote => staff.send(Server.people.set_role(id, :teacher))
@@ -278,14 +278,6 @@ test "an invitation that's sent as its sender is removed is either refused or wi
 
       expect carmen.send(Server.people.list()).all(it => not it.is_invited)
     })
-  })
-}
-
-test "an invitation from before senders were recorded outlasts its sender" with scenarios {
-  play_before_inviters(() => {
-    carmen = signed_in("carmen")
-    remove_coordinator(carmen, id_of(carmen, "bo"), each(Removal.all))
-    expect accepts("1ed05b3c0376a8fa0a7fd6d1ccf6be8n")
   })
 }
 

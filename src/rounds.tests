@@ -4,11 +4,10 @@ import test_tabs { BrowserTab, css }
 import server/scenarios { TestClient, becomes_true, kill, start, wait }
 import ../share/slopes { Slope, slope }
 import ./account { signed_in }
-import ./comparison
 import ./entry { Entry }
 import ./figures
 import ./finishing
-import ./main { play, play_on }
+import ./main { play }
 import ./page { confirm, in_card }
 import ./pooling { downloaded_rows }
 import ./sheet { per }
@@ -27,7 +26,7 @@ fn under_way(number: Round) -> ShownRound {
   ShownRound { number, finished_on: none, latest: number }
 }
 
-fn meals_slope(client: TestClient, round: Round) -> Slope? {
+pub fn meals_slope(client: TestClient, round: Round) -> Slope? {
   client.send(Server.figures.pooled(round))[0].pooled?.slope
 }
 
@@ -169,34 +168,6 @@ test "when two people move on to round 2 as a tally is sent, it's in round 1 or 
         == [if is_saved { 2 } else { 1 }, 0]
       expect latest(survey) == under_way(2)
     })
-  })
-}
-
-// The last release that had no rounds wrote this, in a scene. It has the tallies of `first_round`,
-// with Amaru's reported by Ana, and a survey that finished on March 1, 2027.
-const old_journal: [u8] = embed "before_rounds.journal"
-
-test "data from before there were rounds opens as round 1, and can go on to round 2" {
-  play_on([("data/state.1", old_journal)], () => {
-    wait(48h)  // Otherwise this scene's calls would be taken for repeats of that one's.
-    (carmen, ana) = (signed_in("carmen"), signed_in("ana"))
-    amaru = copy ana.send(Server.communities.list())[0].id
-    expect ana.send(Server.rounds.one())
-      == ShownRound { number: 1, finished_on: march_1, latest: 1 }
-    expect meals_slope(ana, 1) == slope(85, 58, 28)
-    expect carmen.send(Server.figures.coverage()).map(it => it.tallies) == [1, 1, 1, 1]
-    expect carmen.send(Server.comparison.between()) is none
-
-    listed = copy ana.send(Server.tallies.list(amaru))[0]
-    entry = ana.send(Server.tallies.one(amaru, listed.version.id)).entry
-    expect listed.reporter == "ana" and entry.answers[0].speakers == per(10, 6, 3)
-    carmen.send(Server.rounds.start_next(1))
-    _ = report(ana, amaru, Entry { ..entry, day: march_1 }, 2)
-    kill()
-    start([])
-    expect ana.send(Server.rounds.one(1)).finished_on == march_1
-    expect [1, 2].map(round => meals_slope(carmen, round))
-      == [some(slope(85, 58, 28)), some(slope(100, 60, 30))]
   })
 }
 

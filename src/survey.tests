@@ -7,7 +7,6 @@ import ./account { signed_in }
 import ./communities { Place, add_community, teacher_in }
 import ./entry { Answer, Entry }
 import ./finishing
-import ./main { play_on }
 import ./rounds
 import ./setting_list { add_setting }
 import ./sheet { Headcount, Speakers, per }
@@ -217,17 +216,4 @@ pub fn district_survey() -> Survey {
   }
 
   survey
-}
-
-// The last release that didn't record who sent an invitation wrote this, in a scene. It has:
-// - an invitation from Bo, a coordinator, to Rosa
-// - Ana's tally for Amaru, dated in 1926, with 10, 6 and 3 of 10 at meals
-// - two communities in Pisac and two settings whose names differ only in a second space
-const before_inviters: [u8] = embed "before_inviters.journal"
-
-pub fn play_before_inviters(scene: fn()) {
-  play_on([("data/state.1", before_inviters)], () => {
-    scenarios.wait(48h)  // Otherwise this scene's calls would be taken for repeats of that one's.
-    scene()
-  })
 }

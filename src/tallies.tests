@@ -1,15 +1,12 @@
 // These scenes call the server directly, as anyone could.
 import tasks
 import server/scenarios { TestClient, anonymous, kill, start, wait }
-import ../share/counts { counted }
-import ./account { signed_in }
 import ./communities { add_community, teacher_in }
 import ./entry { Answer }
 import ./main { play }
 import ./people { invited }
 import ./sheet { per }
-import ./survey { Survey, blank, play_before_inviters, report, start_survey }
-import ./figures
+import ./survey { Survey, blank, report, start_survey }
 
 with scenarios
 
@@ -75,24 +72,6 @@ test "at no hour is a tally reported or corrected to a day that hasn't come in P
 
       wait(1h)
     }
-  })
-}
-
-test "a tally that an earlier release dated in 1926 still counts, and can be put right" {
-  play_before_inviters(() => {
-    ana = signed_in("ana")
-    Version { community_id, id, .. } =
-      ana.send(Server.tallies.list(ana.send(Server.communities.list())[0].id))[0].version
-    saved = ana.send(Server.tallies.one(community_id, id)).entry
-    expect saved.day?.year == 1926
-    expect signed_in("carmen").send(Server.figures.pooled())[0].pooled?.counts
-      == counted((10, 10), (6, 10), (3, 10))
-
-    renamed = Entry { ..saved, group: "Grade 4" }
-    expect ana.send(Server.tallies.correct(community_id, id, Edit.of(saved, renamed))) fails e
-      and e.field == "day"
-    redated = Entry { ..saved, day: time.Date.parse("2026-11-03") }
-    _ = ana.send(Server.tallies.correct(community_id, id, Edit.of(saved, redated)))
   })
 }
 
