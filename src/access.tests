@@ -1,8 +1,7 @@
 import calls { Edit }
 import time
 import server/access_test { Customer }
-import server/scenarios { TestClient, anonymous }
-import server/two_worlds
+import server/scenarios { TestClient }
 import ./account { signed_in }
 import ./communities { add_community, teacher_in }
 import ./entry { Answer, Entry }
@@ -86,25 +85,4 @@ fn report_and_correct(teacher: TestClient, community: Str, setting_id: Str, name
   id = report(teacher, community, entry_of(name, setting_id), 2)
   saved = teacher.send(Server.tallies.one(community, id)).entry
   _ = teacher.send(Server.tallies.correct(community, id, Edit.of(saved, saved)))
-}
-
-// This plays a scene twice, changing only a secret, and fails if any route then sends an outsider
-// something different.
-test "only a coordinator can tell what a teacher's email address is" with scenarios {
-  set_time_limit(5m)
-  two_worlds.run(play, worlds => {
-    (carmen, (bo, _)) = (signed_in("carmen"), invited("bo"))
-    _ = worlds.secretly_either(
-      owner: carmen,
-      outsiders: [bo, anonymous()],
-      () => carmen.post_call(Server.people.invite("Ann", "ann@example.com", :teacher)),
-      () => carmen.post_call(Server.people.invite("Ann", "amy@example.com", :teacher)),
-    )
-
-    // The test can't make up these calls' arguments by itself.
-    for outsider in [copy bo, anonymous()] {
-      expect outsider.send(Server.finishing.finish(1, [])) fails _
-      expect outsider.send(Server.rounds.start_next(1)) fails _
-    }
-  })
 }

@@ -1,9 +1,9 @@
-import calls { Edit }
+import calls
 import test_tabs { BrowserTab, css }
 import server/scenarios { TestClient, becomes_true, wait }
 import ../share/counts { counted }
 import ../share/slopes { slope }
-import ./communities { Place, add_community }
+import ./communities { add_community }
 import ./figures
 import ./main { play }
 import ./page { in_card }
@@ -11,10 +11,8 @@ import ./people { invited }
 import ./pooling { downloaded_rows }
 import ./setting_list { add_setting }
 import ./sheet { per }
-import ./state { Name, no_district }
-import ./survey {
-  Survey, district_survey, first_round, meals_survey, report, set_district, start_survey, ten_each,
-}
+import ./state { no_district }
+import ./survey { district_survey, first_round, meals_survey, set_district, start_survey, ten_each }
 
 with scenarios
 

@@ -1,25 +1,18 @@
 import calls { Seen }
 import tasks
-import server/scenarios { Reply, TestClient, anonymous }
-import server/two_worlds
+import server/scenarios { TestClient }
 import ../share/counts { counted }
 import ../share/slopes { Slope, slope }
-import ./communities { add_community, teacher_in }
+import ./communities { teacher_in }
 import ./main { play }
 import ./people { invited }
-import ./privacy { try_coordinators_calls }
-import ./rounds
 import ./sheet { per }
-import ./state
-import ./survey {
-  Survey, first_round, full_survey, meals_survey, report, set_district, start_survey, ten_each,
-}
+import ./survey { Survey, first_round, full_survey, meals_survey, report, start_survey, ten_each }
 import ./tallies
-import ./finishing
 
 with scenarios
 
-fn pools(client: TestClient) -> List<Pooled?> {
+pub fn pools(client: TestClient) -> List<Pooled?> {
   client.send(Server.figures.pooled()).map(setting => setting.pooled)
 }
 
@@ -237,102 +230,4 @@ test "tallies that several teachers send at once are all counted" {
     _ = tasks.map_index(teachers.size, i => report(teachers[i], survey.amaru, entry))
     expect pools(survey.carmen)[0]?.counts == counted((15, 15), (9, 18), (3, 21))
   })
-}
-
-// The scene is played twice, with different figures for Viacha. Ana then calls every export, and
-// the test fails if any reply to her differs.
-test "a teacher learns nothing of the only other community that's in a slope" {
-  set_time_limit(5m)
-  two_worlds.run(play, worlds => {
-    survey = start_survey()
-    _ = report(survey.ana, survey.amaru, survey.entry(per(5, 6, 7), per(5, 3, 1)))
-    _ = survey.add_reporting("Paru Paru", survey.entry(per(9, 9, none), per(9, 9, none)))
-    viacha = add_community(survey.carmen, "Viacha")
-    (many, few) =
-      (survey.entry(per(40, 40, 40), per(40, 39, 38)), survey.entry(per(3, 3, 3), per(2, 1, 0)))
-    _ = worlds.secretly_either(
-      owner: survey.carmen,
-      outsiders: [survey.ana, anonymous()],
-      () => survey.carmen.post_call(Server.tallies.add(1, viacha, many)),
-      () => survey.carmen.post_call(Server.tallies.add(1, viacha, few)),
-    )
-    survey.finish()
-
-    // The test can't make up these calls' arguments by itself.
-    seen = Seen.of(survey.carmen.send(Server.communities.one(viacha)))
-    for outsider in [copy survey.ana, anonymous()] {
-      expect outsider.send(Server.communities.delete(seen)) fails _
-      expect outsider.send(Server.finishing.finish(1, [viacha])) fails _
-      expect outsider.send(Server.rounds.start_next(1)) fails _
-    }
-  })
-}
-
-test "a teacher can't tell a slope that one community outweighs from one that it's alone in" {
-  set_time_limit(5m)
-  two_worlds.run(play, worlds => {
-    survey = meals_survey([("Viacha", per(200, 200, 200), per(180, 120, 40))])
-    _ = report(survey.ana, survey.amaru, survey.entry(per(5, 6, 7), per(5, 3, 1)))
-    huilloc = add_community(survey.carmen, "Huilloc")
-    tiny = survey.entry(per(1, 1, 1), per(1, 1, 0))
-    _ = worlds.secretly(
-      owner: survey.carmen,
-      outsiders: [survey.ana],
-      () => survey.carmen.post_call(Server.tallies.add(1, huilloc, tiny)),
-    )
-    survey.finish()
-    try_coordinators_calls(survey, survey.ana, huilloc)
-  })
-}
-
-// Huilloc's and Viacha's figures trade places, which leaves their sums the same.
-test "a teacher can't tell which community in a slope gave which figures" {
-  set_time_limit(5m)
-  two_worlds.run(play, worlds => {
-    survey = start_survey()
-    _ = report(survey.ana, survey.amaru, survey.entry(per(5, 6, 7), per(5, 3, 1)))
-    (huilloc, viacha) =
-      (add_community(survey.carmen, "Huilloc"), add_community(survey.carmen, "Viacha"))
-    _ = worlds.secretly_either(
-      owner: survey.carmen,
-      outsiders: [survey.ana],
-      () => report_strong_and_weak(survey, huilloc, viacha),
-      () => report_strong_and_weak(survey, viacha, huilloc),
-    )
-    survey.finish()
-    expect pools(survey.ana)[0] is not none
-    try_coordinators_calls(survey, survey.ana, viacha)
-  })
-}
-
-// They trade places across the border of Ana's district, so its slope would differ.
-test "a teacher can't tell which district in a slope gave which figures" {
-  set_time_limit(5m)
-  two_worlds.run(play, worlds => {
-    survey = meals_survey([("Amaru", ten_each, per(8, 5, 2)), ("Sacaca", ten_each, per(9, 7, 4))])
-    for name in ["Amaru", "Sacaca", "Viacha"] { set_district(survey, name, "Pisac") }
-    (huilloc, viacha) = (survey.community("Huilloc"), survey.community("Viacha"))
-    _ = worlds.secretly_either(
-      owner: survey.carmen,
-      outsiders: [survey.ana],
-      () => report_strong_and_weak(survey, huilloc, viacha),
-      () => report_strong_and_weak(survey, viacha, huilloc),
-    )
-    survey.finish()
-    expect pools(survey.ana)[0] is not none
-    for district in ["pisac", state.no_district] {
-      _ = survey.ana.send(Server.figures.pooled(1, district))
-      _ = survey.ana.send(Server.figures.of_setting(survey.meals, 1, district))
-      _ = survey.ana.send(Server.figures.of_every_setting(1, district))
-    }
-
-    id = copy survey.carmen.send(Server.tallies.list(viacha))[0].version.id
-    expect survey.ana.send(Server.tallies.one(viacha, id)) fails e and e.kind is :not_found
-    try_coordinators_calls(survey, survey.ana, viacha)
-  })
-}
-
-fn report_strong_and_weak(survey: Survey, strong: Str, weak: Str) -> Reply {
-  _ = report(survey.carmen, strong, survey.entry(per(12, 12, 12), per(12, 11, 10)))
-  survey.carmen.post_call(Server.tallies.add(1, weak, survey.entry(per(3, 3, 3), per(2, 1, 0))))
 }

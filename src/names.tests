@@ -1,11 +1,11 @@
-import calls { Edit, Seen }
+import calls { Seen }
 import test_tabs { css }
 import server/scenarios { becomes_true }
 import ./account { signed_in }
-import ./communities { Place, add_community }
+import ./communities { add_community }
 import ./main { play }
 import ./pooling { downloaded_rows }
-import ./setting_list { SettingLabel, add_setting }
+import ./setting_list { add_setting }
 import ./sheet { per }
 import ./state { Name }
 import ./survey { MealsReport, Survey, meals_survey, set_district, ten_each }

@@ -1,21 +1,21 @@
 // Each scene is played twice, with one secret changed. A teacher then calls every export, and the
-// test fails if any reply to her differs. Unless its round is unfinished, she can see a slope for
-// meals.
+// test fails if any reply to her differs.
 import calls { Edit, Seen }
 import time
-import server/scenarios { Reply, TestClient }
+import server/scenarios { Reply, TestClient, anonymous }
 import server/two_worlds { Worlds }
-import ../share/slopes { Slope, slope }
+import ../share/slopes { slope }
+import ./account { signed_in }
 import ./communities { add_community, teacher_in }
 import ./comparison
 import ./entry { Entry }
-import ./figures
+import ./figures { pools }
 import ./main { play }
 import ./people { invited }
 import ./rounds
 import ./sheet { Speakers, per }
 import ./state { Round }
-import ./survey { Survey, blank, report, second_round, start_survey }
+import ./survey { Survey, meals_survey, report, second_round, set_district, start_survey, ten_each }
 import ./tallies
 import ./finishing
 
@@ -47,12 +47,14 @@ fn look_around(survey: Survey, teacher: TestClient, viacha: Str) {
 }
 
 // The test can't make up these calls' arguments by itself.
-pub fn try_coordinators_calls(survey: Survey, teacher: TestClient, viacha: Str) {
+fn try_coordinators_calls(survey: Survey, teacher: TestClient, viacha: Str) {
   seen = Seen.of(survey.carmen.send(Server.communities.one(viacha)))
   expect teacher.send(Server.communities.delete(seen)) fails e and e.kind is :forbidden
   expect teacher.send(Server.finishing.finish(1, [viacha])) fails e and e.kind is :forbidden
   expect teacher.send(Server.rounds.start_next(1)) fails e and e.kind is :forbidden
 }
+
+// ## A slope that she can see
 
 // The sums are 48/60, 30/60 and 12/60, or else 161/201, 102/202 and 40/203. Those only round to
 // the same shares, so a finer share would give them away too.
@@ -131,6 +133,106 @@ test "a teacher can't tell how many tallies another community's figures came in"
   })
 }
 
+// Huilloc's and Viacha's figures trade places, which leaves their sums the same.
+test "a teacher can't tell which community in a slope gave which figures" {
+  set_time_limit(5m)
+  two_worlds.run(play, worlds => {
+    survey = start_survey()
+    _ = report(survey.ana, survey.amaru, survey.entry(per(5, 6, 7), per(5, 3, 1)))
+    (huilloc, viacha) =
+      (add_community(survey.carmen, "Huilloc"), add_community(survey.carmen, "Viacha"))
+    _ = worlds.secretly_either(
+      owner: survey.carmen,
+      outsiders: [survey.ana],
+      () => report_strong_and_weak(survey, huilloc, viacha),
+      () => report_strong_and_weak(survey, viacha, huilloc),
+    )
+    survey.finish()
+    expect pools(survey.ana)[0] is not none
+    try_coordinators_calls(survey, survey.ana, viacha)
+  })
+}
+
+// They trade places across the border of Ana's district, so its slope would differ.
+test "a teacher can't tell which district in a slope gave which figures" {
+  set_time_limit(5m)
+  two_worlds.run(play, worlds => {
+    survey = meals_survey([("Amaru", ten_each, per(8, 5, 2)), ("Sacaca", ten_each, per(9, 7, 4))])
+    for name in ["Amaru", "Sacaca", "Viacha"] { set_district(survey, name, "Pisac") }
+    (huilloc, viacha) = (survey.community("Huilloc"), survey.community("Viacha"))
+    _ = worlds.secretly_either(
+      owner: survey.carmen,
+      outsiders: [survey.ana],
+      () => report_strong_and_weak(survey, huilloc, viacha),
+      () => report_strong_and_weak(survey, viacha, huilloc),
+    )
+    survey.finish()
+    expect pools(survey.ana)[0] is not none
+    for district in ["pisac", state.no_district] {
+      _ = survey.ana.send(Server.figures.pooled(1, district))
+      _ = survey.ana.send(Server.figures.of_setting(survey.meals, 1, district))
+      _ = survey.ana.send(Server.figures.of_every_setting(1, district))
+    }
+
+    id = copy survey.carmen.send(Server.tallies.list(viacha))[0].version.id
+    expect survey.ana.send(Server.tallies.one(viacha, id)) fails e and e.kind is :not_found
+    try_coordinators_calls(survey, survey.ana, viacha)
+  })
+}
+
+fn report_strong_and_weak(survey: Survey, strong: Str, weak: Str) -> Reply {
+  _ = report(survey.carmen, strong, survey.entry(per(12, 12, 12), per(12, 11, 10)))
+  survey.carmen.post_call(Server.tallies.add(1, weak, survey.entry(per(3, 3, 3), per(2, 1, 0))))
+}
+
+// ## A slope that's held back
+
+test "a teacher learns nothing of the only other community that's in a slope" {
+  set_time_limit(5m)
+  two_worlds.run(play, worlds => {
+    survey = start_survey()
+    _ = report(survey.ana, survey.amaru, survey.entry(per(5, 6, 7), per(5, 3, 1)))
+    _ = survey.add_reporting("Paru Paru", survey.entry(per(9, 9, none), per(9, 9, none)))
+    viacha = add_community(survey.carmen, "Viacha")
+    (many, few) =
+      (survey.entry(per(40, 40, 40), per(40, 39, 38)), survey.entry(per(3, 3, 3), per(2, 1, 0)))
+    _ = worlds.secretly_either(
+      owner: survey.carmen,
+      outsiders: [survey.ana, anonymous()],
+      () => survey.carmen.post_call(Server.tallies.add(1, viacha, many)),
+      () => survey.carmen.post_call(Server.tallies.add(1, viacha, few)),
+    )
+    survey.finish()
+
+    // The test can't make up these calls' arguments by itself.
+    seen = Seen.of(survey.carmen.send(Server.communities.one(viacha)))
+    for outsider in [copy survey.ana, anonymous()] {
+      expect outsider.send(Server.communities.delete(seen)) fails _
+      expect outsider.send(Server.finishing.finish(1, [viacha])) fails _
+      expect outsider.send(Server.rounds.start_next(1)) fails _
+    }
+  })
+}
+
+test "a teacher can't tell a slope that one community outweighs from one that it's alone in" {
+  set_time_limit(5m)
+  two_worlds.run(play, worlds => {
+    survey = meals_survey([("Viacha", per(200, 200, 200), per(180, 120, 40))])
+    _ = report(survey.ana, survey.amaru, survey.entry(per(5, 6, 7), per(5, 3, 1)))
+    huilloc = add_community(survey.carmen, "Huilloc")
+    tiny = survey.entry(per(1, 1, 1), per(1, 1, 0))
+    _ = worlds.secretly(
+      owner: survey.carmen,
+      outsiders: [survey.ana],
+      () => survey.carmen.post_call(Server.tallies.add(1, huilloc, tiny)),
+    )
+    survey.finish()
+    try_coordinators_calls(survey, survey.ana, huilloc)
+  })
+}
+
+// ## An unfinished round
+
 // Viacha reports in only one of the worlds, so any trace of its tally is a difference.
 test "until the survey is finished, no reply to a teacher depends on another community's tallies" {
   set_time_limit(5m)
@@ -176,6 +278,20 @@ test "while round 2 is unfinished, no reply to a teacher depends on another comm
   })
 }
 
+// Ana looks at the figures after each change.
+fn add_correct_and_remove(survey: Survey, round: Round = 1) {
+  (ana, amaru) = (survey.ana, survey.amaru)
+  nobody = Entry { ..survey.march_entry(per(0, 0, 0)), asked: per(20, 20, 20) }
+  everybody = Entry { ..survey.march_entry(per(7, 7, 7)), asked: per(7, 7, 7) }
+  id = report(ana, amaru, nobody, round)
+  _ = (ana.send(Server.figures.of_every_setting()), ana.send(Server.comparison.between()))
+  _ = ana.send(Server.tallies.correct(amaru, id, Edit.of(nobody, everybody)))
+  _ = (ana.send(Server.figures.of_every_setting()), ana.send(Server.comparison.between()))
+  ana.send(Server.tallies.remove(Seen.of(ana.send(Server.tallies.one(amaru, id)).version)))
+}
+
+// ## The comparison
+
 // Viacha and Paru Paru trade figures in round 2. That leaves its whole slope as it was, and changes
 // the pool of those that entered in both rounds, which has only Viacha.
 test "a teacher can't tell what the communities that entered in both rounds pool to" {
@@ -204,14 +320,23 @@ fn report_gain_and_loss(survey: Survey, gaining: Str, losing: Str) -> Reply {
   add(survey.carmen, losing, survey.march_entry(per(2, 1, 0)), 2)
 }
 
-// Ana looks at the figures after each change.
-fn add_correct_and_remove(survey: Survey, round: Round = 1) {
-  (ana, amaru) = (survey.ana, survey.amaru)
-  nobody = Entry { ..survey.march_entry(per(0, 0, 0)), asked: per(20, 20, 20) }
-  everybody = Entry { ..survey.march_entry(per(7, 7, 7)), asked: per(7, 7, 7) }
-  id = report(ana, amaru, nobody, round)
-  _ = (ana.send(Server.figures.of_every_setting()), ana.send(Server.comparison.between()))
-  _ = ana.send(Server.tallies.correct(amaru, id, Edit.of(nobody, everybody)))
-  _ = (ana.send(Server.figures.of_every_setting()), ana.send(Server.comparison.between()))
-  ana.send(Server.tallies.remove(Seen.of(ana.send(Server.tallies.one(amaru, id)).version)))
+// ## Accounts
+
+test "only a coordinator can tell what a teacher's email address is" {
+  set_time_limit(5m)
+  two_worlds.run(play, worlds => {
+    (carmen, (bo, _)) = (signed_in("carmen"), invited("bo"))
+    _ = worlds.secretly_either(
+      owner: carmen,
+      outsiders: [bo, anonymous()],
+      () => carmen.post_call(Server.people.invite("Ann", "ann@example.com", :teacher)),
+      () => carmen.post_call(Server.people.invite("Ann", "amy@example.com", :teacher)),
+    )
+
+    // The test can't make up these calls' arguments by itself.
+    for outsider in [copy bo, anonymous()] {
+      expect outsider.send(Server.finishing.finish(1, [])) fails _
+      expect outsider.send(Server.rounds.start_next(1)) fails _
+    }
+  })
 }

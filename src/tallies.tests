@@ -1,6 +1,6 @@
 // These scenes call the server directly, as anyone could.
 import tasks
-import server/scenarios { TestClient, anonymous, kill, start, wait }
+import server/scenarios { anonymous, kill, start, wait }
 import ./communities { add_community, teacher_in }
 import ./entry { Answer }
 import ./main { play }
