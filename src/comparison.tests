@@ -6,7 +6,6 @@ import ../share/slopes { slope }
 import ./entry { Answer, Entry }
 import ./main { play }
 import ./page { dot_heights, in_card }
-import ./pooling { downloaded_rows }
 import ./setting_list { add_setting }
 import ./sheet { Headcount, per }
 import ./survey {
@@ -244,49 +243,5 @@ test "the screen says that there's nothing to compare, until there's a second ro
     expect tab.is_visible(
       "Sin comparación: ninguna comunidad en la que enseña entró en esta curva en ambas rondas."
     )
-  })
-}
-
-test "a coordinator's download has the screen's figures, and names both rounds" with test_tabs {
-  play(() => {
-    survey = two_rounds()
-    survey.carmen.send(Server.setting_list.set_retired(survey.market, false))
-    tab = survey.carmen.open_tab("/changes")
-    rows = downloaded_rows(tab, "Download the comparison")
-    expect tab.downloads()[0].name == "quechua-changes-round-1-to-2.csv"
-    expect rows[0].split(',').list()[3..9] == [
-      "Round 1: Asked", "Round 1: Use Quechua", "Round 1: Percent",
-      "Round 2 (unfinished): Asked", "Round 2 (unfinished): Use Quechua",
-      "Round 2 (unfinished): Percent",
-    ]
-    expect rows[1..] == [
-      "Meals,Compared communities, pooled,Grandparents,30,27,90,40,36,90,0,",
-      "Meals,Compared communities, pooled,Parents,30,20,67,40,27,68,1,",
-      "Meals,Compared communities, pooled,Children,30,9,30,40,16,40,10,",
-      "Meals,Huilloc,Grandparents,10,8,80,10,8,80,0,Few answers",
-      "Meals,Huilloc,Parents,10,7,70,10,6,60,-10,Few answers",
-      "Meals,Huilloc,Children,10,2,20,10,1,10,-10,Few answers",
-      "Meals,Viacha,Grandparents,10,9,90,20,18,90,0,Few answers",
-      "Meals,Viacha,Parents,10,7,70,20,14,70,0,Few answers",
-      "Meals,Viacha,Children,10,4,40,20,10,50,10,Few answers",
-      "Meals,Amaru,Grandparents,10,10,100,10,10,100,0,Few answers",
-      "Meals,Amaru,Parents,10,6,60,10,7,70,10,Few answers",
-      "Meals,Amaru,Children,10,3,30,10,5,50,20,Few answers",
-      "Meals,Paru Paru,,,,,,,,,Left out for entering in only one of the two rounds",
-      "Meals,Sacaca,,,,,,,,,Left out for entering in only one of the two rounds",
-      "Market,,,,,,,,,,No comparison",
-    ]
-  })
-}
-
-test "a teacher's download has her own community alone" with test_tabs {
-  play(() => {
-    survey = two_rounds()
-    if each(false, true) { survey.finish(2) }
-    expect downloaded_rows(survey.ana.open_tab("/changes"), "Download the comparison")[1..] == [
-      "Meals,Amaru,Grandparents,10,10,100,10,10,100,0,Few answers",
-      "Meals,Amaru,Parents,10,6,60,10,7,70,10,Few answers",
-      "Meals,Amaru,Children,10,3,30,10,5,50,20,Few answers",
-    ]
   })
 }

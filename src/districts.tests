@@ -8,7 +8,6 @@ import ./figures
 import ./main { play }
 import ./page { in_card }
 import ./people { invited }
-import ./pooling { downloaded_rows }
 import ./setting_list { add_setting }
 import ./sheet { per }
 import ./state { no_district }
@@ -308,53 +307,6 @@ test "a teacher who chooses her district is told why it has no slopes" with test
   })
 }
 
-test "the spreadsheet holds just the chosen district, and names it" with test_tabs {
-  play(() => {
-    tab = district_survey().carmen.open_tab("/?district=pisac")
-    rows = downloaded_rows(tab)
-    expect rows[1..12] == [
-      "1,Meals,Pisac, pooled,Grandparents,40,37,93,,no,no",
-      "1,Meals,Pisac, pooled,Parents,40,30,75,,no,no",
-      "1,Meals,Pisac, pooled,Children,40,21,53,,no,no",
-      "1,Meals,Amaru (Pisac),Grandparents,10,10,100,yes,yes,no",
-      "1,Meals,Amaru (Pisac),Parents,10,6,60,yes,yes,no",
-      "1,Meals,Amaru (Pisac),Children,10,3,30,yes,yes,no",
-      "1,Meals,Paru Paru (Pisac),Grandparents,10,7,70,no,,no",
-      "1,Meals,Paru Paru (Pisac),Parents,10,3,30,no,,no",
-      "1,Meals,Viacha (Pisac),Grandparents,30,27,90,yes,no,no",
-      "1,Meals,Viacha (Pisac),Parents,30,24,80,yes,no,no",
-      "1,Meals,Viacha (Pisac),Children,30,18,60,yes,no,no",
-    ]
-    expect rows[12..].size == 9
-      and rows[12] == "1,Market,Pisac, pooled,Grandparents,40,32,80,,no,no"
-    expect not rows.any(row => row.contains("Huilloc") or row.contains("Sacaca"))
-
-    tab.type("District", "No district")
-    expect downloaded_rows(tab)[3..5] == [
-      "1,Meals,No district, pooled,Children,10,5,50,,yes,no",
-      "1,Meals,Sacaca,Grandparents,10,10,100,yes,yes,no",
-    ]
-
-    tab.visit("/?district=urubamba")
-    expect downloaded_rows(tab)[1] == "1,Meals,All communities, pooled,Grandparents,60,55,92,,no,no"
-    expect tab.downloads().map(it => it.name) == [
-      "quechua-figures-round-1-Pisac.csv",
-      "quechua-figures-round-1-no-district.csv",
-      "quechua-figures-round-1.csv",
-    ]
-  })
-}
-
-test "a teacher's spreadsheet for a district has just her communities there" with test_tabs {
-  play(() => {
-    survey = district_survey()
-    survey.carmen.send(Server.communities.add_teacher(survey.community("Sacaca"), survey.ana_id))
-    survey.finish()
-    rows = downloaded_rows(survey.ana.open_tab("/?district=pisac"))[1..]
-    expect rows.size == 6 and rows.all(row => row.contains(",Amaru (Pisac),"))
-  })
-}
-
 test "the choice of district is in Spanish too" with test_tabs {
   play(() => {
     survey = district_survey()
@@ -367,8 +319,6 @@ test "the choice of district is in Spanish too" with test_tabs {
     expect tab.is_visible("Ninguna comunidad de Pisac tiene respuestas de las tres generaciones.")
     tab.type("Distrito", "Sin distrito")
     expect pool_name(tab) == ["Conjunto de comunidades sin distrito"]
-    tab.click("Descargar las cifras")
-    expect tab.downloads()[0].name == "cifras-quechua-ronda-1-sin-distrito.csv"
   })
 }
 

@@ -4,7 +4,6 @@ import server/scenarios { becomes_true }
 import ./account { signed_in }
 import ./communities { add_community }
 import ./main { play }
-import ./pooling { downloaded_rows }
 import ./setting_list { add_setting }
 import ./sheet { per }
 import ./state { Name }
@@ -51,8 +50,12 @@ test "two districts, communities or settings are one exactly when they read the 
 
 // ## Their order
 
-// These communities have the same tallies in two rounds, and there are no others.
-fn survey_of(names: [Name]) -> Survey {
+pub const five: List<Name> = ["Ánimas", "Nuñoa", "Ñaupa", "Ocra", "Viacha"]
+
+// Those five were added in another order, and have the same tallies in two rounds. There are no
+// other communities.
+pub fn survey_of_five() -> Survey {
+  names: List<Name> = ["Viacha", "Ñaupa", "Ocra", "Nuñoa", "Ánimas"]
   survey = meals_survey([])
   survey.carmen.send(
     Server.communities.delete(Seen.of(survey.carmen.send(Server.communities.one(survey.amaru))))
@@ -61,28 +64,21 @@ fn survey_of(names: [Name]) -> Survey {
   survey.report_meals(1, reports)
   survey.move_on_from(1)
   survey.report_meals(2, reports)
+  set_district(survey, "Viacha", "PISAC")
+  set_district(survey, "Ñaupa", "Pisac")
   survey
 }
 
 // The names, in the order in which the text first has each.
-fn order_in(text: Str, names: [Name]) -> List<Name> {
+pub fn order_in(text: Str, names: [Name]) -> List<Name> {
   names.sorted_by(name => text.bytes.find_bytes(name) else panic("{name} is missing"))
 }
 
-const five: List<Name> = ["Ánimas", "Nuñoa", "Ñaupa", "Ocra", "Viacha"]
-
 test "communities are in the Spanish order, for every reader" with scenarios, test_tabs {
   play(() => {
-    survey = survey_of(["Viacha", "Ñaupa", "Ocra", "Nuñoa", "Ánimas"])
-    set_district(survey, "Viacha", "PISAC")
-    set_district(survey, "Ñaupa", "Pisac")
-    (language, figures, changes) = each(
-      ("en", "Download the figures", "Download the comparison"),
-      ("es", "Descargar las cifras", "Descargar la comparación"),
-    )
-    tab = survey.carmen.open_tab("/?lang={language}")
+    survey = survey_of_five()
+    tab = survey.carmen.open_tab("/?lang={each("en", "es")}")
     expect order_in(tab.texts(css(".toolbar option")).join(" "), five) == five
-    expect order_in(downloaded_rows(tab, figures).join(" "), five) == five
     expect tab.texts(css(".district-choice option"))[1] == "Pisac"
     for address in ["/communities", "/slopes/{survey.meals}", "/changes"] {
       tab.visit(address)
@@ -94,8 +90,6 @@ test "communities are in the Spanish order, for every reader" with scenarios, te
         expect order_in(tab.screen(), five) == order
       }
     }
-
-    expect order_in(downloaded_rows(tab, changes).join(" "), five) == five
   })
 }
 

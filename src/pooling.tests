@@ -9,7 +9,7 @@ import ./page { confirm, dot_heights, in_card }
 import ./people { invited }
 import ./setting_list { add_setting }
 import ./sheet { Headcount, Speakers, per }
-import ./survey { Survey, full_survey, meals_survey, report, start_survey }
+import ./survey { Survey, full_survey, meals_survey, report, start_survey, three_other_communities }
 import ./tallies
 
 with scenarios, test_tabs
@@ -229,59 +229,12 @@ test "a teacher who opens a setting is sent nothing about another community" {
   })
 }
 
-pub fn downloaded_rows(tab: BrowserTab, button: Str = "Download the figures") -> List<Text> {
-  tab.click(button)
-  latest = tab.downloads().last() else panic("nothing was downloaded")
-  latest.text().lines().map(line => line.trim().replace(`"`, ""))
-}
-
-test "a teacher's spreadsheet has their own counts, and only the shares of the pool" {
-  play(() => {
-    survey = full_survey()
-    survey.finish()
-    expect downloaded_rows(survey.ana.open_tab("/"))[1..] == [
-      "1,Meals,All communities, pooled,Grandparents,,,90,,no,yes",
-      "1,Meals,All communities, pooled,Parents,,,75,,no,yes",
-      "1,Meals,All communities, pooled,Children,,,40,,no,yes",
-      "1,Meals,Amaru,Grandparents,10,10,100,yes,yes,yes",
-      "1,Meals,Amaru,Parents,10,8,80,yes,yes,yes",
-      "1,Meals,Amaru,Children,10,6,60,yes,yes,yes",
-      "1,Market,Amaru,Grandparents,10,8,80,yes,yes,yes",
-      "1,Market,Amaru,Parents,10,5,50,yes,yes,yes",
-      "1,Market,Amaru,Children,10,1,10,yes,yes,yes",
-    ]
-  })
-}
-
-test "a coordinator's spreadsheet has the sums, and marks who was left out of them" {
-  play(() => {
-    rows = downloaded_rows(full_survey().carmen.open_tab("/"))
-    expect rows[0].ends_with(
-      "Generation,Asked,Use Quechua,Percent,In the pooled slope,Few answers,Round finished"
-    )
-    expect rows.has("1,Market,All communities, pooled,Children,70,13,19,,no,no")
-    expect rows.filter(row => row.starts_with("1,Market,Viacha"))
-      == ["1,Market,Viacha,Grandparents,10,8,80,no,,no", "1,Market,Viacha,Parents,20,15,75,no,,no"]
-  })
-}
-
-// These make 24/30, 17/30 and 8/30.
-fn three_other_communities() -> Survey {
-  meals_survey([
-    ("Viacha", per(10, 10, 10), per(9, 7, 4)),
-    ("Huilloc", per(10, 10, 10), per(8, 7, 2)),
-    ("Paru Paru", per(10, 10, 10), per(7, 3, 2)),
-  ])
-}
-
-// `own_rows` is what her spreadsheet should have, below its headings.
-fn expect_nothing_pooled(survey: Survey, own_rows: [Text]) {
+fn expect_nothing_pooled(survey: Survey) {
   for address in ["/slopes/{survey.meals}", "/"] {
     tab = survey.ana.open_tab(address)
     expect tab.count(css(".main, .finding, .mark, .slope-card .badge")) == 0
     expect tab.texts(css(".slope-card footer, .plot > p"))
       == ["The pooled slopes come when the round is finished."]
-    if address == "/" { expect downloaded_rows(tab)[1..] == own_rows }
   }
 }
 
@@ -289,28 +242,14 @@ test "a teacher sees nothing pooled while she can move it, by adding a tally and
   play(() => {
     survey = three_other_communities()
     expect survey.carmen.open_tab("/").texts(css(".main text")) == ["80%", "57%", "27%"]
-    expect_nothing_pooled(survey, [])
+    expect_nothing_pooled(survey)
 
     _ = report(survey.ana, survey.amaru, survey.entry(per(20, 20, 20), per(0, 0, 0)))
-    expect_nothing_pooled(survey, [
-      "1,Meals,Amaru,Grandparents,20,0,0,yes,no,no",
-      "1,Meals,Amaru,Parents,20,0,0,yes,no,no",
-      "1,Meals,Amaru,Children,20,0,0,yes,no,no",
-    ])
+    expect_nothing_pooled(survey)
 
     version = copy survey.ana.send(Server.tallies.list(survey.amaru))[0].version
     survey.ana.send(Server.tallies.remove(Seen.of(version)))
-    expect_nothing_pooled(survey, [])
-  })
-}
-
-test "a teacher of two communities can download their figures before there's a pooled slope" {
-  play(() => {
-    survey = meals_survey([])
-    viacha = survey.add_reporting("Viacha", survey.entry(per(10, none, none), per(9, none, none)))
-    survey.carmen.send(Server.communities.add_teacher(viacha, survey.ana_id))
-    expect downloaded_rows(survey.ana.open_tab("/"))[1..]
-      == ["1,Meals,Viacha,Grandparents,10,9,90,no,,no"]
+    expect_nothing_pooled(survey)
   })
 }
 
@@ -330,7 +269,6 @@ test "a teacher gets the pooled shares once the survey is finished, and they sta
       == ["Down 30 points, parents to children 4 communities"]
     expect tab.texts(css(".finding.drop"))
       == ["Largest drop Meals 30 points Meals: from 58% of parents to 28% of children."]
-    expect downloaded_rows(tab)[1] == "1,Meals,All communities, pooled,Grandparents,,,85,,no,yes"
 
     for is_retired in [true, false] {
       survey.carmen.send(Server.setting_list.set_retired(survey.meals, is_retired))

@@ -9,7 +9,6 @@ import ./figures
 import ./finishing
 import ./main { play }
 import ./page { confirm, in_card }
-import ./pooling { downloaded_rows }
 import ./sheet { per }
 import ./survey {
   Survey, first_round, march_1, meals_survey, report, round_1_notice, round_1_refusal, ten_each,
@@ -302,23 +301,5 @@ test "a coordinator who had chosen a round is taken to the one that she starts" 
     expect notice(tab) == "Round 3 is unfinished."
     tab.visit("/?round=4")
     expect tab.is_visible("That round hasn't started.")
-  })
-}
-
-test "the spreadsheet holds the round that's chosen, and names it" with test_tabs {
-  play(() => {
-    tab = two_rounds().ana.open_tab("/")
-    expect downloaded_rows(tab)[1..] == [
-      "2,Meals,Amaru,Grandparents,10,10,100,yes,yes,no",
-      "2,Meals,Amaru,Parents,10,7,70,yes,yes,no",
-      "2,Meals,Amaru,Children,10,5,50,yes,yes,no",
-    ]
-
-    tab.type("Round", "Round 1")
-    rows = downloaded_rows(tab)
-    expect rows[0].contains("Round,Setting,")
-      and rows[6] == "1,Meals,Amaru,Children,10,3,30,yes,yes,yes"
-    expect tab.downloads().map(file => file.name)
-      == ["quechua-figures-round-2.csv", "quechua-figures-round-1.csv"]
   })
 }

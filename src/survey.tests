@@ -132,6 +132,9 @@ pub const first_round: List<MealsReport> = [
   ("Paru Paru", ten_each, per(7, 3, 2)),
 ]
 
+// All of those but Amaru's. They pool to 24/30, 17/30 and 8/30.
+pub fn three_other_communities() -> Survey { meals_survey(first_round[1..]) }
+
 // Without Paru Paru, these pool to 66/70, 57/70 and 44/70, or 94%, 81% and 63%.
 pub const second_round: List<MealsReport> = [
   ("Amaru", ten_each, per(10, 7, 5)),
