@@ -1,28 +1,27 @@
 // Scenes of the tally's form.
 import test_tabs { BrowserTab, css }
 import server/scenarios { becomes_true, wait }
-import ./account { sign_in_by_form }
 import ./communities { teacher_in }
 import ./figures
 import ./main { play }
 import ./page { confirm }
-import ./setting_list { add_setting }
+import ./setting_list
 import ./sheet { per }
-import ./survey { Survey, blank, report, round_1_refusal, start_survey }
+import ./survey { Survey, report, round_1_refusal, start_survey }
 import ./tallies
 
 with scenarios, test_tabs
 
 pub const willing = "Every family in this tally was willing to take part."
 
-fn type_row(tab: BrowserTab, row: Str, grandparents: Str, parents: Str, children: Str) {
+pub fn type_row(tab: BrowserTab, row: Str, grandparents: Str, parents: Str, children: Str) {
   tab.type("{row}: Grandparents", grandparents)
   tab.type("{row}: Parents", parents)
   tab.type("{row}: Children", children)
 }
 
 // With no `day`, the date is left to the form.
-fn filled_form(survey: Survey, day: Text? = "2027-02-20") -> BrowserTab {
+pub fn filled_form(survey: Survey, day: Text? = "2027-02-20") -> BrowserTab {
   tab = survey.ana.open_tab("/communities/{survey.amaru}")
   tab.click("Report a tally")
   tab.type("Which families", "Grade 3")
@@ -33,7 +32,14 @@ fn filled_form(survey: Survey, day: Text? = "2027-02-20") -> BrowserTab {
   tab
 }
 
-fn saved_entries(survey: Survey) -> List<Entry> {
+pub fn boxes(tab: BrowserTab) -> List<Text> {
+  counts = ["Asked", "Meals", "Market"].flat_map(
+    row => ["Grandparents", "Parents", "Children"].map(it => tab.value("{row}: {it}"))
+  )
+  counts + [tab.value("Which families"), tab.value("When you asked"), "{tab.is_checked(willing)}"]
+}
+
+pub fn saved_entries(survey: Survey) -> List<Entry> {
   survey.ana.send(Server.tallies.list(survey.amaru)).map(listed => {
     survey.ana.send(Server.tallies.one(survey.amaru, listed.version.id)).entry
   })
@@ -149,112 +155,6 @@ test "a tally is saved once, whatever the network does" {
   })
 }
 
-test "a half-typed tally lasts through a reload, and a change to the settings" {
-  play(() => {
-    survey = start_survey()
-    tab = filled_form(survey)
-    tab.reload()
-    survey.carmen.send(Server.setting_list.move(survey.meals, none))
-    phone = add_setting(survey.carmen, "Phone")
-    expect becomes_true(15s, () => tab.is_visible("Phone: Parents"))
-    tab.type("Phone: Parents", "2")
-    tab.click("Save the tally")
-    expect saved_entries(survey)[0].answers == [
-      Answer { setting_id: survey.market, speakers: blank },
-      Answer { setting_id: survey.meals, speakers: per(5, 3, 0) },
-      Answer { setting_id: phone, speakers: per(none, 2, none) },
-    ]
-  })
-}
-
-test "a half-typed correction lasts through a reload" {
-  play(() => {
-    survey = start_survey()
-    id = report(survey.ana, survey.amaru, survey.entry(per(5, 6, 7), per(5, 3, 0)))
-    tab = survey.ana.open_tab("/communities/{survey.amaru}/tallies/{id}")
-    type_row(tab, "Market", "4", "2", "1")
-    tab.reload()
-    tab.click("Save the tally")
-    expect saved_entries(survey) == [survey.entry(per(5, 6, 7), per(5, 3, 0), per(4, 2, 1))]
-  })
-}
-
-test "a tally that's begun with today's date keeps it, though it's finished two days later" {
-  play(() => {
-    survey = start_survey()
-    tab = survey.ana.open_tab("/communities/{survey.amaru}/report")
-    tab.type("Which families", "Grade 3")
-    later = interrupt(survey, tab, :two_days)
-    expect later.value("Which families") == "Grade 3"
-    expect later.value("When you asked") == "2027-03-01"
-  })
-}
-
-type Interruption = reload | back | closed_tab | two_days | new_setting | moved_setting
-
-// Returns a tab that's back at the same address.
-fn interrupt(survey: Survey, tab: BrowserTab, interruption: Interruption) -> BrowserTab {
-  address = tab.address()
-  match interruption {
-    :reload => tab.reload()
-    :back => {
-      tab.click("Field sheet")
-      tab.back()
-    }
-    :closed_tab => {
-      tab.close()
-      return survey.ana.open_tab(address)
-    }
-    :two_days => {
-      tab.close()
-      wait(48h)
-      return survey.ana.open_tab(address)
-    }
-    :new_setting => {
-      _ = add_setting(survey.carmen, "Phone")
-      tab.reload()
-    }
-    :moved_setting => {
-      survey.carmen.send(Server.setting_list.move(survey.meals, none))
-      tab.reload()
-    }
-  }
-
-  copy tab
-}
-
-fn boxes(tab: BrowserTab) -> List<Text> {
-  counts = ["Asked", "Meals", "Market"].flat_map(
-    row => ["Grandparents", "Parents", "Children"].map(it => tab.value("{row}: {it}"))
-  )
-  counts + [tab.value("Which families"), tab.value("When you asked"), "{tab.is_checked(willing)}"]
-}
-
-test "either form of a tally comes back from any interruption as it was, and can be saved" {
-  set_time_limit(5m)
-  play(() => {
-    survey = start_survey()
-    (day, is_correction): (Text?, Bool) =
-      each((none, false), ("2027-02-20", false), ("2027-02-20", true))
-    tab = filled_form(survey, day)
-    if is_correction {
-      tab.click("Save the tally")
-      tab.click("Grade 3")
-    }
-
-    tab.type("Which families", "The weavers")
-    tab.type("Meals: Children", "")
-    type_row(tab, "Market", "4", "0", "1")
-    typed = boxes(tab)
-    resumed = interrupt(survey, tab, each(Interruption.all))
-    expect boxes(resumed) == typed
-
-    resumed.click("Save the tally")
-    resumed.click("The weavers")
-    expect boxes(resumed) == typed and saved_entries(survey).size == 1
-  })
-}
-
 test "either form that's open when the survey finishes is refused, and keeps what was typed" {
   play(() => {
     survey = start_survey()
@@ -284,40 +184,6 @@ test "either form that's open when the survey finishes is refused, and keeps wha
   })
 }
 
-test "a tally that was begun in round 1 never reaches round 2, and stays until it's discarded" {
-  play(() => {
-    survey = start_survey()
-    _ = survey.add_reporting("Huilloc", survey.entry(per(10, 10, 10), per(8, 7, 2)))
-    tab = filled_form(survey, day: none)
-    survey.move_on_from(1)
-    survey.report_meals(2, [("Viacha", per(10, 10, 10), per(9, 7, 4))])
-    wait(15s)
-    if each(true, false) {
-      tab.type("Market: Parents", "2")
-      typed = boxes(tab)
-      tab.click("Save the tally")
-      expect tab.is_visible(round_1_refusal)
-      expect boxes(tab) == typed
-    }
-
-    tab.reload()
-    expect tab.screen().contains("Meals: Parents\n3") and tab.value("Meals: Parents") == ""
-    expect saved_entries(survey).is_empty() and not tab.is_visible("Continue here")
-    tab.click("Discard")
-    expect not tab.screen().contains("Meals: Parents\n3")
-
-    tab.type("Which families", "Grade 4")
-    type_row(tab, "Asked", "9", "9", "9")
-    type_row(tab, "Market", "4", "2", "1")
-    tab.reload()
-    tab.click(willing)
-    tab.click("Save the tally")
-    expect saved_entries(survey).map(entry => entry.answers.map(row => row.speakers))
-      == [[blank, per(4, 2, 1)]]
-    expect survey.ana.send(Server.tallies.list(survey.amaru, 1)).is_empty()
-  })
-}
-
 test "no screen of a finished survey offers to change a tally, and each gives the day" {
   play(() => {
     survey = start_survey()
@@ -334,21 +200,6 @@ test "no screen of a finished survey offers to change a tally, and each gives th
 
     expect tab.value("Meals: Parents") == "3" and tab.is_disabled("Meals: Parents")
     expect tab.is_visible("Reported by ana.") and not tab.screen().contains("can change it")
-  })
-}
-
-test "a half-typed tally is erased from the device at a sign-out" {
-  play(() => {
-    survey = start_survey()
-    tab = filled_form(survey)
-    tab.type("Which families", "The weavers")
-    tab.reload()
-    expect tab.value("Which families") == "The weavers"
-    tab.click("Sign out")
-    sign_in_by_form(tab, "ana", "a-password")
-    tab.visit("/communities/{survey.amaru}/report")
-    expect tab.value("Which families") == "" and tab.value("Meals: Parents") == ""
-    expect not tab.screen().contains("The weavers")
   })
 }
 

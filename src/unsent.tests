@@ -1,15 +1,154 @@
-// What becomes of an unsent tally when its session is over.
+// What becomes of a tally or a correction that has been typed, and not yet sent.
 import test_tabs { BrowserTab, open_tab }
-import server/scenarios { anonymous, checkpoint, wait }
+import server/scenarios { anonymous, becomes_true, checkpoint, wait }
 import ./account { mailed_code, sign_in_by_form, signed_in }
-import ./entry { willing }
+import ./entry { Answer, boxes, filled_form, saved_entries, type_row, willing }
 import ./main { play }
 import ./reset
+import ./setting_list { add_setting }
 import ./sheet { per }
-import ./survey { Survey, report, start_survey }
+import ./survey { Survey, blank, report, round_1_refusal, start_survey }
 import ./people
+import ./tallies
 
 with scenarios, test_tabs
+
+// ## Interruptions
+
+test "a half-typed tally lasts through a reload, and a change to the settings" {
+  play(() => {
+    survey = start_survey()
+    tab = filled_form(survey)
+    tab.reload()
+    survey.carmen.send(Server.setting_list.move(survey.meals, none))
+    phone = add_setting(survey.carmen, "Phone")
+    expect becomes_true(15s, () => tab.is_visible("Phone: Parents"))
+    tab.type("Phone: Parents", "2")
+    tab.click("Save the tally")
+    expect saved_entries(survey)[0].answers == [
+      Answer { setting_id: survey.market, speakers: blank },
+      Answer { setting_id: survey.meals, speakers: per(5, 3, 0) },
+      Answer { setting_id: phone, speakers: per(none, 2, none) },
+    ]
+  })
+}
+
+test "a half-typed correction lasts through a reload" {
+  play(() => {
+    survey = start_survey()
+    id = report(survey.ana, survey.amaru, survey.entry(per(5, 6, 7), per(5, 3, 0)))
+    tab = survey.ana.open_tab("/communities/{survey.amaru}/tallies/{id}")
+    type_row(tab, "Market", "4", "2", "1")
+    tab.reload()
+    tab.click("Save the tally")
+    expect saved_entries(survey) == [survey.entry(per(5, 6, 7), per(5, 3, 0), per(4, 2, 1))]
+  })
+}
+
+test "a tally that's begun with today's date keeps it, though it's finished two days later" {
+  play(() => {
+    survey = start_survey()
+    tab = survey.ana.open_tab("/communities/{survey.amaru}/report")
+    tab.type("Which families", "Grade 3")
+    later = interrupt(survey, tab, :two_days)
+    expect later.value("Which families") == "Grade 3"
+    expect later.value("When you asked") == "2027-03-01"
+  })
+}
+
+type Interruption = reload | back | closed_tab | two_days | new_setting | moved_setting
+
+// Returns a tab that's back at the same address.
+fn interrupt(survey: Survey, tab: BrowserTab, interruption: Interruption) -> BrowserTab {
+  address = tab.address()
+  match interruption {
+    :reload => tab.reload()
+    :back => {
+      tab.click("Field sheet")
+      tab.back()
+    }
+    :closed_tab => {
+      tab.close()
+      return survey.ana.open_tab(address)
+    }
+    :two_days => {
+      tab.close()
+      wait(48h)
+      return survey.ana.open_tab(address)
+    }
+    :new_setting => {
+      _ = add_setting(survey.carmen, "Phone")
+      tab.reload()
+    }
+    :moved_setting => {
+      survey.carmen.send(Server.setting_list.move(survey.meals, none))
+      tab.reload()
+    }
+  }
+
+  copy tab
+}
+
+test "either form of a tally comes back from any interruption as it was, and can be saved" {
+  set_time_limit(5m)
+  play(() => {
+    survey = start_survey()
+    (day, is_correction): (Text?, Bool) =
+      each((none, false), ("2027-02-20", false), ("2027-02-20", true))
+    tab = filled_form(survey, day)
+    if is_correction {
+      tab.click("Save the tally")
+      tab.click("Grade 3")
+    }
+
+    tab.type("Which families", "The weavers")
+    tab.type("Meals: Children", "")
+    type_row(tab, "Market", "4", "0", "1")
+    typed = boxes(tab)
+    resumed = interrupt(survey, tab, each(Interruption.all))
+    expect boxes(resumed) == typed
+
+    resumed.click("Save the tally")
+    resumed.click("The weavers")
+    expect boxes(resumed) == typed and saved_entries(survey).size == 1
+  })
+}
+
+test "a tally that was begun in round 1 never reaches round 2, and stays until it's discarded" {
+  play(() => {
+    survey = start_survey()
+    _ = survey.add_reporting("Huilloc", survey.entry(per(10, 10, 10), per(8, 7, 2)))
+    tab = filled_form(survey, day: none)
+    survey.move_on_from(1)
+    survey.report_meals(2, [("Viacha", per(10, 10, 10), per(9, 7, 4))])
+    wait(15s)
+    if each(true, false) {
+      tab.type("Market: Parents", "2")
+      typed = boxes(tab)
+      tab.click("Save the tally")
+      expect tab.is_visible(round_1_refusal)
+      expect boxes(tab) == typed
+    }
+
+    tab.reload()
+    expect tab.screen().contains("Meals: Parents\n3") and tab.value("Meals: Parents") == ""
+    expect saved_entries(survey).is_empty() and not tab.is_visible("Continue here")
+    tab.click("Discard")
+    expect not tab.screen().contains("Meals: Parents\n3")
+
+    tab.type("Which families", "Grade 4")
+    type_row(tab, "Asked", "9", "9", "9")
+    type_row(tab, "Market", "4", "2", "1")
+    tab.reload()
+    tab.click(willing)
+    tab.click("Save the tally")
+    expect saved_entries(survey).map(entry => entry.answers.map(row => row.speakers))
+      == [[blank, per(4, 2, 1)]]
+    expect survey.ana.send(Server.tallies.list(survey.amaru, 1)).is_empty()
+  })
+}
+
+// ## A session that ends by itself
 
 fn type_some(tab: BrowserTab) {
   tab.type("Which families", "The weavers")
@@ -17,7 +156,7 @@ fn type_some(tab: BrowserTab) {
   tab.type("Meals: Parents", "3")
 }
 
-fn boxes(tab: BrowserTab) -> List<Text> {
+fn some_boxes(tab: BrowserTab) -> List<Text> {
   ["Which families", "Asked: Parents", "Meals: Parents"].map(label => tab.value(label))
 }
 
@@ -30,7 +169,7 @@ test "an unsent tally comes back after its session has run out" {
     run_out(tab)
     tab.reload()
     sign_in_by_form(tab, "ana", "a-password")
-    expect boxes(tab) == ["The weavers", "6", "3"]
+    expect some_boxes(tab) == ["The weavers", "6", "3"]
   })
 }
 
@@ -43,7 +182,7 @@ fn begin_typing(is_correction: Bool, has_an_hour_left: Bool) -> Typing {
   if has_an_hour_left { wait(29 * 24h + 23h) }
   address = "/communities/{survey.amaru}/{if is_correction { "tallies/{id}" } else { "report" }}"
   tab = survey.ana.open_tab(address)
-  untouched = boxes(tab)
+  untouched = some_boxes(tab)
   type_some(tab)
   Typing { survey, tab, address, untouched }
 }
@@ -104,7 +243,7 @@ test "either form outlasts any session that ends by itself, and is shown to nobo
       :carmen_signs_in_over_it => {
         run_out(tab)
         sign_in_by_form(tab, "carmen", "a-password")
-        expect boxes(tab) == typing.untouched and not tab.screen().contains("The weavers")
+        expect some_boxes(tab) == typing.untouched and not tab.screen().contains("The weavers")
         tab.click("Sign out")
       }
       :changed_elsewhere =>
@@ -115,10 +254,10 @@ test "either form outlasts any session that ends by itself, and is shown to nobo
 
     tab.close()
     carmens = typing.reopen("carmen")
-    expect boxes(carmens) == typing.untouched and not carmens.screen().contains("The weavers")
+    expect some_boxes(carmens) == typing.untouched and not carmens.screen().contains("The weavers")
     carmens.click("Sign out")
     carmens.close()
-    expect boxes(typing.reopen("ana")) == ["The weavers", "6", "3"]
+    expect some_boxes(typing.reopen("ana")) == ["The weavers", "6", "3"]
   })
 }
 
@@ -141,6 +280,23 @@ fn fail_to_save(tab: BrowserTab) {
   tab.set_network(:offline)
   tab.click("Save the tally")
   wait(40s)
+}
+
+// ## Signing out
+
+test "a half-typed tally is erased from the device at a sign-out" {
+  play(() => {
+    survey = start_survey()
+    tab = filled_form(survey)
+    tab.type("Which families", "The weavers")
+    tab.reload()
+    expect tab.value("Which families") == "The weavers"
+    tab.click("Sign out")
+    sign_in_by_form(tab, "ana", "a-password")
+    tab.visit("/communities/{survey.amaru}/report")
+    expect tab.value("Which families") == "" and tab.value("Meals: Parents") == ""
+    expect not tab.screen().contains("The weavers")
+  })
 }
 
 type SignOut =
@@ -227,7 +383,8 @@ test "neither form outlasts any sign-out" {
 
     wait(5s)
     reopened = typing.reopen("ana")
-    expect boxes(reopened) == typing.untouched and not reopened.screen().contains("The weavers")
+    expect some_boxes(reopened) == typing.untouched
+      and not reopened.screen().contains("The weavers")
     expect reopened.stored_keys(:unsent).is_empty()
   })
 }
