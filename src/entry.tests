@@ -155,7 +155,7 @@ test "a tally is saved once, whatever the network does" {
   })
 }
 
-test "either form that's open when the survey finishes is refused, and keeps what was typed" {
+test "either form that's open when the round finishes is refused, and keeps what was typed" {
   play(() => {
     survey = start_survey()
     id = report(survey.ana, survey.amaru, survey.entry(per(5, 6, 7), per(5, 3, 0)))
@@ -184,7 +184,7 @@ test "either form that's open when the survey finishes is refused, and keeps wha
   })
 }
 
-test "no screen of a finished survey offers to change a tally, and each gives the day" {
+test "no screen of a finished round offers to change a tally, and each gives the day" {
   play(() => {
     survey = start_survey()
     id = report(survey.ana, survey.amaru, survey.entry(per(5, 6, 7), per(5, 3, 0)))

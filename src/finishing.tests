@@ -23,7 +23,7 @@ fn missing_names(survey: Survey) -> List<Text> {
   survey.carmen.send(Server.finishing.missing(1)).map(community => community.place.name)
 }
 
-test "a teacher can't finish the survey, or ask which communities are missing" {
+test "a teacher can't finish the round, or ask which communities are missing" {
   play(() => {
     survey = full_survey()
     ids = survey.carmen.send(Server.finishing.missing(1)).map(community => community.id)
@@ -33,7 +33,7 @@ test "a teacher can't finish the survey, or ask which communities are missing" {
   })
 }
 
-test "a survey with no tallies can't be finished, and still takes one" {
+test "a round with no tallies can't be finished, and still takes one" {
   play(() => {
     survey = start_survey()
     expect survey.finish() fails e
@@ -54,7 +54,7 @@ test "a community is missing if any slope in use lacks it, even if it has no tal
   })
 }
 
-test "an old confirmation finishes the survey only if it named all that are now missing" {
+test "an old confirmation finishes the round only if it named all that are now missing" {
   play(() => {
     survey = full_survey()
     named = survey.carmen.send(Server.finishing.missing(1)).map(community => community.id)
@@ -71,7 +71,7 @@ test "an old confirmation finishes the survey only if it named all that are now 
   })
 }
 
-test "nobody adds, corrects or removes a tally in a finished survey, also after a restart" {
+test "nobody adds, corrects or removes a tally in a finished round, also after a restart" {
   play(() => {
     survey = start_survey()
     (amaru, entry) = (survey.amaru, survey.entry(per(10, 10, 10), per(10, 6, 3)))
@@ -98,7 +98,7 @@ test "nobody adds, corrects or removes a tally in a finished survey, also after 
 }
 
 // After 17 hours it's March 2 in UTC, and nine in the evening of March 1 in Peru.
-test "a survey keeps the day in Peru on which it was first finished" {
+test "a round keeps the day in Peru on which it was first finished" {
   play(() => {
     survey = full_survey()
     wait(17h)
@@ -109,7 +109,7 @@ test "a survey keeps the day in Peru on which it was first finished" {
   })
 }
 
-test "settings, communities and people are still managed in a finished survey" {
+test "settings, communities and people are still managed in a finished round" {
   play(() => {
     survey = full_survey()
     survey.finish()
@@ -122,7 +122,7 @@ test "settings, communities and people are still managed in a finished survey" {
   })
 }
 
-test "a tally that's sent as the survey is finished is counted from the start, or refused" {
+test "a tally that's sent as the round is finished is counted from the start, or refused" {
   play(() => {
     survey = start_survey()
     entry = survey.entry(per(10, 10, 10), per(8, 5, 2), per(8, 5, 2))
@@ -151,7 +151,7 @@ test "a tally that's sent as the survey is finished is counted from the start, o
 
 const warning = "This can't be undone. Nobody will be able to add, correct or remove a tally in this round, and teachers will get its pooled slopes."
 
-test "a coordinator is told who's missing, and finishes the survey only by confirming"
+test "a coordinator is told who's missing, and finishes the round only by confirming"
     with test_tabs {
   play(() => {
     survey = full_survey()
@@ -172,7 +172,7 @@ test "a coordinator is told who's missing, and finishes the survey only by confi
   })
 }
 
-test "the page says why a survey with no tallies can't be finished" with test_tabs {
+test "the page says why a round with no tallies can't be finished" with test_tabs {
   play(() => {
     office = signed_in("carmen").open_tab("/")
     office.click("Finish round 1")
@@ -183,7 +183,7 @@ test "the page says why a survey with no tallies can't be finished" with test_ta
   })
 }
 
-test "a tab that's still open from before finishes the survey again, and shows the first day"
+test "a tab that's still open from before finishes the round again, and shows the first day"
     with test_tabs {
   set_time_limit(2m)
   play(() => {

@@ -234,7 +234,7 @@ test "a teacher can't tell a slope that one community outweighs from one that it
 // ## An unfinished round
 
 // Viacha reports in only one of the worlds, so any trace of its tally is a difference.
-test "until the survey is finished, no reply to a teacher depends on another community's tallies" {
+test "while round 1 is unfinished, no reply to a teacher depends on another community's tallies" {
   set_time_limit(5m)
   has_left_viacha = each(false, true)
   two_worlds.run(play, worlds => {

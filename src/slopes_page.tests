@@ -218,7 +218,7 @@ test "a teacher sees nothing pooled while she can move it, by adding a tally and
   })
 }
 
-test "a teacher gets the pooled shares once the survey is finished, and they stay as they are" {
+test "a teacher gets the pooled shares once the round is finished, and they stay as they are" {
   play(() => {
     survey = three_other_communities()
     _ = report(survey.ana, survey.amaru, survey.entry(per(10, 10, 10), per(10, 6, 3)))
