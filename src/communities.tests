@@ -129,6 +129,22 @@ test "a community's page adds up its tallies, and lists the latest first"
   })
 }
 
+test "a community's own findings name a tie, and are marked for few answers"
+    with scenarios, test_tabs {
+  play(() => {
+    survey = start_survey()
+    _ = report(survey.ana, survey.amaru, survey.entry(per(10, 10, 10), per(9, 7, 4), per(9, 5, 4)))
+    expect survey.ana.open_tab("/communities/{survey.amaru}").texts(css(".finding > *")) == [
+      "Holds strongest Few answers",
+      "Meals and Market 40%",
+      "40% of children use Quechua there.",
+      "Largest drop Few answers",
+      "Market 40 points",
+      "Market: from 90% of grandparents to 50% of parents.",
+    ]
+  })
+}
+
 test "a coordinator sees how far each community has come, and whom it has still to ask"
     with scenarios, test_tabs {
   play(() => {

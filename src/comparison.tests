@@ -209,6 +209,21 @@ test "the largest gain and loss are named, with ties, among the settings in use"
   })
 }
 
+test "a gain that rests on few answers is marked, and a card with no loss isn't" with test_tabs {
+  play(() => {
+    survey = meals_survey([("Amaru", ten_each, per(10, 7, 5))])
+    survey.move_on_from(1)
+    survey.report_meals(2, [("Amaru", ten_each, per(10, 8, 6))])
+    expect survey.carmen.open_tab("/changes").texts(css(".finding > *")) == [
+      "Largest gain among children Few answers",
+      "Meals 10 points",
+      "Meals: from 50% of children to 60%.",
+      "Largest loss among children",
+      "No loss",
+    ]
+  })
+}
+
 test "a card that has no gain or no loss to name is neutral" with test_tabs {
   play(() => {
     survey = start_survey()

@@ -235,6 +235,24 @@ test "a setting's page has just the district, which lasts through a reload and t
   })
 }
 
+test "through the communities' screens a chosen round lasts, and a district doesn't"
+    with test_tabs {
+  play(() => {
+    survey = district_survey()
+    survey.move_on_from(1)
+    tab = survey.carmen.open_tab("/")
+    tab.type("Round", "Round 1")
+    tab.type("District", "Pisac")
+    tab.click(in_card(1, "h3 a"))
+    expect tab.address() == "/slopes/{survey.meals}?round=1&district=pisac"
+
+    for link in ["Communities", "Amaru", "Compare with the pooled slopes"] { tab.click(link) }
+    expect tab.value("Round") == "1" and pool_name(tab) == ["All communities, pooled"]
+    expect shares(tab, 1) == ["92%", "78%", "47%"]
+    expect tab.texts(in_card(1, ".compared-shares")) == ["100% 60% 30%"]
+  })
+}
+
 test "the page follows a community into another district, in every round" with test_tabs {
   play(() => {
     survey = district_survey()

@@ -4,7 +4,7 @@ import server/scenarios { becomes_true }
 import ./main { play }
 import ./page { in_card }
 import ./setting_list
-import ./survey { full_survey }
+import ./survey { district_survey, full_survey }
 
 with scenarios, test_tabs
 
@@ -40,5 +40,19 @@ test "a teacher who opens a setting is sent nothing about another community" {
 
     survey.carmen.send(Server.setting_list.set_retired(survey.meals, true))
     expect becomes_true(15s, () => tab.is_visible("That setting isn't in use."))
+  })
+}
+
+test "the communities can be sorted by their drop, either way, and one with none stays last" {
+  play(() => {
+    survey = district_survey()
+    tab = survey.carmen.open_tab("/slopes/{survey.meals}")
+    (amaru, huilloc, sacaca) = ("Amaru (Pisac)", "Huilloc (Ollantaytambo)", "Sacaca")
+    (viacha, paru_paru) = ("Viacha (Pisac)", "Paru Paru (Pisac)")
+    tab.click(css("th button", text: "Drop, in points"))
+    expect tab.texts(css("td:first-child")) == [viacha, amaru, huilloc, sacaca, paru_paru]
+    tab.click(css("th button", text: "Drop, in points"))
+    expect tab.texts(css("td:first-child")) == [huilloc, sacaca, amaru, viacha, paru_paru]
+    expect tab.texts(css("td:nth-child(5)")) == ["50", "50", "40", "20", ""]
   })
 }

@@ -119,6 +119,26 @@ test "a tally is reported or corrected to the day when the previous round finish
   })
 }
 
+test "on the day when round 1 finished, that's the only day that a tally in round 2 can have" {
+  play(() => {
+    survey = two_rounds()
+    too_early = "That's before the previous round finished, on 2027-03-01."
+    for (day, why) in [
+      ("1999-12-31", too_early),
+      ("2000-01-01", too_early),
+      ("2027-02-28", too_early),
+      ("2027-03-02", "That day hasn't come yet."),
+    ] {
+      expect report(survey.ana, survey.amaru, dated(survey, day), 2) fails e
+        and e.field == "day"
+        and e.message == why
+    }
+
+    id = report(survey.ana, survey.amaru, dated(survey, "2027-03-01"), 2)
+    expect survey.ana.send(Server.tallies.one(survey.amaru, id)).entry.day == march_1
+  })
+}
+
 test "a community with tallies in any round isn't deleted, and the refusal says if that can change" {
   play(() => {
     survey = two_rounds()

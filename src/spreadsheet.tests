@@ -37,6 +37,21 @@ test "a coordinator's spreadsheet has the sums, and marks who was left out of th
   })
 }
 
+test "a spreadsheet has a byte order mark and CR LF, and no name in it is taken for a formula" {
+  play(() => {
+    survey = meals_survey([(`=Ñaupa "Alta", sur`, per(20, 20, 20), per(18, 14, 8))])
+    tab = survey.carmen.open_tab("/")
+    tab.click("Download the figures")
+    file = tab.downloads()[0].body.utf8() else panic("it isn't UTF-8")
+    lines = file.split_text("\r\n").list()
+    expect file.starts_with("\u{feff}Round,")
+    expect lines.size == 8 and lines[7] == "" and not lines.any(it => it.has('\r') or it.has('\n'))
+    expect lines[1] == `1,Meals,"All communities, pooled",Grandparents,20,18,90,,no,no`
+    expect lines[4]
+      == `"1","Meals","'=Ñaupa ""Alta"", sur","Grandparents","20","18","90","yes","no","no"`
+  })
+}
+
 test "a teacher's spreadsheet has their own counts, and only the shares of the pool" {
   play(() => {
     survey = full_survey()
@@ -307,6 +322,18 @@ test "a teacher's download has her own community alone" {
       "Meals,Amaru,Parents,10,6,60,10,7,70,10,Few answers",
       "Meals,Amaru,Children,10,3,30,10,5,50,20,Few answers",
     ]
+  })
+}
+
+test "the comparison's name, headings and notes are in Spanish too" {
+  play(() => {
+    tab = two_rounds().carmen.open_tab("/changes?lang=es")
+    tab.click("Descargar la comparación")
+    expect tab.downloads()[0].name == "cambios-quechua-ronda-1-a-2.csv"
+    lines = tab.downloads()[0].body.utf8_lossy().split_text("\r\n").list().map(it => Text(it))
+    expect lines[0].starts_with("\u{feff}Situación,Comunidad,Generación,Ronda 1: Consultados,")
+    expect lines[0].ends_with(`,Ronda 2 (sin finalizar): Porcentaje,"Cambio, en puntos",Nota`)
+    expect lines.has("Meals,Sacaca,,,,,,,,,Excluida por entrar en solo una de las dos rondas")
   })
 }
 

@@ -10,6 +10,7 @@ import ./sheet { per }
 import ./survey { Survey, blank, report, round_1_refusal, start_survey }
 import ./people
 import ./tallies
+import ./communities
 
 with scenarios, test_tabs
 
@@ -42,6 +43,25 @@ test "a half-typed correction lasts through a reload" {
     tab.reload()
     tab.click("Save the tally")
     expect saved_entries(survey) == [survey.entry(per(5, 6, 7), per(5, 3, 0), per(4, 2, 1))]
+  })
+}
+
+test "each community's form keeps its own half-typed tally" {
+  play(() => {
+    survey = start_survey()
+    viacha = survey.community("Viacha")
+    survey.carmen.send(Server.communities.add_teacher(viacha, survey.ana_id))
+    tab = survey.ana.open_tab("/communities/{survey.amaru}/report")
+    untouched = boxes(tab)
+    tab.type("Which families", "The weavers")
+    for link in ["Communities", "Viacha", "Report a tally"] { tab.click(link) }
+    expect boxes(tab) == untouched
+
+    tab.type("Which families", "The herders")
+    tab.reload()
+    expect tab.value("Which families") == "The herders"
+    for link in ["Communities", "Amaru", "Report a tally"] { tab.click(link) }
+    expect tab.value("Which families") == "The weavers"
   })
 }
 
@@ -256,6 +276,24 @@ test "either form outlasts any session that ends by itself, and is shown to nobo
     carmens = typing.reopen("carmen")
     expect some_boxes(carmens) == typing.untouched and not carmens.screen().contains("The weavers")
     carmens.click("Sign out")
+    carmens.close()
+    expect some_boxes(typing.reopen("ana")) == ["The weavers", "6", "3"]
+  })
+}
+
+test "an unsent tally waits while its account is disabled, and is shown to nobody else" {
+  play(() => {
+    typing = begin_typing(is_correction: false, has_an_hour_left: false)
+    _ = typing.survey.carmen.send(Server.people.set_disabled(typing.survey.ana_id, true))
+    wait(15s)
+    typing.tab.close()
+
+    carmens = typing.reopen("carmen")
+    expect some_boxes(carmens) == ["", "", ""] and not carmens.screen().contains("The weavers")
+    for label in ["People", "Change ana@example.com", "Enable the account", "Sign out"] {
+      carmens.click(label)
+    }
+
     carmens.close()
     expect some_boxes(typing.reopen("ana")) == ["The weavers", "6", "3"]
   })
