@@ -142,180 +142,31 @@ pub State is saved_state.Stored {
 
   // This runs after every change. If a rule is broken, nothing is saved.
   fn rules(before: State, after: State, edit tx: saved_state.Tx) {
+    // A new field won't compile until it's listed here, so give it its rules below.
     State {
-      names,
-      settings,
-      communities,
-      inviters,
-      postings,
-      departures,
-      tallies,
-      earlier_finished_on,
-      latest_finished_on,
+      names: _,
+      settings: _,
+      communities: _,
+      inviters: _,
+      postings: _,
+      departures: _,
+      tallies: _,
+      earlier_finished_on: _,
+      latest_finished_on: _,
     } = after
 
-    is_coordinator = tx.role >= Role.coordinator.rank()
+    rules_for_people(before, after, edit tx)
+    rules_for_settings(before, after, edit tx)
+    rules_for_communities(before, after, edit tx)
+    rules_for_reporters(before, after, edit tx)
+    rules_for_new_tallies(before, after, edit tx)
+    rules_for_rounds(before, after, edit tx)
 
-    only_own_name = names.all_changes(before.names, (id, _, _) => id == tx.user_id)
-    kept_names =
-      tx.keeps_rule("only a coordinator sets someone else's name", is_coordinator or only_own_name)
-    proved require kept_names
-
-    true_inviter = inviters.all_changes(before.inviters, (id, _, inviter_id) => match inviter_id {
-      some(sender) => sender == tx.user_id
-      none => tx.members.get(id)?.invited != true
-    })
-
-    tx.guard_rule("an invitation stays in its last sender's name until it's over", true_inviter)
-
-    // Accounts aren't in State, so this can't look at just the rows that changed.
-    vouched_for = inviters.all().values().all(inviter_id => {
-      tx.members.get(inviter_id) is some(sender)
-        and not sender.disabled
-        and sender.role >= Role.coordinator.rank()
-    })
-
-    tx.guard_rule("no invitation outlasts the coordinator who last sent it", vouched_for)
-
-    same_settings = settings.all_changes(before.settings, (_, _, _) => false)
-    kept_settings =
-      tx.keeps_rule("only a coordinator changes the settings", is_coordinator or same_settings)
-    proved require kept_settings
-
-    none_deleted = settings.all_changes(before.settings, (_, _, setting) => setting is not none)
-    kept_none_deleted = tx.keeps_rule("a setting is never deleted", none_deleted)
-    proved require kept_none_deleted
-
-    same_communities = communities.all_changes(before.communities, (_, _, _) => false)
-      and postings.all_changes(before.postings, (_, _, _) => false)
-      and departures.all_changes(before.departures, (_, _, _) => false)
-    kept_communities = tx.keeps_rule(
-      "only a coordinator changes the communities, or who teaches where",
-      is_coordinator or same_communities,
-    )
-    proved require kept_communities
-
-    remembered = postings.all_changes(
-      before.postings,
-      (key, _, since) => since is not none or departures.has(key),
-    ) and departures.all_changes(before.departures, (_, _, left) => left is not none)
-    kept_remembered = tx.keeps_rule("where someone has taught is never forgotten", remembered)
-    proved require kept_remembered
-
-    by_its_teachers =
-      tallies.all_changes(before.tallies, (key, _, _) => before.teaches(tx.user_id, key.0))
-    kept_by_its_teachers = tx.keeps_rule(
-      "only a community's teachers and the coordinators change its tallies",
-      is_coordinator or by_its_teachers,
-    )
-    proved require kept_by_its_teachers
-
-    by_reporter = tallies.all_old_rows(before.tallies, tally => tally.reporter_id == tx.user_id)
-    kept_by_reporter = tx.keeps_rule(
-      "only its reporter or a coordinator corrects or removes a tally",
-      is_coordinator or by_reporter,
-    )
-    proved require kept_by_reporter
-
-    true_reporter = tallies.all_changes(before.tallies, (_, old_tally, new_tally) => {
-      new_tally is none or new_tally?.reporter_id == (old_tally?.reporter_id else tx.user_id)
-    })
-
-    kept_true_reporter = tx.keeps_rule("a tally stays in its reporter's name", true_reporter)
-    proved require kept_true_reporter
-
-    not_ahead = tallies.all_new_values(
-      before.tallies,
-      tally => tally.sheet,
-      saved => {
-        saved.read(private_rows.read_as(saved.owner)) is some(sheet)
-          and sheet.day <= calendar.today(tx.now)
-      },
-    )
-
-    kept_not_ahead = tx.keeps_rule("a tally isn't dated in the future", not_ahead)
-    proved require kept_not_ahead
-
-    not_early = tallies.all_new_values(
-      before.tallies,
-      tally => tally.sheet,
-      saved => {
-        saved.read(private_rows.read_as(saved.owner)) is some(sheet)
-          and sheet.day >= (earlier_finished_on.last() else sheet.day)
-      },
-    )
-
-    kept_not_early =
-      tx.keeps_rule("a tally isn't dated before the previous round finished", not_early)
-    proved require kept_not_early
-
-    // This isn't an invariant, since an earlier release saved any year.
-    not_ancient = tallies.all_new_values(
-      before.tallies,
-      tally => tally.sheet,
-      saved => saved.read(private_rows.read_as(saved.owner)) is some(sheet)
-        and sheet.day.year >= calendar.first_year,
-    )
-
-    kept_not_ancient = tx.keeps_rule("a tally isn't dated before 2000", not_ancient)
-    proved require kept_not_ancient
-
-    answered = tallies.all_new_values(
-      before.tallies,
-      tally => tally.sheet,
-      saved => {
-        saved.read(private_rows.read_as(saved.owner)) is some(sheet)
-          and sheet.has_an_answer()
-          and sheet.speakers.all((id, _) => settings.has(id))
-      },
-    )
-
-    kept_answered = tx.keeps_rule("a tally has answers, and only in listed settings", answered)
-    proved require kept_answered
-
-    // This isn't an invariant, since an earlier release had no limit.
-    had_room = tallies.all_changes(before.tallies, (key, old_tally, new_tally) => {
-      (none, some(added)) = (old_tally, new_tally) else return true
-      after.tally_count(key.0, added.round) <= max_tallies_per_community
-    })
-
-    kept_had_room = tx.keeps_rule("a tally isn't added to a community that's full", had_room)
-    proved require kept_had_room
-
-    same_latest = earlier_finished_on == before.earlier_finished_on
-    same_rounds = same_latest and latest_finished_on == before.latest_finished_on
-    kept_rounds = tx.keeps_rule(
-      "only a coordinator finishes a round or starts one",
-      is_coordinator or same_rounds,
-    )
-    proved require kept_rounds
-
-    finishes = same_latest and before.latest_finished_on is none and latest_finished_on is not none
-    starts = before.latest_finished_on is some(day)
-      and earlier_finished_on == before.earlier_finished_on + [day]
-      and latest_finished_on is none
-    kept_in_order = tx.keeps_rule(
-      "a finished round stays finished, and only then does the next one start",
-      same_rounds or finishes or starts,
-    )
-    proved require kept_in_order
-
-    kept_not_empty = tx.keeps_rule(
-      "a round is finished only once it has a tally",
-      not finishes or after.has_tallies(after.latest_round()),
-    )
-    proved require kept_not_empty
-
-    under_way = tallies.all_changes(before.tallies, (_, old_tally, new_tally) => {
-      same_rounds
-        and latest_finished_on is none
-        and (old_tally is none or old_tally?.round == after.latest_round())
-        and (new_tally is none or new_tally?.round == after.latest_round())
-    })
-
+    // This one joins the tallies to the rounds. Keep it here, since Stet only asks the routes to
+    // prove those above if this function has a `proved require` of its own.
     kept_under_way = tx.keeps_rule(
       "a tally is added, changed or removed only in the round that's under way",
-      under_way,
+      changes_only_tallies_under_way(before, after),
     )
     proved require kept_under_way
   }
@@ -340,4 +191,183 @@ pub State is saved_state.Stored {
       checks.keeps_rule("a community that has tallies isn't deleted", none_stranded)
     proved require kept_none_stranded
   }
+}
+
+// ## The rules for every change
+
+fn is_by_coordinator(tx: saved_state.Tx) -> Bool { tx.role >= Role.coordinator.rank() }
+
+fn rules_for_people(before: State, after: State, edit tx: saved_state.Tx) {
+  State { names, inviters, .. } = after
+
+  only_own_name = names.all_changes(before.names, (id, _, _) => id == tx.user_id)
+  kept_names = tx.keeps_rule(
+    "only a coordinator sets someone else's name",
+    is_by_coordinator(tx) or only_own_name,
+  )
+  proved require kept_names
+
+  true_inviter = inviters.all_changes(before.inviters, (id, _, inviter_id) => match inviter_id {
+    some(sender) => sender == tx.user_id
+    none => tx.members.get(id)?.invited != true
+  })
+
+  tx.guard_rule("an invitation stays in its last sender's name until it's over", true_inviter)
+
+  // Accounts aren't in State, so this can't look at just the rows that changed.
+  vouched_for = inviters.all().values().all(inviter_id => {
+    tx.members.get(inviter_id) is some(sender)
+      and not sender.disabled
+      and sender.role >= Role.coordinator.rank()
+  })
+
+  tx.guard_rule("no invitation outlasts the coordinator who last sent it", vouched_for)
+}
+
+fn rules_for_settings(before: State, after: State, edit tx: saved_state.Tx) {
+  State { settings, .. } = after
+
+  same_settings = settings.all_changes(before.settings, (_, _, _) => false)
+  kept_settings =
+    tx.keeps_rule("only a coordinator changes the settings", is_by_coordinator(tx) or same_settings)
+  proved require kept_settings
+
+  none_deleted = settings.all_changes(before.settings, (_, _, setting) => setting is not none)
+  kept_none_deleted = tx.keeps_rule("a setting is never deleted", none_deleted)
+  proved require kept_none_deleted
+}
+
+fn rules_for_communities(before: State, after: State, edit tx: saved_state.Tx) {
+  State { communities, postings, departures, .. } = after
+
+  same_communities = communities.all_changes(before.communities, (_, _, _) => false)
+    and postings.all_changes(before.postings, (_, _, _) => false)
+    and departures.all_changes(before.departures, (_, _, _) => false)
+  kept_communities = tx.keeps_rule(
+    "only a coordinator changes the communities, or who teaches where",
+    is_by_coordinator(tx) or same_communities,
+  )
+  proved require kept_communities
+
+  remembered = postings.all_changes(
+    before.postings,
+    (key, _, since) => since is not none or departures.has(key),
+  ) and departures.all_changes(before.departures, (_, _, left) => left is not none)
+  kept_remembered = tx.keeps_rule("where someone has taught is never forgotten", remembered)
+  proved require kept_remembered
+}
+
+// Who may add, correct or remove a tally, and in whose name.
+fn rules_for_reporters(before: State, after: State, edit tx: saved_state.Tx) {
+  State { tallies, .. } = after
+
+  by_its_teachers =
+    tallies.all_changes(before.tallies, (key, _, _) => before.teaches(tx.user_id, key.0))
+  kept_by_its_teachers = tx.keeps_rule(
+    "only a community's teachers and the coordinators change its tallies",
+    is_by_coordinator(tx) or by_its_teachers,
+  )
+  proved require kept_by_its_teachers
+
+  by_reporter = tallies.all_old_rows(before.tallies, tally => tally.reporter_id == tx.user_id)
+  kept_by_reporter = tx.keeps_rule(
+    "only its reporter or a coordinator corrects or removes a tally",
+    is_by_coordinator(tx) or by_reporter,
+  )
+  proved require kept_by_reporter
+
+  true_reporter = tallies.all_changes(before.tallies, (_, old_tally, new_tally) => {
+    new_tally is none or new_tally?.reporter_id == (old_tally?.reporter_id else tx.user_id)
+  })
+
+  kept_true_reporter = tx.keeps_rule("a tally stays in its reporter's name", true_reporter)
+  proved require kept_true_reporter
+}
+
+// What a tally has to be like, when it's added or corrected.
+fn rules_for_new_tallies(before: State, after: State, edit tx: saved_state.Tx) {
+  State { settings, tallies, earlier_finished_on, .. } = after
+
+  not_ahead = all_new_sheets(before, after, sheet => sheet.day <= calendar.today(tx.now))
+  kept_not_ahead = tx.keeps_rule("a tally isn't dated in the future", not_ahead)
+  proved require kept_not_ahead
+
+  not_early =
+    all_new_sheets(before, after, sheet => sheet.day >= (earlier_finished_on.last() else sheet.day))
+  kept_not_early =
+    tx.keeps_rule("a tally isn't dated before the previous round finished", not_early)
+  proved require kept_not_early
+
+  // This isn't an invariant, since an earlier release saved any year.
+  not_ancient = all_new_sheets(before, after, sheet => sheet.day.year >= calendar.first_year)
+  kept_not_ancient = tx.keeps_rule("a tally isn't dated before 2000", not_ancient)
+  proved require kept_not_ancient
+
+  answered = all_new_sheets(before, after, sheet => {
+    sheet.has_an_answer() and sheet.speakers.all((id, _) => settings.has(id))
+  })
+
+  kept_answered = tx.keeps_rule("a tally has answers, and only in listed settings", answered)
+  proved require kept_answered
+
+  // This isn't an invariant, since an earlier release had no limit.
+  had_room = tallies.all_changes(before.tallies, (key, old_tally, new_tally) => {
+    (none, some(added)) = (old_tally, new_tally) else return true
+    after.tally_count(key.0, added.round) <= max_tallies_per_community
+  })
+
+  kept_had_room = tx.keeps_rule("a tally isn't added to a community that's full", had_room)
+  proved require kept_had_room
+}
+
+// Tests each sheet that a change adds or corrects. This looks inside tallies, so the claim in
+// src/main.stet lets nothing but `State.rules` reach it.
+fn all_new_sheets(before: State, after: State, is_allowed: fn(Sheet) -> Bool) -> Bool {
+  after.tallies.all_new_values(
+    before.tallies,
+    tally => tally.sheet,
+    saved => saved.read(private_rows.read_as(saved.owner)) is some(sheet) and is_allowed(sheet),
+  )
+}
+
+fn rules_for_rounds(before: State, after: State, edit tx: saved_state.Tx) {
+  State { earlier_finished_on, latest_finished_on, .. } = after
+
+  same_latest = earlier_finished_on == before.earlier_finished_on
+  same_rounds = have_same_rounds(before, after)
+  kept_rounds = tx.keeps_rule(
+    "only a coordinator finishes a round or starts one",
+    is_by_coordinator(tx) or same_rounds,
+  )
+  proved require kept_rounds
+
+  finishes = same_latest and before.latest_finished_on is none and latest_finished_on is not none
+  starts = before.latest_finished_on is some(day)
+    and earlier_finished_on == before.earlier_finished_on + [day]
+    and latest_finished_on is none
+  kept_in_order = tx.keeps_rule(
+    "a finished round stays finished, and only then does the next one start",
+    same_rounds or finishes or starts,
+  )
+  proved require kept_in_order
+
+  kept_not_empty = tx.keeps_rule(
+    "a round is finished only once it has a tally",
+    not finishes or after.has_tallies(after.latest_round()),
+  )
+  proved require kept_not_empty
+}
+
+fn have_same_rounds(before: State, after: State) -> Bool {
+  after.earlier_finished_on == before.earlier_finished_on
+    and after.latest_finished_on == before.latest_finished_on
+}
+
+fn changes_only_tallies_under_way(before: State, after: State) -> Bool {
+  after.tallies.all_changes(before.tallies, (_, old_tally, new_tally) => {
+    have_same_rounds(before, after)
+      and after.latest_finished_on is none
+      and (old_tally is none or old_tally?.round == after.latest_round())
+      and (new_tally is none or new_tally?.round == after.latest_round())
+  })
 }
