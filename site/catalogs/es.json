@@ -128,6 +128,12 @@
   "site/src/layout.Say.settings: Settings": "Situaciones",
   "site/src/layout.Say.sign_out: Sign out": "Cerrar sesión",
   "site/src/layout.Say.your_account: Your account": "Su cuenta",
+  "site/src/one_setting_screen.Say.by_community: Community by community": "Comunidad por comunidad",
+  "site/src/one_setting_screen.Say.each_community: Each community": "Cada comunidad",
+  "site/src/one_setting_screen.Say.largest_drop: Drop, in points": "Caída, en puntos",
+  "site/src/one_setting_screen.Say.only_yours: You see only the communities that you teach in.": "Solo ve las comunidades en las que enseña.",
+  "site/src/one_setting_screen.Say.pick_one: Press a community's name to pick out its line.": "Pulse el nombre de una comunidad para resaltar su línea.",
+  "site/src/one_setting_screen.Say.standing: Standing": "Estado",
   "site/src/people_screen.Say.actions: Actions": "Acciones",
   "site/src/people_screen.Say.also_withdrew: They had just invited {invitees} too. That has also been withdrawn.": "También acababa de invitar a {invitees}. Eso también se retiró.",
   "site/src/people_screen.Say.change: Change {email}": "Cambiar {email}",
@@ -199,12 +205,6 @@
   "site/src/sign_in.Say.sign_in: Sign in": "Ingresar",
   "site/src/sign_in.Say.sign_in_again: Your session has ended": "Su sesión terminó",
   "site/src/slope_chart.Say.description: {grandparents} of grandparents, {parents} of parents and {children} of children use Quechua": "Usan el quechua el {grandparents} de los abuelos, el {parents} de los padres y el {children} de los niños",
-  "site/src/slope_screen.Say.by_community: Community by community": "Comunidad por comunidad",
-  "site/src/slope_screen.Say.each_community: Each community": "Cada comunidad",
-  "site/src/slope_screen.Say.largest_drop: Drop, in points": "Caída, en puntos",
-  "site/src/slope_screen.Say.only_yours: You see only the communities that you teach in.": "Solo ve las comunidades en las que enseña.",
-  "site/src/slope_screen.Say.pick_one: Press a community's name to pick out its line.": "Pulse el nombre de una comunidad para resaltar su línea.",
-  "site/src/slope_screen.Say.standing: Standing": "Estado",
   "site/src/slopes_screen.Say.as_listed: As listed": "Según la lista",
   "site/src/slopes_screen.Say.by_drop: Largest drop first": "Mayor caída primero",
   "site/src/slopes_screen.Say.by_strength: Strongest first": "Más fuerte primero",

@@ -7,12 +7,12 @@ import ./communities_screen
 import ./community_screen
 import ./field_sheet_screen
 import ./layout { Layout, Logo }
+import ./one_setting_screen
 import ./people_screen
 import ./reset_screens
 import ./settings_screen
 import ./sign_in { SignInForm, Welcome }
 import ./sign_out
-import ./slope_screen
 import ./slopes_screen
 import ./tally_screens
 

@@ -30,7 +30,7 @@ table Say        | text: Literal? {
 
 Say is translated
 
-view SlopeScreen(
+view OneSettingScreen(
   id: Text,
   edit round: Round? = none,
   edit district: DistrictId? = none,
