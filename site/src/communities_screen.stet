@@ -12,7 +12,8 @@ import ../../src/rounds
 import ../../src/state { Round }
 import ./community_form { NewCommunityDialog }
 import ./layout { Shell }
-import ./round_choice { RoundBar, in_chosen_round }
+import ./links { in_chosen_round }
+import ./round_choice { RoundBar }
 import ./words
 
 table Say        | text: Literal? {

@@ -5,7 +5,7 @@ import router
 import widgets/dialog
 import ../../src/communities { ListedCommunity, Place }
 import ./layout { Field, FormButtons }
-import ./round_choice { in_chosen_round }
+import ./links { in_chosen_round }
 
 table Say       | text: Literal? {
   new_community | `New community`

@@ -12,7 +12,8 @@ import ./community_form { RenameCommunityDialog }
 import ./community_teachers { Teachers }
 import ./findings { Findings, NamedSlope }
 import ./layout { Shell }
-import ./round_choice { RoundBar, in_chosen_round }
+import ./links { in_chosen_round }
+import ./round_choice { RoundBar }
 import ./slope_cards { CommunityCard }
 import ./tally_list { TallyList }
 import ./words

@@ -2,11 +2,9 @@
 // ?district=pisac.
 import locale
 import messages
-import router
 import ../../src/districts { District }
 import ../../src/figures { PooledSetting }
 import ../../src/state { DistrictId, Round }
-import ./round_choice { in_chosen_round }
 
 table Say       | text: Literal? {
   district      | `District`
@@ -16,16 +14,6 @@ table Say       | text: Literal? {
 }
 
 Say is translated
-
-// Links to the slopes and to a setting go through this, which keeps the round too.
-pub fn in_chosen_district(path: Href) -> Href {
-  district = router.query("district") else return in_chosen_round(path)
-  if router.query("round")?.to_int() is some(round) {
-    "{path}?round={round}&district={district}"
-  } else {
-    "{path}?district={district}"
-  }
-}
 
 // A screen keeps its last figures until those for a new choice come. So it asks this before it
 // draws them, and otherwise draws `Waiting`.

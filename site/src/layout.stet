@@ -8,8 +8,8 @@ import widgets/dialog
 import widgets/toasts
 import ../../src/account
 import ../../src/rounds
-import ./district_choice { in_chosen_district }
-import ./round_choice { RoundNotice, in_chosen_round }
+import ./links { in_chosen_district, in_chosen_round }
+import ./round_choice { RoundNotice }
 import ./sign_in { SignInAgain }
 import ./sign_out { sign_out }
 import ./words

@@ -10,8 +10,9 @@ import ../../src/districts
 import ../../src/figures { CommunityCounts }
 import ../../src/rounds
 import ../../src/state { DistrictId, Round }
-import ./district_choice { DistrictPicker, Waiting, in_chosen_district, is_from }
+import ./district_choice { DistrictPicker, Waiting, is_from }
 import ./layout { BackLink, Shell }
+import ./links { in_chosen_district }
 import ./round_choice { RoundBar }
 import ./setting_name { SettingName }
 import ./slope_cards { CountsRow, PooledFooter, Standing }

@@ -1,7 +1,6 @@
 // Which round a screen shows. One that someone has chosen is in the address, as ?round=2.
 import locale
 import messages
-import router
 import ../../src/rounds { ShownRound }
 import ../../src/state { Round }
 import ./words
@@ -12,11 +11,6 @@ table Say                         | text: Literal? {
 }
 
 Say is translated
-
-// Links go through this, so that the choice lasts from one screen to the next.
-pub fn in_chosen_round(path: Href) -> Href {
-  if router.query("round")?.to_int() is some(round) { "{path}?round={round}" } else { path }
-}
 
 // Names the round, and lets anyone choose another.
 pub view RoundBar(round: ShownRound, on.choose: Round) {

@@ -6,8 +6,8 @@ import ../../share/generations { Generation }
 import ../../share/slopes { Slope }
 import ../../src/figures { PooledSetting, SettingCounts }
 import ../../src/pooling { Pooled }
-import ./district_choice { in_chosen_district }
 import ./findings { FindingMarks, NamedSlope }
+import ./links { in_chosen_district }
 import ./setting_name { SettingName }
 import ./slope_chart { SlopeChart }
 import ./words

@@ -4,7 +4,7 @@ import messages
 import extra/data_table
 import ../../share/generations { Generation }
 import ../../src/tallies { ListedTally }
-import ./round_choice { in_chosen_round }
+import ./links { in_chosen_round }
 import ./words
 
 table Say   | text: Literal? {

@@ -17,7 +17,8 @@ import ../../src/setting_list { ListedSetting }
 import ../../src/state { Round }
 import ../../src/tallies { ShownTally }
 import ./layout { BackLink, Shell }
-import ./round_choice { RoundNotice, in_chosen_round }
+import ./links { in_chosen_round, in_round }
+import ./round_choice { RoundNotice }
 import ./tally_fields { TallyFields }
 import ./words
 
@@ -152,7 +153,7 @@ view TallyScreen(
 fn its_list(tally: ShownTally) -> Href {
   path: Href = "/communities/{tally.version.community_id}"
   ShownRound { number, latest, .. } = tally.round
-  if number == latest { in_chosen_round(path) } else { "{path}?round={number}" }
+  if number == latest { in_chosen_round(path) } else { in_round(path, number) }
 }
 
 view CorrectionForm(tally: ShownTally) {
