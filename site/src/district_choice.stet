@@ -4,7 +4,8 @@ import locale
 import messages
 import ../../src/districts { District }
 import ../../src/figures { PooledSetting }
-import ../../src/state { DistrictId, Round }
+import ../../src/rounds { ShownRound }
+import ../../src/state { DistrictId }
 
 table Say       | text: Literal? {
   district      | `District`
@@ -15,15 +16,28 @@ table Say       | text: Literal? {
 
 Say is translated
 
-// A screen keeps its last figures until those for a new choice come. So it asks this before it
-// draws them, and otherwise draws `Waiting`.
-pub fn is_from(figures: PooledSetting, round: Round, district: District?) -> Bool {
-  figures.round == round and figures.district == district?.id
+// What a screen of slopes is for. `chosen_id` is from its address, and `figures` are the last that
+// it was sent, which it keeps until those for a new choice come.
+pub helper slope_scope(
+  round: ShownRound,
+  districts: List<District>,
+  chosen_id: DistrictId?,
+  figures: List<PooledSetting>,
+) {
+  pub live choices = districts
+  pub live district = districts.first_where(it => it.id == chosen_id)
+  pub live is_finished = round.finished_on is not none
+  pub live is_waiting = figures.any(it => it.round != round.number or it.district != @district?.id)
 }
 
-pub view Waiting() { <p class="empty" role="status">{say(:waiting)}</p> }
+// Offers the districts, and draws what's inside it only once the figures are the ones that the
+// screen names.
+pub view InChosenDistrict(scope: slope_scope, children: view(), on.choose: DistrictId?) {
+  <DistrictPicker districts={scope.choices} chosen={scope.district} on.choose={on.choose(value)}/>
+  if scope.is_waiting { <p class="empty" role="status">{say(:waiting)}</p> } else { children() }
+}
 
-pub view DistrictPicker(districts: List<District>, chosen: District?, on.choose: DistrictId?) {
+view DistrictPicker(districts: List<District>, chosen: District?, on.choose: DistrictId?) {
   if districts.is_empty() { return }
 
   <label class="district-choice">

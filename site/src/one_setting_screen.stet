@@ -10,7 +10,7 @@ import ../../src/districts
 import ../../src/figures { CommunityCounts }
 import ../../src/rounds
 import ../../src/state { DistrictId, Round }
-import ./district_choice { DistrictPicker, Waiting, is_from }
+import ./district_choice { InChosenDistrict, slope_scope }
 import ./layout { BackLink, Shell }
 import ./links { in_chosen_district }
 import ./round_choice { RoundBar }
@@ -40,10 +40,8 @@ view OneSettingScreen(
   live figures = await Server.figures.of_setting(id, @round, @district)
   live shown = await Server.rounds.one(@round)
   live choices = await Server.districts.list()
-  live chosen_district = @choices.first_where(it => it.id == @district)
-  live is_finished = @shown.finished_on is not none
   live setting = @figures.setting
-  live is_waiting = not is_from(@setting, @shown.number, @chosen_district)
+  live scope = slope_scope(@shown, @choices, @district, [@setting])
   var picked_id: Text? = @me.only_community
   live picked =
     @figures.communities.first_where(it => it.id == @picked_id and counts.is_complete(it.counts))
@@ -55,13 +53,10 @@ view OneSettingScreen(
   <RoundBar round={@shown} on.choose={@round = value}/>
   <BackLink href={in_chosen_district("/")} label={words.say(:slopes)}/>
   <h1><SettingName label={@setting.label}/></h1>
-  <DistrictPicker districts={@choices} chosen={@chosen_district} on.choose={@district = value}/>
-  if @is_waiting {
-    <Waiting/>
-  } else {
+  <InChosenDistrict scope={@scope} on.choose={@district = value}>
     <article class="card slope-card large">
       <Legend
-        main={words.pool(@chosen_district)}
+        main={words.pool(@scope.district)}
         compared={@picked.map(it => words.place(it.place))}
         behind={if @others.is_empty() { none } else { say(:each_community) }}
       />
@@ -74,16 +69,16 @@ view OneSettingScreen(
       </SlopeChart>
       <PooledFooter
         pooled={@setting.pooled}
-        why_no_slope={words.why_no_slope(@me.role, @is_finished, @chosen_district)}
+        why_no_slope={words.why_no_slope(@me.role, @scope.is_finished, @scope.district)}
       />
     </article>
-  }
+  </InChosenDistrict>
 
   // This stays while it's waiting, so that its table keeps its order.
   <CommunityFigures
-    communities={if @is_waiting { [] } else { @figures.communities }}
+    communities={if @scope.is_waiting { [] } else { @figures.communities }}
     is_coordinator={@me.role is :coordinator}
-    is_finished={@is_finished}
+    is_finished={@scope.is_finished}
     picked_id={edit @picked_id}
   />
 }

@@ -9,7 +9,7 @@ import ../../src/figures { PooledSetting, SettingCounts }
 import ../../src/rounds
 import ../../src/pooling { Pooled }
 import ../../src/state { DistrictId, Round }
-import ./district_choice { DistrictPicker, Waiting, is_from }
+import ./district_choice { InChosenDistrict, slope_scope }
 import ./findings { Findings, NamedSlope }
 import ./first_steps { FirstSteps }
 import ./layout { Shell }
@@ -47,10 +47,8 @@ view SlopesScreen(
   live me = await Server.account.me()
   live shown = await Server.rounds.one(@round)
   live choices = await Server.districts.list()
-  live chosen_district = @choices.first_where(it => it.id == @district)
-  live is_finished = @shown.finished_on is not none
   live settings = await Server.figures.pooled(@round, @district)
-  live is_waiting = not @settings.all(it => is_from(it, @shown.number, @chosen_district))
+  live scope = slope_scope(@shown, @choices, @district, @settings)
   live places = await Server.communities.list()
   live compared = @places.first_where(it => it.id == (@compare else @me.only_community else ""))
   live compared_name = @compared.map(it => words.place(it.place))
@@ -62,10 +60,10 @@ view SlopesScreen(
   <header>
     <hgroup><h1>{say(:title)}</h1><p>{say(:purpose)}</p></hgroup>
     if not @named.is_empty() or @compared is not none or @has_own_figures {
-      <DownloadButton round={@shown.number} district={@chosen_district}/>
+      <DownloadButton round={@shown.number} district={@scope.district}/>
     }
     if @me.role is :coordinator { <RoundButton round={@shown} on.start={@round = none}/> }
-    if not @is_finished and @me.only_community is some(id) {
+    if not @scope.is_finished and @me.only_community is some(id) {
       <a class="button primary" href="/communities/{id}/report">
         <Icon name={icons.plus}/>{words.say(:report)}
       </a>
@@ -73,8 +71,8 @@ view SlopesScreen(
   </header>
   if @me.role is :coordinator
       and @shown.latest == 1
-      and @chosen_district is none
-      and not @is_waiting
+      and @scope.district is none
+      and not @scope.is_waiting
       and @named.is_empty() {
     <FirstSteps has_settings={not @settings.is_empty()} places={@places}/>
   }
@@ -83,31 +81,31 @@ view SlopesScreen(
     return
   }
 
-  <DistrictPicker districts={@choices} chosen={@chosen_district} on.choose={@district = value}/>
-  if @is_waiting {
-    <Waiting/>
-    return
-  }
-
-  <Findings named={@named} setting_count={@settings.size} is_finished={@is_finished}/>
-  <div class="toolbar">
-    <Legend main={words.pool(@chosen_district)} compared={@compared_name}/>
-    <div class="row">
-      <ComparePicker places={@places} chosen={@compared?.id else ""} on.choose={@compare = value}/>
-      <OrderPicker order={edit @order}/>
+  <InChosenDistrict scope={@scope} on.choose={@district = value}>
+    <Findings named={@named} setting_count={@settings.size} is_finished={@scope.is_finished}/>
+    <div class="toolbar">
+      <Legend main={words.pool(@scope.district)} compared={@compared_name}/>
+      <div class="row">
+        <ComparePicker
+          places={@places}
+          chosen={@compared?.id else ""}
+          on.choose={@compare = value}
+        />
+        <OrderPicker order={edit @order}/>
+      </div>
     </div>
-  </div>
-  <div class="slopes">
-    for setting in arranged(@settings, @order) {
-      <PooledCard
-        setting={setting}
-        all={@named.map(it => it.slope)}
-        compared={community_slope(@compared_name, @compared_counts else [], setting.id)}
-        why_no_slope={words.why_no_slope(@me.role, @is_finished, @chosen_district)}
-      />
-    }
-  </div>
-  <p class="muted">{say(:method)}</p>
+    <div class="slopes">
+      for setting in arranged(@settings, @order) {
+        <PooledCard
+          setting={setting}
+          all={@named.map(it => it.slope)}
+          compared={community_slope(@compared_name, @compared_counts else [], setting.id)}
+          why_no_slope={words.why_no_slope(@me.role, @scope.is_finished, @scope.district)}
+        />
+      }
+    </div>
+    <p class="muted">{say(:method)}</p>
+  </InChosenDistrict>
 }
 
 fn pooled_slope(setting: PooledSetting) -> NamedSlope? {
