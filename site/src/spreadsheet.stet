@@ -4,11 +4,11 @@ import csv
 import icons { Icon }
 import messages
 import ../../share/changes { Change }
-import ../../share/counts { Count }
+import ../../share/counts { Count, Percent }
 import ../../share/generations { Generation }
-import ../../src/comparison { Comparison }
+import ../../src/comparison { ComparedSetting, Comparison }
 import ../../src/districts { District }
-import ../../src/figures { SettingFigures }
+import ../../src/figures { PooledSetting, SettingFigures }
 import ../../src/rounds { ShownRound }
 import ../../src/state { Round }
 import ./words
@@ -37,6 +37,35 @@ table Say                                  | text: Literal? {
 
 Say is translated
 
+// ## Either file
+
+// It has a cell for each of its sheet's rows.
+data Column { heading: Text, cells: List<Text>, format: csv.ColumnFormat }
+
+fn column(heading: Str, take cells: List<Text>, format: csv.ColumnFormat = :general) -> Column {
+  Column { heading, cells, format }
+}
+
+fn save(file_name: Str, columns: [Column]) {
+  var sheet = csv.Writer.for_people(',', columns.map(it => it.format))
+  sheet.write_row(columns.map(it => it.heading))
+  for row in 0..columns[0].cells.size { sheet.write_row(columns.map(it => it.cells[row])) }
+
+  // Without the mark at the start, Excel garbles letters such as ñ.
+  Files.download(File(["\u{feff}{sheet.take_text()}"], file_name))
+}
+
+fn number(value: Int?) -> Text {
+  if value is some(known) { "{known}" } else { "" }
+}
+
+fn yes_or_no(answer: Bool?) -> Text {
+  is_yes = answer else return ""
+  say(if is_yes { :yes } else { :no })
+}
+
+// ## A round
+
 pub view DownloadButton(round: Round, district: District?) {
   <button on.click={await download(round, district)}>
     <Icon name={icons.download}/>
@@ -46,7 +75,8 @@ pub view DownloadButton(round: Round, district: District?) {
 
 fn download(round: Round, district: District?) {
   settings = await Server.figures.of_every_setting(round, district?.id)
-  save(name_for(round, district), spreadsheet(round, district, settings))
+  rows = settings.flat_map(it => pooled_rows(it.setting, district) + community_rows(it))
+  save(name_for(round, district), round_columns(rows))
 }
 
 fn name_for(round: Round, district: District?) -> Text {
@@ -56,84 +86,59 @@ fn name_for(round: Round, district: District?) -> Text {
   )
 }
 
-// Without the mark at the start, Excel garbles letters such as ñ.
-fn save(file_name: Str, text: Str) { Files.download(File(["\u{feff}{text}"], file_name)) }
-
-fn spreadsheet(round: Round, district: District?, settings: [SettingFigures]) -> Text {
-  var sheet = csv.Writer.for_people(',', [:general, :words, :words])
-  sheet.write_row([
-    words.say(:round),
-    say(:setting),
-    words.say(:community),
-    say(:generation),
-    say(:asked),
-    say(:speakers),
-    say(:percent),
-    words.say(:in_the_pool),
-    words.say(:few_answers),
-    say(:round_finished),
-  ])
-
-  for figures in settings {
-    write_pooled(edit sheet, round, district, figures)
-    write_communities(edit sheet, round, figures)
-  }
-
-  sheet.take_text()
+// One generation's figures in a setting, for the pool or for a community. None is a blank cell.
+data RoundRow {
+  setting: PooledSetting,
+  community: Text,
+  generation: Generation,
+  count: Count?,
+  share: Percent,
+  is_in_the_pool: Bool?,
+  has_few_answers: Bool?,
 }
 
-fn write_pooled(
-  edit sheet: csv.Writer,
-  round: Round,
-  district: District?,
-  figures: SettingFigures,
-) {
-  pooled = figures.setting.pooled else return
-  for generation in Generation.all {
-    count = pooled.counts?.among(generation)
-    sheet.write_row([
-      cell(round),
-      figures.setting.label.name,
-      words.pool(district),
-      words.generation(generation),
-      cell(count?.asked),
-      cell(count?.speakers),
-      cell(pooled.slope.among(generation)),
-      "",
-      yes_or_no(pooled.has_few_answers),
-      yes_or_no(figures.setting.is_finished),
-    ])
-  }
+fn round_columns(rows: [RoundRow]) -> List<Column> {
+  [
+    column(words.say(:round), rows.map(it => number(it.setting.round))),
+    column(say(:setting), rows.map(it => it.setting.label.name), :words),
+    column(words.say(:community), rows.map(it => it.community), :words),
+    column(say(:generation), rows.map(it => words.generation(it.generation))),
+    column(say(:asked), rows.map(it => number(it.count?.asked))),
+    column(say(:speakers), rows.map(it => number(it.count?.speakers))),
+    column(say(:percent), rows.map(it => number(it.share))),
+    column(words.say(:in_the_pool), rows.map(it => yes_or_no(it.is_in_the_pool))),
+    column(words.say(:few_answers), rows.map(it => yes_or_no(it.has_few_answers))),
+    column(say(:round_finished), rows.map(it => yes_or_no(it.setting.is_finished))),
+  ]
 }
 
-fn write_communities(edit sheet: csv.Writer, round: Round, figures: SettingFigures) {
-  for community in figures.communities {
+fn pooled_rows(setting: PooledSetting, district: District?) -> List<RoundRow> {
+  pooled = setting.pooled else return []
+  Generation.all.map(generation => RoundRow {
+    setting,
+    community: words.pool(district),
+    generation,
+    count: pooled.counts?.among(generation),
+    share: pooled.slope.among(generation),
+    is_in_the_pool: none,
+    has_few_answers: pooled.has_few_answers,
+  })
+}
+
+// A generation that wasn't asked has no row.
+fn community_rows(figures: SettingFigures) -> List<RoundRow> {
+  figures.communities.flat_map(community => {
     has_slope = counts.is_complete(community.counts)
-    for generation in Generation.all {
-      count = community.counts.among(generation)
-      share = count.percent() else continue
-      sheet.write_row([
-        cell(round),
-        figures.setting.label.name,
-        words.place(community.place),
-        words.generation(generation),
-        cell(count.asked),
-        cell(count.speakers),
-        cell(share),
-        yes_or_no(has_slope),
-        if has_slope { yes_or_no(counts.has_few_answers(community.counts)) } else { "" },
-        yes_or_no(figures.setting.is_finished),
-      ])
-    }
-  }
-}
-
-fn yes_or_no(answer: Bool) -> Text {
-  say(if answer { :yes } else { :no })
-}
-
-fn cell(number: Int?) -> Text {
-  if number is some(known) { "{known}" } else { "" }
+    Generation.all.filter_map(generation => RoundRow {
+      setting: figures.setting,
+      community: words.place(community.place),
+      generation,
+      count: community.counts.among(generation),
+      share: try community.counts.among(generation).percent(),
+      is_in_the_pool: has_slope,
+      has_few_answers: if has_slope { counts.has_few_answers(community.counts) } else { none },
+    })
+  })
 }
 
 // ## The comparison
@@ -141,70 +146,79 @@ fn cell(number: Int?) -> Text {
 pub view DownloadChangesButton(comparison: Comparison) {
   live file_name = say(:changes_file_name(comparison.earlier.number, comparison.later.number))
 
-  <button on.click={save(@file_name, changes_spreadsheet(comparison))}>
+  <button on.click={save(@file_name, change_columns(comparison))}>
     <Icon name={icons.download}/>
     {say(:download_changes)}
   </button>
 }
 
-fn changes_spreadsheet(comparison: Comparison) -> Text {
-  var sheet = csv.Writer.for_people(',', [:words, :words])
-  sheet.write_row(
-    [say(:setting), words.say(:community), say(:generation)]
-      + round_headings(comparison.earlier)
-      + round_headings(comparison.later)
-      + [words.say(:change_in_points), say(:note)]
-  )
-
-  for setting in comparison.settings {
-    name = setting.label.name
-    if setting.pooled is some(pooled) {
-      write_change(edit sheet, name, say(:compared_pool), pooled)
-    }
-
-    for community in setting.compared {
-      write_change(edit sheet, name, words.place(community.place), community.change)
-    }
-
-    if setting.compared.is_empty() { write_note(edit sheet, name, "", say(:no_comparison)) }
-    for community in setting.left_out {
-      write_note(edit sheet, name, words.place(community.place), say(:left_out))
-    }
-  }
-
-  sheet.take_text()
+// One generation's change in a setting, or else just a note.
+data ChangeRow {
+  setting: Text,
+  community: Text = "",
+  generation: Generation? = none,
+  earlier: Count? = none,
+  later: Count? = none,
+  points: Int? = none,
+  note: Text,
 }
 
-fn round_headings(round: ShownRound) -> List<Text> {
+fn change_columns(comparison: Comparison) -> List<Column> {
+  rows = comparison.settings.flat_map(setting_rows)
+  [
+    column(say(:setting), rows.map(it => it.setting), :words),
+    column(words.say(:community), rows.map(it => it.community), :words),
+    column(say(:generation), rows.map(it => it.generation.map(words.generation) else "")),
+  ]
+    + count_columns(comparison.earlier, rows.map(it => it.earlier))
+    + count_columns(comparison.later, rows.map(it => it.later))
+    + [
+      column(words.say(:change_in_points), rows.map(it => number(it.points))),
+      column(say(:note), rows.map(it => it.note)),
+    ]
+}
+
+fn count_columns(round: ShownRound, counted: [Count?]) -> List<Column> {
   name = if round.finished_on is none {
     say(:unfinished(round.number))
   } else {
     words.say(:round_name(round.number))
   }
 
-  [say(:asked), say(:speakers), say(:percent)].map(heading => "{name}: {heading}")
+  [
+    column("{name}: {say(:asked)}", counted.map(it => number(it?.asked))),
+    column("{name}: {say(:speakers)}", counted.map(it => number(it?.speakers))),
+    column("{name}: {say(:percent)}", counted.map(it => number(it?.percent()))),
+  ]
 }
 
-fn write_change(edit sheet: csv.Writer, setting: Str, community: Str, change: Change) {
-  for generation in Generation.all {
-    (earlier, later) = (change.earlier.among(generation), change.later.among(generation))
-    sheet.write_row([
-      setting,
-      community,
-      words.generation(generation),
-      cell(earlier.asked),
-      cell(earlier.speakers),
-      cell(change.earlier_slope().among(generation)),
-      cell(later.asked),
-      cell(later.speakers),
-      cell(change.later_slope().among(generation)),
-      cell(change.points(generation)),
-      if change.has_few_answers() { words.say(:few_answers) } else { "" },
-    ])
+fn setting_rows(shown: ComparedSetting) -> List<ChangeRow> {
+  setting = shown.label.name
+  var rows = List<ChangeRow>()
+  if shown.pooled is some(pooled) {
+    rows.append(change_rows(setting, say(:compared_pool), pooled))
   }
+
+  for community in shown.compared {
+    rows.append(change_rows(setting, words.place(community.place), community.change))
+  }
+
+  if shown.compared.is_empty() { rows.push(ChangeRow { setting, note: say(:no_comparison) }) }
+  for community in shown.left_out {
+    rows.push(ChangeRow { setting, community: words.place(community.place), note: say(:left_out) })
+  }
+
+  rows
 }
 
-// A row with no generation and no figures.
-fn write_note(edit sheet: csv.Writer, setting: Str, community: Str, note: Str) {
-  sheet.write_row([setting, community, "", "", "", "", "", "", "", "", note])
+fn change_rows(setting: Str, community: Str, change: Change) -> List<ChangeRow> {
+  Generation.all.map(generation => ChangeRow {
+    setting,
+    community,
+    generation,
+    earlier: change.earlier.among(generation),
+    later: change.later.among(generation),
+    points: change.points(generation),
+    note: if change.has_few_answers() { words.say(:few_answers) } else { "" },
+  })
 }
