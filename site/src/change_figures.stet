@@ -8,6 +8,7 @@ import ../../share/generations { Generation, PerGeneration }
 import ../../share/slopes { Slope }
 import ../../share/spelling
 import ../../src/comparison { ComparedCommunity }
+import ./few_answers { FewAnswers }
 import ./slope_cards { CountsRow }
 import ./slope_chart { SlopeChart }
 import ./words
@@ -21,7 +22,7 @@ Say is translated
 // Both slopes on one drawing, with the earlier one dashed. `earlier` and `later` name their rounds.
 pub view ChangeChart(title: Str, change: Change, earlier: Str, later: Str) {
   <div class="change-chart">
-    <h4>{title}<FewAnswers change={change}/></h4>
+    <h4>{title}<FewAnswers is_shown={change.has_few_answers()}/></h4>
     <SlopeChart slope={change.later_slope()} compared={change.earlier_slope()}>
       <div class="compared-figures">
         <RoundFigures name={earlier} slope={change.earlier_slope()} counts={change.earlier}/>
@@ -55,12 +56,6 @@ view Points(points: Int) {
   <b class="points" class.gain={points > 0} class.loss={points < 0}>{words.signed(points)}</b>
 }
 
-view FewAnswers(change: Change) {
-  if change.has_few_answers() {
-    <span class="badge warning">{words.say(:few_answers)}</span>
-  }
-}
-
 // The table sorts by these points, and draws the shares and the counts beside them.
 data Row { id: Text, name: Text, sort_name: Text, points: PerGeneration<Int>, change: Change }
 Row is fields.Fields
@@ -90,7 +85,9 @@ pub view ChangeTable(label: Str, communities: List<ComparedCommunity>) {
         "points.grandparents" => <ChangeCell change={row.change} generation={:grandparents}/>
         "points.parents" => <ChangeCell change={row.change} generation={:parents}/>
         "points.children" => <ChangeCell change={row.change} generation={:children}/>
-        else => <span class="community"><b>{row.name}</b><FewAnswers change={row.change}/></span>
+        else => <span class="community">
+          <b>{row.name}</b><FewAnswers is_shown={row.change.has_few_answers()}/>
+        </span>
       }
     }
   </data_table.Table>

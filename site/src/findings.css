@@ -1,6 +1,6 @@
 .findings { display: grid; grid-template-columns: 1fr 1fr; gap: 0.5rem 1rem }
 .findings > small { grid-column: 1 / -1 }
-.badge { margin-inline-start: auto }
+h2 :global(.badge) { margin-inline-start: auto }
 .strongest { background: #245c43 }
 .drop { background: #8f1d36 }
 .neutral { background: #57534e }

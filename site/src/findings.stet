@@ -5,6 +5,7 @@ import messages
 import ../../share/changes { Change, Direction }
 import ../../share/counts { Counts }
 import ../../share/slopes { Slope, Step }
+import ./few_answers { FewAnswers }
 import ./words
 
 table Say                          | text: Literal? {
@@ -28,6 +29,33 @@ table Say                          | text: Literal? {
 }
 
 Say is translated
+
+// What a card found: the settings that it names, and the figure that they share.
+data Found { names: List<Text>, figure: Text, has_few_answers: Bool }
+
+// A card that has found no setting says `nothing` instead, in a neutral color.
+view FindingCard(
+  title: Str,
+  icon: icons.Drawing,
+  color: Literal,
+  found: Found?,
+  nothing: Str,
+  children: view(),
+) {
+  live shown_color: Literal = if found is none { "neutral" } else { color }
+
+  <div class="finding {@shown_color}">
+    <h2><Icon name={icon}/>{title}<FewAnswers is_shown={found?.has_few_answers == true}/></h2>
+    if found is some(it) {
+      <p class="headline"><b>{locale.list(it.names)}</b><span>{it.figure}</span></p>
+    } else {
+      <p class="headline"><b>{nothing}</b></p>
+    }
+    children()
+  </div>
+}
+
+// ## In one round
 
 pub data NamedSlope { name: Text, slope: Slope, has_few_answers: Bool }
 
@@ -55,56 +83,51 @@ pub view Findings(named: List<NamedSlope>, setting_count: Int, is_finished: Bool
   </div>
 }
 
-view Caution(named: List<NamedSlope>) {
-  if named.any(it => it.has_few_answers) {
-    <span class="badge warning">{words.say(:few_answers)}</span>
-  }
-}
-
 view Strongest(named: List<NamedSlope>, is_finished: Bool) {
   live all = named.map(it => it.slope)
   live strongest = named.filter(it => slopes.holds_strongest(it.slope, @all))
-  live color: Literal = if @strongest.is_empty() { "neutral" } else { "strongest" }
+  live found = found_among(@strongest, slope => words.percent(slope.children))
 
-  <div class="finding {@color}">
-    <h2><Icon name={icons.sprout}/>{say(:strongest)}<Caution named={@strongest}/></h2>
-    if @strongest.first() is some(first) {
-      share = words.percent(first.slope.children)
-      <p class="headline"><b>{names(@strongest)}</b><span>{share}</span></p>
-      <p>{say(:children_use(share))}</p>
-    } else {
-      <p class="headline">
-        <b>
-          {say(if is_finished { :nowhere } else { :nowhere_yet })}
-        </b>
-      </p>
-      <p>{say(:no_child)}</p>
-    }
-  </div>
+  <FindingCard
+    title={say(:strongest)}
+    icon={icons.sprout}
+    color="strongest"
+    found={@found}
+    nothing={say(if is_finished { :nowhere } else { :nowhere_yet })}
+  >
+    <p>
+      {say(if @found is some(it) { :children_use(it.figure) } else { :no_child })}
+    </p>
+  </FindingCard>
 }
 
 view LargestDrop(named: List<NamedSlope>) {
   live all = named.map(it => it.slope)
   live steepest = named.filter(it => has_largest_drop(it.slope, @all))
-  live color: Literal = if @steepest.is_empty() { "neutral" } else { "drop" }
 
-  <div class="finding {@color}">
-    <h2><Icon name={icons.trending_down}/>{say(:largest_drop)}<Caution named={@steepest}/></h2>
-    if @steepest.first() is some(first) {
-      <p class="headline">
-        <b>{names(@steepest)}</b>
-        <span>{say(:points(slopes.largest_drop(first.slope)))}</span>
-      </p>
-      for setting in @steepest key setting.name {
-        for step in Step.all if slopes.falls_furthest(setting.slope, step, @all) {
-          <p>{describe_drop(setting, step)}</p>
-        }
+  <FindingCard
+    title={say(:largest_drop)}
+    icon={icons.trending_down}
+    color="drop"
+    found={found_among(@steepest, slope => say(:points(slopes.largest_drop(slope))))}
+    nothing={words.say(:no_drop)}
+  >
+    for setting in @steepest key setting.name {
+      for step in Step.all if slopes.falls_furthest(setting.slope, step, @all) {
+        <p>{describe_drop(setting, step)}</p>
       }
-    } else {
-      <p class="headline"><b>{words.say(:no_drop)}</b></p>
-      <p>{say(:never_falls)}</p>
     }
-  </div>
+    if @steepest.is_empty() { <p>{say(:never_falls)}</p> }
+  </FindingCard>
+}
+
+// These settings are tied, so the first one's figure is that of them all.
+fn found_among(tied: [NamedSlope], figure_of: fn(Slope) -> Text) -> Found? {
+  Found {
+    names: tied.map(it => it.name),
+    figure: figure_of((try tied.first()).slope),
+    has_few_answers: tied.any(it => it.has_few_answers),
+  }
 }
 
 // Marks a setting's card if it's one that the findings name.
@@ -126,8 +149,6 @@ pub view FindingMarks(slope: Slope, all: List<Slope>) {
 fn has_largest_drop(slope: Slope, all: [Slope]) -> Bool {
   Step.all.any(step => slopes.falls_furthest(slope, step, all))
 }
-
-fn names(named: [NamedSlope]) -> Text { locale.list(named.map(it => it.name)) }
 
 fn describe_drop(setting: NamedSlope, step: Step) -> Text {
   older = words.percent(setting.slope.among(step.older))
@@ -156,36 +177,21 @@ view LargestChange(direction: Direction, named: List<NamedChange>) {
   live is_gain = direction is :gain
   live all = named.map(it => it.change)
   live largest = named.filter(it => changes.is_largest(direction, it.change, @all))
-  live color: Literal = if @largest.is_empty() {
-    "neutral"
-  } else if @is_gain {
-    "strongest"
-  } else {
-    "drop"
-  }
+  live found = @largest.first().map(first => Found {
+    names: @largest.map(it => it.name),
+    figure: say(:points(first.change.points(:children).abs())),
+    has_few_answers: @largest.any(it => it.change.has_few_answers()),
+  })
 
-  <div class="finding {@color}">
-    <h2>
-      <Icon name={if @is_gain { icons.trending_up } else { icons.trending_down }}/>
-      {say(if @is_gain { :largest_gain } else { :largest_loss })}
-      if @largest.any(it => it.change.has_few_answers()) {
-        <span class="badge warning">{words.say(:few_answers)}</span>
-      }
-    </h2>
-    if @largest.first() is some(first) {
-      <p class="headline">
-        <b>{locale.list(@largest.map(it => it.name))}</b>
-        <span>{say(:points(first.change.points(:children).abs()))}</span>
-      </p>
-      for setting in @largest key setting.name { <p>{describe_change(setting)}</p> }
-    } else {
-      <p class="headline">
-        <b>
-          {say(if @is_gain { :no_gain } else { :no_loss })}
-        </b>
-      </p>
-    }
-  </div>
+  <FindingCard
+    title={say(if @is_gain { :largest_gain } else { :largest_loss })}
+    icon={if @is_gain { icons.trending_up } else { icons.trending_down }}
+    color={if @is_gain { "strongest" } else { "drop" }}
+    found={@found}
+    nothing={say(if @is_gain { :no_gain } else { :no_loss })}
+  >
+    for setting in @largest key setting.name { <p>{describe_change(setting)}</p> }
+  </FindingCard>
 }
 
 fn describe_change(setting: NamedChange) -> Text {

@@ -6,6 +6,7 @@ import ../../share/generations { Generation }
 import ../../share/slopes { Slope }
 import ../../src/figures { PooledSetting, SettingCounts }
 import ../../src/pooling { Pooled }
+import ./few_answers { FewAnswers }
 import ./findings { FindingMarks, NamedSlope }
 import ./links { in_chosen_district }
 import ./setting_name { SettingName }
@@ -38,9 +39,7 @@ pub view PooledFooter(pooled: Pooled?, why_no_slope: Str) {
     if pooled is some(shown) {
       <span>{words.steepest_step(shown.slope)}</span>
       <span class="muted">{words.say(:community_count(shown.communities))}</span>
-      if shown.has_few_answers {
-        <span class="badge warning">{words.say(:few_answers)}</span>
-      }
+      <FewAnswers is_shown={shown.has_few_answers}/>
     } else {
       <span class="muted">{why_no_slope}</span>
     }
@@ -73,9 +72,7 @@ pub view CommunityCard(setting: SettingCounts, all: List<Slope>, is_finished: Bo
     <footer>
       if @slope is some(own) { <span>{words.steepest_step(own)}</span> }
       <Standing counts={setting.counts} is_finished={is_finished}/>
-      if @slope is not none and counts.has_few_answers(setting.counts) {
-        <span class="badge warning">{words.say(:few_answers)}</span>
-      }
+      <FewAnswers is_shown={@slope is not none and counts.has_few_answers(setting.counts)}/>
     </footer>
   </article>
 }
