@@ -6,11 +6,11 @@ import ../../share/changes { Change }
 import ../../share/counts { Counts }
 import ../../share/generations { Generation, PerGeneration }
 import ../../share/slopes { Slope }
-import ../../share/spelling
 import ../../src/comparison { ComparedCommunity }
 import ./few_answers { FewAnswers }
 import ./slope_cards { CountsRow }
 import ./slope_chart { SlopeChart }
+import ./table_name { TableName }
 import ./words
 
 table Say                     | text: Literal? {
@@ -57,14 +57,13 @@ view Points(points: Int) {
 }
 
 // The table sorts by these points, and draws the shares and the counts beside them.
-data Row { id: Text, name: Text, sort_name: Text, points: PerGeneration<Int>, change: Change }
+data Row { id: Text, name: TableName, points: PerGeneration<Int>, change: Change }
 Row is fields.Fields
 
 fn row_for(community: ComparedCommunity) -> Row {
   Row {
     id: community.id,
-    name: words.place(community.place),
-    sort_name: spelling.for_sorting(words.place(community.place)),
+    name: TableName(words.place(community.place)),
     points: PerGeneration(generation => community.change.points(generation)),
     change: community.change,
   }
@@ -72,7 +71,7 @@ fn row_for(community: ComparedCommunity) -> Row {
 
 pub view ChangeTable(label: Str, communities: List<ComparedCommunity>) {
   live columns = [
-    data_table.column("sort_name", words.say(:community), cell_class: "wrap"),
+    data_table.column("name.for_sorting", words.say(:community), cell_class: "wrap"),
     data_table.column("points.grandparents", words.generation(:grandparents)),
     data_table.column("points.parents", words.generation(:parents)),
     data_table.column("points.children", words.generation(:children)),
@@ -86,7 +85,7 @@ pub view ChangeTable(label: Str, communities: List<ComparedCommunity>) {
         "points.parents" => <ChangeCell change={row.change} generation={:parents}/>
         "points.children" => <ChangeCell change={row.change} generation={:children}/>
         else => <span class="community">
-          <b>{row.name}</b><FewAnswers is_shown={row.change.has_few_answers()}/>
+          <b>{row.name.shown}</b><FewAnswers is_shown={row.change.has_few_answers()}/>
         </span>
       }
     }

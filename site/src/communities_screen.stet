@@ -4,7 +4,6 @@ import icons { Icon }
 import locale
 import messages
 import extra/data_table
-import ../../share/spelling
 import ../../src/account
 import ../../src/communities { ListedCommunity }
 import ../../src/figures { Coverage }
@@ -14,6 +13,7 @@ import ./community_form { NewCommunityDialog }
 import ./layout { Shell }
 import ./links { in_chosen_round }
 import ./round_choice { RoundBar }
+import ./table_name { TableName }
 import ./words
 
 table Say        | text: Literal? {
@@ -29,14 +29,7 @@ table Say        | text: Literal? {
 
 Say is translated
 
-data Row {
-  id: Text,
-  name: Text,
-  sort_name: Text,
-  district: Text,
-  teachers: Text,
-  coverage: Coverage,
-}
+data Row { id: Text, name: TableName, district: Text, teachers: Text, coverage: Coverage }
 
 Row is fields.Fields
 
@@ -44,8 +37,7 @@ Row is fields.Fields
 fn row_for(community: ListedCommunity, coverage: [Coverage]) -> Row? {
   Row {
     id: community.id,
-    name: community.place.name,
-    sort_name: spelling.for_sorting(community.place.name),
+    name: TableName(community.place.name),
     district: community.place.district else "",
     teachers: locale.list(community.teachers.map(teacher => teacher.name)),
     coverage: try coverage.first_where(it => it.id == community.id),
@@ -82,7 +74,7 @@ view CommunitiesScreen(edit round: Round? = none) at "/communities" in Shell {
 
 view CommunityTable(rows: List<Row>) {
   live columns = [
-    data_table.column("sort_name", words.say(:community), also_shows: ["name"]),
+    data_table.column("name.for_sorting", words.say(:community), also_shows: ["name.shown"]),
     data_table.column("district", say(:district)),
     data_table.column("teachers", words.say(:teachers), cell_class: "wrap"),
     data_table.column("coverage.tallies", words.say(:tallies)),
@@ -95,8 +87,8 @@ view CommunityTable(rows: List<Row>) {
   <data_table.Table table={@table} label={words.say(:communities)}>
     view cell(row, field) {
       match field {
-        "sort_name" => <a class="row-link" href={in_chosen_round("/communities/{row.id}")}>
-          {row.name}
+        "name.for_sorting" => <a class="row-link" href={in_chosen_round("/communities/{row.id}")}>
+          {row.name.shown}
         </a>
         "teachers" if row.teachers.is_empty() => <span class="muted">{say(:no_teacher)}</span>
         "coverage.slopes_entered" => <SlopesEntered coverage={row.coverage}/>

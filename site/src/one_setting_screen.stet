@@ -4,7 +4,6 @@ import messages
 import extra/data_table
 import ../../share/counts { Count, Counts, Percent }
 import ../../share/generations { Generation, PerGeneration }
-import ../../share/spelling
 import ../../src/account
 import ../../src/districts
 import ../../src/figures { CommunityCounts }
@@ -17,6 +16,7 @@ import ./round_choice { RoundBar }
 import ./setting_name { SettingName }
 import ./slope_cards { CountsRow, PooledFooter, Standing }
 import ./slope_chart { Legend, SlopeChart }
+import ./table_name { TableName }
 import ./words
 import ../../share/slopes
 
@@ -84,22 +84,14 @@ view OneSettingScreen(
 }
 
 // The table sorts by these shares, and draws the counts beside them.
-data Row {
-  id: Text,
-  name: Text,
-  sort_name: Text,
-  shares: PerGeneration<Percent?>,
-  drop: Int?,
-  counts: Counts,
-}
+data Row { id: Text, name: TableName, shares: PerGeneration<Percent?>, drop: Int?, counts: Counts }
 
 Row is fields.Fields
 
 fn row_for(community: CommunityCounts) -> Row {
   Row {
     id: community.id,
-    name: words.place(community.place),
-    sort_name: spelling.for_sorting(words.place(community.place)),
+    name: TableName(words.place(community.place)),
     shares: PerGeneration(generation => community.counts.among(generation).percent()),
     drop: slopes.slope_of(community.counts).map(slopes.largest_drop),
     counts: community.counts,
@@ -113,7 +105,7 @@ view CommunityFigures(
   edit picked_id: Text?,
 ) {
   live columns = [
-    data_table.column("sort_name", words.say(:community)),
+    data_table.column("name.for_sorting", words.say(:community)),
     data_table.column("shares.grandparents", words.generation(:grandparents)),
     data_table.column("shares.parents", words.generation(:parents)),
     data_table.column("shares.children", words.generation(:children)),
@@ -133,14 +125,14 @@ view CommunityFigures(
   <data_table.Table table={@table} label={say(:by_community)}>
     view cell(row, field) {
       match field {
-        "sort_name" if row.drop is not none => <button
+        "name.for_sorting" if row.drop is not none => <button
           class="link"
           aria-pressed={@picked_id == row.id}
           on.click={@picked_id = if @picked_id == row.id { none } else { row.id }}
         >
-          {row.name}
+          {row.name.shown}
         </button>
-        "sort_name" => "{row.name}"
+        "name.for_sorting" => "{row.name.shown}"
         "shares.grandparents" => <Share count={row.counts.grandparents}/>
         "shares.parents" => <Share count={row.counts.parents}/>
         "shares.children" => <Share count={row.counts.children}/>
