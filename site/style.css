@@ -65,8 +65,7 @@ svg.logo { width: 1.9rem; height: 1.9rem; flex: none; padding: 0; background: no
   .welcome-story { padding-block: 2rem 4.5rem; gap: 0.75rem }
   .welcome-story p { font-size: 1rem }
   .hills { height: 4rem }
-  .welcome-language { position: absolute; top: 1.5rem; right: 1rem; border-radius: var(--radius); background: var(--background) }
-.welcome-form { align-self: start }
+  .welcome-form { align-self: start }
 }
 
 .signed-out { visibility: hidden }
