@@ -10,6 +10,7 @@ import ./recount_lemmas
 import ./roles { Role }
 import ./sheet { Sheet }
 import ./state { Community, DistrictId, Round, State, Tally }
+import ./totals
 
 fn is_coordinator(user: User) -> Bool { roles.with_rank(user.role) is :coordinator }
 
@@ -69,6 +70,13 @@ pub fn tallies(db: State, round: Round, user: User, community_id: Str) -> List<O
   claim if succeeds { have_their_ids(db, round, community_id, result) }
 
   open_tallies(db, round, reader_for(db, user, community_id))
+}
+
+pub fn sheets_of(db: State, round: Round, user: User, community_id: Str) -> List<Sheet> {
+  claim succeeds == is_open_to(db, user, community_id)
+  claim if succeeds { recount.are_its_sheets(db, round, community_id, result) }
+
+  tallies(db, round, user, community_id).map(found => found.sheet)
 }
 
 fn open_tallies(db: State, round: Round, reader: Reader) -> List<OpenTally> {
@@ -218,33 +226,21 @@ pub fn pooled(
 
   gathered = community_ids(db, district).map(id => {
     opened = open_tallies(db, round, private_rows.read_as(id))
-    (opened.map(found => found.sheet), tie_to(db, user, id))
+    (id, opened.map(found => found.sheet), tie_to(db, user, id))
   })
 
   spec ids = recount.community_ids(db, district)
   prove every i in 0..ids.size {
-    recount.are_its_sheets(db, round, ids[i], gathered[i].0)
-      and recount.is_their_tie(db, user.id, ids[i], gathered[i].1)
+    gathered[i].0 == ids[i]
+      and recount.are_its_sheets(db, round, ids[i], gathered[i].1)
+      and recount.is_their_tie(db, user.id, ids[i], gathered[i].2)
   }
 
   setting_ids.map(setting_id => {
-    contributions = gathered.map(((sheets, tie)) => Contribution {
-      counts: sheet.add_up(sheets, setting_id),
+    contributions = gathered.map(((id, sheets, tie)) => Contribution {
+      counts: totals.of_sheets(db, round, id, sheets, setting_id),
       tie,
     })
-
-    prove every i in 0..ids.size {
-      recount.are_its_counts(db, round, ids[i], setting_id, contributions[i].counts)
-    } by {
-      recount_lemmas.sheets_add_up(
-        db,
-        round,
-        ids[i],
-        gathered[i].0,
-        setting_id,
-        contributions[i].counts,
-      )
-    }
 
     shown = pooling.pooled_for(roles.with_rank(user.role), contributions)
     proof recount_lemmas.contributions_pool(

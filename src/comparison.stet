@@ -7,12 +7,11 @@ import ../share/counts { Counts, is_complete }
 import ./access
 import ./communities { Place }
 import ./recount
-import ./recount_lemmas
 import ./roles { Role }
 import ./rounds { ShownRound }
 import ./setting_list { ListedSetting, SettingLabel }
-import ./sheet
 import ./state { Round, State }
+import ./totals
 
 pub data ComparedCommunity { key id: Text, place: Place, change: Change }
 pub data LeftOutCommunity { key id: Text, place: Place }
@@ -93,8 +92,8 @@ fn count_communities(
   claim succeeds and every one in result {
     access.is_open_to(db, user, one.id)
       and db.communities.row(one.id)?.name == one.place.name
-      and are_its_counts_in(db, pair.0, one.id, settings, one.earlier)
-      and are_its_counts_in(db, pair.1, one.id, settings, one.later)
+      and recount.are_its_counts_in(db, pair.0, one.id, settings, one.earlier)
+      and recount.are_its_counts_in(db, pair.1, one.id, settings, one.later)
   }
 
   claim succeeds and every id: Text {
@@ -106,27 +105,8 @@ fn count_communities(
   access.communities(db, user).map(((id, saved)) => Counted {
     id,
     place: communities.place_of(saved),
-    earlier: counts_in(db, pair.0, user, id, settings),
-    later: counts_in(db, pair.1, user, id, settings),
-  })
-}
-
-// A community's counts in each of these settings.
-fn counts_in(
-  db: State,
-  round: Round,
-  user: User,
-  id: Str,
-  settings: [ListedSetting],
-) -> List<Counts> {
-  claim succeeds == access.is_open_to(db, user, id)
-  claim if succeeds { are_its_counts_in(db, round, id, settings, result) }
-
-  sheets = access.tallies(db, round, user, id).map(tally => tally.sheet)
-  settings.map(setting => {
-    sums = sheet.add_up(sheets, setting.id)
-    proof recount_lemmas.sheets_add_up(db, round, id, sheets, setting.id, sums)
-    sums
+    earlier: totals.in_each(db, pair.0, user, id, settings),
+    later: totals.in_each(db, pair.1, user, id, settings),
   })
 }
 
@@ -214,18 +194,6 @@ spec fn ComparedSetting.pools_the_compared(self, user: User) -> Bool {
 }
 
 // ## Steps of the proof
-
-spec fn are_its_counts_in(
-  db: State,
-  round: Round,
-  id: Str,
-  settings: [ListedSetting],
-  sums: [Counts],
-) -> Bool {
-  sums.size == settings.size and every i in 0..sums.size {
-    recount.are_its_counts(db, round, id, settings[i].id, sums[i])
-  }
-}
 
 // There's one for each community that the user may see, with its own name and counts.
 spec fn are_the_counts(

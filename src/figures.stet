@@ -9,10 +9,10 @@ import ./communities { Place }
 import ./districts
 import ./pooling { Pooled }
 import ./recount
-import ./recount_lemmas
 import ./setting_list { ListedSetting, SettingLabel }
 import ./sheet { Sheet }
 import ./state { DistrictId, Round, State }
+import ./totals
 
 // It says which round and district it's from, since a page may have moved on to another.
 pub data PooledSetting {
@@ -95,11 +95,13 @@ export query of_community(
     leave_no_setting_out(db, result.map(setting => setting.id))
   }
 
-  sheets = sheets_of(db, db.or_latest(chosen), user, id else return [])
-  setting_list.in_use(db).map(setting => SettingCounts {
-    id: setting.id,
-    label: setting.label,
-    counts: sheet.add_up(sheets, setting.id),
+  community_id = id else return []
+  settings = setting_list.in_use(db)
+  sums = totals.in_each(db, db.or_latest(chosen), user, community_id, settings)
+  List.filled_by(settings.size, i => SettingCounts {
+    id: settings[i].id,
+    label: settings[i].label,
+    counts: sums[i],
   })
 }
 
@@ -175,10 +177,10 @@ fn in_detail(
 
   visible = open_communities(db, round, district, user)
   with_pools(db, round, district, user, settings).map(setting => {
-    listed = visible.map(((id, place, sheets)) => {
-      sums = sheet.add_up(sheets, setting.id)
-      proof recount_lemmas.sheets_add_up(db, round, id, sheets, setting.id, sums)
-      CommunityCounts { id, place, counts: sums }
+    listed = visible.map(((id, place, sheets)) => CommunityCounts {
+      id,
+      place,
+      counts: totals.of_sheets(db, round, id, sheets, setting.id),
     })
 
     figures = SettingFigures { setting, communities: listed }
@@ -207,7 +209,7 @@ fn open_communities(
   }
 
   access.communities(db, user).filter(((id, _)) => db.is_in(id, district)).map(((id, saved)) => {
-    (id, communities.place_of(saved), sheets_of(db, round, user, id))
+    (id, communities.place_of(saved), access.sheets_of(db, round, user, id))
   })
 }
 
@@ -229,7 +231,7 @@ export query coverage(user: User, db: State, chosen: Round? = none) -> List<Cove
 
   in_use = setting_list.in_use(db)
   access.communities(db, user).map(((id, _)) => {
-    sheets = sheets_of(db, db.or_latest(chosen), user, id)
+    sheets = access.sheets_of(db, db.or_latest(chosen), user, id)
     Coverage {
       id,
       tallies: sheets.size,
@@ -240,13 +242,6 @@ export query coverage(user: User, db: State, chosen: Round? = none) -> List<Cove
       settings: in_use.size,
     }
   })
-}
-
-fn sheets_of(db: State, round: Round, user: User, community_id: Str) -> List<Sheet> {
-  claim succeeds == access.is_open_to(db, user, community_id)
-  claim if succeeds { recount.are_its_sheets(db, round, community_id, result) }
-
-  access.tallies(db, round, user, community_id).map(tally => tally.sheet)
 }
 
 // ## What the claims mean

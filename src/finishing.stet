@@ -5,10 +5,11 @@ import ../share/calendar
 import ../share/counts
 import ./access
 import ./communities { Place }
-import ./figures
 import ./recount
 import ./rounds
+import ./setting_list
 import ./state { Round, State }
+import ./totals
 
 pub data MissingCommunity { key id: Text, place: Place }
 
@@ -29,12 +30,13 @@ fn lacks_answers(db: State, round: Round, user: User, community_id: Text) -> Boo
   claim succeeds == access.is_open_to(db, user, community_id)
   claim if succeeds { result == is_to_be_named(db, round, user, community_id) }
 
-  settings = figures.of_community(user, db, community_id, round)
-  prove every setting in settings {
-    counts.is_complete(setting.counts) == recount.has_entered(db, round, community_id, setting.id)
+  settings = setting_list.in_use(db)
+  sums = totals.in_each(db, round, user, community_id, settings)
+  prove every i in 0..sums.size {
+    counts.is_complete(sums[i]) == recount.has_entered(db, round, community_id, settings[i].id)
   }
 
-  settings.any(setting => not counts.is_complete(setting.counts))
+  not sums.all(counts.is_complete)
 }
 
 // `round` and `named_ids` are the round and the communities that the confirmation named. It may

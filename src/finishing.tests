@@ -14,6 +14,7 @@ import ./survey {
   Survey, full_survey, march_1, report, round_1_notice, round_1_refusal, start_survey,
 }
 import ./tallies
+import ./figures
 
 with scenarios
 

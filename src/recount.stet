@@ -6,6 +6,7 @@ import ../share/generations { Generation }
 import ../share/spelling
 import ./pooling { Pooled, Tie }
 import ./roles { Role }
+import ./setting_list { ListedSetting }
 import ./sheet { Sheet }
 import ./state { DistrictId, Round, State, Tally }
 
@@ -58,6 +59,19 @@ pub spec fn are_its_counts(
     shown.among(generation).asked == asked(db, round, community_id, setting_id, generation)
       and shown.among(generation).speakers
         == speakers(db, round, community_id, setting_id, generation)
+  }
+}
+
+// The same, for each of these settings in turn.
+pub spec fn are_its_counts_in(
+  db: State,
+  round: Round,
+  community_id: Str,
+  settings: [ListedSetting],
+  shown: [Counts],
+) -> Bool {
+  shown.size == settings.size and every i in 0..shown.size {
+    are_its_counts(db, round, community_id, settings[i].id, shown[i])
   }
 }
 
