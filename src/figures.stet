@@ -58,10 +58,7 @@ fn with_pools(
 ) -> List<PooledSetting> {
   claim result.size == settings.size
   claim every i in 0..result.size {
-    result[i].id == settings[i].id
-      and result[i].label == settings[i].label
-      and result[i].names(db, round, district)
-      and recount.is_its_pool(db, round, district, user, result[i].id, result[i].pooled)
+    result[i].is_of(settings[i]) and result[i].has_its_pool(db, round, district, user)
   }
 
   pools = access.pooled(db, round, district, user, settings.map(setting => setting.id))
@@ -161,17 +158,8 @@ fn in_detail(
 ) -> List<SettingFigures> {
   claim succeeds and result.size == settings.size
   claim succeeds and every i in 0..result.size {
-    result[i].setting.id == settings[i].id
-      and result[i].setting.label == settings[i].label
-      and result[i].setting.names(db, round, district)
-      and recount.is_its_pool(
-        db,
-        round,
-        district,
-        user,
-        result[i].setting.id,
-        result[i].setting.pooled,
-      )
+    result[i].setting.is_of(settings[i])
+      and result[i].setting.has_its_pool(db, round, district, user)
       and result[i].has_their_communities(db, round, district, user)
   }
 
@@ -259,13 +247,25 @@ spec fn PooledSetting.is_right(
   district: DistrictId?,
   user: User,
 ) -> Bool {
-  setting_list.is_in_use(db, @id, @label)
-    and @names(db, round, district)
-    and recount.is_its_pool(db, round, district, user, @id, @pooled)
+  setting_list.is_in_use(db, @id, @label) and @has_its_pool(db, round, district, user)
 }
 
-spec fn PooledSetting.names(self, db: State, round: Round, district: DistrictId?) -> Bool {
-  @round == round and @is_finished == (db.finished_on(round) is not none) and @district == district
+spec fn PooledSetting.is_of(self, setting: ListedSetting) -> Bool {
+  @id == setting.id and @label == setting.label
+}
+
+// It has the pool that the user is due, and says truly which round and district that's from.
+spec fn PooledSetting.has_its_pool(
+  self,
+  db: State,
+  round: Round,
+  district: DistrictId?,
+  user: User,
+) -> Bool {
+  @round == round
+    and @is_finished == (db.finished_on(round) is not none)
+    and @district == district
+    and recount.is_its_pool(db, round, district, user, @id, @pooled)
 }
 
 // It lists just the district's communities that the user may see, each with its own name and
