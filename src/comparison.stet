@@ -77,7 +77,7 @@ fn compare_settings(db: State, user: User, pair: Pair) -> List<ComparedSetting> 
 
     prove are_the_counts(counted, db, user, pair, settings[i].id)
     shown = compare(user, settings[i], counted)
-    proof sorts_them_rightly(shown, counted, db, user, pair)
+    proof lists_the_right_communities(shown, counted, db, user, pair)
     shown
   })
 }
@@ -113,7 +113,7 @@ fn count_communities(
 // `counted` is in the order of the names, which the sort keeps wherever the changes are equal.
 fn compare(user: User, setting: ListedSetting, counted: [Counted<Counts>]) -> ComparedSetting {
   claim result.id == setting.id and result.label == setting.label
-  claim result.sorts(counted) and result.pools_the_compared(user)
+  claim result.has_each_in_its_list(counted) and result.pools_the_compared(user)
   claim if counted.all_distinct(it => it.id) { result.compared.all_distinct(it => it.id) }
 
   in_both = counted.filter(it => is_complete(it.earlier) and is_complete(it.later))
@@ -217,8 +217,9 @@ spec fn are_the_counts(
     }
 }
 
-// Whether each of these is in the list where it belongs, and nothing else is.
-spec fn ComparedSetting.sorts(self, counted: [Counted<Counts>]) -> Bool {
+// Whether each of these is in the list where it belongs, and nothing else is. The order within a
+// list is only tested.
+spec fn ComparedSetting.has_each_in_its_list(self, counted: [Counted<Counts>]) -> Bool {
   (every listed in @compared {
     any one in counted {
       one.id == listed.id
@@ -246,7 +247,7 @@ spec fn ComparedSetting.sorts(self, counted: [Counted<Counts>]) -> Bool {
     }
 }
 
-proof fn sorts_them_rightly(
+proof fn lists_the_right_communities(
   shown: ComparedSetting,
   counted: [Counted<Counts>],
   db: State,
@@ -254,7 +255,7 @@ proof fn sorts_them_rightly(
   pair: Pair,
 ) {
   require are_the_counts(counted, db, user, pair, shown.id)
-  require shown.sorts(counted) and shown.compared.all_distinct(it => it.id)
+  require shown.has_each_in_its_list(counted) and shown.compared.all_distinct(it => it.id)
   claim shown.compares_those_in_both(db, user, pair)
   claim shown.leaves_out_those_in_one(db, user, pair)
 

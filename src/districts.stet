@@ -22,11 +22,11 @@ export query list(user: User, db: State) -> List<District> {
   if found.any((_, district) => district.name is not none) { found.values() } else { [] }
 }
 
-// The district that was asked for, if it's one of the user's choices. None means all of them.
-pub fn or_all(db: State, user: User, asked: DistrictId?) -> DistrictId? {
-  claim result == if asked is some(id) and is_a_choice(db, user, id) { asked } else { none }
+// The district that was requested, if it's one of the user's choices. None means all of them.
+pub fn or_all(db: State, user: User, requested: DistrictId?) -> DistrictId? {
+  claim result == if requested is some(id) and is_a_choice(db, user, id) { requested } else { none }
 
-  id = try asked
+  id = try requested
   theirs = access.communities(db, user).map(((_, community)) => community.district_id())
   if theirs.has(id) and theirs.any(it => it != state.no_district) { id } else { none }
 }

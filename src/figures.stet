@@ -1,6 +1,9 @@
 // The figures that the slopes are drawn from. They're worked out from the tallies at each call, so
 // there's no saved total to go stale. Each query is for the round that was chosen, or else the
-// latest. A screen's query is for the district that was asked for, or else for all of them.
+// latest. A screen's query is for the district that it requests, or else for all of them.
+//
+// In `pooled` and `of_setting`, `asked` is that district. Callers send it by that name, so it
+// stays. Everywhere else, `asked` is a number of people.
 import calls
 import server/backend { User }
 import ../share/counts { Counts }

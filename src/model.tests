@@ -283,16 +283,16 @@ fn compare_slopes(client: TestClient, model: Model, person: Person, district: Di
 }
 
 // A screen gets the same figures as a spreadsheet, or all districts' if that isn't a choice.
-fn compare_district(client: TestClient, model: Model, person: Person, asked: DistrictId) {
+fn compare_district(client: TestClient, model: Model, person: Person, requested: DistrictId) {
   choices = model.choices(person)
   expect client.send(Server.districts.list()).map(it => (it.id, it.name))
     == choices.map(it => (it.id, it.listed))
 
-  compare_slopes(client, model, person, asked)
-  district: DistrictId? = if choices.any(it => it.id == asked) { asked } else { none }
+  compare_slopes(client, model, person, requested)
+  district: DistrictId? = if choices.any(it => it.id == requested) { requested } else { none }
   due = client.send(Server.figures.of_every_setting(model.round, district))
-  expect client.send(Server.figures.pooled(model.round, asked)) == due.map(it => it.setting)
-  expect client.send(Server.figures.of_setting(due[0].setting.id, model.round, asked)) == due[0]
+  expect client.send(Server.figures.pooled(model.round, requested)) == due.map(it => it.setting)
+  expect client.send(Server.figures.of_setting(due[0].setting.id, model.round, requested)) == due[0]
 }
 
 fn compare_coverage(client: TestClient, model: Model, person: Person) {
@@ -372,7 +372,7 @@ fn Running.compare_all(self, model: Model, district: DistrictId) {
 test "the server agrees with a plain model of the survey" (
   actions: Actions,
   is_repeated: Bool,
-  asked: Spelling,
+  requested: Spelling,
 ) with scenarios {
   set_time_limit(5m)
   play(() => {
@@ -412,7 +412,7 @@ test "the server agrees with a plain model of the survey" (
 
     for action in first + actions + [Action.finish] {
       server.take_action(edit model, action)
-      server.compare_all(model, asked.id)
+      server.compare_all(model, requested.id)
     }
   })
 }

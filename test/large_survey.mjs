@@ -102,8 +102,8 @@ async function runSurvey() {
   console.time("every district's slopes")
   const districts = await call("districts/list")
   for (const [i, sums] of inDistrict.entries()) {
-    const asked = districts.find(it => it.name === `District ${i}`).id
-    assert.deepEqual((await call("figures/pooled", { asked })).map(it => it.pooled.counts), sums)
+    const { id } = districts.find(it => it.name === `District ${i}`)
+    assert.deepEqual((await call("figures/pooled", { asked: id })).map(it => it.pooled.counts), sums)
   }
   console.timeEnd("every district's slopes")
 
