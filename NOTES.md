@@ -37,7 +37,7 @@ Rounds:
 Districts and names:
 - The slopes page and each setting's page open on "All districts", as does an address whose district isn't among the choices. Those are the districts of the communities that the person may see, in the reader's alphabetical order, and last "No district" if one of them has none. If none has a district, there's no choice. Each is spelled as its first community in the list of communities spells it.
 - A chosen district narrows the pooled slopes, the findings, a setting's communities and the spreadsheet, but not "Compare with" or the comparison of rounds. It's named in place of "All communities", and in the file's name. It's in the address, and lasts through a change of round and between those two pages, but not through other screens.
-- Two settings can't share a name, and two communities can only if their districts differ. In telling any of these apart, capitals and the spaces at a name's ends don't count, and accents do. Any run of spaces or line breaks counts as one space, and the marks ' ’ ‘ ʼ ´ count as the same. Clashing names that an earlier release saved can be edited, but not respelled to a name that's taken.
+- Two settings can't share a name, and two communities can only if their districts differ. In telling any of these apart, capitals and the spaces at a name's ends don't count, and accents do. Any run of spaces or line breaks counts as one space, and the marks ' ’ ‘ ʼ ´ count as the same. Clashing names that an earlier release saved all stay, and can be edited, but not respelled to a name that's taken.
 - Wherever communities go by name, they're in the Spanish order, for every reader. Capitals and accents only break ties, and Ñ comes between N and O.
 
 Findings and marks:

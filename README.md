@@ -43,7 +43,7 @@ NOTES.md has the rules in detail.
   - It's dated no later than today in Peru, and no earlier than 2000 or the day when the previous round finished.
   - It has an answer, and each filled row is for a different listed setting.
   - Someone was asked behind every answer, and there are no more speakers than people asked.
-- A tally can be corrected or removed exactly when its round is unfinished, it's as the person last saw it, and they're a coordinator, or its reporter and still teach there. A correction also has to pass the checks above, apart from the limit of 2,000, and is stopped if a setting has just been added or moved.
+- A tally can be corrected or removed exactly when its round is unfinished, it's as the person last saw it, and they're a coordinator, or its reporter and still teach there. A correction also has to pass the checks above, apart from the limit of 2,000, and is stopped if a setting has been added or moved since they last saw it.
 - A tally is saved and sent back as it was typed, and no other tally changes. Blanks and zeros stay apart, except that 0 people asked comes back as a blank.
 
 **Rounds**
@@ -51,9 +51,9 @@ NOTES.md has the rules in detail.
 - The next round can be started exactly when the latest is finished. Finishing or starting a round a second time changes nothing.
 
 **Figures**
-- A reply covers every setting in use, or the one that was requested, and is from the requested round or else the latest. Each pooled slope says truly which round and district it's from, and whether that round is finished.
+- A reply with slopes or counts covers every setting in use, or the one that was requested, and is from the requested round or else the latest. Each pooled slope says truly which round and district it's from, and whether that round is finished.
 - A community's counts are the sums of its tallies in that round, with blanks left out. A pool sums just the communities that have answers from all three generations, and its number of communities and its mark for few answers are right.
-- A district's figures come from just the communities that are in it now. A screen gets all districts unless it requests that of a community which the person may see, and one of those has a district.
+- A district's figures come from just the communities that are in it now. A screen gets the district that it requests if that's among the person's choices, and otherwise all districts. Their choices come from the communities that they may see.
 - A share is the nearest whole percent, except that 0% means nobody and 100% means everybody.
 - A comparison is of the two requested rounds, or else the latest two. Among the communities that the person may see, it compares exactly those that entered a slope in both, and names as left out those that entered in one. Its pool sums just the compared ones.
 - A change is the later rounded share minus the earlier, and is marked for few answers exactly when either slope is.
@@ -61,7 +61,7 @@ NOTES.md has the rules in detail.
 
 **Who sees what**
 - A community's tallies and counts go to its teachers and the coordinators. Anyone else is refused, in words that don't depend on its tallies. Otherwise a tally's answers are read only to pool them, and to check a change before it's saved.
-- Adding a teacher to a community, or taking one off, changes where nobody else teaches, and a coordinator can always take one off. An invitation's community replaces all that the person had, and with none they keep theirs.
+- Adding a teacher to a community, or taking one off, affects only that teacher and that community. A coordinator can always take one off. An invitation's community replaces all that the person had, and with none they keep theirs.
 - A coordinator gets every pooled slope, with its counts. A teacher never gets those counts, a district's slope, an unfinished round's slope or a comparison's pool.
 - A teacher gets a finished round's slope exactly when all of these hold. An "other" community is one where they've never taught, and that has no tally of theirs.
   - Two or more other communities are in it.
